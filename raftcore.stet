@@ -1,0 +1,2 @@
+// The election and log replication decisions of Raft, for a host that owns storage, transport and
+// randomness.
