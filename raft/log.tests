@@ -1,5 +1,4 @@
-fn log_of(terms: [Term]) -> List<Entry> { terms.map(term => Entry { term, command: none }) }
-fn at(index: Index, term: Term) -> Position { Position { index, term } }
+import ./helpers { at, log_of }
 
 test "a later term is more up to date than a longer log" {
   expect at(9, 1).is_behind(at(2, 2))

@@ -1,0 +1,20 @@
+// Says which copy this is, and how it paces itself.
+
+pub type ClusterSize = Size where it == 3 or it == 5, "a cluster has three or five copies"
+
+// The copies of a cluster are numbered from 0.
+pub type NodeId = Size where it < 5
+
+pub data Config {
+  id: NodeId,
+  cluster_size: ClusterSize,
+  // A copy that hears from no leader stands for election after at least this many ticks, and fewer
+  // than twice as many. Make it well over a round trip plus two disk writes.
+  election_ticks: u32 = 10,
+  // How often a leader shows that it's alive.
+  heartbeat_ticks: u32 = 1,
+}
+  where id < cluster_size, "the id has to be below the cluster's size",
+    1 <= heartbeat_ticks < election_ticks, "heartbeats have to come sooner than elections"
+
+pub fn Config.is_majority(self, count: Int) -> Bool { 2 * count > @cluster_size }

@@ -1,0 +1,78 @@
+// Raft's rules for one copy, as if its disk were instant.
+
+part election
+
+import ./config { Config, NodeId }
+import ./log { Entry, Index, Position, Term, last_position }
+import ./message { Body, Message }
+
+pub type Role = follower | candidate | leader
+
+pub type Core {
+  pub readonly config: Config,
+  pub readonly term: Term,
+  // The candidate that this copy voted for in this term.
+  pub readonly vote: NodeId?,
+  pub readonly log: List<Entry>,
+  pub readonly role: Role = :follower,
+  // The leader of this term, if it's known.
+  pub readonly leader: NodeId? = none,
+  // Which copies have voted for this one. Only a candidate uses it.
+  pub readonly votes: List<Bool>,
+  // The ticks since the timer was reset, and the number at which an election starts.
+  elapsed: Int = 0,
+  timeout: Int = 0,
+}
+
+// What the rules decided about one event.
+pub data Decision {
+  // The log's first `keep` entries are as they were, and any after those are new.
+  keep: Index,
+  // A copy sends its own vote to itself, so that it waits for the disk as any other does.
+  messages: List<Message>,
+}
+
+pub fn Core.new(config: Config, term: Term, vote: NodeId?, take log: List<Entry>) -> Core {
+  Core { config, term, vote, log, votes: List.filled(config.cluster_size, false) }
+}
+
+pub fn Core.tick(edit self, random: u32) -> Decision {
+  keep = @log.size
+  Decision { keep, messages: if @role is :leader { [] } else { @tick_election(random) } }
+}
+
+pub fn Core.receive(edit self, message: Message) -> Decision {
+  keep = @log.size
+  if message.term < @term {
+    return Decision { keep, messages: @answer_outdated(message) }
+  }
+
+  if message.term > @term { @enter_term(message.term) }
+
+  match message.body {
+    :request_vote(last) => Decision { keep, messages: @consider_vote(message.from, last) }
+    :vote(last) => Decision { keep, messages: @count_vote(message.from, last) }
+    :outdated => Decision { keep, messages: [] }
+  }
+}
+
+// This leaves a follower's timer running. Otherwise a candidate that can't win could keep putting
+// off the election of one that can.
+fn Core.enter_term(edit self, term: Term) {
+  if @role is :leader { @elapsed = 0 }
+  @term = term
+  @vote = none
+  @role = :follower
+  @leader = none
+}
+
+fn Core.answer_outdated(self, message: Message) -> List<Message> {
+  match message.body {
+    :request_vote(_) => [@message_to(message.from, :outdated)]
+    :vote(_) | :outdated => []
+  }
+}
+
+fn Core.message_to(self, to: NodeId, take body: Body) -> Message {
+  Message { from: @config.id, to, term: @term, body }
+}

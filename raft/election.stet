@@ -1,0 +1,57 @@
+// Standing for election, and voting.
+
+part of core
+
+fn Core.tick_election(edit self, random: u32) -> List<Message> {
+  // One draw for each wait keeps the timeouts evenly spread.
+  if @elapsed == 0 {
+    @timeout = Int(@config.election_ticks) + random % @config.election_ticks
+  }
+
+  @elapsed += 1
+  if @elapsed < @timeout { [] } else { @stand() }
+}
+
+fn Core.stand(edit self) -> List<Message> {
+  @enter_term(@term + 1)
+  @vote = @config.id
+  @role = :candidate
+  @votes = List.filled(@config.cluster_size, false)
+  @elapsed = 0
+
+  last = last_position(@log)
+  List.filled_by(@config.cluster_size, to => {
+    @message_to(to, if to == @config.id { :vote(last) } else { :request_vote(last) })
+  })
+}
+
+// A refusal isn't sent, since the candidate would do nothing with it.
+fn Core.consider_vote(edit self, candidate: NodeId, candidate_last: Position) -> List<Message> {
+  last = last_position(@log)
+  if @vote is some(chosen) and chosen != candidate { return [] }
+  if candidate_last.is_behind(last) { return [] }
+
+  @vote = candidate
+  @elapsed = 0
+  [@message_to(candidate, :vote(last))]
+}
+
+fn Core.count_vote(edit self, voter: NodeId, voter_last: Position) -> List<Message> {
+  if @role is not :candidate or last_position(@log).is_behind(voter_last) { return [] }
+
+  @votes[voter] = true
+  if @has_won() { @take_office() } else { [] }
+}
+
+// A winner needs its own vote, which shows that its term is on disk. Otherwise it could restart,
+// and win the same term again.
+fn Core.has_won(self) -> Bool {
+  @votes[@config.id] and @config.is_majority(@votes.count(is_granted => is_granted))
+}
+
+fn Core.take_office(edit self) -> List<Message> {
+  @role = :leader
+  @leader = @config.id
+  @elapsed = 0
+  []
+}

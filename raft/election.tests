@@ -1,0 +1,85 @@
+import ./core { Core }
+import ./helpers { at, follower, from, stand, to }
+import ./message { Body }
+
+fn ticks_until_election(edit core: Core, random: u32) -> Int {
+  var ticks = 1
+  while core.tick(random).messages.is_empty() { ticks += 1 }
+  ticks
+}
+
+test "the host's random number sets the timeout" (random: u32) {
+  var core = follower(0, [])
+  expect ticks_until_election(edit core, random) == 10 + random % 10
+  expect ticks_until_election(edit core, 9) == 19
+  expect core.term == 2
+}
+
+test "a candidate votes for itself, and asks the others" {
+  var core = follower(2, [1, 2])
+  expect stand(edit core) == [
+    to(0, 3, :vote(at(2, 2))),
+    to(1, 3, :request_vote(at(2, 2))),
+    to(2, 3, :request_vote(at(2, 2))),
+  ]
+  expect core.role == :candidate and core.vote == 0
+}
+
+test "a copy votes for one candidate in a term, however often it's asked" {
+  var core = follower(0, [])
+  request = Body.request_vote(at(0, 0))
+  expect core.receive(from(1, 1, request)).messages == [to(1, 1, :vote(at(0, 0)))]
+  expect core.receive(from(2, 1, request)).messages == []
+  expect core.receive(from(1, 1, request)).messages == [to(1, 1, :vote(at(0, 0)))]
+  expect core.receive(from(2, 2, request)).messages == [to(2, 2, :vote(at(0, 0)))]
+  expect core.receive(from(1, 1, request)).messages == [to(1, 2, :outdated)]
+}
+
+test "a candidate whose log is behind gets no vote, and doesn't delay an election" {
+  var core = follower(2, [1, 2])
+  for _ in 0..9 { _ = core.tick(0) }
+  expect core.receive(from(1, 3, :request_vote(each(at(1, 2), at(5, 1))))).messages == []
+  expect core.term == 3 and core.vote is none
+  expect ticks_until_election(edit core, 0) == 1
+}
+
+test "granting a vote restarts the timer" {
+  var core = follower(0, [])
+  for _ in 0..9 { _ = core.tick(0) }
+  _ = core.receive(from(1, 1, :request_vote(at(0, 0))))
+  expect ticks_until_election(edit core, 0) == 10
+}
+
+test "it takes three different votes of this term to lead five" {
+  var core = follower(1, [], cluster_size: 5)
+  _ = stand(edit core)
+  for voter in [0, 1, 1] { _ = core.receive(from(voter, 2, :vote(at(0, 0)))) }
+  _ = core.receive(from(2, 1, :vote(at(0, 0))))
+  expect core.role == :candidate
+  _ = core.receive(from(4, 2, :vote(at(0, 0))))
+  expect core.role == :leader and core.leader == 0
+}
+
+test "a majority isn't enough without the candidate's own vote" {
+  var core = follower(0, [])
+  _ = stand(edit core)
+  for voter in [1, 2] { _ = core.receive(from(voter, 1, :vote(at(0, 0)))) }
+  expect core.role == :candidate
+}
+
+test "votes don't carry over to the next election" {
+  var core = follower(0, [])
+  _ = stand(edit core)
+  _ = core.receive(from(1, 1, :vote(at(0, 0))))
+  _ = stand(edit core)
+  _ = core.receive(from(0, 2, :vote(at(0, 0))))
+  expect core.role == :candidate
+}
+
+test "a leader steps down when it hears of a later term" {
+  var core = follower(0, [])
+  _ = stand(edit core)
+  for voter in [0, 1] { _ = core.receive(from(voter, 1, :vote(at(0, 0)))) }
+  _ = core.receive(from(2, 5, :outdated))
+  expect core.role == :follower and core.term == 5 and core.leader is none
+}
