@@ -1,2 +1,81 @@
 // The election and log replication decisions of Raft, for a host that owns storage, transport and
 // randomness.
+
+import ./raft/config { Config, NodeId }
+import ./raft/core { Core, Decision, Role }
+import ./raft/log { Position, Term, last_position }
+import ./raft/message { Message }
+import ./raft/outbox { Instruction, Outbox }
+import ./raft/storage { Saved }
+
+// Why a call was refused. A refused call changes nothing.
+pub type Problem =
+  // The copy hasn't asked for a save with this number.
+  | unknown_save(Size)
+
+Problem is Shown {
+  fn text(self) -> Text {
+    match self {
+      :unknown_save(number) => "save {number} hasn't been asked for"
+    }
+  }
+}
+
+pub data Status {
+  role: Role,
+  term: Term,
+  // The leader of this term, if the copy has heard from it.
+  leader: NodeId?,
+  // Where the log ends, including entries that aren't saved or committed yet.
+  last: Position,
+}
+
+// One copy's part in the cluster.
+pub type Node { pub readonly core: Core, pub readonly outbox: Outbox }
+
+// Starts a copy as a follower, from what's on its disk.
+export fn Node.new(config: Config, take saved: Saved) -> Node {
+  outbox = Outbox.new(saved)
+  Node { core: Core.new(config, saved.term, saved.vote, take saved.log), outbox }
+}
+
+// Call this at a steady rate, with a fresh random number each time.
+export fn Node.tick(edit self, random: u32) -> List<Instruction> {
+  // A candidate's requests are still waiting for its disk, so standing again wouldn't help.
+  if @core.role is :candidate and @outbox.confirmed < @outbox.issued { return [] }
+
+  @instructions_for(@core.tick(random))
+}
+
+// Handles a message from another copy.
+export fn Node.receive(edit self, message: Message) -> List<Instruction> {
+  @instructions_for(@core.receive(message))
+}
+
+// Says that the save with this number, and every one before it, would now survive a power cut.
+export fn Node.confirm(edit self, number: Size) -> List<Instruction> fails Problem {
+  if number > @outbox.issued { fail :unknown_save(number) }
+
+  var instructions = List<Instruction>()
+  if @outbox.release(number, edit instructions) is some(own) {
+    decision = @core.receive(own)
+    @outbox.carry_out(@core, decision, edit instructions)
+  }
+
+  instructions
+}
+
+export fn Node.status(self) -> Status {
+  Status {
+    role: @core.role,
+    term: @core.term,
+    leader: @core.leader,
+    last: last_position(@core.log),
+  }
+}
+
+fn Node.instructions_for(edit self, take decision: Decision) -> List<Instruction> {
+  var instructions = List<Instruction>()
+  @outbox.carry_out(@core, decision, edit instructions)
+  instructions
+}

@@ -1,0 +1,7 @@
+[package]
+name = "raftcore-demo"
+version = "0.1.0"
+edition = "2021"
+
+[dependencies]
+stet_raftcore = { path = "../../dist/rust" }

@@ -1,0 +1,32 @@
+//! How the library's calls look from Rust.
+use stet_raftcore::{stet, Body, Config, Instruction, Message, Node, Position, Problem, Saved};
+
+fn start() -> Node {
+    Node::new(&Config::with_defaults(0, 3), &Saved::with_defaults()).unwrap()
+}
+
+#[test]
+fn a_vote_goes_out_once_its_save_is_confirmed() {
+    let mut node = start();
+    let empty = Position { index: 0, term: 0 };
+    let request = Message { from: 1, to: 0, term: 1, body: Body::RequestVote(empty.clone()) };
+    let instructions = node.receive(&request).unwrap();
+    let [Instruction::Save(save)] = &instructions[..] else { panic!("{instructions:?}") };
+    assert_eq!((save.term, save.vote), (1, Some(1)));
+
+    let vote = Message { from: 0, to: 1, term: 1, body: Body::Vote(empty) };
+    assert_eq!(node.confirm(save.number).unwrap(), [Instruction::Send(vote)]);
+}
+
+#[test]
+fn a_refusal_arrives_as_a_problem() {
+    assert!(matches!(start().confirm(1), Err(stet::Error::Failed(Problem::UnknownSave(1)))));
+}
+
+#[test]
+fn a_bad_config_is_rejected() {
+    let hasty = Config { election_ticks: 1, ..Config::with_defaults(0, 3) };
+    for config in [Config::with_defaults(0, 4), Config::with_defaults(3, 3), hasty] {
+        assert!(Node::new(&config, &Saved::with_defaults()).is_err());
+    }
+}

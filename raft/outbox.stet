@@ -1,0 +1,79 @@
+// Turns decisions into the host's instructions, and holds messages back until the state behind them
+// is on disk.
+
+import ./config { NodeId }
+import ./core { Core, Decision }
+import ./log { Term }
+import ./message { Message }
+import ./storage { Save, Saved }
+
+// Something for the host to do. Start a list of them in order.
+pub type Instruction =
+  // Write this, and call `confirm` with its number once it would survive a power cut. Later
+  // instructions and calls needn't wait for that.
+  | save(Save)
+  // Try to deliver this to the copy that it names.
+  | send(Message)
+
+// A message that's waiting for the save with this number.
+pub data Held { save: Size, message: Message }
+
+pub type Outbox {
+  // The numbers of the last save that was asked for, and the last that was confirmed.
+  pub readonly issued: Size,
+  pub readonly confirmed: Size,
+  // The term and the vote in the last save that was asked for.
+  pub readonly term: Term,
+  pub readonly vote: NodeId?,
+  // The oldest is first.
+  pub readonly held: List<Held> = [],
+}
+
+pub fn Outbox.new(saved: Saved) -> Outbox {
+  Outbox { issued: saved.number, confirmed: saved.number, term: saved.term, vote: saved.vote }
+}
+
+// Adds the instructions that carry out a decision which `core` has just made.
+pub fn Outbox.carry_out(
+  edit self,
+  core: Core,
+  take decision: Decision,
+  edit instructions: List<Instruction>,
+) {
+  if core.term != @term or core.vote != @vote or decision.keep < core.log.size {
+    @issued += 1
+    @term = core.term
+    @vote = core.vote
+    entries = copy core.log[decision.keep..]
+    save = Save { number: @issued, term: @term, vote: @vote, keep: decision.keep, entries }
+    instructions.push(:save(save))
+  }
+
+  for message in take decision.messages {
+    if @confirmed < @issued {
+      @held.push(Held { save: @issued, message })
+    } else {
+      instructions.push(:send(message))
+    }
+  }
+}
+
+// Adds instructions to send what was waiting for the saves up to `number`. Returns the last such
+// message that the copy addressed to itself, which supersedes its earlier ones.
+pub fn Outbox.release(edit self, number: Size, edit instructions: List<Instruction>) -> Message? {
+  @confirmed = max(@confirmed, number)
+
+  var own: Message? = none, count = 0
+  for held in @held {
+    if held.save > @confirmed { break }
+    count += 1
+    if held.message.to == held.message.from {
+      own = held.message
+    } else {
+      instructions.push(:send(held.message))
+    }
+  }
+
+  @held.remove_range(0, count)
+  own
+}

@@ -1,0 +1,54 @@
+import ./raft/helpers { at, from, to }
+import ./raft/message { Body }
+import ./raft/storage { Save }
+
+fn start(take saved: Saved = Saved {}) -> Node {
+  Node.new(Config { id: 0, cluster_size: 3 }, saved)
+}
+
+fn save_vote(number: Size, term: Term, vote: NodeId?) -> Instruction {
+  :save(Save { number, term, vote, keep: 0, entries: [] })
+}
+
+fn time_out(edit node: Node) -> List<Instruction> {
+  for _ in 0..9 { expect node.tick(0) == [] }
+  node.tick(0)
+}
+
+const request = Body.request_vote(Position { index: 0, term: 0 })
+const grant = Body.vote(Position { index: 0, term: 0 })
+
+test "a vote waits for its save, even if it's asked for twice" {
+  var node = start()
+  expect node.receive(from(1, 1, request)) == [save_vote(1, 1, 1)]
+  expect node.receive(from(1, 1, request)) == []
+  expect node.confirm(1) == [:send(to(1, 1, grant)), :send(to(1, 1, grant))]
+  expect node.receive(from(1, 1, request)) == [:send(to(1, 1, grant))]
+}
+
+test "a confirmation releases only what was waiting for it" {
+  var node = start()
+  for term in 1..=3 {
+    expect node.receive(from(1, term, request)) == [save_vote(term, term, 1)]
+  }
+
+  expect node.confirm(2) == [:send(to(1, 1, grant)), :send(to(1, 2, grant))]
+  expect node.confirm(1) == [] and node.confirm(2) == []
+  expect node.confirm(4) fails :unknown_save(4)
+  expect node.confirm(3) == [:send(to(1, 3, grant))]
+}
+
+test "a copy remembers its vote when it restarts" {
+  var node = start(Saved { number: 7, term: 4, vote: 1 })
+  expect node.receive(from(2, 4, request)) == []
+  expect node.receive(from(2, 5, request)) == [save_vote(8, 5, 2)]
+}
+
+test "a candidate does nothing more until its own vote is saved" {
+  var node = start()
+  expect time_out(edit node) == [save_vote(1, 1, 0)]
+  for _ in 0..100 { expect node.tick(0) == [] }
+  expect node.confirm(1) == [:send(to(1, 1, request)), :send(to(2, 1, request))]
+  _ = node.receive(from(2, 1, grant))
+  expect node.status().role == :leader
+}
