@@ -3,19 +3,23 @@
 
 import ./raft/config { Config, NodeId }
 import ./raft/core { Core, Decision, Role }
-import ./raft/log { Position, Term, last_position }
+import ./raft/log { Index, Position, Term, last_position }
 import ./raft/message { Message }
 import ./raft/outbox { Instruction, Outbox }
 import ./raft/storage { Saved }
 
 // Why a call was refused. A refused call changes nothing.
 pub type Problem =
+  // Only the leader takes commands. This names it, if the copy knows who it is.
+  | not_leader(NodeId?)
   // The copy hasn't asked for a save with this number.
   | unknown_save(Size)
 
 Problem is Shown {
   fn text(self) -> Text {
     match self {
+      :not_leader(some(leader)) => "the leader is copy {leader}"
+      :not_leader(none) => "no leader is known yet"
       :unknown_save(number) => "save {number} hasn't been asked for"
     }
   }
@@ -28,6 +32,15 @@ pub data Status {
   leader: NodeId?,
   // Where the log ends, including entries that aren't saved or committed yet.
   last: Position,
+}
+
+// Where some commands were put. A new leader may still replace them, so a command has only taken
+// effect if the entry that's applied at its index has this term.
+pub data Proposal {
+  // The index of the first command. The others follow it.
+  first: Index,
+  term: Term,
+  instructions: List<Instruction>,
 }
 
 // One copy's part in the cluster.
@@ -50,6 +63,14 @@ export fn Node.tick(edit self, random: u32) -> List<Instruction> {
 // Handles a message from another copy.
 export fn Node.receive(edit self, message: Message) -> List<Instruction> {
   @instructions_for(@core.receive(message))
+}
+
+// Adds commands to the leader's log. Those that are passed together share one save.
+export fn Node.propose(edit self, commands: [List<u8>]) -> Proposal fails Problem {
+  if @core.role is not :leader { fail :not_leader(@core.leader) }
+
+  first = @core.log.size + 1
+  Proposal { first, term: @core.term, instructions: @instructions_for(@core.propose(commands)) }
 }
 
 // Says that the save with this number, and every one before it, would now survive a power cut.

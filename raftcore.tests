@@ -1,4 +1,4 @@
-import ./raft/helpers { at, from, to }
+import ./raft/helpers { append, at, from, log_of, to }
 import ./raft/message { Body }
 import ./raft/storage { Save }
 
@@ -51,4 +51,44 @@ test "a candidate does nothing more until its own vote is saved" {
   expect node.confirm(1) == [:send(to(1, 1, request)), :send(to(2, 1, request))]
   _ = node.receive(from(2, 1, grant))
   expect node.status().role == :leader
+}
+
+// Returns the leader of term 1. Its first entry is on its own disk, and copy 1 is ready for more.
+fn elected() -> Node {
+  var node = start()
+  _ = time_out(edit node)
+  _ = node.confirm(1)
+  _ = node.receive(from(1, 1, grant))
+  _ = node.confirm(2)
+  _ = node.receive(from(1, 1, :accepted(at(0, 0))))
+  node
+}
+
+test "an acknowledgment waits for its save, even if the entries come twice" {
+  var node = start(Saved { number: 3, term: 1, log: log_of([1, 1]) })
+  save = Save { number: 4, term: 2, vote: none, keep: 1, entries: log_of([2]) }
+  message = from(1, 2, append(at(0, 0), [1, 2]))
+  expect node.receive(message) == [:save(save)]
+  expect node.receive(message) == []
+
+  acknowledgment = Instruction.send(to(1, 2, :accepted(at(2, 2))))
+  expect node.confirm(4) == [acknowledgment, acknowledgment]
+}
+
+test "a leader sends commands while it saves them" {
+  var node = elected()
+  proposal = node.propose([[7], []])
+  expect proposal.first == 2 and proposal.term == 1
+  expect proposal.instructions is [:save(save), :send(Message { to: 1, body: :append(sent), .. })]
+    and save.keep == 1
+    and save.entries.map(entry => entry.command) == [some([7]), some([])]
+    and sent.entries == save.entries
+  expect node.propose([]).instructions == []
+}
+
+test "a follower refuses commands, and names the leader once it knows" {
+  var node = start()
+  expect node.propose([[1]]) fails :not_leader(none)
+  _ = node.receive(from(2, 1, append(at(0, 0), [])))
+  expect node.propose([[1]]) fails :not_leader(some(2))
 }

@@ -13,8 +13,12 @@ pub data Config {
   election_ticks: u32 = 10,
   // How often a leader shows that it's alive.
   heartbeat_ticks: u32 = 1,
+  // The most entries that a leader sends a follower without hearing back, and so the most in one
+  // message.
+  max_in_flight: u32 = 1024,
 }
   where id < cluster_size, "the id has to be below the cluster's size",
-    1 <= heartbeat_ticks < election_ticks, "heartbeats have to come sooner than elections"
+    1 <= heartbeat_ticks < election_ticks, "heartbeats have to come sooner than elections",
+    max_in_flight >= 1, "at least one entry has to be allowed in flight"
 
 pub fn Config.is_majority(self, count: Int) -> Bool { 2 * count > @cluster_size }

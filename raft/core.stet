@@ -1,10 +1,11 @@
 // Raft's rules for one copy, as if its disk were instant.
 
-part election
+part election, replication
 
 import ./config { Config, NodeId }
-import ./log { Entry, Index, Position, Term, last_position }
-import ./message { Body, Message }
+import ./log { Entry, Index, Position, Term }
+import ./log { count_present, has_position, last_position, last_possible_match, position_at }
+import ./message { Append, Body, Message, Rejection }
 
 pub type Role = follower | candidate | leader
 
@@ -19,6 +20,8 @@ pub type Core {
   pub readonly leader: NodeId? = none,
   // Which copies have voted for this one. Only a candidate uses it.
   pub readonly votes: List<Bool>,
+  // How far each copy has got, including this one. Only a leader uses it.
+  pub readonly progress: List<Progress> = [],
   // The ticks since the timer was reset, and the number at which an election starts.
   elapsed: Int = 0,
   timeout: Int = 0,
@@ -28,7 +31,8 @@ pub type Core {
 pub data Decision {
   // The log's first `keep` entries are as they were, and any after those are new.
   keep: Index,
-  // A copy sends its own vote to itself, so that it waits for the disk as any other does.
+  // A copy sends its own vote and acknowledgments to itself, so that they wait for the disk as any
+  // others do.
   messages: List<Message>,
 }
 
@@ -38,7 +42,20 @@ pub fn Core.new(config: Config, term: Term, vote: NodeId?, take log: List<Entry>
 
 pub fn Core.tick(edit self, random: u32) -> Decision {
   keep = @log.size
-  Decision { keep, messages: if @role is :leader { [] } else { @tick_election(random) } }
+  if @role is not :leader { return Decision { keep, messages: @tick_election(random) } }
+
+  @elapsed += 1
+  Decision { keep, messages: if @elapsed < @config.heartbeat_ticks { [] } else { @heartbeats() } }
+}
+
+pub fn Core.propose(edit self, commands: [List<u8>]) -> Decision {
+  require @role is :leader
+
+  keep = @log.size
+  if commands.is_empty() { return Decision { keep, messages: [] } }
+
+  entries = commands.map(command => Entry { term: @term, command })
+  Decision { keep, messages: @add_entries(entries) }
 }
 
 pub fn Core.receive(edit self, message: Message) -> Decision {
@@ -52,6 +69,9 @@ pub fn Core.receive(edit self, message: Message) -> Decision {
   match message.body {
     :request_vote(last) => Decision { keep, messages: @consider_vote(message.from, last) }
     :vote(last) => Decision { keep, messages: @count_vote(message.from, last) }
+    :append(append) => @follow(message.from, append)
+    :accepted(position) => Decision { keep, messages: @note_accepted(message.from, position) }
+    :rejected(rejection) => Decision { keep, messages: @note_rejected(message.from, rejection) }
     :outdated => Decision { keep, messages: [] }
   }
 }
@@ -68,8 +88,8 @@ fn Core.enter_term(edit self, term: Term) {
 
 fn Core.answer_outdated(self, message: Message) -> List<Message> {
   match message.body {
-    :request_vote(_) => [@message_to(message.from, :outdated)]
-    :vote(_) | :outdated => []
+    :request_vote(_) | :append(_) => [@message_to(message.from, :outdated)]
+    :vote(_) | :accepted(_) | :rejected(_) | :outdated => []
   }
 }
 

@@ -52,6 +52,9 @@ fn Core.has_won(self) -> Bool {
 fn Core.take_office(edit self) -> List<Message> {
   @role = :leader
   @leader = @config.id
-  @elapsed = 0
-  []
+  progress = Progress { matched: 0, sent: @log.size, is_probing: true }
+  @progress = List.filled(@config.cluster_size, progress)
+
+  // Entries of earlier terms can only be committed along with one of this term.
+  @add_entries([Entry { term: @term, command: none }]) + @heartbeats()
 }

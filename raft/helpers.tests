@@ -3,7 +3,7 @@
 import ./config { ClusterSize, Config, NodeId }
 import ./core { Core }
 import ./log { Entry, Index, Position, Term }
-import ./message { Body, Message }
+import ./message { Append, Body, Message }
 
 pub fn log_of(terms: [Term]) -> List<Entry> { terms.map(term => Entry { term, command: none }) }
 
@@ -28,4 +28,17 @@ pub fn stand(edit core: Core) -> List<Message> {
     messages = core.tick(0).messages
     if not messages.is_empty() { return messages }
   }
+}
+
+// Returns copy 0 of three, just elected in `term`. Its log has `terms`, and then its own entry.
+pub fn leader(term: Term, terms: [Term], max_in_flight: u32 = 1024) -> Core {
+  var core =
+    Core.new(Config { id: 0, cluster_size: 3, max_in_flight }, term - 1, none, log_of(terms))
+  _ = stand(edit core)
+  for voter in [0, 1] { _ = core.receive(from(voter, term, :vote(at(0, 0)))) }
+  core
+}
+
+pub fn append(previous: Position, terms: [Term]) -> Body {
+  :append(Append { previous, entries: log_of(terms) })
 }

@@ -1,7 +1,7 @@
 // What the copies say to each other.
 
 import ./config { NodeId }
-import ./log { Position, Term }
+import ./log { Entry, Index, Position, Term }
 
 // A message may be lost, delayed, reordered or repeated, but not altered.
 pub data Message {
@@ -17,5 +17,24 @@ pub type Body =
   | request_vote(Position)
   // Grants a vote, and says where the voter's log ends.
   | vote(Position)
+  // Entries from the leader. With none, it's a heartbeat.
+  | append(Append)
+  // Acknowledges that the sender has the leader's log on disk, up to this position.
+  | accepted(Position)
+  // Says that the sender's log lacks the position that an append followed on from.
+  | rejected(Rejection)
   // Tells the sender of a request that its term is over.
   | outdated
+
+pub data Append {
+  // The position just before the entries.
+  previous: Position,
+  entries: List<Entry>,
+}
+
+pub data Rejection {
+  // The index of the append's `previous`.
+  index: Index,
+  // The last position in the sender's log at which it could agree with the leader's.
+  hint: Position,
+}

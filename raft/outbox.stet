@@ -50,7 +50,8 @@ pub fn Outbox.carry_out(
   }
 
   for message in take decision.messages {
-    if @confirmed < @issued {
+    // An append promises nothing about the leader's disk, so all the copies can write at once.
+    if @confirmed < @issued and message.body is not :append(_) {
       @held.push(Held { save: @issued, message })
     } else {
       instructions.push(:send(message))

@@ -1,0 +1,107 @@
+// Copying the leader's log to its followers.
+
+part of core
+
+// What a leader knows about one copy's log.
+pub data Progress {
+  // The copy has the leader's log on disk up to here.
+  matched: Index,
+  // The next message to it follows on from here.
+  sent: Index,
+  // The leader is searching for where their logs agree, and sends no entries until it knows.
+  is_probing: Bool,
+}
+
+// Adds entries of this term to a leader's log, and sends them on.
+fn Core.add_entries(edit self, take entries: List<Entry>) -> List<Message> {
+  @log.append(entries)
+
+  var messages: List<Message> = [@message_to(@config.id, :accepted(last_position(@log)))]
+  for peer in 0..@config.cluster_size {
+    if @has_more_for(peer) { messages.push(@next_append(peer)) }
+  }
+
+  messages
+}
+
+// A heartbeat also finds out about lost messages, since a follower that missed one rejects it.
+fn Core.heartbeats(edit self) -> List<Message> {
+  @elapsed = 0
+
+  var messages = List<Message>()
+  for peer in 0..@config.cluster_size {
+    if peer != @config.id { messages.push(@next_append(peer)) }
+  }
+
+  messages
+}
+
+// Returns how far the leader may send before it has to hear from `peer` again.
+fn Core.send_limit(self, peer: NodeId) -> Index {
+  progress = @progress[peer]
+  if progress.is_probing { return progress.sent }
+  max(progress.sent, min(@log.size, progress.matched + Int(@config.max_in_flight)))
+}
+
+fn Core.has_more_for(self, peer: NodeId) -> Bool {
+  peer != @config.id and @progress[peer].sent < @send_limit(peer)
+}
+
+fn Core.next_append(edit self, peer: NodeId) -> Message {
+  start = @progress[peer].sent
+  end = @send_limit(peer)
+  @progress[peer].sent = end
+
+  append = Append { previous: position_at(@log, start), entries: copy @log[start..end] }
+  @message_to(peer, :append(append))
+}
+
+fn Core.follow(edit self, leader: NodeId, append: Append) -> Decision {
+  @role = :follower
+  @leader = leader
+  @elapsed = 0
+
+  var keep = @log.size
+  if not has_position(@log, append.previous) {
+    hint = last_possible_match(@log, append.previous)
+    rejection = Rejection { index: append.previous.index, hint }
+    return Decision { keep, messages: [@message_to(leader, :rejected(rejection))] }
+  }
+
+  // A late message may repeat entries that the log has, and mustn't cut off those after them.
+  present = count_present(@log, append.previous.index, append.entries)
+  if present < append.entries.size {
+    keep = append.previous.index + present
+    @log.truncate(keep)
+    @log.extend(append.entries[present..])
+  }
+
+  end = position_at(@log, append.previous.index + append.entries.size)
+  Decision { keep, messages: [@message_to(leader, :accepted(end))] }
+}
+
+fn Core.note_accepted(edit self, peer: NodeId, position: Position) -> List<Message> {
+  if @role is not :leader { return [] }
+
+  edit progress = @progress[peer]
+  progress.matched = max(progress.matched, position.index)
+  if position.index >= progress.sent {
+    progress.sent = position.index
+    progress.is_probing = false
+  }
+
+  if @has_more_for(peer) { [@next_append(peer)] } else { [] }
+}
+
+fn Core.note_rejected(edit self, peer: NodeId, rejection: Rejection) -> List<Message> {
+  if @role is not :leader { return [] }
+
+  // One lost message gets all those behind it rejected, and only the first needs an answer.
+  edit progress = @progress[peer]
+  if rejection.index <= progress.matched { return [] }
+  if progress.is_probing and rejection.index != progress.sent { return [] }
+
+  progress.sent = max(progress.matched, last_possible_match(@log, rejection.hint).index)
+  progress.is_probing = true
+  [@next_append(peer)]
+}

@@ -1,0 +1,73 @@
+import ./helpers { append, at, follower, from, leader, log_of, stand, to }
+import ./log { Index, Position }
+import ./message { Body, Rejection }
+
+fn rejected(index: Index, hint: Position) -> Body { :rejected(Rejection { index, hint }) }
+
+test "a new leader adds an entry of its own, and asks where its followers are" {
+  var core = leader(3, [1, 2])
+  expect core.log == log_of([1, 2, 3])
+  expect core.tick(0).messages == [to(1, 3, append(at(2, 2), [])), to(2, 3, append(at(2, 2), []))]
+  expect core.receive(from(1, 3, :accepted(at(2, 2)))).messages == [to(1, 3, append(at(2, 2), [3]))]
+}
+
+test "a follower replaces its log from the first entry that differs" {
+  var core = follower(2, [1, 1, 2, 2, 2])
+  decision = core.receive(from(1, 3, append(at(1, 1), [1, 3])))
+  expect core.log == log_of([1, 1, 3]) and decision.keep == 2
+  expect decision.messages == [to(1, 3, :accepted(at(3, 3)))]
+}
+
+test "a late append cuts nothing off, and only its own entries are acknowledged" {
+  var core = follower(1, [1, 1, 1])
+  expect core.receive(from(1, 1, append(at(0, 0), [1]))).messages == [to(1, 1, :accepted(at(1, 1)))]
+  expect core.log == log_of([1, 1, 1])
+}
+
+test "an old leader's entries are turned away" {
+  var core = follower(2, [])
+  expect core.receive(from(1, 1, append(at(0, 0), [1]))).messages == [to(1, 2, :outdated)]
+  expect core.log == [] and core.leader is none
+}
+
+test "a candidate gives way to the leader of its term, and keeps its vote" {
+  var core = follower(0, [])
+  _ = stand(edit core)
+  _ = core.receive(from(1, 1, append(at(0, 0), [])))
+  expect core.role == :follower and core.leader == 1 and core.vote == 0
+}
+
+test "heartbeats put off an election" {
+  var core = follower(1, [])
+  for _ in 0..30 {
+    expect core.tick(0).messages == []
+    _ = core.receive(from(1, 1, append(at(0, 0), [])))
+  }
+}
+
+test "a rejection skips the terms that can't match" {
+  var core = follower(4, [1, 2, 4, 4, 4])
+  reply = core.receive(from(1, 5, append(at(4, 3), []))).messages
+  expect reply == [to(1, 5, rejected(4, at(2, 2)))]
+
+  var boss = leader(5, [1, 3, 3, 3])
+  probe = boss.receive(from(1, 5, rejected(4, at(2, 2)))).messages
+  expect probe == [to(1, 5, append(at(1, 1), []))]
+  expect boss.receive(from(1, 5, rejected(4, at(2, 2)))).messages == []
+}
+
+test "a follower gets no more than max_in_flight entries ahead of its answers" {
+  var core = leader(2, [1, 1, 1, 1], max_in_flight: 2)
+  _ = core.receive(from(1, 2, rejected(4, at(0, 0))))
+  expect core.receive(from(1, 2, :accepted(at(0, 0)))).messages
+    == [to(1, 2, append(at(0, 0), [1, 1]))]
+  expect core.propose([[9]]).messages == [to(0, 2, :accepted(at(6, 2)))]
+  expect core.receive(from(1, 2, :accepted(at(1, 1)))).messages == [to(1, 2, append(at(2, 1), [1]))]
+}
+
+test "late answers don't set a follower back" {
+  var core = leader(2, [1])
+  _ = core.receive(from(1, 2, :accepted(at(2, 2))))
+  expect core.receive(from(1, 2, each(rejected(1, at(0, 0)), :accepted(at(1, 1))))).messages == []
+  expect core.progress[1].matched == 2
+}
