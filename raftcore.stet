@@ -32,6 +32,8 @@ pub data Status {
   leader: NodeId?,
   // Where the log ends, including entries that aren't saved or committed yet.
   last: Position,
+  // The copy knows that the log is settled up to here.
+  commit: Index,
 }
 
 // Where some commands were put. A new leader may still replace them, so a command has only taken
@@ -46,9 +48,10 @@ pub data Proposal {
 // One copy's part in the cluster.
 pub type Node { pub readonly core: Core, pub readonly outbox: Outbox }
 
-// Starts a copy as a follower, from what's on its disk.
-export fn Node.new(config: Config, take saved: Saved) -> Node {
-  outbox = Outbox.new(saved)
+// Starts a copy as a follower, from what's on its disk. `applied` is the last index that the host's
+// own state already includes, or 0 to have the whole log applied again.
+export fn Node.new(config: Config, take saved: Saved, applied: Index) -> Node {
+  outbox = Outbox.new(saved, applied)
   Node { core: Core.new(config, saved.term, saved.vote, take saved.log), outbox }
 }
 
@@ -92,6 +95,7 @@ export fn Node.status(self) -> Status {
     term: @core.term,
     leader: @core.leader,
     last: last_position(@core.log),
+    commit: @core.commit,
   }
 }
 

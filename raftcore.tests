@@ -1,9 +1,11 @@
 import ./raft/helpers { append, at, from, log_of, to }
+import ./raft/log { Entry }
 import ./raft/message { Body }
+import ./raft/outbox { Committed }
 import ./raft/storage { Save }
 
-fn start(take saved: Saved = Saved {}) -> Node {
-  Node.new(Config { id: 0, cluster_size: 3 }, saved)
+fn start(take saved: Saved = Saved {}, applied: Index = 0) -> Node {
+  Node.new(Config { id: 0, cluster_size: 3 }, saved, applied)
 }
 
 fn save_vote(number: Size, term: Term, vote: NodeId?) -> Instruction {
@@ -91,4 +93,36 @@ test "a follower refuses commands, and names the leader once it knows" {
   expect node.propose([[1]]) fails :not_leader(none)
   _ = node.receive(from(2, 1, append(at(0, 0), [])))
   expect node.propose([[1]]) fails :not_leader(some(2))
+}
+
+fn apply(index: Index, term: Term) -> Instruction {
+  :apply(Committed { index, entry: Entry { term, command: none } })
+}
+
+test "a leader counts itself only once its own save is confirmed" {
+  var node = elected()
+  expect node.receive(from(1, 1, :accepted(at(1, 1)))) == [apply(1, 1)]
+  _ = node.propose([[7]])
+  _ = node.propose([[8]])
+  expect node.receive(from(1, 1, :accepted(at(3, 1)))) == []
+  expect node.confirm(3) == [:apply(Committed { index: 2, entry: Entry { term: 1, command: [7] } })]
+  expect node.confirm(4) == [:apply(Committed { index: 3, entry: Entry { term: 1, command: [8] } })]
+}
+
+test "two followers can commit an entry while the leader's disk is stuck" {
+  var node = elected()
+  _ = node.propose([[7]])
+  _ = node.receive(from(1, 1, :accepted(at(2, 1))))
+  expect node.status().commit == 1
+  _ = node.receive(from(2, 1, :accepted(at(2, 1))))
+  expect node.status().commit == 2
+}
+
+test "a restarted copy applies only what the host hasn't" {
+  var node = start(Saved { number: 1, term: 1, log: log_of([1]) }, applied: 2)
+  expect node.receive(from(1, 1, append(at(1, 1), [1, 1, 1], commit: 4)))
+      is [:save(_), third, fourth]
+    and third == apply(3, 1)
+    and fourth == apply(4, 1)
+  expect node.receive(from(1, 1, append(at(4, 1), [], commit: 4))) == []
 }

@@ -3,7 +3,7 @@
 part election, replication
 
 import ./config { Config, NodeId }
-import ./log { Entry, Index, Position, Term }
+import ./log { Entry, Index, Position, Term, term_at }
 import ./log { count_present, has_position, last_position, last_possible_match, position_at }
 import ./message { Append, Body, Message, Rejection }
 
@@ -15,6 +15,8 @@ pub type Core {
   // The candidate that this copy voted for in this term.
   pub readonly vote: NodeId?,
   pub readonly log: List<Entry>,
+  // The entries up to here are known to be settled for good.
+  pub readonly commit: Index = 0,
   pub readonly role: Role = :follower,
   // The leader of this term, if it's known.
   pub readonly leader: NodeId? = none,

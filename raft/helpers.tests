@@ -39,6 +39,6 @@ pub fn leader(term: Term, terms: [Term], max_in_flight: u32 = 1024) -> Core {
   core
 }
 
-pub fn append(previous: Position, terms: [Term]) -> Body {
-  :append(Append { previous, entries: log_of(terms) })
+pub fn append(previous: Position, terms: [Term], commit: Index = 0) -> Body {
+  :append(Append { previous, entries: log_of(terms), commit })
 }

@@ -30,6 +30,8 @@ pub data Append {
   // The position just before the entries.
   previous: Position,
   entries: List<Entry>,
+  // The leader's log is committed up to here.
+  commit: Index,
 }
 
 pub data Rejection {

@@ -3,7 +3,7 @@
 
 import ./config { NodeId }
 import ./core { Core, Decision }
-import ./log { Term }
+import ./log { Entry, Index, Term }
 import ./message { Message }
 import ./storage { Save, Saved }
 
@@ -14,6 +14,10 @@ pub type Instruction =
   | save(Save)
   // Try to deliver this to the copy that it names.
   | send(Message)
+  // Apply this entry's command, if it has one. It's settled, and comes next in the log.
+  | apply(Committed)
+
+pub data Committed { index: Index, entry: Entry }
 
 // A message that's waiting for the save with this number.
 pub data Held { save: Size, message: Message }
@@ -25,12 +29,21 @@ pub type Outbox {
   // The term and the vote in the last save that was asked for.
   pub readonly term: Term,
   pub readonly vote: NodeId?,
+  // The last index that the host has applied, or been told to. After a restart it may be ahead of
+  // the log, since a majority can commit an entry before this copy has saved it.
+  pub readonly applied: Index,
   // The oldest is first.
   pub readonly held: List<Held> = [],
 }
 
-pub fn Outbox.new(saved: Saved) -> Outbox {
-  Outbox { issued: saved.number, confirmed: saved.number, term: saved.term, vote: saved.vote }
+pub fn Outbox.new(saved: Saved, applied: Index) -> Outbox {
+  Outbox {
+    issued: saved.number,
+    confirmed: saved.number,
+    term: saved.term,
+    vote: saved.vote,
+    applied,
+  }
 }
 
 // Adds the instructions that carry out a decision which `core` has just made.
@@ -40,22 +53,40 @@ pub fn Outbox.carry_out(
   take decision: Decision,
   edit instructions: List<Instruction>,
 ) {
-  if core.term != @term or core.vote != @vote or decision.keep < core.log.size {
-    @issued += 1
-    @term = core.term
-    @vote = core.vote
-    entries = copy core.log[decision.keep..]
-    save = Save { number: @issued, term: @term, vote: @vote, keep: decision.keep, entries }
-    instructions.push(:save(save))
-  }
+  @save_changes(core, decision.keep, edit instructions)
+  @send_or_hold(take decision.messages, edit instructions)
+  @apply_committed(core, edit instructions)
+}
 
-  for message in take decision.messages {
+fn Outbox.save_changes(edit self, core: Core, keep: Index, edit instructions: List<Instruction>) {
+  if core.term == @term and core.vote == @vote and keep == core.log.size { return }
+
+  @issued += 1
+  @term = core.term
+  @vote = core.vote
+  save = Save { number: @issued, term: @term, vote: @vote, keep, entries: copy core.log[keep..] }
+  instructions.push(:save(save))
+}
+
+fn Outbox.send_or_hold(
+  edit self,
+  take messages: List<Message>,
+  edit instructions: List<Instruction>,
+) {
+  for message in take messages {
     // An append promises nothing about the leader's disk, so all the copies can write at once.
     if @confirmed < @issued and message.body is not :append(_) {
       @held.push(Held { save: @issued, message })
     } else {
       instructions.push(:send(message))
     }
+  }
+}
+
+fn Outbox.apply_committed(edit self, core: Core, edit instructions: List<Instruction>) {
+  while @applied < core.commit {
+    instructions.push(:apply(Committed { index: @applied + 1, entry: core.log[@applied] }))
+    @applied += 1
   }
 }
 

@@ -1,4 +1,4 @@
-// Copying the leader's log to its followers.
+// Copying the leader's log to its followers, and deciding how much of it is committed.
 
 part of core
 
@@ -52,8 +52,8 @@ fn Core.next_append(edit self, peer: NodeId) -> Message {
   end = @send_limit(peer)
   @progress[peer].sent = end
 
-  append = Append { previous: position_at(@log, start), entries: copy @log[start..end] }
-  @message_to(peer, :append(append))
+  previous = position_at(@log, start)
+  @message_to(peer, :append(Append { previous, entries: copy @log[start..end], commit: @commit }))
 }
 
 fn Core.follow(edit self, leader: NodeId, append: Append) -> Decision {
@@ -76,7 +76,9 @@ fn Core.follow(edit self, leader: NodeId, append: Append) -> Decision {
     @log.extend(append.entries[present..])
   }
 
+  // Any entries past the message's end may still differ from the leader's.
   end = position_at(@log, append.previous.index + append.entries.size)
+  @commit = max(@commit, min(append.commit, end.index))
   Decision { keep, messages: [@message_to(leader, :accepted(end))] }
 }
 
@@ -90,7 +92,22 @@ fn Core.note_accepted(edit self, peer: NodeId, position: Position) -> List<Messa
     progress.is_probing = false
   }
 
+  @advance_commit()
   if @has_more_for(peer) { [@next_append(peer)] } else { [] }
+}
+
+fn Core.advance_commit(edit self) {
+  for peer in 0..@config.cluster_size {
+    index = @progress[peer].matched
+    if index > @commit and @can_commit(index) { @commit = index }
+  }
+}
+
+// An entry of an earlier term could still be replaced, however many copies have it (figure 8 of the
+// Raft paper).
+fn Core.can_commit(self, index: Index) -> Bool {
+  term_at(@log, index) == @term
+    and @config.is_majority(@progress.count(progress => progress.matched >= index))
 }
 
 fn Core.note_rejected(edit self, peer: NodeId, rejection: Rejection) -> List<Message> {

@@ -71,3 +71,22 @@ test "late answers don't set a follower back" {
   expect core.receive(from(1, 2, each(rejected(1, at(0, 0)), :accepted(at(1, 1))))).messages == []
   expect core.progress[1].matched == 2
 }
+
+test "an old term's entry is only committed along with one of the leader's own" {
+  var core = leader(4, [1, 2])
+  for peer in 0..3 { _ = core.receive(from(peer, 4, :accepted(at(2, 2)))) }
+  expect core.commit == 0
+  _ = core.receive(from(1, 4, :accepted(at(3, 4))))
+  _ = core.receive(from(1, 4, :accepted(at(3, 4))))
+  expect core.commit == 0
+  _ = core.receive(from(2, 4, :accepted(at(3, 4))))
+  expect core.commit == 3
+}
+
+test "a follower commits only what it has compared with the leader, and never goes back" {
+  var core = follower(1, [1, 1, 1])
+  _ = core.receive(from(1, 2, append(at(1, 1), [], commit: 3)))
+  expect core.commit == 1
+  _ = core.receive(from(1, 2, append(at(0, 0), [], commit: 0)))
+  expect core.commit == 1
+}

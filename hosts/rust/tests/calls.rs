@@ -2,7 +2,7 @@
 use stet_raftcore::{stet, Body, Config, Instruction, Message, Node, Position, Problem, Saved};
 
 fn start() -> Node {
-    Node::new(&Config::with_defaults(0, 3), &Saved::with_defaults()).unwrap()
+    Node::new(&Config::with_defaults(0, 3), &Saved::with_defaults(), 0).unwrap()
 }
 
 #[test]
@@ -27,6 +27,6 @@ fn a_refusal_arrives_as_a_problem() {
 fn a_bad_config_is_rejected() {
     let hasty = Config { election_ticks: 1, ..Config::with_defaults(0, 3) };
     for config in [Config::with_defaults(0, 4), Config::with_defaults(3, 3), hasty] {
-        assert!(Node::new(&config, &Saved::with_defaults()).is_err());
+        assert!(Node::new(&config, &Saved::with_defaults(), 0).is_err());
     }
 }
