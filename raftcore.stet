@@ -3,7 +3,7 @@
 
 import ./raft/config { Config, NodeId }
 import ./raft/core { Core, Decision, Role }
-import ./raft/log { Index, Position, Term, last_position }
+import ./raft/log { Index, Position, Term, last_position, last_term }
 import ./raft/message { Message }
 import ./raft/outbox { Instruction, Outbox }
 import ./raft/storage { Saved }
@@ -14,6 +14,16 @@ pub type Problem =
   | not_leader(NodeId?)
   // The copy hasn't asked for a save with this number.
   | unknown_save(Size)
+  // The message isn't for this copy, or isn't from another copy in its cluster.
+  | misaddressed
+  // The terms in the message or the saved state are out of order, or the saved vote is for a
+  // stranger.
+  | malformed
+  // The message shows a second leader in this term, would replace a committed entry, or
+  // acknowledges one that doesn't exist. Some host has lost saved data, or two clusters are mixed.
+  | contradiction
+  // The term can't go any higher. Only damaged input gets it this far.
+  | out_of_terms
 
 Problem is Shown {
   fn text(self) -> Text {
@@ -21,6 +31,10 @@ Problem is Shown {
       :not_leader(some(leader)) => "the leader is copy {leader}"
       :not_leader(none) => "no leader is known yet"
       :unknown_save(number) => "save {number} hasn't been asked for"
+      :misaddressed => "the message isn't to this copy from one of its peers"
+      :malformed => "no copy could have written this message or saved state"
+      :contradiction => "the message contradicts this copy's log or its leadership"
+      :out_of_terms => "the term can't go any higher"
     }
   }
 }
@@ -50,13 +64,17 @@ pub type Node { pub readonly core: Core, pub readonly outbox: Outbox }
 
 // Starts a copy as a follower, from what's on its disk. `applied` is the last index that the host's
 // own state already includes, or 0 to have the whole log applied again.
-export fn Node.new(config: Config, take saved: Saved, applied: Index) -> Node {
+export fn Node.new(config: Config, take saved: Saved, applied: Index) -> Node fails Problem {
+  if not saved.is_well_formed(config) { fail :malformed }
+
   outbox = Outbox.new(saved, applied)
   Node { core: Core.new(config, saved.term, saved.vote, take saved.log), outbox }
 }
 
 // Call this at a steady rate, with a fresh random number each time.
-export fn Node.tick(edit self, random: u32) -> List<Instruction> {
+export fn Node.tick(edit self, random: u32) -> List<Instruction> fails Problem {
+  if @core.term == last_term { fail :out_of_terms }
+
   // A candidate's requests are still waiting for its disk, so standing again wouldn't help.
   if @core.role is :candidate and @outbox.confirmed < @outbox.issued { return [] }
 
@@ -64,7 +82,11 @@ export fn Node.tick(edit self, random: u32) -> List<Instruction> {
 }
 
 // Handles a message from another copy.
-export fn Node.receive(edit self, message: Message) -> List<Instruction> {
+export fn Node.receive(edit self, message: Message) -> List<Instruction> fails Problem {
+  if not @core.is_from_peer(message) { fail :misaddressed }
+  if not message.is_well_formed() { fail :malformed }
+  if @core.is_contradicted_by(message) { fail :contradiction }
+
   @instructions_for(@core.receive(message))
 }
 

@@ -126,3 +126,70 @@ test "a restarted copy applies only what the host hasn't" {
     and fourth == apply(4, 1)
   expect node.receive(from(1, 1, append(at(4, 1), [], commit: 4))) == []
 }
+
+fn expect_refusal(node: Node, message: Message, problem: Problem) {
+  var after = copy node
+  expect after.receive(message) fails problem
+  expect after == node
+}
+
+test "a message from a stranger, or for someone else, is refused" {
+  expect_refusal(start(), from(each(0, 3), 1, request), :misaddressed)
+  expect_refusal(start(), Message { from: 1, to: 2, term: 1, body: request }, :misaddressed)
+}
+
+test "a message whose terms are out of order is refused" {
+  expect_refusal(start(), from(1, 0, request), :malformed)
+  for body in [
+    append(at(0, 0), [2, 1]),
+    append(at(0, 0), [3]),
+    append(at(0, 0), [0]),
+    append(at(1, 2), [1]),
+    append(at(1, 3), []),
+  ] {
+    expect_refusal(start(), from(1, 2, body), :malformed)
+  }
+}
+
+test "a committed entry is never replaced" {
+  var node = start()
+  _ = node.receive(from(1, 2, append(at(0, 0), [1, 2, 2], commit: 2)))
+  expect_refusal(
+    node,
+    from(2, 3, each(append(at(1, 1), [3]), append(at(2, 3), []))),
+    :contradiction,
+  )
+  expect node.receive(from(2, 1, append(at(1, 1), [1]))) succeeds
+  expect node.receive(from(2, 3, append(at(2, 2), [3]))) succeeds
+}
+
+test "a leader refuses a rival in its term, and an acknowledgment of what it never wrote" {
+  body = each(append(at(0, 0), []), :accepted(at(2, 1)), :accepted(at(1, 0)))
+  expect_refusal(elected(), from(2, 1, body), :contradiction)
+}
+
+test "a copy doesn't start from a state that none could have saved" {
+  expect start(Saved { term: 1, vote: 3 }) fails :malformed
+  expect start(Saved { term: 2, log: log_of(each([3], [0], [2, 1])) }) fails :malformed
+}
+
+test "the last term doesn't wrap around" {
+  var node = start()
+  _ = node.receive(from(1, last_term, :outdated))
+  expect node.tick(0) fails :out_of_terms
+}
+
+test "no messages crash a copy, and those that it refuses change nothing" (
+  messages: List<Message>,
+) {
+  var node = each(start(), elected())
+  for message in messages {
+    before = copy node
+    _ = node.receive(Message { ..message, to: 0 }) catch _ {
+      expect node == before
+      continue
+    }
+
+    _ = node.confirm(node.outbox.issued)
+  }
+}

@@ -1,6 +1,6 @@
 // Raft's rules for one copy, as if its disk were instant.
 
-part election, replication
+part election, replication, screening
 
 import ./config { Config, NodeId }
 import ./log { Entry, Index, Position, Term, term_at }

@@ -3,6 +3,8 @@
 // An election term. Terms start at 1, and 0 means "before any election".
 pub type Term = Size
 
+pub const last_term = 1 << 56
+
 // A place in the log. The first entry is at 1, and 0 means "before the first entry".
 pub type Index = Size
 
@@ -37,6 +39,13 @@ pub fn last_position(log: [Entry]) -> Position { position_at(log, log.size) }
 
 pub fn has_position(log: [Entry], position: Position) -> Bool {
   position.index <= log.size and term_at(log, position.index) == position.term
+}
+
+// True if the entries' terms never fall, and stay within these bounds.
+pub fn are_terms_in_order(entries: [Entry], lowest: Term, highest: Term) -> Bool {
+  every at, entry in entries {
+    lowest <= entry.term <= highest and (at == 0 or entries[at - 1].term <= entry.term)
+  }
 }
 
 // Returns the last position at which `log` could agree with a log that has `other`. Terms never

@@ -1,7 +1,7 @@
 // What the copies say to each other.
 
 import ./config { NodeId }
-import ./log { Entry, Index, Position, Term }
+import ./log { Entry, Index, Position, Term, are_terms_in_order }
 
 // A message may be lost, delayed, reordered or repeated, but not altered.
 pub data Message {
@@ -39,4 +39,11 @@ pub data Rejection {
   index: Index,
   // The last position in the sender's log at which it could agree with the leader's.
   hint: Position,
+}
+
+pub fn Message.is_well_formed(self) -> Bool {
+  if @term == 0 { return false }
+  :append(append) = @body else return true
+  append.previous.term <= @term
+    and are_terms_in_order(append.entries, max(append.previous.term, 1), @term)
 }

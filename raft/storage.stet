@@ -1,7 +1,7 @@
 // What a copy keeps on disk.
 
-import ./config { NodeId }
-import ./log { Entry, Index, Term }
+import ./config { Config, NodeId }
+import ./log { Entry, Index, Term, are_terms_in_order }
 
 // All that a copy needs in order to restart. The default is a copy that has never run.
 pub data Saved {
@@ -10,6 +10,11 @@ pub data Saved {
   term: Term = 0,
   vote: NodeId? = none,
   log: List<Entry> = [],
+}
+
+pub fn Saved.is_well_formed(self, config: Config) -> Bool {
+  if @vote is some(candidate) and candidate >= config.cluster_size { return false }
+  are_terms_in_order(@log, 1, @term)
 }
 
 // One change to a `Saved`: replace its number, term and vote, cut its log down to `keep` entries,

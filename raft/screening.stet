@@ -1,0 +1,25 @@
+// Spotting messages that no copy of this cluster could have sent. They come from a host's mistake,
+// such as crossed connections or a lost disk, and acting on one could corrupt the log.
+
+part of core
+
+pub fn Core.is_from_peer(self, message: Message) -> Bool {
+  message.to == @config.id and message.from != @config.id and message.from < @config.cluster_size
+}
+
+// True if the message can't be squared with what this copy knows for certain.
+pub fn Core.is_contradicted_by(self, message: Message) -> Bool {
+  is_own_reign = @role is :leader and message.term == @term
+  match message.body {
+    :append(append) => is_own_reign or (message.term >= @term and @would_undo_commit(append))
+    :accepted(position) => is_own_reign and not has_position(@log, position)
+    :request_vote(_) | :vote(_) | :rejected(_) | :outdated => false
+  }
+}
+
+fn Core.would_undo_commit(self, append: Append) -> Bool {
+  if not has_position(@log, append.previous) { return append.previous.index <= @commit }
+
+  present = count_present(@log, append.previous.index, append.entries)
+  present < append.entries.size and append.previous.index + present < @commit
+}
