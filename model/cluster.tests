@@ -1,0 +1,180 @@
+// Runs clusters through random trouble. The checks use only what the hosts can see.
+
+import random
+import ../raft/config { ClusterSize }
+import ../raft/log { Entry }
+
+type Run {
+  cluster: Cluster,
+  rng: random.Rng,
+  // The positions in `cluster.sent` of the messages that are on their way.
+  in_flight: List<Size> = [],
+  is_cut_off: List<Bool>,
+  // The last index that each host has applied, and the entry that was first applied at each index.
+  applied: List<Size>,
+  settled: List<Entry> = [],
+  // Whom each copy voted for in each term, and who led each term.
+  votes: Map<(Size, Size), Size> = Map(),
+  leaders: Map<Size, Size> = Map(),
+  commands_made: u32 = 0,
+}
+
+type Event = tick | deliver(Size) | propose(List<u8>) | confirm(Size)
+
+fn Run.new(seed: u64, cluster_size: ClusterSize) -> Run {
+  var rng = random.new(seed)
+  max_in_flight = u32(1 + rng.below(4))
+  Run {
+    cluster: Cluster.new(Config { id: 0, cluster_size, election_ticks: 5, max_in_flight }),
+    rng,
+    is_cut_off: List.filled(cluster_size, false),
+    applied: List.filled(cluster_size, Size(0)),
+  }
+}
+
+// No call is refused, since these hosts make no mistakes.
+fn Run.perform(edit self, id: Size, event: Event) {
+  sent_before = @cluster.sent.size
+  applied_before = @cluster.applied.size
+  match event {
+    :tick => @cluster.tick(id, u32.wrap(@rng.next()))
+    :deliver(at) => @cluster.deliver(id, at)
+    :propose(command) => @cluster.propose(id, [command])
+    :confirm(number) => @cluster.confirm(id, number)
+  }
+
+  for at in sent_before..@cluster.sent.size {
+    @check_sent(id, @cluster.sent[at])
+    @in_flight.push(at)
+  }
+
+  for at in applied_before..@cluster.applied.size { @check_applied(id, @cluster.applied[at]) }
+}
+
+fn Run.check_sent(edit self, id: Size, message: Message) {
+  expect message.from == id and message.to != id
+
+  machine = @cluster.machines[id]
+  on_disk = machine.states[..=machine.confirmed]
+  match message.body {
+    :vote(_) | :request_vote(_) => {
+      candidate = if message.body is :vote(_) { message.to } else { id }
+      expect @votes.get_or_insert((id, message.term), candidate) == candidate
+      expect on_disk.any(disk => disk.term == message.term and disk.vote == candidate)
+    }
+    :accepted(end) => {
+      expect on_disk.any(disk => {
+        disk.term == message.term
+          and (end.index == 0 or disk.log.get(end.index - 1)?.term == end.term)
+      })
+    }
+    :append(_) => { expect @leaders.get_or_insert(message.term, id) == id }
+    :rejected(_) | :outdated => {}
+  }
+}
+
+fn Run.check_applied(edit self, id: Size, committed: Committed) {
+  @applied[id] += 1
+  expect committed.index == @applied[id]
+  if committed.index > @settled.size { @settled.push(committed.entry) }
+  expect @settled[committed.index - 1] == committed.entry
+
+  holders = @cluster.machines.count(machine => {
+    machine.states[machine.confirmed].log.get(committed.index - 1) == committed.entry
+  })
+
+  expect 2 * holders > @cluster.machines.size
+}
+
+fn Run.deliver(edit self, at: Size) {
+  message = @cluster.sent[at]
+  if not @is_cut_off[message.from] and not @is_cut_off[message.to] {
+    @perform(message.to, :deliver(at))
+  }
+}
+
+fn Run.is_leader(self, id: Size) -> Bool { @cluster.machines[id].node.status().role is :leader }
+
+fn Run.new_command(edit self) -> List<u8> {
+  @commands_made += 1
+  copy @commands_made.be_bytes()[..]
+}
+
+fn Run.take_random_step(edit self) {
+  id = @rng.below(@cluster.machines.size)
+  unconfirmed = (@cluster.machines[id].confirmed, @cluster.machines[id].states.size - 1)
+  match @rng.below(200) {
+    0..=89 => if not @in_flight.is_empty() {
+      at = @in_flight.swap_remove(@rng.below(@in_flight.size))
+      if @rng.below(10) > 0 { @deliver(at) }
+    }
+    90..=95 => if not @cluster.sent.is_empty() { @deliver(@rng.below(@cluster.sent.size)) }
+    96..=139 => @perform(id, :confirm(@rng.between(unconfirmed.0, unconfirmed.1)))
+    140..=174 => @perform(id, :tick)
+    175..=192 => if @is_leader(id) { @perform(id, :propose(@new_command())) }
+    193..=196 => @is_cut_off[id] = @rng.below(3) == 0
+    else => {
+      if @rng.below(2) == 0 { @applied[id] = 0 }
+      @cluster.restart(id, @rng.between(unconfirmed.0, unconfirmed.1), @applied[id])
+    }
+  }
+}
+
+// Ticks each copy once, and then lets the disks and the network finish their work.
+fn Run.take_calm_round(edit self) {
+  for id in 0..@cluster.machines.size { @perform(id, :tick) }
+  loop {
+    for id in 0..@cluster.machines.size {
+      @perform(id, :confirm(@cluster.machines[id].states.size - 1))
+    }
+
+    if @in_flight.is_empty() { return }
+    for at in replace(edit @in_flight, []) { @deliver(at) }
+  }
+}
+
+// Lets only `count` copies reach each other, and expects them all to apply a new command.
+fn Run.expect_recovery(edit self, count: Size) {
+  var ids = List.filled_by(@cluster.machines.size, id => id)
+  @rng.shuffle(edit ids)
+  for at, id in ids { @is_cut_off[id] = at >= count }
+  for _ in 0..100 { @take_calm_round() }
+
+  leaders = ids[..count].filter(id => @is_leader(id))
+  expect leaders.size == 1
+  command = @new_command()
+  @perform(leaders[0], :propose(command))
+  for _ in 0..2 { @take_calm_round() }
+  expect @settled.last()?.command == command
+  expect ids[..count].all(id => @applied[id] == @settled.size)
+}
+
+test "the rules hold through lost messages and power cuts, and any majority recovers" (seed: u64) {
+  set_time_limit(120s)
+  cluster_size = each(3, 5)
+  var run = Run.new(seed, cluster_size)
+  for _ in 0..3000 { run.take_random_step() }
+  run.expect_recovery(cluster_size / 2 + 1)
+  run.expect_recovery(cluster_size)
+}
+
+test "the random trouble is enough to change leaders and overwrite logs" {
+  var run = Run.new(1, 3)
+  for _ in 0..10_000 { run.take_random_step() }
+  expect run.leaders.size >= 10 and run.settled.size >= 30
+  expect run.cluster.machines.any(machine => {
+    states = machine.states
+    any at in 1..states.size { not states[at].log.starts_with(states[at - 1].log) }
+  })
+}
+
+test "a minority applies nothing" (seed: u64) {
+  var run = Run.new(seed, 5)
+  run.expect_recovery(5)
+  settled = run.settled.size
+  leader = [0, 1, 2, 3, 4].first_where(id => run.is_leader(id)) else panic("there's a leader")
+  for step in 2..5 { run.is_cut_off[(leader + step) % 5] = true }
+  run.perform(leader, :propose([1]))
+  for _ in 0..30 { run.take_calm_round() }
+  expect run.settled.size == settled
+}
