@@ -1,6 +1,7 @@
 #!/bin/sh
-# Builds the crate, and runs the Rust caller's tests against it.
+# Builds the crate, and runs the Rust caller and its tests.
 set -eu
 
 stet build --lib rust raftcore.stet -o dist/rust
-cargo test --offline --quiet --manifest-path hosts/rust/Cargo.toml
+cargo test --release --offline --quiet --manifest-path hosts/rust/Cargo.toml
+cargo run --release --offline --quiet --manifest-path hosts/rust/Cargo.toml

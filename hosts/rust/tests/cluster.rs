@@ -1,0 +1,78 @@
+//! Whole clusters, run through the built library.
+use raftcore_demo::{Cluster, Result};
+
+fn values(cluster: &Cluster, key: &str) -> Vec<Option<String>> {
+    cluster.replicas.iter().flatten().map(|replica| replica.store.get(key).cloned()).collect()
+}
+
+#[test]
+fn five_copies_carry_on_without_two_but_not_without_three() -> Result<()> {
+    let mut cluster = Cluster::new(5, 7)?;
+    for _ in 0..2 {
+        let leader = cluster.wait_for_leader()?;
+        cluster.power_off(leader);
+    }
+    let leader = cluster.wait_for_leader()?;
+    cluster.propose(leader, &["a=1"])?;
+    cluster.run(2)?;
+    assert_eq!(values(&cluster, "a"), vec![Some("1".into()); 3]);
+
+    cluster.power_off(leader);
+    assert!(cluster.wait_for_leader().is_err());
+    Ok(())
+}
+
+#[test]
+fn an_applied_command_survives_a_power_cut_everywhere() -> Result<()> {
+    let mut cluster = Cluster::new(3, 2)?;
+    let leader = cluster.wait_for_leader()?;
+    cluster.propose(leader, &["a=1"])?;
+    cluster.run(1)?;
+    cluster.propose(leader, &["a=2"])?;
+    cluster.deliver_messages()?; // Every copy has this one, but none has saved it.
+    assert_eq!(values(&cluster, "a"), vec![Some("1".into()); 3]);
+
+    for id in 0..3 {
+        cluster.power_off(id);
+        cluster.power_on(id)?;
+    }
+    cluster.run(100)?;
+    assert_eq!(values(&cluster, "a"), vec![Some("1".into()); 3]);
+    Ok(())
+}
+
+#[test]
+fn a_command_that_only_an_old_leader_saved_is_replaced() -> Result<()> {
+    let mut cluster = Cluster::new(3, 3)?;
+    let old = cluster.wait_for_leader()?;
+    let others = [(old + 1) % 3, (old + 2) % 3];
+    others.iter().for_each(|&id| cluster.power_off(id));
+    cluster.propose(old, &["lost=1", "lost=2", "lost=3"])?;
+    cluster.run(5)?;
+
+    cluster.power_off(old);
+    others.iter().try_for_each(|&id| cluster.power_on(id))?;
+    let new = cluster.wait_for_leader()?;
+    cluster.propose(new, &["kept=1"])?;
+    cluster.power_on(old)?;
+    cluster.run(3)?;
+    assert_eq!(values(&cluster, "lost"), vec![None; 3]);
+    assert_eq!(values(&cluster, "kept"), vec![Some("1".into()); 3]);
+    Ok(())
+}
+
+#[test]
+fn a_copy_catches_up_on_a_million_commands() -> Result<()> {
+    let mut cluster = Cluster::new(5, 4)?;
+    cluster.power_off(4);
+    let leader = cluster.wait_for_leader()?;
+    for batch in 0..10_000 {
+        let commands: Vec<_> = (0..100).map(|key| format!("{key}={batch}")).collect();
+        cluster.propose(leader, &commands)?;
+        cluster.run(1)?;
+    }
+    cluster.power_on(4)?;
+    cluster.run(2)?;
+    assert_eq!(values(&cluster, "99"), vec![Some("9999".into()); 5]);
+    Ok(())
+}
