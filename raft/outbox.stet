@@ -33,7 +33,7 @@ pub type Outbox {
   // the log, since a majority can commit an entry before this copy has saved it.
   pub readonly applied: Index,
   // The oldest is first.
-  pub readonly held: List<Held> = [],
+  pub readonly held: Deque<Held> = Deque(),
 }
 
 pub fn Outbox.new(saved: Saved, applied: Index) -> Outbox {
@@ -76,7 +76,7 @@ fn Outbox.send_or_hold(
   for message in take messages {
     // An append promises nothing about the leader's disk, so all the copies can write at once.
     if @confirmed < @issued and message.body is not :append(_) {
-      @held.push(Held { save: @issued, message })
+      @held.push_back(Held { save: @issued, message })
     } else {
       instructions.push(:send(message))
     }
@@ -95,17 +95,15 @@ fn Outbox.apply_committed(edit self, core: Core, edit instructions: List<Instruc
 pub fn Outbox.release(edit self, number: Size, edit instructions: List<Instruction>) -> Message? {
   @confirmed = max(@confirmed, number)
 
-  var own: Message? = none, count = 0
-  for held in @held {
-    if held.save > @confirmed { break }
-    count += 1
+  var own: Message? = none
+  while not @held.is_empty() and @held[0].save <= @confirmed {
+    held = @held.pop_front() else never
     if held.message.to == held.message.from {
-      own = held.message
+      own = take held.message
     } else {
-      instructions.push(:send(held.message))
+      instructions.push(:send(take held.message))
     }
   }
 
-  @held.remove_range(0, count)
   own
 }

@@ -30,3 +30,17 @@ fn a_bad_config_is_rejected() {
         assert!(Node::new(&config, &Saved::with_defaults(), 0).is_err());
     }
 }
+
+#[test]
+fn a_long_backlog_of_saves_is_confirmed_one_at_a_time() {
+    let mut node = start();
+    let backlog = 200_000;
+    for term in 1..=backlog {
+        let body = Body::RequestVote(Position { index: 0, term: 0 });
+        node.receive(&Message { from: 1, to: 0, term, body }).unwrap();
+    }
+    for number in 1..=backlog {
+        let instructions = node.confirm(number).unwrap();
+        assert!(matches!(&instructions[..], [Instruction::Send(vote)] if vote.term == number));
+    }
+}
