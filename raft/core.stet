@@ -3,9 +3,10 @@
 part election, replication, screening
 
 import ./config { Config, NodeId }
-import ./log { Entry, Index, Position, Term, term_at }
+import ./log { Entry, Index, Position, Term, last_term, term_at }
 import ./log { count_present, has_position, last_position, last_possible_match, position_at }
 import ./message { Append, Body, Message, Rejection }
+import ./steps { is_kept, is_step, may_send, may_send_all }
 
 pub type Role = follower | candidate | leader
 
@@ -28,6 +29,11 @@ pub type Core {
   elapsed: Int = 0,
   timeout: Int = 0,
 }
+  claim @commit <= @log.size, @votes.size == @config.cluster_size
+  claim if @role is :leader {
+    @progress.size == @config.cluster_size
+      and every progress in @progress { progress.matched <= progress.sent <= @log.size }
+  }
 
 // What the rules decided about one event.
 pub data Decision {
@@ -43,6 +49,10 @@ pub fn Core.new(config: Config, term: Term, vote: NodeId?, take log: List<Entry>
 }
 
 pub fn Core.tick(edit self, random: u32) -> Decision {
+  require @term < last_term
+  claim is_step(old self, none, self)
+  claim is_kept(old @log, @log, result.keep), may_send_all(self, result.messages)
+
   keep = @log.size
   if @role is not :leader { return Decision { keep, messages: @tick_election(random) } }
 
@@ -52,6 +62,8 @@ pub fn Core.tick(edit self, random: u32) -> Decision {
 
 pub fn Core.propose(edit self, commands: [List<u8>]) -> Decision {
   require @role is :leader
+  claim is_step(old self, none, self)
+  claim is_kept(old @log, @log, result.keep), may_send_all(self, result.messages)
 
   keep = @log.size
   if commands.is_empty() { return Decision { keep, messages: [] } }
@@ -61,6 +73,12 @@ pub fn Core.propose(edit self, commands: [List<u8>]) -> Decision {
 }
 
 pub fn Core.receive(edit self, message: Message) -> Decision {
+  require message.from < @config.cluster_size
+  proved require message.from != @config.id or message.body is not :append(_)
+  proved require not @is_contradicted_by(message)
+  claim is_step(old self, message, self)
+  claim is_kept(old @log, @log, result.keep), may_send_all(self, result.messages)
+
   keep = @log.size
   if message.term < @term {
     return Decision { keep, messages: @answer_outdated(message) }

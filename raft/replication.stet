@@ -57,6 +57,8 @@ fn Core.next_append(edit self, peer: NodeId) -> Message {
 }
 
 fn Core.follow(edit self, leader: NodeId, append: Append) -> Decision {
+  proved require not @would_undo_commit(append)
+
   @role = :follower
   @leader = leader
   @elapsed = 0
@@ -83,6 +85,8 @@ fn Core.follow(edit self, leader: NodeId, append: Append) -> Decision {
 }
 
 fn Core.note_accepted(edit self, peer: NodeId, position: Position) -> List<Message> {
+  proved require peer < @config.cluster_size, @role is not :leader or position.index <= @log.size
+
   if @role is not :leader { return [] }
 
   edit progress = @progress[peer]
