@@ -6,6 +6,8 @@ import ./raft/core { Core, Decision, Role }
 import ./raft/log { Index, Position, Term, last_position, last_term }
 import ./raft/message { Message }
 import ./raft/outbox { Instruction, Outbox }
+import ./raft/promises { applies_in_order, is_released, saves_changes, waits_for_disk }
+import ./raft/steps { includes, is_step }
 import ./raft/storage { Saved }
 
 // Why a call was refused. A refused call changes nothing.
@@ -61,6 +63,29 @@ pub data Proposal {
 
 // One copy's part in the cluster.
 pub type Node { pub readonly core: Core, pub readonly outbox: Outbox }
+  claim @outbox.term == @core.term, @outbox.vote == @core.vote, @outbox.applied >= @core.commit
+  claim every held in @outbox.held.items() { is_own_word(@core, held.message) }
+  // A refused call changes nothing.
+  claim every method {
+    if fails { identical(self, old self) }
+  }
+
+// What the rules need of a held message, in case it's addressed to this copy.
+spec fn is_own_word(core: Core, message: Message) -> Bool {
+  message.from == core.config.id and message.term <= core.term and match message.body {
+    :append(_) => false
+    :accepted(position) => message.to != message.from
+      or message.term < core.term
+      or (core.role is :leader and includes(core.log, position))
+    :request_vote(_) | :vote(_) | :rejected(_) | :outdated => true
+  }
+}
+
+pub spec fn is_instructed(before: Node, after: Node, instructions: [Instruction]) -> Bool {
+  saves_changes(before.core.log, before.outbox, after.core, after.outbox, instructions)
+    and waits_for_disk(before.outbox, after.core, after.outbox, instructions)
+    and applies_in_order(before.outbox, after.core, after.outbox, instructions)
+}
 
 // Starts a copy as a follower, from what's on its disk. `applied` is the last index that the host's
 // own state already includes, or 0 to have the whole log applied again.
@@ -73,39 +98,66 @@ export fn Node.new(config: Config, take saved: Saved, applied: Index) -> Node fa
 
 // Call this at a steady rate, with a fresh random number each time.
 export fn Node.tick(edit self, random: u32) -> List<Instruction> fails Problem {
+  claim fails == (old @core.term == last_term)
+  claim @outbox.confirmed == old @outbox.confirmed
+  claim if succeeds {
+    is_step(old @core, none, @core) and is_instructed(old self, self, result)
+  }
+
   if @core.term == last_term { fail :out_of_terms }
 
   // A candidate's requests are still waiting for its disk, so standing again wouldn't help.
   if @core.role is :candidate and @outbox.confirmed < @outbox.issued { return [] }
 
-  @instructions_for(@core.tick(random))
+  decision = @core.tick(random)
+  @outbox.carry_out(@core, decision)
 }
 
 // Handles a message from another copy.
 export fn Node.receive(edit self, message: Message) -> List<Instruction> fails Problem {
+  claim @outbox.confirmed == old @outbox.confirmed
+  claim if succeeds {
+    is_step(old @core, message, @core) and is_instructed(old self, self, result)
+  }
+
   if not @core.is_from_peer(message) { fail :misaddressed }
   if not message.is_well_formed() { fail :malformed }
   if @core.is_contradicted_by(message) { fail :contradiction }
 
-  @instructions_for(@core.receive(message))
+  decision = @core.receive(message)
+  @outbox.carry_out(@core, decision)
 }
 
 // Adds commands to the leader's log. Those that are passed together share one save.
 export fn Node.propose(edit self, commands: [List<u8>]) -> Proposal fails Problem {
+  claim succeeds == (old @core.role is :leader)
+  claim @outbox.confirmed == old @outbox.confirmed
+  claim if succeeds {
+    is_step(old @core, none, @core) and is_instructed(old self, self, result.instructions)
+  }
+
   if @core.role is not :leader { fail :not_leader(@core.leader) }
 
   first = @core.log.size + 1
-  Proposal { first, term: @core.term, instructions: @instructions_for(@core.propose(commands)) }
+  decision = @core.propose(commands)
+  Proposal { first, term: @core.term, instructions: @outbox.carry_out(@core, decision) }
 }
 
 // Says that the save with this number, and every one before it, would now survive a power cut.
 export fn Node.confirm(edit self, number: Size) -> List<Instruction> fails Problem {
+  claim succeeds == (number <= old @outbox.issued)
+  claim if succeeds { @outbox.confirmed == max(old @outbox.confirmed, number) }
+  claim if succeeds { is_instructed(old self, self, result) }
+  claim is_step(old @core, none, @core) or any held in old @outbox.held.items() {
+    held.save <= @outbox.confirmed and is_step(old @core, held.message, @core)
+  }
+
   if number > @outbox.issued { fail :unknown_save(number) }
 
   var instructions = List<Instruction>()
   if @outbox.release(number, edit instructions) is some(own) {
     decision = @core.receive(own)
-    @outbox.carry_out(@core, decision, edit instructions)
+    instructions.append(@outbox.carry_out(@core, decision))
   }
 
   instructions
@@ -119,10 +171,4 @@ export fn Node.status(self) -> Status {
     last: last_position(@core.log),
     commit: @core.commit,
   }
-}
-
-fn Node.instructions_for(edit self, take decision: Decision) -> List<Instruction> {
-  var instructions = List<Instruction>()
-  @outbox.carry_out(@core, decision, edit instructions)
-  instructions
 }

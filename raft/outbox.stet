@@ -5,6 +5,10 @@ import ./config { NodeId }
 import ./core { Core, Decision }
 import ./log { Entry, Index, Term }
 import ./message { Message }
+import ./promises {
+  applied_indexes, applies_in_order, count_saves, is_released, saves_changes, waits_for_disk,
+}
+import ./steps { is_kept, may_send_all }
 import ./storage { Save, Saved }
 
 // Something for the host to do. Start a list of them in order.
@@ -35,6 +39,7 @@ pub type Outbox {
   // The oldest is first.
   pub readonly held: Deque<Held> = Deque(),
 }
+  claim @confirmed <= @issued
 
 pub fn Outbox.new(saved: Saved, applied: Index) -> Outbox {
   Outbox {
@@ -46,16 +51,24 @@ pub fn Outbox.new(saved: Saved, applied: Index) -> Outbox {
   }
 }
 
-// Adds the instructions that carry out a decision which `core` has just made.
-pub fn Outbox.carry_out(
-  edit self,
-  core: Core,
-  take decision: Decision,
-  edit instructions: List<Instruction>,
-) {
+// Returns the instructions that carry out a decision which `core` has just made.
+pub fn Outbox.carry_out(edit self, core: Core, take decision: Decision) -> List<Instruction> {
+  proved require decision.keep <= core.log.size, may_send_all(core, decision.messages)
+  claim @confirmed == old @confirmed
+  claim every old_log: List<Entry> {
+    if is_kept(old_log, core.log, decision.keep) {
+      saves_changes(old_log, old self, core, self, result)
+    }
+  }
+
+  claim waits_for_disk(old self, core, self, result)
+  claim applies_in_order(old self, core, self, result)
+
+  var instructions = List<Instruction>()
   @save_changes(core, decision.keep, edit instructions)
   @send_or_hold(take decision.messages, edit instructions)
   @apply_committed(core, edit instructions)
+  instructions
 }
 
 fn Outbox.save_changes(edit self, core: Core, keep: Index, edit instructions: List<Instruction>) {
@@ -73,6 +86,22 @@ fn Outbox.send_or_hold(
   take messages: List<Message>,
   edit instructions: List<Instruction>,
 ) {
+  claim count_saves(instructions) == count_saves(old instructions)
+  claim applied_indexes(instructions) == applied_indexes(old instructions)
+  claim every instruction in instructions {
+    (old instructions).has(instruction)
+      or (instruction is :send(message)
+        and messages.has(message)
+        and (message.body is :append(_) or @confirmed == @issued))
+  }
+
+  claim every held in @held.items() {
+    (old @held).items().has(held)
+      or (held.save == @issued
+        and messages.has(held.message)
+        and held.message.body is not :append(_))
+  }
+
   for message in take messages {
     // An append promises nothing about the leader's disk, so all the copies can write at once.
     if @confirmed < @issued and message.body is not :append(_) {
@@ -84,6 +113,17 @@ fn Outbox.send_or_hold(
 }
 
 fn Outbox.apply_committed(edit self, core: Core, edit instructions: List<Instruction>) {
+  claim @applied == max(old @applied, core.commit)
+  claim count_saves(instructions) == count_saves(old instructions)
+  claim applied_indexes(instructions)
+    == applied_indexes(old instructions) + range_list(old @applied + 1, @applied + 1)
+  claim every instruction in instructions {
+    (old instructions).has(instruction)
+      or (instruction is :apply(committed)
+        and 1 <= committed.index <= core.commit
+        and core.log[committed.index - 1] == committed.entry)
+  }
+
   while @applied < core.commit {
     instructions.push(:apply(Committed { index: @applied + 1, entry: core.log[@applied] }))
     @applied += 1
@@ -93,6 +133,18 @@ fn Outbox.apply_committed(edit self, core: Core, edit instructions: List<Instruc
 // Adds instructions to send what was waiting for the saves up to `number`. Returns the last such
 // message that the copy addressed to itself, which supersedes its earlier ones.
 pub fn Outbox.release(edit self, number: Size, edit instructions: List<Instruction>) -> Message? {
+  proved require number <= @issued
+  claim @confirmed == max(old @confirmed, number)
+  claim every held in @held.items() { (old @held).items().has(held) }
+  claim every instruction in instructions {
+    (old instructions).has(instruction)
+      or (instruction is :send(message) and is_released(old self, @confirmed, message))
+  }
+
+  claim if result is some(own) {
+    own.to == own.from and is_released(old self, @confirmed, own)
+  }
+
   @confirmed = max(@confirmed, number)
 
   var own: Message? = none

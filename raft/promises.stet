@@ -1,0 +1,92 @@
+// What the instructions of one call are proved to be, given the copy before and after it.
+
+import ./core { Core }
+import ./log { Entry }
+import ./message { Message }
+import ./outbox { Held, Instruction, Outbox }
+import ./steps { may_send }
+
+pub spec fn count_saves(instructions: [Instruction]) -> Int {
+  instructions.count(instruction => instruction is :save(_))
+}
+
+pub spec fn applied_indexes(instructions: [Instruction]) -> [Int] {
+  instructions.filter_map(instruction => if instruction is :apply(committed) {
+    Int(committed.index)
+  } else {
+    none
+  })
+}
+
+// Any change to the term, the vote or the log is in one save, which has the next number.
+pub spec fn saves_changes(
+  old_log: [Entry],
+  before: Outbox,
+  core: Core,
+  after: Outbox,
+  instructions: [Instruction],
+) -> Bool {
+  count_saves(instructions) == after.issued - before.issued
+    and after.term == core.term
+    and after.vote == core.vote
+    and (after.issued == before.issued + 1
+      or (after.issued == before.issued
+        and core.term == before.term
+        and core.vote == before.vote
+        and core.log == old_log))
+    and every instruction in instructions {
+      if instruction is :save(save) {
+        save.number == after.issued
+          and save.term == core.term
+          and save.vote == core.vote
+          and save.keep <= old_log.size
+          and core.log == old_log[..save.keep] + save.entries
+      }
+    }
+}
+
+// A message is sent if the save that it was held for is confirmed, or if it's true of the copy now
+// and needs no save. A message that's newly held is true of the latest save.
+pub spec fn waits_for_disk(
+  before: Outbox,
+  core: Core,
+  after: Outbox,
+  instructions: [Instruction],
+) -> Bool {
+  are_held_for_latest(before, core, after) and every instruction in instructions {
+    if instruction is :send(message) {
+      is_released(before, after.confirmed, message)
+        or (may_send(core, message)
+          and (message.body is :append(_) or after.confirmed == after.issued))
+    }
+  }
+}
+
+pub spec fn is_released(outbox: Outbox, confirmed: Int, message: Message) -> Bool {
+  any held in outbox.held.items() { held.save <= confirmed and held.message == message }
+}
+
+pub spec fn are_held_for_latest(before: Outbox, core: Core, after: Outbox) -> Bool {
+  every held in after.held.items() {
+    before.held.items().has(held)
+      or (held.save == after.issued
+        and may_send(core, held.message)
+        and held.message.body is not :append(_))
+  }
+}
+
+// Each committed entry that hasn't been applied yet is applied once, in order.
+pub spec fn applies_in_order(
+  before: Outbox,
+  core: Core,
+  after: Outbox,
+  instructions: [Instruction],
+) -> Bool {
+  after.applied == max(before.applied, core.commit)
+    and applied_indexes(instructions) == range_list(before.applied + 1, after.applied + 1)
+    and every instruction in instructions {
+      if instruction is :apply(committed) {
+        1 <= committed.index <= core.commit and core.log[committed.index - 1] == committed.entry
+      }
+    }
+}
