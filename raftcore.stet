@@ -1,6 +1,9 @@
 // The election and log replication decisions of Raft, for a host that owns storage, transport and
 // randomness.
 
+// A panic would cost the host its handle.
+must only panic explicitly
+
 import ./raft/config { Config, NodeId }
 import ./raft/core { Core, Decision, Role }
 import ./raft/log { Index, Position, Term, last_position, last_term }

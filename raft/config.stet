@@ -21,4 +21,4 @@ pub data Config {
     1 <= heartbeat_ticks < election_ticks, "heartbeats have to come sooner than elections",
     max_in_flight >= 1, "at least one entry has to be allowed in flight"
 
-pub fn Config.is_majority(self, count: Int) -> Bool { 2 * count > @cluster_size }
+pub fn Config.is_majority(self, count: Size) -> Bool { 2 * count > @cluster_size }

@@ -3,6 +3,8 @@
 part of core
 
 fn Core.tick_election(edit self, random: u32) -> List<Message> {
+  proved require @term < last_term
+
   // One draw for each wait keeps the timeouts evenly spread.
   if @elapsed == 0 {
     @timeout = Int(@config.election_ticks) + random % @config.election_ticks
@@ -13,6 +15,8 @@ fn Core.tick_election(edit self, random: u32) -> List<Message> {
 }
 
 fn Core.stand(edit self) -> List<Message> {
+  proved require @term < last_term
+
   @enter_term(@term + 1)
   @vote = @config.id
   @role = :candidate
@@ -37,6 +41,8 @@ fn Core.consider_vote(edit self, candidate: NodeId, candidate_last: Position) ->
 }
 
 fn Core.count_vote(edit self, voter: NodeId, voter_last: Position) -> List<Message> {
+  proved require voter < @config.cluster_size
+
   if @role is not :candidate or last_position(@log).is_behind(voter_last) { return [] }
 
   @votes[voter] = true

@@ -72,6 +72,8 @@ pub fn Outbox.carry_out(edit self, core: Core, take decision: Decision) -> List<
 }
 
 fn Outbox.save_changes(edit self, core: Core, keep: Index, edit instructions: List<Instruction>) {
+  proved require keep <= core.log.size
+
   if core.term == @term and core.vote == @vote and keep == core.log.size { return }
 
   @issued += 1

@@ -14,6 +14,8 @@ pub data Progress {
 
 // Adds entries of this term to a leader's log, and sends them on.
 fn Core.add_entries(edit self, take entries: List<Entry>) -> List<Message> {
+  proved require @role is :leader
+
   @log.append(entries)
 
   var messages: List<Message> = [@message_to(@config.id, :accepted(last_position(@log)))]
@@ -26,6 +28,8 @@ fn Core.add_entries(edit self, take entries: List<Entry>) -> List<Message> {
 
 // A heartbeat also finds out about lost messages, since a follower that missed one rejects it.
 fn Core.heartbeats(edit self) -> List<Message> {
+  proved require @role is :leader
+
   @elapsed = 0
 
   var messages = List<Message>()
@@ -38,16 +42,22 @@ fn Core.heartbeats(edit self) -> List<Message> {
 
 // Returns how far the leader may send before it has to hear from `peer` again.
 fn Core.send_limit(self, peer: NodeId) -> Index {
+  proved require @role is :leader, peer < @config.cluster_size
+
   progress = @progress[peer]
   if progress.is_probing { return progress.sent }
   max(progress.sent, min(@log.size, progress.matched + Int(@config.max_in_flight)))
 }
 
 fn Core.has_more_for(self, peer: NodeId) -> Bool {
+  proved require @role is :leader, peer < @config.cluster_size
+
   peer != @config.id and @progress[peer].sent < @send_limit(peer)
 }
 
 fn Core.next_append(edit self, peer: NodeId) -> Message {
+  proved require @role is :leader, peer < @config.cluster_size
+
   start = @progress[peer].sent
   end = @send_limit(peer)
   @progress[peer].sent = end
@@ -101,6 +111,8 @@ fn Core.note_accepted(edit self, peer: NodeId, position: Position) -> List<Messa
 }
 
 fn Core.advance_commit(edit self) {
+  proved require @role is :leader
+
   for peer in 0..@config.cluster_size {
     index = @progress[peer].matched
     if index > @commit and @can_commit(index) { @commit = index }
@@ -110,11 +122,15 @@ fn Core.advance_commit(edit self) {
 // An entry of an earlier term could still be replaced, however many copies have it (figure 8 of the
 // Raft paper).
 fn Core.can_commit(self, index: Index) -> Bool {
+  proved require index <= @log.size
+
   term_at(@log, index) == @term
     and @config.is_majority(@progress.count(progress => progress.matched >= index))
 }
 
 fn Core.note_rejected(edit self, peer: NodeId, rejection: Rejection) -> List<Message> {
+  proved require peer < @config.cluster_size
+
   if @role is not :leader { return [] }
 
   // One lost message gets all those behind it rejected, and only the first needs an answer.
