@@ -84,6 +84,21 @@ spec fn is_own_word(core: Core, message: Message) -> Bool {
   }
 }
 
+pub spec fn is_started_from(node: Node, config: Config, saved: Saved, applied: Index) -> Bool {
+  core = node.core
+  outbox = node.outbox
+  core.config == config
+    and core.role is :follower
+    and core.commit == 0
+    and core.term == saved.term
+    and core.vote == saved.vote
+    and core.log == saved.log
+    and outbox.issued == saved.number
+    and outbox.confirmed == saved.number
+    and outbox.applied == applied
+    and outbox.held.items().size == 0
+}
+
 pub spec fn is_instructed(before: Node, after: Node, instructions: [Instruction]) -> Bool {
   saves_changes(before.core.log, before.outbox, after.core, after.outbox, instructions)
     and waits_for_disk(before.outbox, after.core, after.outbox, instructions)
@@ -93,6 +108,9 @@ pub spec fn is_instructed(before: Node, after: Node, instructions: [Instruction]
 // Starts a copy as a follower, from what's on its disk. `applied` is the last index that the host's
 // own state already includes, or 0 to have the whole log applied again.
 export fn Node.new(config: Config, take saved: Saved, applied: Index) -> Node fails Problem {
+  claim succeeds == saved.is_well_formed(config)
+  claim if succeeds { is_started_from(result, config, saved, applied) }
+
   if not saved.is_well_formed(config) { fail :malformed }
 
   outbox = Outbox.new(saved, applied)
@@ -118,6 +136,7 @@ export fn Node.tick(edit self, random: u32) -> List<Instruction> fails Problem {
 
 // Handles a message from another copy.
 export fn Node.receive(edit self, message: Message) -> List<Instruction> fails Problem {
+  claim if succeeds { message.to == @core.config.id }
   claim @outbox.confirmed == old @outbox.confirmed
   claim if succeeds {
     is_step(old @core, message, @core) and is_instructed(old self, self, result)
@@ -152,7 +171,9 @@ export fn Node.confirm(edit self, number: Size) -> List<Instruction> fails Probl
   claim if succeeds { @outbox.confirmed == max(old @outbox.confirmed, number) }
   claim if succeeds { is_instructed(old self, self, result) }
   claim is_step(old @core, none, @core) or any held in old @outbox.held.items() {
-    held.save <= @outbox.confirmed and is_step(old @core, held.message, @core)
+    held.save <= @outbox.confirmed
+      and held.message.to == @core.config.id
+      and is_step(old @core, held.message, @core)
   }
 
   if number > @outbox.issued { fail :unknown_save(number) }

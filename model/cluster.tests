@@ -19,7 +19,7 @@ type Run {
   commands_made: u32 = 0,
 }
 
-type Event = tick | deliver(Size) | propose(List<u8>) | confirm(Size)
+type Action = tick | deliver(Size) | propose(List<u8>) | confirm(Size)
 
 fn Run.new(seed: u64, cluster_size: ClusterSize) -> Run {
   var rng = random.new(seed)
@@ -33,10 +33,10 @@ fn Run.new(seed: u64, cluster_size: ClusterSize) -> Run {
 }
 
 // No call is refused, since these hosts make no mistakes.
-fn Run.perform(edit self, id: Size, event: Event) {
+fn Run.perform(edit self, id: Size, action: Action) {
   sent_before = @cluster.sent.size
   applied_before = @cluster.applied.size
-  match event {
+  match action {
     :tick => @cluster.tick(id, u32.wrap(@rng.next()))
     :deliver(at) => @cluster.deliver(id, at)
     :propose(command) => @cluster.propose(id, [command])

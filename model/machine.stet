@@ -1,0 +1,151 @@
+// A real node, with a host that does what the library asks of it, and a disk that may lose whatever
+// hasn't been confirmed.
+
+import ../raft/config { Config }
+import ../raft/core { Core }
+import ../raft/message { Message }
+import ../raft/outbox { Instruction }
+import ../raft/promises { count_saves }
+import ../raft/steps { is_backed, is_step, may_send }
+import ../raft/storage { Save, Saved }
+import ../raftcore { Node }
+
+pub type Event = tick(u32) | receive(Message) | propose(List<List<u8>>) | confirm(Size)
+
+pub type Machine {
+  pub readonly node: Node,
+  // `states[n]` is what the disk holds once save n has reached it.
+  pub readonly states: List<Saved>,
+  // The last save that the host has confirmed. A power cut may lose those after it.
+  pub readonly confirmed: Size,
+}
+  claim @states.size == @node.outbox.issued + 1, @confirmed == @node.outbox.confirmed
+  claim every number, state in @states { state.number == number }
+  // The saves add up to the node's own state.
+  claim @states.size > 0 and is_state_of(@states[@states.size - 1], @node.core)
+  claim every held in @node.outbox.held.items() {
+    held.save < @states.size and backs(@states[held.save], held.message)
+  }
+
+pub spec fn is_state_of(state: Saved, core: Core) -> Bool {
+  state.term == core.term and state.vote == core.vote and state.log == core.log
+}
+
+pub spec fn backs(state: Saved, message: Message) -> Bool {
+  is_backed(message, state.term, state.vote, state.log)
+}
+
+// True if the message is this machine's, and the host has confirmed a save that makes it true.
+pub spec fn Machine.has_saved(self, message: Message) -> Bool {
+  message.from == @node.core.config.id
+    and message.body is not :append(_)
+    and any number in 0..=@confirmed { number < @states.size and backs(@states[number], message) }
+}
+
+// A machine hears what the host gives it, and its own messages once they're saved.
+pub spec fn Machine.may_hear(self, event: Event, heard: Message?) -> Bool {
+  if heard is some(message) {
+    message.to == @node.core.config.id and (event == :receive(message) or @has_saved(message))
+  }
+}
+
+pub spec fn Machine.may_give(self, instruction: Instruction) -> Bool {
+  core = @node.core
+  match instruction {
+    :save(_) => true
+    :send(message) =>
+      @has_saved(message) or (message.body is :append(_) and may_send(core, message))
+    :apply(committed) =>
+      1 <= committed.index <= core.commit and core.log[committed.index - 1] == committed.entry
+  }
+}
+
+// A turn adds at most one state, and can only confirm those that were there before it.
+pub spec fn Machine.follows(self, before: Machine) -> Bool {
+  before.confirmed <= @confirmed < before.states.size
+    and before.states.size <= @states.size <= before.states.size + 1
+    and every number, state in before.states { @states[number] == state }
+}
+
+pub fn Machine.new(config: Config) -> Machine {
+  claim if succeeds { result.states == [Saved {}] and result.is_fresh(config) }
+
+  Machine { node: Node.new(config, Saved {}, 0), states: [Saved {}], confirmed: 0 }
+}
+
+pub spec fn Machine.is_fresh(self, config: Config) -> Bool {
+  core = @node.core
+  core.config == config
+    and core.role is :follower
+    and core.commit == 0
+    and @confirmed == @states.size - 1
+}
+
+// Passes an event to the node, starts its saves, and returns all of its instructions.
+pub fn Machine.handle(edit self, event: Event) -> List<Instruction> {
+  claim if fails { identical(self, old self) }
+  claim if succeeds { @follows(old self) }
+  claim if succeeds {
+    every instruction in result { @may_give(instruction) }
+  }
+
+  claim if succeeds {
+    any heard: Message? {
+      @may_hear(event, heard) and is_step(old @node.core, heard, @node.core)
+    }
+  }
+
+  instructions = match event {
+    :tick(random) => @node.tick(random)
+    :receive(message) => @node.receive(message)
+    :propose(commands) => @node.propose(commands).instructions
+    :confirm(number) => @node.confirm(number)
+  }
+
+  if event is :confirm(number) { @confirmed = max(@confirmed, number) }
+  write_saves(edit @states, instructions)
+  instructions
+}
+
+// Cuts the power, and starts the node again. The saves after `last_kept` are lost.
+pub fn Machine.restart(edit self, last_kept: Size, applied: Size) {
+  require @confirmed <= last_kept < @states.size
+  claim if fails { identical(self, old self) }
+  claim if succeeds {
+    @states == (old @states)[..=last_kept] and @is_fresh(old @node.core.config)
+  }
+
+  @node = Node.new(@node.core.config, @states[last_kept], applied)
+  @states.truncate(last_kept + 1)
+  @confirmed = last_kept
+}
+
+fn write_saves(edit states: List<Saved>, instructions: [Instruction]) {
+  proved require states.size > 0, count_saves(instructions) <= 1
+  claim states.size == old states.size + count_saves(instructions)
+  claim every number, state in old states { states[number] == state }
+  claim count_saves(instructions) == 0 or any instruction in instructions {
+    instruction is :save(save)
+      and is_written(states[states.size - 2], save, states[states.size - 1])
+  }
+
+  for instruction in instructions {
+    if instruction is :save(save) { states.push(written(states[states.size - 1], save)) }
+  }
+}
+
+spec fn is_written(before: Saved, save: Save, after: Saved) -> Bool {
+  after.number == save.number
+    and after.term == save.term
+    and after.vote == save.vote
+    and save.keep <= before.log.size
+    and after.log == before.log[..save.keep] + save.entries
+}
+
+fn written(disk: Saved, save: Save) -> Saved {
+  claim is_written(disk, save, result)
+
+  var log = copy disk.log[..save.keep]
+  log.extend(save.entries)
+  Saved { number: save.number, term: save.term, vote: save.vote, log }
+}
