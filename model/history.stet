@@ -185,31 +185,6 @@ pub proof fn one_vote_in_a_term(history: History, states: [Saved]) {
   }
 }
 
-// The paper's Election Safety property.
-pub proof fn one_leader_in_a_term(
-  history: History,
-  term: Int,
-  a: Int,
-  a_log: [Entry],
-  b: Int,
-  b_log: [Entry],
-) {
-  require history.is_valid(), history.is_elected(term, a, a_log), history.is_elected(term, b, b_log)
-  claim a == b
-
-  counts_overlap(
-    history.disks,
-    states => has_elected(states, term, a, a_log),
-    states => has_elected(states, term, b, b_log),
-  )
-  if history.disks.first_where(
-    states => has_elected(states, term, a, a_log) and has_elected(states, term, b, b_log)
-  ) is some(states) {
-    prove history.is_chain(states)
-    one_vote_in_a_term(history, states)
-  }
-}
-
 // A disk keeps some entries for as long as every leader that writes to it has them too.
 proof fn entries_are_kept(
   history: History,

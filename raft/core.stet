@@ -30,6 +30,7 @@ pub type Core {
   timeout: Int = 0,
 }
   claim @commit <= @log.size, @votes.size == @config.cluster_size
+  claim @role is :follower or @term >= 1
   claim if @role is :leader {
     @progress.size == @config.cluster_size
       and every progress in @progress { progress.matched <= progress.sent <= @log.size }

@@ -56,6 +56,8 @@ fn Core.has_won(self) -> Bool {
 }
 
 fn Core.take_office(edit self) -> List<Message> {
+  proved require @role is :candidate
+
   @role = :leader
   @leader = @config.id
   progress = Progress { matched: 0, sent: @log.size, is_probing: true }
