@@ -6,10 +6,12 @@ import ../raft/message { Message }
 import ../raft/outbox { Committed, Instruction }
 import ./history { History }
 import ./machine { Event, Machine }
-import ./safety { after_turn, describes, first_history, is_recorded, with_disk }
-import ./safety {
+import ./invariant { after_turn, describes, first_history, is_recorded, with_disk }
+import ./invariant {
   instructions_are_described, restart_is_described, start_is_described, turn_is_described,
 }
+import ./rules { is_no_append_contradicted, is_on_most_disks, is_one_sequence, is_one_vote_each }
+import ./rules { is_saved_before_sent, rules_follow }
 
 pub type Cluster {
   pub readonly machines: List<Machine>,
@@ -20,6 +22,25 @@ pub type Cluster {
   history: ProofOnly<History>,
 }
   claim describes(@history, @machines, @sent, @applied)
+
+pub proof fn rules_always_hold(cluster: Cluster) {
+  // No two copies ever apply different commands at the same log position.
+  claim is_one_sequence(cluster.applied)
+
+  // A copy votes for at most one candidate per election term.
+  claim is_one_vote_each(cluster.sent)
+
+  // No vote or acknowledgment goes out until the host confirms that the state behind it is saved.
+  claim is_saved_before_sent(cluster.machines, cluster.sent)
+
+  // Whatever has been applied is on a majority of the disks, and stays there.
+  claim is_on_most_disks(cluster.machines, cluster.applied)
+
+  // So that none of those rests on the check for contradictions, it never stops a real leader.
+  claim is_no_append_contradicted(cluster.machines, cluster.sent)
+
+  rules_follow(cluster.history, cluster.machines, cluster.sent, cluster.applied)
+}
 
 // Starts copies with empty disks, which differ from `config` only in their ids.
 pub fn Cluster.new(config: Config) -> Cluster {
@@ -71,6 +92,16 @@ fn Cluster.handle(edit self, id: Size, event: Event) {
 
 fn record(instructions: [Instruction], edit sent: List<Message>, edit applied: List<Committed>) {
   claim is_recorded(instructions, old sent, old applied, sent, applied)
+
+  // The rules are about these lists, so nothing may be left out of them.
+  claim (old sent).is_prefix_of(sent), (old applied).is_prefix_of(applied)
+  claim every instruction in instructions {
+    match instruction {
+      :save(_) => true
+      :send(message) => sent.has(message)
+      :apply(committed) => applied.has(committed)
+    }
+  }
 
   for instruction in instructions {
     match instruction {

@@ -106,7 +106,13 @@ pub spec fn History.is_chosen(self, term: Int, index: Int) -> Bool {
 }
 
 // True if the leaders of the terms `first..end` all had the first `count` entries of `log`.
-spec fn History.is_held_by_leaders(self, log: [Entry], count: Int, first: Int, end: Int) -> Bool {
+pub spec fn History.is_held_by_leaders(
+  self,
+  log: [Entry],
+  count: Int,
+  first: Int,
+  end: Int,
+) -> Bool {
   every term in first..end { @log_of(term).size == 0 or agree(@log_of(term), log, count) }
 }
 
@@ -286,7 +292,7 @@ proof fn next_leader_agrees(history: History, term: Int, index: Int, later: Int,
 }
 
 // The paper's Leader Completeness property: every later leader has a chosen entry.
-proof fn later_leaders_agree(history: History, term: Int, index: Int, end: Int) {
+pub proof fn later_leaders_agree(history: History, term: Int, index: Int, end: Int) {
   require history.is_valid(), history.is_chosen(term, index)
   decreases end - term
   claim history.is_held_by_leaders(history.log_of(term), index, term, end)
@@ -306,4 +312,23 @@ pub proof fn chosen_logs_agree(history: History, a: Int, a_index: Int, b: Int, b
 
   later_leaders_agree(history, a, a_index, b + 1)
   later_leaders_agree(history, b, b_index, a + 1)
+}
+
+// A disk that helped to choose an entry never loses it.
+pub proof fn chosen_entry_is_kept(history: History, states: [Saved], term: Int, index: Int) {
+  require history.is_valid(), history.is_chain(states), history.is_chosen(term, index)
+  require has_stored(states, term, index)
+  claim states.size > 0 and agree(states[states.size - 1].log, history.log_of(term), index)
+
+  last = states.size - 1
+  if states.find_where(state => stores(state, term, index)) is some(stored) {
+    end = states[last].term + 1
+    stored_log_agrees(history, states, stored, term, index)
+    later_leaders_agree(history, term, index, end)
+    prove every at in 0..states.size { states[at].term < end } by {
+      vote_is_kept(history, states, at, last)
+    }
+
+    entries_are_kept(history, states, stored, last, history.log_of(term), index, end)
+  }
 }
