@@ -6,7 +6,7 @@ must only panic explicitly
 
 import ./raft/config { Config, NodeId }
 import ./raft/core { Core, Decision, Role }
-import ./raft/log { Index, Position, Term, last_position, last_term }
+import ./raft/log { Entry, Index, Position, Term, last_position, last_term }
 import ./raft/message { Message }
 import ./raft/outbox { Instruction, Outbox }
 import ./raft/promises { applies_in_order, is_released, saves_changes, waits_for_disk }
@@ -153,6 +153,11 @@ export fn Node.receive(edit self, message: Message) -> List<Instruction> fails P
 // Adds commands to the leader's log. Those that are passed together share one save.
 export fn Node.propose(edit self, commands: [List<u8>]) -> Proposal fails Problem {
   claim succeeds == (old @core.role is :leader)
+  claim if succeeds {
+    result.first == old @core.log.size + 1
+      and @core.log == old @core.log + commands.map(command => Entry { term: result.term, command })
+  }
+
   claim @outbox.confirmed == old @outbox.confirmed
   claim if succeeds {
     is_step(old @core, none, @core) and is_instructed(old self, self, result.instructions)

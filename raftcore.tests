@@ -1,5 +1,4 @@
 import ./raft/helpers { append, at, from, log_of, to }
-import ./raft/log { Entry }
 import ./raft/message { Body }
 import ./raft/outbox { Committed }
 import ./raft/storage { Save }
@@ -192,4 +191,17 @@ test "no messages crash a copy, and those that it refuses change nothing" (
 
     _ = node.confirm(node.outbox.issued)
   }
+}
+
+test "a leader sends heartbeats at the pace that it's given" {
+  var node = Node.new(Config { id: 0, cluster_size: 3, heartbeat_ticks: 3 }, Saved {}, 0)
+  _ = time_out(edit node)
+  _ = node.confirm(1)
+  _ = node.receive(from(1, 1, grant))
+  for count in [0, 0, 2, 0, 0, 2] { expect node.tick(0).size == count }
+}
+
+test "a follower's refusal says where to go" {
+  expect "{Problem.not_leader(2)}" == "the leader is copy 2"
+  expect "{Problem.not_leader(none)}" == "no leader is known yet"
 }
