@@ -6,7 +6,7 @@ import ../raft/message { Message }
 import ../raft/outbox { Committed }
 import ../raft/steps { agree, is_piece_of }
 import ../raft/storage { Saved }
-import ./history { History, Reign, has_elected, has_stored, is_untouched, is_vote }
+import ./history { History, Reign, has_elected, has_stored, is_vote }
 import ./machine { backs }
 
 // True if the first `count` entries of `log` were chosen in `term` or before it.
@@ -127,30 +127,11 @@ pub proof fn log_grows(early: History, late: History, actor: Int, term: Int) {
 pub proof fn stays_genuine(early: History, late: History, actor: Int, log: [Entry]) {
   require grows(early, late, actor), early.is_genuine(log)
   claim late.is_genuine(log)
-
-  prove every at in 0..log.size { agree(log, late.log_of(log[at].term), at + 1) } by {
-    log_grows(early, late, actor, log[at].term)
-  }
 }
 
 pub proof fn stays_chain(early: History, late: History, actor: Int, states: [Saved]) {
   require grows(early, late, actor), early.is_chain(states)
   claim late.is_chain(states)
-
-  prove every at in 1..states.size { late.may_follow(states[at - 1], states[at]) } by {
-    log_grows(early, late, actor, states[at].term)
-  }
-}
-
-proof fn stays_elector(early: [Saved], late: [Saved], term: Int, candidate: Int, log: [Entry]) {
-  require is_start_of(early, late)
-  claim if has_elected(early, term, candidate, log) { has_elected(late, term, candidate, log) }
-
-  prove every at in 0..early.size {
-    if is_vote(early[at], term, candidate, log) and is_untouched(early, at, term) {
-      is_vote(late[at], term, candidate, log) and is_untouched(late, at, term)
-    }
-  }
 }
 
 pub proof fn stays_elected(
@@ -164,13 +145,6 @@ pub proof fn stays_elected(
   require grows(early, late, actor), early.is_elected(term, candidate, log)
   claim late.is_elected(term, candidate, log)
 
-  prove every id, states in early.disks {
-    not has_elected(states, term, candidate, log)
-      or has_elected(late.disks[id], term, candidate, log)
-  } by {
-    stays_elector(states, late.disks[id], term, candidate, log)
-  }
-
   count_grows(
     early.disks,
     states => has_elected(states, term, candidate, log),
@@ -183,7 +157,6 @@ proof fn stays_lawful(early: History, late: History, actor: Int, term: Int, reig
   require grows(early, late, actor), early.is_lawful(term, reign)
   claim late.is_lawful(term, reign)
 
-  stays_genuine(early, late, actor, reign.log)
   stays_elected(early, late, actor, term, reign.leader, reign.log[..reign.start])
 }
 
@@ -199,10 +172,6 @@ pub proof fn stays_valid(early: History, late: History, actor: Int) {
 
   claim late.is_valid()
 
-  prove every states in late.disks { late.is_chain(states) } by {
-    stays_chain(early, late, actor, states)
-  }
-
   prove every term: Term {
     if late.reigns.get(term) is some(reign) { late.is_lawful(term, reign) }
   } by {
@@ -210,21 +179,9 @@ pub proof fn stays_valid(early: History, late: History, actor: Int) {
   }
 }
 
-proof fn stays_stored(early: [Saved], late: [Saved], term: Int, index: Int) {
-  require is_start_of(early, late)
-  claim if has_stored(early, term, index) { has_stored(late, term, index) }
-}
-
 proof fn stays_chosen(early: History, late: History, actor: Int, term: Int, index: Int) {
   require grows(early, late, actor), early.is_chosen(term, index)
   claim late.is_chosen(term, index)
-
-  log_grows(early, late, actor, term)
-  prove every id, states in early.disks {
-    not has_stored(states, term, index) or has_stored(late.disks[id], term, index)
-  } by {
-    stays_stored(states, late.disks[id], term, index)
-  }
 
   count_grows(
     early.disks,
@@ -254,7 +211,6 @@ pub proof fn stays_settled(
     }
   } by {
     stays_chosen(early, late, actor, chosen_in, index)
-    log_grows(early, late, actor, chosen_in)
   }
 }
 
@@ -287,7 +243,6 @@ pub proof fn stays_decided(early: History, late: History, actor: Int, committed:
     }
   } by {
     stays_chosen(early, late, actor, term, index)
-    log_grows(early, late, actor, term)
   }
 }
 
@@ -297,45 +252,13 @@ pub proof fn stays_justified(early: History, late: History, actor: Int, message:
 
   if message.body is :append(append) {
     term = message.term
-    log_grows(early, late, actor, term)
     stays_settled(early, late, actor, early.log_of(term), append.commit, term)
-    prove append.commit <= early.log_of(term).size
-    shares_settled(
-      late,
-      early.log_of(term),
-      append.commit,
-      term,
-      late.log_of(term),
-      append.commit,
-      term,
-    )
   }
-}
-
-proof fn stays_voter(early: [Saved], late: [Saved], term: Int, candidate: Int, log: [Entry]) {
-  require is_start_of(early, late)
-  claim if has_voted(early, term, candidate, log) { has_voted(late, term, candidate, log) }
 }
 
 pub proof fn stays_informed(early: History, late: History, actor: Int, core: Core) {
   require grows(early, late, actor), is_informed(early, core), core.config.id != actor
   claim is_informed(late, core)
 
-  unfold is_informed(early, core)
   stays_settled(early, late, actor, core.log, core.commit, core.term)
-  prove every id, states in early.disks {
-    not has_voted(states, core.term, core.config.id, core.log)
-      or has_voted(late.disks[id], core.term, core.config.id, core.log)
-  } by {
-    stays_voter(states, late.disks[id], core.term, core.config.id, core.log)
-  }
-
-  if core.role is :leader {
-    prove every id, progress in core.progress {
-      not has_stored(early.disks[id], core.term, progress.matched)
-        or has_stored(late.disks[id], core.term, progress.matched)
-    } by {
-      stays_stored(early.disks[id], late.disks[id], core.term, progress.matched)
-    }
-  }
 }

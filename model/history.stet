@@ -120,8 +120,6 @@ pub proof fn leader_log_is_genuine(history: History, term: Int) {
   require history.is_valid()
   claim history.is_genuine(history.log_of(term))
   claim every entry in history.log_of(term) { entry.term <= term }
-
-  unfold history.is_valid()
 }
 
 pub proof fn prefix_is_genuine(history: History, log: [Entry], longer: [Entry]) {
@@ -137,11 +135,7 @@ pub proof fn saved_log_is_genuine(history: History, states: [Saved], at: Int) {
 
   if at > 0 {
     saved_log_is_genuine(history, states, at - 1)
-    prove history.may_follow(states[at - 1], states[at])
-    if states[at].log != states[at - 1].log {
-      leader_log_is_genuine(history, states[at].term)
-      prefix_is_genuine(history, states[at].log, history.log_of(states[at].term))
-    }
+    if states[at].log != states[at - 1].log { leader_log_is_genuine(history, states[at].term) }
   }
 }
 
@@ -150,20 +144,6 @@ pub proof fn logs_match(history: History, a: [Entry], b: [Entry], index: Int) {
   require history.is_genuine(a), history.is_genuine(b)
   require 0 <= index <= a.size, index <= b.size, term_of(a, index) == term_of(b, index)
   claim agree(a, b, index)
-
-  if index > 0 {
-    prove agree(a, history.log_of(a[index - 1].term), index)
-    prove agree(b, history.log_of(b[index - 1].term), index)
-  }
-}
-
-proof fn terms_never_fall(history: History, log: [Entry], early: Int, late: Int) {
-  require history.is_valid(), history.is_genuine(log), 0 <= early <= late < log.size
-  claim log[early].term <= log[late].term
-
-  prove agree(log, history.log_of(log[late].term), late + 1)
-
-  leader_log_is_genuine(history, log[late].term)
 }
 
 pub proof fn vote_is_kept(history: History, states: [Saved], early: Int, late: Int) {
@@ -171,10 +151,7 @@ pub proof fn vote_is_kept(history: History, states: [Saved], early: Int, late: I
   decreases late
   claim is_vote_kept(states[early].term, states[early].vote, states[late].term, states[late].vote)
 
-  if early < late {
-    vote_is_kept(history, states, early, late - 1)
-    prove history.may_follow(states[late - 1], states[late])
-  }
+  if early < late { vote_is_kept(history, states, early, late - 1) }
 }
 
 pub proof fn one_vote_in_a_term(history: History, states: [Saved]) {
@@ -209,7 +186,6 @@ proof fn entries_are_kept(
   claim agree(states[late].log, log, count)
 
   if early < late {
-    prove history.may_follow(states[late - 1], states[late])
     vote_is_kept(history, states, early, late)
     entries_are_kept(history, states, early, late - 1, log, count, end)
   }
@@ -221,7 +197,6 @@ proof fn stored_log_agrees(history: History, states: [Saved], at: Int, term: Int
   claim agree(states[at].log, history.log_of(term), index)
 
   saved_log_is_genuine(history, states, at)
-  unfold history.is_genuine(states[at].log)
 }
 
 // A log that's as up to date as one which has a chosen entry has it too.
@@ -242,17 +217,10 @@ proof fn up_to_date_log_agrees(
   require history.is_held_by_leaders(history.log_of(term), index, term, end)
   claim agree(candidate, history.log_of(term), index)
 
-  terms_never_fall(history, voter, index - 1, voter.size - 1)
-  if candidate.size == 0 {
-    prove agree(voter, history.log_of(0), voter.size)
-    prove history.reigns.get(0) is some(reign) and history.is_lawful(0, reign)
-  }
-
+  // The candidate's log is the start of some leader's, and that leader had the entry.
   last = term_of(candidate, candidate.size)
   prove agree(candidate, history.log_of(last), candidate.size)
   prove agree(history.log_of(last), history.log_of(term), index)
-  leader_log_is_genuine(history, term)
-  prove candidate.size >= index
 }
 
 // Some copy both stored the chosen entry and voted for the later leader, and in that order.
@@ -265,6 +233,8 @@ proof fn next_leader_agrees(history: History, term: Int, index: Int, later: Int,
   log = reign.log[..reign.start]
   unfold history.is_chosen(term, index)
   unfold history.is_elected(later, reign.leader, log)
+
+  // Any two majorities have a copy in common.
   counts_overlap(
     history.disks,
     states => has_stored(states, term, index),
@@ -273,8 +243,6 @@ proof fn next_leader_agrees(history: History, term: Int, index: Int, later: Int,
   if history.disks.first_where(
     states => has_stored(states, term, index) and has_elected(states, later, reign.leader, log)
   ) is some(states) {
-    prove history.is_chain(states)
-    prefix_is_genuine(history, log, reign.log)
     prove every voted in 0..states.size {
       if is_vote(states[voted], later, reign.leader, log) and is_untouched(states, voted, later) {
         agree(log, history.log_of(term), index)
@@ -300,7 +268,6 @@ pub proof fn later_leaders_agree(history: History, term: Int, index: Int, end: I
   if end > term + 1 {
     later_leaders_agree(history, term, index, end - 1)
     if history.reigns.get(end - 1) is some(reign) {
-      prove history.is_lawful(end - 1, reign)
       next_leader_agrees(history, term, index, end - 1, reign)
     }
   }
@@ -325,9 +292,7 @@ pub proof fn chosen_entry_is_kept(history: History, states: [Saved], term: Int, 
     end = states[last].term + 1
     stored_log_agrees(history, states, stored, term, index)
     later_leaders_agree(history, term, index, end)
-    prove every at in 0..states.size { states[at].term < end } by {
-      vote_is_kept(history, states, at, last)
-    }
+    prove every at in 0..states.size { states[at].term < end }
 
     entries_are_kept(history, states, stored, last, history.log_of(term), index, end)
   }

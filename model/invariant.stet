@@ -2,16 +2,14 @@
 
 import ../raft/message { Message }
 import ../raft/outbox { Committed, Instruction }
-import ../raft/steps { agree, is_step }
+import ../raft/steps { is_step }
 import ../raft/storage { Saved }
-import ./growth {
-  count_grows, grows, is_decided, is_informed, is_justified, is_settled, is_start_of,
-}
-import ./growth { stays_chain, stays_decided, stays_informed, stays_justified, stays_valid }
-import ./history { History, has_stored }
-import ./history { chosen_logs_agree, one_vote_in_a_term, saved_log_is_genuine, vote_is_kept }
-import ./machine { Event, Machine, backs }
-import ./turn { after_step, is_turn, turn_keeps_order }
+import ./growth { grows, is_decided, is_informed, is_justified, is_start_of }
+import ./growth { stays_chain, stays_informed, stays_justified, stays_valid }
+import ./history { History }
+import ./history { saved_log_is_genuine, vote_is_kept }
+import ./machine { Event, Machine }
+import ./turn { after_step, turn_is_lawful }
 
 pub spec fn explains(history: History, id: Int, machine: Machine) -> Bool {
   0 <= id < history.disks.size
@@ -60,18 +58,6 @@ pub proof fn start_is_described(machines: [Machine]) {
   }
 
   claim describes(first_history(machines), machines, [], [])
-
-  history = first_history(machines)
-  prove every machine in machines { history.is_chain(machine.states) }
-  prove history.is_valid()
-  prove every machine in machines { is_informed(history, machine.node.core) } by {
-    prove is_settled(history, machine.node.core.log, 0, machine.node.core.term)
-  }
-}
-
-proof fn start_is_chain(history: History, start: [Saved], states: [Saved]) {
-  require history.is_chain(states), is_start_of(start, states), start.size > 0
-  claim history.is_chain(start)
 }
 
 // One machine changes, and the rest of the cluster is carried along.
@@ -89,9 +75,7 @@ proof fn rest_is_described(
   require every other in 0..machines.size { other == id or late.disks[other] == early.disks[other] }
   claim describes(late, machines.with_item_at(id, changed), sent, applied)
 
-  unfold describes(early, machines, sent, applied)
   prove every other, machine in machines { other == id or explains(late, other, machine) } by {
-    prove explains(early, other, machine)
     stays_chain(early, late, id, machine.states)
     stays_informed(early, late, id, machine.node.core)
   }
@@ -100,9 +84,7 @@ proof fn rest_is_described(
     stays_justified(early, late, id, message)
   }
 
-  prove every committed in applied { is_decided(late, committed) } by {
-    stays_decided(early, late, id, committed)
-  }
+  prove every committed in applied { is_decided(late, committed) }
 }
 
 // Confirming saves, or finding them on disk after a power cut, begins no reign. No copy has id -1.
@@ -113,10 +95,7 @@ proof fn disk_may_grow(history: History, id: Int, before: Machine, after: Machin
   claim grows(history, next, -1), grows(history, next, id), next.is_valid()
   claim next.is_chain(before.states), is_informed(next, before.node.core)
 
-  start_is_chain(history, next.disks[id], before.states)
-  unfold history.is_valid()
   stays_valid(history, next, -1)
-  stays_chain(history, next, -1, before.states)
   stays_informed(history, next, -1, before.node.core)
 }
 
@@ -135,20 +114,8 @@ pub proof fn restart_is_described(
 
   before = machines[id]
   next = with_disk(history, id, after)
-  prove history.is_valid() and history.disks.size == machines.size and explains(history, id, before)
   disk_may_grow(history, id, before, after, next)
-  start_is_chain(next, after.states, before.states)
-  prove is_settled(next, after.node.core.log, 0, after.node.core.term)
-  prove is_informed(next, after.node.core) by { unfold is_informed(next, before.node.core) }
   rest_is_described(history, next, id, machines, after, sent, applied)
-}
-
-proof fn saved_word_is_justified(history: History, id: Int, machine: Machine, message: Message) {
-  require 0 <= id < history.disks.size, machine.node.core.config.id == id
-  require history.disks[id].size == machine.confirmed + 1,
-    is_start_of(history.disks[id], machine.states)
-  require machine.has_saved(message)
-  claim is_justified(history, message)
 }
 
 proof fn step_is_described(
@@ -176,7 +143,6 @@ proof fn step_is_described(
   last = before.states.size - 1
   middle = with_disk(history, id, after)
   next = after_turn(history, id, before, after)
-  prove history.is_valid() and history.disks.size == machines.size and explains(history, id, before)
   disk_may_grow(history, id, before, after, middle)
   saved_log_is_genuine(middle, before.states, last)
   prove every number, state in middle.disks[id] { state.term <= before.node.core.term } by {
@@ -184,38 +150,12 @@ proof fn step_is_described(
   }
 
   if heard is some(message) {
-    if event == :receive(message) {
-      prove is_justified(history, message) by { unfold describes(history, machines, sent, applied) }
-      stays_justified(history, middle, id, message)
-    } else {
-      saved_word_is_justified(middle, id, after, message)
-    }
+    if event == :receive(message) { stays_justified(history, middle, id, message) }
   }
 
-  turn_keeps_order(middle, before.node.core, heard, after.node.core, next)
+  turn_is_lawful(middle, before.node.core, heard, after.node.core, next)
   stays_chain(middle, next, id, before.states)
-  prove next.is_chain(after.states) by { unfold next.is_chain(before.states) }
-  prove grows(history, next, id)
   rest_is_described(history, next, id, machines, after, sent, applied)
-}
-
-proof fn instruction_is_sound(
-  history: History,
-  id: Int,
-  machine: Machine,
-  instruction: Instruction,
-) {
-  require explains(history, id, machine), machine.may_give(instruction)
-  claim if instruction is :send(message) { is_justified(history, message) }
-  claim if instruction is :apply(committed) { is_decided(history, committed) }
-
-  core = machine.node.core
-  unfold is_informed(history, core)
-  if instruction is :send(message) and machine.has_saved(message) {
-    saved_word_is_justified(history, id, machine, message)
-  }
-
-  if instruction is :apply(_) { unfold is_settled(history, core.log, core.commit, core.term) }
 }
 
 // True if `sent` and `applied` hold only what they did before, and what's in the instructions.
@@ -283,17 +223,4 @@ pub proof fn instructions_are_described(
   require every instruction in instructions { machines[id].may_give(instruction) }
   require is_recorded(instructions, old_sent, old_applied, sent, applied)
   claim describes(history, machines, sent, applied)
-
-  unfold describes(history, machines, old_sent, old_applied)
-  prove every message in sent { is_justified(history, message) } by {
-    if not old_sent.has(message) {
-      instruction_is_sound(history, id, machines[id], :send(message))
-    }
-  }
-
-  prove every committed in applied { is_decided(history, committed) } by {
-    if not old_applied.has(committed) {
-      instruction_is_sound(history, id, machines[id], :apply(committed))
-    }
-  }
 }

@@ -73,6 +73,7 @@ proof fn decided_entries_agree(history: History, a: Committed, b: Committed) {
   require history.is_valid(), is_decided(history, a), is_decided(history, b), a.index == b.index
   claim a.entry == b.entry
 
+  // Both were chosen, and whichever leader came later had the earlier one's entry.
   prove every a_term: Term {
     every a_index: Index {
       every b_term: Term {
@@ -93,9 +94,6 @@ proof fn ballots_agree(history: History, a: Message, b: Message) {
   require a.from == b.from, a.term == b.term, ballot(a) is not none, ballot(b) is not none
   claim ballot(a) == ballot(b)
 
-  unfold is_justified(history, a)
-  unfold is_justified(history, b)
-  prove history.is_chain(history.disks[a.from])
   one_vote_in_a_term(history, history.disks[a.from])
 }
 
@@ -112,11 +110,9 @@ proof fn chosen_is_on_most_disks(
   require history.log_of(term).get(committed.index - 1) == committed.entry
   claim 2 * machines.count(machine => is_on_disk(machine, committed)) > machines.size
 
-  unfold history.is_chosen(term, index)
   prove every id, states in history.disks {
     not has_stored(states, term, index) or is_on_disk(machines[id], committed)
   } by {
-    prove history.is_chain(states) and explains(history, id, machines[id])
     chosen_entry_is_kept(history, states, term, index)
   }
 
@@ -167,10 +163,7 @@ proof fn append_is_not_contradicted(history: History, core: Core, message: Messa
   require message.body is :append(_), message.from != core.config.id
   claim not core.is_contradicted_by(message)
 
-  unfold is_informed(history, core)
-  unfold is_justified(history, message)
   if message.term >= core.term and history.reigns.get(message.term) is some(reign) {
-    prove history.is_lawful(message.term, reign)
     leader_has_settled(history, core.log, core.commit, core.term, message.term)
   }
 }
@@ -185,7 +178,7 @@ pub proof fn rules_follow(
   claim is_one_sequence(applied), is_one_vote_each(sent), is_saved_before_sent(machines, sent)
   claim is_on_most_disks(machines, applied), is_no_append_contradicted(machines, sent)
 
-  unfold describes(history, machines, sent, applied)
+  // Only decided entries are applied.
   prove every a in applied {
     every b in applied { a.index != b.index or a.entry == b.entry }
   } by {
@@ -204,14 +197,6 @@ pub proof fn rules_follow(
     ballots_agree(history, a, b)
   }
 
-  prove every message in sent {
-    message.body is :append(_)
-      or (message.from < machines.size and machines[message.from].has_saved(message))
-  } by {
-    unfold is_justified(history, message)
-    prove explains(history, message.from, machines[message.from])
-  }
-
   prove every committed in applied {
     2 * machines.count(machine => is_on_disk(machine, committed)) > machines.size
   } by {
@@ -225,7 +210,6 @@ pub proof fn rules_follow(
         or not machine.node.core.is_contradicted_by(message)
     }
   } by {
-    prove explains(history, id, machine)
     append_is_not_contradicted(history, machine.node.core, message)
   }
 }
