@@ -119,11 +119,6 @@ pub proof fn count_grows<A: Exact, B: Exact>(xs: [A], f: fn(A) -> Bool, ys: [B],
   if xs.size > 0 { count_grows(xs[..xs.size - 1], f, ys[..ys.size - 1], g) }
 }
 
-pub proof fn log_grows(early: History, late: History, actor: Int, term: Int) {
-  require grows(early, late, actor)
-  claim agree(early.log_of(term), late.log_of(term), early.log_of(term).size)
-}
-
 pub proof fn stays_genuine(early: History, late: History, actor: Int, log: [Entry]) {
   require grows(early, late, actor), early.is_genuine(log)
   claim late.is_genuine(log)
@@ -228,22 +223,6 @@ pub proof fn shares_settled(
     shared <= count,
     term <= later
   claim is_settled(history, other, shared, later)
-}
-
-pub proof fn stays_decided(early: History, late: History, actor: Int, committed: Committed) {
-  require grows(early, late, actor), is_decided(early, committed)
-  claim is_decided(late, committed)
-
-  prove every term: Term {
-    every index: Index {
-      if early.is_chosen(term, index) {
-        late.is_chosen(term, index)
-          and agree(early.log_of(term), late.log_of(term), early.log_of(term).size)
-      }
-    }
-  } by {
-    stays_chosen(early, late, actor, term, index)
-  }
 }
 
 pub proof fn stays_justified(early: History, late: History, actor: Int, message: Message) {

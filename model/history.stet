@@ -122,11 +122,6 @@ pub proof fn leader_log_is_genuine(history: History, term: Int) {
   claim every entry in history.log_of(term) { entry.term <= term }
 }
 
-pub proof fn prefix_is_genuine(history: History, log: [Entry], longer: [Entry]) {
-  require history.is_genuine(longer), agree(log, longer, log.size)
-  claim history.is_genuine(log)
-}
-
 pub proof fn saved_log_is_genuine(history: History, states: [Saved], at: Int) {
   require history.is_valid(), history.is_chain(states), 0 <= at < states.size
   decreases at
