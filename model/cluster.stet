@@ -63,9 +63,13 @@ pub fn Cluster.propose(edit self, id: Size, commands: [List<u8>]) {
 
 pub fn Cluster.confirm(edit self, id: Size, number: Size) { @handle(id, :confirm(number)) }
 
-// Cuts a machine's power, and starts it again. The saves after `last_kept` are lost.
-pub fn Cluster.restart(edit self, id: Size, last_kept: Size, applied: Size) {
-  @machines[id].restart(last_kept, applied)
+// Cuts a machine's power, and starts it again, perhaps with other timings and limits. The saves
+// after `last_kept` are lost.
+pub fn Cluster.restart(edit self, config: Config, last_kept: Size, applied: Size) {
+  require config.cluster_size == @machines.size
+
+  id = config.id
+  @machines[id].restart(config, last_kept, applied)
   proof restart_is_described(@history, id, old @machines, @machines[id], @sent, @applied)
   @history = proof_only(with_disk(@history, id, @machines[id]))
 }

@@ -115,7 +115,9 @@ fn Run.take_random_step(edit self) {
     193..=196 => @is_cut_off[id] = @rng.below(3) == 0
     else => {
       if @rng.below(2) == 0 { @applied[id] = 0 }
-      @cluster.restart(id, @rng.between(unconfirmed.0, unconfirmed.1), @applied[id])
+      max_in_flight = u32(1 + @rng.below(4))
+      config = Config { ..@cluster.machines[id].node.core.config, max_in_flight }
+      @cluster.restart(config, @rng.between(unconfirmed.0, unconfirmed.1), @applied[id])
     }
   }
 }

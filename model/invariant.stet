@@ -108,7 +108,8 @@ pub proof fn restart_is_described(
   applied: [Committed],
 ) {
   require describes(history, machines, sent, applied), 0 <= id < machines.size
-  require after.is_fresh(machines[id].node.core.config), after.confirmed >= machines[id].confirmed
+  require after.node.core.config.id == id, after.node.core.config.cluster_size == machines.size
+  require after.is_fresh(after.node.core.config), after.confirmed >= machines[id].confirmed
   require is_start_of(after.states, machines[id].states)
   claim describes(with_disk(history, id, after), machines.with_item_at(id, after), sent, applied)
 

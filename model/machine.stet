@@ -108,14 +108,12 @@ pub fn Machine.handle(edit self, event: Event) -> List<Instruction> {
 }
 
 // Cuts the power, and starts the node again. The saves after `last_kept` are lost.
-pub fn Machine.restart(edit self, last_kept: Size, applied: Size) {
+pub fn Machine.restart(edit self, config: Config, last_kept: Size, applied: Size) {
   require @confirmed <= last_kept < @states.size
   claim if fails { identical(self, old self) }
-  claim if succeeds {
-    @states == (old @states)[..=last_kept] and @is_fresh(old @node.core.config)
-  }
+  claim if succeeds { @states == (old @states)[..=last_kept] and @is_fresh(config) }
 
-  @node = Node.new(@node.core.config, @states[last_kept], applied)
+  @node = Node.new(config, @states[last_kept], applied)
   @states.truncate(last_kept + 1)
   @confirmed = last_kept
 }
