@@ -1,3 +1,106 @@
 # raftcore
 
-The election and log replication decisions of Raft, as a library for Rust. SPEC.md says what it's for.
+The election and log replication decisions of Raft, as a library for Rust. Three or five copies of a service each hold a `Node`, tell it what happens, and carry out the instructions that it returns. The library does no I/O, and has no clock or randomness of its own.
+
+## Build it and run the demo
+
+    stet release raftcore.stet --lib rust -o dist/rust
+    cargo run --manifest-path hosts/rust/Cargo.toml
+
+The demo is a replicated key-value store whose leader loses power and comes back. hosts/rust/src/lib.rs is a host to start from. In your own crate, depend on `stet_raftcore = { path = "dist/rust" }`.
+
+## Use it
+
+| Call | When |
+|-|-|
+| `Node::new(&config, &saved, applied)` | At startup, with what's on disk, and the last index that your own state already includes |
+| `tick(random)` | At a steady rate, with a fresh random number |
+| `receive(&message)` | A peer's message arrives |
+| `propose(&commands)` | Clients have commands. A copy that isn't the leader refuses, and names the leader if it can |
+| `confirm(number)` | That save, and all before it, would now survive a power cut |
+| `status()` | You want the role, the term, the leader or the commit index |
+
+```rust
+use std::collections::VecDeque;
+use stet_raftcore::{Config, Instruction, Node, Role, Saved};
+
+fn main() -> Result<(), Box<dyn std::error::Error>> {
+    let mut disks = vec![Saved::with_defaults(); 3];
+    let mut nodes = Vec::new();
+    for id in 0..3 {
+        nodes.push(Node::new(&Config::with_defaults(id, 3), &disks[id], 0)?);
+    }
+
+    let mut commands = vec![b"hello".to_vec()];
+    let mut work = VecDeque::new();
+    for now in 0..30 {
+        for id in 0..3 {
+            let random = (now + 3 * id) as u32; // Use a real random number.
+            work.push_back((id, nodes[id].tick(random)?));
+            if nodes[id].status()?.role == Role::Leader && !commands.is_empty() {
+                work.push_back((id, nodes[id].propose(&std::mem::take(&mut commands))?.instructions));
+            }
+            while let Some((id, instructions)) = work.pop_front() {
+                for instruction in instructions {
+                    match instruction {
+                        Instruction::Save(save) => {
+                            let disk = &mut disks[id];
+                            (disk.number, disk.term, disk.vote) = (save.number, save.term, save.vote);
+                            disk.log.truncate(save.keep);
+                            disk.log.extend(save.entries);
+                            // With a real disk, wait for the sync before you confirm.
+                            work.push_back((id, nodes[id].confirm(save.number)?));
+                        }
+                        Instruction::Send(message) => {
+                            work.push_back((message.to, nodes[message.to].receive(&message)?));
+                        }
+                        Instruction::Apply(committed) => {
+                            if let Some(command) = committed.entry.command {
+                                println!("copy {id} applies {}", String::from_utf8(command)?);
+                            }
+                        }
+                    }
+                }
+            }
+        }
+    }
+    Ok(())
+}
+```
+
+Each host has to do its part:
+- Start a node's instructions in the order that they were returned. Nothing has to wait for a save.
+- Write saves in order, each whole or not at all, as a log of checksummed records does. Confirm one only after it's synced.
+- Restart from a disk that has every confirmed save, with the same id and cluster size. A copy that has lost its disk mustn't rejoin.
+- Deliver only this cluster's messages, unaltered. They may be lost, late, reordered or repeated.
+- Tell a client that its command worked only when the entry at that index is applied, and has the proposal's term.
+
+## What's proved
+
+These hold for any run of three or five real nodes whose hosts do their part, with any messages lost, repeated or reordered, and power cuts that lose unconfirmed saves. model/cluster.stet defines those runs, and its `rules_always_hold` has the claims.
+- No two copies ever apply different commands at the same log position.
+- A copy votes for at most one candidate per election term, even across restarts.
+- No vote or acknowledgment goes out until the host confirms that the state behind it is saved.
+- Whatever has been applied is on a majority of the disks, and stays there.
+
+These hold for each call, whatever it's given:
+- A node applies positions in order, each once, from where the host said that it had got to.
+- `propose` puts exactly the given commands at the index and term that it reports.
+- A refused call changes nothing.
+- No call panics, unless it runs out of memory or takes a counter, such as the number of saves, past 2^56.
+
+## What's only tested
+
+- **Progress.** The proofs don't say that anything gets applied. Simulations check that after random trouble any connected majority elects a leader and applies a new command, and that no honest call is refused.
+- Timeouts, heartbeats, the limit on entries in flight, and how quickly a follower is repaired.
+- Which damaged messages and saved states are refused. That's checked on every call, to catch a host's mistakes. It's no defense against a peer that lies.
+- The Rust bindings and the demo, with up to a million commands.
+
+## Where things are
+
+| Path | What it has |
+|-|-|
+| raftcore.stet | The calls that Rust makes |
+| raft/ | Raft's rules (core and its parts), the outbox that holds messages for the disk, and what one call is proved to do (steps, promises) |
+| model/ | A cluster of real nodes, which the simulations run and the proofs are about. It isn't in the crate |
+| hosts/rust/ | The demo and its tests, which test/hosts.sh runs |
