@@ -3,6 +3,7 @@
 import random
 import ../raft/config { ClusterSize }
 import ../raft/log { Entry }
+import ../raftcore { Status }
 
 type Run {
   cluster: Cluster,
@@ -10,6 +11,10 @@ type Run {
   // The positions in `cluster.sent` of the messages that are on their way.
   in_flight: List<Size> = [],
   is_cut_off: List<Bool>,
+  // Messages from the first copy of a pair to the second are dropped.
+  down_links: Set<(Size, Size)> = Set(),
+  // These copies confirm no saves in a calm round.
+  stuck_disks: Set<Size> = Set(),
   // The last index that each host has applied, and the entry that was first applied at each index.
   applied: List<Size>,
   settled: List<Entry> = [],
@@ -24,11 +29,15 @@ type Action = tick | deliver(Size) | propose(List<u8>) | confirm(Size)
 fn Run.new(seed: u64, cluster_size: ClusterSize) -> Run {
   var rng = random.new(seed)
   max_in_flight = u32(1 + rng.below(4))
+  Run.of(Config { id: 0, cluster_size, election_ticks: 5, max_in_flight }, rng)
+}
+
+fn Run.of(config: Config, take rng: random.Rng) -> Run {
   Run {
-    cluster: Cluster.new(Config { id: 0, cluster_size, election_ticks: 5, max_in_flight }),
+    cluster: Cluster.new(config),
     rng,
-    is_cut_off: List.filled(cluster_size, false),
-    applied: List.filled(cluster_size, Size(0)),
+    is_cut_off: List.filled(config.cluster_size, false),
+    applied: List.filled(config.cluster_size, Size(0)),
   }
 }
 
@@ -88,12 +97,17 @@ fn Run.check_applied(edit self, id: Size, committed: Committed) {
 
 fn Run.deliver(edit self, at: Size) {
   message = @cluster.sent[at]
+  if @down_links.has((message.from, message.to)) { return }
   if not @is_cut_off[message.from] and not @is_cut_off[message.to] {
     @perform(message.to, :deliver(at))
   }
 }
 
-fn Run.is_leader(self, id: Size) -> Bool { @cluster.machines[id].node.status().role is :leader }
+fn Run.ids(self) -> List<Size> { List.filled_by(@cluster.machines.size, id => id) }
+
+fn Run.status(self, id: Size) -> Status { @cluster.machines[id].node.status() }
+
+fn Run.is_leader(self, id: Size) -> Bool { @status(id).role is :leader }
 
 fn Run.new_command(edit self) -> List<u8> {
   @commands_made += 1
@@ -127,7 +141,9 @@ fn Run.take_calm_round(edit self) {
   for id in 0..@cluster.machines.size { @perform(id, :tick) }
   loop {
     for id in 0..@cluster.machines.size {
-      @perform(id, :confirm(@cluster.machines[id].states.size - 1))
+      if not @stuck_disks.has(id) {
+        @perform(id, :confirm(@cluster.machines[id].states.size - 1))
+      }
     }
 
     if @in_flight.is_empty() { return }
@@ -137,7 +153,7 @@ fn Run.take_calm_round(edit self) {
 
 // Lets only `count` copies reach each other, and expects them all to apply a new command.
 fn Run.expect_recovery(edit self, count: Size) {
-  var ids = List.filled_by(@cluster.machines.size, id => id)
+  var ids = @ids()
   @rng.shuffle(edit ids)
   for at, id in ids { @is_cut_off[id] = at >= count }
   for _ in 0..100 { @take_calm_round() }
@@ -179,4 +195,114 @@ test "a minority applies nothing" (seed: u64) {
   run.perform(leader, :propose([1]))
   for _ in 0..30 { run.take_calm_round() }
   expect run.settled.size == settled
+}
+
+// Runs until every copy has applied a leader's first entry. Returns that leader and its followers.
+fn Run.elect(edit self) -> (Size, List<Size>) {
+  while @applied.has(0) { @take_calm_round() }
+  leader = @leader() else panic("there's a leader")
+  (leader, @ids().filter(id => id != leader))
+}
+
+// The copy that reports itself as leader in the highest term.
+fn Run.leader(self) -> Size? {
+  @ids().filter(id => @is_leader(id)).max_by(id => @status(id).term)
+}
+
+fn Run.take_busy_round(edit self) {
+  if @leader() is some(id) { @perform(id, :propose(@new_command())) }
+  @take_calm_round()
+}
+
+// Offers a command at each tick, and expects at least `count` of the copies `ids` to apply one of
+// those within 300 ticks.
+fn Run.expect_progress(edit self, ids: [Size], count: Size) {
+  first = copy (@commands_made + 1).be_bytes()[..]
+  var served = 0
+  for _ in 0..300 {
+    @take_busy_round()
+    at = @settled.find_where(entry => entry.command is some(command) and command >= first)
+      else continue
+    served = ids.count(id => @applied[id] > at)
+    if served >= count { break }
+  }
+
+  expect served >= count
+}
+
+fn Run.drop_messages_to(edit self, to: Size, senders: [Size]) {
+  for from in senders { @down_links.add((from, to)) }
+}
+
+fn with_defaults(seed: u64, cluster_size: ClusterSize) -> Run {
+  Run.of(Config { id: 0, cluster_size }, random.new(seed))
+}
+
+test "two copies replace a leader that hears nothing, and it catches up later" (seed: u64) {
+  var run = with_defaults(seed, 3)
+  (leader, followers) = run.elect()
+  run.drop_messages_to(leader, followers)
+  run.expect_progress(followers, 2)
+
+  run.down_links.clear()
+  for _ in 0..300 { run.take_calm_round() }
+  expect run.applied.all(index => index == run.settled.size)
+  commands = run.settled.filter_map(entry => entry.command)
+  expect Set.of(commands).size == commands.size
+}
+
+test "four copies replace a leader that hears only one of them" (seed: u64) {
+  var run = with_defaults(seed, 5)
+  (leader, followers) = run.elect()
+  run.drop_messages_to(leader, followers[..3])
+  run.expect_progress(followers, 4)
+}
+
+test "a busy leader that hears two of its four followers keeps its office" {
+  set_time_limit(120s)
+  var run = with_defaults(1, 5)
+  (leader, followers) = run.elect()
+  term = run.status(leader).term
+  run.drop_messages_to(leader, followers[..2])
+  for _ in 0..1000 {
+    run.take_busy_round()
+    expect run.leader() == leader and run.ids().all(id => run.status(id).term == term)
+  }
+
+  run.take_calm_round()
+  expect run.applied.all(index => index == 1001)
+  for number in 1..=1000 {
+    expect run.settled[number].command == copy u32(number).be_bytes()[..]
+  }
+}
+
+test "a leader that's cut off gives up its office within 20 ticks" (seed: u64) {
+  var run = with_defaults(seed, 3)
+  (leader, _) = run.elect()
+  run.is_cut_off[leader] = true
+  for _ in 0..9 { run.take_calm_round() }
+  expect run.is_leader(leader)
+  for _ in 9..20 { run.take_calm_round() }
+  expect not run.is_leader(leader)
+  expect run.cluster.propose(leader, [[1]]) fails :not_leader(none)
+}
+
+test "an idle leader with slow heartbeats keeps its office" {
+  var run = Run.of(Config { id: 0, cluster_size: 3, heartbeat_ticks: 9 }, random.new(each(1..=3)))
+  (leader, _) = run.elect()
+  term = run.status(leader).term
+  for _ in 0..1000 { run.take_calm_round() }
+  expect run.leader() == leader and run.status(leader).term == term
+}
+
+test "nothing is applied while every disk is stuck, and the cluster recovers after" (seed: u64) {
+  var run = with_defaults(seed, 3)
+  (leader, _) = run.elect()
+  run.stuck_disks.extend(run.ids())
+  run.perform(leader, :propose(run.new_command()))
+  for _ in 0..50 { run.take_calm_round() }
+  expect run.applied.all(index => index == 1)
+
+  run.stuck_disks.clear()
+  run.expect_progress(run.ids(), 3)
 }
