@@ -21,6 +21,8 @@ type Run {
   // Whom each copy voted for in each term, and who led each term.
   votes: Map<(Size, Size), Size> = Map(),
   leaders: Map<Size, Size> = Map(),
+  // For a leader and another copy, the ticks since it took office or heard from that copy.
+  silences: Map<(Size, Size), Int> = Map(),
   commands_made: u32 = 0,
 }
 
@@ -45,6 +47,7 @@ fn Run.of(config: Config, take rng: random.Rng) -> Run {
 fn Run.perform(edit self, id: Size, action: Action) {
   sent_before = @cluster.sent.size
   applied_before = @cluster.applied.size
+  status_before = @status(id)
   match action {
     :tick => @cluster.tick(id, u32.wrap(@rng.next()))
     :deliver(at) => @cluster.deliver(id, at)
@@ -58,6 +61,31 @@ fn Run.perform(edit self, id: Size, action: Action) {
   }
 
   for at in applied_before..@cluster.applied.size { @check_applied(id, @cluster.applied[at]) }
+  @check_office(id, action, status_before)
+}
+
+// A leader stays for as long as it hears from a majority, and not much longer.
+fn Run.check_office(edit self, id: Size, action: Action, before: Status) {
+  after = @status(id)
+  if before.role is not :leader and after.role is not :leader { return }
+
+  peers = @ids().filter(peer => peer != id)
+  if before.role is not :leader {
+    for peer in peers { @silences[(id, peer)] = 0 }
+  } else if action is :tick {
+    for peer in peers { @silences.increment((id, peer)) }
+  } else if action is :deliver(at) and @cluster.sent[at].term == before.term {
+    @silences[(id, @cluster.sent[at].from)] = 0
+  }
+
+  // With the leader itself, half of its peers make a majority.
+  silence = peers.filter_map(peer => @silences.get((id, peer))).sorted()[peers.size / 2 - 1]
+  timeout = Int(@cluster.machines[id].node.core.config.election_ticks)
+  if after.role is :leader {
+    expect silence < 2 * timeout
+  } else if after.term == before.term {
+    expect silence > timeout and after.leader is none
+  }
 }
 
 fn Run.check_sent(edit self, id: Size, message: Message) {
@@ -305,4 +333,35 @@ test "nothing is applied while every disk is stuck, and the cluster recovers aft
 
   run.stuck_disks.clear()
   run.expect_progress(run.ids(), 3)
+}
+
+// Draws a bare majority whose links all work, and takes down any of the other links.
+fn Run.break_all_but_a_majority(edit self) {
+  var ids = @ids()
+  @rng.shuffle(edit ids)
+  majority = ids[..ids.size / 2 + 1]
+
+  // Each copy has its own odds of not hearing, so that deaf copies are common.
+  @down_links.clear()
+  for to in ids {
+    odds = @rng.between(0, 3)
+    @drop_messages_to(to, ids.filter(from => {
+      not (majority.has(from) and majority.has(to)) and @rng.below(3) < odds
+    }))
+  }
+}
+
+test "a majority keeps applying commands, whichever other links are down" (seed: u64) {
+  set_time_limit(120s)
+  cluster_size = each(3, 5)
+  var run = with_defaults(seed, cluster_size)
+  _ = run.elect()
+  for _ in 0..8 {
+    run.break_all_but_a_majority()
+
+    // Failures begin both when the logs are alike and when they differ.
+    for _ in 0..run.rng.below(3) { run.take_busy_round() }
+    for _ in 0..run.rng.below(60) { run.take_calm_round() }
+    run.expect_progress(run.ids(), cluster_size / 2 + 1)
+  }
 }
