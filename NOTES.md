@@ -1,8 +1,7 @@
 # Notes
 
 ## Open questions
-- The spec names elections and log replication, so there are no snapshots and no membership changes. Each copy keeps its whole log in memory. Does the service run long enough to need compaction?
-- The spec doesn't say whether a copy may lose its disk. Raft isn't safe if one comes back with less than it confirmed, so that's taken never to happen.
+- A follower that hears the leader, but isn't heard by it, gets at most `max_in_flight` more entries, and none from a leader that has never heard it. It falls behind until the link is mended, since a leader that hears a majority keeps its office. So rule 7 is taken to mean that some majority applies new commands, and not every copy of every connected majority. Is that enough?
 
 ## What must always hold
 1. No two copies ever apply different commands at the same log position.
@@ -11,13 +10,18 @@
 4. A command isn't applied until a majority of the copies have it on disk.
 5. A copy applies the log in order, and neither skips nor repeats a position.
 6. A call that's refused changes nothing.
-7. Once a majority can reach each other and their disks, they elect a leader, and new commands get applied.
+7. A majority that can reach each other both ways, and their disks, gets new commands applied, whichever other links are down, in either direction. README.md gives the conditions on timing.
+8. One copy whose network fails, in either direction or both, never stops the others for good.
 
 ## Other rules that a user would notice
 - Positions start at 1. A new leader adds an entry with no command, which is applied like any other.
 - An election starts after `election_ticks + random % election_ticks` quiet ticks, using the first random number of that wait. A candidate's timer stands still until its own vote is saved.
-- There's no pre-vote, so a copy that returns from a partition may force an election.
-- A leader that's cut off keeps taking commands until it hears of a later term. They may never be applied, and `status` alone doesn't make a read current.
+- There's no pre-vote, so a copy that hears nothing, or returns from a partition, may force elections.
+- A leader steps down once it has heard from too few copies to make a majority, counting itself, for `2 * election_ticks` ticks. Any message of its own term counts, and the wait starts when it takes office. It becomes a follower with the same term and vote, and refuses commands, naming no leader until it hears from one.
+- Until then a leader that's cut off takes commands. They may or may not be applied, and `status` alone doesn't make a read current.
+- A leader that hears from a majority within each election timeout keeps its office, busy or idle, until it hears of a later term.
+- The set of copies is fixed, and a copy that loses its disk never rejoins.
+- Each copy keeps its whole log in memory. The service will need compaction, which isn't built yet.
 - A refused vote gets no reply.
 - A leader sends entries while it's still saving them, and counts itself only once that save is confirmed. So a copy may apply an entry that isn't on its own disk yet.
 - Followers learn of a commit with the next append or heartbeat.

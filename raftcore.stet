@@ -47,7 +47,7 @@ Problem is Shown {
 pub data Status {
   role: Role,
   term: Term,
-  // The leader of this term, if the copy has heard from it.
+  // The leader of this term, if the copy has heard from it. One that has stepped down names none.
   leader: NodeId?,
   // Where the log ends, including entries that aren't saved or committed yet.
   last: Position,
@@ -79,6 +79,7 @@ spec fn is_own_word(core: Core, message: Message) -> Bool {
     :append(_) => false
     :accepted(position) => message.to != message.from
       or message.term < core.term
+      or core.role is :follower
       or (core.role is :leader and includes(core.log, position))
     :request_vote(_) | :vote(_) | :rejected(_) | :outdated => true
   }

@@ -1,5 +1,5 @@
 import ./raft/helpers { append, at, from, log_of, to }
-import ./raft/message { Body }
+import ./raft/message { Body, Rejection }
 import ./raft/outbox { Committed }
 import ./raft/storage { Save }
 
@@ -204,4 +204,35 @@ test "a leader sends heartbeats at the pace that it's given" {
 test "a follower's refusal says where to go" {
   expect "{Problem.not_leader(2)}" == "the leader is copy 2"
   expect "{Problem.not_leader(none)}" == "no leader is known yet"
+}
+
+test "a leader that steps down keeps its term and its vote, and waits to hear of a leader" {
+  var node = elected()
+  for _ in 0..19 { _ = node.tick(0) }
+  _ = node.propose([[7]])
+  expect node.tick(0) == []
+  expect node.status() is Status { role: :follower, term: 1, leader: none, .. }
+  expect node.receive(from(2, 1, :request_vote(at(9, 1)))) == []
+
+  // Late answers, its own included, neither commit anything nor put it back in office.
+  expect node.confirm(3) == []
+  expect node.receive(from(1, 1, :accepted(at(2, 1)))) == []
+  expect node.propose([[8]]) fails :not_leader(none)
+  _ = node.receive(from(2, 2, append(at(0, 0), [])))
+  expect node.propose([[8]]) fails :not_leader(some(2))
+}
+
+test "a rejection keeps a leader in office, and a message of an earlier term doesn't" {
+  (term, role) = each((2, Role.leader), (1, Role.follower))
+  var node = start(Saved { term: 1 })
+  _ = time_out(edit node)
+  _ = node.confirm(1)
+  _ = node.receive(from(1, 2, grant))
+  _ = node.confirm(2)
+  for _ in 0..20 {
+    _ = node.receive(from(1, term, :rejected(Rejection { index: 0, hint: at(0, 0) })))
+    _ = node.tick(0)
+  }
+
+  expect node.status().role == role
 }

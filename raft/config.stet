@@ -9,7 +9,8 @@ pub data Config {
   id: NodeId,
   cluster_size: ClusterSize,
   // A copy that hears from no leader stands for election after at least this many ticks, and fewer
-  // than twice as many. Make it well over a round trip plus two disk writes.
+  // than twice as many. A leader that hears from no majority steps down after twice as many. Make
+  // it well over a round trip plus two disk writes.
   election_ticks: u32 = 10,
   // How often a leader shows that it's alive.
   heartbeat_ticks: u32 = 1,

@@ -1,6 +1,6 @@
 // Raft's rules for one copy, as if its disk were instant.
 
-part election, replication, screening
+part contact, election, replication, screening
 
 import ./config { Config, NodeId }
 import ./log { Entry, Index, Position, Term, last_term, term_at }
@@ -54,11 +54,14 @@ pub fn Core.tick(edit self, random: u32) -> Decision {
   claim is_step(old self, none, self)
   claim is_kept(old @log, @log, result.keep), may_send_all(self, result.messages)
 
-  keep = @log.size
-  if @role is not :leader { return Decision { keep, messages: @tick_election(random) } }
+  // No copy goes on leading after two election timeouts without a majority.
+  claim if @role is :leader { @has_heard_majority(2 * Int(@config.election_ticks)) }
 
-  @elapsed += 1
-  Decision { keep, messages: if @elapsed < @config.heartbeat_ticks { [] } else { @heartbeats() } }
+  keep = @log.size
+  Decision {
+    keep,
+    messages: if @role is :leader { @tick_leader() } else { @tick_election(random) },
+  }
 }
 
 pub fn Core.propose(edit self, commands: [List<u8>]) -> Decision {
@@ -86,6 +89,7 @@ pub fn Core.receive(edit self, message: Message) -> Decision {
   }
 
   if message.term > @term { @enter_term(message.term) }
+  if @role is :leader { @progress[message.from].silent_ticks = 0 }
 
   match message.body {
     :request_vote(last) => Decision { keep, messages: @consider_vote(message.from, last) }
@@ -97,12 +101,16 @@ pub fn Core.receive(edit self, message: Message) -> Decision {
   }
 }
 
-// This leaves a follower's timer running. Otherwise a candidate that can't win could keep putting
-// off the election of one that can.
 fn Core.enter_term(edit self, term: Term) {
-  if @role is :leader { @elapsed = 0 }
+  @become_follower()
   @term = term
   @vote = none
+}
+
+// This leaves a follower's timer running. Otherwise a candidate that can't win could keep putting
+// off the election of one that can.
+fn Core.become_follower(edit self) {
+  if @role is :leader { @elapsed = 0 }
   @role = :follower
   @leader = none
 }

@@ -10,6 +10,8 @@ pub data Progress {
   sent: Index,
   // The leader is searching for where their logs agree, and sends no entries until it knows.
   is_probing: Bool,
+  // The ticks since the leader took office, or last heard from the copy in this term.
+  silent_ticks: Int = 0,
 }
 
 // Adds entries of this term to a leader's log, and sends them on.

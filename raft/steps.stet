@@ -70,7 +70,10 @@ pub spec fn is_repaired(before: [Entry], append: Append, after: [Entry]) -> Bool
 pub spec fn is_role_step(before: Core, heard: Message?, after: Core) -> Bool {
   is_same_term = after.term == before.term
   match after.role {
-    :follower => not (is_same_term and before.role is :leader)
+    // Only a later term unseats a leader that has heard from a majority within the timeout.
+    :follower => not (is_same_term
+      and before.role is :leader
+      and before.has_heard_majority(Int(before.config.election_ticks) + 1))
     :candidate => if is_same_term {
       before.role is :candidate and are_votes_earned(before, heard, after)
     } else {

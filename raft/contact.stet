@@ -1,0 +1,36 @@
+// Giving up office when too few copies answer. A leader that can send but not receive would
+// otherwise keep the rest from electing one that can commit.
+
+part of core
+
+// True if the leader has heard from a majority, counting itself, in the last `ticks` ticks.
+pub fn Core.has_heard_majority(self, ticks: Int) -> Bool {
+  @config.is_majority(@progress.count(progress => progress.silent_ticks < ticks))
+}
+
+fn Core.tick_leader(edit self) -> List<Message> {
+  proved require @role is :leader
+
+  @count_silence()
+  if not @has_heard_majority(2 * Int(@config.election_ticks)) {
+    @become_follower()
+    return []
+  }
+
+  @elapsed += 1
+  if @elapsed < @config.heartbeat_ticks { [] } else { @heartbeats() }
+}
+
+fn Core.count_silence(edit self) {
+  proved require @role is :leader
+  claim every peer, progress in @progress {
+    before = (old @progress)[peer]
+    progress.matched == before.matched
+      and (peer == @config.id or progress.silent_ticks == before.silent_ticks + 1)
+      and (peer != @config.id or progress.silent_ticks == before.silent_ticks)
+  }
+
+  for peer in 0..@config.cluster_size {
+    if peer != @config.id { @progress[peer].silent_ticks += 1 }
+  }
+}
