@@ -365,3 +365,17 @@ test "a majority keeps applying commands, whichever other links are down" (seed:
     run.expect_progress(run.ids(), cluster_size / 2 + 1)
   }
 }
+
+// Restarts a copy from its disk with another election timeout.
+fn Run.set_timeout(edit self, id: Size, election_ticks: u32) {
+  config = Config { ..@cluster.machines[id].node.core.config, election_ticks }
+  @cluster.restart(config, @cluster.machines[id].confirmed, @applied[id])
+}
+
+test "two copies replace a deaf leader whose timeout is shorter than theirs" (seed: u64) {
+  var run = with_defaults(seed, 3)
+  run.set_timeout(0, 5)
+  expect run.elect().0 == 0
+  run.drop_messages_to(0, [1, 2])
+  run.expect_progress([1, 2], 2)
+}
