@@ -351,10 +351,14 @@ fn Run.break_all_but_a_majority(edit self) {
   }
 }
 
-test "a majority keeps applying commands, whichever other links are down" (seed: u64) {
+test "a majority keeps applying commands, whatever the other links and the timeouts" (seed: u64) {
   set_time_limit(120s)
   cluster_size = each(3, 5)
   var run = with_defaults(seed, cluster_size)
+  if each(false, true) {
+    for id in run.ids() { run.set_timeout(id, u32(run.rng.between(2, 20))) }
+  }
+
   _ = run.elect()
   for _ in 0..8 {
     run.break_all_but_a_majority()
