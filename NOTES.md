@@ -16,6 +16,7 @@
 ## Other rules that a user would notice
 - Positions start at 1. A new leader adds an entry with no command, which is applied like any other.
 - An election starts after `election_ticks + random % election_ticks` quiet ticks, using the first random number of that wait. A candidate's timer stands still until its own vote is saved.
+- Granting a vote restarts that wait, but only once for each candidate until the voter stands or hears from a leader.
 - There's no pre-vote, so a copy that hears nothing, or returns from a partition, may force elections.
 - A leader steps down once it has heard from too few copies to make a majority, counting itself, for `2 * election_ticks` ticks. Any message of its own term counts, and the wait starts when it takes office. It becomes a follower with the same term and vote, and refuses commands, naming no leader until it hears from one.
 - Until then a leader that's cut off takes commands. They may or may not be applied, and `status` alone doesn't make a read current.

@@ -351,12 +351,14 @@ fn Run.break_all_but_a_majority(edit self) {
   }
 }
 
-test "a majority keeps applying commands, whatever the other links and the timeouts" (seed: u64) {
+test "a majority keeps applying commands, whichever other links are down" (seed: u64) {
   set_time_limit(120s)
   cluster_size = each(3, 5)
   var run = with_defaults(seed, cluster_size)
+
+  // Rule 7 asks for timeouts within a factor of two.
   if each(false, true) {
-    for id in run.ids() { run.set_timeout(id, u32(run.rng.between(2, 20))) }
+    for id in run.ids() { run.set_timeout(id, u32(run.rng.between(5, 10))) }
   }
 
   _ = run.elect()
@@ -382,4 +384,24 @@ test "two copies replace a deaf leader whose timeout is shorter than theirs" (se
   expect run.elect().0 == 0
   run.drop_messages_to(0, [1, 2])
   run.expect_progress([1, 2], 2)
+}
+
+type Failure = deaf | mute | cut_off
+
+test "one copy whose network fails never stops the others, whatever the timeouts" (seed: u64) {
+  set_time_limit(120s)
+  var run = with_defaults(seed, each(3, 5))
+  for id in run.ids() { run.set_timeout(id, u32(run.rng.between(2, 20))) }
+  _ = run.elect()
+
+  failed = each(run.ids())
+  others = run.ids().filter(id => id != failed)
+  match each(Failure.all) {
+    :deaf => run.drop_messages_to(failed, others)
+    :mute => for id in others { run.drop_messages_to(id, [failed]) }
+    :cut_off => run.is_cut_off[failed] = true
+  }
+
+  for _ in 0..run.rng.below(60) { run.take_calm_round() }
+  for _ in 0..3 { run.expect_progress(others, others.size) }
 }

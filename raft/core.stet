@@ -28,6 +28,8 @@ pub type Core {
   // The ticks since the timer was reset, and the number at which an election starts.
   elapsed: Int = 0,
   timeout: Int = 0,
+  // The candidates that have reset the timer since this copy last stood or heard from a leader.
+  awaited: List<NodeId> = [],
 }
   claim @commit <= @log.size, @votes.size == @config.cluster_size
   claim @role is :follower or @term >= 1

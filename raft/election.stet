@@ -22,6 +22,7 @@ fn Core.stand(edit self) -> List<Message> {
   @role = :candidate
   @votes = List.filled(@config.cluster_size, false)
   @elapsed = 0
+  @awaited.clear()
 
   last = last_position(@log)
   List.filled_by(@config.cluster_size, to => {
@@ -36,7 +37,13 @@ fn Core.consider_vote(edit self, candidate: NodeId, candidate_last: Position) ->
   if candidate_last.is_behind(last) { return [] }
 
   @vote = candidate
-  @elapsed = 0
+
+  // A candidate that can't hear its votes keeps asking, and mustn't put off an election for ever.
+  if not @awaited.has(candidate) {
+    @awaited.push(candidate)
+    @elapsed = 0
+  }
+
   [@message_to(candidate, :vote(last))]
 }
 

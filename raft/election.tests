@@ -1,5 +1,5 @@
 import ./core { Core }
-import ./helpers { at, follower, from, stand, to }
+import ./helpers { append, at, follower, from, stand, to }
 import ./message { Body }
 
 fn ticks_until_election(edit core: Core, random: u32) -> Int {
@@ -48,6 +48,23 @@ test "granting a vote restarts the timer" {
   for _ in 0..9 { _ = core.tick(0) }
   _ = core.receive(from(1, 1, :request_vote(at(0, 0))))
   expect ticks_until_election(edit core, 0) == 10
+}
+
+test "candidates that keep asking restart the timer once each, until a leader is heard" {
+  var core = follower(0, [])
+  for term in 1..=6 {
+    expect core.receive(from(1 + term % 2, term, :request_vote(at(0, 0)))).messages.size == 1
+    _ = core.tick(0)
+  }
+
+  has_leader = each(false, true)
+  if has_leader {
+    _ = core.receive(from(1, 6, append(at(0, 0), [])))
+    _ = core.tick(0)
+  }
+
+  _ = core.receive(from(1, 7, :request_vote(at(0, 0))))
+  expect ticks_until_election(edit core, 0) == if has_leader { 10 } else { 5 }
 }
 
 test "it takes three different votes of this term to lead five" {

@@ -74,6 +74,7 @@ fn Core.follow(edit self, leader: NodeId, append: Append) -> Decision {
   @role = :follower
   @leader = leader
   @elapsed = 0
+  @awaited.clear()
 
   var keep = @log.size
   if not has_position(@log, append.previous) {
