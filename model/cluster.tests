@@ -405,3 +405,13 @@ test "one copy whose network fails never stops the others, whatever the timeouts
   for _ in 0..run.rng.below(60) { run.take_calm_round() }
   for _ in 0..3 { run.expect_progress(others, others.size) }
 }
+
+test "two copies replace a leader whose disk is stuck, and that hears only one of them" (
+  seed: u64,
+) {
+  var run = with_defaults(seed, 3)
+  (leader, followers) = run.elect()
+  run.stuck_disks.add(leader)
+  run.drop_messages_to(leader, followers[..1])
+  run.expect_progress(followers, 2)
+}
