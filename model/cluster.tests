@@ -335,11 +335,13 @@ test "nothing is applied while every disk is stuck, and the cluster recovers aft
   run.expect_progress(run.ids(), 3)
 }
 
-// Draws a bare majority whose links all work, and takes down any of the other links.
+// Draws a bare majority whose links and disks all work, and breaks any of the others.
 fn Run.break_all_but_a_majority(edit self) {
   var ids = @ids()
   @rng.shuffle(edit ids)
   majority = ids[..ids.size / 2 + 1]
+
+  @stuck_disks = Set.of(ids[majority.size..].filter(_ => @rng.below(4) == 0))
 
   // Each copy has its own odds of not hearing, so that deaf copies are common.
   @down_links.clear()
@@ -351,7 +353,7 @@ fn Run.break_all_but_a_majority(edit self) {
   }
 }
 
-test "a majority keeps applying commands, whichever other links are down" (seed: u64) {
+test "a majority keeps applying commands, whichever other links and disks fail" (seed: u64) {
   set_time_limit(120s)
   cluster_size = each(3, 5)
   var run = with_defaults(seed, cluster_size)
