@@ -1,6 +1,7 @@
 # Notes
 
 ## Open questions
+- Two wishes clash when a leader's disk is stuck and it hears from just enough copies to make a majority with itself. It can commit nothing, so if it kept its office, a connected majority could be stopped for good. Rule 7 is put first: a leader stops counting itself once its disk has confirmed nothing that it's waiting for in `2 * election_ticks` ticks. Is that the right way round?
 - A follower that hears the leader, but isn't heard by it, gets at most `max_in_flight` more entries, and none from a leader that has never heard it. It falls behind until the link is mended, since a leader that hears a majority keeps its office. So rule 7 is taken to mean that some majority applies new commands, and not every copy of every connected majority. Is that enough?
 
 ## What must always hold
@@ -20,7 +21,7 @@
 - There's no pre-vote, so a copy that hears nothing, or returns from a partition, may force elections.
 - A leader steps down once it has heard from too few copies to make a majority, counting itself, for `2 * election_ticks` ticks. Any message of its own term counts, and the wait starts when it takes office. It becomes a follower with the same term and vote, and refuses commands, naming no leader until it hears from one.
 - Until then a leader that's cut off takes commands. They may or may not be applied, and `status` alone doesn't make a read current.
-- A leader that hears from a majority within each election timeout keeps its office, busy or idle, until it hears of a later term.
+- A leader that hears from a majority within each election timeout keeps its office, busy or idle, until it hears of a later term. If its own disk is stuck, that has to be a majority of other copies.
 - The set of copies is fixed, and a copy that loses its disk never rejoins.
 - Each copy keeps its whole log in memory. The service will need compaction, which isn't built yet.
 - A refused vote gets no reply.

@@ -21,7 +21,8 @@ type Run {
   // Whom each copy voted for in each term, and who led each term.
   votes: Map<(Size, Size), Size> = Map(),
   leaders: Map<Size, Size> = Map(),
-  // For a leader and another copy, the ticks since it took office or heard from that copy.
+  // For a leader and a copy, the ticks since it took office or heard from that copy. For a leader
+  // and itself, the ticks that it has waited for its disk to confirm anything.
   silences: Map<(Size, Size), Int> = Map(),
   commands_made: u32 = 0,
 }
@@ -48,6 +49,7 @@ fn Run.perform(edit self, id: Size, action: Action) {
   sent_before = @cluster.sent.size
   applied_before = @cluster.applied.size
   status_before = @status(id)
+  confirmed_before = @cluster.machines[id].confirmed
   match action {
     :tick => @cluster.tick(id, u32.wrap(@rng.next()))
     :deliver(at) => @cluster.deliver(id, at)
@@ -61,26 +63,31 @@ fn Run.perform(edit self, id: Size, action: Action) {
   }
 
   for at in applied_before..@cluster.applied.size { @check_applied(id, @cluster.applied[at]) }
-  @check_office(id, action, status_before)
+  @check_office(id, action, status_before, confirmed_before)
 }
 
 // A leader stays for as long as it hears from a majority, and not much longer.
-fn Run.check_office(edit self, id: Size, action: Action, before: Status) {
+fn Run.check_office(edit self, id: Size, action: Action, before: Status, confirmed_before: Size) {
   after = @status(id)
   if before.role is not :leader and after.role is not :leader { return }
 
-  peers = @ids().filter(peer => peer != id)
+  machine = @cluster.machines[id]
+  is_saving = machine.confirmed < machine.states.size - 1
   if before.role is not :leader {
-    for peer in peers { @silences[(id, peer)] = 0 }
+    for peer in @ids() { @silences[(id, peer)] = 0 }
   } else if action is :tick {
-    for peer in peers { @silences.increment((id, peer)) }
+    for peer in @ids() {
+      if peer != id or is_saving { @silences.increment((id, peer)) }
+    }
   } else if action is :deliver(at) and @cluster.sent[at].term == before.term {
     @silences[(id, @cluster.sent[at].from)] = 0
+  } else if machine.confirmed > confirmed_before {
+    @silences[(id, id)] = 0
   }
 
-  // With the leader itself, half of its peers make a majority.
-  silence = peers.filter_map(peer => @silences.get((id, peer))).sorted()[peers.size / 2 - 1]
-  timeout = Int(@cluster.machines[id].node.core.config.election_ticks)
+  silences = @ids().filter_map(peer => @silences.get((id, peer))).sorted()
+  silence = silences[silences.size / 2]
+  timeout = Int(machine.node.core.config.election_ticks)
   if after.role is :leader {
     expect silence < 2 * timeout
   } else if after.term == before.term {
@@ -416,4 +423,17 @@ test "two copies replace a leader whose disk is stuck, and that hears only one o
   run.stuck_disks.add(leader)
   run.drop_messages_to(leader, followers[..1])
   run.expect_progress(followers, 2)
+}
+
+test "a leader whose disk is stuck keeps its office while a majority of others answer" {
+  var run = with_defaults(1, each(3, 5))
+  (leader, followers) = run.elect()
+  run.stuck_disks.add(leader)
+  run.drop_messages_to(leader, followers[run.ids().size / 2 + 1..])
+  for _ in 0..100 {
+    run.take_busy_round()
+    expect run.leader() == leader
+  }
+
+  expect run.applied[leader] == 101
 }

@@ -3,7 +3,8 @@
 
 part of core
 
-// True if the leader has heard from a majority, counting itself, in the last `ticks` ticks.
+// True if the leader has heard from a majority, which may include itself, in the last `ticks`
+// ticks.
 pub fn Core.has_heard_majority(self, ticks: Int) -> Bool {
   @config.is_majority(@progress.count(progress => progress.silent_ticks < ticks))
 }
@@ -21,16 +22,19 @@ fn Core.tick_leader(edit self) -> List<Message> {
   if @elapsed < @config.heartbeat_ticks { [] } else { @heartbeats() }
 }
 
+// A leader hears from itself when its saves are confirmed, or when it has none to wait for. One
+// whose disk is stuck can't help to commit, so it needs a majority of other copies.
 fn Core.count_silence(edit self) {
   proved require @role is :leader
   claim every peer, progress in @progress {
     before = (old @progress)[peer]
     progress.matched == before.matched
-      and (peer == @config.id or progress.silent_ticks == before.silent_ticks + 1)
-      and (peer != @config.id or progress.silent_ticks == before.silent_ticks)
+      and before.silent_ticks <= progress.silent_ticks <= before.silent_ticks + 1
+      and (peer == @config.id or progress.silent_ticks > before.silent_ticks)
   }
 
   for peer in 0..@config.cluster_size {
-    if peer != @config.id { @progress[peer].silent_ticks += 1 }
+    edit progress = @progress[peer]
+    if peer != @config.id or progress.matched < @log.size { progress.silent_ticks += 1 }
   }
 }
