@@ -252,17 +252,20 @@ fn Run.take_busy_round(edit self) {
 // Offers a command at each tick, and expects at least `count` of the copies `ids` to apply one of
 // those within 300 ticks.
 fn Run.expect_progress(edit self, ids: [Size], count: Size) {
-  first = copy (@commands_made + 1).be_bytes()[..]
-  var served = 0
+  first = @commands_made + 1
   for _ in 0..300 {
     @take_busy_round()
-    at = @settled.find_where(entry => entry.command is some(command) and command >= first)
-      else continue
-    served = ids.count(id => @applied[id] > at)
-    if served >= count { break }
+    if @count_served(ids, first) >= count { break }
   }
 
-  expect served >= count
+  expect @count_served(ids, first) >= count
+}
+
+// Counts the copies among `ids` that have applied the command numbered `first`, or a later one.
+fn Run.count_served(self, ids: [Size], first: u32) -> Size {
+  at = @settled.find_where(entry => entry.command?.be32(0) is some(number) and number >= first)
+    else return 0
+  ids.count(id => @applied[id] > at)
 }
 
 fn Run.drop_messages_to(edit self, to: Size, senders: [Size]) {
@@ -436,4 +439,35 @@ test "a leader whose disk is stuck keeps its office while a majority of others a
   }
 
   expect run.applied[leader] == 101
+}
+
+// Ticks each copy once. Each save and each message is finished in the round after it began.
+fn Run.take_slow_round(edit self) {
+  saves = @cluster.machines.map(machine => machine.states.size - 1)
+  arrivals = replace(edit @in_flight, [])
+  for id in @ids() {
+    @perform(id, :tick)
+    if not @stuck_disks.has(id) { @perform(id, :confirm(saves[id])) }
+  }
+
+  for at in arrivals { @deliver(at) }
+}
+
+test "a majority applies commands when each write and each message takes a tick" (seed: u64) {
+  set_time_limit(120s)
+  var run = with_defaults(seed, each(3, 5))
+  _ = run.elect()
+  for _ in 0..4 {
+    run.break_all_but_a_majority()
+    for _ in 0..run.rng.below(60) { run.take_slow_round() }
+
+    first = run.commands_made + 1
+    for _ in 0..1000 {
+      if run.leader() is some(id) { run.perform(id, :propose(run.new_command())) }
+      run.take_slow_round()
+      if 2 * run.count_served(run.ids(), first) > run.ids().size { break }
+    }
+
+    expect 2 * run.count_served(run.ids(), first) > run.ids().size
+  }
 }

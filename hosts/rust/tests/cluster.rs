@@ -76,3 +76,16 @@ fn a_copy_catches_up_on_a_million_commands() -> Result<()> {
     assert_eq!(values(&cluster, "99"), vec![Some("9999".into()); 5]);
     Ok(())
 }
+
+#[test]
+fn a_leader_that_hears_nobody_steps_down_and_refuses_commands() -> Result<()> {
+    let mut cluster = Cluster::new(3, 5)?;
+    let leader = cluster.wait_for_leader()?;
+    (1..3).for_each(|step| cluster.power_off((leader + step) % 3));
+    cluster.run(19)?;
+    cluster.propose(leader, &["a=1"])?;
+    cluster.run(1)?;
+    let refusal = cluster.propose(leader, &["a=2"]).unwrap_err();
+    assert!(refusal.to_string().contains("no leader is known"), "{refusal}");
+    Ok(())
+}
