@@ -75,6 +75,15 @@ Each host has to do its part:
 - Deliver only this cluster's messages, unaltered. They may be lost, late, reordered or repeated.
 - Tell a client that its command worked only when the entry at that index is applied, and has the proposal's term.
 
+## When commands get applied
+
+A majority that can reach each other both ways, and their disks, gets new commands applied, whichever other links are down. A leader that hears from no majority for `2 * election_ticks` ticks steps down, so that the others can replace it. This needs:
+- **Disks and links that are quick enough.** A round trip plus two disk writes should take at most half of the shortest `election_ticks` in the cluster. Elections fail more often as that grows, until none succeeds. A follower doesn't answer while it waits for its disk, so writes that take `2 * election_ticks` ticks also unseat a leader.
+- **Similar timers.** Measured in real time, the copies' election timeouts should be within a factor of two, and every heartbeat interval shorter than all of them. A far hastier copy that reaches only some of the others can hold up an election for a very long time.
+- **Fresh random numbers,** which differ from copy to copy. Elections are won by chance, so there's no fixed bound on how long they take.
+
+Service may be uneven until the links are mended. A copy that hears nothing keeps forcing elections, and commands are refused during each one. A follower that the leader can't hear gets no more than `max_in_flight` further entries, and then falls behind.
+
 ## What's proved
 
 These hold for any run of three or five real nodes whose hosts do their part, with any messages lost, repeated or reordered, and power cuts that lose unconfirmed saves. model/cluster.stet defines those runs, and its `rules_always_hold` has the claims.
@@ -87,11 +96,13 @@ These hold for each call, whatever it's given:
 - A node applies positions in order, each once, from where the host said that it had got to.
 - `propose` puts exactly the given commands at the index and term that it reports.
 - A refused call changes nothing.
+- By its own count of each copy's silent ticks, a leader is out of office after any tick at which it has heard from no majority for two election timeouts. It doesn't step down in its own term if it has heard from one within a timeout. Keeping that count is only tested.
 - No call panics, unless it runs out of memory or takes a counter, such as the number of saves, past 2^56.
 
 ## What's only tested
 
-- **Progress.** The proofs don't say that anything gets applied. Simulations check that after random trouble any connected majority elects a leader and applies a new command, and that no honest call is refused.
+- **Progress.** The proofs don't say that anything gets applied. Simulations check that after random trouble any connected majority elects a leader and applies a new command, and that no honest call is refused. They also take links down in one direction, stall disks and mix timeouts, and expect a majority to apply a new command within 300 ticks, or 1,000 if each write and each message takes a tick.
+- Which messages and confirmations a leader counts as hearing from a copy. The simulations keep their own count, and compare after every call.
 - Timeouts, heartbeats, the limit on entries in flight, and how quickly a follower is repaired.
 - Which damaged messages and saved states are refused. That's checked on every call, to catch a host's mistakes. It's no defense against a peer that lies.
 - The Rust bindings and the demo, with up to a million commands.
