@@ -1,5 +1,5 @@
 import ./core { Core }
-import ./helpers { append, at, follower, from, stand, to }
+import ./helpers { append, at, follower, from, leader, stand, to }
 import ./message { Body }
 
 fn ticks_until_election(edit core: Core, random: u32) -> Int {
@@ -67,6 +67,21 @@ test "candidates that keep asking restart the timer once each, until a leader is
   expect ticks_until_election(edit core, 0) == if has_leader { 10 } else { 5 }
 }
 
+test "a candidate may restart the timer again once the voter has stood" {
+  var core = follower(0, [])
+  _ = core.receive(from(1, 1, :request_vote(at(0, 0))))
+  _ = stand(edit core)
+  for _ in 0..9 { _ = core.tick(0) }
+  _ = core.receive(from(1, 3, :request_vote(at(0, 0))))
+  expect ticks_until_election(edit core, 0) == 10
+}
+
+test "a wait is as long as its first random number says" {
+  var core = follower(0, [])
+  _ = core.tick(7)
+  expect ticks_until_election(edit core, each(0, 9)) == 16
+}
+
 test "it takes three different votes of this term to lead five" {
   var core = follower(1, [], cluster_size: 5)
   _ = stand(edit core)
@@ -99,4 +114,17 @@ test "a leader steps down when it hears of a later term" {
   for voter in [0, 1] { _ = core.receive(from(voter, 1, :vote(at(0, 0)))) }
   _ = core.receive(from(2, 5, :outdated))
   expect core.role == :follower and core.term == 5 and core.leader is none
+}
+
+test "a leader that leaves office starts a fresh wait, however long ago its last heartbeat was" {
+  var core = leader(1, [], heartbeat_ticks: 9)
+  if each(false, true) {
+    for _ in 0..8 { _ = core.tick(0) }
+    _ = core.receive(from(2, 5, :outdated))
+  } else {
+    for _ in 0..20 { _ = core.tick(0) }
+  }
+
+  expect core.role == :follower
+  expect ticks_until_election(edit core, 7) == 17
 }

@@ -31,9 +31,14 @@ pub fn stand(edit core: Core) -> List<Message> {
 }
 
 // Returns copy 0 of three, just elected in `term`. Its log has `terms`, and then its own entry.
-pub fn leader(term: Term, terms: [Term], max_in_flight: u32 = 1024) -> Core {
-  var core =
-    Core.new(Config { id: 0, cluster_size: 3, max_in_flight }, term - 1, none, log_of(terms))
+pub fn leader(
+  term: Term,
+  terms: [Term],
+  max_in_flight: u32 = 1024,
+  heartbeat_ticks: u32 = 1,
+) -> Core {
+  config = Config { id: 0, cluster_size: 3, max_in_flight, heartbeat_ticks }
+  var core = Core.new(config, term - 1, none, log_of(terms))
   _ = stand(edit core)
   for voter in [0, 1] { _ = core.receive(from(voter, term, :vote(at(0, 0)))) }
   core
