@@ -13,7 +13,7 @@ type Run {
   is_cut_off: List<Bool>,
   // Messages from the first copy of a pair to the second are dropped.
   down_links: Set<(Size, Size)> = Set(),
-  // These copies confirm no saves in a calm round.
+  // These copies confirm no saves.
   stuck_disks: Set<Size> = Set(),
   // The last index that each host has applied, and the entry that was first applied at each index.
   applied: List<Size>,
@@ -25,6 +25,8 @@ type Run {
   // and itself, the ticks that it has waited for its disk to confirm anything.
   silences: Map<(Size, Size), Int> = Map(),
   commands_made: u32 = 0,
+  // The power cuts that lost a save on a leader's stuck disk.
+  stuck_leaders_cut: Int = 0,
 }
 
 type Action = tick | deliver(Size) | propose(List<u8>) | confirm(Size)
@@ -158,17 +160,29 @@ fn Run.take_random_step(edit self) {
       if @rng.below(10) > 0 { @deliver(at) }
     }
     90..=95 => if not @cluster.sent.is_empty() { @deliver(@rng.below(@cluster.sent.size)) }
-    96..=139 => @perform(id, :confirm(@rng.between(unconfirmed.0, unconfirmed.1)))
+    96..=139 => if not @stuck_disks.has(id) {
+      @perform(id, :confirm(@rng.between(unconfirmed.0, unconfirmed.1)))
+    }
     140..=174 => @perform(id, :tick)
     175..=192 => if @is_leader(id) { @perform(id, :propose(@new_command())) }
     193..=196 => @is_cut_off[id] = @rng.below(3) == 0
-    else => {
-      if @rng.below(2) == 0 { @applied[id] = 0 }
-      max_in_flight = u32(1 + @rng.below(4))
-      config = Config { ..@cluster.machines[id].node.core.config, max_in_flight }
-      @cluster.restart(config, @rng.between(unconfirmed.0, unconfirmed.1), @applied[id])
-    }
+    else => @cut_power(id)
   }
+}
+
+// Restarts a copy, which loses any number of its unconfirmed saves, and perhaps its own state.
+fn Run.cut_power(edit self, id: Size) {
+  if @rng.below(2) == 0 { @applied[id] = 0 }
+  max_in_flight = u32(1 + @rng.below(4))
+  config = Config { ..@cluster.machines[id].node.core.config, max_in_flight }
+
+  last_started = @cluster.machines[id].states.size - 1
+  last_kept = @rng.between(@cluster.machines[id].confirmed, last_started)
+  if last_kept < last_started and @is_leader(id) and @stuck_disks.has(id) {
+    @stuck_leaders_cut += 1
+  }
+
+  @cluster.restart(config, last_kept, @applied[id])
 }
 
 // Ticks each copy once, and then lets the disks and the network finish their work.
@@ -453,6 +467,11 @@ fn Run.take_slow_round(edit self) {
   for at in arrivals { @deliver(at) }
 }
 
+fn Run.take_slow_busy_round(edit self) {
+  if @leader() is some(id) { @perform(id, :propose(@new_command())) }
+  @take_slow_round()
+}
+
 test "a majority applies commands when each write and each message takes a tick" (seed: u64) {
   set_time_limit(120s)
   var run = with_defaults(seed, each(3, 5))
@@ -463,11 +482,71 @@ test "a majority applies commands when each write and each message takes a tick"
 
     first = run.commands_made + 1
     for _ in 0..1000 {
-      if run.leader() is some(id) { run.perform(id, :propose(run.new_command())) }
-      run.take_slow_round()
+      run.take_slow_busy_round()
       if 2 * run.count_served(run.ids(), first) > run.ids().size { break }
     }
 
     expect 2 * run.count_served(run.ids(), first) > run.ids().size
+  }
+}
+
+// Takes random steps while links go down in one direction and disks get stuck, even in a majority.
+fn Run.take_every_trouble(edit self, steps: Int) {
+  for _ in 0..steps {
+    id = @rng.below(@cluster.machines.size)
+    leader = @leader() else id
+    match @rng.below(300) {
+      0 => @break_all_but_a_majority()
+      1 => @drop_messages_to(id, [@rng.below(@cluster.machines.size)])
+      2 => { @stuck_disks.add(leader) }
+      3..=4 => @stuck_disks.clear()
+      5..=6 => @down_links.clear()
+      7..=12 => if @stuck_disks.has(leader) { @cut_power(leader) }
+      // Single steps alone seldom get a command through five copies in this much trouble.
+      13..=42 => @take_slow_busy_round()
+      else => @take_random_step()
+    }
+  }
+}
+
+test "the rules hold when one-way links and stuck disks come with the power cuts" (seed: u64) {
+  set_time_limit(120s)
+  cluster_size = each(3, 5)
+  var run = Run.new(seed, cluster_size)
+  _ = run.elect()
+  run.take_every_trouble(3000)
+
+  // A bare majority is mended first, and then the rest.
+  run.is_cut_off = List.filled(cluster_size, false)
+  run.break_all_but_a_majority()
+  for _ in 0..30 { run.take_calm_round() }
+  run.expect_progress(run.ids(), cluster_size / 2 + 1)
+  run.down_links.clear()
+  run.stuck_disks.clear()
+  run.expect_recovery(cluster_size)
+}
+
+test "every trouble at once still commits, and loses saves on a leader's stuck disk" {
+  var run = Run.new(1, each(3, 5))
+  run.take_every_trouble(10_000)
+  expect run.leaders.size >= 10 and run.settled.size >= 30 and run.stuck_leaders_cut >= 2
+}
+
+test "a majority applies commands after power cuts, while other links and disks stay down" (
+  seed: u64,
+) {
+  set_time_limit(120s)
+  var run = with_defaults(seed, each(3, 5))
+  _ = run.elect()
+  for _ in 0..4 {
+    run.break_all_but_a_majority()
+
+    // In a slow round, even a working disk has a save to lose.
+    for _ in 0..run.rng.below(40) {
+      run.take_slow_busy_round()
+      if run.rng.below(8) == 0 { run.cut_power(run.rng.below(run.ids().size)) }
+    }
+
+    run.expect_progress(run.ids(), run.ids().size / 2 + 1)
   }
 }
