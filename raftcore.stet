@@ -10,7 +10,7 @@ import ./raft/log { Entry, Index, Position, Term, last_position, last_term }
 import ./raft/message { Message }
 import ./raft/outbox { Instruction, Outbox }
 import ./raft/promises { applies_in_order, is_released, saves_changes, waits_for_disk }
-import ./raft/steps { includes, is_step }
+import ./raft/steps { adds_no_command, includes, is_step }
 import ./raft/storage { Saved }
 
 // Why a call was refused. A refused call changes nothing.
@@ -121,6 +121,7 @@ export fn Node.new(config: Config, take saved: Saved, applied: Index) -> Node fa
 // Call this at a steady rate, with a fresh random number each time.
 export fn Node.tick(edit self, random: u32) -> List<Instruction> fails Problem {
   claim fails == (old @core.term == last_term)
+  claim adds_no_command(old @core, @core)
   claim @outbox.confirmed == old @outbox.confirmed
   claim if succeeds {
     is_step(old @core, none, @core) and is_instructed(old self, self, result)
@@ -138,6 +139,7 @@ export fn Node.tick(edit self, random: u32) -> List<Instruction> fails Problem {
 // Handles a message from another copy.
 export fn Node.receive(edit self, message: Message) -> List<Instruction> fails Problem {
   claim if succeeds { message.to == @core.config.id }
+  claim adds_no_command(old @core, @core)
   claim @outbox.confirmed == old @outbox.confirmed
   claim if succeeds {
     is_step(old @core, message, @core) and is_instructed(old self, self, result)
@@ -155,7 +157,9 @@ export fn Node.receive(edit self, message: Message) -> List<Instruction> fails P
 export fn Node.propose(edit self, commands: [List<u8>]) -> Proposal fails Problem {
   claim succeeds == (old @core.role is :leader)
   claim if succeeds {
-    result.first == old @core.log.size + 1
+    @core.role is :leader
+      and result.term == @core.term
+      and result.first == old @core.log.size + 1
       and @core.log == old @core.log + commands.map(command => Entry { term: result.term, command })
   }
 
@@ -174,6 +178,7 @@ export fn Node.propose(edit self, commands: [List<u8>]) -> Proposal fails Proble
 // Says that the save with this number, and every one before it, would now survive a power cut.
 export fn Node.confirm(edit self, number: Size) -> List<Instruction> fails Problem {
   claim succeeds == (number <= old @outbox.issued)
+  claim adds_no_command(old @core, @core)
   claim if succeeds { @outbox.confirmed == max(old @outbox.confirmed, number) }
   claim if succeeds { is_instructed(old self, self, result) }
   claim is_step(old @core, none, @core) or any held in old @outbox.held.items() {

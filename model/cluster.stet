@@ -5,11 +5,13 @@ import ../raft/config { Config }
 import ../raft/message { Message }
 import ../raft/outbox { Committed, Instruction }
 import ./history { History }
-import ./machine { Event, Machine }
+import ./machine { Event, Machine, Receipt }
 import ./invariant { after_turn, describes, first_history, is_recorded, with_disk }
 import ./invariant {
   instructions_are_described, restart_is_described, start_is_described, turn_is_described,
 }
+import ./proposals { is_applied_as_proposed, is_one_receipt_each, is_only_proposed_applied }
+import ./proposals { accounts_for, receipts_are_honored, turn_is_accounted_for }
 import ./rules { is_no_append_contradicted, is_on_most_disks, is_one_sequence, is_one_vote_each }
 import ./rules { is_saved_before_sent, rules_follow }
 
@@ -19,9 +21,11 @@ pub type Cluster {
   pub readonly sent: List<Message> = [],
   // Everything that any copy has been told to apply.
   pub readonly applied: List<Committed> = [],
+  // Every command that any copy has taken.
+  pub readonly receipts: List<Receipt> = [],
   history: ProofOnly<History>,
 }
-  claim describes(@history, @machines, @sent, @applied)
+  claim describes(@history, @machines, @sent, @applied), accounts_for(@history, @receipts)
 
 pub proof fn rules_always_hold(cluster: Cluster) {
   // No two copies ever apply different commands at the same log position.
@@ -36,10 +40,22 @@ pub proof fn rules_always_hold(cluster: Cluster) {
   // Whatever has been applied is on a majority of the disks, and stays there.
   claim is_on_most_disks(cluster.machines, cluster.applied)
 
+  // A command that's applied was proposed, and that index and term were reported for it.
+  claim is_only_proposed_applied(cluster.receipts, cluster.applied)
+
+  // An entry that's applied at a proposal's index, and has its term, has its command.
+  claim is_applied_as_proposed(cluster.receipts, cluster.applied)
+
+  // No two proposals get the same index and term, so one entry never answers two clients.
+  claim is_one_receipt_each(cluster.receipts)
+
   // So that none of those rests on the check for contradictions, it never stops a real leader.
   claim is_no_append_contradicted(cluster.machines, cluster.sent)
 
   rules_follow(cluster.history, cluster.machines, cluster.sent, cluster.applied)
+  receipts_are_honored(
+    cluster.history, cluster.machines, cluster.sent, cluster.applied, cluster.receipts,
+  )
 }
 
 // Starts copies with empty disks, which differ from `config` only in their ids.
@@ -77,16 +93,26 @@ pub fn Cluster.restart(edit self, config: Config, last_kept: Size, applied: Size
 fn Cluster.handle(edit self, id: Size, event: Event) {
   proved require if event is :receive(message) { @sent.has(message) }
 
-  instructions = @machines[id].handle(event)
+  reply = @machines[id].handle(event)
   proof turn_is_described(@history, id, old @machines, event, @machines[id], @sent, @applied)
   @history = proof_only(after_turn(@history, id, (old @machines)[id], @machines[id]))
 
-  record(instructions, edit @sent, edit @applied)
+  proof turn_is_accounted_for(
+    old @history,
+    @history,
+    (old @machines)[id].node.core,
+    @machines[id].node.core,
+    @receipts,
+    reply.receipts,
+  )
+  @receipts.extend(reply.receipts)
+
+  record(reply.instructions, edit @sent, edit @applied)
   proof instructions_are_described(
     @history,
     id,
     @machines,
-    instructions,
+    reply.instructions,
     old @sent,
     old @applied,
     @sent,

@@ -122,7 +122,15 @@ fn Run.check_sent(edit self, id: Size, message: Message) {
 fn Run.check_applied(edit self, id: Size, committed: Committed) {
   @applied[id] += 1
   expect committed.index == @applied[id]
-  if committed.index > @settled.size { @settled.push(committed.entry) }
+  if committed.index > @settled.size {
+    receipts = @cluster.receipts.filter(receipt => {
+      receipt.index == committed.index and receipt.term == committed.entry.term
+    })
+
+    expect receipts.size <= 1 and receipts.first()?.command == committed.entry.command
+    @settled.push(committed.entry)
+  }
+
   expect @settled[committed.index - 1] == committed.entry
 
   holders = @cluster.machines.count(machine => {

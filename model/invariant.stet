@@ -9,7 +9,7 @@ import ./growth { stays_chain, stays_informed, stays_justified, stays_valid }
 import ./history { History }
 import ./history { saved_log_is_genuine, vote_is_kept }
 import ./machine { Event, Machine }
-import ./turn { after_step, turn_is_lawful }
+import ./turn { after_step, is_reign_logged, turn_is_lawful }
 
 pub spec fn explains(history: History, id: Int, machine: Machine) -> Bool {
   0 <= id < history.disks.size
@@ -119,6 +119,21 @@ pub proof fn restart_is_described(
   rest_is_described(history, next, id, machines, after, sent, applied)
 }
 
+// True if the history goes on describing the cluster once the machine `id` has become `after`.
+pub spec fn is_turn_described(
+  history: History,
+  id: Int,
+  machines: [Machine],
+  after: Machine,
+  sent: [Message],
+  applied: [Committed],
+) -> Bool {
+  before = machines.get(id) else return false
+  next = after_turn(history, id, before, after)
+  describes(next, machines.with_item_at(id, after), sent, applied)
+    and is_reign_logged(history, next, before.node.core, after.node.core)
+}
+
 proof fn step_is_described(
   history: History,
   id: Int,
@@ -133,12 +148,7 @@ proof fn step_is_described(
   require after.follows(machines[id]), after.may_hear(event, heard)
   require is_step(machines[id].node.core, heard, after.node.core)
   require if event is :receive(message) { sent.has(message) }
-  claim describes(
-    after_turn(history, id, machines[id], after),
-    machines.with_item_at(id, after),
-    sent,
-    applied,
-  )
+  claim is_turn_described(history, id, machines, after, sent, applied)
 
   before = machines[id]
   last = before.states.size - 1
@@ -189,21 +199,11 @@ pub proof fn turn_is_described(
   }
 
   require if event is :receive(message) { sent.has(message) }
-  claim describes(
-    after_turn(history, id, machines[id], after),
-    machines.with_item_at(id, after),
-    sent,
-    applied,
-  )
+  claim is_turn_described(history, id, machines, after, sent, applied)
 
   prove every heard: Message? {
     if after.may_hear(event, heard) and is_step(machines[id].node.core, heard, after.node.core) {
-      describes(
-        after_turn(history, id, machines[id], after),
-        machines.with_item_at(id, after),
-        sent,
-        applied,
-      )
+      is_turn_described(history, id, machines, after, sent, applied)
     }
   } by {
     step_is_described(history, id, machines, event, heard, after, sent, applied)

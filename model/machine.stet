@@ -3,14 +3,21 @@
 
 import ../raft/config { Config }
 import ../raft/core { Core }
+import ../raft/log { Index, Term }
 import ../raft/message { Message }
 import ../raft/outbox { Instruction }
 import ../raft/promises { count_saves }
-import ../raft/steps { is_backed, is_step, may_send }
+import ../raft/steps { adds_no_command, is_backed, is_step, may_send }
 import ../raft/storage { Save, Saved }
-import ../raftcore { Node }
+import ../raftcore { Node, Proposal }
 
 pub type Event = tick(u32) | receive(Message) | propose(List<List<u8>>) | confirm(Size)
+
+// A command that `propose` took, with the index and the term that it reported.
+pub data Receipt { index: Index, term: Term, command: List<u8> }
+
+// What a host gets back from a call.
+pub data Reply { instructions: List<Instruction>, receipts: List<Receipt> = [] }
 
 pub type Machine {
   pub readonly node: Node,
@@ -67,6 +74,21 @@ pub spec fn Machine.follows(self, before: Machine) -> Bool {
     and every number, state in before.states { @states[number] == state }
 }
 
+// True if there's one receipt for each command that a leader has just added to its log.
+pub spec fn are_receipts_for(before: Core, after: Core, receipts: [Receipt]) -> Bool {
+  if receipts.size == 0 { return adds_no_command(before, after) }
+
+  after.role is :leader
+    and after.log.size == before.log.size + receipts.size
+    and every at in before.log.size..after.log.size {
+      receipt = receipts[at - before.log.size]
+      receipt.index == at + 1
+        and receipt.term == after.term
+        and after.log[at].term == after.term
+        and after.log[at].command == receipt.command
+    }
+}
+
 pub fn Machine.new(config: Config) -> Machine {
   claim if succeeds { result.states == [Saved {}] and result.is_fresh(config) }
 
@@ -82,11 +104,15 @@ pub spec fn Machine.is_fresh(self, config: Config) -> Bool {
 }
 
 // Passes an event to the node, starts its saves, and returns all of its instructions.
-pub fn Machine.handle(edit self, event: Event) -> List<Instruction> {
+pub fn Machine.handle(edit self, event: Event) -> Reply {
   claim if fails { identical(self, old self) }
   claim if succeeds { @follows(old self) }
   claim if succeeds {
-    every instruction in result { @may_give(instruction) }
+    are_receipts_for(old @node.core, @node.core, result.receipts)
+  }
+
+  claim if succeeds {
+    every instruction in result.instructions { @may_give(instruction) }
   }
 
   claim if succeeds {
@@ -95,16 +121,24 @@ pub fn Machine.handle(edit self, event: Event) -> List<Instruction> {
     }
   }
 
-  instructions = match event {
-    :tick(random) => @node.tick(random)
-    :receive(message) => @node.receive(message)
-    :propose(commands) => @node.propose(commands).instructions
-    :confirm(number) => @node.confirm(number)
+  reply = match event {
+    :tick(random) => Reply { instructions: @node.tick(random) }
+    :receive(message) => Reply { instructions: @node.receive(message) }
+    :propose(commands) => reply_to(commands, @node.propose(commands))
+    :confirm(number) => Reply { instructions: @node.confirm(number) }
   }
 
   if event is :confirm(number) { @confirmed = max(@confirmed, number) }
-  write_saves(edit @states, instructions)
-  instructions
+  write_saves(edit @states, reply.instructions)
+  reply
+}
+
+fn reply_to(commands: [List<u8>], take proposal: Proposal) -> Reply {
+  receipts = List.filled_by(commands.size, at => {
+    Receipt { index: proposal.first + at, term: proposal.term, command: commands[at] }
+  })
+
+  Reply { instructions: take proposal.instructions, receipts }
 }
 
 // Cuts the power, and starts the node again. The saves after `last_kept` are lost.

@@ -1,7 +1,7 @@
 // A step of one copy keeps the history lawful, and leaves that copy rightly informed.
 
 import ../raft/core { Core }
-import ../raft/log { Entry }
+import ../raft/log { Entry, Term }
 import ../raft/message { Append, Message }
 import ../raft/steps { agree, are_votes_earned, end_of, is_piece_of, is_repaired, is_step, term_of }
 import ../raft/storage { Saved }
@@ -20,6 +20,20 @@ pub spec fn after_step(history: History, before: Core, after: Core) -> History {
   start = if history.reigns.get(after.term) is some(reign) { reign.start } else { before.log.size }
   reign = Reign { leader: after.config.id, start, log: after.log }
   History { ..history, reigns: history.reigns.with_entry(after.term, reign) }
+}
+
+// True if a step changed no leader's log in the history, except to add this copy's new entries.
+pub spec fn is_reign_logged(history: History, next: History, before: Core, after: Core) -> Bool {
+  if after.role is not :leader { return next.reigns == history.reigns }
+
+  earlier = history.log_of(after.term)
+  next.log_of(after.term) == after.log
+    and (every term: Term {
+      term == after.term or next.log_of(term) == history.log_of(term)
+    })
+    and agree(before.log, after.log, before.log.size)
+    and (earlier == before.log
+      or (earlier.size == 0 and every entry in before.log { entry.term < after.term }))
 }
 
 // What's known when a step is taken.
@@ -219,6 +233,7 @@ proof fn leader_turn(history: History, before: Core, heard: Message?, after: Cor
   require next == after_step(history, before, after)
   claim grows(history, next, after.config.id), next.is_valid()
   claim is_log_change(next, before, after), is_informed(next, after)
+  claim is_reign_logged(history, next, before, after)
 
   term = after.term
   leader_keeps_history_valid(history, before, heard, after, next)
@@ -243,6 +258,7 @@ pub proof fn turn_is_lawful(
   require is_turn(history, before, heard, after), next == after_step(history, before, after)
   claim grows(history, next, after.config.id), next.disks == history.disks, next.is_valid()
   claim is_log_change(next, before, after), is_informed(next, after)
+  claim is_reign_logged(history, next, before, after)
 
   if after.role is :follower { follower_turn(history, before, heard, after) }
   if after.role is :candidate { candidate_turn(history, before, heard, after) }

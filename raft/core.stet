@@ -6,7 +6,7 @@ import ./config { Config, NodeId }
 import ./log { Entry, Index, Position, Term, last_term, term_at }
 import ./log { count_present, has_position, last_position, last_possible_match, position_at }
 import ./message { Append, Body, Message, Rejection }
-import ./steps { is_kept, is_step, may_send, may_send_all }
+import ./steps { adds_no_command, is_kept, is_step, may_send, may_send_all }
 
 pub type Role = follower | candidate | leader
 
@@ -53,7 +53,7 @@ pub fn Core.new(config: Config, term: Term, vote: NodeId?, take log: List<Entry>
 
 pub fn Core.tick(edit self, random: u32) -> Decision {
   require @term < last_term
-  claim is_step(old self, none, self)
+  claim is_step(old self, none, self), adds_no_command(old self, self)
   claim is_kept(old @log, @log, result.keep), may_send_all(self, result.messages)
 
   // No copy goes on leading after two election timeouts without a majority.
@@ -82,7 +82,7 @@ pub fn Core.receive(edit self, message: Message) -> Decision {
   require message.from < @config.cluster_size
   proved require message.from != @config.id or message.body is not :append(_)
   proved require not @is_contradicted_by(message)
-  claim is_step(old self, message, self)
+  claim is_step(old self, message, self), adds_no_command(old self, self)
   claim is_kept(old @log, @log, result.keep), may_send_all(self, result.messages)
 
   keep = @log.size

@@ -53,6 +53,12 @@ pub spec fn is_log_step(before: Core, heard: Message?, after: Core) -> Bool {
   }
 }
 
+// Only a proposal gives a leader's log a command.
+pub spec fn adds_no_command(before: Core, after: Core) -> Bool {
+  after.role is not :leader
+    or every at in before.log.size..after.log.size { after.log[at].command is none }
+}
+
 // The log now ends with the append's entries, and wasn't merely cut short.
 pub spec fn is_repaired(before: [Entry], append: Append, after: [Entry]) -> Bool {
   start = append.previous.index
