@@ -9,7 +9,9 @@ import ./raft/core { Core, Decision, Role }
 import ./raft/log { Entry, Index, Position, Term, last_position, last_term }
 import ./raft/message { Message }
 import ./raft/outbox { Instruction, Outbox }
-import ./raft/promises { applies_in_order, is_released, saves_changes, waits_for_disk }
+import ./raft/promises {
+  applies_in_order, is_released, saves_changes, speaks_properly, waits_for_disk,
+}
 import ./raft/steps { adds_no_command, includes, is_step }
 import ./raft/storage { Saved }
 
@@ -75,13 +77,14 @@ pub type Node { pub readonly core: Core, pub readonly outbox: Outbox }
 
 // What the rules need of a held message, in case it's addressed to this copy.
 spec fn is_own_word(core: Core, message: Message) -> Bool {
-  message.from == core.config.id and message.term <= core.term and match message.body {
+  message.from == core.config.id and 1 <= message.term <= core.term and match message.body {
     :append(_) => false
+    :vote(_) => true
     :accepted(position) => message.to != message.from
       or message.term < core.term
       or core.role is :follower
       or (core.role is :leader and includes(core.log, position))
-    :request_vote(_) | :vote(_) | :rejected(_) | :outdated => true
+    :request_vote(_) | :rejected(_) | :outdated => message.to != message.from
   }
 }
 
@@ -100,10 +103,20 @@ pub spec fn is_started_from(node: Node, config: Config, saved: Saved, applied: I
     and outbox.held.items().size == 0
 }
 
-pub spec fn is_instructed(before: Node, after: Node, instructions: [Instruction]) -> Bool {
+pub spec fn is_instructed(
+  before: Node,
+  heard: Message?,
+  after: Node,
+  instructions: [Instruction],
+) -> Bool {
   saves_changes(before.core.log, before.outbox, after.core, after.outbox, instructions)
     and waits_for_disk(before.outbox, after.core, after.outbox, instructions)
+    and speaks_properly(before.outbox, heard, after.core, after.outbox, instructions)
     and applies_in_order(before.outbox, after.core, after.outbox, instructions)
+}
+
+pub spec fn Node.accepts(self, message: Message) -> Bool {
+  @core.is_from_peer(message) and message.is_well_formed() and not @core.is_contradicted_by(message)
 }
 
 // Starts a copy as a follower, from what's on its disk. `applied` is the last index that the host's
@@ -124,7 +137,7 @@ export fn Node.tick(edit self, random: u32) -> List<Instruction> fails Problem {
   claim adds_no_command(old @core, @core)
   claim @outbox.confirmed == old @outbox.confirmed
   claim if succeeds {
-    is_step(old @core, none, @core) and is_instructed(old self, self, result)
+    is_step(old @core, none, @core) and is_instructed(old self, none, self, result)
   }
 
   if @core.term == last_term { fail :out_of_terms }
@@ -138,11 +151,11 @@ export fn Node.tick(edit self, random: u32) -> List<Instruction> fails Problem {
 
 // Handles a message from another copy.
 export fn Node.receive(edit self, message: Message) -> List<Instruction> fails Problem {
-  claim if succeeds { message.to == @core.config.id }
+  claim succeeds == (old self).accepts(message)
   claim adds_no_command(old @core, @core)
   claim @outbox.confirmed == old @outbox.confirmed
   claim if succeeds {
-    is_step(old @core, message, @core) and is_instructed(old self, self, result)
+    is_step(old @core, message, @core) and is_instructed(old self, message, self, result)
   }
 
   if not @core.is_from_peer(message) { fail :misaddressed }
@@ -165,7 +178,7 @@ export fn Node.propose(edit self, commands: [List<u8>]) -> Proposal fails Proble
 
   claim @outbox.confirmed == old @outbox.confirmed
   claim if succeeds {
-    is_step(old @core, none, @core) and is_instructed(old self, self, result.instructions)
+    is_step(old @core, none, @core) and is_instructed(old self, none, self, result.instructions)
   }
 
   if @core.role is not :leader { fail :not_leader(@core.leader) }
@@ -180,7 +193,7 @@ export fn Node.confirm(edit self, number: Size) -> List<Instruction> fails Probl
   claim succeeds == (number <= old @outbox.issued)
   claim adds_no_command(old @core, @core)
   claim if succeeds { @outbox.confirmed == max(old @outbox.confirmed, number) }
-  claim if succeeds { is_instructed(old self, self, result) }
+  claim if succeeds { is_instructed(old self, none, self, result) }
   claim is_step(old @core, none, @core) or any held in old @outbox.held.items() {
     held.save <= @outbox.confirmed
       and held.message.to == @core.config.id

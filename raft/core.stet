@@ -6,7 +6,7 @@ import ./config { Config, NodeId }
 import ./log { Entry, Index, Position, Term, last_term, term_at }
 import ./log { count_present, has_position, last_position, last_possible_match, position_at }
 import ./message { Append, Body, Message, Rejection }
-import ./steps { adds_no_command, is_kept, is_step, may_send, may_send_all }
+import ./steps { adds_no_command, are_proper, is_kept, is_step, may_send, may_send_all }
 
 pub type Role = follower | candidate | leader
 
@@ -55,6 +55,7 @@ pub fn Core.tick(edit self, random: u32) -> Decision {
   require @term < last_term
   claim is_step(old self, none, self), adds_no_command(old self, self)
   claim is_kept(old @log, @log, result.keep), may_send_all(self, result.messages)
+  claim are_proper(old self, none, self, result)
 
   // No copy goes on leading after two election timeouts without a majority.
   claim if @role is :leader { @has_heard_majority(2 * Int(@config.election_ticks)) }
@@ -70,6 +71,7 @@ pub fn Core.propose(edit self, commands: [List<u8>]) -> Decision {
   require @role is :leader
   claim is_step(old self, none, self)
   claim is_kept(old @log, @log, result.keep), may_send_all(self, result.messages)
+  claim are_proper(old self, none, self, result)
 
   keep = @log.size
   if commands.is_empty() { return Decision { keep, messages: [] } }
@@ -80,10 +82,11 @@ pub fn Core.propose(edit self, commands: [List<u8>]) -> Decision {
 
 pub fn Core.receive(edit self, message: Message) -> Decision {
   require message.from < @config.cluster_size
-  proved require message.from != @config.id or message.body is not :append(_)
-  proved require not @is_contradicted_by(message)
+  proved require message.from != @config.id or message.body is :vote(_) | :accepted(_)
+  proved require message.term >= 1, not @is_contradicted_by(message)
   claim is_step(old self, message, self), adds_no_command(old self, self)
   claim is_kept(old @log, @log, result.keep), may_send_all(self, result.messages)
+  claim are_proper(old self, message, self, result)
 
   keep = @log.size
   if message.term < @term {

@@ -64,6 +64,19 @@ pub fn Outbox.carry_out(edit self, core: Core, take decision: Decision) -> List<
   claim waits_for_disk(old self, core, self, result)
   claim applies_in_order(old self, core, self, result)
 
+  // Only the decision's messages are sent or held, and those that need this save are held.
+  claim every held in @held.items() {
+    (old @held).items().has(held) or decision.messages.has(held.message)
+  }
+
+  claim every instruction in result {
+    if instruction is :send(message) {
+      decision.messages.has(message)
+        and (message.body is :append(_)
+          or (core.term == old @term and decision.keep == core.log.size))
+    }
+  }
+
   var instructions = List<Instruction>()
   @save_changes(core, decision.keep, edit instructions)
   @send_or_hold(take decision.messages, edit instructions)
@@ -140,7 +153,9 @@ pub fn Outbox.release(edit self, number: Size, edit instructions: List<Instructi
   claim every held in @held.items() { (old @held).items().has(held) }
   claim every instruction in instructions {
     (old instructions).has(instruction)
-      or (instruction is :send(message) and is_released(old self, @confirmed, message))
+      or (instruction is :send(message)
+        and message.to != message.from
+        and is_released(old self, @confirmed, message))
   }
 
   claim if result is some(own) {

@@ -4,7 +4,7 @@ import ./core { Core }
 import ./log { Entry }
 import ./message { Message }
 import ./outbox { Held, Instruction, Outbox }
-import ./steps { may_send }
+import ./steps { is_proper, may_send }
 
 pub spec fn count_saves(instructions: [Instruction]) -> Int {
   instructions.count(instruction => instruction is :save(_))
@@ -73,6 +73,26 @@ pub spec fn are_held_for_latest(before: Outbox, core: Core, after: Outbox) -> Bo
         and may_send(core, held.message)
         and held.message.body is not :append(_))
   }
+}
+
+// Whatever is newly held or sent is proper, and the host is never given a message to the copy
+// itself.
+pub spec fn speaks_properly(
+  before: Outbox,
+  heard: Message?,
+  core: Core,
+  after: Outbox,
+  instructions: [Instruction],
+) -> Bool {
+  (every held in after.held.items() {
+    before.held.items().has(held) or is_proper(core, heard, held.message)
+  })
+    and every instruction in instructions {
+      if instruction is :send(message) {
+        message.to != message.from
+          and (is_released(before, after.confirmed, message) or is_proper(core, heard, message))
+      }
+    }
 }
 
 // Each committed entry that hasn't been applied yet is applied once, in order.

@@ -2,7 +2,7 @@
 // that the proof about whole clusters knows of it. Timers and flow control can change freely.
 
 import ./config { NodeId }
-import ./core { Core }
+import ./core { Core, Decision }
 import ./log { Entry, Position, Term }
 import ./message { Append, Message }
 
@@ -190,6 +190,34 @@ pub spec fn may_send(core: Core, message: Message) -> Bool {
 
 pub spec fn may_send_all(core: Core, messages: [Message]) -> Bool {
   every message in messages { may_send(core, message) }
+}
+
+// A message is for a copy of the cluster, in a term that has begun. An acknowledgment to another
+// copy is for just the append that was heard.
+pub spec fn is_proper(core: Core, heard: Message?, message: Message) -> Bool {
+  message.term >= 1
+    and message.to < core.config.cluster_size
+    and if message.to == message.from {
+      message.body is :vote(_) | :accepted(_)
+    } else if message.body is :accepted(position) {
+      heard is some(request)
+        and request.term == message.term
+        and request.body is :append(append)
+        and position.index == end_of(append)
+        and position.term == last_term_of(append)
+    } else {
+      true
+    }
+}
+
+// A copy only tells itself of something that it has to save, so the host never sees that message.
+pub spec fn are_proper(before: Core, heard: Message?, after: Core, decision: Decision) -> Bool {
+  every message in decision.messages {
+    is_proper(after, heard, message)
+      and (message.to != message.from
+        or after.term != before.term
+        or decision.keep < after.log.size)
+  }
 }
 
 // True if the log has changed only after its first `keep` entries, and isn't merely shorter.
