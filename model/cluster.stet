@@ -4,6 +4,8 @@
 import ../raft/config { Config }
 import ../raft/message { Message }
 import ../raft/outbox { Committed, Instruction }
+import ./delivery { are_deliverable, is_every_message_accepted }
+import ./delivery { messages_are_accepted, saved_state_is_well_formed, turn_is_deliverable }
 import ./history { History }
 import ./machine { Event, Machine, Receipt }
 import ./invariant { after_turn, describes, first_history, is_recorded, with_disk }
@@ -26,6 +28,7 @@ pub type Cluster {
   history: ProofOnly<History>,
 }
   claim describes(@history, @machines, @sent, @applied), accounts_for(@history, @receipts)
+  claim are_deliverable(@history, @machines, @sent)
 
 pub proof fn rules_always_hold(cluster: Cluster) {
   // No two copies ever apply different commands at the same log position.
@@ -52,7 +55,11 @@ pub proof fn rules_always_hold(cluster: Cluster) {
   // So that none of those rests on the check for contradictions, it never stops a real leader.
   claim is_no_append_contradicted(cluster.machines, cluster.sent)
 
+  // Every message is for another copy of the cluster, which won't refuse it, however late it comes.
+  claim is_every_message_accepted(cluster.machines, cluster.sent)
+
   rules_follow(cluster.history, cluster.machines, cluster.sent, cluster.applied)
+  messages_are_accepted(cluster.history, cluster.machines, cluster.sent, cluster.applied)
   receipts_are_honored(
     cluster.history, cluster.machines, cluster.sent, cluster.applied, cluster.receipts,
   )
@@ -70,6 +77,12 @@ pub fn Cluster.new(config: Config) -> Cluster {
 pub fn Cluster.tick(edit self, id: Size, random: u32) { @handle(id, :tick(random)) }
 
 pub fn Cluster.deliver(edit self, id: Size, message_at: Size) {
+  require message_at < @sent.size
+
+  // A message is refused only if it's given to the wrong copy.
+  claim succeeds == (id == (old @sent)[message_at].to)
+
+  proof rules_always_hold(self)
   @handle(id, :receive(@sent[message_at]))
 }
 
@@ -77,14 +90,25 @@ pub fn Cluster.propose(edit self, id: Size, commands: [List<u8>]) {
   @handle(id, :propose(commands))
 }
 
-pub fn Cluster.confirm(edit self, id: Size, number: Size) { @handle(id, :confirm(number)) }
+pub fn Cluster.confirm(edit self, id: Size, number: Size) {
+  require id < @machines.size
+
+  // Any save that the copy has asked for can be confirmed.
+  claim succeeds == (number < (old @machines)[id].states.size)
+
+  @handle(id, :confirm(number))
+}
 
 // Cuts a machine's power, and starts it again, perhaps with other timings and limits. The saves
 // after `last_kept` are lost.
 pub fn Cluster.restart(edit self, config: Config, last_kept: Size, applied: Size) {
-  require config.cluster_size == @machines.size
+  require config.cluster_size == @machines.size, last_kept < @machines[config.id].states.size
+
+  // A copy never refuses to start from what it saved.
+  claim succeeds
 
   id = config.id
+  proof saved_state_is_well_formed(@history, id, @machines, @sent, @applied, last_kept)
   @machines[id].restart(config, last_kept, applied)
   proof restart_is_described(@history, id, old @machines, @machines[id], @sent, @applied)
   @history = proof_only(with_disk(@history, id, @machines[id]))
@@ -112,6 +136,19 @@ fn Cluster.handle(edit self, id: Size, event: Event) {
     @history,
     id,
     @machines,
+    reply.instructions,
+    old @sent,
+    old @applied,
+    @sent,
+    @applied,
+  )
+  proof turn_is_deliverable(
+    old @history,
+    @history,
+    id,
+    old @machines,
+    event,
+    @machines[id],
     reply.instructions,
     old @sent,
     old @applied,

@@ -6,7 +6,7 @@ import ../raft/core { Core }
 import ../raft/log { Index, Term }
 import ../raft/message { Message }
 import ../raft/outbox { Instruction }
-import ../raft/promises { count_saves }
+import ../raft/promises { count_saves, speaks_properly }
 import ../raft/steps { adds_no_command, is_backed, is_step, may_send }
 import ../raft/storage { Save, Saved }
 import ../raftcore { Node, Proposal }
@@ -28,6 +28,9 @@ pub type Machine {
 }
   claim @states.size == @node.outbox.issued + 1, @confirmed == @node.outbox.confirmed
   claim every number, state in @states { state.number == number }
+  claim every state in @states {
+    if state.vote is some(candidate) { candidate < @node.core.config.cluster_size }
+  }
   // The saves add up to the node's own state.
   claim @states.size > 0 and is_state_of(@states[@states.size - 1], @node.core)
   claim every held in @node.outbox.held.items() {
@@ -67,6 +70,19 @@ pub spec fn Machine.may_give(self, instruction: Instruction) -> Bool {
   }
 }
 
+pub spec fn message_in(event: Event) -> Message? {
+  if event is :receive(message) { message } else { none }
+}
+
+pub spec fn Machine.has_spoken(
+  self,
+  before: Machine,
+  event: Event,
+  instructions: [Instruction],
+) -> Bool {
+  speaks_properly(before.node.outbox, message_in(event), @node.core, @node.outbox, instructions)
+}
+
 // A turn adds at most one state, and can only confirm those that were there before it.
 pub spec fn Machine.follows(self, before: Machine) -> Bool {
   before.confirmed <= @confirmed < before.states.size
@@ -101,12 +117,18 @@ pub spec fn Machine.is_fresh(self, config: Config) -> Bool {
     and core.role is :follower
     and core.commit == 0
     and @confirmed == @states.size - 1
+    and @node.outbox.held.items().size == 0
 }
 
 // Passes an event to the node, starts its saves, and returns all of its instructions.
 pub fn Machine.handle(edit self, event: Event) -> Reply {
   claim if fails { identical(self, old self) }
-  claim if succeeds { @follows(old self) }
+  claim if event is :receive(message) { succeeds == (old @node).accepts(message) }
+  claim if event is :confirm(number) { succeeds == (number < old @states.size) }
+  claim if succeeds {
+    @follows(old self) and @has_spoken(old self, event, result.instructions)
+  }
+
   claim if succeeds {
     are_receipts_for(old @node.core, @node.core, result.receipts)
   }
@@ -144,6 +166,8 @@ fn reply_to(commands: [List<u8>], take proposal: Proposal) -> Reply {
 // Cuts the power, and starts the node again. The saves after `last_kept` are lost.
 pub fn Machine.restart(edit self, config: Config, last_kept: Size, applied: Size) {
   require @confirmed <= last_kept < @states.size
+  require config.cluster_size == @node.core.config.cluster_size
+  claim succeeds == (old @states)[last_kept].is_well_formed(config)
   claim if fails { identical(self, old self) }
   claim if succeeds { @states == (old @states)[..=last_kept] and @is_fresh(config) }
 

@@ -33,6 +33,7 @@ pub type Core {
 }
   claim @commit <= @log.size, @votes.size == @config.cluster_size
   claim @role is :follower or @term >= 1
+  claim if @vote is some(candidate) { candidate < @config.cluster_size }
   claim if @role is :leader {
     @progress.size == @config.cluster_size
       and every progress in @progress { progress.matched <= progress.sent <= @log.size }
@@ -48,6 +49,8 @@ pub data Decision {
 }
 
 pub fn Core.new(config: Config, term: Term, vote: NodeId?, take log: List<Entry>) -> Core {
+  proved require if vote is some(candidate) { candidate < config.cluster_size }
+
   Core { config, term, vote, log, votes: List.filled(config.cluster_size, false) }
 }
 

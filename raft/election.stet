@@ -32,6 +32,8 @@ fn Core.stand(edit self) -> List<Message> {
 
 // A refusal isn't sent, since the candidate would do nothing with it.
 fn Core.consider_vote(edit self, candidate: NodeId, candidate_last: Position) -> List<Message> {
+  proved require candidate < @config.cluster_size
+
   last = last_position(@log)
   if @vote is some(chosen) and chosen != candidate { return [] }
   if candidate_last.is_behind(last) { return [] }

@@ -1,0 +1,125 @@
+// Why a copy never refuses a message that another has sent it, or the state on its own disk.
+
+import ../raft/log { Entry, Term }
+import ../raft/message { Message }
+import ../raft/outbox { Committed, Instruction }
+import ../raft/steps { agree, includes, is_proper }
+import ./growth { is_informed, is_justified }
+import ./history { History, leader_log_is_genuine, saved_log_is_genuine }
+import ./invariant { describes, is_recorded }
+import ./machine { Event, Machine, message_in }
+import ./rules { is_no_append_contradicted }
+import ./turn { is_reign_logged }
+
+pub spec fn is_every_message_accepted(machines: [Machine], sent: [Message]) -> Bool {
+  every message in sent {
+    message.to < machines.size and machines[message.to].node.accepts(message)
+  }
+}
+
+// An acknowledgment to another copy is of a position that the leader of its term has.
+spec fn is_deliverable(history: History, cluster_size: Int, message: Message) -> Bool {
+  message.term >= 1
+    and message.to < cluster_size
+    and if message.to != message.from and message.body is :accepted(position) {
+      includes(history.log_of(message.term), position)
+    }
+}
+
+pub spec fn are_deliverable(history: History, machines: [Machine], sent: [Message]) -> Bool {
+  opaque
+  (every message in sent {
+    message.to != message.from and is_deliverable(history, machines.size, message)
+  })
+    and every machine in machines {
+      every held in machine.node.outbox.held.items() {
+        is_deliverable(history, machines.size, held.message)
+      }
+    }
+}
+
+pub proof fn turn_is_deliverable(
+  history: History,
+  next: History,
+  id: Int,
+  machines: [Machine],
+  event: Event,
+  after: Machine,
+  instructions: [Instruction],
+  old_sent: [Message],
+  old_applied: [Committed],
+  sent: [Message],
+  applied: [Committed],
+) {
+  require describes(history, machines, old_sent, old_applied), 0 <= id < machines.size
+  require are_deliverable(history, machines, old_sent)
+  require if event is :receive(message) { old_sent.has(message) }
+  require after.node.core.config.cluster_size == machines.size
+  require is_reign_logged(history, next, machines[id].node.core, after.node.core)
+  require after.has_spoken(machines[id], event, instructions)
+  require is_recorded(instructions, old_sent, old_applied, sent, applied)
+  claim are_deliverable(next, machines.with_item_at(id, after), sent)
+
+  prove every message: Message {
+    if is_deliverable(history, machines.size, message) {
+      is_deliverable(next, machines.size, message)
+    }
+  }
+
+  prove every message: Message {
+    if is_proper(after.node.core, message_in(event), message) {
+      is_deliverable(history, machines.size, message)
+    }
+  }
+}
+
+// Terms start at 1, and never fall along a log that leaders wrote.
+pub proof fn genuine_log_is_in_order(history: History, log: [Entry]) {
+  require history.is_valid(), history.is_genuine(log)
+  claim every entry in log { entry.term >= 1 }
+  claim every late in 0..log.size {
+    every early in 0..late { log[early].term <= log[late].term }
+  } by {
+    leader_log_is_genuine(history, log[late].term)
+  }
+}
+
+proof fn message_is_well_formed(history: History, message: Message) {
+  require history.is_valid(), is_justified(history, message), message.term >= 1
+  claim message.is_well_formed()
+
+  leader_log_is_genuine(history, message.term)
+  genuine_log_is_in_order(history, history.log_of(message.term))
+}
+
+pub proof fn messages_are_accepted(
+  history: History,
+  machines: [Machine],
+  sent: [Message],
+  applied: [Committed],
+) {
+  require describes(history, machines, sent, applied), are_deliverable(history, machines, sent)
+  require is_no_append_contradicted(machines, sent)
+  claim is_every_message_accepted(machines, sent)
+
+  prove every message in sent { message.is_well_formed() } by {
+    message_is_well_formed(history, message)
+  }
+}
+
+pub proof fn saved_state_is_well_formed(
+  history: History,
+  id: Int,
+  machines: [Machine],
+  sent: [Message],
+  applied: [Committed],
+  number: Int,
+) {
+  require describes(history, machines, sent, applied), 0 <= id < machines.size
+  require 0 <= number < machines[id].states.size
+  claim machines[id].states[number].is_well_formed(machines[id].node.core.config)
+
+  states = machines[id].states
+  saved_log_is_genuine(history, states, number)
+  genuine_log_is_in_order(history, states[number].log)
+}
