@@ -8,6 +8,7 @@ import ./raft/config { Config, NodeId }
 import ./raft/core { Core, Decision, Role }
 import ./raft/log { Entry, Index, Position, Term, last_position, last_term }
 import ./raft/message { Message }
+import ./raft/office { counts_contact, counts_tick, is_unacknowledged, sender_in_term }
 import ./raft/outbox { Instruction, Outbox }
 import ./raft/promises {
   applies_in_order, is_released, saves_changes, speaks_properly, waits_for_disk,
@@ -134,6 +135,7 @@ export fn Node.new(config: Config, take saved: Saved, applied: Index) -> Node fa
 // Call this at a steady rate, with a fresh random number each time.
 export fn Node.tick(edit self, random: u32) -> List<Instruction> fails Problem {
   claim fails == (old @core.term == last_term)
+  claim if succeeds { counts_tick(old @core, is_unacknowledged(old @core), @core) }
   claim adds_no_command(old @core, @core)
   claim @outbox.confirmed == old @outbox.confirmed
   claim if succeeds {
@@ -152,6 +154,11 @@ export fn Node.tick(edit self, random: u32) -> List<Instruction> fails Problem {
 // Handles a message from another copy.
 export fn Node.receive(edit self, message: Message) -> List<Instruction> fails Problem {
   claim succeeds == (old self).accepts(message)
+  claim if succeeds { @core.term == max(old @core.term, message.term) }
+  claim if succeeds {
+    counts_contact(old @core, sender_in_term(message, old @core.term), @core)
+  }
+
   claim adds_no_command(old @core, @core)
   claim @outbox.confirmed == old @outbox.confirmed
   claim if succeeds {
@@ -169,6 +176,7 @@ export fn Node.receive(edit self, message: Message) -> List<Instruction> fails P
 // Adds commands to the leader's log. Those that are passed together share one save.
 export fn Node.propose(edit self, commands: [List<u8>]) -> Proposal fails Problem {
   claim succeeds == (old @core.role is :leader)
+  claim @core.term == old @core.term, counts_contact(old @core, none, @core)
   claim if succeeds {
     @core.role is :leader
       and result.term == @core.term
@@ -191,6 +199,8 @@ export fn Node.propose(edit self, commands: [List<u8>]) -> Proposal fails Proble
 // Says that the save with this number, and every one before it, would now survive a power cut.
 export fn Node.confirm(edit self, number: Size) -> List<Instruction> fails Problem {
   claim succeeds == (number <= old @outbox.issued)
+  claim @core.term == old @core.term
+  claim counts_contact(old @core, none, @core) or counts_contact(old @core, @core.config.id, @core)
   claim adds_no_command(old @core, @core)
   claim if succeeds { @outbox.confirmed == max(old @outbox.confirmed, number) }
   claim if succeeds { is_instructed(old self, none, self, result) }

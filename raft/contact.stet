@@ -28,9 +28,8 @@ fn Core.count_silence(edit self) {
   proved require @role is :leader
   claim every peer, progress in @progress {
     before = (old @progress)[peer]
-    progress.matched == before.matched
-      and before.silent_ticks <= progress.silent_ticks <= before.silent_ticks + 1
-      and (peer == @config.id or progress.silent_ticks > before.silent_ticks)
+    step = if peer != @config.id or before.matched < @log.size { 1 } else { 0 }
+    progress.matched == before.matched and progress.silent_ticks == before.silent_ticks + step
   }
 
   for peer in 0..@config.cluster_size {

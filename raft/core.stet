@@ -6,6 +6,7 @@ import ./config { Config, NodeId }
 import ./log { Entry, Index, Position, Term, last_term, term_at }
 import ./log { count_present, has_position, last_position, last_possible_match, position_at }
 import ./message { Append, Body, Message, Rejection }
+import ./office { counts_contact, counts_tick, is_unacknowledged, sender_in_term }
 import ./steps { adds_no_command, are_proper, is_kept, is_step, may_send, may_send_all }
 
 pub type Role = follower | candidate | leader
@@ -59,6 +60,7 @@ pub fn Core.tick(edit self, random: u32) -> Decision {
   claim is_step(old self, none, self), adds_no_command(old self, self)
   claim is_kept(old @log, @log, result.keep), may_send_all(self, result.messages)
   claim are_proper(old self, none, self, result)
+  claim counts_tick(old self, is_unacknowledged(old self), self)
 
   // No copy goes on leading after two election timeouts without a majority.
   claim if @role is :leader { @has_heard_majority(2 * Int(@config.election_ticks)) }
@@ -75,6 +77,7 @@ pub fn Core.propose(edit self, commands: [List<u8>]) -> Decision {
   claim is_step(old self, none, self)
   claim is_kept(old @log, @log, result.keep), may_send_all(self, result.messages)
   claim are_proper(old self, none, self, result)
+  claim counts_contact(old self, none, self), @term == old @term
 
   keep = @log.size
   if commands.is_empty() { return Decision { keep, messages: [] } }
@@ -90,6 +93,8 @@ pub fn Core.receive(edit self, message: Message) -> Decision {
   claim is_step(old self, message, self), adds_no_command(old self, self)
   claim is_kept(old @log, @log, result.keep), may_send_all(self, result.messages)
   claim are_proper(old self, message, self, result)
+  claim counts_contact(old self, sender_in_term(message, old @term), self)
+  claim @term == max(old @term, message.term)
 
   keep = @log.size
   if message.term < @term {

@@ -1,0 +1,53 @@
+// When a leader keeps its office. These define its count of each copy's silent ticks by what the
+// host gives it, without any of the code that keeps the count.
+
+import ./config { NodeId }
+import ./core { Core }
+import ./message { Message }
+
+pub spec fn silence_of(core: Core, peer: Int) -> Int {
+  core.progress.get(peer)?.silent_ticks else 0
+}
+
+// A tick adds to the silence of every other copy, and to the leader's own if it's waiting for its
+// disk. The leader stays just if a majority have been silent for less than two election timeouts.
+pub spec fn counts_tick(before: Core, is_waiting: Bool, after: Core) -> Bool {
+  if before.role is not :leader { return after.role is not :leader }
+
+  limit = 2 * before.config.election_ticks
+  heard = after.progress.count(progress => progress.silent_ticks < limit)
+  after.term == before.term
+    and after.vote == before.vote
+    and (if 2 * heard > before.config.cluster_size {
+      after.role is :leader
+    } else {
+      after.role is :follower and after.leader is none
+    })
+    and after.progress.size == before.config.cluster_size
+    and every peer, progress in after.progress {
+      step = if peer != before.config.id or is_waiting { 1 } else { 0 }
+      progress.silent_ticks == silence_of(before, peer) + step
+    }
+}
+
+// Between ticks only a later term unseats a leader. Every count starts when it takes office, and
+// only that of the copy which it has heard from starts again.
+pub spec fn counts_contact(before: Core, heard_from: NodeId?, after: Core) -> Bool {
+  if after.role is not :leader {
+    return before.role is not :leader or after.term > before.term
+  }
+
+  every peer, progress in after.progress {
+    is_fresh = before.role is not :leader or (heard_from is some(sender) and sender == peer)
+    progress.silent_ticks == if is_fresh { 0 } else { silence_of(before, peer) }
+  }
+}
+
+pub spec fn sender_in_term(message: Message, term: Int) -> NodeId? {
+  if message.term == term { message.from } else { none }
+}
+
+// True if a leader's log has entries that it hasn't acknowledged to itself.
+pub spec fn is_unacknowledged(core: Core) -> Bool {
+  (core.progress.get(core.config.id)?.matched else 0) < core.log.size
+}
