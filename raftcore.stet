@@ -8,8 +8,9 @@ import ./raft/config { Config, NodeId }
 import ./raft/core { Core, Decision, Role }
 import ./raft/log { Entry, Index, Position, Term, last_position, last_term }
 import ./raft/message { Message }
-import ./raft/office { counts_contact, counts_tick, is_unacknowledged, sender_in_term }
+import ./raft/office { counts_contact, counts_tick, sender_in_term }
 import ./raft/outbox { Instruction, Outbox }
+import ./raft/own_disk { tracks_disk }
 import ./raft/promises {
   applies_in_order, is_released, saves_changes, speaks_properly, waits_for_disk,
 }
@@ -71,6 +72,7 @@ pub data Proposal {
 pub type Node { pub readonly core: Core, pub readonly outbox: Outbox }
   claim @outbox.term == @core.term, @outbox.vote == @core.vote, @outbox.applied >= @core.commit
   claim every held in @outbox.held.items() { is_own_word(@core, held.message) }
+  claim tracks_disk(@core, @outbox)
   // A refused call changes nothing.
   claim every method {
     if fails { identical(self, old self) }
@@ -135,7 +137,10 @@ export fn Node.new(config: Config, take saved: Saved, applied: Index) -> Node fa
 // Call this at a steady rate, with a fresh random number each time.
 export fn Node.tick(edit self, random: u32) -> List<Instruction> fails Problem {
   claim fails == (old @core.term == last_term)
-  claim if succeeds { counts_tick(old @core, is_unacknowledged(old @core), @core) }
+  claim if succeeds {
+    counts_tick(old @core, old @outbox.confirmed < old @outbox.issued, @core)
+  }
+
   claim adds_no_command(old @core, @core)
   claim @outbox.confirmed == old @outbox.confirmed
   claim if succeeds {
@@ -200,7 +205,14 @@ export fn Node.propose(edit self, commands: [List<u8>]) -> Proposal fails Proble
 export fn Node.confirm(edit self, number: Size) -> List<Instruction> fails Problem {
   claim succeeds == (number <= old @outbox.issued)
   claim @core.term == old @core.term
-  claim counts_contact(old @core, none, @core) or counts_contact(old @core, @core.config.id, @core)
+  claim if succeeds {
+    counts_contact(
+      old @core,
+      if number > old @outbox.confirmed { @core.config.id } else { none },
+      @core,
+    )
+  }
+
   claim adds_no_command(old @core, @core)
   claim if succeeds { @outbox.confirmed == max(old @outbox.confirmed, number) }
   claim if succeeds { is_instructed(old self, none, self, result) }

@@ -6,7 +6,8 @@ import ./config { Config, NodeId }
 import ./log { Entry, Index, Position, Term, last_term, term_at }
 import ./log { count_present, has_position, last_position, last_possible_match, position_at }
 import ./message { Append, Body, Message, Rejection }
-import ./office { counts_contact, counts_tick, is_unacknowledged, sender_in_term }
+import ./office { counts_contact, counts_tick, sender_in_term }
+import ./own_disk { acknowledges_self, own_matched }
 import ./steps { adds_no_command, are_proper, is_kept, is_step, may_send, may_send_all }
 
 pub type Role = follower | candidate | leader
@@ -33,7 +34,7 @@ pub type Core {
   awaited: List<NodeId> = [],
 }
   claim @commit <= @log.size, @votes.size == @config.cluster_size
-  claim @role is :follower or @term >= 1
+  claim @role is :follower or (@term >= 1 and @vote == @config.id)
   claim if @vote is some(candidate) { candidate < @config.cluster_size }
   claim if @role is :leader {
     @progress.size == @config.cluster_size
@@ -59,8 +60,8 @@ pub fn Core.tick(edit self, random: u32) -> Decision {
   require @term < last_term
   claim is_step(old self, none, self), adds_no_command(old self, self)
   claim is_kept(old @log, @log, result.keep), may_send_all(self, result.messages)
-  claim are_proper(old self, none, self, result)
-  claim counts_tick(old self, is_unacknowledged(old self), self)
+  claim are_proper(old self, none, self, result), acknowledges_self(old self, none, self, result)
+  claim counts_tick(old self, own_matched(old self) < old @log.size, self)
 
   // No copy goes on leading after two election timeouts without a majority.
   claim if @role is :leader { @has_heard_majority(2 * Int(@config.election_ticks)) }
@@ -76,7 +77,7 @@ pub fn Core.propose(edit self, commands: [List<u8>]) -> Decision {
   require @role is :leader
   claim is_step(old self, none, self)
   claim is_kept(old @log, @log, result.keep), may_send_all(self, result.messages)
-  claim are_proper(old self, none, self, result)
+  claim are_proper(old self, none, self, result), acknowledges_self(old self, none, self, result)
   claim counts_contact(old self, none, self), @term == old @term
 
   keep = @log.size
@@ -93,6 +94,7 @@ pub fn Core.receive(edit self, message: Message) -> Decision {
   claim is_step(old self, message, self), adds_no_command(old self, self)
   claim is_kept(old @log, @log, result.keep), may_send_all(self, result.messages)
   claim are_proper(old self, message, self, result)
+  claim acknowledges_self(old self, message, self, result)
   claim counts_contact(old self, sender_in_term(message, old @term), self)
   claim @term == max(old @term, message.term)
 

@@ -46,8 +46,3 @@ pub spec fn counts_contact(before: Core, heard_from: NodeId?, after: Core) -> Bo
 pub spec fn sender_in_term(message: Message, term: Int) -> NodeId? {
   if message.term == term { message.from } else { none }
 }
-
-// True if a leader's log has entries that it hasn't acknowledged to itself.
-pub spec fn is_unacknowledged(core: Core) -> Bool {
-  (core.progress.get(core.config.id)?.matched else 0) < core.log.size
-}

@@ -40,6 +40,10 @@ pub type Outbox {
   pub readonly held: Deque<Held> = Deque(),
 }
   claim @confirmed <= @issued
+  claim every held in @held.items() { @confirmed < held.save <= @issued }
+  claim every late, held in @held.items() {
+    every early in 0..late { @held.items()[early].save <= held.save }
+  }
 
 pub fn Outbox.new(saved: Saved, applied: Index) -> Outbox {
   Outbox {
@@ -64,9 +68,21 @@ pub fn Outbox.carry_out(edit self, core: Core, take decision: Decision) -> List<
   claim waits_for_disk(old self, core, self, result)
   claim applies_in_order(old self, core, self, result)
 
+  // A save is asked for only if something has changed.
+  claim (@issued == old @issued)
+    == (core.term == old @term and core.vote == old @vote and decision.keep == core.log.size)
+
+  // Nothing that has to wait is dropped.
+  claim every held in (old @held).items() { @held.items().has(held) }
+  claim every message in decision.messages {
+    message.body is :append(_)
+      or @confirmed == @issued
+      or @held.items().has(Held { save: @issued, message })
+  }
+
   // Only the decision's messages are sent or held, and those that need this save are held.
   claim every held in @held.items() {
-    (old @held).items().has(held) or decision.messages.has(held.message)
+    (old @held).items().has(held) or (held.save == @issued and decision.messages.has(held.message))
   }
 
   claim every instruction in result {
@@ -117,6 +133,13 @@ fn Outbox.send_or_hold(
         and held.message.body is not :append(_))
   }
 
+  claim every held in (old @held).items() { @held.items().has(held) }
+  claim every message in messages {
+    message.body is :append(_)
+      or @confirmed == @issued
+      or @held.items().has(Held { save: @issued, message })
+  }
+
   for message in take messages {
     // An append promises nothing about the leader's disk, so all the copies can write at once.
     if @confirmed < @issued and message.body is not :append(_) {
@@ -151,6 +174,7 @@ pub fn Outbox.release(edit self, number: Size, edit instructions: List<Instructi
   proved require number <= @issued
   claim @confirmed == max(old @confirmed, number)
   claim every held in @held.items() { (old @held).items().has(held) }
+  claim every held in (old @held).items() { held.save <= @confirmed or @held.items().has(held) }
   claim every instruction in instructions {
     (old instructions).has(instruction)
       or (instruction is :send(message)
@@ -160,6 +184,14 @@ pub fn Outbox.release(edit self, number: Size, edit instructions: List<Instructi
 
   claim if result is some(own) {
     own.to == own.from and is_released(old self, @confirmed, own)
+  }
+
+  claim every held in (old @held).items() {
+    if held.save <= @confirmed and held.message.to == held.message.from {
+      any last in (old @held).items() {
+        held.save <= last.save <= @confirmed and result == last.message
+      }
+    }
   }
 
   @confirmed = max(@confirmed, number)
