@@ -54,6 +54,12 @@ test "a candidate does nothing more until its own vote is saved" {
   expect node.status().role == :leader
 }
 
+test "a follower's timer runs while it waits for its disk" {
+  var node = start()
+  _ = node.receive(from(1, 1, request))
+  expect time_out(edit node) == [save_vote(2, 2, 0)]
+}
+
 // Returns the leader of term 1. Its first entry is on its own disk, and copy 1 is ready for more.
 fn elected() -> Node {
   var node = start()
@@ -85,6 +91,12 @@ test "a leader sends commands while it saves them" {
     and save.entries.map(entry => entry.command) == [some([7]), some([])]
     and sent.entries == save.entries
   expect node.propose([]).instructions == []
+}
+
+test "an empty proposal does nothing" {
+  var node = elected()
+  expect node.propose([]) == Proposal { first: 2, term: 1, instructions: [] }
+  expect node == elected()
 }
 
 test "a follower refuses commands, and names the leader once it knows" {
@@ -126,6 +138,12 @@ test "a restarted copy applies only what the host hasn't" {
   expect node.receive(from(1, 1, append(at(4, 1), [], commit: 4))) == []
 }
 
+test "the status is of the log, and not of what the host has applied" {
+  var node = start(Saved { number: 1, term: 1, log: log_of([1, 1]) }, applied: 2)
+  _ = node.receive(from(2, 3, append(at(2, 1), [2], commit: 1)))
+  expect node.status() == Status { role: :follower, term: 3, leader: 2, last: at(3, 2), commit: 1 }
+}
+
 fn expect_refusal(node: Node, message: Message, problem: Problem) {
   var after = copy node
   expect after.receive(message) fails problem
@@ -158,6 +176,7 @@ test "a committed entry is never replaced" {
     from(2, 3, each(append(at(1, 1), [3]), append(at(2, 3), []))),
     :contradiction,
   )
+  expect_refusal(node, from(1, 2, append(at(1, 1), [1])), :contradiction)
   expect node.receive(from(2, 1, append(at(1, 1), [1]))) succeeds
   expect node.receive(from(2, 3, append(at(2, 2), [3]))) succeeds
 }

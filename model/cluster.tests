@@ -256,7 +256,12 @@ test "a minority applies nothing" (seed: u64) {
 
 // Runs until every copy has applied a leader's first entry. Returns that leader and its followers.
 fn Run.elect(edit self) -> (Size, List<Size>) {
-  while @applied.has(0) { @take_calm_round() }
+  for _ in 0..1000 {
+    if not @applied.has(0) { break }
+    @take_calm_round()
+  }
+
+  expect not @applied.has(0)
   leader = @leader() else panic("there's a leader")
   (leader, @ids().filter(id => id != leader))
 }

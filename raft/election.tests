@@ -99,6 +99,14 @@ test "a majority isn't enough without the candidate's own vote" {
   expect core.role == :candidate
 }
 
+test "a vote from a copy whose log is ahead isn't counted" {
+  var core = follower(1, [1])
+  _ = stand(edit core)
+  _ = core.receive(from(0, 2, :vote(at(1, 1))))
+  _ = core.receive(from(1, 2, :vote(at(2, 1))))
+  expect core.role == :candidate
+}
+
 test "votes don't carry over to the next election" {
   var core = follower(0, [])
   _ = stand(edit core)

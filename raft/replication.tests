@@ -1,6 +1,7 @@
+import ./core { Core }
 import ./helpers { append, at, follower, from, leader, log_of, stand, to }
 import ./log { Index, Position }
-import ./message { Body, Rejection }
+import ./message { Body, Message, Rejection }
 
 fn rejected(index: Index, hint: Position) -> Body { :rejected(Rejection { index, hint }) }
 
@@ -9,6 +10,17 @@ test "a new leader adds an entry of its own, and asks where its followers are" {
   expect core.log == log_of([1, 2, 3])
   expect core.tick(0).messages == [to(1, 3, append(at(2, 2), [])), to(2, 3, append(at(2, 2), []))]
   expect core.receive(from(1, 3, :accepted(at(2, 2)))).messages == [to(1, 3, append(at(2, 2), [3]))]
+}
+
+test "a new leader tells the others at once" {
+  var core = follower(1, [1])
+  _ = stand(edit core)
+  _ = core.receive(from(0, 2, :vote(at(1, 1))))
+  expect core.receive(from(1, 2, :vote(at(1, 1)))).messages == [
+    to(0, 2, :accepted(at(2, 2))),
+    to(1, 2, append(at(1, 1), [])),
+    to(2, 2, append(at(1, 1), [])),
+  ]
 }
 
 test "a follower replaces its log from the first entry that differs" {
@@ -37,11 +49,12 @@ test "a candidate gives way to the leader of its term, and keeps its vote" {
   expect core.role == :follower and core.leader == 1 and core.vote == 0
 }
 
-test "heartbeats put off an election" {
+test "heartbeats put off an election, even if they're rejected" {
+  previous = each(at(0, 0), at(5, 1))
   var core = follower(1, [])
   for _ in 0..30 {
     expect core.tick(0).messages == []
-    _ = core.receive(from(1, 1, append(at(0, 0), [])))
+    _ = core.receive(from(1, 1, append(previous, [])))
   }
 }
 
@@ -70,6 +83,37 @@ test "late answers don't set a follower back" {
   _ = core.receive(from(1, 2, :accepted(at(2, 2))))
   expect core.receive(from(1, 2, each(rejected(1, at(0, 0)), :accepted(at(1, 1))))).messages == []
   expect core.progress[1].matched == 2
+}
+
+// Returns a leader of term 2, which has sent copy 1 two commands, and then a third. The copy has
+// acknowledged only the entries before them.
+fn streaming_leader() -> Core {
+  var core = leader(2, [1])
+  _ = core.receive(from(1, 2, :accepted(at(2, 2))))
+  _ = core.propose([[7], [8]])
+  _ = core.propose([[9]])
+  core
+}
+
+test "the first rejection after a lost append starts a repair, from what was acknowledged" {
+  var core = streaming_leader()
+  hint = each(at(2, 2), at(1, 1))
+  expect core.receive(from(1, 2, rejected(4, hint))).messages == [to(1, 2, append(at(2, 2), []))]
+  expect core.receive(from(1, 2, rejected(5, hint))).messages == []
+  expect core.receive(from(1, 2, :accepted(at(2, 2)))).messages
+      is [Message { body: :append(resent), .. }]
+    and resent.entries == core.log[2..]
+}
+
+test "a late rejection of a position that has since been acknowledged resends nothing" {
+  var core = streaming_leader()
+  expect core.receive(from(1, 2, rejected(2, at(1, 1)))).messages == []
+}
+
+test "a late acknowledgment doesn't end the search for where two logs agree" {
+  var core = streaming_leader()
+  _ = core.receive(from(1, 2, rejected(5, at(4, 2))))
+  expect core.receive(from(1, 2, :accepted(at(2, 2)))).messages == []
 }
 
 test "an old term's entry is only committed along with one of the leader's own" {

@@ -26,7 +26,10 @@ fn a_refusal_arrives_as_a_problem() {
 #[test]
 fn a_bad_config_is_rejected() {
     let hasty = Config { election_ticks: 1, ..Config::with_defaults(0, 3) };
-    for config in [Config::with_defaults(0, 4), Config::with_defaults(3, 3), hasty] {
+    let restless = Config { heartbeat_ticks: 0, ..Config::with_defaults(0, 3) };
+    let stalled = Config { max_in_flight: 0, ..Config::with_defaults(0, 3) };
+    let (even, stranger) = (Config::with_defaults(0, 4), Config::with_defaults(3, 3));
+    for config in [even, stranger, hasty, restless, stalled] {
         assert!(Node::new(&config, &Saved::with_defaults(), 0).is_err());
     }
 }
