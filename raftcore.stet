@@ -118,6 +118,7 @@ pub spec fn is_instructed(
     and applies_in_order(before.outbox, after.core, after.outbox, instructions)
 }
 
+// Just when `receive` succeeds. model/delivery.stet shows that every honest message passes.
 pub spec fn Node.accepts(self, message: Message) -> Bool {
   @core.is_from_peer(message) and message.is_well_formed() and not @core.is_contradicted_by(message)
 }

@@ -1,6 +1,5 @@
 // Why a copy never refuses a message that another has sent it, or the state on its own disk.
 
-import ../raft/log { Entry, Term }
 import ../raft/message { Message }
 import ../raft/outbox { Committed, Instruction }
 import ../raft/steps { agree, includes, is_proper }
@@ -65,31 +64,14 @@ pub proof fn turn_is_deliverable(
       is_deliverable(next, machines.size, message)
     }
   }
-
-  prove every message: Message {
-    if is_proper(after.node.core, message_in(event), message) {
-      is_deliverable(history, machines.size, message)
-    }
-  }
 }
 
 // Terms start at 1, and never fall along a log that leaders wrote.
-pub proof fn genuine_log_is_in_order(history: History, log: [Entry]) {
-  require history.is_valid(), history.is_genuine(log)
-  claim every entry in log { entry.term >= 1 }
-  claim every late in 0..log.size {
-    every early in 0..late { log[early].term <= log[late].term }
-  } by {
-    leader_log_is_genuine(history, log[late].term)
-  }
-}
-
 proof fn message_is_well_formed(history: History, message: Message) {
   require history.is_valid(), is_justified(history, message), message.term >= 1
   claim message.is_well_formed()
 
   leader_log_is_genuine(history, message.term)
-  genuine_log_is_in_order(history, history.log_of(message.term))
 }
 
 pub proof fn messages_are_accepted(
@@ -121,5 +103,4 @@ pub proof fn saved_state_is_well_formed(
 
   states = machines[id].states
   saved_log_is_genuine(history, states, number)
-  genuine_log_is_in_order(history, states[number].log)
 }

@@ -212,9 +212,12 @@ proof fn up_to_date_log_agrees(
   require history.is_held_by_leaders(history.log_of(term), index, term, end)
   claim agree(candidate, history.log_of(term), index)
 
-  // The candidate's log is the start of some leader's, and that leader had the entry.
   last = term_of(candidate, candidate.size)
+
+  // The candidate's log is the start of some leader's.
   prove agree(candidate, history.log_of(last), candidate.size)
+
+  // That leader had the entry.
   prove agree(history.log_of(last), history.log_of(term), index)
 }
 
@@ -226,8 +229,6 @@ proof fn next_leader_agrees(history: History, term: Int, index: Int, later: Int,
   claim agree(reign.log, history.log_of(term), index)
 
   log = reign.log[..reign.start]
-  unfold history.is_chosen(term, index)
-  unfold history.is_elected(later, reign.leader, log)
 
   // Any two majorities have a copy in common.
   counts_overlap(

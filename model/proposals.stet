@@ -74,20 +74,12 @@ pub proof fn turn_is_accounted_for(
   require accounts_for(history, receipts), is_reign_logged(history, next, before, after)
   require are_receipts_for(before, after, added)
   claim accounts_for(next, receipts + added)
-
-  prove is_one_receipt_each(receipts + added)
-  prove every receipt in receipts + added { is_in_log(next, receipt) }
-  prove every term: Term { has_receipts(next, term, receipts + added) }
 }
 
 // An entry that's applied is as the leader of its own term made it.
 proof fn decided_entry_is_original(history: History, committed: Committed) {
   require history.is_valid(), is_decided(history, committed)
   claim history.log_of(committed.entry.term).get(committed.index - 1) == committed.entry
-
-  prove every term: Term { history.is_genuine(history.log_of(term)) } by {
-    leader_log_is_genuine(history, term)
-  }
 }
 
 pub proof fn receipts_are_honored(

@@ -125,6 +125,8 @@ proof fn one_leader_in_a_term(
   claim reign.leader == rival
 
   log = reign.log[..reign.start]
+
+  // Some copy would have voted for both.
   counts_overlap(
     history.disks,
     states => has_elected(states, term, reign.leader, log),

@@ -186,6 +186,7 @@ pub fn Outbox.release(edit self, number: Size, edit instructions: List<Instructi
     own.to == own.from and is_released(old self, @confirmed, own)
   }
 
+  // The copy hears the latest of its own messages that have been saved.
   claim every held in (old @held).items() {
     if held.save <= @confirmed and held.message.to == held.message.from {
       any last in (old @held).items() {
