@@ -13,10 +13,13 @@
 6. A call that's refused changes nothing.
 7. A majority that can reach each other both ways, and their disks, gets new commands applied, whichever other links are down, in either direction. README.md gives the conditions on timing.
 8. One copy whose network fails, in either direction or both, never stops the others for good.
+9. A command that's applied was proposed, at the index and term that `propose` reported, and no other proposal was given those.
+10. While the hosts do their part, no message, confirmation or restart is refused.
 
 ## Other rules that a user would notice
 - Positions start at 1. A new leader adds an entry with no command, which is applied like any other.
 - An election starts after `election_ticks + random % election_ticks` quiet ticks, using the first random number of that wait. A candidate's timer stands still until its own vote is saved.
+- Any append from the leader restarts that wait, even one that's rejected, and a leader that leaves office starts a fresh one.
 - Granting a vote restarts that wait, but only once for each candidate until the voter stands or hears from a leader.
 - There's no pre-vote, so a copy that hears nothing, or returns from a partition, may force elections.
 - A leader steps down once it has heard from too few copies to make a majority, counting itself, for `2 * election_ticks` ticks. Any message of its own term counts, and the wait starts when it takes office. It becomes a follower with the same term and vote, and refuses commands, naming no leader until it hears from one.

@@ -86,24 +86,30 @@ Service may be uneven until the links are mended. A copy that hears nothing keep
 
 ## What's proved
 
-These hold for any run of three or five real nodes whose hosts do their part, with any messages lost, repeated or reordered, and power cuts that lose unconfirmed saves. model/cluster.stet defines those runs, and its `rules_always_hold` has the claims.
+These hold for any run of three or five real nodes whose hosts do their part, with any messages lost, repeated or reordered, and power cuts that lose unconfirmed saves. model/cluster.stet defines those runs, and has the claims, most of them in `rules_always_hold`.
 - No two copies ever apply different commands at the same log position.
 - A copy votes for at most one candidate per election term, even across restarts.
 - No vote or acknowledgment goes out until the host confirms that the state behind it is saved.
 - Whatever has been applied is on a majority of the disks, and stays there.
+- Every command that's applied was given to `propose`, which reported that index and term for it.
+- If the entry that's applied at a proposal's index has the proposal's term, it has the proposal's command. No two proposals get the same index and term. So a host that follows the rule above never tells a client "done" wrongly.
+- Every message is for another copy of the cluster, which never refuses it, however late it comes. Nor does a copy refuse to restart from what it saved, or the confirmation of a save that it asked for.
 
 These hold for each call, whatever it's given:
 - A node applies positions in order, each once, from where the host said that it had got to.
-- `propose` puts exactly the given commands at the index and term that it reports.
+- `propose` puts exactly the given commands at the index and term that it reports. No other call adds a command to a leader's log.
 - A refused call changes nothing.
-- By its own count of each copy's silent ticks, a leader is out of office after any tick at which it has heard from no majority for two election timeouts. It doesn't step down in its own term if it has heard from one within a timeout. Keeping that count is only tested.
+- A leader leaves office only on a message of a later term, or when so many copies have been silent for `2 * election_ticks` ticks that the rest are no majority. In either case it leaves at once. Another copy's silence is the ticks since the leader took office, or accepted a message of its own term from that copy. Its own is the ticks at which it had an unconfirmed save, since it took office or a save was newly confirmed.
 - No call panics, unless it runs out of memory or takes a counter, such as the number of saves, past 2^56.
+
+The proofs stop at the library's calls. They don't cover a host that breaks its part, or a peer that lies. A client that proposes a command again, not knowing what became of it, may get it applied twice.
 
 ## What's only tested
 
-- **Progress.** The proofs don't say that anything gets applied. Simulations check that after random trouble any connected majority elects a leader and applies a new command, and that no honest call is refused. They also take links down in one direction, stall disks and mix timeouts, and expect a majority to apply a new command within 300 ticks, or 1,000 if each write and each message takes a tick.
-- Which messages and confirmations a leader counts as hearing from a copy. The simulations keep their own count, and compare after every call.
-- Timeouts, heartbeats, the limit on entries in flight, and how quickly a follower is repaired.
+- **Progress.** The proofs don't say that anything gets applied. Simulations check that after random trouble any connected majority elects a leader and applies a new command. They also take links down in one direction, stall disks and mix timeouts, and expect a majority to apply a new command within 300 ticks, or 1,000 if each write and each message takes a tick. Some mix those failures with power cuts that lose saves.
+- When a copy stands for election, and what restarts its wait.
+- Heartbeats, the limit on entries in flight, and how quickly a follower is repaired.
+- What `status` reports, and which leader a refusal names.
 - Which damaged messages and saved states are refused. That's checked on every call, to catch a host's mistakes. It's no defense against a peer that lies.
 - The Rust bindings and the demo, with up to a million commands.
 
@@ -112,6 +118,6 @@ These hold for each call, whatever it's given:
 | Path | What it has |
 |-|-|
 | raftcore.stet | The calls that Rust makes |
-| raft/ | Raft's rules (core and its parts), the outbox that holds messages for the disk, and what one call is proved to do (steps, promises) |
+| raft/ | Raft's rules (core and its parts), the outbox that holds messages for the disk, and what one call is proved to do (steps, promises, office, own_disk) |
 | model/ | A cluster of real nodes, which the simulations run and the proofs are about. It isn't in the crate |
 | hosts/rust/ | The demo and its tests, which test/hosts.sh runs |
