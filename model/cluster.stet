@@ -104,8 +104,10 @@ pub fn Cluster.confirm(edit self, id: Size, number: Size) {
 pub fn Cluster.restart(edit self, config: Config, last_kept: Size, applied: Size) {
   require config.cluster_size == @machines.size, last_kept < @machines[config.id].states.size
 
-  // A copy never refuses to start from what it saved.
+  // A copy never refuses to start from what it saved, and starts with nothing else.
   claim succeeds
+  claim @machines[config.id].is_fresh(config)
+  claim @machines[config.id].states == (old @machines)[config.id].states[..=last_kept]
 
   id = config.id
   proof saved_state_is_well_formed(@history, id, @machines, @sent, @applied, last_kept)
