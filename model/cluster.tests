@@ -485,6 +485,17 @@ fn Run.take_slow_busy_round(edit self) {
   @take_slow_round()
 }
 
+// Like `expect_progress`, but each write and each message takes a tick.
+fn Run.expect_slow_progress(edit self, ticks: Int) {
+  first = @commands_made + 1
+  for _ in 0..ticks {
+    @take_slow_busy_round()
+    if 2 * @count_served(@ids(), first) > @ids().size { break }
+  }
+
+  expect 2 * @count_served(@ids(), first) > @ids().size
+}
+
 test "a majority applies commands when each write and each message takes a tick" (seed: u64) {
   set_time_limit(120s)
   var run = with_defaults(seed, each(3, 5))
@@ -492,14 +503,7 @@ test "a majority applies commands when each write and each message takes a tick"
   for _ in 0..4 {
     run.break_all_but_a_majority()
     for _ in 0..run.rng.below(60) { run.take_slow_round() }
-
-    first = run.commands_made + 1
-    for _ in 0..1000 {
-      run.take_slow_busy_round()
-      if 2 * run.count_served(run.ids(), first) > run.ids().size { break }
-    }
-
-    expect 2 * run.count_served(run.ids(), first) > run.ids().size
+    run.expect_slow_progress(1000)
   }
 }
 
@@ -562,4 +566,44 @@ test "a majority applies commands after power cuts, while other links and disks 
 
     run.expect_progress(run.ids(), run.ids().size / 2 + 1)
   }
+}
+
+// Gives the leader `count` commands, which the copies `ids` miss.
+fn Run.leave_behind(edit self, leader: Size, ids: [Size], count: Int) {
+  for id in ids { @is_cut_off[id] = true }
+  for _ in 0..count { @perform(leader, :propose(@new_command())) }
+  @take_calm_round()
+  for id in ids { @is_cut_off[id] = false }
+}
+
+test "a busy leader brings one follower up to date while the other hears nothing" (seed: u64) {
+  set_time_limit(120s)
+  var run = Run.of(Config { id: 0, cluster_size: 3, max_in_flight: 3 }, random.new(seed))
+  (leader, followers) = run.elect()
+  run.leave_behind(leader, [followers[0]], 100)
+  run.drop_messages_to(followers[1], run.ids())
+  run.expect_slow_progress(300)
+}
+
+// Has a copy win an election and save its first entry, and then restarts it before it's heard.
+fn Run.win_and_crash(edit self, winner: Size) {
+  while not @is_leader(winner) {
+    @perform(winner, :tick)
+    for at in replace(edit @in_flight, []) { @deliver(at) }
+    for id in @ids() {
+      @perform(id, :confirm(@cluster.machines[id].states.size - 1))
+    }
+  }
+
+  @in_flight.clear()
+  machine = @cluster.machines[winner]
+  @cluster.restart(machine.node.core.config, machine.confirmed, @applied[winner])
+}
+
+test "two copies mend logs that differ in many terms while the third hears nothing" (seed: u64) {
+  set_time_limit(120s)
+  var run = with_defaults(seed, 3)
+  for turn in 0..60 { run.win_and_crash(turn % 2) }
+  run.drop_messages_to(2, run.ids())
+  run.expect_slow_progress(1000)
 }
