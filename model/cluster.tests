@@ -607,3 +607,44 @@ test "two copies mend logs that differ in many terms while the third hears nothi
   run.drop_messages_to(2, run.ids())
   run.expect_slow_progress(1000)
 }
+
+test "a majority catches up under load, whichever other links and disks fail" (seed: u64) {
+  set_time_limit(120s)
+  var rng = random.new(seed)
+  max_in_flight = u32(rng.between(3, 6))
+  var run = Run.of(Config { id: 0, cluster_size: each(3, 5), max_in_flight }, rng)
+  var (leader, followers) = run.elect()
+  run.rng.shuffle(edit followers)
+  run.leave_behind(leader, followers[..run.rng.between(1, followers.size)], run.rng.below(100))
+  run.break_all_but_a_majority()
+  run.expect_slow_progress(1000)
+}
+
+// Expects some leader to keep its office for 100 ticks on end, within 1,000.
+fn Run.expect_lasting_leader(edit self) {
+  var last_term: Size? = none, ticks_in_office = 0
+  for _ in 0..1000 {
+    if @rng.below(10) == 0 { @take_slow_busy_round() } else { @take_slow_round() }
+    term = @leader().map(id => @status(id).term)
+    ticks_in_office = if term is not none and term == last_term { ticks_in_office + 1 } else { 0 }
+    last_term = term
+    if ticks_in_office == 100 { break }
+  }
+
+  expect ticks_in_office == 100
+}
+
+// A repair can take any number of round trips, and each new leader starts it again.
+test "the elections come to an end, whichever links and disks fail outside a majority" (seed: u64) {
+  set_time_limit(120s)
+  var run = with_defaults(seed, each(3, 5))
+  if each(false, true) {
+    for id in run.ids() { run.set_timeout(id, u32(run.rng.between(8, 16))) }
+  }
+
+  _ = run.elect()
+  for _ in 0..4 {
+    run.break_all_but_a_majority()
+    run.expect_lasting_leader()
+  }
+}
