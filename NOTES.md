@@ -2,7 +2,7 @@
 
 ## Open questions
 - Two wishes clash when a leader's disk is stuck and it hears from just enough copies to make a majority with itself. It can commit nothing, so if it kept its office, a connected majority could be stopped for good. Rule 7 is put first: a leader stops counting itself once its disk has confirmed nothing that it's waiting for in `2 * election_ticks` ticks. Is that the right way round?
-- A follower that hears the leader, but isn't heard by it, gets at most `max_in_flight` more entries, and none from a leader that has never heard it. It falls behind until the link is mended, since a leader that hears a majority keeps its office. So rule 7 is taken to mean that some majority applies new commands, and not every copy of every connected majority. Is that enough?
+- A follower that can't hear the leader gets no entries, even if it reaches every other copy. One that hears the leader, but isn't heard by it, gets at most `max_in_flight` more, and none from a leader that has never heard it. Either falls behind until the link is mended, since a leader that hears a majority keeps its office. So rule 7 is taken to mean that some majority applies new commands, and not every copy of every connected majority. Is that enough?
 
 ## What must always hold
 1. No two copies ever apply different commands at the same log position.
@@ -21,10 +21,11 @@
 - An election starts after `election_ticks + random % election_ticks` quiet ticks, using the first random number of that wait. A candidate's timer stands still until its own vote is saved.
 - Any append from the leader restarts that wait, even one that's rejected, and a leader that leaves office starts a fresh one.
 - Granting a vote restarts that wait, but only once for each candidate until the voter stands or hears from a leader.
-- There's no pre-vote, so a copy that hears nothing, or returns from a partition, may force elections.
+- A leader ignores a request for a vote in a later term, and so does a follower that knows its leader and has waited fewer than `election_ticks` quiet ticks. So if a leader fails, the first candidate may ask too soon, and cost another wait.
+- There's no pre-vote, so a copy that hears no leader keeps raising its term, and forces an election when it and the leader next hear each other.
 - A leader steps down once it has heard from too few copies to make a majority, counting itself, for `2 * election_ticks` ticks. Any message of its own term counts, and the wait starts when it takes office. It becomes a follower with the same term and vote, and refuses commands, naming no leader until it hears from one.
 - Until then a leader that's cut off takes commands. They may or may not be applied, and `status` alone doesn't make a read current.
-- A leader that hears from a majority within each election timeout keeps its office, busy or idle, until it hears of a later term. If its own disk is stuck, that has to be a majority of other copies.
+- A leader that hears from a majority within each election timeout keeps its office, busy or idle, until it hears of a later term other than by a request for a vote. If its own disk is stuck, that has to be a majority of other copies.
 - The set of copies is fixed, and a copy that loses its disk never rejoins.
 - Each copy keeps its whole log in memory. The service will need compaction, which isn't built yet.
 - A refused vote gets no reply.

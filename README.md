@@ -82,7 +82,7 @@ A majority that can reach each other both ways, and their disks, gets new comman
 - **Similar timers.** Measured in real time, the copies' election timeouts should be within a factor of two, and every heartbeat interval shorter than all of them. A far hastier copy that reaches only some of the others can hold up an election for a very long time.
 - **Fresh random numbers,** which differ from copy to copy. Elections are won by chance, so there's no fixed bound on how long they take.
 
-Service may be uneven until the links are mended. A copy that hears nothing keeps forcing elections, and commands are refused during each one. A follower that the leader can't hear gets no more than `max_in_flight` further entries, and then falls behind.
+A copy that has a working leader ignores requests for votes, so one that can't hear the leader doesn't unseat it. That copy falls behind until the link is mended, and then forces an election. A follower that the leader can't hear gets no more than `max_in_flight` further entries, and then falls behind too.
 
 ## What's proved
 
@@ -99,15 +99,15 @@ These hold for each call, whatever it's given:
 - A node applies positions in order, each once, from where the host said that it had got to.
 - `propose` puts exactly the given commands at the index and term that it reports. No other call adds a command to a leader's log.
 - A refused call changes nothing.
-- A leader leaves office only on a message of a later term, or when so many copies have been silent for `2 * election_ticks` ticks that the rest are no majority. In either case it leaves at once. Another copy's silence is the ticks since the leader took office, or accepted a message of its own term from that copy. Its own is the ticks at which it had an unconfirmed save, since it took office or a save was newly confirmed.
+- A leader leaves office only on a message of a later term that isn't a request for a vote, or when so many copies have been silent for `2 * election_ticks` ticks that the rest are no majority. In either case it leaves at once. Another copy's silence is the ticks since the leader took office, or accepted a message of its own term from that copy. Its own is the ticks at which it had an unconfirmed save, since it took office or a save was newly confirmed.
 - No call panics, unless it runs out of memory or takes a counter, such as the number of saves, past 2^56.
 
 The proofs stop at the library's calls. They don't cover a host that breaks its part, or a peer that lies. A client that proposes a command again, not knowing what became of it, may get it applied twice.
 
 ## What's only tested
 
-- **Progress.** The proofs don't say that anything gets applied. Simulations check that after random trouble any connected majority elects a leader and applies a new command. They also take links down in one direction, stall disks and mix timeouts, and expect a majority to apply a new command within 300 ticks, or 1,000 if each write and each message takes a tick. Some mix those failures with power cuts that lose saves.
-- When a copy stands for election, and what restarts its wait.
+- **Progress.** The proofs don't say that anything gets applied. Simulations check that after random trouble any connected majority elects a leader and applies a new command. They also take links down in one direction, stall disks and mix timeouts, and expect a majority to apply a new command within 300 ticks, or 1,000 if each write and each message takes a tick. Some mix those failures with power cuts that lose saves, or with a follower that's far behind. One checks that the elections come to an end.
+- When a copy stands for election, what restarts its wait, and for how long a follower ignores requests for votes.
 - Heartbeats, the limit on entries in flight, and how quickly a follower is repaired.
 - What `status` reports, and which leader a refusal names.
 - Which damaged messages and saved states are refused. That's checked on every call, to catch a host's mistakes. It's no defense against a peer that lies.

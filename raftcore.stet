@@ -8,7 +8,7 @@ import ./raft/config { Config, NodeId }
 import ./raft/core { Core, Decision, Role }
 import ./raft/log { Entry, Index, Position, Term, last_position, last_term }
 import ./raft/message { Message }
-import ./raft/office { counts_contact, counts_tick, sender_in_term }
+import ./raft/office { counts_contact, counts_tick, follows_term, sender_in_term }
 import ./raft/outbox { Instruction, Outbox }
 import ./raft/own_disk { tracks_disk }
 import ./raft/promises {
@@ -160,7 +160,7 @@ export fn Node.tick(edit self, random: u32) -> List<Instruction> fails Problem {
 // Handles a message from another copy.
 export fn Node.receive(edit self, message: Message) -> List<Instruction> fails Problem {
   claim succeeds == (old self).accepts(message)
-  claim if succeeds { @core.term == max(old @core.term, message.term) }
+  claim if succeeds { follows_term(old @core, message, @core) }
   claim if succeeds {
     counts_contact(old @core, sender_in_term(message, old @core.term), @core)
   }

@@ -341,6 +341,21 @@ test "a busy leader that hears two of its four followers keeps its office" {
   }
 }
 
+test "a leader keeps its office while a follower can't hear it, and it rejoins later" (seed: u64) {
+  var run = with_defaults(seed, each(3, 5))
+  (leader, followers) = run.elect()
+  term = run.status(leader).term
+  run.drop_messages_to(followers[0], if each(false, true) { [leader] } else { run.ids() })
+  for _ in 0..100 {
+    run.take_busy_round()
+    expect run.leader() == leader and run.status(leader).term == term
+  }
+
+  expect run.applied[leader] == 101
+  run.down_links.clear()
+  run.expect_progress(run.ids(), run.ids().size)
+}
+
 test "a leader that's cut off gives up its office within 20 ticks" (seed: u64) {
   var run = with_defaults(seed, 3)
   (leader, _) = run.elect()

@@ -6,7 +6,7 @@ import ./config { Config, NodeId }
 import ./log { Entry, Index, Position, Term, last_term, term_at }
 import ./log { count_present, has_position, last_position, last_possible_match, position_at }
 import ./message { Append, Body, Message, Rejection }
-import ./office { counts_contact, counts_tick, sender_in_term }
+import ./office { counts_contact, counts_tick, follows_term, sender_in_term }
 import ./own_disk { acknowledges_self, own_matched }
 import ./steps { adds_no_command, are_proper, is_kept, is_step, may_send, may_send_all }
 
@@ -96,9 +96,10 @@ pub fn Core.receive(edit self, message: Message) -> Decision {
   claim are_proper(old self, message, self, result)
   claim acknowledges_self(old self, message, self, result)
   claim counts_contact(old self, sender_in_term(message, old @term), self)
-  claim @term == max(old @term, message.term)
+  claim follows_term(old self, message, self)
 
   keep = @log.size
+  if @ignores(message) { return Decision { keep, messages: [] } }
   if message.term < @term {
     return Decision { keep, messages: @answer_outdated(message) }
   }

@@ -30,6 +30,18 @@ fn Core.stand(edit self) -> List<Message> {
   })
 }
 
+// A copy that has a working leader takes no part in a later election (section 6 of the Raft paper).
+// Otherwise a candidate that can't hear would unseat each leader in turn, and a long repair would
+// never finish.
+fn Core.ignores(self, message: Message) -> Bool {
+  message.body is :request_vote(_) and message.term > @term and @has_working_leader()
+}
+
+// A leader needs no timeout here, since it steps down when too few copies answer.
+fn Core.has_working_leader(self) -> Bool {
+  @role is :leader or (@leader is not none and @elapsed < @config.election_ticks)
+}
+
 // A refusal isn't sent, since the candidate would do nothing with it.
 fn Core.consider_vote(edit self, candidate: NodeId, candidate_last: Position) -> List<Message> {
   proved require candidate < @config.cluster_size

@@ -61,6 +61,7 @@ test "candidates that keep asking restart the timer once each, until a leader is
   if has_leader {
     _ = core.receive(from(1, 6, append(at(0, 0), [])))
     _ = core.tick(0)
+    _ = core.receive(from(2, 7, :outdated))  // That leader's term is over, so it may vote again.
   }
 
   _ = core.receive(from(1, 7, :request_vote(at(0, 0))))
@@ -74,6 +75,37 @@ test "a candidate may restart the timer again once the voter has stood" {
   for _ in 0..9 { _ = core.tick(0) }
   _ = core.receive(from(1, 3, :request_vote(at(0, 0))))
   expect ticks_until_election(edit core, 0) == 10
+}
+
+test "a follower ignores a candidate until its leader has been quiet for election_ticks" {
+  var core = follower(1, [])
+  _ = core.receive(from(1, 1, append(at(0, 0), [])))
+  request = from(each(1, 2), 5, :request_vote(at(0, 0)))
+  for _ in 0..10 {
+    before = copy core
+    expect core.receive(request).messages == [] and core == before
+    _ = core.tick(9)
+  }
+
+  expect core.receive(request).messages == [to(request.from, 5, :vote(at(0, 0)))]
+}
+
+test "a follower that has a leader still tells a late candidate that its term is over" {
+  var core = follower(2, [])
+  _ = core.receive(from(1, 2, append(at(0, 0), [])))
+  expect core.receive(from(2, 1, :request_vote(at(0, 0)))).messages == [to(2, 2, :outdated)]
+}
+
+test "a leader ignores a candidate until it has stepped down" {
+  var core = leader(1, [])
+  request = from(2, 5, :request_vote(at(1, 1)))
+  for _ in 0..20 {
+    before = copy core
+    expect core.receive(request).messages == [] and core == before
+    _ = core.tick(0)
+  }
+
+  expect core.receive(request).messages == [to(2, 5, :vote(at(1, 1)))]
 }
 
 test "a wait is as long as its first random number says" {

@@ -43,6 +43,15 @@ pub spec fn counts_contact(before: Core, heard_from: NodeId?, after: Core) -> Bo
   }
 }
 
+// A message brings a copy up to its term, unless it's a request for a vote. That never moves a
+// leader, and may leave a copy that knows of one where it is.
+pub spec fn follows_term(before: Core, message: Message, after: Core) -> Bool {
+  is_caught_up = after.term == max(before.term, message.term)
+  if message.body is not :request_vote(_) { return is_caught_up }
+  if before.role is :leader { return after.role is :leader and after.term == before.term }
+  is_caught_up or (before.leader is not none and after.term == before.term)
+}
+
 pub spec fn sender_in_term(message: Message, term: Int) -> NodeId? {
   if message.term == term { message.from } else { none }
 }
