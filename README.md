@@ -13,7 +13,7 @@ The demo is a replicated key-value store whose leader loses power and comes back
 
 | Call | When |
 |-|-|
-| `Node::new(&config, &saved, applied)` | At startup, with what's on disk, and the last index that your own state already includes |
+| `Node::new(&config, &saved, applied)` | At startup, with what's on disk and synced, and the last index that your own state already includes |
 | `tick(random)` | At a steady rate, with a fresh random number |
 | `receive(&message)` | A peer's message arrives |
 | `propose(&commands)` | Clients have commands. A copy that isn't the leader refuses, and names the leader if it can |
@@ -72,6 +72,7 @@ Each host has to do its part:
 - Start a node's instructions in the order that they were returned. Nothing has to wait for a save.
 - Write saves in order, each whole or not at all, as a log of checksummed records does. Confirm one only after it's synced.
 - Restart from a disk that has every confirmed save, with the same id and cluster size. A copy that has lost its disk mustn't rejoin.
+- Sync what you read back before you give it to `Node::new`, which counts all of it as confirmed. After a process crashes, its file may show saves that a power cut would still lose.
 - Deliver only this cluster's messages, unaltered. They may be lost, late, reordered or repeated.
 - Tell a client that its command worked only when the entry at that index is applied, and has the proposal's term.
 

@@ -124,7 +124,8 @@ pub spec fn Node.accepts(self, message: Message) -> Bool {
 }
 
 // Starts a copy as a follower, from what's on its disk. `applied` is the last index that the host's
-// own state already includes, or 0 to have the whole log applied again.
+// own state already includes, or 0 to have the whole log applied again. All of `saved` counts as
+// confirmed, so sync it first: after a crash, a file may show writes that aren't on the disk yet.
 export fn Node.new(config: Config, take saved: Saved, applied: Index) -> Node fails Problem {
   claim succeeds == saved.is_well_formed(config)
   claim if succeeds { is_started_from(result, config, saved, applied) }

@@ -45,6 +45,12 @@ test "a copy remembers its vote when it restarts" {
   expect node.receive(from(2, 5, request)) == [save_vote(8, 5, 2)]
 }
 
+test "the state that a copy starts from counts as confirmed" {
+  var node = start(Saved { number: 7, term: 4, vote: 1, log: log_of([4]) })
+  expect node.receive(from(1, 4, :request_vote(at(1, 4)))) == [:send(to(1, 4, :vote(at(1, 4))))]
+  expect node.receive(from(1, 4, append(at(0, 0), [4]))) == [:send(to(1, 4, :accepted(at(1, 4))))]
+}
+
 test "a candidate does nothing more until its own vote is saved" {
   var node = start()
   expect time_out(edit node) == [save_vote(1, 1, 0)]
