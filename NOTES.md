@@ -3,6 +3,7 @@
 ## Open questions
 - Two wishes clash when a leader's disk is stuck and it hears from just enough copies to make a majority with itself. It can commit nothing, so if it kept its office, a connected majority could be stopped for good. Rule 7 is put first: a leader stops counting itself once its disk has confirmed nothing that it's waiting for in `2 * election_ticks` ticks. Is that the right way round?
 - A follower that can't hear the leader gets no entries, even if it reaches every other copy. One that hears the leader, but isn't heard by it, gets at most `max_in_flight` more, and none from a leader that has never heard it. Either falls behind until the link is mended, since a leader that hears a majority keeps its office. So rule 7 is taken to mean that some majority applies new commands, and not every copy of every connected majority. Is that enough?
+- Should there be a pre-vote? Without one, rule 8 covers a link that's down, but not one that's flaky. Where one copy of three lost 90% of what was sent to it, there was no leader for 30% of the time, and at 95% a busy leader took thousands of ticks to repair the other follower. A pre-vote should end that, and the holdup from a far hastier copy. But it adds kinds of message, which every host's transport would have to learn.
 
 ## What must always hold
 1. No two copies ever apply different commands at the same log position.
@@ -13,7 +14,7 @@
 6. A call that's refused changes nothing.
 7. A majority that can reach each other both ways, and their disks, gets new commands applied, whichever other links are down, in either direction. README.md gives the conditions on timing.
 8. One copy whose network fails, in either direction or both, never stops the others for good.
-9. A command that's applied was proposed, at the index and term that `propose` reported, and no other proposal was given those.
+9. A command that's applied was proposed, at the index and term that `propose` reported, and no other command was given those.
 10. While the hosts do their part, no message, confirmation or restart is refused.
 
 ## Other rules that a user would notice
@@ -29,6 +30,8 @@
 - The set of copies is fixed, and a copy that loses its disk never rejoins.
 - Each copy keeps its whole log in memory. The service will need compaction, which isn't built yet.
 - A refused vote gets no reply.
+- Only a leader notices a second leader in its term. A follower takes appends from both.
+- A copy whose disk is stuck holds every answer in memory, one for each heartbeat, and sends them all when the save is confirmed.
 - A leader sends entries while it's still saving them, and counts itself only once that save is confirmed. So a copy may apply an entry that isn't on its own disk yet.
 - Followers learn of a commit with the next append or heartbeat.
 - `max_in_flight` counts entries, not bytes. Nothing limits a command's size, or how many may be uncommitted.

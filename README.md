@@ -81,6 +81,7 @@ Each host has to do its part:
 A majority that can reach each other both ways, and their disks, gets new commands applied, whichever other links are down. A leader that hears from no majority for `2 * election_ticks` ticks steps down, so that the others can replace it. This needs:
 - **Disks and links that are quick enough.** A round trip plus two disk writes should take at most half of the shortest `election_ticks` in the cluster. Elections fail more often as that grows, until none succeeds. A follower doesn't answer while it waits for its disk, so writes that take `2 * election_ticks` ticks also unseat a leader.
 - **Similar timers.** Measured in real time, the copies' election timeouts should be within a factor of two, and every heartbeat interval shorter than all of them. A far hastier copy that reaches only some of the others can hold up an election for a very long time.
+- **Links that stay up or stay down.** A copy that loses most of its messages, but not all, keeps forcing elections. Commands are refused during each one, and a busy leader may never bring a lagging follower up to date. Cut such a copy off until it's mended.
 - **Fresh random numbers,** which differ from copy to copy. Elections are won by chance, so there's no fixed bound on how long they take.
 
 A copy that has a working leader ignores requests for votes, so one that can't hear the leader doesn't unseat it. That copy falls behind until the link is mended, and then forces an election. A follower that the leader can't hear gets no more than `max_in_flight` further entries, and then falls behind too.
@@ -93,7 +94,7 @@ These hold for any run of three or five real nodes whose hosts do their part, wi
 - No vote or acknowledgment goes out until the host confirms that the state behind it is saved.
 - Whatever has been applied is on a majority of the disks, and stays there.
 - Every command that's applied was given to `propose`, which reported that index and term for it.
-- If the entry that's applied at a proposal's index has the proposal's term, it has the proposal's command. No two proposals get the same index and term. So a host that follows the rule above never tells a client "done" wrongly.
+- If the entry that's applied at a proposal's index has the proposal's term, it has the proposal's command. No two proposed commands get the same index and term. So a host that follows the rule above never tells a client "done" wrongly.
 - Every message is for another copy of the cluster, which never refuses it, however late it comes. Nor does a copy refuse to restart from what it saved, or the confirmation of a save that it asked for.
 
 These hold for each call, whatever it's given:
@@ -103,7 +104,7 @@ These hold for each call, whatever it's given:
 - A leader leaves office only on a message of a later term that isn't a request for a vote, or when so many copies have been silent for `2 * election_ticks` ticks that the rest are no majority. In either case it leaves at once. Another copy's silence is the ticks since the leader took office, or accepted a message of its own term from that copy. Its own is the ticks at which it had an unconfirmed save, since it took office or a save was newly confirmed.
 - No call panics, unless it runs out of memory or takes a counter, such as the number of saves, past 2^56.
 
-The proofs stop at the library's calls. They don't cover a host that breaks its part, or a peer that lies. A client that proposes a command again, not knowing what became of it, may get it applied twice.
+The proofs stop at the library's calls. They don't cover a host that breaks its part, or a peer that lies. A client that proposes a command again, not knowing what became of it, may get it applied twice. One that waits needs a timeout, since a lost command's index may stay empty until more are proposed.
 
 ## What's only tested
 

@@ -28,8 +28,8 @@ pub type Problem =
   // The terms in the message or the saved state are out of order, or the saved vote is for a
   // stranger.
   | malformed
-  // The message shows a second leader in this term, would replace a committed entry, or
-  // acknowledges one that doesn't exist. Some host has lost saved data, or two clusters are mixed.
+  // The message would replace a committed entry, or shows a leader a rival in its term or an
+  // acknowledgment of what it never wrote. A host has lost saved data, or two clusters are mixed.
   | contradiction
   // The term can't go any higher. Only damaged input gets it this far.
   | out_of_terms
