@@ -663,3 +663,27 @@ test "the elections come to an end, whichever links and disks fail outside a maj
     run.expect_lasting_leader()
   }
 }
+
+// The last index that a copy has acknowledged to any other.
+fn Run.acknowledged(self, id: Size) -> Size? {
+  @cluster.sent
+    .filter_map(message => {
+      if message.from == id and message.body is :accepted(end) { end.index } else { none }
+    })
+    .max()
+}
+
+test "a follower whose disk is stuck for 100,000 ticks has few answers to send after" {
+  set_time_limit(120s)
+  var run = with_defaults(1, 3)
+  (leader, followers) = run.elect()
+  stuck = followers[0]
+  run.stuck_disks.add(stuck)
+  run.perform(leader, :propose(run.new_command()))
+  for _ in 0..100_000 { run.take_calm_round() }
+  expect run.acknowledged(stuck) == 1
+
+  run.perform(stuck, :confirm(run.cluster.machines[stuck].states.size - 1))
+  expect run.in_flight.size <= 10
+  expect run.acknowledged(stuck) == 2
+}
