@@ -687,3 +687,22 @@ test "a follower whose disk is stuck for 100,000 ticks has few answers to send a
   expect run.in_flight.size <= 10
   expect run.acknowledged(stuck) == 2
 }
+
+test "each save releases few messages, whatever a copy heard while it waited" (seed: u64) {
+  var run = Run.new(seed, each(3, 5))
+  _ = run.elect()
+  run.take_every_trouble(300)
+  run.stuck_disks.extend(run.ids().filter(_ => run.rng.below(2) == 0))
+  for _ in 0..200 {
+    run.take_busy_round()
+    run.deliver(run.rng.below(run.cluster.sent.size))
+  }
+
+  for id in run.ids() {
+    for number in run.cluster.machines[id].confirmed..run.cluster.machines[id].states.size {
+      run.in_flight.clear()
+      run.perform(id, :confirm(number))
+      expect run.in_flight.size <= 8 * run.ids().size
+    }
+  }
+}

@@ -45,6 +45,11 @@ pub type Outbox {
     every early in 0..late { @held.items()[early].save <= held.save }
   }
 
+// What a copy holds back grows only with the saves that it's waiting for, however long it waits.
+pub proof fn holding_is_bounded(outbox: Outbox) {
+  claim outbox.held.size <= 40 * (outbox.issued - outbox.confirmed)
+}
+
 pub fn Outbox.new(saved: Saved, applied: Index) -> Outbox {
   Outbox {
     issued: saved.number,
