@@ -16,6 +16,7 @@
 8. One copy whose network fails, in either direction or both, never stops the others for good.
 9. A command that's applied was proposed, at the index and term that `propose` reported, and no other command was given those.
 10. While the hosts do their part, no message, confirmation or restart is refused.
+11. What a copy holds back may grow with the saves that it's waiting for, but not with how long it waits.
 
 ## Other rules that a user would notice
 - Positions start at 1. A new leader adds an entry with no command, which is applied like any other.
@@ -31,7 +32,7 @@
 - Each copy keeps its whole log in memory. The service will need compaction, which isn't built yet.
 - A refused vote gets no reply.
 - Only a leader notices a second leader in its term. A follower takes appends from both.
-- A copy whose disk is stuck holds every answer in memory, one for each heartbeat, and sends them all when the save is confirmed.
+- For each save that it's waiting for, a copy holds back one message of each kind for each other copy: the furthest acknowledgment, and the latest of any other kind.
 - A leader sends entries while it's still saving them, and counts itself only once that save is confirmed. So a copy may apply an entry that isn't on its own disk yet.
 - Followers learn of a commit with the next append or heartbeat.
 - `max_in_flight` counts entries, not bytes. Nothing limits a command's size, or how many may be uncommitted.

@@ -101,6 +101,7 @@ These hold for each call, whatever it's given:
 - A node applies positions in order, each once, from where the host said that it had got to.
 - `propose` puts exactly the given commands at the index and term that it reports. No other call adds a command to a leader's log.
 - A refused call changes nothing.
+- A node holds back at most one message of each kind for each copy and each unconfirmed save, however long it waits.
 - A leader leaves office only on a message of a later term that isn't a request for a vote, or when so many copies have been silent for `2 * election_ticks` ticks that the rest are no majority. In either case it leaves at once. Another copy's silence is the ticks since the leader took office, or accepted a message of its own term from that copy. Its own is the ticks at which it had an unconfirmed save, since it took office or a save was newly confirmed.
 - No call panics, unless it runs out of memory or takes a counter, such as the number of saves, past 2^56.
 

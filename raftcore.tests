@@ -23,7 +23,7 @@ test "a vote waits for its save, even if it's asked for twice" {
   var node = start()
   expect node.receive(from(1, 1, request)) == [save_vote(1, 1, 1)]
   expect node.receive(from(1, 1, request)) == []
-  expect node.confirm(1) == [:send(to(1, 1, grant)), :send(to(1, 1, grant))]
+  expect node.confirm(1) == [:send(to(1, 1, grant))]
   expect node.receive(from(1, 1, request)) == [:send(to(1, 1, grant))]
 }
 
@@ -83,9 +83,31 @@ test "an acknowledgment waits for its save, even if the entries come twice" {
   message = from(1, 2, append(at(0, 0), [1, 2]))
   expect node.receive(message) == [:save(save)]
   expect node.receive(message) == []
+  expect node.confirm(4) == [:send(to(1, 2, :accepted(at(2, 2))))]
+}
 
-  acknowledgment = Instruction.send(to(1, 2, :accepted(at(2, 2))))
-  expect node.confirm(4) == [acknowledgment, acknowledgment]
+test "a save releases its furthest acknowledgment and its latest rejection" {
+  var node = start(Saved { term: 1, log: log_of([1, 1, 1]) })
+  for index in [5, 1, 3, 6, 2, 4] { _ = node.receive(from(1, 2, append(at(index, 1), []))) }
+  expect node.confirm(1) == [
+    :send(to(1, 2, :rejected(Rejection { index: 4, hint: at(3, 1) }))),
+    :send(to(1, 2, :accepted(at(3, 1)))),
+  ]
+}
+
+test "a message doesn't replace one that's for another copy, or waiting for an earlier save" {
+  var node = start()
+  for index in 0..2 {
+    _ = node.receive(from(1, 2, append(at(index, 2 * index), [2])))
+  }
+
+  for sender in [1, 2, 1, 2] { _ = node.receive(from(sender, 1, request)) }
+  expect node.confirm(1) == [:send(to(1, 2, :accepted(at(1, 2))))]
+  expect node.confirm(2) == [
+    :send(to(1, 2, :accepted(at(2, 2)))),
+    :send(to(1, 2, :outdated)),
+    :send(to(2, 2, :outdated)),
+  ]
 }
 
 test "a leader sends commands while it saves them" {

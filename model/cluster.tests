@@ -559,9 +559,13 @@ test "the rules hold when one-way links and stuck disks come with the power cuts
 }
 
 test "every trouble at once still commits, and loses saves on a leader's stuck disk" {
-  var run = Run.new(1, each(3, 5))
-  run.take_every_trouble(10_000)
-  expect run.leaders.size >= 10 and run.settled.size >= 30 and run.stuck_leaders_cut >= 2
+  set_time_limit(120s)
+  cluster_size = each(3, 5)
+  var runs = List.filled_by(5, seed => Run.new(u64(seed + 1), cluster_size))
+  for edit run in runs { run.take_every_trouble(10_000) }
+  expect runs.sum(run => run.leaders.size) >= 10 * runs.size
+  expect runs.sum(run => run.settled.size) >= 30 * runs.size
+  expect runs.sum(run => run.stuck_leaders_cut) >= 2 * runs.size
 }
 
 test "a majority applies commands after power cuts, while other links and disks stay down" (

@@ -79,6 +79,7 @@ pub fn Core.propose(edit self, commands: [List<u8>]) -> Decision {
   claim is_kept(old @log, @log, result.keep), may_send_all(self, result.messages)
   claim are_proper(old self, none, self, result), acknowledges_self(old self, none, self, result)
   claim counts_contact(old self, none, self), @term == old @term
+  claim @log == old @log + commands.map(command => Entry { term: @term, command })
 
   keep = @log.size
   if commands.is_empty() { return Decision { keep, messages: [] } }

@@ -26,6 +26,18 @@ pub type Body =
   // Tells the sender of a request that its term is over.
   | outdated
 
+// Numbers the kinds of message.
+pub fn Body.kind(self) -> Int {
+  match self {
+    :request_vote(_) => 0
+    :vote(_) => 1
+    :append(_) => 2
+    :accepted(_) => 3
+    :rejected(_) => 4
+    :outdated => 5
+  }
+}
+
 pub data Append {
   // The position just before the entries.
   previous: Position,

@@ -26,6 +26,21 @@ pub data Committed { index: Index, entry: Entry }
 // A message that's waiting for the save with this number.
 pub data Held { save: Size, message: Message }
 
+// A save keeps only one message of each kind waiting for each copy.
+fn Held.shares_slot(self, other: Held) -> Bool {
+  @save == other.save
+    and @message.to == other.message.to
+    and @message.body.kind() == other.message.body.kind()
+}
+
+// True if sending this will do for `other`, since it acknowledges no less.
+fn Held.covers(self, other: Held) -> Bool {
+  @shares_slot(other)
+    and not (@message.body is :accepted(end)
+      and other.message.body is :accepted(other_end)
+      and end.index < other_end.index)
+}
+
 pub type Outbox {
   // The numbers of the last save that was asked for, and the last that was confirmed.
   pub readonly issued: Size,
@@ -42,12 +57,25 @@ pub type Outbox {
   claim @confirmed <= @issued
   claim every held in @held.items() { @confirmed < held.save <= @issued }
   claim every late, held in @held.items() {
-    every early in 0..late { @held.items()[early].save <= held.save }
+    every early in 0..late {
+      @held.items()[early].save <= held.save and not @held.items()[early].shares_slot(held)
+    }
   }
+
+spec fn Outbox.has_cover(self, held: Held) -> Bool {
+  any kept in @held.items() { kept.covers(held) }
+}
 
 // What a copy holds back grows only with the saves that it's waiting for, however long it waits.
 pub proof fn holding_is_bounded(outbox: Outbox) {
   claim outbox.held.size <= 40 * (outbox.issued - outbox.confirmed)
+
+  proof pigeonhole_in_range(
+    outbox.held.items(),
+    held => 40 * held.save + 8 * held.message.to + held.message.body.kind(),
+    40 * (outbox.confirmed + 1),
+    40 * (outbox.issued + 1),
+  )
 }
 
 pub fn Outbox.new(saved: Saved, applied: Index) -> Outbox {
@@ -77,12 +105,12 @@ pub fn Outbox.carry_out(edit self, core: Core, take decision: Decision) -> List<
   claim (@issued == old @issued)
     == (core.term == old @term and core.vote == old @vote and decision.keep == core.log.size)
 
-  // Nothing that has to wait is dropped.
-  claim every held in (old @held).items() { @held.items().has(held) }
+  // Nothing that has to wait is dropped, except for another message that will do for it.
+  claim every held in (old @held).items() { @has_cover(held) }
   claim every message in decision.messages {
     message.body is :append(_)
       or @confirmed == @issued
-      or @held.items().has(Held { save: @issued, message })
+      or @has_cover(Held { save: @issued, message })
   }
 
   // Only the decision's messages are sent or held, and those that need this save are held.
@@ -138,21 +166,37 @@ fn Outbox.send_or_hold(
         and held.message.body is not :append(_))
   }
 
-  claim every held in (old @held).items() { @held.items().has(held) }
+  claim every held in (old @held).items() { @has_cover(held) }
   claim every message in messages {
     message.body is :append(_)
       or @confirmed == @issued
-      or @held.items().has(Held { save: @issued, message })
+      or @has_cover(Held { save: @issued, message })
   }
 
   for message in take messages {
     // An append promises nothing about the leader's disk, so all the copies can write at once.
     if @confirmed < @issued and message.body is not :append(_) {
-      @held.push_back(Held { save: @issued, message })
+      @hold(Held { save: @issued, message })
     } else {
       instructions.push(:send(message))
     }
   }
+}
+
+fn Outbox.hold(edit self, take latest: Held) {
+  proved require @confirmed < latest.save and latest.save == @issued
+  claim @has_cover(latest), every held in (old @held).items() { @has_cover(held) }
+  claim every held in @held.items() { (old @held).items().has(held) or held == latest }
+
+  for at in reverse 0..@held.size {
+    if @held[at].save < latest.save { break }
+    if latest.shares_slot(@held[at]) {
+      if latest.covers(@held[at]) { @held.set(at, latest) }
+      return
+    }
+  }
+
+  @held.push_back(latest)
 }
 
 fn Outbox.apply_committed(edit self, core: Core, edit instructions: List<Instruction>) {
