@@ -10,9 +10,13 @@ type Run {
   rng: random.Rng,
   // The positions in `cluster.sent` of the messages that are on their way.
   in_flight: List<Size> = [],
+  // Those that were sent in each of the last few rounds, if messages take that long.
+  delayed: Deque<List<Size>> = Deque(),
   is_cut_off: List<Bool>,
   // Messages from the first copy of a pair to the second are dropped.
   down_links: Set<(Size, Size)> = Set(),
+  // The percentage of messages that a flaky link drops.
+  losses: Map<(Size, Size), Int> = Map(),
   // These copies confirm no saves.
   stuck_disks: Set<Size> = Set(),
   // The last index that each host has applied, and the entry that was first applied at each index.
@@ -143,6 +147,7 @@ fn Run.check_applied(edit self, id: Size, committed: Committed) {
 fn Run.deliver(edit self, at: Size) {
   message = @cluster.sent[at]
   if @down_links.has((message.from, message.to)) { return }
+  if @losses.get((message.from, message.to)) is some(loss) and @rng.below(100) < loss { return }
   if not @is_cut_off[message.from] and not @is_cut_off[message.to] {
     @perform(message.to, :deliver(at))
   }
@@ -709,4 +714,102 @@ test "each save releases few messages, whatever a copy heard while it waited" (s
       expect run.in_flight.size <= 8 * run.ids().size
     }
   }
+}
+
+fn Run.terms(self) -> List<Size> { @ids().map(id => @status(id).term) }
+
+test "followers that lose 90% of what they're sent cost no election and no command" {
+  set_time_limit(120s)
+  var run = with_defaults(1, each(3, 5))
+  (leader, followers) = run.elect()
+  terms = run.terms()
+  for to in followers[..followers.size / 2] {
+    for from in run.ids() { run.losses[(from, to)] = 90 }
+  }
+
+  for _ in 0..2000 {
+    run.perform(leader, :propose(run.new_command()))
+    run.take_calm_round()
+    expect run.terms() == terms
+  }
+
+  expect run.applied[leader] == 2001
+}
+
+test "a follower that's cut off saves nothing, and returns without an election" {
+  var run = with_defaults(u64(each(1..=3)), 3)
+  (leader, followers) = run.elect()
+  away = followers[0]
+  terms = run.terms()
+  saves = run.cluster.machines[away].states.size
+  run.is_cut_off[away] = true
+  for _ in 0..500 { run.take_busy_round() }
+  expect run.cluster.machines[away].states.size == saves and run.terms() == terms
+  expect run.status(away) is Status { role: :follower, leader: none, .. }
+
+  run.is_cut_off[away] = false
+  for _ in 0..30 { run.take_calm_round() }
+  expect run.applied[away] == 501 and run.leader() == leader and run.terms() == terms
+}
+
+// Offers a command, and ticks each copy once. Saves finish at once, and each message takes `delay`
+// rounds.
+fn Run.take_distant_round(edit self, delay: Int) {
+  if @leader() is some(id) { @perform(id, :propose(@new_command())) }
+  for id in @ids() { @perform(id, :tick) }
+  if @delayed.size >= delay and @delayed.pop_front() is some(arrivals) {
+    for at in arrivals { @deliver(at) }
+  }
+
+  for id in @ids() {
+    while not @stuck_disks.has(id)
+        and @cluster.machines[id].confirmed < @cluster.machines[id].states.size - 1 {
+      @perform(id, :confirm(@cluster.machines[id].states.size - 1))
+    }
+  }
+
+  @delayed.push_back(replace(edit @in_flight, []))
+}
+
+test "a deaf copy with a far shorter timeout doesn't hold up the first election" (seed: u64) {
+  set_time_limit(120s)
+  var run = Run.of(Config { id: 0, cluster_size: 3, election_ticks: 100 }, random.new(seed))
+  run.set_timeout(0, 2)
+  run.drop_messages_to(0, [1, 2])
+  run.drop_messages_to(2, [0])
+  for _ in 0..2000 {
+    run.take_distant_round(5)
+    if run.count_served([1, 2], 1) == 2 { break }
+  }
+
+  expect run.count_served([1, 2], 1) == 2 and run.status(0).term == 0
+}
+
+test "a leader that's cut off is replaced in a median of 16 ticks at most" {
+  set_time_limit(120s)
+  var times = List<Int>()
+  for seed in 0..300 {
+    var run = with_defaults(u64(seed), 3)
+    (leader, followers) = run.elect()
+    run.is_cut_off[leader] = true
+
+    var ticks = 0
+    while run.count_served(followers, 1) < 2 {
+      expect ticks < 300
+      run.take_busy_round()
+      ticks += 1
+    }
+
+    times.push(ticks)
+  }
+
+  expect times.sorted()[150] <= 16
+}
+
+test "two copies replace a leader that can't hear one of them, or reach the other" (seed: u64) {
+  var run = with_defaults(seed, 3)
+  (leader, followers) = run.elect()
+  run.drop_messages_to(leader, [followers[0]])
+  run.drop_messages_to(followers[1], [leader])
+  run.expect_progress(followers, 2)
 }

@@ -59,7 +59,7 @@ impl Replica {
 pub struct Cluster {
     /// A copy whose power is off is `None`.
     pub replicas: Vec<Option<Replica>>,
-    disks: Vec<Saved>,
+    pub disks: Vec<Saved>,
     network: VecDeque<Message>,
     seed: u64,
 }

@@ -1,5 +1,6 @@
 //! Whole clusters, run through the built library.
 use raftcore_demo::{Cluster, Result};
+use stet_raftcore::{Entry, Role, Saved};
 
 fn values(cluster: &Cluster, key: &str) -> Vec<Option<String>> {
     cluster.replicas.iter().flatten().map(|replica| replica.store.get(key).cloned()).collect()
@@ -87,5 +88,45 @@ fn a_leader_that_hears_nobody_steps_down_and_refuses_commands() -> Result<()> {
     cluster.run(1)?;
     let refusal = cluster.propose(leader, &["a=2"]).unwrap_err();
     assert!(refusal.to_string().contains("no leader is known"), "{refusal}");
+    Ok(())
+}
+
+/// Starts a copy from this term, and a log whose entries have these terms.
+fn start_from(cluster: &mut Cluster, id: usize, term: usize, terms: &[usize]) -> Result<()> {
+    let log = terms.iter().map(|&term| Entry { term, command: None }).collect();
+    cluster.disks[id] = Saved { term, log, ..Saved::with_defaults() };
+    cluster.power_on(id)
+}
+
+/// Offers `key=1` at each tick, until every copy that's on has applied it. Returns the leader.
+fn offer(cluster: &mut Cluster, key: &str) -> Result<usize> {
+    for _ in 0..300 {
+        let leaders = cluster.replicas.iter().enumerate().filter_map(|(id, replica)| {
+            let status = replica.as_ref()?.node.status().unwrap();
+            (status.role == Role::Leader).then_some((status.term, id))
+        });
+        if let Some((_, leader)) = leaders.max() {
+            if values(cluster, key).iter().all(Option::is_some) {
+                return Ok(leader);
+            }
+            cluster.propose(leader, &[format!("{key}=1")])?;
+        }
+        cluster.run(1)?;
+    }
+    Err("some copy applied nothing".into())
+}
+
+#[test]
+fn copies_with_later_terms_and_shorter_logs_rejoin() -> Result<()> {
+    for seed in 0..100 {
+        let mut cluster = Cluster::new(3, seed)?;
+        start_from(&mut cluster, 0, 9, &[1])?;
+        start_from(&mut cluster, 1, 2, &[1, 2])?;
+        cluster.power_off(2);
+        assert_eq!(offer(&mut cluster, "a")?, 1);
+
+        start_from(&mut cluster, 2, 50, &[1])?;
+        offer(&mut cluster, "b")?;
+    }
     Ok(())
 }
