@@ -139,6 +139,9 @@ export fn Node.new(config: Config, take saved: Saved, applied: Index) -> Node fa
 // Call this at a steady rate, with a fresh random number each time.
 export fn Node.tick(edit self, random: u32) -> List<Instruction> fails Problem {
   claim fails == (old @core.term == last_term)
+
+  // Time alone never starts a term.
+  claim @core.term == old @core.term
   claim if succeeds {
     counts_tick(old @core, old @outbox.confirmed < old @outbox.issued, @core)
   }

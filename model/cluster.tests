@@ -813,3 +813,53 @@ test "two copies replace a leader that can't hear one of them, or reach the othe
   run.drop_messages_to(followers[1], [leader])
   run.expect_progress(followers, 2)
 }
+
+// Gives each link to or from the copies `ids` its own losses, from none to all.
+fn Run.fray_links(edit self, ids: [Size]) {
+  for id in ids {
+    for other in @ids() {
+      for link in [(id, other), (other, id)] { @losses[link] = [0, 50, 90, 100][@rng.below(4)] }
+    }
+  }
+}
+
+test "no minority of followers starts a term, whatever its links, timers and restarts" (seed: u64) {
+  set_time_limit(120s)
+  var run = with_defaults(seed, each(3, 5))
+  var (leader, followers) = run.elect()
+  terms = run.terms()
+  run.rng.shuffle(edit followers)
+  troubled = followers[..followers.size / 2]
+  for _ in 0..5 {
+    run.fray_links(troubled)
+    for id in troubled { run.set_timeout(id, u32(run.rng.between(2, 12))) }
+    for _ in 0..40 {
+      if run.rng.below(20) == 0 { run.take_busy_round() } else { run.take_calm_round() }
+
+      // Some of what was said in the first election comes again.
+      run.deliver(run.rng.below(min(run.cluster.sent.size, 40)))
+      expect run.leader() == leader and run.terms() == terms
+    }
+  }
+}
+
+test "a majority elects a leader, however hasty and badly linked the other copies are" (seed: u64) {
+  set_time_limit(120s)
+  var run = Run.of(Config { id: 0, cluster_size: each(3, 5), election_ticks: 24 }, random.new(seed))
+  var ids = run.ids()
+  run.rng.shuffle(edit ids)
+  others = ids[..ids.size / 2]
+  run.fray_links(others)
+  for id in others {
+    run.set_timeout(id, u32(run.rng.between(2, 24)))
+    if run.rng.below(4) == 0 { run.stuck_disks.add(id) }
+  }
+
+  delay = run.rng.between(1, 6)
+  for _ in 0..1000 {
+    run.take_distant_round(delay)
+    if 2 * run.count_served(ids, 1) > ids.size { break }
+  }
+
+  expect 2 * run.count_served(ids, 1) > ids.size
+}
