@@ -3,7 +3,6 @@
 ## Open questions
 - Two wishes clash when a leader's disk is stuck and it hears from just enough copies to make a majority with itself. It can commit nothing, so if it kept its office, a connected majority could be stopped for good. Rule 7 is put first: a leader stops counting itself once its disk has confirmed nothing that it's waiting for in `2 * election_ticks` ticks. Is that the right way round?
 - A follower that can't hear the leader gets no entries, even if it reaches every other copy. One that hears the leader, but isn't heard by it, gets at most `max_in_flight` more, and none from a leader that has never heard it. Either falls behind until the link is mended, since a leader that hears a majority keeps its office. So rule 7 is taken to mean that some majority applies new commands, and not every copy of every connected majority. Is that enough?
-- Should there be a pre-vote? Without one, rule 8 covers a link that's down, but not one that's flaky. Where one copy of three lost 90% of what was sent to it, there was no leader for 30% of the time, and at 95% a busy leader took thousands of ticks to repair the other follower. A pre-vote should end that, and the holdup from a far hastier copy. But it adds kinds of message, which every host's transport would have to learn.
 
 ## What must always hold
 1. No two copies ever apply different commands at the same log position.
@@ -17,20 +16,26 @@
 9. A command that's applied was proposed, at the index and term that `propose` reported, and no other command was given those.
 10. While the hosts do their part, no message, confirmation or restart is refused.
 11. What a copy holds back may grow with the saves that it's waiting for, but not with how long it waits.
+12. A copy starts a new term only after a majority has said yes, so followers with bad links or hasty timers don't unseat a leader that the rest can hear.
 
 ## Other rules that a user would notice
 - Positions start at 1. A new leader adds an entry with no command, which is applied like any other.
-- An election starts after `election_ticks + random % election_ticks` quiet ticks, using the first random number of that wait. A candidate's timer stands still until its own vote is saved.
+- A copy's wait runs out after `election_ticks + random % election_ticks` quiet ticks, using the first random number of that wait. A candidate's timer stands still until its own vote is saved.
 - Any append from the leader restarts that wait, even one that's rejected, and a leader that leaves office starts a fresh one.
 - Granting a vote restarts that wait, but only once for each candidate until the voter stands or hears from a leader.
-- A leader ignores a request for a vote in a later term, and so does a follower that knows its leader and has waited fewer than `election_ticks` quiet ticks. So if a leader fails, the first candidate may ask too soon, and cost another wait.
-- There's no pre-vote, so a copy that hears no leader keeps raising its term, and forces an election when it and the leader next hear each other.
-- A leader steps down once it has heard from too few copies to make a majority, counting itself, for `2 * election_ticks` ticks. Any message of its own term counts, and the wait starts when it takes office. It becomes a follower with the same term and vote, and refuses commands, naming no leader until it hears from one.
+- When its wait runs out, a copy asks the others whether they would vote for it, and starts another wait. It raises its term and stands once a majority, counting itself, has said yes. While it asks, it's a follower that names no leader, even if it was a candidate. Asking saves nothing.
+- A yes counts only during the wait in which it was asked for. A copy also stops asking when it hears of a later term.
+- A copy has a working leader if it's the leader, or knows its leader and has waited fewer than `election_ticks` quiet ticks. It then says yes to nobody, and ignores a request for a vote in a later term. So if a leader fails, the first copy may ask too soon, and cost another wait.
+- Any other copy says yes unless the asker's log is further behind than a vote allows, or its term is earlier. A yes isn't a vote, and may go to several copies. Being asked changes nothing in a copy: not its term, its vote or its wait.
+- An asker whose term is earlier is told the later one, takes it on, and asks again when its wait runs out.
+- A copy whose term is later than the leader's rejoins by telling the leader so, which costs an election.
+- Asking and saying yes wait for a copy's unconfirmed saves, as all its messages but appends do.
+- A leader steps down once it has heard from too few copies to make a majority, counting itself, for `2 * election_ticks` ticks. Any message of its own term counts, apart from those of a pre-vote, and the wait starts when it takes office. It becomes a follower with the same term and vote, and refuses commands, naming no leader until it hears from one.
 - Until then a leader that's cut off takes commands. They may or may not be applied, and `status` alone doesn't make a read current.
-- A leader that hears from a majority within each election timeout keeps its office, busy or idle, until it hears of a later term other than by a request for a vote. If its own disk is stuck, that has to be a majority of other copies.
+- A leader that hears from a majority within each election timeout keeps its office, busy or idle, until it hears of a later term other than by a pre-vote or a request for a vote. If its own disk is stuck, that has to be a majority of other copies.
 - The set of copies is fixed, and a copy that loses its disk never rejoins.
 - Each copy keeps its whole log in memory. The service will need compaction, which isn't built yet.
-- A refused vote gets no reply.
+- A refused vote or pre-vote gets no reply, unless the request's term is over.
 - Only a leader notices a second leader in its term. A follower takes appends from both.
 - For each save that it's waiting for, a copy holds back one message of each kind for each other copy: the furthest acknowledgment, and the latest of any other kind.
 - A leader sends entries while it's still saving them, and counts itself only once that save is confirmed. So a copy may apply an entry that isn't on its own disk yet.

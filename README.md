@@ -79,12 +79,13 @@ Each host has to do its part:
 ## When commands get applied
 
 A majority that can reach each other both ways, and their disks, gets new commands applied, whichever other links are down. A leader that hears from no majority for `2 * election_ticks` ticks steps down, so that the others can replace it. This needs:
-- **Disks and links that are quick enough.** A round trip plus two disk writes should take at most half of the shortest `election_ticks` in the cluster. Elections fail more often as that grows, until none succeeds. A follower doesn't answer while it waits for its disk, so writes that take `2 * election_ticks` ticks also unseat a leader.
-- **Similar timers.** Measured in real time, the copies' election timeouts should be within a factor of two, and every heartbeat interval shorter than all of them. A far hastier copy that reaches only some of the others can hold up an election for a very long time.
-- **Links that stay up or stay down.** A copy that loses most of its messages, but not all, keeps forcing elections. Commands are refused during each one, and a busy leader may never bring a lagging follower up to date. Cut such a copy off until it's mended.
-- **Fresh random numbers,** which differ from copy to copy. Elections are won by chance, so there's no fixed bound on how long they take.
+- **Disks and links that are quick enough.** A round trip plus two disk writes should take at most half of the shortest `election_ticks` in the cluster. Elections fail more often as that grows, until none succeeds. A copy that has time for a round trip, but not for the writes too, can keep starting elections that it never finishes. A follower doesn't answer while it waits for its disk, so writes that take `2 * election_ticks` ticks also unseat a leader.
+- **Heartbeats that come in time.** Measured in real time, each copy's heartbeat interval should be shorter than the others' election timeouts. The timeouts needn't be alike, but replacing a leader takes as long as the slowest copy that's needed for a majority.
+- **Fresh random numbers,** which differ from copy to copy and from one start to the next. Elections are won by chance, so there's no fixed bound on how long they take.
 
-A copy that has a working leader ignores requests for votes, so one that can't hear the leader doesn't unseat it. That copy falls behind until the link is mended, and then forces an election. A follower that the leader can't hear gets no more than `max_in_flight` further entries, and then falls behind too.
+A copy starts an election only after a majority has said that they would vote for it (a pre-vote), and one that has a working leader never says so. So followers with bad links or hasty timers don't unseat a leader that the rest can hear, and nor does one that returns from being cut off. The exception is a copy whose term is already later than the leader's, which costs an election to rejoin.
+
+A leader whose own links are flaky may serve slowly for as long as it keeps its office. A follower that's cut off from the leader, in either direction, may fall behind, and catches up once the link is mended.
 
 ## What's proved
 
@@ -102,7 +103,7 @@ These hold for each call, whatever it's given:
 - `propose` puts exactly the given commands at the index and term that it reports. No other call adds a command to a leader's log.
 - A refused call changes nothing.
 - A node holds back at most one message of each kind for each copy and each unconfirmed save, however long it waits.
-- A leader leaves office only on a message of a later term that isn't a request for a vote, or when so many copies have been silent for `2 * election_ticks` ticks that the rest are no majority. In either case it leaves at once. Another copy's silence is the ticks since the leader took office, or accepted a message of its own term from that copy. Its own is the ticks at which it had an unconfirmed save, since it took office or a save was newly confirmed.
+- A leader leaves office only on a message of a later term that isn't part of a pre-vote or a request for a vote, or when so many copies have been silent for `2 * election_ticks` ticks that the rest are no majority. In either case it leaves at once. Another copy's silence is the ticks since the leader took office, or accepted a message of its own term from that copy, other than one of a pre-vote. Its own is the ticks at which it had an unconfirmed save, since it took office or a save was newly confirmed.
 - No call panics, unless it runs out of memory or takes a counter, such as the number of saves, past 2^56.
 
 The proofs stop at the library's calls. They don't cover a host that breaks its part, or a peer that lies. A client that proposes a command again, not knowing what became of it, may get it applied twice. One that waits needs a timeout, since a lost command's index may stay empty until more are proposed.
@@ -110,7 +111,7 @@ The proofs stop at the library's calls. They don't cover a host that breaks its 
 ## What's only tested
 
 - **Progress.** The proofs don't say that anything gets applied. Simulations check that after random trouble any connected majority elects a leader and applies a new command. They also take links down in one direction, stall disks and mix timeouts, and expect a majority to apply a new command within 300 ticks, or 1,000 if each write and each message takes a tick. Some mix those failures with power cuts that lose saves, or with a follower that's far behind. One checks that the elections come to an end.
-- When a copy stands for election, what restarts its wait, and for how long a follower ignores requests for votes.
+- When a copy asks for an election or stands in one, what restarts its wait, and for how long a follower ignores requests for votes.
 - Heartbeats, the limit on entries in flight, and how quickly a follower is repaired.
 - What `status` reports, and which leader a refusal names.
 - Which damaged messages and saved states are refused. That's checked on every call, to catch a host's mistakes. It's no defense against a peer that lies.

@@ -14,7 +14,7 @@ import ./raft/own_disk { tracks_disk }
 import ./raft/promises {
   applies_in_order, is_released, saves_changes, speaks_properly, waits_for_disk,
 }
-import ./raft/steps { adds_no_command, includes, is_step }
+import ./raft/steps { adds_no_command, has_valid_term, includes, is_step }
 import ./raft/storage { Saved }
 
 // Why a call was refused. A refused call changes nothing.
@@ -51,7 +51,8 @@ Problem is Shown {
 pub data Status {
   role: Role,
   term: Term,
-  // The leader of this term, if the copy has heard from it. One that has stepped down names none.
+  // The leader of this term, if the copy has heard from it. One that has stepped down, or is asking
+  // for an election, names none.
   leader: NodeId?,
   // Where the log ends, including entries that aren't saved or committed yet.
   last: Position,
@@ -80,15 +81,19 @@ pub type Node { pub readonly core: Core, pub readonly outbox: Outbox }
 
 // What the rules need of a held message, in case it's addressed to this copy.
 spec fn is_own_word(core: Core, message: Message) -> Bool {
-  message.from == core.config.id and 1 <= message.term <= core.term and match message.body {
-    :append(_) => false
-    :vote(_) => true
-    :accepted(position) => message.to != message.from
-      or message.term < core.term
-      or core.role is :follower
-      or (core.role is :leader and includes(core.log, position))
-    :request_vote(_) | :rejected(_) | :outdated => message.to != message.from
-  }
+  message.from == core.config.id
+    and has_valid_term(message)
+    and message.term <= core.term
+    and match message.body {
+      :append(_) => false
+      :vote(_) => true
+      :accepted(position) => message.to != message.from
+        or message.term < core.term
+        or core.role is :follower
+        or (core.role is :leader and includes(core.log, position))
+      :request_vote(_) | :rejected(_) | :outdated | :request_pre_vote(_) | :pre_vote(_) =>
+        message.to != message.from
+    }
 }
 
 pub spec fn is_started_from(node: Node, config: Config, saved: Saved, applied: Index) -> Bool {
@@ -154,7 +159,7 @@ export fn Node.tick(edit self, random: u32) -> List<Instruction> fails Problem {
 
   if @core.term == last_term { fail :out_of_terms }
 
-  // A candidate's requests are still waiting for its disk, so standing again wouldn't help.
+  // A candidate's requests are still waiting for its disk, so asking again wouldn't help.
   if @core.role is :candidate and @outbox.confirmed < @outbox.issued { return [] }
 
   decision = @core.tick(random)

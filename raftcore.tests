@@ -1,5 +1,5 @@
-import ./raft/helpers { append, at, from, log_of, to }
-import ./raft/message { Body, Rejection }
+import ./raft/helpers { append, at, from, log_of, to, yes }
+import ./raft/message { Body, PreVoteRequest, Rejection }
 import ./raft/outbox { Committed }
 import ./raft/storage { Save }
 
@@ -14,6 +14,11 @@ fn save_vote(number: Size, term: Term, vote: NodeId?) -> Instruction {
 fn time_out(edit node: Node) -> List<Instruction> {
   for _ in 0..9 { expect node.tick(0) == [] }
   node.tick(0)
+}
+
+fn stand(edit node: Node) -> List<Instruction> {
+  _ = time_out(edit node)
+  node.receive(yes(1, node.core))
 }
 
 const request = Body.request_vote(Position { index: 0, term: 0 })
@@ -53,7 +58,7 @@ test "the state that a copy starts from counts as confirmed" {
 
 test "a candidate does nothing more until its own vote is saved" {
   var node = start()
-  expect time_out(edit node) == [save_vote(1, 1, 0)]
+  expect stand(edit node) == [save_vote(1, 1, 0)]
   for _ in 0..100 { expect node.tick(0) == [] }
   expect node.confirm(1) == [:send(to(1, 1, request)), :send(to(2, 1, request))]
   _ = node.receive(from(2, 1, grant))
@@ -63,13 +68,18 @@ test "a candidate does nothing more until its own vote is saved" {
 test "a follower's timer runs while it waits for its disk" {
   var node = start()
   _ = node.receive(from(1, 1, request))
-  expect time_out(edit node) == [save_vote(2, 2, 0)]
+  expect time_out(edit node) == []
+  expect node.confirm(1) is [
+    :send(Message { body: :vote(_), .. }),
+    :send(Message { to: 1, body: :request_pre_vote(_), .. }),
+    :send(Message { to: 2, body: :request_pre_vote(_), .. }),
+  ]
 }
 
 // Returns the leader of term 1. Its first entry is on its own disk, and copy 1 is ready for more.
 fn elected() -> Node {
   var node = start()
-  _ = time_out(edit node)
+  _ = stand(edit node)
   _ = node.confirm(1)
   _ = node.receive(from(1, 1, grant))
   _ = node.confirm(2)
@@ -242,7 +252,7 @@ test "no messages crash a copy, and those that it refuses change nothing" (
 
 test "a leader sends heartbeats at the pace that it's given" {
   var node = Node.new(Config { id: 0, cluster_size: 3, heartbeat_ticks: 3 }, Saved {}, 0)
-  _ = time_out(edit node)
+  _ = stand(edit node)
   _ = node.confirm(1)
   _ = node.receive(from(1, 1, grant))
   for count in [0, 0, 2, 0, 0, 2] { expect node.tick(0).size == count }
@@ -272,7 +282,7 @@ test "a leader that steps down keeps its term and its vote, and waits to hear of
 test "a rejection keeps a leader in office, and a message of an earlier term doesn't" {
   (term, role) = each((2, Role.leader), (1, Role.follower))
   var node = start(Saved { term: 1 })
-  _ = time_out(edit node)
+  _ = stand(edit node)
   _ = node.confirm(1)
   _ = node.receive(from(1, 2, grant))
   _ = node.confirm(2)
@@ -282,4 +292,18 @@ test "a rejection keeps a leader in office, and a message of an earlier term doe
   }
 
   expect node.status().role == role
+}
+
+test "a copy that asks again and again while its disk is stuck holds only the latest round" {
+  var node = start()
+  _ = node.receive(from(1, 1, :outdated))
+  for round in 0..1000 {
+    expect time_out(edit node) == []
+    asked = PreVoteRequest { round: u64(round), last: at(0, 0) }
+    expect node.receive(from(1, 1, :request_pre_vote(asked))) == []
+  }
+
+  asking = Body.request_pre_vote(PreVoteRequest { round: node.core.round, last: at(0, 0) })
+  expect node.confirm(1)
+    == [:send(to(1, 1, asking)), :send(to(2, 1, asking)), :send(to(1, 1, :pre_vote(999)))]
 }

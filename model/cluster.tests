@@ -85,7 +85,9 @@ fn Run.check_office(edit self, id: Size, action: Action, before: Status, confirm
     for peer in @ids() {
       if peer != id or is_saving { @silences.increment((id, peer)) }
     }
-  } else if action is :deliver(at) and @cluster.sent[at].term == before.term {
+  } else if action is :deliver(at)
+      and @cluster.sent[at].term == before.term
+      and @cluster.sent[at].body is not :request_pre_vote(_) {
     @silences[(id, @cluster.sent[at].from)] = 0
   } else if machine.confirmed > confirmed_before {
     @silences[(id, id)] = 0
@@ -119,7 +121,7 @@ fn Run.check_sent(edit self, id: Size, message: Message) {
       })
     }
     :append(_) => { expect @leaders.get_or_insert(message.term, id) == id }
-    :rejected(_) | :outdated => {}
+    :rejected(_) | :outdated | :request_pre_vote(_) | :pre_vote(_) => {}
   }
 }
 

@@ -2,7 +2,7 @@
 
 import ../raft/message { Message }
 import ../raft/outbox { Committed, Instruction }
-import ../raft/steps { agree, includes, is_proper }
+import ../raft/steps { agree, has_valid_term, includes, is_proper }
 import ./growth { is_informed, is_justified }
 import ./history { History, leader_log_is_genuine, saved_log_is_genuine }
 import ./invariant { describes, is_recorded }
@@ -18,7 +18,7 @@ pub spec fn is_every_message_accepted(machines: [Machine], sent: [Message]) -> B
 
 // An acknowledgment to another copy is of a position that the leader of its term has.
 spec fn is_deliverable(history: History, cluster_size: Int, message: Message) -> Bool {
-  message.term >= 1
+  has_valid_term(message)
     and message.to < cluster_size
     and if message.to != message.from and message.body is :accepted(position) {
       includes(history.log_of(message.term), position)
@@ -68,7 +68,7 @@ pub proof fn turn_is_deliverable(
 
 // Terms start at 1, and never fall along a log that leaders wrote.
 proof fn message_is_well_formed(history: History, message: Message) {
-  require history.is_valid(), is_justified(history, message), message.term >= 1
+  require history.is_valid(), is_justified(history, message), has_valid_term(message)
   claim message.is_well_formed()
 
   leader_log_is_genuine(history, message.term)

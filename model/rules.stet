@@ -25,7 +25,8 @@ pub spec fn ballot(message: Message) -> NodeId? {
   match message.body {
     :request_vote(_) => message.from
     :vote(_) => message.to
-    :append(_) | :accepted(_) | :rejected(_) | :outdated => none
+    :append(_) | :accepted(_) | :rejected(_) | :outdated | :request_pre_vote(_) | :pre_vote(_) =>
+      none
   }
 }
 

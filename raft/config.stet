@@ -8,7 +8,7 @@ pub type NodeId = Size where it < 5
 pub data Config {
   id: NodeId,
   cluster_size: ClusterSize,
-  // A copy that hears from no leader stands for election after at least this many ticks, and fewer
+  // A copy that hears from no leader asks for an election after at least this many ticks, and fewer
   // than twice as many. A leader that hears from no majority steps down after twice as many. Make
   // it well over a round trip plus two disk writes.
   election_ticks: u32 = 10,

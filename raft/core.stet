@@ -5,10 +5,12 @@ part contact, election, replication, screening
 import ./config { Config, NodeId }
 import ./log { Entry, Index, Position, Term, last_term, term_at }
 import ./log { count_present, has_position, last_position, last_possible_match, position_at }
-import ./message { Append, Body, Message, Rejection }
+import ./message { Append, Body, Message, PreVoteRequest, Rejection }
 import ./office { counts_contact, counts_tick, follows_term, sender_in_term }
 import ./own_disk { acknowledges_self, own_matched }
-import ./steps { adds_no_command, are_proper, is_kept, is_step, may_send, may_send_all }
+import ./steps {
+  adds_no_command, are_proper, has_valid_term, is_kept, is_step, may_send, may_send_all,
+}
 
 pub type Role = follower | candidate | leader
 
@@ -27,8 +29,12 @@ pub type Core {
   pub readonly votes: List<Bool>,
   // How far each copy has got, including this one. Only a leader uses it.
   pub readonly progress: List<Progress> = [],
-  // The ticks since the timer was reset, and the number at which an election starts.
-  elapsed: Int = 0,
+  // Which copies have said that they would vote for this one. It's empty unless this one is asking.
+  pub readonly pre_votes: List<Bool> = [],
+  // The round of its latest request, which a yes has to name.
+  pub readonly round: u64 = 0,
+  // The ticks since the timer was reset, and the number at which the copy asks for an election.
+  pub readonly elapsed: Int = 0,
   timeout: Int = 0,
   // The candidates that have reset the timer since this copy last stood or heard from a leader.
   awaited: List<NodeId> = [],
@@ -36,6 +42,12 @@ pub type Core {
   claim @commit <= @log.size, @votes.size == @config.cluster_size
   claim @role is :follower or (@term >= 1 and @vote == @config.id)
   claim if @vote is some(candidate) { candidate < @config.cluster_size }
+  claim if @pre_votes.size > 0 {
+    @pre_votes.size == @config.cluster_size
+      and @role is :follower
+      and @leader is none
+      and @term < last_term
+  }
   claim if @role is :leader {
     @progress.size == @config.cluster_size
       and every progress in @progress { progress.matched <= progress.sent <= @log.size }
@@ -91,7 +103,7 @@ pub fn Core.propose(edit self, commands: [List<u8>]) -> Decision {
 pub fn Core.receive(edit self, message: Message) -> Decision {
   require message.from < @config.cluster_size
   proved require message.from != @config.id or message.body is :vote(_) | :accepted(_)
-  proved require message.term >= 1, not @is_contradicted_by(message)
+  proved require has_valid_term(message), not @is_contradicted_by(message)
   claim is_step(old self, message, self), adds_no_command(old self, self)
   claim is_kept(old @log, @log, result.keep), may_send_all(self, result.messages)
   claim are_proper(old self, message, self, result)
@@ -101,12 +113,17 @@ pub fn Core.receive(edit self, message: Message) -> Decision {
 
   keep = @log.size
   if @ignores(message) { return Decision { keep, messages: [] } }
-  if message.term < @term {
+
+  // A yes may come from a copy whose term is behind.
+  if message.term < @term and message.body is not :pre_vote(_) {
     return Decision { keep, messages: @answer_outdated(message) }
   }
 
-  if message.term > @term { @enter_term(message.term) }
-  if @role is :leader { @progress[message.from].silent_ticks = 0 }
+  // A copy that asks may well not hear the leader, so it mustn't keep that leader in office.
+  if not message.body.is_about_pre_vote() {
+    if message.term > @term { @enter_term(message.term) }
+    if @role is :leader { @progress[message.from].silent_ticks = 0 }
+  }
 
   match message.body {
     :request_vote(last) => Decision { keep, messages: @consider_vote(message.from, last) }
@@ -115,6 +132,11 @@ pub fn Core.receive(edit self, message: Message) -> Decision {
     :accepted(position) => Decision { keep, messages: @note_accepted(message.from, position) }
     :rejected(rejection) => Decision { keep, messages: @note_rejected(message.from, rejection) }
     :outdated => Decision { keep, messages: [] }
+    :request_pre_vote(request) => Decision {
+      keep,
+      messages: @consider_pre_vote(message.from, request),
+    }
+    :pre_vote(round) => Decision { keep, messages: @count_pre_vote(message.from, round) }
   }
 }
 
@@ -130,12 +152,13 @@ fn Core.become_follower(edit self) {
   if @role is :leader { @elapsed = 0 }
   @role = :follower
   @leader = none
+  @pre_votes.clear()
 }
 
 fn Core.answer_outdated(self, message: Message) -> List<Message> {
   match message.body {
-    :request_vote(_) | :append(_) => [@message_to(message.from, :outdated)]
-    :vote(_) | :accepted(_) | :rejected(_) | :outdated => []
+    :request_pre_vote(_) | :request_vote(_) | :append(_) => [@message_to(message.from, :outdated)]
+    :pre_vote(_) | :vote(_) | :accepted(_) | :rejected(_) | :outdated => []
   }
 }
 

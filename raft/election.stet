@@ -1,4 +1,4 @@
-// Standing for election, and voting.
+// Asking for an election, standing in it, and voting.
 
 part of core
 
@@ -11,7 +11,48 @@ fn Core.tick_election(edit self, random: u32) -> List<Message> {
   }
 
   @elapsed += 1
-  if @elapsed < @timeout { [] } else { @stand() }
+  if @elapsed < @timeout { [] } else { @ask(random) }
+}
+
+// A yes only counts during the wait in which it was asked for.
+fn Core.restart_wait(edit self) {
+  @elapsed = 0
+  @pre_votes.clear()
+}
+
+// The pre-vote (section 9.6 of Ongaro's thesis). A copy that couldn't win keeps its term, so it has
+// nothing to unseat a leader with.
+fn Core.ask(edit self, random: u32) -> List<Message> {
+  proved require @term < last_term
+
+  @become_follower()
+  @restart_wait()
+  @pre_votes = List.filled_by(@config.cluster_size, peer => peer == @config.id)
+
+  // The round isn't saved, so chance has to keep it from those before a restart.
+  @round = @round +% (u64(random) + 1)
+
+  request = PreVoteRequest { round: @round, last: last_position(@log) }
+  var messages = List<Message>()
+  for peer in 0..@config.cluster_size {
+    if peer != @config.id { messages.push(@message_to(peer, :request_pre_vote(request))) }
+  }
+
+  messages
+}
+
+fn Core.consider_pre_vote(self, asker: NodeId, request: PreVoteRequest) -> List<Message> {
+  if @has_working_leader() or request.last.is_behind(last_position(@log)) { return [] }
+  [@message_to(asker, :pre_vote(request.round))]
+}
+
+fn Core.count_pre_vote(edit self, peer: NodeId, round: u64) -> List<Message> {
+  proved require peer < @config.cluster_size
+
+  if @pre_votes.is_empty() or round != @round { return [] }
+
+  @pre_votes[peer] = true
+  if @config.is_majority(@pre_votes.count(is_yes => is_yes)) { @stand() } else { [] }
 }
 
 fn Core.stand(edit self) -> List<Message> {
@@ -21,7 +62,7 @@ fn Core.stand(edit self) -> List<Message> {
   @vote = @config.id
   @role = :candidate
   @votes = List.filled(@config.cluster_size, false)
-  @elapsed = 0
+  @restart_wait()
   @awaited.clear()
 
   last = last_position(@log)
@@ -31,8 +72,7 @@ fn Core.stand(edit self) -> List<Message> {
 }
 
 // A copy that has a working leader takes no part in a later election (section 6 of the Raft paper).
-// Otherwise a candidate that can't hear would unseat each leader in turn, and a long repair would
-// never finish.
+// The leader may have been heard from since the candidate got its yeses.
 fn Core.ignores(self, message: Message) -> Bool {
   message.body is :request_vote(_) and message.term > @term and @has_working_leader()
 }
@@ -55,7 +95,7 @@ fn Core.consider_vote(edit self, candidate: NodeId, candidate_last: Position) ->
   // A candidate that can't hear its votes keeps asking, and mustn't put off an election for ever.
   if not @awaited.has(candidate) {
     @awaited.push(candidate)
-    @elapsed = 0
+    @restart_wait()
   }
 
   [@message_to(candidate, :vote(last))]

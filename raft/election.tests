@@ -12,7 +12,7 @@ test "the host's random number sets the timeout" (random: u32) {
   var core = follower(0, [])
   expect ticks_until_election(edit core, random) == 10 + random % 10
   expect ticks_until_election(edit core, 9) == 19
-  expect core.term == 2
+  expect core.term == 0
 }
 
 test "a candidate votes for itself, and asks the others" {

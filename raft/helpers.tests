@@ -22,12 +22,22 @@ pub fn to(receiver: NodeId, term: Term, take body: Body) -> Message {
   Message { from: 0, to: receiver, term, body }
 }
 
-// Ticks until the copy stands for election, and returns what it sends.
-pub fn stand(edit core: Core) -> List<Message> {
+// Ticks until the copy asks for an election, and returns what it sends.
+pub fn ask(edit core: Core) -> List<Message> {
   loop {
     messages = core.tick(0).messages
     if not messages.is_empty() { return messages }
   }
+}
+
+// A yes to the copy's latest request.
+pub fn yes(sender: NodeId, core: Core) -> Message { from(sender, core.term, :pre_vote(core.round)) }
+
+// Has the copy ask, and a majority say yes. Returns what it sends as it stands.
+pub fn stand(edit core: Core) -> List<Message> {
+  _ = ask(edit core)
+  if core.config.cluster_size == 5 { _ = core.receive(yes(2, core)) }
+  core.receive(yes(1, core)).messages
 }
 
 // Returns copy 0 of three, just elected in `term`. Its log has `terms`, and then its own entry.

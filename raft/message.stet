@@ -25,6 +25,10 @@ pub type Body =
   | rejected(Rejection)
   // Tells the sender of a request that its term is over.
   | outdated
+  // Asks whether the receiver would vote for the sender, if it stood in its next term.
+  | request_pre_vote(PreVoteRequest)
+  // Says yes to the request with this round. It isn't a vote, and promises nothing.
+  | pre_vote(u64)
 
 // Numbers the kinds of message.
 pub fn Body.kind(self) -> Int {
@@ -35,7 +39,19 @@ pub fn Body.kind(self) -> Int {
     :accepted(_) => 3
     :rejected(_) => 4
     :outdated => 5
+    :request_pre_vote(_) => 6
+    :pre_vote(_) => 7
   }
+}
+
+// These come before an election, so they may be of term 0, and their term moves no other copy's.
+pub fn Body.is_about_pre_vote(self) -> Bool { self is :request_pre_vote(_) | :pre_vote(_) }
+
+pub data PreVoteRequest {
+  // Tells this request from the sender's earlier ones.
+  round: u64,
+  // Where the sender's log ends.
+  last: Position,
 }
 
 pub data Append {
@@ -54,7 +70,7 @@ pub data Rejection {
 }
 
 pub fn Message.is_well_formed(self) -> Bool {
-  if @term == 0 { return false }
+  if @term == 0 { return @body.is_about_pre_vote() }
   :append(append) = @body else return true
   append.previous.term <= @term
     and are_terms_in_order(append.entries, max(append.previous.term, 1), @term)

@@ -43,15 +43,21 @@ pub spec fn counts_contact(before: Core, heard_from: NodeId?, after: Core) -> Bo
   }
 }
 
-// A message brings a copy up to its term, unless it's a request for a vote. That never moves a
-// leader, and may leave a copy that knows of one where it is.
+// A message brings a copy up to its term, unless it's part of a pre-vote or a request for a vote.
+// Those never move a leader, and the last may leave a copy that knows of one where it is.
 pub spec fn follows_term(before: Core, message: Message, after: Core) -> Bool {
+  if message.body is :request_pre_vote(_) | :pre_vote(_) {
+    return before.role is not :leader or (after.role is :leader and after.term == before.term)
+  }
+
   is_caught_up = after.term == max(before.term, message.term)
   if message.body is not :request_vote(_) { return is_caught_up }
   if before.role is :leader { return after.role is :leader and after.term == before.term }
   is_caught_up or (before.leader is not none and after.term == before.term)
 }
 
+// Whom a leader of `term` hears from by this message.
 pub spec fn sender_in_term(message: Message, term: Int) -> NodeId? {
+  if message.body is :request_pre_vote(_) | :pre_vote(_) { return none }
   if message.term == term { message.from } else { none }
 }

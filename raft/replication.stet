@@ -71,10 +71,10 @@ fn Core.next_append(edit self, peer: NodeId) -> Message {
 fn Core.follow(edit self, leader: NodeId, append: Append) -> Decision {
   proved require not @would_undo_commit(append)
 
+  @restart_wait()
+  @awaited.clear()
   @role = :follower
   @leader = leader
-  @elapsed = 0
-  @awaited.clear()
 
   var keep = @log.size
   if not has_position(@log, append.previous) {

@@ -14,6 +14,7 @@ pub fn Core.is_contradicted_by(self, message: Message) -> Bool {
     :append(append) => is_own_reign or (message.term >= @term and @would_undo_commit(append))
     :accepted(position) => is_own_reign and not has_position(@log, position)
     :request_vote(_) | :vote(_) | :rejected(_) | :outdated => false
+    :request_pre_vote(_) | :pre_vote(_) => false
   }
 }
 

@@ -165,7 +165,7 @@ pub spec fn is_backed(message: Message, term: Term, vote: NodeId?, log: [Entry])
     :request_vote(_) => vote == message.from
     :vote(last) => vote == message.to and last.index == log.size and includes(log, last)
     :accepted(position) => includes(log, position)
-    :append(_) | :rejected(_) | :outdated => true
+    :append(_) | :rejected(_) | :outdated | :request_pre_vote(_) | :pre_vote(_) => true
   }
 }
 
@@ -185,6 +185,7 @@ pub spec fn may_send(core: Core, message: Message) -> Bool {
         core.role is :leader and is_piece_of(append, core.log) and append.commit == core.commit
       :accepted(_) => message.to != message.from or core.role is :leader
       :request_vote(_) | :vote(_) | :rejected(_) | :outdated => true
+      :request_pre_vote(_) | :pre_vote(_) => true
     }
 }
 
@@ -192,10 +193,15 @@ pub spec fn may_send_all(core: Core, messages: [Message]) -> Bool {
   every message in messages { may_send(core, message) }
 }
 
-// A message is for a copy of the cluster, in a term that has begun. An acknowledgment to another
-// copy is for just the append that was heard.
+// Only a pre-vote comes before the first term.
+pub spec fn has_valid_term(message: Message) -> Bool {
+  message.term >= 1 or message.body is :request_pre_vote(_) | :pre_vote(_)
+}
+
+// A message is for a copy of the cluster. An acknowledgment to another copy is for just the append
+// that was heard.
 pub spec fn is_proper(core: Core, heard: Message?, message: Message) -> Bool {
-  message.term >= 1
+  has_valid_term(message)
     and message.to < core.config.cluster_size
     and if message.to == message.from {
       message.body is :vote(_) | :accepted(_)
