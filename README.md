@@ -103,6 +103,8 @@ These hold for each call, whatever it's given:
 - `propose` puts exactly the given commands at the index and term that it reports. No other call adds a command to a leader's log.
 - A refused call changes nothing.
 - A node holds back at most one message of each kind for each copy and each unconfirmed save, however long it waits.
+- A copy starts a new term just when a yes gives it a majority, counting itself. It counts only yeses that name the round of its latest request. Otherwise its term rises only to that of a message, which isn't part of a pre-vote.
+- A copy says yes only to a request whose log isn't behind its own, and only if it isn't the leader, and knows of none or has waited `election_ticks` quiet ticks. Being asked changes nothing in it but what it has to send, and neither asking nor being asked saves anything.
 - A leader leaves office only on a message of a later term that isn't part of a pre-vote or a request for a vote, or when so many copies have been silent for `2 * election_ticks` ticks that the rest are no majority. In either case it leaves at once. Another copy's silence is the ticks since the leader took office, or accepted a message of its own term from that copy, other than one of a pre-vote. Its own is the ticks at which it had an unconfirmed save, since it took office or a save was newly confirmed.
 - No call panics, unless it runs out of memory or takes a counter, such as the number of saves, past 2^56.
 
@@ -110,8 +112,10 @@ The proofs stop at the library's calls. They don't cover a host that breaks its 
 
 ## What's only tested
 
-- **Progress.** The proofs don't say that anything gets applied. Simulations check that after random trouble any connected majority elects a leader and applies a new command. They also take links down in one direction, stall disks and mix timeouts, and expect a majority to apply a new command within 300 ticks, or 1,000 if each write and each message takes a tick. Some mix those failures with power cuts that lose saves, or with a follower that's far behind. One checks that the elections come to an end.
-- When a copy asks for an election or stands in one, what restarts its wait, and for how long a follower ignores requests for votes.
+- **Progress.** The proofs don't say that anything gets applied. Simulations check that after random trouble any connected majority elects a leader and applies a new command. They also take links down in one direction, stall disks and mix timeouts, and expect a majority to apply a new command within 300 ticks, or 1,000 if each write and each message takes a tick. Some mix those failures with power cuts that lose saves, with a follower that's far behind, or with flaky links and far hastier copies. One checks that the elections come to an end.
+- That followers with bad links or hasty timers unseat nobody. Simulations give a minority any losses, timeouts and restarts, and expect no term to change.
+- When a copy asks for an election, that each request has a new round, what restarts its wait, and for how long a follower ignores requests for votes.
+- Which of the messages that wait for a save are the ones that get sent.
 - Heartbeats, the limit on entries in flight, and how quickly a follower is repaired.
 - What `status` reports, and which leader a refusal names.
 - Which damaged messages and saved states are refused. That's checked on every call, to catch a host's mistakes. It's no defense against a peer that lies.
@@ -122,6 +126,6 @@ The proofs stop at the library's calls. They don't cover a host that breaks its 
 | Path | What it has |
 |-|-|
 | raftcore.stet | The calls that Rust makes |
-| raft/ | Raft's rules (core and its parts), the outbox that holds messages for the disk, and what one call is proved to do (steps, promises, office, own_disk) |
+| raft/ | Raft's rules (core and its parts), the outbox that holds messages for the disk, and what one call is proved to do (steps, promises, asking, office, own_disk) |
 | model/ | A cluster of real nodes, which the simulations run and the proofs are about. It isn't in the crate |
 | hosts/rust/ | The demo and its tests, which test/hosts.sh runs |

@@ -4,6 +4,7 @@
 // A panic would cost the host its handle.
 must only panic explicitly
 
+import ./raft/asking { starts_term_fairly }
 import ./raft/config { Config, NodeId }
 import ./raft/core { Core, Decision, Role }
 import ./raft/log { Entry, Index, Position, Term, last_position, last_term }
@@ -101,6 +102,7 @@ pub spec fn is_started_from(node: Node, config: Config, saved: Saved, applied: I
   outbox = node.outbox
   core.config == config
     and core.role is :follower
+    and core.pre_votes.size == 0
     and core.commit == 0
     and core.term == saved.term
     and core.vote == saved.vote
@@ -145,8 +147,9 @@ export fn Node.new(config: Config, take saved: Saved, applied: Index) -> Node fa
 export fn Node.tick(edit self, random: u32) -> List<Instruction> fails Problem {
   claim fails == (old @core.term == last_term)
 
-  // Time alone never starts a term.
-  claim @core.term == old @core.term
+  // Time alone never starts a term, and asking for an election saves nothing.
+  claim @core.term == old @core.term, @outbox.issued == old @outbox.issued
+  claim starts_term_fairly(old @core, none, @core)
   claim if succeeds {
     counts_tick(old @core, old @outbox.confirmed < old @outbox.issued, @core)
   }
@@ -170,6 +173,13 @@ export fn Node.tick(edit self, random: u32) -> List<Instruction> fails Problem {
 export fn Node.receive(edit self, message: Message) -> List<Instruction> fails Problem {
   claim succeeds == (old self).accepts(message)
   claim if succeeds { follows_term(old @core, message, @core) }
+  claim if succeeds { starts_term_fairly(old @core, message, @core) }
+
+  // Being asked changes nothing, and saves nothing.
+  claim if message.body is :request_pre_vote(_) {
+    identical(@core, old @core) and @outbox.issued == old @outbox.issued
+  }
+
   claim if succeeds {
     counts_contact(old @core, sender_in_term(message, old @core.term), @core)
   }
@@ -192,6 +202,7 @@ export fn Node.receive(edit self, message: Message) -> List<Instruction> fails P
 export fn Node.propose(edit self, commands: [List<u8>]) -> Proposal fails Problem {
   claim succeeds == (old @core.role is :leader)
   claim @core.term == old @core.term, counts_contact(old @core, none, @core)
+  claim starts_term_fairly(old @core, none, @core)
   claim if succeeds {
     @core.role is :leader
       and result.term == @core.term
@@ -214,7 +225,7 @@ export fn Node.propose(edit self, commands: [List<u8>]) -> Proposal fails Proble
 // Says that the save with this number, and every one before it, would now survive a power cut.
 export fn Node.confirm(edit self, number: Size) -> List<Instruction> fails Problem {
   claim succeeds == (number <= old @outbox.issued)
-  claim @core.term == old @core.term
+  claim @core.term == old @core.term, starts_term_fairly(old @core, none, @core)
   claim if succeeds {
     counts_contact(
       old @core,

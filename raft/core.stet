@@ -2,6 +2,7 @@
 
 part contact, election, replication, screening
 
+import ./asking { starts_term_fairly }
 import ./config { Config, NodeId }
 import ./log { Entry, Index, Position, Term, last_term, term_at }
 import ./log { count_present, has_position, last_position, last_possible_match, position_at }
@@ -74,6 +75,7 @@ pub fn Core.tick(edit self, random: u32) -> Decision {
   claim is_kept(old @log, @log, result.keep), may_send_all(self, result.messages)
   claim are_proper(old self, none, self, result), acknowledges_self(old self, none, self, result)
   claim counts_tick(old self, own_matched(old self) < old @log.size, self)
+  claim starts_term_fairly(old self, none, self), @vote == old @vote, result.keep == @log.size
 
   // No copy goes on leading after two election timeouts without a majority.
   claim if @role is :leader { @has_heard_majority(2 * Int(@config.election_ticks)) }
@@ -90,7 +92,7 @@ pub fn Core.propose(edit self, commands: [List<u8>]) -> Decision {
   claim is_step(old self, none, self)
   claim is_kept(old @log, @log, result.keep), may_send_all(self, result.messages)
   claim are_proper(old self, none, self, result), acknowledges_self(old self, none, self, result)
-  claim counts_contact(old self, none, self), @term == old @term
+  claim counts_contact(old self, none, self), starts_term_fairly(old self, none, self)
   claim @log == old @log + commands.map(command => Entry { term: @term, command })
 
   keep = @log.size
@@ -109,7 +111,10 @@ pub fn Core.receive(edit self, message: Message) -> Decision {
   claim are_proper(old self, message, self, result)
   claim acknowledges_self(old self, message, self, result)
   claim counts_contact(old self, sender_in_term(message, old @term), self)
-  claim follows_term(old self, message, self)
+  claim follows_term(old self, message, self), starts_term_fairly(old self, message, self)
+  claim if message.body is :request_pre_vote(_) {
+    identical(self, old self) and result.keep == @log.size
+  }
 
   keep = @log.size
   if @ignores(message) { return Decision { keep, messages: [] } }

@@ -1,6 +1,7 @@
 // What one event may do to a copy. The code is proved to stay within these limits, and they're all
 // that the proof about whole clusters knows of it. Timers and flow control can change freely.
 
+import ./asking { is_yes_deserved }
 import ./config { NodeId }
 import ./core { Core, Decision }
 import ./log { Entry, Position, Term }
@@ -165,7 +166,8 @@ pub spec fn is_backed(message: Message, term: Term, vote: NodeId?, log: [Entry])
     :request_vote(_) => vote == message.from
     :vote(last) => vote == message.to and last.index == log.size and includes(log, last)
     :accepted(position) => includes(log, position)
-    :append(_) | :rejected(_) | :outdated | :request_pre_vote(_) | :pre_vote(_) => true
+    :request_pre_vote(request) => request.last.index == log.size and includes(log, request.last)
+    :append(_) | :rejected(_) | :outdated | :pre_vote(_) => true
   }
 }
 
@@ -199,7 +201,7 @@ pub spec fn has_valid_term(message: Message) -> Bool {
 }
 
 // A message is for a copy of the cluster. An acknowledgment to another copy is for just the append
-// that was heard.
+// that was heard, and a yes for just the request.
 pub spec fn is_proper(core: Core, heard: Message?, message: Message) -> Bool {
   has_valid_term(message)
     and message.to < core.config.cluster_size
@@ -211,6 +213,8 @@ pub spec fn is_proper(core: Core, heard: Message?, message: Message) -> Bool {
         and request.body is :append(append)
         and position.index == end_of(append)
         and position.term == last_term_of(append)
+    } else if message.body is :pre_vote(round) {
+      is_yes_deserved(core, heard, message.to, round)
     } else {
       true
     }
