@@ -1,8 +1,7 @@
 # Notes
 
 ## Open questions
-- Two wishes clash when a leader's disk is stuck and it hears from just enough copies to make a majority with itself. It can commit nothing, so if it kept its office, a connected majority could be stopped for good. Rule 7 is put first: a leader stops counting itself once its disk has confirmed nothing that it's waiting for in `2 * election_ticks` ticks. Is that the right way round?
-- A follower that can't hear the leader gets no entries, even if it reaches every other copy. One that hears the leader, but isn't heard by it, gets at most `max_in_flight` more, and none from a leader that has never heard it. Either falls behind until the link is mended, since a leader that hears a majority keeps its office. So rule 7 is taken to mean that some majority applies new commands, and not every copy of every connected majority. Is that enough?
+None.
 
 ## What must always hold
 1. No two copies ever apply different commands at the same log position.
@@ -11,7 +10,7 @@
 4. A command isn't applied until a majority of the copies have it on disk.
 5. A copy applies the log in order, and neither skips nor repeats a position.
 6. A call that's refused changes nothing.
-7. A majority that can reach each other both ways, and their disks, gets new commands applied, whichever other links are down, in either direction. README.md gives the conditions on timing.
+7. A majority that can reach each other both ways, and their disks, gets new commands applied, whichever other links are down, in either direction. It's enough that some majority applies them. README.md gives the conditions on timing.
 8. One copy whose network fails, in either direction or both, never stops the others for good.
 9. A command that's applied was proposed, at the index and term that `propose` reported, and no other command was given those.
 10. While the hosts do their part, no message, confirmation or restart is refused.
@@ -31,8 +30,10 @@
 - A copy whose term is later than the leader's rejoins by telling the leader so, which costs an election.
 - Asking and saying yes wait for a copy's unconfirmed saves, as all its messages but appends do.
 - A leader steps down once it has heard from too few copies to make a majority, counting itself, for `2 * election_ticks` ticks. Any message of its own term counts, apart from those of a pre-vote, and the wait starts when it takes office. It becomes a follower with the same term and vote, and refuses commands, naming no leader until it hears from one.
-- Until then a leader that's cut off takes commands. They may or may not be applied, and `status` alone doesn't make a read current.
+- A leader stops counting itself once its disk has confirmed nothing that it's waiting for in `2 * election_ticks` ticks. Rule 7 comes before its keeping its office.
+- Until it steps down, a leader that's cut off takes commands. They may or may not be applied, and `status` alone doesn't make a read current.
 - A leader that hears from a majority within each election timeout keeps its office, busy or idle, until it hears of a later term other than by a pre-vote or a request for a vote. If its own disk is stuck, that has to be a majority of other copies.
+- A follower that's cut off from the leader in either direction may fall behind, and must catch up once the link is mended. One that hears the leader, but isn't heard by it, gets at most `max_in_flight` more entries, and none from a leader that has never heard it.
 - The set of copies is fixed, and a copy that loses its disk never rejoins.
 - Each copy keeps its whole log in memory. The service will need compaction, which isn't built yet.
 - A refused vote or pre-vote gets no reply, unless the request's term is over.
@@ -40,6 +41,6 @@
 - For each save that it's waiting for, a copy holds back one message of each kind for each other copy: the furthest acknowledgment, and the latest of any other kind.
 - A leader sends entries while it's still saving them, and counts itself only once that save is confirmed. So a copy may apply an entry that isn't on its own disk yet.
 - Followers learn of a commit with the next append or heartbeat.
-- `max_in_flight` counts entries, not bytes. Nothing limits a command's size, or how many may be uncommitted.
+- `max_in_flight` counts entries, not bytes. Nothing limits a command's size. Limiting how many are uncommitted is the host's job.
 - The commit index isn't saved. A restarted copy applies nothing until a leader commits, and then may get the whole backlog from one call.
 - Confirming a save again, or an older one, does nothing. Confirming one that wasn't asked for is refused.

@@ -76,6 +76,8 @@ Each host has to do its part:
 - Deliver only this cluster's messages, unaltered. They may be lost, late, reordered or repeated.
 - Tell a client that its command worked only when the entry at that index is applied, and has the proposal's term.
 
+The library takes any number of commands, so limiting the uncommitted ones is the host's job. On the leader, `status.last.index - status.commit` is how many entries are uncommitted, and you can put off `propose` while that's too high. It includes the empty entry that a new leader adds. Until that one commits, it may also include entries that were committed earlier, or the whole log after a restart.
+
 ## When commands get applied
 
 A majority that can reach each other both ways, and their disks, gets new commands applied, whichever other links are down. A leader that hears from no majority for `2 * election_ticks` ticks steps down, so that the others can replace it. This needs:

@@ -307,3 +307,12 @@ test "a copy that asks again and again while its disk is stuck holds only the la
   expect node.confirm(1)
     == [:send(to(1, 1, asking)), :send(to(2, 1, asking)), :send(to(1, 1, :pre_vote(999)))]
 }
+
+test "a leader's status tells how many entries are uncommitted" {
+  var node = elected()
+  _ = node.propose([[7], [8], [9]])
+  expect node.status().last.index - node.status().commit == 4
+  _ = node.confirm(3)
+  _ = node.receive(from(1, 1, :accepted(at(2, 1))))
+  expect node.status().last.index - node.status().commit == 2
+}

@@ -865,3 +865,19 @@ test "a majority elects a leader, however hasty and badly linked the other copie
 
   expect 2 * run.count_served(ids, 1) > ids.size
 }
+
+test "a follower that's cut off from the leader one way catches up without an election" (
+  seed: u64,
+) {
+  set_time_limit(120s)
+  var run = Run.of(Config { id: 0, cluster_size: each(3, 5), max_in_flight: 4 }, random.new(seed))
+  (leader, followers) = run.elect()
+  terms = run.terms()
+  run.down_links.add(each((leader, followers[0]), (followers[0], leader)))
+  for _ in 0..50 { run.take_busy_round() }
+  expect run.applied[leader] == 51 and run.applied[followers[0]] < 10
+
+  run.down_links.clear()
+  for _ in 0..2 { run.take_calm_round() }
+  expect run.applied.all(index => index == 51) and run.terms() == terms
+}
