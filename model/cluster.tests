@@ -417,10 +417,8 @@ test "a majority keeps applying commands, whichever other links and disks fail" 
   cluster_size = each(3, 5)
   var run = with_defaults(seed, cluster_size)
 
-  // Rule 7 asks for timeouts within a factor of two.
-  if each(false, true) {
-    for id in run.ids() { run.set_timeout(id, u32(run.rng.between(5, 10))) }
-  }
+  (shortest, longest) = each((10, 10), (5, 10), (2, 20))
+  for id in run.ids() { run.set_timeout(id, u32(run.rng.between(shortest, longest))) }
 
   _ = run.elect()
   for _ in 0..8 {

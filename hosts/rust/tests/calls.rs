@@ -19,6 +19,21 @@ fn a_vote_goes_out_once_its_save_is_confirmed() {
 }
 
 #[test]
+fn a_copy_saves_nothing_until_another_says_that_it_would_vote() {
+    let mut node = start();
+    let mut peer = Node::new(&Config::with_defaults(1, 3), &Saved::with_defaults(), 0).unwrap();
+    let asked: Vec<_> = (0..10).flat_map(|_| node.tick(0).unwrap()).collect();
+    let [Instruction::Send(request), Instruction::Send(_)] = &asked[..] else {
+        panic!("{asked:?}")
+    };
+    assert!(matches!(request.body, Body::RequestPreVote(_)) && request.term == 0);
+
+    let answer = peer.receive(request).unwrap();
+    let [Instruction::Send(yes)] = &answer[..] else { panic!("{answer:?}") };
+    assert!(matches!(&node.receive(yes).unwrap()[..], [Instruction::Save(save)] if save.term == 1));
+}
+
+#[test]
 fn a_refusal_arrives_as_a_problem() {
     assert!(matches!(start().confirm(1), Err(stet::Error::Failed(Problem::UnknownSave(1)))));
 }
