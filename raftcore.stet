@@ -7,15 +7,16 @@ must only panic explicitly
 import ./raft/asking { starts_term_fairly }
 import ./raft/config { Config, NodeId }
 import ./raft/core { Core, Decision, Role }
-import ./raft/log { Entry, Index, Position, Term, last_position, last_term }
+import ./raft/log { Entry, Index, Log, Position, Term, last_term }
 import ./raft/message { Message }
 import ./raft/office { counts_contact, counts_tick, follows_term, sender_in_term }
 import ./raft/outbox { Instruction, Outbox }
 import ./raft/own_disk { tracks_disk }
+import ./raft/positions { may_hold, size_of }
 import ./raft/promises {
   applies_in_order, is_released, saves_changes, speaks_properly, waits_for_disk,
 }
-import ./raft/steps { adds_no_command, has_valid_term, includes, is_step }
+import ./raft/steps { adds_no_command, has_valid_term, is_step }
 import ./raft/storage { Saved }
 
 // Why a call was refused. A refused call changes nothing.
@@ -91,7 +92,7 @@ spec fn is_own_word(core: Core, message: Message) -> Bool {
       :accepted(position) => message.to != message.from
         or message.term < core.term
         or core.role is :follower
-        or (core.role is :leader and includes(core.log, position))
+        or (core.role is :leader and may_hold(core.log, position))
       :request_vote(_) | :rejected(_) | :outdated | :request_pre_vote(_) | :pre_vote(_) =>
         message.to != message.from
     }
@@ -106,7 +107,7 @@ pub spec fn is_started_from(node: Node, config: Config, saved: Saved, applied: I
     and core.commit == 0
     and core.term == saved.term
     and core.vote == saved.vote
-    and core.log == saved.log
+    and core.log == Log { entries: saved.log }
     and outbox.issued == saved.number
     and outbox.confirmed == saved.number
     and outbox.applied == applied
@@ -140,7 +141,7 @@ export fn Node.new(config: Config, take saved: Saved, applied: Index) -> Node fa
   if not saved.is_well_formed(config) { fail :malformed }
 
   outbox = Outbox.new(saved, applied)
-  Node { core: Core.new(config, saved.term, saved.vote, take saved.log), outbox }
+  Node { core: Core.new(config, saved.term, saved.vote, Log { entries: take saved.log }), outbox }
 }
 
 // Call this at a steady rate, with a fresh random number each time.
@@ -206,8 +207,9 @@ export fn Node.propose(edit self, commands: [List<u8>]) -> Proposal fails Proble
   claim if succeeds {
     @core.role is :leader
       and result.term == @core.term
-      and result.first == old @core.log.size + 1
-      and @core.log == old @core.log + commands.map(command => Entry { term: result.term, command })
+      and result.first == size_of(old @core.log) + 1
+      and @core.log.entries
+        == old @core.log.entries + commands.map(command => Entry { term: result.term, command })
   }
 
   claim @outbox.confirmed == old @outbox.confirmed
@@ -217,7 +219,7 @@ export fn Node.propose(edit self, commands: [List<u8>]) -> Proposal fails Proble
 
   if @core.role is not :leader { fail :not_leader(@core.leader) }
 
-  first = @core.log.size + 1
+  first = @core.log.end() + 1
   decision = @core.propose(commands)
   Proposal { first, term: @core.term, instructions: @outbox.carry_out(@core, decision) }
 }
@@ -259,7 +261,7 @@ export fn Node.status(self) -> Status {
     role: @core.role,
     term: @core.term,
     leader: @core.leader,
-    last: last_position(@core.log),
+    last: @core.log.last_position(),
     commit: @core.commit,
   }
 }

@@ -2,13 +2,14 @@
 
 import ../raft/message { Message }
 import ../raft/outbox { Committed, Instruction }
-import ../raft/steps { agree, has_valid_term, includes, is_proper }
+import ../raft/steps { has_valid_term, is_proper }
 import ./growth { is_informed, is_justified }
 import ./history { History, leader_log_is_genuine, saved_log_is_genuine }
 import ./invariant { describes, is_recorded }
 import ./machine { Event, Machine, message_in }
 import ./rules { is_no_append_contradicted }
 import ./turn { is_reign_logged }
+import ./whole { agree, includes }
 
 pub spec fn is_every_message_accepted(machines: [Machine], sent: [Message]) -> Bool {
   every message in sent {

@@ -4,10 +4,10 @@ import ../raft/core { Core }
 import ../raft/log { Entry, Index, Term }
 import ../raft/message { Message }
 import ../raft/outbox { Committed }
-import ../raft/steps { agree, is_piece_of }
 import ../raft/storage { Saved }
 import ./history { History, Reign, has_elected, has_stored, is_vote }
 import ./machine { backs }
+import ./whole { agree, is_piece_of }
 
 // True if the first `count` entries of `log` were chosen in `term` or before it.
 pub spec fn is_settled(history: History, log: [Entry], count: Int, term: Int) -> Bool {
@@ -57,15 +57,15 @@ pub spec fn has_voted(states: [Saved], term: Int, candidate: Int, log: [Entry]) 
 pub spec fn is_informed(history: History, core: Core) -> Bool {
   opaque
   core.config.cluster_size == history.disks.size
-    and is_settled(history, core.log, core.commit, core.term)
+    and is_settled(history, core.log.entries, core.commit, core.term)
     and match core.role {
       :follower => true
       :candidate => not (history.reigns.get(core.term) is some(reign)
           and reign.leader == core.config.id)
-        and are_votes_real(history, core, core.log)
+        and are_votes_real(history, core, core.log.entries)
       :leader => history.reigns.get(core.term) is some(reign)
         and reign.leader == core.config.id
-        and reign.log == core.log
+        and reign.log == core.log.entries
         and is_progress_real(history, core, reign.start)
     }
 }
@@ -239,5 +239,5 @@ pub proof fn stays_informed(early: History, late: History, actor: Int, core: Cor
   require grows(early, late, actor), is_informed(early, core), core.config.id != actor
   claim is_informed(late, core)
 
-  stays_settled(early, late, actor, core.log, core.commit, core.term)
+  stays_settled(early, late, actor, core.log.entries, core.commit, core.term)
 }

@@ -3,8 +3,9 @@
 
 import ../raft/config { NodeId }
 import ../raft/log { Entry, Index, Term }
-import ../raft/steps { agree, is_up_to_date, is_vote_kept, term_of }
+import ../raft/steps { is_vote_kept }
 import ../raft/storage { Saved }
+import ./whole { agree, is_up_to_date, term_of }
 
 // A leader's time in office. It was elected with `start` entries, and `log` is all that it has had
 // since, even if it never saved them.

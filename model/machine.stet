@@ -3,7 +3,7 @@
 
 import ../raft/config { Config }
 import ../raft/core { Core }
-import ../raft/log { Index, Term }
+import ../raft/log { Index, Log, Term }
 import ../raft/message { Message }
 import ../raft/outbox { Instruction }
 import ../raft/promises { count_saves, speaks_properly }
@@ -38,11 +38,11 @@ pub type Machine {
   }
 
 pub spec fn is_state_of(state: Saved, core: Core) -> Bool {
-  state.term == core.term and state.vote == core.vote and state.log == core.log
+  state.term == core.term and state.vote == core.vote and state.log == core.log.entries
 }
 
 pub spec fn backs(state: Saved, message: Message) -> Bool {
-  is_backed(message, state.term, state.vote, state.log)
+  is_backed(message, state.term, state.vote, Log { entries: state.log })
 }
 
 // True if the message is this machine's, and the host has confirmed a save that makes it true.
@@ -65,8 +65,8 @@ pub spec fn Machine.may_give(self, instruction: Instruction) -> Bool {
     :save(_) => true
     :send(message) =>
       @has_saved(message) or (message.body is :append(_) and may_send(core, message))
-    :apply(committed) =>
-      1 <= committed.index <= core.commit and core.log[committed.index - 1] == committed.entry
+    :apply(committed) => 1 <= committed.index <= core.commit
+      and core.log.entries[committed.index - 1] == committed.entry
   }
 }
 
@@ -95,13 +95,13 @@ pub spec fn are_receipts_for(before: Core, after: Core, receipts: [Receipt]) -> 
   if receipts.size == 0 { return adds_no_command(before, after) }
 
   after.role is :leader
-    and after.log.size == before.log.size + receipts.size
-    and every at in before.log.size..after.log.size {
-      receipt = receipts[at - before.log.size]
+    and after.log.entries.size == before.log.entries.size + receipts.size
+    and every at in before.log.entries.size..after.log.entries.size {
+      receipt = receipts[at - before.log.entries.size]
       receipt.index == at + 1
         and receipt.term == after.term
-        and after.log[at].term == after.term
-        and after.log[at].command == receipt.command
+        and after.log.entries[at].term == after.term
+        and after.log.entries[at].command == receipt.command
     }
 }
 

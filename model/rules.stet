@@ -5,7 +5,6 @@ import ../raft/core { Core }
 import ../raft/log { Entry, Index, Term }
 import ../raft/message { Message }
 import ../raft/outbox { Committed }
-import ../raft/steps { agree }
 import ./growth { count_grows, is_decided, is_informed, is_justified, is_settled }
 import ./history { History, has_stored }
 import ./history {
@@ -13,6 +12,7 @@ import ./history {
 }
 import ./invariant { describes, explains }
 import ./machine { Machine }
+import ./whole { agree }
 
 pub spec fn is_one_sequence(applied: [Committed]) -> Bool {
   every a in applied {
@@ -165,7 +165,7 @@ proof fn append_is_not_contradicted(history: History, core: Core, message: Messa
   claim not core.is_contradicted_by(message)
 
   if message.term >= core.term and history.reigns.get(message.term) is some(reign) {
-    leader_has_settled(history, core.log, core.commit, core.term, message.term)
+    leader_has_settled(history, core.log.entries, core.commit, core.term, message.term)
   }
 }
 

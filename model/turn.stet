@@ -1,9 +1,9 @@
 // A step of one copy keeps the history lawful, and leaves that copy rightly informed.
 
 import ../raft/core { Core }
-import ../raft/log { Entry, Term }
+import ../raft/log { Entry, Log, Term }
 import ../raft/message { Append, Message }
-import ../raft/steps { agree, are_votes_earned, end_of, is_piece_of, is_repaired, is_step, term_of }
+import ../raft/steps { are_votes_earned, end_of, is_repaired, is_step }
 import ../raft/storage { Saved }
 import ./growth {
   are_votes_real, count_grows, grows, has_voted, is_informed, is_justified, is_progress_real,
@@ -12,13 +12,19 @@ import ./growth {
 import ./growth { shares_settled, stays_genuine, stays_valid }
 import ./history { History, Reign, has_elected, has_stored }
 import ./history { logs_match, one_vote_in_a_term }
+import ./whole { agree, is_piece_of, term_of }
 
 // The history once `before` has become `after`, which records a leader's log.
 pub spec fn after_step(history: History, before: Core, after: Core) -> History {
   if after.role is not :leader { return history }
 
-  start = if history.reigns.get(after.term) is some(reign) { reign.start } else { before.log.size }
-  reign = Reign { leader: after.config.id, start, log: after.log }
+  start = if history.reigns.get(after.term) is some(reign) {
+    reign.start
+  } else {
+    before.log.entries.size
+  }
+
+  reign = Reign { leader: after.config.id, start, log: after.log.entries }
   History { ..history, reigns: history.reigns.with_entry(after.term, reign) }
 }
 
@@ -27,13 +33,13 @@ pub spec fn is_reign_logged(history: History, next: History, before: Core, after
   if after.role is not :leader { return next.reigns == history.reigns }
 
   earlier = history.log_of(after.term)
-  next.log_of(after.term) == after.log
+  next.log_of(after.term) == after.log.entries
     and (every term: Term {
       term == after.term or next.log_of(term) == history.log_of(term)
     })
-    and agree(before.log, after.log, before.log.size)
-    and (earlier == before.log
-      or (earlier.size == 0 and every entry in before.log { entry.term < after.term }))
+    and agree(before.log.entries, after.log.entries, before.log.entries.size)
+    and (earlier == before.log.entries
+      or (earlier.size == 0 and every entry in before.log.entries { entry.term < after.term }))
 }
 
 // What's known when a step is taken.
@@ -41,8 +47,8 @@ pub spec fn is_turn(history: History, before: Core, heard: Message?, after: Core
   history.is_valid()
     and is_informed(history, before)
     and before.config.id < history.disks.size
-    and history.is_genuine(before.log)
-    and (every entry in before.log { entry.term <= before.term })
+    and history.is_genuine(before.log.entries)
+    and (every entry in before.log.entries { entry.term <= before.term })
     and (every state in history.disks[before.config.id] { state.term <= before.term })
     and (if heard is some(message) {
       message.to == before.config.id and is_justified(history, message)
@@ -52,21 +58,21 @@ pub spec fn is_turn(history: History, before: Core, heard: Message?, after: Core
 
 // A log only changes to a part of the current leader's, and is never merely cut short.
 pub spec fn is_log_change(history: History, before: Core, after: Core) -> Bool {
-  after.log == before.log
-    or (agree(after.log, history.log_of(after.term), after.log.size)
-      and not agree(before.log, after.log, after.log.size))
+  after.log.entries == before.log.entries
+    or (agree(after.log.entries, history.log_of(after.term), after.log.entries.size)
+      and not agree(before.log.entries, after.log.entries, after.log.entries.size))
 }
 
 proof fn repair_copies_the_leader(
   history: History,
-  before: [Entry],
+  before: Log,
   append: Append,
-  after: [Entry],
+  after: Log,
   term: Int,
 ) {
-  require history.is_valid(), history.is_genuine(before)
+  require history.is_valid(), history.is_genuine(before.entries)
   require is_repaired(before, append, after), is_piece_of(append, history.log_of(term))
-  claim agree(after, history.log_of(term), after.size)
+  claim agree(after.entries, history.log_of(term), after.entries.size)
 }
 
 proof fn follower_turn(history: History, before: Core, heard: Message?, after: Core) {
@@ -74,16 +80,17 @@ proof fn follower_turn(history: History, before: Core, heard: Message?, after: C
   claim is_log_change(history, before, after), is_informed(history, after)
 
   shares_settled(
-    history, before.log, before.commit, before.term, after.log, before.commit, after.term,
+    history, before.log.entries, before.commit, before.term, after.log.entries, before.commit,
+    after.term,
   )
   if heard is some(message) and message.term == after.term and message.body is :append(append) {
     log = history.log_of(after.term)
-    if after.log != before.log {
+    if after.log.entries != before.log.entries {
       repair_copies_the_leader(history, before.log, append, after.log, after.term)
     }
 
-    if after.commit > before.commit and after.log == before.log {
-      logs_match(history, before.log, log, end_of(append))
+    if after.commit > before.commit and after.log.entries == before.log.entries {
+      logs_match(history, before.log.entries, log, end_of(append))
     }
   }
 }
@@ -93,15 +100,16 @@ proof fn counted_votes_are_real(history: History, before: Core, heard: Message?,
     before.role is :candidate,
     after.term == before.term
   require are_votes_earned(before, heard, after)
-  claim are_votes_real(history, after, before.log)
+  claim are_votes_real(history, after, before.log.entries)
 }
 
 proof fn candidate_turn(history: History, before: Core, heard: Message?, after: Core) {
   require is_turn(history, before, heard, after), after.role is :candidate
-  claim after.log == before.log, is_informed(history, after)
+  claim after.log.entries == before.log.entries, is_informed(history, after)
 
   shares_settled(
-    history, before.log, before.commit, before.term, after.log, before.commit, after.term,
+    history, before.log.entries, before.commit, before.term, after.log.entries, before.commit,
+    after.term,
   )
   if after.term == before.term {
     counted_votes_are_real(history, before, heard, after)
@@ -155,7 +163,7 @@ proof fn early_vote_elects(
 proof fn winner_is_elected(history: History, before: Core, heard: Message?, after: Core) {
   require is_turn(history, before, heard, after), before.role is :candidate, after.role is :leader
   claim history.reigns.get(after.term) is none
-  claim history.is_elected(after.term, after.config.id, before.log)
+  claim history.is_elected(after.term, after.config.id, before.log.entries)
   claim any state in history.disks[after.config.id] { state.term == after.term }
 
   term = after.term
@@ -164,16 +172,17 @@ proof fn winner_is_elected(history: History, before: Core, heard: Message?, afte
     after.votes,
     is_granted => is_granted,
     history.disks,
-    states => has_voted(states, term, id, before.log),
+    states => has_voted(states, term, id, before.log.entries),
   )
   if history.reigns.get(term) is some(reign) {
-    one_leader_in_a_term(history, term, reign, id, before.log)
+    one_leader_in_a_term(history, term, reign, id, before.log.entries)
   }
 
   prove every states in history.disks {
-    not has_voted(states, term, id, before.log) or has_elected(states, term, id, before.log)
+    not has_voted(states, term, id, before.log.entries)
+      or has_elected(states, term, id, before.log.entries)
   } by {
-    early_vote_elects(history, states, term, id, before.log)
+    early_vote_elects(history, states, term, id, before.log.entries)
   }
 }
 
@@ -192,9 +201,9 @@ proof fn leader_keeps_history_valid(
   id = after.config.id
   if before.role is :candidate { winner_is_elected(history, before, heard, after) }
 
-  stays_genuine(history, next, id, before.log)
+  stays_genuine(history, next, id, before.log.entries)
   if history.reigns.get(term) is none and next.reigns.get(term) is some(reign) {
-    prove reign.log[..reign.start] == before.log
+    prove reign.log[..reign.start] == before.log.entries
   }
 
   stays_valid(history, next, id)
@@ -216,11 +225,12 @@ proof fn leader_commit_is_chosen(history: History, core: Core, reign: Reign) {
   require core.role is :leader, core.config.cluster_size == history.disks.size
   require history.reigns.get(core.term) == reign,
     history.is_lawful(core.term, reign),
-    reign.log == core.log
-  require is_progress_real(history, core, reign.start), term_of(core.log, core.commit) == core.term
+    reign.log == core.log.entries
+  require is_progress_real(history, core, reign.start),
+    term_of(core.log.entries, core.commit) == core.term
   require 2 * core.progress.count(progress => progress.matched >= core.commit)
     > core.config.cluster_size
-  claim is_settled(history, core.log, core.commit, core.term)
+  claim is_settled(history, core.log.entries, core.commit, core.term)
 
   count_grows(
     core.progress,
@@ -240,7 +250,9 @@ proof fn leader_turn(history: History, before: Core, heard: Message?, after: Cor
   term = after.term
   leader_keeps_history_valid(history, before, heard, after, next)
   unfold is_informed(history, before)
-  shares_settled(next, before.log, before.commit, term, after.log, before.commit, term)
+  shares_settled(
+    next, before.log.entries, before.commit, term, after.log.entries, before.commit, term,
+  )
   if before.role is :leader and history.reigns.get(term) is some(was) {
     leader_progress_is_real(history, before, heard, after, was)
   }

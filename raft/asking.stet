@@ -3,6 +3,7 @@
 
 import ./core { Core }
 import ./message { Message }
+import ./positions { last_term_in, size_of }
 
 // True if what the copy has heard is a yes from `peer` to its latest request.
 pub spec fn is_yes_from(peer: Int, core: Core, heard: Message?) -> Bool {
@@ -48,7 +49,7 @@ pub spec fn starts_term_fairly(before: Core, heard: Message?, after: Core) -> Bo
 // True if the yes answers the request that was heard, from a copy that has no working leader to one
 // whose log isn't behind its own.
 pub spec fn is_yes_deserved(core: Core, heard: Message?, asker: Int, round: u64) -> Bool {
-  last_term = core.log.last()?.term else 0
+  last_term = last_term_in(core.log)
   core.role is not :leader
     and (core.leader is none or core.elapsed >= core.config.election_ticks)
     and heard is some(message)
@@ -56,5 +57,5 @@ pub spec fn is_yes_deserved(core: Core, heard: Message?, asker: Int, round: u64)
     and message.body is :request_pre_vote(request)
     and request.round == round
     and (request.last.term > last_term
-      or (request.last.term == last_term and request.last.index >= core.log.size))
+      or (request.last.term == last_term and request.last.index >= size_of(core.log)))
 }

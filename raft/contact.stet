@@ -28,12 +28,12 @@ fn Core.count_silence(edit self) {
   proved require @role is :leader
   claim every peer, progress in @progress {
     before = (old @progress)[peer]
-    step = if peer != @config.id or before.matched < @log.size { 1 } else { 0 }
+    step = if peer != @config.id or before.matched < @log.end() { 1 } else { 0 }
     progress.matched == before.matched and progress.silent_ticks == before.silent_ticks + step
   }
 
   for peer in 0..@config.cluster_size {
     edit progress = @progress[peer]
-    if peer != @config.id or progress.matched < @log.size { progress.silent_ticks += 1 }
+    if peer != @config.id or progress.matched < @log.end() { progress.silent_ticks += 1 }
   }
 }

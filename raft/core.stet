@@ -4,8 +4,7 @@ part contact, election, replication, screening
 
 import ./asking { starts_term_fairly }
 import ./config { Config, NodeId }
-import ./log { Entry, Index, Position, Term, last_term, term_at }
-import ./log { count_present, has_position, last_position, last_possible_match, position_at }
+import ./log { Entry, Index, Log, Position, Term, last_term }
 import ./message { Append, Body, Message, PreVoteRequest, Rejection }
 import ./office { counts_contact, counts_tick, follows_term, sender_in_term }
 import ./own_disk { acknowledges_self, own_matched }
@@ -20,7 +19,7 @@ pub type Core {
   pub readonly term: Term,
   // The candidate that this copy voted for in this term.
   pub readonly vote: NodeId?,
-  pub readonly log: List<Entry>,
+  pub readonly log: Log,
   // The entries up to here are known to be settled for good.
   pub readonly commit: Index = 0,
   pub readonly role: Role = :follower,
@@ -40,7 +39,7 @@ pub type Core {
   // The candidates that have reset the timer since this copy last stood or heard from a leader.
   awaited: List<NodeId> = [],
 }
-  claim @commit <= @log.size, @votes.size == @config.cluster_size
+  claim @log.base() <= @commit <= @log.end(), @votes.size == @config.cluster_size
   claim @role is :follower or (@term >= 1 and @vote == @config.id)
   claim if @vote is some(candidate) { candidate < @config.cluster_size }
   claim if @pre_votes.size > 0 {
@@ -50,23 +49,25 @@ pub type Core {
       and @term < last_term
   }
   claim if @role is :leader {
-    @progress.size == @config.cluster_size
-      and every progress in @progress { progress.matched <= progress.sent <= @log.size }
+    @progress.size == @config.cluster_size and every progress in @progress {
+      max(progress.matched, @log.base()) <= progress.sent <= @log.end()
+    }
   }
 
 // What the rules decided about one event.
 pub data Decision {
-  // The log's first `keep` entries are as they were, and any after those are new.
+  // The log's entries up to this index are as they were, and any after it are new.
   keep: Index,
   // A copy sends its own vote and acknowledgments to itself, so that they wait for the disk as any
   // others do.
   messages: List<Message>,
 }
 
-pub fn Core.new(config: Config, term: Term, vote: NodeId?, take log: List<Entry>) -> Core {
+pub fn Core.new(config: Config, term: Term, vote: NodeId?, take log: Log) -> Core {
   proved require if vote is some(candidate) { candidate < config.cluster_size }
 
-  Core { config, term, vote, log, votes: List.filled(config.cluster_size, false) }
+  commit = log.base()
+  Core { config, term, vote, log, commit, votes: List.filled(config.cluster_size, false) }
 }
 
 pub fn Core.tick(edit self, random: u32) -> Decision {
@@ -74,13 +75,13 @@ pub fn Core.tick(edit self, random: u32) -> Decision {
   claim is_step(old self, none, self), adds_no_command(old self, self)
   claim is_kept(old @log, @log, result.keep), may_send_all(self, result.messages)
   claim are_proper(old self, none, self, result), acknowledges_self(old self, none, self, result)
-  claim counts_tick(old self, own_matched(old self) < old @log.size, self)
-  claim starts_term_fairly(old self, none, self), @vote == old @vote, result.keep == @log.size
+  claim counts_tick(old self, own_matched(old self) < old @log.end(), self)
+  claim starts_term_fairly(old self, none, self), @vote == old @vote, result.keep == @log.end()
 
   // No copy goes on leading after two election timeouts without a majority.
   claim if @role is :leader { @has_heard_majority(2 * Int(@config.election_ticks)) }
 
-  keep = @log.size
+  keep = @log.end()
   Decision {
     keep,
     messages: if @role is :leader { @tick_leader() } else { @tick_election(random) },
@@ -93,9 +94,9 @@ pub fn Core.propose(edit self, commands: [List<u8>]) -> Decision {
   claim is_kept(old @log, @log, result.keep), may_send_all(self, result.messages)
   claim are_proper(old self, none, self, result), acknowledges_self(old self, none, self, result)
   claim counts_contact(old self, none, self), starts_term_fairly(old self, none, self)
-  claim @log == old @log + commands.map(command => Entry { term: @term, command })
+  claim @log.entries == old @log.entries + commands.map(command => Entry { term: @term, command })
 
-  keep = @log.size
+  keep = @log.end()
   if commands.is_empty() { return Decision { keep, messages: [] } }
 
   entries = commands.map(command => Entry { term: @term, command })
@@ -113,10 +114,10 @@ pub fn Core.receive(edit self, message: Message) -> Decision {
   claim counts_contact(old self, sender_in_term(message, old @term), self)
   claim follows_term(old self, message, self), starts_term_fairly(old self, message, self)
   claim if message.body is :request_pre_vote(_) {
-    identical(self, old self) and result.keep == @log.size
+    identical(self, old self) and result.keep == @log.end()
   }
 
-  keep = @log.size
+  keep = @log.end()
   if @ignores(message) { return Decision { keep, messages: [] } }
 
   // A yes may come from a copy whose term is behind.

@@ -32,7 +32,7 @@ fn Core.ask(edit self, random: u32) -> List<Message> {
   // The round isn't saved, so chance has to keep it from those before a restart.
   @round = @round +% (u64(random) + 1)
 
-  request = PreVoteRequest { round: @round, last: last_position(@log) }
+  request = PreVoteRequest { round: @round, last: @log.last_position() }
   var messages = List<Message>()
   for peer in 0..@config.cluster_size {
     if peer != @config.id { messages.push(@message_to(peer, :request_pre_vote(request))) }
@@ -42,7 +42,7 @@ fn Core.ask(edit self, random: u32) -> List<Message> {
 }
 
 fn Core.consider_pre_vote(self, asker: NodeId, request: PreVoteRequest) -> List<Message> {
-  if @has_working_leader() or request.last.is_behind(last_position(@log)) { return [] }
+  if @has_working_leader() or request.last.is_behind(@log.last_position()) { return [] }
   [@message_to(asker, :pre_vote(request.round))]
 }
 
@@ -65,7 +65,7 @@ fn Core.stand(edit self) -> List<Message> {
   @restart_wait()
   @awaited.clear()
 
-  last = last_position(@log)
+  last = @log.last_position()
   List.filled_by(@config.cluster_size, to => {
     @message_to(to, if to == @config.id { :vote(last) } else { :request_vote(last) })
   })
@@ -86,7 +86,7 @@ fn Core.has_working_leader(self) -> Bool {
 fn Core.consider_vote(edit self, candidate: NodeId, candidate_last: Position) -> List<Message> {
   proved require candidate < @config.cluster_size
 
-  last = last_position(@log)
+  last = @log.last_position()
   if @vote is some(chosen) and chosen != candidate { return [] }
   if candidate_last.is_behind(last) { return [] }
 
@@ -104,7 +104,7 @@ fn Core.consider_vote(edit self, candidate: NodeId, candidate_last: Position) ->
 fn Core.count_vote(edit self, voter: NodeId, voter_last: Position) -> List<Message> {
   proved require voter < @config.cluster_size
 
-  if @role is not :candidate or last_position(@log).is_behind(voter_last) { return [] }
+  if @role is not :candidate or @log.last_position().is_behind(voter_last) { return [] }
 
   @votes[voter] = true
   if @has_won() { @take_office() } else { [] }
@@ -121,7 +121,7 @@ fn Core.take_office(edit self) -> List<Message> {
 
   @role = :leader
   @leader = @config.id
-  progress = Progress { matched: 0, sent: @log.size, is_probing: true }
+  progress = Progress { matched: 0, sent: @log.end(), is_probing: true }
   @progress = List.filled(@config.cluster_size, progress)
 
   // Entries of earlier terms can only be committed along with one of this term.

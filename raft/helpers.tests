@@ -2,16 +2,23 @@
 
 import ./config { ClusterSize, Config, NodeId }
 import ./core { Core }
-import ./log { Entry, Index, Position, Term }
+import ./log { Entry, Index, Log, Position, Snapshot, Term }
 import ./message { Append, Body, Message }
 
 pub fn log_of(terms: [Term]) -> List<Entry> { terms.map(term => Entry { term, command: none }) }
 
 pub fn at(index: Index, term: Term) -> Position { Position { index, term } }
 
+pub fn snapshot(last: Position) -> Snapshot { Snapshot { last, state: copy "{last.index}".bytes } }
+
+// Returns a log with a snapshot at `last`, and then entries of these terms.
+pub fn log_after(last: Position, terms: [Term]) -> Log {
+  Log { snapshot: snapshot(last), entries: log_of(terms) }
+}
+
 // Returns copy 0, as a follower whose log has entries of these terms.
 pub fn follower(term: Term, terms: [Term], cluster_size: ClusterSize = 3) -> Core {
-  Core.new(Config { id: 0, cluster_size }, term, none, log_of(terms))
+  Core.new(Config { id: 0, cluster_size }, term, none, Log { entries: log_of(terms) })
 }
 
 pub fn from(sender: NodeId, term: Term, take body: Body) -> Message {
@@ -48,7 +55,7 @@ pub fn leader(
   heartbeat_ticks: u32 = 1,
 ) -> Core {
   config = Config { id: 0, cluster_size: 3, max_in_flight, heartbeat_ticks }
-  var core = Core.new(config, term - 1, none, log_of(terms))
+  var core = Core.new(config, term - 1, none, Log { entries: log_of(terms) })
   _ = stand(edit core)
   for voter in [0, 1] { _ = core.receive(from(voter, term, :vote(at(0, 0)))) }
   core

@@ -1,4 +1,4 @@
-// Log entries, and the questions that Raft asks about a list of them.
+// A copy's log, and the questions that Raft asks about it.
 
 // An election term. Terms start at 1, and 0 means "before any election".
 pub type Term = Size
@@ -7,6 +7,8 @@ pub const last_term = 1 << 56
 
 // A place in the log. The first entry is at 1, and 0 means "before the first entry".
 pub type Index = Size
+
+pub const last_index = 1 << 56
 
 pub data Entry {
   // The term of the leader that made this entry.
@@ -23,22 +25,59 @@ pub fn Position.is_behind(self, other: Position) -> Bool {
   @term < other.term or (@term == other.term and @index < other.index)
 }
 
-pub fn term_at(log: [Entry], index: Index) -> Term {
-  require index <= log.size
-
-  if index == 0 { 0 } else { log[index - 1].term }
+// Stands for the entries up to a committed position.
+pub data Snapshot {
+  last: Position,
+  // A host's state after applying those entries. The library never reads it.
+  state: List<u8>,
 }
 
-pub fn position_at(log: [Entry], index: Index) -> Position {
-  require index <= log.size
+// Stands for no entries.
+pub const no_snapshot = Snapshot { last: Position { index: 0, term: 0 }, state: [] }
 
-  Position { index, term: term_at(log, index) }
+// A snapshot, and the entries after it. Dropping entries doesn't renumber the rest.
+pub data Log { snapshot: Snapshot = no_snapshot, entries: List<Entry> = [] }
+  where snapshot.last.index + entries.size <= last_index
+
+// The entries up to here have been dropped.
+pub fn Log.base(self) -> Index { @snapshot.last.index }
+
+// The index of the last entry, even if it has been dropped.
+pub fn Log.end(self) -> Index { @snapshot.last.index + @entries.size }
+
+pub fn Log.term_at(self, index: Index) -> Term {
+  require @base() <= index <= @end()
+
+  if index == @base() { @snapshot.last.term } else { @entries[index - @base() - 1].term }
 }
 
-pub fn last_position(log: [Entry]) -> Position { position_at(log, log.size) }
+pub fn Log.position_at(self, index: Index) -> Position {
+  require @base() <= index <= @end()
 
-pub fn has_position(log: [Entry], position: Position) -> Bool {
-  position.index <= log.size and term_at(log, position.index) == position.term
+  Position { index, term: @term_at(index) }
+}
+
+pub fn Log.last_position(self) -> Position { @position_at(@end()) }
+
+// This is false before the snapshot's position, where the terms are no longer known.
+pub fn Log.has_position(self, position: Position) -> Bool {
+  @base() <= position.index <= @end() and @term_at(position.index) == position.term
+}
+
+// The entries after the index `after`, up to and including `last`.
+pub fn Log.between(self, after: Index, last: Index) -> [Entry] {
+  require @base() <= after <= last <= @end()
+
+  @entries[after - @base()..last - @base()]
+}
+
+// Replaces whatever comes after the index `after`.
+pub fn Log.replace_after(edit self, after: Index, take entries: List<Entry>) {
+  require @base() <= after <= @end()
+
+  if after + entries.size > last_index { panic("the log has run out of positions") }
+  @entries.truncate(after - @base())
+  @entries.append(entries)
 }
 
 // True if the entries' terms never fall, and stay within these bounds.
@@ -48,20 +87,21 @@ pub fn are_terms_in_order(entries: [Entry], lowest: Term, highest: Term) -> Bool
   }
 }
 
-// Returns the last position at which `log` could agree with a log that has `other`. Terms never
-// fall along a log, so this skips whole terms, and a repair takes a round trip for each term that
-// differs instead of one for each entry.
-pub fn last_possible_match(log: [Entry], other: Position) -> Position {
-  candidates = log[..min(other.index, log.size)]
-  position_at(log, candidates.partition_point(entry => entry.term <= other.term))
+// Returns the last position at which this log could agree with one that has `other`, or the
+// snapshot's if that's later. Terms never fall along a log, so this skips whole terms, and a repair
+// takes a round trip for each term that differs instead of one for each entry.
+pub fn Log.last_possible_match(self, other: Position) -> Position {
+  candidates = @between(@base(), other.index.clamp(@base(), @end()))
+  @position_at(@base() + candidates.partition_point(entry => entry.term <= other.term))
 }
 
 // Counts how many of `entries`, which belong just after the index `after`, the log already has.
-pub fn count_present(log: [Entry], after: Index, entries: [Entry]) -> Size {
-  require after <= log.size
+pub fn Log.count_present(self, after: Index, entries: [Entry]) -> Size {
+  require @base() <= after <= @end()
 
+  start = after - @base()
   for at, entry in entries {
-    if after + at == log.size or log[after + at].term != entry.term { return at }
+    if start + at == @entries.size or @entries[start + at].term != entry.term { return at }
   }
 
   entries.size

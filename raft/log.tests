@@ -1,4 +1,4 @@
-import ./helpers { at, log_of }
+import ./helpers { at, log_after, log_of }
 
 test "a later term is more up to date than a longer log" {
   expect at(9, 1).is_behind(at(2, 2))
@@ -8,26 +8,42 @@ test "a later term is more up to date than a longer log" {
 }
 
 test "a log has a position if both the index and the term agree" {
-  log = log_of([1, 1, 3])
-  expect last_position(log) == at(3, 3) and last_position([]) == at(0, 0)
-  expect has_position(log, at(0, 0)) and has_position(log, at(2, 1))
-  expect not has_position(log, at(3, 2)) and not has_position(log, at(4, 3))
+  log = Log { entries: log_of([1, 1, 3]) }
+  expect log.last_position() == at(3, 3) and Log {}.last_position() == at(0, 0)
+  expect log.has_position(at(0, 0)) and log.has_position(at(2, 1))
+  expect not log.has_position(at(3, 2)) and not log.has_position(at(4, 3))
 }
 
 type SmallTerm = Term where 1 <= it <= 4
 
 test "the last possible match is what a walk back finds" (terms: List<SmallTerm>, index: u8) {
-  log = log_of(terms.sorted().map(term => Term(term)))
+  log = Log { entries: log_of(terms.sorted().map(term => Term(term))) }
   other = at(index, each(0..6))
-  var expected = min(other.index, log.size)
-  while expected > 0 and log[expected - 1].term > other.term { expected -= 1 }
-  expect last_possible_match(log, other) == position_at(log, expected)
+  var expected = min(other.index, log.end())
+  while expected > 0 and log.entries[expected - 1].term > other.term { expected -= 1 }
+  expect log.last_possible_match(other) == log.position_at(expected)
 }
 
 test "entries are present up to the first that differs or is past the end" {
-  log = log_of([1, 1, 2])
-  expect count_present(log, 0, log_of([1, 1])) == 2
-  expect count_present(log, 1, log_of([1, 3, 3])) == 1
-  expect count_present(log, 2, log_of([2, 2])) == 1
-  expect count_present(log, 3, []) == 0
+  log = Log { entries: log_of([1, 1, 2]) }
+  expect log.count_present(0, log_of([1, 1])) == 2
+  expect log.count_present(1, log_of([1, 3, 3])) == 1
+  expect log.count_present(2, log_of([2, 2])) == 1
+  expect log.count_present(3, []) == 0
+}
+
+test "positions keep their numbers after a snapshot" {
+  var log = log_after(at(5, 2), [2, 3])
+  expect log.last_position() == at(7, 3) and log_after(at(5, 2), []).last_position() == at(5, 2)
+  expect log.has_position(at(5, 2)) and log.has_position(at(6, 2))
+  expect not log.has_position(each(at(4, 2), at(5, 1), at(8, 3)))
+  expect log.between(6, 7) == log_of([3]) and log.count_present(5, log_of([2, 4])) == 1
+  log.replace_after(6, log_of([4, 4]))
+  expect log == log_after(at(5, 2), [2, 4, 4])
+}
+
+test "the search for a match stops at the snapshot" {
+  log = log_after(at(5, 2), [2, 3])
+  expect log.last_possible_match(at(9, 2)) == at(6, 2)
+  expect log.last_possible_match(each(at(9, 1), at(3, 2))) == at(5, 2)
 }

@@ -1,7 +1,7 @@
 // What the copies say to each other.
 
 import ./config { NodeId }
-import ./log { Entry, Index, Position, Term, are_terms_in_order }
+import ./log { Entry, Index, Position, Term, are_terms_in_order, last_index }
 
 // A message may be lost, delayed, reordered or repeated, but not altered.
 pub data Message {
@@ -60,7 +60,7 @@ pub data Append {
   entries: List<Entry>,
   // The leader's log is committed up to here.
   commit: Index,
-}
+} where previous.index + entries.size <= last_index
 
 pub data Rejection {
   // The index of the append's `previous`.

@@ -3,10 +3,11 @@
 
 import ./config { NodeId }
 import ./core { Core, Decision }
-import ./log { Entry, Index, Term }
+import ./log { Entry, Index, Log, Term }
 import ./message { Message }
 import ./promises {
-  applied_indexes, applies_in_order, count_saves, is_released, saves_changes, waits_for_disk,
+  applied_indexes, applies_in_order, count_saves, is_committed_in, is_released, saves_changes,
+  waits_for_disk,
 }
 import ./steps { is_kept, may_send_all }
 import ./storage { Save, Saved }
@@ -90,9 +91,10 @@ pub fn Outbox.new(saved: Saved, applied: Index) -> Outbox {
 
 // Returns the instructions that carry out a decision which `core` has just made.
 pub fn Outbox.carry_out(edit self, core: Core, take decision: Decision) -> List<Instruction> {
-  proved require decision.keep <= core.log.size, may_send_all(core, decision.messages)
+  proved require core.log.base() <= decision.keep <= core.log.end(),
+    may_send_all(core, decision.messages)
   claim @confirmed == old @confirmed
-  claim every old_log: List<Entry> {
+  claim every old_log: Log {
     if is_kept(old_log, core.log, decision.keep) {
       saves_changes(old_log, old self, core, self, result)
     }
@@ -103,7 +105,7 @@ pub fn Outbox.carry_out(edit self, core: Core, take decision: Decision) -> List<
 
   // A save is asked for only if something has changed.
   claim (@issued == old @issued)
-    == (core.term == old @term and core.vote == old @vote and decision.keep == core.log.size)
+    == (core.term == old @term and core.vote == old @vote and decision.keep == core.log.end())
 
   // Nothing that has to wait is dropped, except for another message that will do for it.
   claim every held in (old @held).items() { @has_cover(held) }
@@ -122,7 +124,7 @@ pub fn Outbox.carry_out(edit self, core: Core, take decision: Decision) -> List<
     if instruction is :send(message) {
       decision.messages.has(message)
         and (message.body is :append(_)
-          or (core.term == old @term and decision.keep == core.log.size))
+          or (core.term == old @term and decision.keep == core.log.end()))
     }
   }
 
@@ -134,15 +136,15 @@ pub fn Outbox.carry_out(edit self, core: Core, take decision: Decision) -> List<
 }
 
 fn Outbox.save_changes(edit self, core: Core, keep: Index, edit instructions: List<Instruction>) {
-  proved require keep <= core.log.size
+  proved require core.log.base() <= keep <= core.log.end()
 
-  if core.term == @term and core.vote == @vote and keep == core.log.size { return }
+  if core.term == @term and core.vote == @vote and keep == core.log.end() { return }
 
   @issued += 1
   @term = core.term
   @vote = core.vote
-  save = Save { number: @issued, term: @term, vote: @vote, keep, entries: copy core.log[keep..] }
-  instructions.push(:save(save))
+  entries = copy core.log.between(keep, core.log.end())
+  instructions.push(:save(Save { number: @issued, term: @term, vote: @vote, keep, entries }))
 }
 
 fn Outbox.send_or_hold(
@@ -206,13 +208,12 @@ fn Outbox.apply_committed(edit self, core: Core, edit instructions: List<Instruc
     == applied_indexes(old instructions) + range_list(old @applied + 1, @applied + 1)
   claim every instruction in instructions {
     (old instructions).has(instruction)
-      or (instruction is :apply(committed)
-        and 1 <= committed.index <= core.commit
-        and core.log[committed.index - 1] == committed.entry)
+      or (instruction is :apply(committed) and is_committed_in(core, committed))
   }
 
   while @applied < core.commit {
-    instructions.push(:apply(Committed { index: @applied + 1, entry: core.log[@applied] }))
+    entry = core.log.entries[@applied - core.log.base()]
+    instructions.push(:apply(Committed { index: @applied + 1, entry }))
     @applied += 1
   }
 }

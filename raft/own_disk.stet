@@ -4,6 +4,7 @@
 import ./core { Core, Decision }
 import ./message { Message }
 import ./outbox { Outbox }
+import ./positions { size_of }
 
 pub spec fn is_own(message: Message) -> Bool { message.to == message.from }
 
@@ -30,14 +31,14 @@ pub spec fn awaits_own_vote(core: Core, outbox: Outbox) -> Bool {
 
 // Each of a leader's saves has an acknowledgment waiting, and only the last is for its whole log.
 pub spec fn awaits_own_entries(core: Core, outbox: Outbox) -> Bool {
-  (own_matched(core) < core.log.size) == (outbox.confirmed < outbox.issued)
+  (own_matched(core) < size_of(core.log)) == (outbox.confirmed < outbox.issued)
     and (every save in outbox.confirmed + 1..=outbox.issued { has_own_message(outbox, save) })
     and every held in outbox.held.items() {
       if is_own(held.message) {
         held.message.term == core.term
           and held.message.body is :accepted(position)
-          and position.index <= core.log.size
-          and (position.index == core.log.size) == (held.save == outbox.issued)
+          and position.index <= size_of(core.log)
+          and (position.index == size_of(core.log)) == (held.save == outbox.issued)
       }
     }
 }
@@ -55,18 +56,19 @@ pub spec fn acknowledges_self(
   decision: Decision,
 ) -> Bool {
   if after.role is :follower { return true }
-  if after.role is :candidate { return decision.keep == after.log.size }
+  if after.role is :candidate { return decision.keep == size_of(after.log) }
 
-  decision.keep == before.log.size
-    and (after.log.size == before.log.size or decision.messages.any(message => is_own(message)))
+  decision.keep == size_of(before.log)
+    and (size_of(after.log) == size_of(before.log)
+      or decision.messages.any(message => is_own(message)))
     and (every message in decision.messages {
       if is_own(message) {
-        message.body is :accepted(position) and position.index == after.log.size
+        message.body is :accepted(position) and position.index == size_of(after.log)
       }
     })
     and if before.role is :leader {
       own_matched(after) == max(own_matched(before), own_index(heard, before))
-        and (heard is none or after.log.size == before.log.size)
+        and (heard is none or size_of(after.log) == size_of(before.log))
     }
 }
 

@@ -1,9 +1,10 @@
 // What the instructions of one call are proved to be, given the copy before and after it.
 
 import ./core { Core }
-import ./log { Entry }
+import ./log { Log }
 import ./message { Message }
-import ./outbox { Held, Instruction, Outbox }
+import ./outbox { Committed, Held, Instruction, Outbox }
+import ./positions { base_of, entry_at }
 import ./steps { is_proper, may_send }
 
 pub spec fn count_saves(instructions: [Instruction]) -> Int {
@@ -20,7 +21,7 @@ pub spec fn applied_indexes(instructions: [Instruction]) -> [Int] {
 
 // Any change to the term, the vote or the log is in one save, which has the next number.
 pub spec fn saves_changes(
-  old_log: [Entry],
+  old_log: Log,
   before: Outbox,
   core: Core,
   after: Outbox,
@@ -39,8 +40,8 @@ pub spec fn saves_changes(
         save.number == after.issued
           and save.term == core.term
           and save.vote == core.vote
-          and save.keep <= old_log.size
-          and core.log == old_log[..save.keep] + save.entries
+          and save.keep <= old_log.entries.size
+          and core.log.entries == old_log.entries[..save.keep] + save.entries
       }
     }
 }
@@ -105,8 +106,11 @@ pub spec fn applies_in_order(
   after.applied == max(before.applied, core.commit)
     and applied_indexes(instructions) == range_list(before.applied + 1, after.applied + 1)
     and every instruction in instructions {
-      if instruction is :apply(committed) {
-        1 <= committed.index <= core.commit and core.log[committed.index - 1] == committed.entry
-      }
+      if instruction is :apply(committed) { is_committed_in(core, committed) }
     }
+}
+
+pub spec fn is_committed_in(core: Core, committed: Committed) -> Bool {
+  base_of(core.log) < committed.index <= core.commit
+    and entry_at(core.log, committed.index) == committed.entry
 }

@@ -18,9 +18,9 @@ pub data Progress {
 fn Core.add_entries(edit self, take entries: List<Entry>) -> List<Message> {
   proved require @role is :leader
 
-  @log.append(entries)
+  @log.replace_after(@log.end(), entries)
 
-  var messages: List<Message> = [@message_to(@config.id, :accepted(last_position(@log)))]
+  var messages: List<Message> = [@message_to(@config.id, :accepted(@log.last_position()))]
   for peer in 0..@config.cluster_size {
     if @has_more_for(peer) { messages.push(@next_append(peer)) }
   }
@@ -48,7 +48,7 @@ fn Core.send_limit(self, peer: NodeId) -> Index {
 
   progress = @progress[peer]
   if progress.is_probing { return progress.sent }
-  max(progress.sent, min(@log.size, progress.matched + Int(@config.max_in_flight)))
+  max(progress.sent, min(@log.end(), progress.matched + Int(@config.max_in_flight)))
 }
 
 fn Core.has_more_for(self, peer: NodeId) -> Bool {
@@ -64,8 +64,12 @@ fn Core.next_append(edit self, peer: NodeId) -> Message {
   end = @send_limit(peer)
   @progress[peer].sent = end
 
-  previous = position_at(@log, start)
-  @message_to(peer, :append(Append { previous, entries: copy @log[start..end], commit: @commit }))
+  previous = @log.position_at(start)
+  @message_to(peer, :append(Append {
+    previous,
+    entries: copy @log.between(start, end),
+    commit: @commit,
+  }))
 }
 
 fn Core.follow(edit self, leader: NodeId, append: Append) -> Decision {
@@ -76,29 +80,28 @@ fn Core.follow(edit self, leader: NodeId, append: Append) -> Decision {
   @role = :follower
   @leader = leader
 
-  var keep = @log.size
-  if not has_position(@log, append.previous) {
-    hint = last_possible_match(@log, append.previous)
+  var keep = @log.end()
+  if not @log.has_position(append.previous) {
+    hint = @log.last_possible_match(append.previous)
     rejection = Rejection { index: append.previous.index, hint }
     return Decision { keep, messages: [@message_to(leader, :rejected(rejection))] }
   }
 
   // A late message may repeat entries that the log has, and mustn't cut off those after them.
-  present = count_present(@log, append.previous.index, append.entries)
+  present = @log.count_present(append.previous.index, append.entries)
   if present < append.entries.size {
     keep = append.previous.index + present
-    @log.truncate(keep)
-    @log.extend(append.entries[present..])
+    @log.replace_after(keep, copy append.entries[present..])
   }
 
   // Any entries past the message's end may still differ from the leader's.
-  end = position_at(@log, append.previous.index + append.entries.size)
+  end = @log.position_at(append.previous.index + append.entries.size)
   @commit = max(@commit, min(append.commit, end.index))
   Decision { keep, messages: [@message_to(leader, :accepted(end))] }
 }
 
 fn Core.note_accepted(edit self, peer: NodeId, position: Position) -> List<Message> {
-  proved require peer < @config.cluster_size, @role is not :leader or position.index <= @log.size
+  proved require peer < @config.cluster_size, @role is not :leader or position.index <= @log.end()
 
   if @role is not :leader { return [] }
 
@@ -125,9 +128,9 @@ fn Core.advance_commit(edit self) {
 // An entry of an earlier term could still be replaced, however many copies have it (figure 8 of the
 // Raft paper).
 fn Core.can_commit(self, index: Index) -> Bool {
-  proved require index <= @log.size
+  proved require @log.base() <= index <= @log.end()
 
-  term_at(@log, index) == @term
+  @log.term_at(index) == @term
     and @config.is_majority(@progress.count(progress => progress.matched >= index))
 }
 
@@ -141,7 +144,7 @@ fn Core.note_rejected(edit self, peer: NodeId, rejection: Rejection) -> List<Mes
   if rejection.index <= progress.matched { return [] }
   if progress.is_probing and rejection.index != progress.sent { return [] }
 
-  progress.sent = max(progress.matched, last_possible_match(@log, rejection.hint).index)
+  progress.sent = max(progress.matched, @log.last_possible_match(rejection.hint).index)
   progress.is_probing = true
   [@next_append(peer)]
 }

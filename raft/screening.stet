@@ -12,15 +12,15 @@ pub fn Core.is_contradicted_by(self, message: Message) -> Bool {
   is_own_reign = @role is :leader and message.term == @term
   match message.body {
     :append(append) => is_own_reign or (message.term >= @term and @would_undo_commit(append))
-    :accepted(position) => is_own_reign and not has_position(@log, position)
+    :accepted(position) => is_own_reign and not @log.has_position(position)
     :request_vote(_) | :vote(_) | :rejected(_) | :outdated => false
     :request_pre_vote(_) | :pre_vote(_) => false
   }
 }
 
 fn Core.would_undo_commit(self, append: Append) -> Bool {
-  if not has_position(@log, append.previous) { return append.previous.index <= @commit }
+  if not @log.has_position(append.previous) { return append.previous.index <= @commit }
 
-  present = count_present(@log, append.previous.index, append.entries)
+  present = @log.count_present(append.previous.index, append.entries)
   present < append.entries.size and append.previous.index + present < @commit
 }

@@ -4,26 +4,10 @@
 import ./asking { is_yes_deserved }
 import ./config { NodeId }
 import ./core { Core, Decision }
-import ./log { Entry, Position, Term }
+import ./log { Log, Term }
 import ./message { Append, Message }
-
-// True if both logs have at least `count` entries, and those are the same.
-pub spec fn agree(a: [Entry], b: [Entry], count: Int) -> Bool {
-  0 <= count <= a.size and count <= b.size and every at in 0..count { a[at] == b[at] }
-}
-
-// The term of the entry at `index`, or 0 if there's none.
-pub spec fn term_of(log: [Entry], index: Int) -> Int {
-  if 1 <= index <= log.size { log[index - 1].term } else { 0 }
-}
-
-pub spec fn includes(log: [Entry], position: Position) -> Bool {
-  position.index <= log.size and term_of(log, position.index) == position.term
-}
-
-// True if a log that ends at `index` with an entry of `term` is no more up to date than `log`.
-pub spec fn is_up_to_date(log: [Entry], index: Int, term: Int) -> Bool {
-  term < term_of(log, log.size) or (term == term_of(log, log.size) and index <= log.size)
+import ./positions {
+  base_of, ends_at, entry_at, holds, is_as_recent, keeps, may_hold, size_of, term_in,
 }
 
 pub spec fn is_step(before: Core, heard: Message?, after: Core) -> Bool {
@@ -42,8 +26,11 @@ pub spec fn is_vote_kept(term: Term, vote: NodeId?, new_term: Term, new_vote: No
 // A leader only adds to its log, and a follower's changes only as its leader says.
 pub spec fn is_log_step(before: Core, heard: Message?, after: Core) -> Bool {
   if after.role is :leader {
-    agree(before.log, after.log, before.log.size)
-      and every at in before.log.size..after.log.size { after.log[at].term == after.term }
+    after.log.snapshot == before.log.snapshot
+      and keeps(before.log, after.log, size_of(before.log))
+      and every index in size_of(before.log) + 1..=size_of(after.log) {
+        entry_at(after.log, index).term == after.term
+      }
   } else {
     after.log == before.log
       or (after.role is :follower
@@ -57,20 +44,24 @@ pub spec fn is_log_step(before: Core, heard: Message?, after: Core) -> Bool {
 // Only a proposal gives a leader's log a command.
 pub spec fn adds_no_command(before: Core, after: Core) -> Bool {
   after.role is not :leader
-    or every at in before.log.size..after.log.size { after.log[at].command is none }
+    or every index in max(size_of(before.log), base_of(after.log)) + 1..=size_of(after.log) {
+      entry_at(after.log, index).command is none
+    }
 }
 
 // The log now ends with the append's entries, and wasn't merely cut short.
-pub spec fn is_repaired(before: [Entry], append: Append, after: [Entry]) -> Bool {
-  start = append.previous.index
-  includes(before, append.previous)
-    and agree(before, after, start)
-    and after.size == start + append.entries.size
-    and not agree(before, after, after.size)
-    and every at in start..after.size {
-      after[at].term == append.entries[at - start].term
-        and (after[at] == append.entries[at - start]
-          or (at < before.size and after[at] == before[at]))
+pub spec fn is_repaired(before: Log, append: Append, after: Log) -> Bool {
+  start = max(append.previous.index, base_of(before))
+  may_hold(before, append.previous)
+    and after.snapshot == before.snapshot
+    and keeps(before, after, start)
+    and size_of(after) == end_of(append)
+    and not keeps(before, after, size_of(after))
+    and every index in start + 1..=size_of(after) {
+      entry = entry_at(after, index)
+      sent = append.entries[index - append.previous.index - 1]
+      entry.term == sent.term
+        and (entry == sent or (index <= size_of(before) and entry == entry_at(before, index)))
     }
 }
 
@@ -103,7 +94,7 @@ pub spec fn are_votes_earned(before: Core, heard: Message?, after: Core) -> Bool
         and message.from == voter
         and message.term == after.term
         and message.body is :vote(last)
-        and is_up_to_date(before.log, last.index, last.term))
+        and is_as_recent(before.log, last))
   }
 }
 
@@ -111,7 +102,7 @@ pub spec fn is_fair_win(before: Core, heard: Message?, after: Core) -> Bool {
   are_votes_earned(before, heard, after)
     and after.votes.get(after.config.id) == true
     and 2 * after.votes.count(is_granted => is_granted) > after.config.cluster_size
-    and after.log.size > before.log.size
+    and size_of(after.log) > size_of(before.log)
     and every progress in after.progress { progress.matched == 0 }
 }
 
@@ -124,20 +115,20 @@ pub spec fn is_progress_earned(before: Core, heard: Message?, after: Core) -> Bo
         and message.term == after.term
         and message.body is :accepted(position)
         and position.index == progress.matched
-        and includes(after.log, position))
+        and may_hold(after.log, position))
   }
 }
 
 // What's committed stays as it is. A leader commits an entry of its own term that a majority has,
 // and a follower commits what its leader has committed and it's known to share.
 pub spec fn is_commit_step(before: Core, heard: Message?, after: Core) -> Bool {
-  if not agree(before.log, after.log, before.commit) or after.commit < before.commit {
+  if not keeps(before.log, after.log, before.commit) or after.commit < before.commit {
     return false
   }
 
   if after.commit == before.commit { return true }
   if after.role is :leader {
-    return term_of(after.log, after.commit) == after.term
+    return term_in(after.log, after.commit) == after.term
       and 2 * after.progress.count(progress => progress.matched >= after.commit)
         > after.config.cluster_size
   }
@@ -146,8 +137,8 @@ pub spec fn is_commit_step(before: Core, heard: Message?, after: Core) -> Bool {
     and message.term == after.term
     and message.body is :append(append)
     and after.commit <= append.commit
-    and after.commit <= end_of(append) <= after.log.size
-    and term_of(after.log, end_of(append)) == last_term_of(append)
+    and after.commit <= end_of(append) <= size_of(after.log)
+    and term_in(after.log, end_of(append)) == last_term_of(append)
 }
 
 pub spec fn end_of(append: Append) -> Int { append.previous.index + append.entries.size }
@@ -161,22 +152,24 @@ pub spec fn last_term_of(append: Append) -> Int {
 }
 
 // True if a copy with this term, vote and log is telling the truth when it sends the message.
-pub spec fn is_backed(message: Message, term: Term, vote: NodeId?, log: [Entry]) -> Bool {
+pub spec fn is_backed(message: Message, term: Term, vote: NodeId?, log: Log) -> Bool {
   message.term == term and match message.body {
     :request_vote(_) => vote == message.from
-    :vote(last) => vote == message.to and last.index == log.size and includes(log, last)
-    :accepted(position) => includes(log, position)
-    :request_pre_vote(request) => request.last.index == log.size and includes(log, request.last)
+    :vote(last) => vote == message.to and ends_at(log, last)
+    :accepted(position) => holds(log, position)
+    :request_pre_vote(request) => ends_at(log, request.last)
     :append(_) | :rejected(_) | :outdated | :pre_vote(_) => true
   }
 }
 
 // True if the append is a piece of the log.
-pub spec fn is_piece_of(append: Append, log: [Entry]) -> Bool {
+pub spec fn is_taken_from(append: Append, log: Log) -> Bool {
   start = append.previous.index
-  includes(log, append.previous)
-    and end_of(append) <= log.size
-    and every at in start..end_of(append) { log[at] == append.entries[at - start] }
+  holds(log, append.previous)
+    and end_of(append) <= size_of(log)
+    and every index in start + 1..=end_of(append) {
+      entry_at(log, index) == append.entries[index - start - 1]
+    }
 }
 
 pub spec fn may_send(core: Core, message: Message) -> Bool {
@@ -184,7 +177,7 @@ pub spec fn may_send(core: Core, message: Message) -> Bool {
     and is_backed(message, core.term, core.vote, core.log)
     and match message.body {
       :append(append) =>
-        core.role is :leader and is_piece_of(append, core.log) and append.commit == core.commit
+        core.role is :leader and is_taken_from(append, core.log) and append.commit == core.commit
       :accepted(_) => message.to != message.from or core.role is :leader
       :request_vote(_) | :vote(_) | :rejected(_) | :outdated => true
       :request_pre_vote(_) | :pre_vote(_) => true
@@ -226,11 +219,14 @@ pub spec fn are_proper(before: Core, heard: Message?, after: Core, decision: Dec
     is_proper(after, heard, message)
       and (message.to != message.from
         or after.term != before.term
-        or decision.keep < after.log.size)
+        or decision.keep < size_of(after.log))
   }
 }
 
-// True if the log has changed only after its first `keep` entries, and isn't merely shorter.
-pub spec fn is_kept(before: [Entry], after: [Entry], keep: Int) -> Bool {
-  agree(before, after, keep) and (keep < after.size or keep == before.size)
+// True if the log has changed only after the index `keep`, and isn't merely shorter.
+pub spec fn is_kept(before: Log, after: Log, keep: Int) -> Bool {
+  base_of(after) <= keep
+    and keeps(before, after, keep)
+    and after.snapshot == before.snapshot
+    and (keep < size_of(after) or keep == size_of(before))
 }

@@ -1,0 +1,53 @@
+// What claims say about a log's positions, without any of the code that finds them.
+
+import ./log { Entry, Log, Position }
+
+pub spec fn base_of(log: Log) -> Int { log.snapshot.last.index }
+
+// How many entries the log would have if none had been dropped.
+pub spec fn size_of(log: Log) -> Int { base_of(log) + log.entries.size }
+
+pub spec fn entry_at(log: Log, index: Int) -> Entry {
+  require base_of(log) < index <= size_of(log)
+
+  log.entries[index - base_of(log) - 1]
+}
+
+// The term at `index`, which is the snapshot's if there's no entry there.
+pub spec fn term_in(log: Log, index: Int) -> Int {
+  if base_of(log) < index <= size_of(log) {
+    entry_at(log, index).term
+  } else {
+    log.snapshot.last.term
+  }
+}
+
+pub spec fn last_term_in(log: Log) -> Int { term_in(log, size_of(log)) }
+
+pub spec fn holds(log: Log, position: Position) -> Bool {
+  base_of(log) <= position.index <= size_of(log) and term_in(log, position.index) == position.term
+}
+
+// True if the log has the position, or can no longer tell.
+pub spec fn may_hold(log: Log, position: Position) -> Bool {
+  position.index < base_of(log) or holds(log, position)
+}
+
+pub spec fn ends_at(log: Log, last: Position) -> Bool {
+  last.index == size_of(log) and last.term == last_term_in(log)
+}
+
+// True if a log that ends at `last` is no more up to date than `log`.
+pub spec fn is_as_recent(log: Log, last: Position) -> Bool {
+  last.term < last_term_in(log) or (last.term == last_term_in(log) and last.index <= size_of(log))
+}
+
+// True if each entry that `after` has up to the index `last` is as it was in `before`.
+pub spec fn keeps(before: Log, after: Log, last: Int) -> Bool {
+  base_of(before) <= base_of(after)
+    and last <= size_of(after)
+    and (last <= base_of(after) or last <= size_of(before))
+    and every index in base_of(after) + 1..=last {
+      entry_at(after, index) == entry_at(before, index)
+    }
+}
