@@ -164,9 +164,9 @@ export fn Node.tick(edit self, random: u32) -> List<Instruction> fails Problem {
   if @core.term == last_term { fail :out_of_terms }
 
   // A candidate's requests are still waiting for its disk, so asking again wouldn't help.
-  if @core.role is :candidate and @outbox.confirmed < @outbox.issued { return [] }
+  if @core.role is :candidate and not @core.votes[@core.config.id] { return [] }
 
-  decision = @core.tick(random)
+  decision = @core.tick(random, is_saving: @outbox.confirmed < @outbox.issued)
   @outbox.carry_out(@core, decision)
 }
 
@@ -246,6 +246,8 @@ export fn Node.confirm(edit self, number: Size) -> List<Instruction> fails Probl
   }
 
   if number > @outbox.issued { fail :unknown_save(number) }
+
+  if number > @outbox.confirmed { @core.hear_from_disk() }
 
   var instructions = List<Instruction>()
   if @outbox.release(number, edit instructions) is some(own) {

@@ -7,7 +7,7 @@ import ./config { Config, NodeId }
 import ./log { Entry, Index, Log, Position, Term, last_term }
 import ./message { Append, Body, Message, PreVoteRequest, Rejection }
 import ./office { counts_contact, counts_tick, follows_term, sender_in_term }
-import ./own_disk { acknowledges_self, own_matched }
+import ./own_disk { acknowledges_self }
 import ./steps {
   adds_no_command, are_proper, has_valid_term, is_kept, is_step, may_send, may_send_all,
 }
@@ -70,12 +70,13 @@ pub fn Core.new(config: Config, term: Term, vote: NodeId?, take log: Log) -> Cor
   Core { config, term, vote, log, commit, votes: List.filled(config.cluster_size, false) }
 }
 
-pub fn Core.tick(edit self, random: u32) -> Decision {
+// `is_saving` says that the copy has a save that the host hasn't confirmed.
+pub fn Core.tick(edit self, random: u32, is_saving: Bool = false) -> Decision {
   require @term < last_term
   claim is_step(old self, none, self), adds_no_command(old self, self)
   claim is_kept(old @log, @log, result.keep), may_send_all(self, result.messages)
   claim are_proper(old self, none, self, result), acknowledges_self(old self, none, self, result)
-  claim counts_tick(old self, own_matched(old self) < old @log.end(), self)
+  claim counts_tick(old self, is_saving, self)
   claim starts_term_fairly(old self, none, self), @vote == old @vote, result.keep == @log.end()
 
   // No copy goes on leading after two election timeouts without a majority.
@@ -84,7 +85,7 @@ pub fn Core.tick(edit self, random: u32) -> Decision {
   keep = @log.end()
   Decision {
     keep,
-    messages: if @role is :leader { @tick_leader() } else { @tick_election(random) },
+    messages: if @role is :leader { @tick_leader(is_saving) } else { @tick_election(random) },
   }
 }
 
