@@ -7,17 +7,17 @@ must only panic explicitly
 import ./raft/asking { starts_term_fairly }
 import ./raft/config { Config, NodeId }
 import ./raft/core { Core, Decision, Role }
-import ./raft/log { Entry, Index, Log, Position, Term, last_term }
+import ./raft/log { Entry, Index, Position, Term, last_term }
 import ./raft/message { Message }
 import ./raft/office { counts_contact, counts_tick, follows_term, sender_in_term }
 import ./raft/outbox { Instruction, Outbox }
 import ./raft/own_disk { tracks_disk }
-import ./raft/positions { may_hold, size_of }
+import ./raft/positions { base_of, may_hold, size_of }
 import ./raft/promises {
   applies_in_order, is_released, saves_changes, speaks_properly, waits_for_disk,
 }
-import ./raft/steps { adds_no_command, has_valid_term, is_step }
-import ./raft/storage { Saved }
+import ./raft/steps { adds_no_command, has_valid_term, is_compacted, is_step }
+import ./raft/storage { Saved, log_in }
 
 // Why a call was refused. A refused call changes nothing.
 pub type Problem =
@@ -25,10 +25,12 @@ pub type Problem =
   | not_leader(NodeId?)
   // The copy hasn't asked for a save with this number.
   | unknown_save(Size)
+  // Only what's committed can be compacted, and the copy doesn't know that this index is.
+  | uncommitted(Index)
   // The message isn't for this copy, or isn't from another copy in its cluster.
   | misaddressed
-  // The terms in the message or the saved state are out of order, or the saved vote is for a
-  // stranger.
+  // The terms in the message or the saved state are out of order, a snapshot is at index 0, or the
+  // saved vote is for a stranger.
   | malformed
   // The message would replace a committed entry, or shows a leader a rival in its term or an
   // acknowledgment of what it never wrote. A host has lost saved data, or two clusters are mixed.
@@ -42,6 +44,7 @@ Problem is Shown {
       :not_leader(some(leader)) => "the leader is copy {leader}"
       :not_leader(none) => "no leader is known yet"
       :unknown_save(number) => "save {number} hasn't been asked for"
+      :uncommitted(index) => "index {index} isn't known to be committed"
       :misaddressed => "the message isn't to this copy from one of its peers"
       :malformed => "no copy could have written this message or saved state"
       :contradiction => "the message contradicts this copy's log or its leadership"
@@ -60,6 +63,8 @@ pub data Status {
   last: Position,
   // The copy knows that the log is settled up to here.
   commit: Index,
+  // The index of the latest snapshot, or 0. The entries up to it have been dropped.
+  snapshot: Index,
 }
 
 // Where some commands were put. A new leader may still replace them, so a command has only taken
@@ -73,7 +78,12 @@ pub data Proposal {
 
 // One copy's part in the cluster.
 pub type Node { pub readonly core: Core, pub readonly outbox: Outbox }
-  claim @outbox.term == @core.term, @outbox.vote == @core.vote, @outbox.applied >= @core.commit
+  claim @outbox.term == @core.term, @outbox.vote == @core.vote, @outbox.base == base_of(@core.log)
+  // The host is only behind until a restarted copy has told it to restore.
+  claim @outbox.applied >= @core.commit
+    or (@core.role is :follower
+      and @core.commit == @outbox.base
+      and @outbox.confirmed == @outbox.issued)
   claim every held in @outbox.held.items() { is_own_word(@core, held.message) }
   claim tracks_disk(@core, @outbox)
   // A refused call changes nothing.
@@ -104,10 +114,10 @@ pub spec fn is_started_from(node: Node, config: Config, saved: Saved, applied: I
   core.config == config
     and core.role is :follower
     and core.pre_votes.size == 0
-    and core.commit == 0
+    and core.commit == base_of(core.log)
     and core.term == saved.term
     and core.vote == saved.vote
-    and core.log == Log { entries: saved.log }
+    and core.log == log_in(saved)
     and outbox.issued == saved.number
     and outbox.confirmed == saved.number
     and outbox.applied == applied
@@ -132,8 +142,9 @@ pub spec fn Node.accepts(self, message: Message) -> Bool {
 }
 
 // Starts a copy as a follower, from what's on its disk. `applied` is the last index that the host's
-// own state already includes, or 0 to have the whole log applied again. All of `saved` counts as
-// confirmed, so sync it first: after a crash, a file may show writes that aren't on the disk yet.
+// own state already includes, or 0 to have it built again from the snapshot and the entries. All of
+// `saved` counts as confirmed, so sync it first: after a crash, a file may show writes that aren't
+// on the disk yet.
 export fn Node.new(config: Config, take saved: Saved, applied: Index) -> Node fails Problem {
   claim succeeds == saved.is_well_formed(config)
   claim if succeeds { is_started_from(result, config, saved, applied) }
@@ -141,7 +152,7 @@ export fn Node.new(config: Config, take saved: Saved, applied: Index) -> Node fa
   if not saved.is_well_formed(config) { fail :malformed }
 
   outbox = Outbox.new(saved, applied)
-  Node { core: Core.new(config, saved.term, saved.vote, Log { entries: take saved.log }), outbox }
+  Node { core: Core.new(config, saved.term, saved.vote, saved.into_log()), outbox }
 }
 
 // Call this at a steady rate, with a fresh random number each time.
@@ -238,7 +249,14 @@ export fn Node.confirm(edit self, number: Size) -> List<Instruction> fails Probl
 
   claim adds_no_command(old @core, @core)
   claim if succeeds { @outbox.confirmed == max(old @outbox.confirmed, number) }
-  claim if succeeds { is_instructed(old self, none, self, result) }
+  claim if succeeds and number > old @outbox.confirmed {
+    is_instructed(old self, none, self, result)
+  }
+
+  claim if number <= old @outbox.confirmed {
+    succeeds and result.size == 0 and identical(self, old self)
+  }
+
   claim is_step(old @core, none, @core) or any held in old @outbox.held.items() {
     held.save <= @outbox.confirmed
       and held.message.to == @core.config.id
@@ -247,7 +265,9 @@ export fn Node.confirm(edit self, number: Size) -> List<Instruction> fails Probl
 
   if number > @outbox.issued { fail :unknown_save(number) }
 
-  if number > @outbox.confirmed { @core.hear_from_disk() }
+  if number <= @outbox.confirmed { return [] }
+
+  @core.hear_from_disk()
 
   var instructions = List<Instruction>()
   if @outbox.release(number, edit instructions) is some(own) {
@@ -258,6 +278,34 @@ export fn Node.confirm(edit self, number: Size) -> List<Instruction> fails Probl
   instructions
 }
 
+// Drops the entries up to `index`, from memory and by a save. `state` stands for the host's state
+// after applying just those. An index that's already been compacted does nothing.
+export fn Node.compact(edit self, index: Index, take state: List<u8>) -> List<Instruction>
+    fails Problem {
+  claim succeeds == (index <= old @core.commit)
+  claim if index <= base_of(old @core.log) {
+    succeeds and result.size == 0 and identical(self, old self)
+  }
+
+  claim if succeeds and index > base_of(old @core.log) {
+    is_compacted(old @core.log, @core.log)
+      and base_of(@core.log) == index
+      and @core.log.snapshot.state == state
+      and is_step(old @core, none, @core)
+      and is_instructed(old self, none, self, result)
+  }
+
+  claim @core.term == old @core.term, counts_contact(old @core, none, @core)
+  claim starts_term_fairly(old @core, none, @core), adds_no_command(old @core, @core)
+  claim @outbox.confirmed == old @outbox.confirmed
+
+  if index > @core.commit { fail :uncommitted(index) }
+  if index <= @core.log.base() { return [] }
+
+  decision = @core.compact(index, state)
+  @outbox.carry_out(@core, decision)
+}
+
 export fn Node.status(self) -> Status {
   Status {
     role: @core.role,
@@ -265,5 +313,6 @@ export fn Node.status(self) -> Status {
     leader: @core.leader,
     last: @core.log.last_position(),
     commit: @core.commit,
+    snapshot: @core.log.base(),
   }
 }

@@ -1,4 +1,4 @@
-import ./raft/helpers { append, at, from, log_of, to, yes }
+import ./raft/helpers { append, at, from, log_of, snapshot, to, yes }
 import ./raft/message { Body, PreVoteRequest, Rejection }
 import ./raft/outbox { Committed }
 import ./raft/storage { Save }
@@ -179,7 +179,8 @@ test "a restarted copy applies only what the host hasn't" {
 test "the status is of the log, and not of what the host has applied" {
   var node = start(Saved { number: 1, term: 1, log: log_of([1, 1]) }, applied: 2)
   _ = node.receive(from(2, 3, append(at(2, 1), [2], commit: 1)))
-  expect node.status() == Status { role: :follower, term: 3, leader: 2, last: at(3, 2), commit: 1 }
+  expect node.status()
+    == Status { role: :follower, term: 3, leader: 2, last: at(3, 2), commit: 1, snapshot: 0 }
 }
 
 fn expect_refusal(node: Node, message: Message, problem: Problem) {
@@ -315,4 +316,126 @@ test "a leader's status tells how many entries are uncommitted" {
   _ = node.confirm(3)
   _ = node.receive(from(1, 1, :accepted(at(2, 1))))
   expect node.status().last.index - node.status().commit == 2
+}
+
+// Compacts with the state that `snapshot` gives that index.
+fn compact(edit node: Node, index: Index) -> List<Instruction> {
+  node.compact(index, snapshot(at(index, 0)).state)
+}
+
+// Returns a copy that restarted with a snapshot at 5, in term 2, and entries of these terms.
+fn compacted(terms: [Term], applied: Index = 5) -> Node {
+  start(Saved { number: 1, term: 2, log: log_of(terms), snapshot: snapshot(at(5, 2)) }, applied)
+}
+
+test "compacting saves the snapshot, and doesn't write the later entries again" {
+  var node = start()
+  _ = node.receive(from(1, 2, append(at(0, 0), [1, 1, 2, 2], commit: 3)))
+  save = Save { number: 2, term: 2, vote: none, keep: 4, entries: [], snapshot: snapshot(at(2, 1)) }
+  expect compact(edit node, 2) == [:save(save)]
+  expect node.status() is Status { snapshot: 2, commit: 3, .. } and node.status().last == at(4, 2)
+  expect node.core.log.entries == log_of([2, 2])
+  expect node.receive(from(1, 2, append(at(4, 2), [2])))
+    is [:save(Save { keep: 4, snapshot: none, .. })]
+}
+
+test "compacting again does nothing, and compacting past the commit index is refused" {
+  before = compacted([2, 2], applied: each(0, 7))
+  var node = copy before
+  expect compact(edit node, each(0, 4, 5)) == []
+  expect compact(edit node, 6) fails :uncommitted(6)
+  expect node == before
+}
+
+test "a restarted copy tells its host to restore once, and only if it's behind the snapshot" {
+  applied = each(0..=6)
+  var node = compacted([2, 2], applied)
+  expect node.status() is Status { snapshot: 5, commit: 5, .. }
+  expect node.tick(0) == if applied < 5 { [:restore(snapshot(at(5, 2)))] } else { [] }
+  expect node.receive(from(1, 2, append(at(7, 2), [], commit: 7)))[1..]
+    == [apply(6, 2), apply(7, 2)][max(applied - 5, 0)..]
+}
+
+test "a restore comes before the entries after it, if a message comes before the first tick" {
+  var node = compacted([2], applied: 0)
+  expect node.receive(from(1, 2, append(at(6, 2), [], commit: 6)))[1..]
+    == [:restore(snapshot(at(5, 2))), apply(6, 2)]
+}
+
+test "a copy doesn't start from a snapshot that none could have saved" {
+  expect start(Saved {
+    term: 2,
+    snapshot: snapshot(each(at(0, 1), at(1, 0), at(1, 3))),
+  }) fails :malformed
+
+  expect start(Saved { term: 2, log: log_of([1]), snapshot: snapshot(at(1, 2)) }) fails :malformed
+}
+
+test "a copy with no entries votes and stands by its snapshot's position" {
+  var node = compacted([])
+  expect node.receive(from(1, 2, :request_vote(each(at(4, 2), at(9, 1))))) == []
+  _ = node.receive(from(1, 2, :request_vote(at(5, 2))))
+  expect node.confirm(2) == [:send(to(1, 2, :vote(at(5, 2))))]
+  _ = stand(edit node)
+  expect node.confirm(3)[0] == :send(to(1, 3, :request_vote(at(5, 2))))
+}
+
+test "an append that's all been dropped is answered with the snapshot's position" {
+  var node = compacted([2])
+  late = each(append(at(0, 0), []), append(at(1, 1), [1, 1]), append(at(3, 1), [2, 2]))
+  expect node.receive(from(1, 2, late)) == [:send(to(1, 2, :accepted(at(5, 2))))]
+  expect node.status().last == at(6, 2)
+}
+
+test "an append that starts among dropped entries gives the rest, if it agrees with the snapshot" {
+  var node = compacted([2])
+  expect_refusal(node, from(1, 3, append(at(3, 1), [1, 3, 3])), :contradiction)
+  expect node.receive(from(1, 3, append(at(3, 1), [1, 2, 2, 3])))
+    == [:save(Save { number: 2, term: 3, vote: none, keep: 6, entries: log_of([3]) })]
+  expect node.confirm(2) == [:send(to(1, 3, :accepted(at(7, 3))))]
+}
+
+// Returns the leader of term 1, which has committed three entries with copy 1.
+fn ahead() -> Node {
+  var node = elected()
+  _ = node.propose([[7], [8]])
+  _ = node.confirm(3)
+  _ = node.receive(from(1, 1, :accepted(at(3, 1))))
+  node
+}
+
+test "a leader that has compacted takes late acknowledgments, and goes on committing" {
+  var node = ahead()
+  _ = compact(edit node, 3)
+  expect node.receive(from(2, 1, :accepted(at(1, 1)))) == []
+  expect node.propose([[9]]).first == 4
+  _ = node.receive(from(1, 1, :accepted(at(4, 1))))
+  expect node.confirm(4) == []
+  expect node.confirm(5) is [:apply(Committed { index: 4, .. })]
+}
+
+test "a leader's disk is silent while it saves a snapshot, and is heard when it has" {
+  (confirms, role) = each((false, Role.follower), (true, Role.leader))
+  var node = ahead()
+  _ = compact(edit node, 2)
+  _ = compact(edit node, 3)
+  for tick in 0..20 {
+    if confirms and tick == 10 { _ = node.confirm(4) }
+    _ = node.receive(from(1, 1, :accepted(at(3, 1))))
+    _ = node.tick(0)
+  }
+
+  expect node.status().role == role
+}
+
+test "a candidate may win, or time out, while it's saving a snapshot" {
+  var node = start()
+  _ = node.receive(from(1, 1, append(at(0, 0), [1], commit: 1)))
+  _ = node.confirm(1)
+  _ = stand(edit node)
+  _ = compact(edit node, 1)
+  _ = node.confirm(2)
+  (wins, role) = each((true, Role.leader), (false, Role.follower))
+  _ = if wins { node.receive(from(1, 2, :vote(at(1, 1)))) } else { time_out(edit node) }
+  expect node.status().role == role
 }

@@ -166,7 +166,7 @@ fn record(instructions: [Instruction], edit sent: List<Message>, edit applied: L
   claim (old sent).is_prefix_of(sent), (old applied).is_prefix_of(applied)
   claim every instruction in instructions {
     match instruction {
-      :save(_) => true
+      :save(_) | :restore(_) => true
       :send(message) => sent.has(message)
       :apply(committed) => applied.has(committed)
     }
@@ -174,7 +174,7 @@ fn record(instructions: [Instruction], edit sent: List<Message>, edit applied: L
 
   for instruction in instructions {
     match instruction {
-      :save(_) => {}
+      :save(_) | :restore(_) => {}
       :send(message) => sent.push(message)
       :apply(committed) => applied.push(committed)
     }

@@ -62,7 +62,7 @@ pub spec fn Machine.may_hear(self, event: Event, heard: Message?) -> Bool {
 pub spec fn Machine.may_give(self, instruction: Instruction) -> Bool {
   core = @node.core
   match instruction {
-    :save(_) => true
+    :save(_) | :restore(_) => true
     :send(message) =>
       @has_saved(message) or (message.body is :append(_) and may_send(core, message))
     :apply(committed) => 1 <= committed.index <= core.commit

@@ -1,15 +1,16 @@
 // Raft's rules for one copy, as if its disk were instant.
 
-part contact, election, replication, screening
+part contact, election, replication, screening, snapshots
 
 import ./asking { starts_term_fairly }
 import ./config { Config, NodeId }
-import ./log { Entry, Index, Log, Position, Term, last_term }
+import ./log { Entry, Index, Log, Position, Snapshot, Term, last_term }
 import ./message { Append, Body, Message, PreVoteRequest, Rejection }
 import ./office { counts_contact, counts_tick, follows_term, sender_in_term }
 import ./own_disk { acknowledges_self }
 import ./steps {
-  adds_no_command, are_proper, has_valid_term, is_kept, is_step, may_send, may_send_all,
+  adds_no_command, are_proper, has_valid_term, is_compacted, is_kept, is_step, may_send,
+  may_send_all,
 }
 
 pub type Role = follower | candidate | leader
@@ -56,7 +57,7 @@ pub type Core {
 
 // What the rules decided about one event.
 pub data Decision {
-  // The log's entries up to this index are as they were, and any after it are new.
+  // Any entries that the log has up to this index are as they were, and any after it are new.
   keep: Index,
   // A copy sends its own vote and acknowledgments to itself, so that they wait for the disk as any
   // others do.
@@ -135,6 +136,8 @@ pub fn Core.receive(edit self, message: Message) -> Decision {
   match message.body {
     :request_vote(last) => Decision { keep, messages: @consider_vote(message.from, last) }
     :vote(last) => Decision { keep, messages: @count_vote(message.from, last) }
+    :append(append) if append.previous.index < @log.base() =>
+      @follow(message.from, append.past(@log.snapshot.last))
     :append(append) => @follow(message.from, append)
     :accepted(position) => Decision { keep, messages: @note_accepted(message.from, position) }
     :rejected(rejection) => Decision { keep, messages: @note_rejected(message.from, rejection) }

@@ -32,6 +32,11 @@ pub data Snapshot {
   state: List<u8>,
 }
 
+// True if a copy whose term is `term` could have this snapshot.
+pub fn Snapshot.is_well_formed(self, term: Term) -> Bool {
+  @last.index >= 1 and 1 <= @last.term <= term
+}
+
 // Stands for no entries.
 pub const no_snapshot = Snapshot { last: Position { index: 0, term: 0 }, state: [] }
 
@@ -78,6 +83,19 @@ pub fn Log.replace_after(edit self, after: Index, take entries: List<Entry>) {
   if after + entries.size > last_index { panic("the log has run out of positions") }
   @entries.truncate(after - @base())
   @entries.append(entries)
+}
+
+// Drops the entries that a later snapshot stands for. Those after it go too, unless they follow on
+// from it.
+pub fn Log.start_from(edit self, take snapshot: Snapshot) {
+  // A new list gives back the memory of a long log.
+  entries = if @has_position(snapshot.last) {
+    @entries.split_off(snapshot.last.index - @base())
+  } else {
+    []
+  }
+
+  self = Log { snapshot, entries }
 }
 
 // True if the entries' terms never fall, and stay within these bounds.

@@ -62,6 +62,19 @@ pub data Append {
   commit: Index,
 } where previous.index + entries.size <= last_index
 
+// Leaves out the entries up to `base`, which is where a follower's snapshot ends.
+pub fn Append.past(self, base: Position) -> Append {
+  require @previous.index < base.index
+
+  dropped = base.index - @previous.index
+  if dropped > @entries.size {
+    return Append { previous: base, entries: [], commit: @commit }
+  }
+
+  previous = Position { index: base.index, term: @entries[dropped - 1].term }
+  Append { previous, entries: copy @entries[dropped..], commit: @commit }
+}
+
 pub data Rejection {
   // The index of the append's `previous`.
   index: Index,

@@ -3,11 +3,11 @@
 
 import ./config { NodeId }
 import ./core { Core, Decision }
-import ./log { Entry, Index, Log, Term }
+import ./log { Entry, Index, Log, Snapshot, Term }
 import ./message { Message }
 import ./promises {
-  applied_indexes, applies_in_order, count_saves, is_committed_in, is_released, saves_changes,
-  waits_for_disk,
+  applied_indexes, applies_in_order, count_saves, is_committed_in, is_needed, is_released,
+  saves_changes, waits_for_disk,
 }
 import ./steps { is_kept, may_send_all }
 import ./storage { Save, Saved }
@@ -21,6 +21,9 @@ pub type Instruction =
   | send(Message)
   // Apply this entry's command, if it has one. It's settled, and comes next in the log.
   | apply(Committed)
+  // Replace your state with this snapshot's, since the entries that you need next have been
+  // dropped. Applying goes on from the position after it.
+  | restore(Snapshot)
 
 pub data Committed { index: Index, entry: Entry }
 
@@ -46,9 +49,10 @@ pub type Outbox {
   // The numbers of the last save that was asked for, and the last that was confirmed.
   pub readonly issued: Size,
   pub readonly confirmed: Size,
-  // The term and the vote in the last save that was asked for.
+  // The term, the vote and the snapshot's index, as of the last save that was asked for.
   pub readonly term: Term,
   pub readonly vote: NodeId?,
+  pub readonly base: Index,
   // The last index that the host has applied, or been told to. After a restart it may be ahead of
   // the log, since a majority can commit an entry before this copy has saved it.
   pub readonly applied: Index,
@@ -85,6 +89,7 @@ pub fn Outbox.new(saved: Saved, applied: Index) -> Outbox {
     confirmed: saved.number,
     term: saved.term,
     vote: saved.vote,
+    base: saved.snapshot?.last.index else 0,
     applied,
   }
 }
@@ -95,7 +100,7 @@ pub fn Outbox.carry_out(edit self, core: Core, take decision: Decision) -> List<
     may_send_all(core, decision.messages)
   claim @confirmed == old @confirmed
   claim every old_log: Log {
-    if is_kept(old_log, core.log, decision.keep) {
+    if old_log.base() == old @base and is_kept(old_log, core.log, decision.keep) {
       saves_changes(old_log, old self, core, self, result)
     }
   }
@@ -105,7 +110,10 @@ pub fn Outbox.carry_out(edit self, core: Core, take decision: Decision) -> List<
 
   // A save is asked for only if something has changed.
   claim (@issued == old @issued)
-    == (core.term == old @term and core.vote == old @vote and decision.keep == core.log.end())
+    == (core.term == old @term
+      and core.vote == old @vote
+      and core.log.base() == old @base
+      and decision.keep == core.log.end())
 
   // Nothing that has to wait is dropped, except for another message that will do for it.
   claim every held in (old @held).items() { @has_cover(held) }
@@ -138,13 +146,25 @@ pub fn Outbox.carry_out(edit self, core: Core, take decision: Decision) -> List<
 fn Outbox.save_changes(edit self, core: Core, keep: Index, edit instructions: List<Instruction>) {
   proved require core.log.base() <= keep <= core.log.end()
 
-  if core.term == @term and core.vote == @vote and keep == core.log.end() { return }
+  has_compacted = core.log.base() != @base
+  if core.term == @term and core.vote == @vote and keep == core.log.end() and not has_compacted {
+    return
+  }
 
   @issued += 1
   @term = core.term
   @vote = core.vote
+  @base = core.log.base()
+  snapshot: Snapshot? = if has_compacted { core.log.snapshot } else { none }
   entries = copy core.log.between(keep, core.log.end())
-  instructions.push(:save(Save { number: @issued, term: @term, vote: @vote, keep, entries }))
+  instructions.push(:save(Save {
+    number: @issued,
+    term: @term,
+    vote: @vote,
+    keep,
+    entries,
+    snapshot,
+  }))
 }
 
 fn Outbox.send_or_hold(
@@ -205,10 +225,17 @@ fn Outbox.apply_committed(edit self, core: Core, edit instructions: List<Instruc
   claim @applied == max(old @applied, core.commit)
   claim count_saves(instructions) == count_saves(old instructions)
   claim applied_indexes(instructions)
-    == applied_indexes(old instructions) + range_list(old @applied + 1, @applied + 1)
+    == applied_indexes(old instructions)
+      + range_list(max(old @applied + 1, core.log.base()), @applied + 1)
   claim every instruction in instructions {
     (old instructions).has(instruction)
       or (instruction is :apply(committed) and is_committed_in(core, committed))
+      or (instruction is :restore(snapshot) and is_needed(old self, core, snapshot))
+  }
+
+  if @applied < core.log.base() {
+    instructions.push(:restore(core.log.snapshot))
+    @applied = core.log.base()
   }
 
   while @applied < core.commit {

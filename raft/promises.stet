@@ -1,25 +1,28 @@
 // What the instructions of one call are proved to be, given the copy before and after it.
 
 import ./core { Core }
-import ./log { Log }
+import ./log { Log, Snapshot }
 import ./message { Message }
 import ./outbox { Committed, Held, Instruction, Outbox }
-import ./positions { base_of, entry_at }
+import ./positions { base_of, entry_at, keeps, size_of }
 import ./steps { is_proper, may_send }
+import ./storage { Save }
 
 pub spec fn count_saves(instructions: [Instruction]) -> Int {
   instructions.count(instruction => instruction is :save(_))
 }
 
+// Where the host has got to after each instruction that changes its state.
 pub spec fn applied_indexes(instructions: [Instruction]) -> [Int] {
-  instructions.filter_map(instruction => if instruction is :apply(committed) {
-    Int(committed.index)
-  } else {
-    none
+  instructions.filter_map(instruction => match instruction {
+    :apply(committed) => some(Int(committed.index))
+    :restore(snapshot) => some(Int(snapshot.last.index))
+    :save(_) | :send(_) => none
   })
 }
 
-// Any change to the term, the vote or the log is in one save, which has the next number.
+// Any change to the term, the vote, the snapshot or the entries is in one save, which has the next
+// number.
 pub spec fn saves_changes(
   old_log: Log,
   before: Outbox,
@@ -30,6 +33,7 @@ pub spec fn saves_changes(
   count_saves(instructions) == after.issued - before.issued
     and after.term == core.term
     and after.vote == core.vote
+    and after.base == base_of(core.log)
     and (after.issued == before.issued + 1
       or (after.issued == before.issued
         and core.term == before.term
@@ -40,10 +44,17 @@ pub spec fn saves_changes(
         save.number == after.issued
           and save.term == core.term
           and save.vote == core.vote
-          and save.keep <= old_log.entries.size
-          and core.log.entries == old_log.entries[..save.keep] + save.entries
+          and is_saved_as(old_log, save, core.log)
       }
     }
+}
+
+// True if a disk that had the log `before` has `after` once the save is written.
+pub spec fn is_saved_as(before: Log, save: Save, after: Log) -> Bool {
+  after.snapshot == (save.snapshot else before.snapshot)
+    and base_of(after) <= save.keep
+    and keeps(before, after, save.keep)
+    and after.entries[save.keep - base_of(after)..] == save.entries
 }
 
 // A message is sent if the save that it was held for is confirmed, or if it's true of the copy now
@@ -96,7 +107,8 @@ pub spec fn speaks_properly(
     }
 }
 
-// Each committed entry that hasn't been applied yet is applied once, in order.
+// Each committed entry that hasn't been applied yet is applied once, in order. If the first of them
+// have been dropped, one restore comes first and stands for those.
 pub spec fn applies_in_order(
   before: Outbox,
   core: Core,
@@ -104,13 +116,23 @@ pub spec fn applies_in_order(
   instructions: [Instruction],
 ) -> Bool {
   after.applied == max(before.applied, core.commit)
-    and applied_indexes(instructions) == range_list(before.applied + 1, after.applied + 1)
+    and applied_indexes(instructions)
+      == range_list(max(before.applied + 1, base_of(core.log)), after.applied + 1)
     and every instruction in instructions {
-      if instruction is :apply(committed) { is_committed_in(core, committed) }
+      match instruction {
+        :apply(committed) => is_committed_in(core, committed)
+        :restore(snapshot) => is_needed(before, core, snapshot)
+        :save(_) | :send(_) => true
+      }
     }
 }
 
 pub spec fn is_committed_in(core: Core, committed: Committed) -> Bool {
   base_of(core.log) < committed.index <= core.commit
     and entry_at(core.log, committed.index) == committed.entry
+}
+
+// True if this is the copy's snapshot, and the next position that the host needs has been dropped.
+pub spec fn is_needed(outbox: Outbox, core: Core, snapshot: Snapshot) -> Bool {
+  snapshot == core.log.snapshot and outbox.applied < snapshot.last.index
 }

@@ -11,11 +11,18 @@ pub fn Core.is_from_peer(self, message: Message) -> Bool {
 pub fn Core.is_contradicted_by(self, message: Message) -> Bool {
   is_own_reign = @role is :leader and message.term == @term
   match message.body {
-    :append(append) => is_own_reign or (message.term >= @term and @would_undo_commit(append))
-    :accepted(position) => is_own_reign and not @log.has_position(position)
+    :append(append) => is_own_reign or (message.term >= @term and @is_at_odds_with(append))
+    :accepted(position) =>
+      is_own_reign and position.index >= @log.base() and not @log.has_position(position)
     :request_vote(_) | :vote(_) | :rejected(_) | :outdated => false
     :request_pre_vote(_) | :pre_vote(_) => false
   }
+}
+
+// Entries that have been dropped can't be compared.
+fn Core.is_at_odds_with(self, append: Append) -> Bool {
+  if append.previous.index >= @log.base() { return @would_undo_commit(append) }
+  @would_undo_commit(append.past(@log.snapshot.last))
 }
 
 fn Core.would_undo_commit(self, append: Append) -> Bool {

@@ -23,8 +23,15 @@ pub spec fn is_vote_kept(term: Term, vote: NodeId?, new_term: Term, new_vote: No
   new_term > term or (new_term == term and (vote is none or new_vote == vote))
 }
 
-// A leader only adds to its log, and a follower's changes only as its leader says.
+// Any copy may drop what's committed. Otherwise a leader only adds to its log, and a follower's
+// changes only as its leader says.
 pub spec fn is_log_step(before: Core, heard: Message?, after: Core) -> Bool {
+  if is_compacted(before.log, after.log) {
+    return base_of(after.log) <= before.commit
+      and after.commit == before.commit
+      and after.role == before.role
+  }
+
   if after.role is :leader {
     after.log.snapshot == before.log.snapshot
       and keeps(before.log, after.log, size_of(before.log))
@@ -39,6 +46,14 @@ pub spec fn is_log_step(before: Core, heard: Message?, after: Core) -> Bool {
         and message.body is :append(append)
         and is_repaired(before.log, append, after.log))
   }
+}
+
+// True if a later snapshot now stands for the log's first entries, and the rest are as they were.
+pub spec fn is_compacted(before: Log, after: Log) -> Bool {
+  base_of(before) < base_of(after)
+    and holds(before, after.snapshot.last)
+    and size_of(after) == size_of(before)
+    and keeps(before, after, size_of(after))
 }
 
 // Only a proposal gives a leader's log a command.
@@ -194,7 +209,7 @@ pub spec fn has_valid_term(message: Message) -> Bool {
 }
 
 // A message is for a copy of the cluster. An acknowledgment to another copy is for just the append
-// that was heard, and a yes for just the request.
+// that was heard, or for the copy's snapshot, and a yes is for just the request.
 pub spec fn is_proper(core: Core, heard: Message?, message: Message) -> Bool {
   has_valid_term(message)
     and message.to < core.config.cluster_size
@@ -203,9 +218,10 @@ pub spec fn is_proper(core: Core, heard: Message?, message: Message) -> Bool {
     } else if message.body is :accepted(position) {
       heard is some(request)
         and request.term == message.term
-        and request.body is :append(append)
-        and position.index == end_of(append)
-        and position.term == last_term_of(append)
+        and (position == core.log.snapshot.last
+          or (request.body is :append(append)
+            and position.index == end_of(append)
+            and position.term == last_term_of(append)))
     } else if message.body is :pre_vote(round) {
       is_yes_deserved(core, heard, message.to, round)
     } else {
@@ -223,10 +239,11 @@ pub spec fn are_proper(before: Core, heard: Message?, after: Core, decision: Dec
   }
 }
 
-// True if the log has changed only after the index `keep`, and isn't merely shorter.
+// True if no entry has changed up to the index `keep`, and the log isn't merely shorter, unless it
+// has a later snapshot.
 pub spec fn is_kept(before: Log, after: Log, keep: Int) -> Bool {
   base_of(after) <= keep
     and keeps(before, after, keep)
-    and after.snapshot == before.snapshot
-    and (keep < size_of(after) or keep == size_of(before))
+    and (base_of(before) < base_of(after)
+      or (after.snapshot == before.snapshot and (keep < size_of(after) or keep == size_of(before))))
 }

@@ -1,7 +1,7 @@
 // What a copy keeps on disk.
 
 import ./config { Config, NodeId }
-import ./log { Entry, Index, Term, are_terms_in_order }
+import ./log { Entry, Index, Log, Snapshot, Term, are_terms_in_order, last_index, no_snapshot }
 
 // All that a copy needs in order to restart. The default is a copy that has never run.
 pub data Saved {
@@ -9,14 +9,36 @@ pub data Saved {
   number: Size = 0,
   term: Term = 0,
   vote: NodeId? = none,
+  // The entries after the snapshot, or all of them if there's none.
   log: List<Entry> = [],
-}
+  snapshot: Snapshot? = none,
+} where (snapshot?.last.index else 0) + log.size <= last_index
 
 pub fn Saved.is_well_formed(self, config: Config) -> Bool {
   if @vote is some(candidate) and candidate >= config.cluster_size { return false }
-  are_terms_in_order(@log, 1, @term)
+  snapshot = @snapshot else return are_terms_in_order(@log, 1, @term)
+  snapshot.is_well_formed(@term) and are_terms_in_order(@log, snapshot.last.term, @term)
 }
 
-// One change to a `Saved`: replace its number, term and vote, cut its log down to `keep` entries,
-// and add `entries`. Saves have to reach the disk in order, and each either whole or not at all.
-pub data Save { number: Size, term: Term, vote: NodeId?, keep: Index, entries: List<Entry> }
+pub spec fn log_in(saved: Saved) -> Log {
+  Log { snapshot: saved.snapshot else no_snapshot, entries: saved.log }
+}
+
+pub fn Saved.into_log(take self) -> Log {
+  claim result == log_in(self)
+
+  Log { snapshot: take @snapshot else no_snapshot, entries: take @log }
+}
+
+// One change to a `Saved`, whose number, term and vote it replaces. Saves have to reach the disk in
+// order, and each either whole or not at all.
+pub data Save {
+  number: Size,
+  term: Term,
+  vote: NodeId?,
+  // Drop any entries whose index is past this, and then add `entries`, which come just after it.
+  keep: Index,
+  entries: List<Entry>,
+  // If there is one, it replaces the saved snapshot. Drop any entries up to its index too.
+  snapshot: Snapshot? = none,
+}

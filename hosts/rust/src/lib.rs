@@ -31,6 +31,7 @@ impl Replica {
                         self.apply(&String::from_utf8_lossy(&command));
                     }
                 }
+                Instruction::Restore(_) => unreachable!("this host doesn't compact"),
             }
         }
     }
