@@ -97,7 +97,7 @@ spec fn is_own_word(core: Core, message: Message) -> Bool {
     and has_valid_term(message)
     and message.term <= core.term
     and match message.body {
-      :append(_) => false
+      :append(_) | :snapshot(_) => false
       :vote(_) => true
       :accepted(position) => message.to != message.from
         or message.term < core.term

@@ -439,3 +439,31 @@ test "a candidate may win, or time out, while it's saving a snapshot" {
   _ = if wins { node.receive(from(1, 2, :vote(at(1, 1)))) } else { time_out(edit node) }
   expect node.status().role == role
 }
+
+test "a snapshot and the cutting of the log are one save, which its acknowledgment waits for" {
+  var node = start(Saved { term: 1, log: log_of([1, 1, 1, 1]) })
+  given = snapshot(at(3, 2))
+  save = Save { number: 1, term: 2, vote: none, keep: 3, entries: [], snapshot: given }
+  expect node.receive(from(1, 2, :snapshot(given))) == [:save(save), :restore(given)]
+  expect node.receive(from(1, 2, :snapshot(given))) == []
+  expect node.receive(from(1, 2, append(at(3, 2), []))) == []
+  expect node.confirm(1) == [:send(to(1, 2, :accepted(at(3, 2))))]
+}
+
+test "a leader sends its snapshot while it's saving it" {
+  var node = ahead()
+  _ = compact(edit node, 3)
+  expect node.receive(from(2, 1, :rejected(Rejection { index: 3, hint: at(0, 0) })))
+    == [:send(to(2, 1, :snapshot(snapshot(at(3, 1)))))]
+}
+
+test "a snapshot that no leader could have sent is refused" {
+  expect_refusal(
+    start(),
+    from(1, 2, :snapshot(snapshot(each(at(0, 1), at(1, 0), at(1, 3))))),
+    :malformed,
+  )
+  expect_refusal(elected(), from(1, 1, :snapshot(snapshot(at(1, 1)))), :contradiction)
+  expect_refusal(compacted([]), from(1, 3, :snapshot(snapshot(at(5, 3)))), :contradiction)
+  expect_refusal(ahead(), from(1, 2, :snapshot(snapshot(at(3, 2)))), :contradiction)
+}

@@ -120,7 +120,7 @@ fn Run.check_sent(edit self, id: Size, message: Message) {
           and (end.index == 0 or disk.log.get(end.index - 1)?.term == end.term)
       })
     }
-    :append(_) => { expect @leaders.get_or_insert(message.term, id) == id }
+    :append(_) | :snapshot(_) => { expect @leaders.get_or_insert(message.term, id) == id }
     :rejected(_) | :outdated | :request_pre_vote(_) | :pre_vote(_) => {}
   }
 }

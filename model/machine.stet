@@ -48,7 +48,7 @@ pub spec fn backs(state: Saved, message: Message) -> Bool {
 // True if the message is this machine's, and the host has confirmed a save that makes it true.
 pub spec fn Machine.has_saved(self, message: Message) -> Bool {
   message.from == @node.core.config.id
-    and message.body is not :append(_)
+    and message.body is not :append(_) | :snapshot(_)
     and any number in 0..=@confirmed { number < @states.size and backs(@states[number], message) }
 }
 
@@ -64,7 +64,7 @@ pub spec fn Machine.may_give(self, instruction: Instruction) -> Bool {
   match instruction {
     :save(_) | :restore(_) => true
     :send(message) =>
-      @has_saved(message) or (message.body is :append(_) and may_send(core, message))
+      @has_saved(message) or (message.body is :append(_) | :snapshot(_) and may_send(core, message))
     :apply(committed) => 1 <= committed.index <= core.commit
       and core.log.entries[committed.index - 1] == committed.entry
   }

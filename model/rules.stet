@@ -25,8 +25,8 @@ pub spec fn ballot(message: Message) -> NodeId? {
   match message.body {
     :request_vote(_) => message.from
     :vote(_) => message.to
-    :append(_) | :accepted(_) | :rejected(_) | :outdated | :request_pre_vote(_) | :pre_vote(_) =>
-      none
+    :append(_) | :snapshot(_) | :accepted(_) | :rejected(_) | :outdated => none
+    :request_pre_vote(_) | :pre_vote(_) => none
   }
 }
 
@@ -44,7 +44,7 @@ pub spec fn is_one_vote_each(sent: [Message]) -> Bool {
 
 pub spec fn is_saved_before_sent(machines: [Machine], sent: [Message]) -> Bool {
   every message in sent {
-    message.body is :append(_)
+    message.body is :append(_) | :snapshot(_)
       or (message.from < machines.size and machines[message.from].has_saved(message))
   }
 }
@@ -63,7 +63,7 @@ pub spec fn is_on_most_disks(machines: [Machine], applied: [Committed]) -> Bool 
 pub spec fn is_no_append_contradicted(machines: [Machine], sent: [Message]) -> Bool {
   every message in sent {
     every id, machine in machines {
-      message.body is not :append(_)
+      message.body is not :append(_) | :snapshot(_)
         or message.from == id
         or not machine.node.core.is_contradicted_by(message)
     }
@@ -161,7 +161,7 @@ proof fn leader_has_settled(history: History, log: [Entry], count: Int, term: In
 
 proof fn append_is_not_contradicted(history: History, core: Core, message: Message) {
   require history.is_valid(), is_informed(history, core), is_justified(history, message)
-  require message.body is :append(_), message.from != core.config.id
+  require message.body is :append(_) | :snapshot(_), message.from != core.config.id
   claim not core.is_contradicted_by(message)
 
   if message.term >= core.term and history.reigns.get(message.term) is some(reign) {
@@ -206,7 +206,7 @@ pub proof fn rules_follow(
 
   prove every message in sent {
     every id, machine in machines {
-      message.body is not :append(_)
+      message.body is not :append(_) | :snapshot(_)
         or message.from == id
         or not machine.node.core.is_contradicted_by(message)
     }

@@ -17,6 +17,9 @@ pub data Config {
   // The most entries that a leader sends a follower without hearing back, and so the most in one
   // message.
   max_in_flight: u32 = 1024,
+  // How long a leader waits for a follower to acknowledge a snapshot before it may send another.
+  // Make it longer than a snapshot takes to arrive and be saved.
+  snapshot_ticks: u32 = 50,
 }
   where id < cluster_size, "the id has to be below the cluster's size",
     1 <= heartbeat_ticks < election_ticks, "heartbeats have to come sooner than elections",

@@ -18,6 +18,7 @@ fn Core.tick_leader(edit self, is_saving: Bool) -> List<Message> {
     return []
   }
 
+  for edit progress in @progress { progress.snapshot_age += 1 }
   @elapsed += 1
   if @elapsed < @config.heartbeat_ticks { [] } else { @heartbeats() }
 }

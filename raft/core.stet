@@ -139,6 +139,7 @@ pub fn Core.receive(edit self, message: Message) -> Decision {
     :append(append) if append.previous.index < @log.base() =>
       @follow(message.from, append.past(@log.snapshot.last))
     :append(append) => @follow(message.from, append)
+    :snapshot(snapshot) => @install(message.from, snapshot)
     :accepted(position) => Decision { keep, messages: @note_accepted(message.from, position) }
     :rejected(rejection) => Decision { keep, messages: @note_rejected(message.from, rejection) }
     :outdated => Decision { keep, messages: [] }
@@ -167,7 +168,9 @@ fn Core.become_follower(edit self) {
 
 fn Core.answer_outdated(self, message: Message) -> List<Message> {
   match message.body {
-    :request_pre_vote(_) | :request_vote(_) | :append(_) => [@message_to(message.from, :outdated)]
+    :request_pre_vote(_) | :request_vote(_) | :append(_) | :snapshot(_) => [
+      @message_to(message.from, :outdated),
+    ]
     :pre_vote(_) | :vote(_) | :accepted(_) | :rejected(_) | :outdated => []
   }
 }

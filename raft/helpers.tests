@@ -3,7 +3,7 @@
 import ./config { ClusterSize, Config, NodeId }
 import ./core { Core }
 import ./log { Entry, Index, Log, Position, Snapshot, Term }
-import ./message { Append, Body, Message }
+import ./message { Append, Body, Message, Rejection }
 
 pub fn log_of(terms: [Term]) -> List<Entry> { terms.map(term => Entry { term, command: none }) }
 
@@ -64,3 +64,5 @@ pub fn leader(
 pub fn append(previous: Position, terms: [Term], commit: Index = 0) -> Body {
   :append(Append { previous, entries: log_of(terms), commit })
 }
+
+pub fn rejected(index: Index, hint: Position) -> Body { :rejected(Rejection { index, hint }) }

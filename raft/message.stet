@@ -1,7 +1,7 @@
 // What the copies say to each other.
 
 import ./config { NodeId }
-import ./log { Entry, Index, Position, Term, are_terms_in_order, last_index }
+import ./log { Entry, Index, Position, Snapshot, Term, are_terms_in_order, last_index }
 
 // A message may be lost, delayed, reordered or repeated, but not altered.
 pub data Message {
@@ -29,13 +29,15 @@ pub type Body =
   | request_pre_vote(PreVoteRequest)
   // Says yes to the request with this round. It isn't a vote, and promises nothing.
   | pre_vote(u64)
+  // The leader's snapshot, for a follower that needs entries which have been dropped.
+  | snapshot(Snapshot)
 
-// Numbers the kinds of message.
+// Numbers the kinds of message. Those that only a leader sends count as one.
 pub fn Body.kind(self) -> Int {
   match self {
     :request_vote(_) => 0
     :vote(_) => 1
-    :append(_) => 2
+    :append(_) | :snapshot(_) => 2
     :accepted(_) => 3
     :rejected(_) => 4
     :outdated => 5
@@ -43,6 +45,9 @@ pub fn Body.kind(self) -> Int {
     :pre_vote(_) => 7
   }
 }
+
+// Only a leader sends these. They promise nothing about its disk, so they don't wait for it.
+pub fn Body.is_from_leader(self) -> Bool { self is :append(_) | :snapshot(_) }
 
 // These come before an election, so they may be of term 0, and their term moves no other copy's.
 pub fn Body.is_about_pre_vote(self) -> Bool { self is :request_pre_vote(_) | :pre_vote(_) }
@@ -84,6 +89,7 @@ pub data Rejection {
 
 pub fn Message.is_well_formed(self) -> Bool {
   if @term == 0 { return @body.is_about_pre_vote() }
+  if @body is :snapshot(snapshot) { return snapshot.is_well_formed(@term) }
   :append(append) = @body else return true
   append.previous.term <= @term
     and are_terms_in_order(append.entries, max(append.previous.term, 1), @term)

@@ -118,7 +118,7 @@ pub fn Outbox.carry_out(edit self, core: Core, take decision: Decision) -> List<
   // Nothing that has to wait is dropped, except for another message that will do for it.
   claim every held in (old @held).items() { @has_cover(held) }
   claim every message in decision.messages {
-    message.body is :append(_)
+    message.body.is_from_leader()
       or @confirmed == @issued
       or @has_cover(Held { save: @issued, message })
   }
@@ -131,7 +131,7 @@ pub fn Outbox.carry_out(edit self, core: Core, take decision: Decision) -> List<
   claim every instruction in result {
     if instruction is :send(message) {
       decision.messages.has(message)
-        and (message.body is :append(_)
+        and (message.body.is_from_leader()
           or (core.term == old @term and decision.keep == core.log.end()))
     }
   }
@@ -178,26 +178,26 @@ fn Outbox.send_or_hold(
     (old instructions).has(instruction)
       or (instruction is :send(message)
         and messages.has(message)
-        and (message.body is :append(_) or @confirmed == @issued))
+        and (message.body.is_from_leader() or @confirmed == @issued))
   }
 
   claim every held in @held.items() {
     (old @held).items().has(held)
       or (held.save == @issued
         and messages.has(held.message)
-        and held.message.body is not :append(_))
+        and not held.message.body.is_from_leader())
   }
 
   claim every held in (old @held).items() { @has_cover(held) }
   claim every message in messages {
-    message.body is :append(_)
+    message.body.is_from_leader()
       or @confirmed == @issued
       or @has_cover(Held { save: @issued, message })
   }
 
   for message in take messages {
-    // An append promises nothing about the leader's disk, so all the copies can write at once.
-    if @confirmed < @issued and message.body is not :append(_) {
+    // A leader doesn't wait to send entries, so all the copies can write at once.
+    if @confirmed < @issued and not message.body.is_from_leader() {
       @hold(Held { save: @issued, message })
     } else {
       instructions.push(:send(message))

@@ -69,7 +69,7 @@ pub spec fn waits_for_disk(
     if instruction is :send(message) {
       is_released(before, after.confirmed, message)
         or (may_send(core, message)
-          and (message.body is :append(_) or after.confirmed == after.issued))
+          and (message.body is :append(_) | :snapshot(_) or after.confirmed == after.issued))
     }
   }
 }
@@ -83,7 +83,7 @@ pub spec fn are_held_for_latest(before: Outbox, core: Core, after: Outbox) -> Bo
     before.held.items().has(held)
       or (held.save == after.issued
         and may_send(core, held.message)
-        and held.message.body is not :append(_))
+        and held.message.body is not :append(_) | :snapshot(_))
   }
 }
 

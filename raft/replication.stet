@@ -12,6 +12,9 @@ pub data Progress {
   is_probing: Bool,
   // The ticks since the leader took office, or last heard from the copy in this term.
   silent_ticks: Int = 0,
+  // The index of the last snapshot that the copy was sent, and the ticks since then.
+  snapshot: Index = 0,
+  snapshot_age: Int = 0,
 }
 
 // Adds entries of this term to a leader's log, and sends them on.
@@ -72,13 +75,17 @@ fn Core.next_append(edit self, peer: NodeId) -> Message {
   }))
 }
 
-fn Core.follow(edit self, leader: NodeId, append: Append) -> Decision {
-  proved require not @would_undo_commit(append)
-
+fn Core.hear_from_leader(edit self, leader: NodeId) {
   @restart_wait()
   @awaited.clear()
   @role = :follower
   @leader = leader
+}
+
+fn Core.follow(edit self, leader: NodeId, append: Append) -> Decision {
+  proved require append.previous.index >= @log.base(), not @would_undo_commit(append)
+
+  @hear_from_leader(leader)
 
   var keep = @log.end()
   if not @log.has_position(append.previous) {
@@ -142,9 +149,11 @@ fn Core.note_rejected(edit self, peer: NodeId, rejection: Rejection) -> List<Mes
   // One lost message gets all those behind it rejected, and only the first needs an answer.
   edit progress = @progress[peer]
   if rejection.index <= progress.matched { return [] }
-  if progress.is_probing and rejection.index != progress.sent { return [] }
+
+  // Compacting may have moved the search on since the follower was asked.
+  if progress.is_probing and max(rejection.index, @log.base()) != progress.sent { return [] }
 
   progress.sent = max(progress.matched, @log.last_possible_match(rejection.hint).index)
   progress.is_probing = true
-  [@next_append(peer)]
+  if @needs_snapshot(peer, rejection.hint) { @offer_snapshot(peer) } else { [@next_append(peer)] }
 }

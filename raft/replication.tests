@@ -1,9 +1,6 @@
 import ./core { Core }
-import ./helpers { append, at, follower, from, leader, log_of, stand, to }
-import ./log { Index, Position }
-import ./message { Body, Message, Rejection }
-
-fn rejected(index: Index, hint: Position) -> Body { :rejected(Rejection { index, hint }) }
+import ./helpers { append, at, follower, from, leader, log_of, rejected, stand, to }
+import ./message { Message }
 
 test "a new leader adds an entry of its own, and asks where its followers are" {
   var core = leader(3, [1, 2])

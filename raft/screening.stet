@@ -12,11 +12,17 @@ pub fn Core.is_contradicted_by(self, message: Message) -> Bool {
   is_own_reign = @role is :leader and message.term == @term
   match message.body {
     :append(append) => is_own_reign or (message.term >= @term and @is_at_odds_with(append))
+    :snapshot(snapshot) =>
+      is_own_reign or (message.term >= @term and @has_committed_other(snapshot.last))
     :accepted(position) =>
       is_own_reign and position.index >= @log.base() and not @log.has_position(position)
     :request_vote(_) | :vote(_) | :rejected(_) | :outdated => false
     :request_pre_vote(_) | :pre_vote(_) => false
   }
+}
+
+fn Core.has_committed_other(self, position: Position) -> Bool {
+  @log.base() <= position.index <= @commit and not @log.has_position(position)
 }
 
 // Entries that have been dropped can't be compared.

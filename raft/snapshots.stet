@@ -1,4 +1,4 @@
-// Cutting the log short.
+// Cutting the log short, and catching up a follower that needs what was dropped.
 
 part of core
 
@@ -22,4 +22,39 @@ pub fn Core.compact(edit self, index: Index, take state: List<u8>) -> Decision {
   }
 
   Decision { keep: @log.end(), messages: [] }
+}
+
+// True if a follower that gave this hint can only agree with the leader among dropped entries.
+fn Core.needs_snapshot(self, peer: NodeId, hint: Position) -> Bool {
+  proved require @role is :leader, peer < @config.cluster_size
+
+  last = @log.snapshot.last
+  @progress[peer].matched < last.index and (hint.index < last.index or hint.term < last.term)
+}
+
+// This only ever answers a rejection, so a silent follower gets none. One whose snapshot was lost
+// goes on rejecting heartbeats, and gets another after the wait.
+fn Core.offer_snapshot(edit self, peer: NodeId) -> List<Message> {
+  proved require @role is :leader, peer < @config.cluster_size
+
+  edit progress = @progress[peer]
+  if progress.matched < progress.snapshot and progress.snapshot_age < @config.snapshot_ticks {
+    return []
+  }
+
+  progress.snapshot = @log.base()
+  progress.snapshot_age = 0
+  [@message_to(peer, :snapshot(@log.snapshot))]
+}
+
+fn Core.install(edit self, leader: NodeId, snapshot: Snapshot) -> Decision {
+  proved require not @has_committed_other(snapshot.last)
+
+  @hear_from_leader(leader)
+  if snapshot.last.index > @log.base() {
+    @log.start_from(snapshot)
+    @commit = max(@commit, snapshot.last.index)
+  }
+
+  Decision { keep: @log.end(), messages: [@message_to(leader, :accepted(@log.snapshot.last))] }
 }

@@ -4,7 +4,7 @@
 import ./asking { is_yes_deserved }
 import ./config { NodeId }
 import ./core { Core, Decision }
-import ./log { Log, Term }
+import ./log { Log, Snapshot, Term }
 import ./message { Append, Message }
 import ./positions {
   base_of, ends_at, entry_at, holds, is_as_recent, keeps, may_hold, size_of, term_in,
@@ -26,7 +26,7 @@ pub spec fn is_vote_kept(term: Term, vote: NodeId?, new_term: Term, new_vote: No
 // Any copy may drop what's committed. Otherwise a leader only adds to its log, and a follower's
 // changes only as its leader says.
 pub spec fn is_log_step(before: Core, heard: Message?, after: Core) -> Bool {
-  if is_compacted(before.log, after.log) {
+  if is_compacted(before.log, after.log) and heard is none {
     return base_of(after.log) <= before.commit
       and after.commit == before.commit
       and after.role == before.role
@@ -43,8 +43,9 @@ pub spec fn is_log_step(before: Core, heard: Message?, after: Core) -> Bool {
       or (after.role is :follower
         and heard is some(message)
         and message.term == after.term
-        and message.body is :append(append)
-        and is_repaired(before.log, append, after.log))
+        and ((message.body is :append(append) and is_repaired(before.log, append, after.log))
+          or (message.body is :snapshot(snapshot)
+            and is_installed(before.log, snapshot, after.log))))
   }
 }
 
@@ -54,6 +55,18 @@ pub spec fn is_compacted(before: Log, after: Log) -> Bool {
     and holds(before, after.snapshot.last)
     and size_of(after) == size_of(before)
     and keeps(before, after, size_of(after))
+}
+
+// The log now starts from a later snapshot. It keeps the entries after that if it had the
+// snapshot's last position, and otherwise none.
+pub spec fn is_installed(before: Log, snapshot: Snapshot, after: Log) -> Bool {
+  after.snapshot == snapshot
+    and base_of(before) < base_of(after)
+    and if holds(before, snapshot.last) {
+      is_compacted(before, after)
+    } else {
+      after.entries.size == 0
+    }
 }
 
 // Only a proposal gives a leader's log a command.
@@ -135,7 +148,7 @@ pub spec fn is_progress_earned(before: Core, heard: Message?, after: Core) -> Bo
 }
 
 // What's committed stays as it is. A leader commits an entry of its own term that a majority has,
-// and a follower commits what its leader has committed and it's known to share.
+// and a follower commits its leader's snapshot, or what that has committed and it's known to share.
 pub spec fn is_commit_step(before: Core, heard: Message?, after: Core) -> Bool {
   if not keeps(before.log, after.log, before.commit) or after.commit < before.commit {
     return false
@@ -147,6 +160,8 @@ pub spec fn is_commit_step(before: Core, heard: Message?, after: Core) -> Bool {
       and 2 * after.progress.count(progress => progress.matched >= after.commit)
         > after.config.cluster_size
   }
+
+  if base_of(before.log) < base_of(after.log) { return after.commit == base_of(after.log) }
 
   heard is some(message)
     and message.term == after.term
@@ -173,7 +188,7 @@ pub spec fn is_backed(message: Message, term: Term, vote: NodeId?, log: Log) -> 
     :vote(last) => vote == message.to and ends_at(log, last)
     :accepted(position) => holds(log, position)
     :request_pre_vote(request) => ends_at(log, request.last)
-    :append(_) | :rejected(_) | :outdated | :pre_vote(_) => true
+    :append(_) | :snapshot(_) | :rejected(_) | :outdated | :pre_vote(_) => true
   }
 }
 
@@ -193,6 +208,8 @@ pub spec fn may_send(core: Core, message: Message) -> Bool {
     and match message.body {
       :append(append) =>
         core.role is :leader and is_taken_from(append, core.log) and append.commit == core.commit
+      :snapshot(snapshot) =>
+        core.role is :leader and snapshot == core.log.snapshot and snapshot.last.index >= 1
       :accepted(_) => message.to != message.from or core.role is :leader
       :request_vote(_) | :vote(_) | :rejected(_) | :outdated => true
       :request_pre_vote(_) | :pre_vote(_) => true
@@ -209,7 +226,8 @@ pub spec fn has_valid_term(message: Message) -> Bool {
 }
 
 // A message is for a copy of the cluster. An acknowledgment to another copy is for just the append
-// that was heard, or for the copy's snapshot, and a yes is for just the request.
+// that was heard, or for the copy's snapshot, and a yes is for just the request. A snapshot only
+// answers a rejection.
 pub spec fn is_proper(core: Core, heard: Message?, message: Message) -> Bool {
   has_valid_term(message)
     and message.to < core.config.cluster_size
@@ -218,10 +236,12 @@ pub spec fn is_proper(core: Core, heard: Message?, message: Message) -> Bool {
     } else if message.body is :accepted(position) {
       heard is some(request)
         and request.term == message.term
-        and (position == core.log.snapshot.last
+        and ((request.body is :append(_) | :snapshot(_) and position == core.log.snapshot.last)
           or (request.body is :append(append)
             and position.index == end_of(append)
             and position.term == last_term_of(append)))
+    } else if message.body is :snapshot(_) {
+      heard is some(answer) and answer.from == message.to and answer.body is :rejected(_)
     } else if message.body is :pre_vote(round) {
       is_yes_deserved(core, heard, message.to, round)
     } else {

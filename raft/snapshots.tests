@@ -1,0 +1,106 @@
+import ./core { Core }
+import ./helpers { append, at, follower, from, leader, log_after, rejected, snapshot, to }
+import ./log { Index, Position }
+import ./message { Body, Message }
+
+fn offer(last: Position) -> Body { :snapshot(snapshot(last)) }
+
+fn compact(edit core: Core, index: Index) { _ = core.compact(index, snapshot(at(index, 0)).state) }
+
+// Returns the leader of term 3, which has committed five entries with copy 1, and dropped three.
+fn compacted_leader() -> Core {
+  var core = leader(3, [1, 2, 2, 2])
+  for peer in 0..2 { _ = core.receive(from(peer, 3, :accepted(at(5, 3)))) }
+  compact(edit core, 3)
+  core
+}
+
+// Returns what the leader says to a message from copy 2.
+fn answer(edit core: Core, take body: Body) -> List<Message> {
+  core.receive(from(2, 3, body)).messages
+}
+
+// Ticks a leader that still hears from copy 1, and returns what it sends copy 2.
+fn tick(edit core: Core) -> List<Message> {
+  _ = core.receive(from(1, 3, :accepted(at(5, 3))))
+  core.tick(0).messages.filter(message => message.to == 2)
+}
+
+test "a follower that needs dropped entries gets the snapshot, and then the entries after it" {
+  var core = compacted_leader()
+  expect answer(edit core, rejected(4, each(at(2, 2), at(4, 1)))) == [to(2, 3, offer(at(3, 2)))]
+  expect answer(edit core, :accepted(at(3, 2))) == [to(2, 3, append(at(3, 2), [2, 3], commit: 5))]
+}
+
+test "a follower that may have the snapshot's last position gets no snapshot" {
+  var core = compacted_leader()
+  expect answer(edit core, rejected(4, at(3, 2))) == [to(2, 3, append(at(3, 2), [], commit: 5))]
+}
+
+test "a follower that has acknowledged the snapshot's position gets none for a late rejection" {
+  var core = compacted_leader()
+  _ = answer(edit core, :accepted(at(3, 2)))
+  expect answer(edit core, rejected(4, at(0, 0))) == [to(2, 3, append(at(3, 2), [], commit: 5))]
+}
+
+test "a rejection counts even if the leader has compacted since it asked" {
+  var core = compacted_leader()
+  compact(edit core, 5)
+  expect answer(edit core, rejected(4, at(0, 0))) == [to(2, 3, offer(at(5, 3)))]
+}
+
+test "a lost snapshot is sent again after the wait, once the follower is heard" {
+  var core = compacted_leader()
+  _ = answer(edit core, rejected(4, at(0, 0)))
+  heartbeat = to(2, 3, append(at(3, 2), [], commit: 5))
+  for _ in 0..2 {
+    for _ in 0..50 {
+      expect answer(edit core, rejected(3, at(0, 0))) == []
+      expect tick(edit core) == [heartbeat]
+    }
+
+    for _ in 0..each(0, 200) { expect tick(edit core) == [heartbeat] }
+    expect answer(edit core, rejected(3, at(0, 0))) == [to(2, 3, offer(at(3, 2)))]
+  }
+}
+
+test "a later snapshot waits until the one that was sent is acknowledged" {
+  var core = compacted_leader()
+  _ = answer(edit core, rejected(4, at(0, 0)))
+  compact(edit core, 5)
+  _ = answer(edit core, :accepted(at(2, 2)))
+  expect answer(edit core, rejected(5, at(2, 2))) == []
+  _ = answer(edit core, :accepted(at(3, 2)))
+  expect answer(edit core, rejected(5, at(3, 2))) == [to(2, 3, offer(at(5, 3)))]
+}
+
+test "a follower keeps the entries after a snapshot only if it has the snapshot's last position" {
+  (last, kept) = each((at(2, 1), 2), (at(4, 2), 0), (at(3, 3), 0), (at(9, 3), 0))
+  var core = follower(2, [1, 1, 2, 2])
+  expect core.receive(from(1, 3, offer(last))).messages == [to(1, 3, :accepted(last))]
+  expect core.log == log_after(last, List.filled(kept, Size(2))) and core.commit == last.index
+}
+
+test "a snapshot undoes no commit, and no later snapshot" {
+  var core = follower(2, [1, 1, 2, 2])
+  _ = core.receive(from(1, 2, append(at(4, 2), [], commit: 4)))
+  _ = core.receive(from(1, 2, offer(at(3, 2))))
+  late = from(1, 2, offer(each(at(2, 1), at(3, 2))))
+  expect core.receive(late).messages == [to(1, 2, :accepted(at(3, 2)))]
+  expect core.log == log_after(at(3, 2), [2]) and core.commit == 4
+}
+
+test "a snapshot counts as hearing from the leader, even if it's an old one" {
+  var core = follower(1, [])
+  for _ in 0..30 {
+    expect core.tick(0).messages == []
+    _ = core.receive(from(1, 1, offer(at(3, 1))))
+    expect core.leader == 1
+  }
+}
+
+test "a snapshot from a term that's over is turned away" {
+  var core = follower(2, [])
+  expect core.receive(from(1, 1, offer(at(3, 1)))).messages == [to(1, 2, :outdated)]
+  expect core == follower(2, [])
+}
