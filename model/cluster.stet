@@ -2,12 +2,13 @@
 // public method is one thing that can happen to it.
 
 import ../raft/config { Config }
+import ../raft/log { Snapshot }
 import ../raft/message { Message }
 import ../raft/outbox { Committed, Instruction }
 import ./delivery { are_deliverable, is_every_message_accepted }
 import ./delivery { messages_are_accepted, saved_state_is_well_formed, turn_is_deliverable }
 import ./history { History }
-import ./machine { Event, Machine, Receipt }
+import ./machine { Compaction, Event, Machine, Receipt }
 import ./invariant { after_turn, describes, first_history, is_recorded, with_disk }
 import ./invariant {
   instructions_are_described, restart_is_described, start_is_described, turn_is_described,
@@ -23,6 +24,8 @@ pub type Cluster {
   pub readonly sent: List<Message> = [],
   // Everything that any copy has been told to apply.
   pub readonly applied: List<Committed> = [],
+  // Every snapshot that any copy has been told to restore.
+  pub readonly restored: List<Snapshot> = [],
   // Every command that any copy has taken.
   pub readonly receipts: List<Receipt> = [],
   history: ProofOnly<History>,
@@ -99,6 +102,8 @@ pub fn Cluster.confirm(edit self, id: Size, number: Size) {
   @handle(id, :confirm(number))
 }
 
+pub fn Cluster.compact(edit self, id: Size, given: Compaction) { @handle(id, :compact(given)) }
+
 // Cuts a machine's power, and starts it again, perhaps with other timings and limits. The saves
 // after `last_kept` are lost.
 pub fn Cluster.restart(edit self, config: Config, last_kept: Size, applied: Size) {
@@ -133,7 +138,7 @@ fn Cluster.handle(edit self, id: Size, event: Event) {
   )
   @receipts.extend(reply.receipts)
 
-  record(reply.instructions, edit @sent, edit @applied)
+  record(reply.instructions, edit @sent, edit @applied, edit @restored)
   proof instructions_are_described(
     @history,
     id,
@@ -159,14 +164,22 @@ fn Cluster.handle(edit self, id: Size, event: Event) {
   )
 }
 
-fn record(instructions: [Instruction], edit sent: List<Message>, edit applied: List<Committed>) {
+fn record(
+  instructions: [Instruction],
+  edit sent: List<Message>,
+  edit applied: List<Committed>,
+  edit restored: List<Snapshot>,
+) {
   claim is_recorded(instructions, old sent, old applied, sent, applied)
 
   // The rules are about these lists, so nothing may be left out of them.
-  claim (old sent).is_prefix_of(sent), (old applied).is_prefix_of(applied)
+  claim (old sent).is_prefix_of(sent),
+    (old applied).is_prefix_of(applied),
+    (old restored).is_prefix_of(restored)
   claim every instruction in instructions {
     match instruction {
-      :save(_) | :restore(_) => true
+      :save(_) => true
+      :restore(snapshot) => restored.has(snapshot)
       :send(message) => sent.has(message)
       :apply(committed) => applied.has(committed)
     }
@@ -174,7 +187,8 @@ fn record(instructions: [Instruction], edit sent: List<Message>, edit applied: L
 
   for instruction in instructions {
     match instruction {
-      :save(_) | :restore(_) => {}
+      :save(_) => {}
+      :restore(snapshot) => restored.push(snapshot)
       :send(message) => sent.push(message)
       :apply(committed) => applied.push(committed)
     }

@@ -3,6 +3,7 @@
 import random
 import ../raft/config { ClusterSize }
 import ../raft/log { Entry }
+import ../raft/storage { Saved }
 import ../raftcore { Status }
 
 type Run {
@@ -22,6 +23,16 @@ type Run {
   // The last index that each host has applied, and the entry that was first applied at each index.
   applied: List<Size>,
   settled: List<Entry> = [],
+  // A host's state is the sum of the commands, and its snapshot is that sum as text. These are the
+  // right state at each index, each host's own, and the indexes at which each has restored.
+  sums: List<Int> = [0],
+  totals: List<Int>,
+  restores: List<List<Size>>,
+  // The percentage of its ticks after which a copy compacts.
+  compaction_odds: Int = 0,
+  // For a term and a follower, a snapshot that hasn't been acknowledged.
+  offers: Map<(Size, Size), Offer> = Map(),
+  drops_snapshots: Bool = false,
   // Whom each copy voted for in each term, and who led each term.
   votes: Map<(Size, Size), Size> = Map(),
   leaders: Map<Size, Size> = Map(),
@@ -33,7 +44,10 @@ type Run {
   stuck_leaders_cut: Int = 0,
 }
 
-type Action = tick | deliver(Size) | propose(List<u8>) | confirm(Size)
+// `age` is the leader's ticks since it sent the snapshot.
+type Offer { index: Size, age: Int = 0 }
+
+type Action = tick | deliver(Size) | propose(List<u8>) | confirm(Size) | compact(Size)
 
 fn Run.new(seed: u64, cluster_size: ClusterSize) -> Run {
   var rng = random.new(seed)
@@ -47,6 +61,8 @@ fn Run.of(config: Config, take rng: random.Rng) -> Run {
     rng,
     is_cut_off: List.filled(config.cluster_size, false),
     applied: List.filled(config.cluster_size, Size(0)),
+    totals: List.filled(config.cluster_size, 0),
+    restores: List.filled(config.cluster_size, List<Size>()),
   }
 }
 
@@ -54,6 +70,7 @@ fn Run.of(config: Config, take rng: random.Rng) -> Run {
 fn Run.perform(edit self, id: Size, action: Action) {
   sent_before = @cluster.sent.size
   applied_before = @cluster.applied.size
+  restored_before = @cluster.restored.size
   status_before = @status(id)
   confirmed_before = @cluster.machines[id].confirmed
   match action {
@@ -61,15 +78,55 @@ fn Run.perform(edit self, id: Size, action: Action) {
     :deliver(at) => @cluster.deliver(id, at)
     :propose(command) => @cluster.propose(id, [command])
     :confirm(number) => @cluster.confirm(id, number)
+    :compact(index) => @cluster.compact(id, Compaction { index, state: @state_at(index) })
   }
 
+  if status_before.role is :leader { @track_offers(status_before.term, action) }
   for at in sent_before..@cluster.sent.size {
     @check_sent(id, @cluster.sent[at])
     @in_flight.push(at)
   }
 
+  for at in restored_before..@cluster.restored.size { @check_restored(id, @cluster.restored[at]) }
   for at in applied_before..@cluster.applied.size { @check_applied(id, @cluster.applied[at]) }
   @check_office(id, action, status_before, confirmed_before)
+
+  if action is :tick and @compaction_odds > 0 and @rng.below(100) < @compaction_odds {
+    commit = @status(id).commit
+    @perform(id, :compact(if @rng.below(2) == 0 { commit } else { @rng.between(0, commit) }))
+  }
+}
+
+fn Run.state_at(self, index: Size) -> List<u8> { copy "{@sums[index]}".bytes }
+
+fn Run.track_offers(edit self, term: Size, action: Action) {
+  if action is :tick {
+    for peer in @ids() {
+      if edit @offers.get((term, peer)) is some(offer) { offer.age += 1 }
+    }
+  } else if action is :deliver(at) and @cluster.sent[at].body is :accepted(end) {
+    key = (@cluster.sent[at].term, @cluster.sent[at].from)
+    if @offers.get(key) is some(offer) and end.index >= offer.index { _ = @offers.swap_remove(key) }
+  }
+}
+
+fn base_on(disk: Saved) -> Size { disk.snapshot?.last.index else 0 }
+
+fn entry_on(disk: Saved, index: Size) -> Entry? { disk.log.get(index - base_on(disk) - 1) }
+
+fn Run.disk(self, id: Size) -> read Saved {
+  @cluster.machines[id].states[@cluster.machines[id].confirmed]
+}
+
+// Expects a majority of the disks to have the entry at `index`, or the right snapshot past it.
+fn Run.expect_on_most_disks(self, index: Size) {
+  holders = @ids().count(id => {
+    disk = @disk(id)
+    entry_on(disk, index) == @settled[index - 1]
+      or (index <= base_on(disk) and disk.snapshot?.state == @state_at(base_on(disk)))
+  })
+
+  expect 2 * holders > @cluster.machines.size
 }
 
 // A leader stays for as long as it hears from a majority, and not much longer.
@@ -117,10 +174,19 @@ fn Run.check_sent(edit self, id: Size, message: Message) {
     :accepted(end) => {
       expect on_disk.any(disk => {
         disk.term == message.term
-          and (end.index == 0 or disk.log.get(end.index - 1)?.term == end.term)
+          and (end.index == 0
+            or disk.snapshot?.last == end
+            or entry_on(disk, end.index)?.term == end.term)
       })
     }
-    :append(_) | :snapshot(_) => { expect @leaders.get_or_insert(message.term, id) == id }
+    :append(_) => { expect @leaders.get_or_insert(message.term, id) == id }
+    :snapshot(snapshot) => {
+      expect @leaders.get(message.term) == id
+      if @offers.put((message.term, message.to), Offer { index: snapshot.last.index })
+          is some(earlier) {
+        expect earlier.age >= machine.node.core.config.snapshot_ticks
+      }
+    }
     :rejected(_) | :outdated | :request_pre_vote(_) | :pre_vote(_) => {}
   }
 }
@@ -135,20 +201,30 @@ fn Run.check_applied(edit self, id: Size, committed: Committed) {
 
     expect receipts.size <= 1 and receipts.first()?.command == committed.entry.command
     @settled.push(committed.entry)
+    @sums.push(@sums[committed.index - 1] + value_of(committed.entry))
   }
 
   expect @settled[committed.index - 1] == committed.entry
+  @expect_on_most_disks(committed.index)
+  @totals[id] += value_of(committed.entry)
+  expect @totals[id] == @sums[committed.index]
+}
 
-  holders = @cluster.machines.count(machine => {
-    machine.states[machine.confirmed].log.get(committed.index - 1) == committed.entry
-  })
+fn value_of(entry: Entry) -> Int { entry.command?.be32(0) else 0 }
 
-  expect 2 * holders > @cluster.machines.size
+fn Run.check_restored(edit self, id: Size, snapshot: Snapshot) {
+  index = snapshot.last.index
+  expect index > @applied[id] and snapshot.last.term == @settled[index - 1].term
+  @applied[id] = index
+  @restores[id].push(index)
+  @totals[id] = snapshot.state.to_int() else panic("a snapshot is a sum")
+  expect @totals[id] == @sums[index]
 }
 
 fn Run.deliver(edit self, at: Size) {
   message = @cluster.sent[at]
   if @down_links.has((message.from, message.to)) { return }
+  if @drops_snapshots and message.body is :snapshot(_) { return }
   if @losses.get((message.from, message.to)) is some(loss) and @rng.below(100) < loss { return }
   if not @is_cut_off[message.from] and not @is_cut_off[message.to] {
     @perform(message.to, :deliver(at))
@@ -187,7 +263,7 @@ fn Run.take_random_step(edit self) {
 
 // Restarts a copy, which loses any number of its unconfirmed saves, and perhaps its own state.
 fn Run.cut_power(edit self, id: Size) {
-  if @rng.below(2) == 0 { @applied[id] = 0 }
+  if @rng.below(2) == 0 { (@applied[id], @totals[id]) = (0, 0) }
   max_in_flight = u32(1 + @rng.below(4))
   config = Config { ..@cluster.machines[id].node.core.config, max_in_flight }
 
@@ -878,4 +954,78 @@ test "a follower that's cut off from the leader one way catches up without an el
   run.down_links.clear()
   for _ in 0..2 { run.take_calm_round() }
   expect run.applied.all(index => index == 51) and run.terms() == terms
+}
+
+// Returns copies that compact as they tick, seldom or always, and wait a short or a long time for a
+// snapshot to be acknowledged.
+fn compacting(seed: u64, cluster_size: ClusterSize, election_ticks: u32) -> Run {
+  var rng = random.new(seed)
+  max_in_flight = u32(rng.between(3, 6))
+  snapshot_ticks = u32([0, 5, 50][rng.below(3)])
+  var run =
+    Run.of(Config { id: 0, cluster_size, election_ticks, max_in_flight, snapshot_ticks }, rng)
+  run.compaction_odds = [3, 30, 100][run.rng.below(3)]
+  run
+}
+
+test "the rules hold through every trouble while the copies compact" (seed: u64) {
+  set_time_limit(120s)
+  cluster_size = each(3, 5)
+  var run = compacting(seed, cluster_size, election_ticks: 5)
+  _ = run.elect()
+  run.take_every_trouble(3000)
+  for index in 1..=run.settled.size { run.expect_on_most_disks(index) }
+
+  run.down_links.clear()
+  run.stuck_disks.clear()
+  run.expect_recovery(cluster_size / 2 + 1)
+  run.expect_recovery(cluster_size)
+}
+
+test "the trouble is enough to send snapshots, restore them and replace entries with them" {
+  set_time_limit(120s)
+  var runs = List.filled_by(5, seed => compacting(u64(seed + 1), 3, election_ticks: 5))
+  for edit run in runs { run.take_every_trouble(10_000) }
+  expect runs.sum(run => run.snapshots().size) >= 5 * runs.size
+  expect runs.sum(run => run.cluster.restored.size) >= 5 * runs.size
+  expect runs.any(run => run.cluster.machines.any(machine => {
+    any at in 1..machine.states.size {
+      machine.states[at].snapshot is some(snapshot)
+        and entry_on(machine.states[at - 1], snapshot.last.index) is some(entry)
+        and entry.term != snapshot.last.term
+    }
+  }))
+}
+
+fn Run.snapshots(self) -> List<Message> {
+  @cluster.sent.filter(message => message.body is :snapshot(_))
+}
+
+test "a majority that compacts applies commands, whichever other links and disks fail" (seed: u64) {
+  set_time_limit(120s)
+  var run = compacting(seed, each(3, 5), election_ticks: 10)
+  _ = run.elect()
+  for _ in 0..4 {
+    run.break_all_but_a_majority()
+    for _ in 0..run.rng.below(40) {
+      run.take_slow_busy_round()
+      if run.rng.below(8) == 0 { run.cut_power(run.rng.below(run.ids().size)) }
+    }
+
+    run.expect_slow_progress(1000)
+  }
+}
+
+test "a distant follower is brought back by a leader that compacts at every tick" (seed: u64) {
+  var run = with_defaults(seed, 3)
+  (leader, followers) = run.elect()
+  run.compaction_odds = 100
+  run.leave_behind(leader, [followers[0]], 20)
+  for _ in 0..30 { run.take_distant_round(2) }
+  expect run.applied[followers[0]] > 21
+
+  run.is_cut_off[followers[1]] = true
+  first = run.commands_made + 1
+  for _ in 0..40 { run.take_distant_round(2) }
+  expect run.count_served([leader, followers[0]], first) == 2
 }

@@ -3,15 +3,23 @@
 
 import ../raft/config { Config }
 import ../raft/core { Core }
-import ../raft/log { Index, Log, Term }
+import ../raft/log { Entry, Index, Term }
 import ../raft/message { Message }
 import ../raft/outbox { Instruction }
 import ../raft/promises { count_saves, speaks_properly }
 import ../raft/steps { adds_no_command, is_backed, is_step, may_send }
-import ../raft/storage { Save, Saved }
+import ../raft/storage { Save, Saved, log_in }
 import ../raftcore { Node, Proposal }
 
-pub type Event = tick(u32) | receive(Message) | propose(List<List<u8>>) | confirm(Size)
+pub type Event =
+  | tick(u32)
+  | receive(Message)
+  | propose(List<List<u8>>)
+  | confirm(Size)
+  | compact(Compaction)
+
+// What a host gives to `compact`.
+pub data Compaction { index: Index, state: List<u8> }
 
 // A command that `propose` took, with the index and the term that it reported.
 pub data Receipt { index: Index, term: Term, command: List<u8> }
@@ -38,11 +46,11 @@ pub type Machine {
   }
 
 pub spec fn is_state_of(state: Saved, core: Core) -> Bool {
-  state.term == core.term and state.vote == core.vote and state.log == core.log.entries
+  state.term == core.term and state.vote == core.vote and log_in(state) == core.log
 }
 
 pub spec fn backs(state: Saved, message: Message) -> Bool {
-  is_backed(message, state.term, state.vote, Log { entries: state.log })
+  is_backed(message, state.term, state.vote, log_in(state))
 }
 
 // True if the message is this machine's, and the host has confirmed a save that makes it true.
@@ -148,6 +156,7 @@ pub fn Machine.handle(edit self, event: Event) -> Reply {
     :receive(message) => Reply { instructions: @node.receive(message) }
     :propose(commands) => reply_to(commands, @node.propose(commands))
     :confirm(number) => Reply { instructions: @node.confirm(number) }
+    :compact(given) => Reply { instructions: @node.compact(given.index, given.state) }
   }
 
   if event is :confirm(number) { @confirmed = max(@confirmed, number) }
@@ -201,7 +210,12 @@ spec fn is_written(before: Saved, save: Save, after: Saved) -> Bool {
 fn written(disk: Saved, save: Save) -> Saved {
   claim is_written(disk, save, result)
 
-  var log = copy disk.log[..save.keep]
+  snapshot = save.snapshot else disk.snapshot
+  old_base = disk.snapshot?.last.index else 0
+  base = snapshot?.last.index else 0
+
+  var log = List<Entry>()
+  if base < save.keep { log.extend(disk.log[base - old_base..save.keep - old_base]) }
   log.extend(save.entries)
-  Saved { number: save.number, term: save.term, vote: save.vote, log }
+  Saved { number: save.number, term: save.term, vote: save.vote, log, snapshot }
 }
