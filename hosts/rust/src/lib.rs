@@ -3,22 +3,32 @@
 //! The disks and the network are in memory, so that it runs anywhere and always the same way.
 //! `Replica::obey` is the part that a real service would write with files and sockets.
 use std::collections::{BTreeMap, VecDeque};
-use stet_raftcore::{Config, Instruction, Message, Node, Role, Save, Saved};
+use stet_raftcore::{Body, Config, Instruction, Message, Node, Role, Save, Saved};
 
 pub type Result<T> = std::result::Result<T, Box<dyn std::error::Error>>;
 
 pub struct Replica {
     pub node: Node,
     pub store: BTreeMap<String, String>,
+    /// The last index that the store includes.
+    pub applied: usize,
+    /// How often the store has been replaced by a snapshot since the copy started.
+    pub restores: usize,
     /// Saves that have been started, and that a power cut would lose.
     writing: VecDeque<Save>,
 }
 
 impl Replica {
     fn start(config: &Config, disk: &Saved) -> Result<Replica> {
-        // The store isn't saved, so it's built again from the start of the log.
+        // The store isn't saved, so it's built again from the snapshot and the entries after it.
         let node = Node::new(config, disk, 0)?;
-        Ok(Replica { node, store: BTreeMap::new(), writing: VecDeque::new() })
+        Ok(Replica {
+            node,
+            store: BTreeMap::new(),
+            applied: 0,
+            restores: 0,
+            writing: VecDeque::new(),
+        })
     }
 
     fn obey(&mut self, instructions: Vec<Instruction>, network: &mut VecDeque<Message>) {
@@ -27,11 +37,16 @@ impl Replica {
                 Instruction::Save(save) => self.writing.push_back(save),
                 Instruction::Send(message) => network.push_back(message),
                 Instruction::Apply(committed) => {
+                    self.applied = committed.index;
                     if let Some(command) = committed.entry.command {
                         self.apply(&String::from_utf8_lossy(&command));
                     }
                 }
-                Instruction::Restore(_) => unreachable!("this host doesn't compact"),
+                Instruction::Restore(snapshot) => {
+                    self.store = decode(&snapshot.state);
+                    self.applied = snapshot.last.index;
+                    self.restores += 1;
+                }
             }
         }
     }
@@ -47,9 +62,7 @@ impl Replica {
     /// Finishes the writes, and only then confirms them.
     fn sync(&mut self, disk: &mut Saved, network: &mut VecDeque<Message>) -> Result<()> {
         for save in self.writing.drain(..) {
-            (disk.number, disk.term, disk.vote) = (save.number, save.term, save.vote);
-            disk.log.truncate(save.keep);
-            disk.log.extend(save.entries);
+            write(disk, save);
         }
         let instructions = self.node.confirm(disk.number)?;
         self.obey(instructions, network);
@@ -57,10 +70,44 @@ impl Replica {
     }
 }
 
+/// Makes one save. A real disk has to make all of it or none.
+pub fn write(disk: &mut Saved, save: Save) {
+    (disk.number, disk.term, disk.vote) = (save.number, save.term, save.vote);
+    let base = disk.snapshot.as_ref().map_or(0, |snapshot| snapshot.last.index);
+    disk.log.truncate(save.keep - base);
+    if let Some(snapshot) = save.snapshot {
+        // A leader's snapshot may be past the end of the log.
+        disk.log.drain(..disk.log.len().min(snapshot.last.index - base));
+        disk.snapshot = Some(snapshot);
+    }
+    disk.log.extend(save.entries);
+}
+
+/// Writes each key and each value after its length.
+fn encode(store: &BTreeMap<String, String>) -> Vec<u8> {
+    let mut bytes = Vec::new();
+    for text in store.iter().flat_map(|(key, value)| [key, value]) {
+        bytes.extend((text.len() as u64).to_be_bytes());
+        bytes.extend(text.as_bytes());
+    }
+    bytes
+}
+
+fn decode(mut bytes: &[u8]) -> BTreeMap<String, String> {
+    let mut next = || {
+        let (length, rest) = bytes.split_first_chunk()?;
+        let (text, rest) = rest.split_at(u64::from_be_bytes(*length) as usize);
+        bytes = rest;
+        Some(String::from_utf8_lossy(text).into_owned())
+    };
+    std::iter::from_fn(|| Some((next()?, next()?))).collect()
+}
+
 pub struct Cluster {
     /// A copy whose power is off is `None`.
     pub replicas: Vec<Option<Replica>>,
     pub disks: Vec<Saved>,
+    pub snapshots_sent: usize,
     network: VecDeque<Message>,
     seed: u64,
 }
@@ -70,6 +117,7 @@ impl Cluster {
         let mut cluster = Cluster {
             replicas: (0..size).map(|_| None).collect(),
             disks: vec![Saved::with_defaults(); size],
+            snapshots_sent: 0,
             network: VecDeque::new(),
             seed,
         };
@@ -118,6 +166,7 @@ impl Cluster {
     pub fn deliver_messages(&mut self) -> Result<bool> {
         let was_busy = !self.network.is_empty();
         while let Some(message) = self.network.pop_front() {
+            self.snapshots_sent += usize::from(matches!(message.body, Body::Snapshot(_)));
             if let Some(replica) = &mut self.replicas[message.to] {
                 let instructions = replica.node.receive(&message)?;
                 replica.obey(instructions, &mut self.network);
@@ -145,6 +194,15 @@ impl Cluster {
         let commands: Vec<Vec<u8>> = commands.iter().map(|text| text.as_ref().into()).collect();
         let proposal = replica.node.propose(&commands)?;
         replica.obey(proposal.instructions, &mut self.network);
+        Ok(())
+    }
+
+    /// Has each copy that's on replace the entries that it has applied with a snapshot of its store.
+    pub fn compact(&mut self) -> Result<()> {
+        for replica in self.replicas.iter_mut().flatten() {
+            let instructions = replica.node.compact(replica.applied, &encode(&replica.store))?;
+            replica.obey(instructions, &mut self.network);
+        }
         Ok(())
     }
 }

@@ -1,4 +1,4 @@
-//! Three copies keep one store in step while their leader loses power and comes back.
+//! Three copies keep one store in step while their leader loses power, and a snapshot brings it back.
 use raftcore_demo::{Cluster, Result};
 
 fn show(cluster: &Cluster, title: &str) -> Result<()> {
@@ -9,7 +9,10 @@ fn show(cluster: &Cluster, title: &str) -> Result<()> {
             continue;
         };
         let status = replica.node.status()?;
-        println!("  copy {id}: {:?} in term {}, {:?}", status.role, status.term, replica.store);
+        println!(
+            "  copy {id}: {:?} in term {}, snapshot at {}, log to {}, {:?}",
+            status.role, status.term, status.snapshot, status.last.index, replica.store
+        );
     }
     Ok(())
 }
@@ -27,7 +30,12 @@ fn main() -> Result<()> {
     cluster.run(2)?;
     show(&cluster, "It loses power, and the others carry on.")?;
 
+    cluster.compact()?;
+    cluster.propose(second, &["shape=round"])?;
+    cluster.run(2)?;
+    show(&cluster, "They compact their logs, and take another command.")?;
+
     cluster.power_on(first)?;
     cluster.run(2)?;
-    show(&cluster, "It restarts from its disk, and catches up.")
+    show(&cluster, "It restarts, and catches up by a snapshot and the entry after it.")
 }
