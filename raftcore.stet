@@ -230,7 +230,7 @@ export fn Node.propose(edit self, commands: [List<u8>]) -> Proposal fails Proble
 
   if @core.role is not :leader { fail :not_leader(@core.leader) }
 
-  first = @core.log.end() + 1
+  first = @core.log.next_index()
   decision = @core.propose(commands)
   Proposal { first, term: @core.term, instructions: @outbox.carry_out(@core, decision) }
 }

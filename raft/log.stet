@@ -76,14 +76,32 @@ pub fn Log.between(self, after: Index, last: Index) -> [Entry] {
   @entries[after - @base()..last - @base()]
 }
 
-// Replaces whatever comes after the index `after`.
-pub fn Log.replace_after(edit self, after: Index, take entries: List<Entry>) {
-  require @base() <= after <= @end()
+// Drops whatever comes after the index `last`.
+pub fn Log.truncate(edit self, last: Index) {
+  require @base() <= last
 
-  if after + entries.size > last_index { panic("the log has run out of positions") }
-  @entries.truncate(after - @base())
+  @entries.truncate(last - @base())
+}
+
+pub fn Log.extend(edit self, entries: [Entry]) {
+  require @end() + entries.size <= last_index
+
+  @entries.extend(entries)
+}
+
+pub fn Log.append(edit self, take entries: List<Entry>) {
+  if @end() + entries.size > last_index { out_of_positions() }
   @entries.append(entries)
 }
+
+// The index of the entry that will be added next.
+pub fn Log.next_index(self) -> Index {
+  if @end() == last_index { out_of_positions() }
+  @end() + 1
+}
+
+// Only a damaged snapshot gets a log this far.
+fn out_of_positions() -> never { panic("the log has run out of positions") }
 
 // Drops the entries that a later snapshot stands for. Those after it go too, unless they follow on
 // from it.

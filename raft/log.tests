@@ -38,7 +38,8 @@ test "positions keep their numbers after a snapshot" {
   expect log.has_position(at(5, 2)) and log.has_position(at(6, 2))
   expect not log.has_position(each(at(4, 2), at(5, 1), at(8, 3)))
   expect log.between(6, 7) == log_of([3]) and log.count_present(5, log_of([2, 4])) == 1
-  log.replace_after(6, log_of([4, 4]))
+  log.truncate(6)
+  log.extend(log_of([4, 4]))
   expect log == log_after(at(5, 2), [2, 4, 4])
 }
 

@@ -21,7 +21,7 @@ pub data Progress {
 fn Core.add_entries(edit self, take entries: List<Entry>) -> List<Message> {
   proved require @role is :leader
 
-  @log.replace_after(@log.end(), entries)
+  @log.append(entries)
 
   var messages: List<Message> = [@message_to(@config.id, :accepted(@log.last_position()))]
   for peer in 0..@config.cluster_size {
@@ -98,7 +98,8 @@ fn Core.follow(edit self, leader: NodeId, append: Append) -> Decision {
   present = @log.count_present(append.previous.index, append.entries)
   if present < append.entries.size {
     keep = append.previous.index + present
-    @log.replace_after(keep, copy append.entries[present..])
+    @log.truncate(keep)
+    @log.extend(append.entries[present..])
   }
 
   // Any entries past the message's end may still differ from the leader's.
