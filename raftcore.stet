@@ -11,10 +11,10 @@ import ./raft/log { Entry, Index, Position, Term, last_term }
 import ./raft/message { Message }
 import ./raft/office { counts_contact, counts_tick, follows_term, sender_in_term }
 import ./raft/outbox { Instruction, Outbox }
-import ./raft/own_disk { tracks_disk }
+import ./raft/own_disk { has_no_own_after, last_own_is_heard, tracks_disk }
 import ./raft/positions { base_of, may_hold, size_of }
 import ./raft/promises {
-  applies_in_order, is_released, saves_changes, speaks_properly, waits_for_disk,
+  applied_indexes, applies_in_order, is_released, saves_changes, speaks_properly, waits_for_disk,
 }
 import ./raft/steps { adds_no_command, has_valid_term, is_compacted, is_step }
 import ./raft/storage { Saved, log_in }
@@ -90,6 +90,8 @@ pub type Node { pub readonly core: Core, pub readonly outbox: Outbox }
   claim every method {
     if fails { identical(self, old self) }
   }
+  // A snapshot only comes from the host or from a message.
+  claim every method except [compact, receive] { @core.log.snapshot == old @core.log.snapshot }
 
 // What the rules need of a held message, in case it's addressed to this copy.
 spec fn is_own_word(core: Core, message: Message) -> Bool {
@@ -267,12 +269,26 @@ export fn Node.confirm(edit self, number: Size) -> List<Instruction> fails Probl
 
   if number <= @outbox.confirmed { return [] }
 
+  prove @outbox.applied >= @core.commit
   @core.hear_from_disk()
 
   var instructions = List<Instruction>()
   if @outbox.release(number, edit instructions) is some(own) {
+    proof last_own_is_heard(old @core, old @outbox, @outbox, own)
+    spec released = @outbox
+    spec sends = instructions
     decision = @core.receive(own)
+    prove is_step(old @core, own, @core)
     instructions.append(@outbox.carry_out(@core, decision))
+    prove applies_in_order(old @outbox, @core, @outbox, instructions) by {
+      prove applied_indexes(sends).size == 0
+    }
+
+    prove if old @core.role is :leader {
+      every save: Size {
+        has_no_own_after(@outbox, save) == has_no_own_after(released, save)
+      }
+    }
   }
 
   instructions

@@ -6,7 +6,8 @@ import ../raft/core { Core }
 import ../raft/log { Entry, Index, Term }
 import ../raft/message { Message }
 import ../raft/outbox { Instruction }
-import ../raft/promises { count_saves, speaks_properly }
+import ../raft/positions { base_of, entry_at, size_of }
+import ../raft/promises { count_saves, is_committed_in, is_saved_as, speaks_properly }
 import ../raft/steps { adds_no_command, is_backed, is_step, may_send }
 import ../raft/storage { Save, Saved, log_in }
 import ../raftcore { Node, Proposal }
@@ -39,6 +40,9 @@ pub type Machine {
   claim every state in @states {
     if state.vote is some(candidate) { candidate < @node.core.config.cluster_size }
   }
+  claim every state in @states {
+    if state.snapshot is some(snapshot) { snapshot.last.index >= 1 }
+  }
   // The saves add up to the node's own state.
   claim @states.size > 0 and is_state_of(@states[@states.size - 1], @node.core)
   claim every held in @node.outbox.held.items() {
@@ -70,11 +74,11 @@ pub spec fn Machine.may_hear(self, event: Event, heard: Message?) -> Bool {
 pub spec fn Machine.may_give(self, instruction: Instruction) -> Bool {
   core = @node.core
   match instruction {
-    :save(_) | :restore(_) => true
+    :save(_) => true
+    :restore(snapshot) => snapshot == core.log.snapshot and snapshot.last.index >= 1
     :send(message) =>
       @has_saved(message) or (message.body is :append(_) | :snapshot(_) and may_send(core, message))
-    :apply(committed) => 1 <= committed.index <= core.commit
-      and core.log.entries[committed.index - 1] == committed.entry
+    :apply(committed) => is_committed_in(core, committed)
   }
 }
 
@@ -102,14 +106,16 @@ pub spec fn Machine.follows(self, before: Machine) -> Bool {
 pub spec fn are_receipts_for(before: Core, after: Core, receipts: [Receipt]) -> Bool {
   if receipts.size == 0 { return adds_no_command(before, after) }
 
+  start = size_of(before.log)
   after.role is :leader
-    and after.log.entries.size == before.log.entries.size + receipts.size
-    and every at in before.log.entries.size..after.log.entries.size {
-      receipt = receipts[at - before.log.entries.size]
-      receipt.index == at + 1
+    and base_of(after.log) <= start
+    and size_of(after.log) == start + receipts.size
+    and every index in start + 1..=size_of(after.log) {
+      receipt = receipts[index - start - 1]
+      receipt.index == index
         and receipt.term == after.term
-        and after.log.entries[at].term == after.term
-        and after.log.entries[at].command == receipt.command
+        and entry_at(after.log, index).term == after.term
+        and entry_at(after.log, index).command == receipt.command
     }
 }
 
@@ -123,7 +129,7 @@ pub spec fn Machine.is_fresh(self, config: Config) -> Bool {
   core = @node.core
   core.config == config
     and core.role is :follower
-    and core.commit == 0
+    and core.commit == base_of(core.log)
     and @confirmed == @states.size - 1
     and @node.outbox.held.items().size == 0
 }
@@ -203,8 +209,8 @@ spec fn is_written(before: Saved, save: Save, after: Saved) -> Bool {
   after.number == save.number
     and after.term == save.term
     and after.vote == save.vote
-    and save.keep <= before.log.size
-    and after.log == before.log[..save.keep] + save.entries
+    and after.snapshot == (save.snapshot else before.snapshot)
+    and is_saved_as(log_in(before), save, log_in(after))
 }
 
 fn written(disk: Saved, save: Save) -> Saved {

@@ -9,7 +9,7 @@ import ./message { Append, Body, Message, PreVoteRequest, Rejection }
 import ./office { counts_contact, counts_tick, follows_term, sender_in_term }
 import ./own_disk { acknowledges_self }
 import ./steps {
-  adds_no_command, are_proper, has_valid_term, is_compacted, is_kept, is_step, may_send,
+  adds_no_command, are_proper, has_valid_term, is_compacted, is_kept, is_proper, is_step, may_send,
   may_send_all,
 }
 
@@ -77,6 +77,7 @@ pub fn Core.tick(edit self, random: u32, is_saving: Bool = false) -> Decision {
   claim is_step(old self, none, self), adds_no_command(old self, self)
   claim is_kept(old @log, @log, result.keep), may_send_all(self, result.messages)
   claim are_proper(old self, none, self, result), acknowledges_self(old self, none, self, result)
+  claim @log == old @log
   claim counts_tick(old self, is_saving, self)
   claim starts_term_fairly(old self, none, self), @vote == old @vote, result.keep == @log.end()
 
@@ -96,6 +97,7 @@ pub fn Core.propose(edit self, commands: [List<u8>]) -> Decision {
   claim is_kept(old @log, @log, result.keep), may_send_all(self, result.messages)
   claim are_proper(old self, none, self, result), acknowledges_self(old self, none, self, result)
   claim counts_contact(old self, none, self), starts_term_fairly(old self, none, self)
+  claim @log.snapshot == old @log.snapshot
   claim @log.entries == old @log.entries + commands.map(command => Entry { term: @term, command })
 
   keep = @log.end()

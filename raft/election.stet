@@ -3,7 +3,12 @@
 part of core
 
 fn Core.tick_election(edit self, random: u32) -> List<Message> {
-  proved require @term < last_term
+  proved require @term < last_term, @role is not :leader
+  claim @role is :follower or (@role == old @role and @votes == old @votes)
+  claim starts_term_fairly(old self, none, self)
+  claim every message in result {
+    may_send(self, message) and is_proper(self, none, message) and message.to != message.from
+  }
 
   // One draw for each wait keeps the timeouts evenly spread.
   if @elapsed == 0 {

@@ -1,10 +1,11 @@
 // How a copy learns of its own disk: by messages to itself, which are held until the host confirms
-// their saves. These facts show that a leader hears from itself at just those confirmations.
+// their saves. These facts show that a leader counts its whole log just when that's confirmed.
 
 import ./core { Core, Decision }
 import ./message { Message }
 import ./outbox { Outbox }
 import ./positions { size_of }
+import ./promises { is_released }
 
 pub spec fn is_own(message: Message) -> Bool { message.to == message.from }
 
@@ -21,30 +22,65 @@ pub spec fn tracks_disk(core: Core, outbox: Outbox) -> Bool {
   }
 }
 
-// A candidate's vote is its last save, so nothing is left to confirm when it takes office.
+// A candidate's vote is its last message to itself, so none is left when it takes office.
 pub spec fn awaits_own_vote(core: Core, outbox: Outbox) -> Bool {
-  (not has_own_vote(core) or outbox.confirmed == outbox.issued)
+  (not has_own_vote(core) or has_no_own_after(outbox, outbox.confirmed))
     and every held in outbox.held.items() {
-      if is_own(held.message) and held.message.term == core.term { held.save == outbox.issued }
+      if is_own(held.message) and held.message.term == core.term {
+        has_no_own_after(outbox, held.save)
+      }
     }
 }
 
-// Each of a leader's saves has an acknowledgment waiting, and only the last is for its whole log.
+// Until a leader counts its whole log, it has acknowledgments waiting, and only the last is for all
+// of it. A save that only compacts needs none.
 pub spec fn awaits_own_entries(core: Core, outbox: Outbox) -> Bool {
-  (own_matched(core) < size_of(core.log)) == (outbox.confirmed < outbox.issued)
-    and (every save in outbox.confirmed + 1..=outbox.issued { has_own_message(outbox, save) })
+  (own_matched(core) == size_of(core.log)) == has_no_own_after(outbox, outbox.confirmed)
     and every held in outbox.held.items() {
       if is_own(held.message) {
         held.message.term == core.term
           and held.message.body is :accepted(position)
           and position.index <= size_of(core.log)
-          and (position.index == size_of(core.log)) == (held.save == outbox.issued)
+          and (position.index == size_of(core.log)) == has_no_own_after(outbox, held.save)
       }
     }
 }
 
-pub spec fn has_own_message(outbox: Outbox, save: Int) -> Bool {
-  any held in outbox.held.items() { held.save == save and is_own(held.message) }
+pub spec fn has_no_own_after(outbox: Outbox, save: Int) -> Bool {
+  every held in outbox.held.items() { held.save <= save or not is_own(held.message) }
+}
+
+// A confirmation gives a leader the acknowledgment of its whole log just if it leaves none waiting.
+pub proof fn last_own_is_heard(core: Core, before: Outbox, after: Outbox, own: Message) {
+  require tracks_disk(core, before), is_own(own), is_released(before, after.confirmed, own)
+  require every held in after.held.items() { before.held.items().has(held) }
+  require every held in before.held.items() {
+    held.save <= after.confirmed or after.held.items().has(held)
+  }
+
+  require every held in before.held.items() {
+    if held.save <= after.confirmed and is_own(held.message) {
+      any last in before.held.items() {
+        held.save <= last.save <= after.confirmed and own == last.message
+      }
+    }
+  }
+
+  claim if core.role is :leader {
+    own.term == core.term
+      and own_matched(core) != size_of(core.log)
+      and own.body is :accepted(position)
+      and position.index <= size_of(core.log)
+      and (position.index == size_of(core.log)) == has_no_own_after(after, after.confirmed)
+  }
+
+  claim every held in after.held.items() {
+    has_no_own_after(after, held.save) == has_no_own_after(before, held.save)
+  }
+
+  claim if core.role is :candidate and own.term == core.term {
+    has_no_own_after(after, after.confirmed)
+  }
 }
 
 // A leader acknowledges its whole log to itself whenever it adds to it, and counts that when it

@@ -236,6 +236,7 @@ pub spec fn is_proper(core: Core, heard: Message?, message: Message) -> Bool {
     } else if message.body is :accepted(position) {
       heard is some(request)
         and request.term == message.term
+        and message.term == core.term
         and ((request.body is :append(_) | :snapshot(_) and position == core.log.snapshot.last)
           or (request.body is :append(append)
             and position.index == end_of(append)
