@@ -15,7 +15,7 @@ import ./invariant {
 }
 import ./proposals { is_applied_as_proposed, is_one_receipt_each, is_only_proposed_applied }
 import ./proposals { accounts_for, receipts_are_honored, turn_is_accounted_for }
-import ./rules { is_no_append_contradicted, is_on_most_disks, is_one_sequence, is_one_vote_each }
+import ./rules { is_no_leader_contradicted, is_on_most_disks, is_one_sequence, is_one_vote_each }
 import ./rules { is_saved_before_sent, rules_follow }
 
 pub type Cluster {
@@ -56,7 +56,7 @@ pub proof fn rules_always_hold(cluster: Cluster) {
   claim is_one_receipt_each(cluster.receipts)
 
   // So that none of those rests on the check for contradictions, it never stops a real leader.
-  claim is_no_append_contradicted(cluster.machines, cluster.sent)
+  claim is_no_leader_contradicted(cluster.machines, cluster.sent)
 
   // Every message is for another copy of the cluster, which won't refuse it, however late it comes.
   claim is_every_message_accepted(cluster.machines, cluster.sent)

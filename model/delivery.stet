@@ -1,13 +1,14 @@
 // Why a copy never refuses a message that another has sent it, or the state on its own disk.
 
+import ../raft/core { Core }
 import ../raft/message { Message }
 import ../raft/outbox { Committed, Instruction }
 import ../raft/steps { has_valid_term, is_proper }
-import ./growth { is_informed, is_justified }
+import ./growth { is_informed, is_justified, leader_has_settled }
 import ./history { History, leader_log_is_genuine, saved_log_is_genuine }
-import ./invariant { describes, is_recorded }
+import ./invariant { describes, explains, is_recorded }
 import ./machine { Event, Machine, message_in }
-import ./rules { is_no_append_contradicted }
+import ./rules { is_no_leader_contradicted }
 import ./turn { is_reign_logged }
 import ./whole { agree, includes }
 
@@ -38,6 +39,13 @@ pub spec fn are_deliverable(history: History, machines: [Machine], sent: [Messag
     }
 }
 
+proof fn leader_has_snapshot(history: History, core: Core) {
+  require history.is_valid(), is_informed(history, core), history.log_of(core.term).size > 0
+  claim includes(history.log_of(core.term), core.log.snapshot.last)
+
+  leader_has_settled(history, history.whole(core.log), core.commit, core.term, core.term)
+}
+
 pub proof fn turn_is_deliverable(
   history: History,
   next: History,
@@ -54,6 +62,7 @@ pub proof fn turn_is_deliverable(
   require describes(history, machines, old_sent, old_applied), 0 <= id < machines.size
   require are_deliverable(history, machines, old_sent)
   require if event is :receive(message) { old_sent.has(message) }
+  require describes(next, machines.with_item_at(id, after), sent, applied)
   require after.node.core.config.cluster_size == machines.size
   require is_reign_logged(history, next, machines[id].node.core, after.node.core)
   require after.has_spoken(machines[id], event, instructions)
@@ -63,6 +72,17 @@ pub proof fn turn_is_deliverable(
   prove every message: Message {
     if is_deliverable(history, machines.size, message) {
       is_deliverable(next, machines.size, message)
+    }
+  }
+
+  core = after.node.core
+  prove explains(next, id, after)
+  prove every message: Message {
+    if is_proper(core, message_in(event), message) { is_deliverable(next, machines.size, message) }
+  } by {
+    if event is :receive(heard) {
+      prove is_justified(history, heard)
+      if next.log_of(core.term).size > 0 { leader_has_snapshot(next, core) }
     }
   }
 }
@@ -82,7 +102,7 @@ pub proof fn messages_are_accepted(
   applied: [Committed],
 ) {
   require describes(history, machines, sent, applied), are_deliverable(history, machines, sent)
-  require is_no_append_contradicted(machines, sent)
+  require is_no_leader_contradicted(machines, sent)
   claim is_every_message_accepted(machines, sent)
 
   prove every message in sent { message.is_well_formed() } by {

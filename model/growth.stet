@@ -1,13 +1,14 @@
 // What a copy or a message may rely on in a history, and why that stays true as the history grows.
 
 import ../raft/core { Core }
-import ../raft/log { Entry, Index, Term }
+import ../raft/log { Entry, Index, Log, Term }
 import ../raft/message { Message }
 import ../raft/outbox { Committed }
-import ../raft/storage { Saved }
-import ./history { History, Reign, has_elected, has_stored, is_vote }
+import ../raft/positions { base_of }
+import ../raft/storage { Saved, log_in }
+import ./history { History, Reign, has_elected, has_stored, is_vote, later_leaders_agree }
 import ./machine { backs }
-import ./whole { agree, is_piece_of }
+import ./whole { agree, includes, is_piece_of }
 
 // True if the first `count` entries of `log` were chosen in `term` or before it.
 pub spec fn is_settled(history: History, log: [Entry], count: Int, term: Int) -> Bool {
@@ -34,7 +35,8 @@ pub spec fn is_decided(history: History, committed: Committed) -> Bool {
   }
 }
 
-// An append comes from its term's leader, and any other message is true of its sender's disk.
+// An append or a snapshot comes from its term's leader, and any other message is true of its
+// sender's disk.
 pub spec fn is_justified(history: History, message: Message) -> Bool {
   opaque
   message.from < history.disks.size
@@ -43,9 +45,22 @@ pub spec fn is_justified(history: History, message: Message) -> Bool {
         and reign.leader == message.from
         and is_piece_of(append, reign.log)
         and is_settled(history, reign.log, append.commit, message.term)
+    } else if message.body is :snapshot(snapshot) {
+      history.reigns.get(message.term) is some(reign)
+        and reign.leader == message.from
+        and snapshot.last.index >= 1
+        and includes(reign.log, snapshot.last)
+        and is_settled(history, reign.log, snapshot.last.index, message.term)
     } else {
       any state in history.disks[message.from] { backs(state, message) }
     }
+}
+
+// True if the state's snapshot stands only for settled entries.
+pub spec fn drops_only_settled(history: History, state: Saved) -> Bool {
+  opaque
+  history.is_rooted(log_in(state))
+    and is_settled(history, history.whole_on(state), base_of(log_in(state)), state.term)
 }
 
 pub spec fn has_voted(states: [Saved], term: Int, candidate: Int, log: [Entry]) -> Bool {
@@ -57,15 +72,16 @@ pub spec fn has_voted(states: [Saved], term: Int, candidate: Int, log: [Entry]) 
 pub spec fn is_informed(history: History, core: Core) -> Bool {
   opaque
   core.config.cluster_size == history.disks.size
-    and is_settled(history, core.log.entries, core.commit, core.term)
+    and history.is_rooted(core.log)
+    and is_settled(history, history.whole(core.log), core.commit, core.term)
     and match core.role {
       :follower => true
       :candidate => not (history.reigns.get(core.term) is some(reign)
           and reign.leader == core.config.id)
-        and are_votes_real(history, core, core.log.entries)
+        and are_votes_real(history, core, history.whole(core.log))
       :leader => history.reigns.get(core.term) is some(reign)
         and reign.leader == core.config.id
-        and reign.log == core.log.entries
+        and reign.log == history.whole(core.log)
         and is_progress_real(history, core, reign.start)
     }
 }
@@ -78,9 +94,11 @@ pub spec fn are_votes_real(history: History, core: Core, log: [Entry]) -> Bool {
   }
 }
 
+// An acknowledgment of dropped entries can't be checked, and commits nothing.
 pub spec fn is_progress_real(history: History, core: Core, start: Int) -> Bool {
   every peer, progress in core.progress {
     progress.matched <= start
+      or progress.matched < base_of(core.log)
       or (peer < history.disks.size
         and has_stored(history.disks[peer], core.term, progress.matched))
   }
@@ -124,9 +142,30 @@ pub proof fn stays_genuine(early: History, late: History, actor: Int, log: [Entr
   claim late.is_genuine(log)
 }
 
+pub proof fn stays_whole(early: History, late: History, actor: Int, log: Log) {
+  require grows(early, late, actor), early.is_rooted(log)
+  claim late.is_rooted(log), late.whole(log) == early.whole(log)
+
+  prove agree(
+    early.log_of(log.snapshot.last.term),
+    late.log_of(log.snapshot.last.term),
+    base_of(log),
+  )
+}
+
 pub proof fn stays_chain(early: History, late: History, actor: Int, states: [Saved]) {
   require grows(early, late, actor), early.is_chain(states)
   claim late.is_chain(states)
+
+  prove every state in states {
+    late.is_rooted(log_in(state)) and late.whole_on(state) == early.whole_on(state)
+  } by {
+    stays_whole(early, late, actor, log_in(state))
+  }
+
+  prove every at in 1..states.size { late.may_follow(states[at - 1], states[at]) } by {
+    prove early.may_follow(states[at - 1], states[at])
+  }
 }
 
 pub proof fn stays_elected(
@@ -166,6 +205,10 @@ pub proof fn stays_valid(early: History, late: History, actor: Int) {
   }
 
   claim late.is_valid()
+
+  prove every states in late.disks { late.is_chain(states) } by {
+    stays_chain(early, late, actor, states)
+  }
 
   prove every term: Term {
     if late.reigns.get(term) is some(reign) { late.is_lawful(term, reign) }
@@ -233,11 +276,41 @@ pub proof fn stays_justified(early: History, late: History, actor: Int, message:
     term = message.term
     stays_settled(early, late, actor, early.log_of(term), append.commit, term)
   }
+
+  if message.body is :snapshot(snapshot) {
+    term = message.term
+    stays_settled(early, late, actor, early.log_of(term), snapshot.last.index, term)
+  }
 }
 
 pub proof fn stays_informed(early: History, late: History, actor: Int, core: Core) {
   require grows(early, late, actor), is_informed(early, core), core.config.id != actor
   claim is_informed(late, core)
 
-  stays_settled(early, late, actor, core.log.entries, core.commit, core.term)
+  stays_whole(early, late, actor, core.log)
+  stays_settled(early, late, actor, early.whole(core.log), core.commit, core.term)
+}
+
+pub proof fn stays_dropped(early: History, late: History, actor: Int, state: Saved) {
+  require grows(early, late, actor), drops_only_settled(early, state)
+  claim drops_only_settled(late, state)
+
+  stays_whole(early, late, actor, log_in(state))
+  stays_settled(early, late, actor, early.whole_on(state), base_of(log_in(state)), state.term)
+}
+
+pub proof fn leader_has_settled(history: History, log: [Entry], count: Int, term: Int, later: Int) {
+  require history.is_valid(), is_settled(history, log, count, term), term <= later
+  require history.log_of(later).size > 0
+  claim agree(log, history.log_of(later), count)
+
+  prove every chosen_in: Term {
+    every index: Index {
+      if chosen_in <= later and history.is_chosen(chosen_in, index) {
+        agree(history.log_of(later), history.log_of(chosen_in), index)
+      }
+    }
+  } by {
+    later_leaders_agree(history, chosen_in, index, later + 1)
+  }
 }

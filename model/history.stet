@@ -2,14 +2,15 @@
 // the log of each term's leader. Nothing here mentions time, messages or crashes.
 
 import ../raft/config { NodeId }
-import ../raft/log { Entry, Index, Term }
+import ../raft/log { Entry, Log, Term }
+import ../raft/positions { base_of, last_term_in, size_of, term_in }
 import ../raft/steps { is_vote_kept }
-import ../raft/storage { Saved }
-import ./whole { agree, is_up_to_date, term_of }
+import ../raft/storage { Saved, log_in }
+import ./whole { agree, includes, is_rest_of, is_up_to_date, term_of }
 
 // A leader's time in office. It was elected with `start` entries, and `log` is all that it has had
-// since, even if it never saved them.
-pub data Reign { leader: NodeId, start: Index, log: List<Entry> }
+// since, even if it never saved them or has dropped them.
+pub spec data Reign { leader: NodeId, start: Int, log: List<Entry> }
 
 pub spec data History {
   // For each copy, the states that have been confirmed on its disk, oldest first.
@@ -21,24 +22,46 @@ pub spec fn History.log_of(self, term: Int) -> [Entry] {
   if @reigns.get(term) is some(reign) { reign.log } else { [] }
 }
 
+// True if the leader of the snapshot's last term had its last position.
+pub spec fn History.is_rooted(self, log: Log) -> Bool {
+  includes(@log_of(log.snapshot.last.term), log.snapshot.last)
+}
+
+// The log with its dropped entries put back, as that leader had them.
+pub spec fn History.whole(self, log: Log) -> [Entry] {
+  opaque
+
+  claim if @is_rooted(log) { is_rest_of(log, result) }
+  claim if @is_rooted(log) { agree(result, @log_of(log.snapshot.last.term), base_of(log)) }
+
+  source = @log_of(log.snapshot.last.term)
+  source[..min(base_of(log), source.size)] + log.entries
+}
+
+pub spec fn History.whole_on(self, state: Saved) -> [Entry] { @whole(log_in(state)) }
+
 // True if each entry, and all those before it, are as the leader of its term had them.
 pub spec fn History.is_genuine(self, log: [Entry]) -> Bool {
   opaque
   every at in 0..log.size { agree(log, @log_of(log[at].term), at + 1) }
 }
 
-// A disk's log only changes to a part of the current leader's, and is never merely cut short.
+// A log only changes to a part of the current leader's, and is never merely cut short.
+pub spec fn History.is_log_change(self, before: [Entry], after: [Entry], term: Int) -> Bool {
+  after == before
+    or (agree(after, @log_of(term), after.size) and not agree(before, after, after.size))
+}
+
 pub spec fn History.may_follow(self, before: Saved, after: Saved) -> Bool {
   is_vote_kept(before.term, before.vote, after.term, after.vote)
-    and (after.log == before.log
-      or (agree(after.log, @log_of(after.term), after.log.size)
-        and not agree(before.log, after.log, after.log.size)))
+    and @is_log_change(@whole_on(before), @whole_on(after), after.term)
 }
 
 pub spec fn History.is_chain(self, states: [Saved]) -> Bool {
   opaque
   states.size > 0
-    and states[0].log.size == 0
+    and size_of(log_in(states[0])) == 0
+    and (every state in states { @is_rooted(log_in(state)) })
     and every at in 1..states.size { @may_follow(states[at - 1], states[at]) }
 }
 
@@ -47,14 +70,18 @@ pub spec fn is_vote(state: Saved, term: Int, candidate: Int, log: [Entry]) -> Bo
   state.term == term
     and state.vote is some(chosen)
     and chosen == candidate
-    and is_up_to_date(log, state.log.size, term_of(state.log, state.log.size))
+    and is_up_to_date(log, size_of(log_in(state)), last_term_in(log_in(state)))
 }
 
 // True if no leader of `term` had written to the disk by `states[last]`.
 pub spec fn is_untouched(states: [Saved], last: Int, term: Int) -> Bool {
   last < states.size and every at in 1..=last {
-    states[at].term != term or states[at].log == states[at - 1].log
+    states[at].term != term or end_alike(log_in(states[at - 1]), log_in(states[at]))
   }
+}
+
+pub spec fn end_alike(a: Log, b: Log) -> Bool {
+  size_of(a) == size_of(b) and last_term_in(a) == last_term_in(b)
 }
 
 pub spec fn has_elected(states: [Saved], term: Int, candidate: Int, log: [Entry]) -> Bool {
@@ -71,7 +98,7 @@ pub spec fn History.is_elected(self, term: Int, candidate: Int, log: [Entry]) ->
 
 pub spec fn History.is_lawful(self, term: Int, reign: Reign) -> Bool {
   term >= 1
-    and reign.start < reign.log.size
+    and 0 <= reign.start < reign.log.size
     and reign.leader < @disks.size
     and @is_genuine(reign.log)
     and (every at in 0..reign.start { reign.log[at].term < term })
@@ -89,8 +116,9 @@ pub spec fn History.is_valid(self) -> Bool {
 
 // True if, during `term`, this state had an entry of that term at `index` or later.
 pub spec fn stores(state: Saved, term: Int, index: Int) -> Bool {
+  log = log_in(state)
   state.term == term
-    and any at in 0..state.log.size { at + 1 >= index and state.log[at].term == term }
+    and any at in max(base_of(log), 1)..=size_of(log) { at >= index and term_in(log, at) == term }
 }
 
 pub spec fn has_stored(states: [Saved], term: Int, index: Int) -> Bool {
@@ -126,12 +154,13 @@ pub proof fn leader_log_is_genuine(history: History, term: Int) {
 pub proof fn saved_log_is_genuine(history: History, states: [Saved], at: Int) {
   require history.is_valid(), history.is_chain(states), 0 <= at < states.size
   decreases at
-  claim history.is_genuine(states[at].log)
-  claim every entry in states[at].log { entry.term <= states[at].term }
+  claim history.is_genuine(history.whole_on(states[at]))
+  claim every entry in history.whole_on(states[at]) { entry.term <= states[at].term }
+  claim is_rest_of(log_in(states[at]), history.whole_on(states[at]))
 
   if at > 0 {
     saved_log_is_genuine(history, states, at - 1)
-    if states[at].log != states[at - 1].log { leader_log_is_genuine(history, states[at].term) }
+    leader_log_is_genuine(history, states[at].term)
   }
 }
 
@@ -140,6 +169,14 @@ pub proof fn logs_match(history: History, a: [Entry], b: [Entry], index: Int) {
   require history.is_genuine(a), history.is_genuine(b)
   require 0 <= index <= a.size, index <= b.size, term_of(a, index) == term_of(b, index)
   claim agree(a, b, index)
+}
+
+// Only one log that leaders wrote can have left this one.
+pub proof fn whole_is(history: History, log: Log, whole: [Entry]) {
+  require history.is_genuine(whole), is_rest_of(log, whole)
+  claim history.is_rooted(log), history.whole(log) == whole
+
+  prove agree(whole, history.log_of(log.snapshot.last.term), base_of(log))
 }
 
 pub proof fn vote_is_kept(history: History, states: [Saved], early: Int, late: Int) {
@@ -174,25 +211,38 @@ proof fn entries_are_kept(
   count: Int,
   end: Int,
 ) {
-  require history.is_chain(states), 0 <= early <= late < states.size
-  require agree(states[early].log, log, count)
+  require history.is_valid(), history.is_chain(states), 0 <= early <= late < states.size
+  require agree(history.whole_on(states[early]), log, count)
   require history.is_held_by_leaders(log, count, states[early].term, end)
   require states[late].term <= end, is_untouched(states, late, end)
   decreases late
-  claim agree(states[late].log, log, count)
+  claim agree(history.whole_on(states[late]), log, count)
 
   if early < late {
     vote_is_kept(history, states, early, late)
     entries_are_kept(history, states, early, late - 1, log, count, end)
+    prove history.may_follow(states[late - 1], states[late])
+    if states[late].term == end {
+      was = history.whole_on(states[late - 1])
+      saved_log_is_genuine(history, states, late - 1)
+      saved_log_is_genuine(history, states, late)
+      logs_match(history, was, history.whole_on(states[late]), was.size)
+    }
   }
 }
 
 proof fn stored_log_agrees(history: History, states: [Saved], at: Int, term: Int, index: Int) {
   require history.is_valid(), history.is_chain(states), 0 <= at < states.size
   require index >= 0, stores(states[at], term, index)
-  claim agree(states[at].log, history.log_of(term), index)
+  claim agree(history.whole_on(states[at]), history.log_of(term), index)
 
   saved_log_is_genuine(history, states, at)
+  log = log_in(states[at])
+  whole = history.whole_on(states[at])
+  prove every stored in max(base_of(log), 1)..=size_of(log) {
+    term_in(log, stored) == whole[stored - 1].term
+      and agree(whole, history.log_of(whole[stored - 1].term), stored)
+  }
 }
 
 // A log that's as up to date as one which has a chosen entry has it too.
@@ -250,7 +300,7 @@ proof fn next_leader_agrees(history: History, term: Int, index: Int, later: Int,
         stored_log_agrees(history, states, stored, term, index)
         entries_are_kept(history, states, stored, voted, history.log_of(term), index, later)
         saved_log_is_genuine(history, states, voted)
-        up_to_date_log_agrees(history, states[voted].log, log, term, index, later)
+        up_to_date_log_agrees(history, history.whole_on(states[voted]), log, term, index, later)
       }
     }
   }
@@ -282,7 +332,8 @@ pub proof fn chosen_logs_agree(history: History, a: Int, a_index: Int, b: Int, b
 pub proof fn chosen_entry_is_kept(history: History, states: [Saved], term: Int, index: Int) {
   require history.is_valid(), history.is_chain(states), history.is_chosen(term, index)
   require has_stored(states, term, index)
-  claim states.size > 0 and agree(states[states.size - 1].log, history.log_of(term), index)
+  claim states.size > 0
+    and agree(history.whole_on(states[states.size - 1]), history.log_of(term), index)
 
   last = states.size - 1
   if states.find_where(state => stores(state, term, index)) is some(stored) {

@@ -2,10 +2,13 @@
 
 import ../raft/message { Message }
 import ../raft/outbox { Committed, Instruction }
-import ../raft/steps { is_step }
+import ../raft/positions { base_of }
+import ../raft/steps { is_step, is_vote_kept }
 import ../raft/storage { Saved }
-import ./growth { grows, is_decided, is_informed, is_justified, is_start_of }
-import ./growth { stays_chain, stays_informed, stays_justified, stays_valid }
+import ./growth { drops_only_settled, grows, is_decided, is_informed, is_justified, is_start_of }
+import ./growth {
+  shares_settled, stays_chain, stays_dropped, stays_informed, stays_justified, stays_valid,
+}
 import ./history { History }
 import ./history { saved_log_is_genuine, vote_is_kept }
 import ./machine { Event, Machine }
@@ -17,6 +20,7 @@ pub spec fn explains(history: History, id: Int, machine: Machine) -> Bool {
     and history.disks[id].size == machine.confirmed + 1
     and is_start_of(history.disks[id], machine.states)
     and history.is_chain(machine.states)
+    and (every state in machine.states { drops_only_settled(history, state) })
     and is_informed(history, machine.node.core)
 }
 
@@ -78,6 +82,9 @@ proof fn rest_is_described(
   prove every other, machine in machines { other == id or explains(late, other, machine) } by {
     stays_chain(early, late, id, machine.states)
     stays_informed(early, late, id, machine.node.core)
+    prove every state in machine.states { drops_only_settled(late, state) } by {
+      stays_dropped(early, late, id, state)
+    }
   }
 
   prove every message in sent { is_justified(late, message) } by {
@@ -94,7 +101,11 @@ proof fn disk_may_grow(history: History, id: Int, before: Machine, after: Machin
   require every number in 0..=after.confirmed { after.states[number] == before.states[number] }
   claim grows(history, next, -1), grows(history, next, id), next.is_valid()
   claim next.is_chain(before.states), is_informed(next, before.node.core)
+  claim every state in before.states { drops_only_settled(next, state) } by {
+    stays_dropped(history, next, -1, state)
+  }
 
+  stays_chain(history, next, -1, before.states)
   stays_valid(history, next, -1)
   stays_informed(history, next, -1, before.node.core)
 }
@@ -116,7 +127,31 @@ pub proof fn restart_is_described(
   before = machines[id]
   next = with_disk(history, id, after)
   disk_may_grow(history, id, before, after, next)
+  prove drops_only_settled(next, after.states[after.confirmed])
+  prove is_informed(next, after.node.core)
+  prove next.is_chain(after.states)
   rest_is_described(history, next, id, machines, after, sent, applied)
+}
+
+// A turn's save, if it has one, is of the copy's new state.
+proof fn states_are_explained(history: History, before: Machine, after: Machine) {
+  spec core = after.node.core
+
+  require after.follows(before), is_informed(history, core), history.is_chain(before.states)
+  require every state in before.states { drops_only_settled(history, state) }
+  require is_vote_kept(before.node.core.term, before.node.core.vote, core.term, core.vote)
+  require history.is_log_change(
+    history.whole(before.node.core.log),
+    history.whole(core.log),
+    core.term,
+  )
+
+  claim history.is_chain(after.states),
+    every state in after.states { drops_only_settled(history, state) }
+
+  whole = history.whole(core.log)
+  shares_settled(history, whole, core.commit, core.term, whole, base_of(core.log), core.term)
+  prove drops_only_settled(history, after.states[after.states.size - 1])
 }
 
 // True if the history goes on describing the cluster once the machine `id` has become `after`.
@@ -166,6 +201,11 @@ proof fn step_is_described(
 
   turn_is_lawful(middle, before.node.core, heard, after.node.core, next)
   stays_chain(middle, next, id, before.states)
+  prove every state in before.states { drops_only_settled(next, state) } by {
+    stays_dropped(middle, next, id, state)
+  }
+
+  states_are_explained(next, before, after)
   rest_is_described(history, next, id, machines, after, sent, applied)
 }
 

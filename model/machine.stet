@@ -220,8 +220,10 @@ fn written(disk: Saved, save: Save) -> Saved {
   old_base = disk.snapshot?.last.index else 0
   base = snapshot?.last.index else 0
 
+  if save.snapshot is not none and base <= old_base { panic("a save's snapshot is a later one") }
+
   var log = List<Entry>()
-  if base < save.keep { log.extend(disk.log[base - old_base..save.keep - old_base]) }
+  if save.keep != base { log.extend(disk.log[base - old_base..save.keep - old_base]) }
   log.extend(save.entries)
   Saved { number: save.number, term: save.term, vote: save.vote, log, snapshot }
 }

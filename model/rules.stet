@@ -2,13 +2,15 @@
 
 import ../raft/config { NodeId }
 import ../raft/core { Core }
-import ../raft/log { Entry, Index, Term }
+import ../raft/log { Index, Term }
 import ../raft/message { Message }
 import ../raft/outbox { Committed }
-import ./growth { count_grows, is_decided, is_informed, is_justified, is_settled }
+import ../raft/positions { base_of, entry_at, size_of }
+import ../raft/storage { log_in }
+import ./growth { count_grows, is_decided, is_informed, is_justified, leader_has_settled }
 import ./history { History, has_stored }
 import ./history {
-  chosen_entry_is_kept, chosen_logs_agree, later_leaders_agree, one_vote_in_a_term,
+  chosen_entry_is_kept, chosen_logs_agree, one_vote_in_a_term, saved_log_is_genuine,
 }
 import ./invariant { describes, explains }
 import ./machine { Machine }
@@ -49,9 +51,13 @@ pub spec fn is_saved_before_sent(machines: [Machine], sent: [Message]) -> Bool {
   }
 }
 
-// True if the entry is in the last state that the machine's host has confirmed.
+// True if the last state that the machine's host has confirmed has the entry, or a snapshot that
+// stands for it.
 pub spec fn is_on_disk(machine: Machine, committed: Committed) -> Bool {
-  machine.states[machine.confirmed].log.get(committed.index - 1) == committed.entry
+  log = log_in(machine.states[machine.confirmed])
+  if committed.index < base_of(log) { return true }
+  if committed.index == base_of(log) { return log.snapshot.last.term == committed.entry.term }
+  committed.index <= size_of(log) and entry_at(log, committed.index) == committed.entry
 }
 
 pub spec fn is_on_most_disks(machines: [Machine], applied: [Committed]) -> Bool {
@@ -60,7 +66,7 @@ pub spec fn is_on_most_disks(machines: [Machine], applied: [Committed]) -> Bool 
   }
 }
 
-pub spec fn is_no_append_contradicted(machines: [Machine], sent: [Message]) -> Bool {
+pub spec fn is_no_leader_contradicted(machines: [Machine], sent: [Message]) -> Bool {
   every message in sent {
     every id, machine in machines {
       message.body is not :append(_) | :snapshot(_)
@@ -115,6 +121,7 @@ proof fn chosen_is_on_most_disks(
     not has_stored(states, term, index) or is_on_disk(machines[id], committed)
   } by {
     chosen_entry_is_kept(history, states, term, index)
+    saved_log_is_genuine(history, states, states.size - 1)
   }
 
   count_grows(
@@ -143,29 +150,13 @@ proof fn decided_is_on_most_disks(history: History, machines: [Machine], committ
   }
 }
 
-proof fn leader_has_settled(history: History, log: [Entry], count: Int, term: Int, later: Int) {
-  require history.is_valid(), is_settled(history, log, count, term), term <= later
-  require history.log_of(later).size > 0
-  claim agree(log, history.log_of(later), count)
-
-  prove every chosen_in: Term {
-    every index: Index {
-      if chosen_in <= later and history.is_chosen(chosen_in, index) {
-        agree(history.log_of(later), history.log_of(chosen_in), index)
-      }
-    }
-  } by {
-    later_leaders_agree(history, chosen_in, index, later + 1)
-  }
-}
-
-proof fn append_is_not_contradicted(history: History, core: Core, message: Message) {
+proof fn leader_is_not_contradicted(history: History, core: Core, message: Message) {
   require history.is_valid(), is_informed(history, core), is_justified(history, message)
   require message.body is :append(_) | :snapshot(_), message.from != core.config.id
   claim not core.is_contradicted_by(message)
 
   if message.term >= core.term and history.reigns.get(message.term) is some(reign) {
-    leader_has_settled(history, core.log.entries, core.commit, core.term, message.term)
+    leader_has_settled(history, history.whole(core.log), core.commit, core.term, message.term)
   }
 }
 
@@ -177,7 +168,7 @@ pub proof fn rules_follow(
 ) {
   require describes(history, machines, sent, applied)
   claim is_one_sequence(applied), is_one_vote_each(sent), is_saved_before_sent(machines, sent)
-  claim is_on_most_disks(machines, applied), is_no_append_contradicted(machines, sent)
+  claim is_on_most_disks(machines, applied), is_no_leader_contradicted(machines, sent)
 
   // Only decided entries are applied.
   prove every a in applied {
@@ -211,6 +202,6 @@ pub proof fn rules_follow(
         or not machine.node.core.is_contradicted_by(message)
     }
   } by {
-    append_is_not_contradicted(history, machine.node.core, message)
+    leader_is_not_contradicted(history, machine.node.core, message)
   }
 }

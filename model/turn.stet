@@ -1,18 +1,21 @@
 // A step of one copy keeps the history lawful, and leaves that copy rightly informed.
 
 import ../raft/core { Core }
-import ../raft/log { Entry, Log, Term }
+import ../raft/log { Entry, Log, Snapshot, Term }
 import ../raft/message { Append, Message }
-import ../raft/steps { are_votes_earned, end_of, is_repaired, is_step }
+import ../raft/positions { base_of, entry_at, size_of }
+import ../raft/steps { are_votes_earned, end_of, is_compacted, is_installed, is_repaired, is_step }
 import ../raft/storage { Saved }
 import ./growth {
   are_votes_real, count_grows, grows, has_voted, is_informed, is_justified, is_progress_real,
   is_settled,
 }
-import ./growth { shares_settled, stays_genuine, stays_valid }
+import ./growth {
+  leader_has_settled, shares_settled, stays_genuine, stays_settled, stays_valid, stays_whole,
+}
 import ./history { History, Reign, has_elected, has_stored }
-import ./history { logs_match, one_vote_in_a_term }
-import ./whole { agree, is_piece_of, term_of }
+import ./history { leader_log_is_genuine, logs_match, one_vote_in_a_term, whole_is }
+import ./whole { agree, includes, is_piece_of, is_rest_of, term_of }
 
 // The history once `before` has become `after`, which records a leader's log.
 pub spec fn after_step(history: History, before: Core, after: Core) -> History {
@@ -21,10 +24,10 @@ pub spec fn after_step(history: History, before: Core, after: Core) -> History {
   start = if history.reigns.get(after.term) is some(reign) {
     reign.start
   } else {
-    before.log.entries.size
+    size_of(before.log)
   }
 
-  reign = Reign { leader: after.config.id, start, log: after.log.entries }
+  reign = Reign { leader: after.config.id, start, log: history.whole(after.log) }
   History { ..history, reigns: history.reigns.with_entry(after.term, reign) }
 }
 
@@ -33,13 +36,15 @@ pub spec fn is_reign_logged(history: History, next: History, before: Core, after
   if after.role is not :leader { return next.reigns == history.reigns }
 
   earlier = history.log_of(after.term)
-  next.log_of(after.term) == after.log.entries
+  log = next.log_of(after.term)
+  size = size_of(before.log)
+  is_rest_of(after.log, log)
+    and base_of(after.log) <= size <= log.size
     and (every term: Term {
       term == after.term or next.log_of(term) == history.log_of(term)
     })
-    and agree(before.log.entries, after.log.entries, before.log.entries.size)
-    and (earlier == before.log.entries
-      or (earlier.size == 0 and every entry in before.log.entries { entry.term < after.term }))
+    and ((earlier.size == size and agree(earlier, log, size))
+      or (earlier.size == 0 and every at in 0..size { log[at].term < after.term }))
 }
 
 // What's known when a step is taken.
@@ -47,8 +52,9 @@ pub spec fn is_turn(history: History, before: Core, heard: Message?, after: Core
   history.is_valid()
     and is_informed(history, before)
     and before.config.id < history.disks.size
-    and history.is_genuine(before.log.entries)
-    and (every entry in before.log.entries { entry.term <= before.term })
+    and history.is_rooted(before.log)
+    and history.is_genuine(history.whole(before.log))
+    and (every entry in history.whole(before.log) { entry.term <= before.term })
     and (every state in history.disks[before.config.id] { state.term <= before.term })
     and (if heard is some(message) {
       message.to == before.config.id and is_justified(history, message)
@@ -56,42 +62,127 @@ pub spec fn is_turn(history: History, before: Core, heard: Message?, after: Core
     and is_step(before, heard, after)
 }
 
-// A log only changes to a part of the current leader's, and is never merely cut short.
-pub spec fn is_log_change(history: History, before: Core, after: Core) -> Bool {
-  after.log.entries == before.log.entries
-    or (agree(after.log.entries, history.log_of(after.term), after.log.entries.size)
-      and not agree(before.log.entries, after.log.entries, after.log.entries.size))
+proof fn compacting_changes_nothing(history: History, before: Log, after: Log) {
+  require history.is_rooted(before),
+    history.is_genuine(history.whole(before)),
+    is_compacted(before, after)
+  claim history.is_rooted(after), history.whole(after) == history.whole(before)
+
+  whole_is(history, after, history.whole(before))
 }
 
+// `source` is the leader's log, which has the entries that the follower has dropped.
 proof fn repair_copies_the_leader(
   history: History,
   before: Log,
   append: Append,
   after: Log,
-  term: Int,
+  source: [Entry],
 ) {
-  require history.is_valid(), history.is_genuine(before.entries)
-  require is_repaired(before, append, after), is_piece_of(append, history.log_of(term))
-  claim agree(after.entries, history.log_of(term), after.entries.size)
+  require history.is_rooted(before),
+    history.is_genuine(history.whole(before)),
+    history.is_genuine(source)
+  require is_repaired(before, append, after), is_piece_of(append, source)
+  require agree(history.whole(before), source, base_of(before))
+  claim history.is_rooted(after), agree(history.whole(after), source, size_of(after))
+  claim not agree(history.whole(before), history.whole(after), size_of(after))
+
+  was = history.whole(before)
+  now = history.whole(after)
+  start = max(append.previous.index, base_of(before))
+  logs_match(history, was, source, start)
+  prove agree(was, now, start)
+  prove every at in start..now.size { now[at] == source[at] } by {
+    prove now[at] == entry_at(after, at + 1)
+    if now[at] != append.entries[at - append.previous.index] {
+      logs_match(history, was, source, at + 1)
+    }
+  }
 }
 
-proof fn follower_turn(history: History, before: Core, heard: Message?, after: Core) {
-  require is_turn(history, before, heard, after), after.role is :follower
-  claim is_log_change(history, before, after), is_informed(history, after)
+proof fn snapshot_copies_the_leader(
+  history: History,
+  before: Log,
+  snapshot: Snapshot,
+  after: Log,
+  source: [Entry],
+) {
+  require history.is_rooted(before),
+    history.is_genuine(history.whole(before)),
+    history.is_genuine(source)
+  require is_installed(before, snapshot, after), includes(source, snapshot.last)
+  claim history.is_rooted(after), agree(history.whole(after), source, base_of(after))
+  claim history.whole(after) == history.whole(before)
+    or (size_of(after) == base_of(after)
+      and not agree(history.whole(before), history.whole(after), size_of(after)))
 
-  shares_settled(
-    history, before.log.entries, before.commit, before.term, after.log.entries, before.commit,
-    after.term,
-  )
-  if heard is some(message) and message.term == after.term and message.body is :append(append) {
-    log = history.log_of(after.term)
-    if after.log.entries != before.log.entries {
-      repair_copies_the_leader(history, before.log, append, after.log, after.term)
+  prove agree(source, history.log_of(snapshot.last.term), snapshot.last.index)
+
+  if is_compacted(before, after) { compacting_changes_nothing(history, before, after) }
+}
+
+// What a step does to the log of a copy that doesn't lead, with its dropped entries put back.
+proof fn log_follows(history: History, before: Core, heard: Message?, after: Core) {
+  require is_turn(history, before, heard, after), after.role is not :leader
+
+  spec was = history.whole(before.log)
+  spec now = history.whole(after.log)
+  claim history.is_rooted(after.log), history.is_log_change(was, now, after.term)
+  claim after.role is :follower or now == was
+  claim is_settled(history, now, after.commit, after.term)
+
+  source = history.log_of(after.term)
+  prove is_settled(history, was, before.commit, before.term)
+  leader_log_is_genuine(history, after.term)
+  if source.size > 0 {
+    leader_has_settled(history, was, before.commit, before.term, after.term)
+  }
+
+  if heard is none and is_compacted(before.log, after.log) {
+    compacting_changes_nothing(history, before.log, after.log)
+  }
+
+  if heard is some(message) and after.log != before.log {
+    if message.body is :append(append) {
+      repair_copies_the_leader(history, before.log, append, after.log, source)
     }
 
-    if after.commit > before.commit and after.log.entries == before.log.entries {
-      logs_match(history, before.log.entries, log, end_of(append))
+    if message.body is :snapshot(snapshot) {
+      snapshot_copies_the_leader(history, before.log, snapshot, after.log, source)
     }
+  }
+
+  prove history.is_rooted(after.log) and history.is_log_change(was, now, after.term)
+  prove agree(was, now, before.commit)
+  shares_settled(history, was, before.commit, before.term, now, before.commit, after.term)
+  if heard is some(message) and after.commit > before.commit {
+    if message.body is :append(append) {
+      if now == was { logs_match(history, was, source, end_of(append)) }
+      shares_settled(history, source, append.commit, after.term, now, after.commit, after.term)
+    }
+
+    if message.body is :snapshot(snapshot) {
+      shares_settled(
+        history, source, snapshot.last.index, after.term, now, after.commit, after.term,
+      )
+    }
+  }
+}
+
+// A leader only adds entries of its own term.
+proof fn log_grows(history: History, before: Core, heard: Message?, after: Core) {
+  require is_turn(history, before, heard, after), after.role is :leader
+
+  spec was = history.whole(before.log)
+  spec now = history.whole(after.log)
+  claim history.is_rooted(after.log), agree(was, now, was.size)
+  claim every at in was.size..now.size { now[at].term == after.term }
+  claim base_of(before.log) <= base_of(after.log) <= was.size
+
+  if heard is none and is_compacted(before.log, after.log) {
+    compacting_changes_nothing(history, before.log, after.log)
+  } else {
+    prove every at in base_of(after.log)..now.size { now[at] == entry_at(after.log, at + 1) }
   }
 }
 
@@ -100,17 +191,14 @@ proof fn counted_votes_are_real(history: History, before: Core, heard: Message?,
     before.role is :candidate,
     after.term == before.term
   require are_votes_earned(before, heard, after)
-  claim are_votes_real(history, after, before.log.entries)
+  claim are_votes_real(history, after, history.whole(before.log))
 }
 
 proof fn candidate_turn(history: History, before: Core, heard: Message?, after: Core) {
   require is_turn(history, before, heard, after), after.role is :candidate
-  claim after.log.entries == before.log.entries, is_informed(history, after)
+  claim is_informed(history, after)
 
-  shares_settled(
-    history, before.log.entries, before.commit, before.term, after.log.entries, before.commit,
-    after.term,
-  )
+  log_follows(history, before, heard, after)
   if after.term == before.term {
     counted_votes_are_real(history, before, heard, after)
   } else {
@@ -163,26 +251,27 @@ proof fn early_vote_elects(
 proof fn winner_is_elected(history: History, before: Core, heard: Message?, after: Core) {
   require is_turn(history, before, heard, after), before.role is :candidate, after.role is :leader
   claim history.reigns.get(after.term) is none
-  claim history.is_elected(after.term, after.config.id, before.log.entries)
+  claim history.is_elected(after.term, after.config.id, history.whole(before.log))
   claim any state in history.disks[after.config.id] { state.term == after.term }
 
   term = after.term
   id = after.config.id
+  counted_votes_are_real(history, before, heard, after)
   count_grows(
     after.votes,
     is_granted => is_granted,
     history.disks,
-    states => has_voted(states, term, id, before.log.entries),
+    states => has_voted(states, term, id, history.whole(before.log)),
   )
   if history.reigns.get(term) is some(reign) {
-    one_leader_in_a_term(history, term, reign, id, before.log.entries)
+    one_leader_in_a_term(history, term, reign, id, history.whole(before.log))
   }
 
   prove every states in history.disks {
-    not has_voted(states, term, id, before.log.entries)
-      or has_elected(states, term, id, before.log.entries)
+    not has_voted(states, term, id, history.whole(before.log))
+      or has_elected(states, term, id, history.whole(before.log))
   } by {
-    early_vote_elects(history, states, term, id, before.log.entries)
+    early_vote_elects(history, states, term, id, history.whole(before.log))
   }
 }
 
@@ -199,11 +288,12 @@ proof fn leader_keeps_history_valid(
 
   term = after.term
   id = after.config.id
+  log_grows(history, before, heard, after)
   if before.role is :candidate { winner_is_elected(history, before, heard, after) }
 
-  stays_genuine(history, next, id, before.log.entries)
+  stays_genuine(history, next, id, history.whole(before.log))
   if history.reigns.get(term) is none and next.reigns.get(term) is some(reign) {
-    prove reign.log[..reign.start] == before.log.entries
+    prove reign.log[..reign.start] == history.whole(before.log)
   }
 
   stays_valid(history, next, id)
@@ -219,18 +309,19 @@ proof fn leader_progress_is_real(
   require is_turn(history, before, heard, after), before.role is :leader, after.role is :leader
   require history.reigns.get(after.term) == reign
   claim is_progress_real(history, after, reign.start)
+
+  log_grows(history, before, heard, after)
 }
 
 proof fn leader_commit_is_chosen(history: History, core: Core, reign: Reign) {
   require core.role is :leader, core.config.cluster_size == history.disks.size
   require history.reigns.get(core.term) == reign,
     history.is_lawful(core.term, reign),
-    reign.log == core.log.entries
-  require is_progress_real(history, core, reign.start),
-    term_of(core.log.entries, core.commit) == core.term
+    is_rest_of(core.log, reign.log)
+  require is_progress_real(history, core, reign.start), term_of(reign.log, core.commit) == core.term
   require 2 * core.progress.count(progress => progress.matched >= core.commit)
     > core.config.cluster_size
-  claim is_settled(history, core.log.entries, core.commit, core.term)
+  claim is_settled(history, reign.log, core.commit, core.term)
 
   count_grows(
     core.progress,
@@ -244,14 +335,25 @@ proof fn leader_turn(history: History, before: Core, heard: Message?, after: Cor
   require is_turn(history, before, heard, after), after.role is :leader
   require next == after_step(history, before, after)
   claim grows(history, next, after.config.id), next.is_valid()
-  claim is_log_change(next, before, after), is_informed(next, after)
+  claim next.is_log_change(next.whole(before.log), next.whole(after.log), after.term),
+    is_informed(next, after)
   claim is_reign_logged(history, next, before, after)
 
   term = after.term
   leader_keeps_history_valid(history, before, heard, after, next)
+  log_grows(history, before, heard, after)
+  stays_whole(history, next, after.config.id, before.log)
+  stays_whole(history, next, after.config.id, after.log)
   unfold is_informed(history, before)
+  stays_settled(history, next, after.config.id, history.whole(before.log), before.commit, term)
   shares_settled(
-    next, before.log.entries, before.commit, term, after.log.entries, before.commit, term,
+    next,
+    history.whole(before.log),
+    before.commit,
+    term,
+    history.whole(after.log),
+    before.commit,
+    term,
   )
   if before.role is :leader and history.reigns.get(term) is some(was) {
     leader_progress_is_real(history, before, heard, after, was)
@@ -271,10 +373,11 @@ pub proof fn turn_is_lawful(
 ) {
   require is_turn(history, before, heard, after), next == after_step(history, before, after)
   claim grows(history, next, after.config.id), next.disks == history.disks, next.is_valid()
-  claim is_log_change(next, before, after), is_informed(next, after)
+  claim next.is_log_change(next.whole(before.log), next.whole(after.log), after.term),
+    is_informed(next, after)
   claim is_reign_logged(history, next, before, after)
 
-  if after.role is :follower { follower_turn(history, before, heard, after) }
+  if after.role is not :leader { log_follows(history, before, heard, after) }
   if after.role is :candidate { candidate_turn(history, before, heard, after) }
   if after.role is :leader { leader_turn(history, before, heard, after, next) }
 }

@@ -1,7 +1,8 @@
 // Logs as they would be if no entry had been dropped, which is how the history records them.
 
-import ../raft/log { Entry, Position }
+import ../raft/log { Entry, Log, Position }
 import ../raft/message { Append }
+import ../raft/positions { base_of, size_of }
 import ../raft/steps { end_of }
 
 // True if both logs have at least `count` entries, and those are the same.
@@ -29,4 +30,11 @@ pub spec fn is_piece_of(append: Append, log: [Entry]) -> Bool {
   includes(log, append.previous)
     and end_of(append) <= log.size
     and every at in start..end_of(append) { log[at] == append.entries[at - start] }
+}
+
+// True if `log` is what's left of `whole` once its first entries have been dropped.
+pub spec fn is_rest_of(log: Log, whole: [Entry]) -> Bool {
+  whole.size == size_of(log)
+    and includes(whole, log.snapshot.last)
+    and every at in base_of(log)..whole.size { whole[at] == log.entries[at - base_of(log)] }
 }

@@ -52,6 +52,7 @@ pub spec fn saves_changes(
 // True if a disk that had the log `before` has `after` once the save is written.
 pub spec fn is_saved_as(before: Log, save: Save, after: Log) -> Bool {
   after.snapshot == (save.snapshot else before.snapshot)
+    and (save.snapshot is none or base_of(before) < base_of(after))
     and base_of(after) <= save.keep
     and keeps(before, after, save.keep)
     and after.entries[save.keep - base_of(after)..] == save.entries
