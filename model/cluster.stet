@@ -15,6 +15,9 @@ import ./invariant {
 }
 import ./proposals { is_applied_as_proposed, is_one_receipt_each, is_only_proposed_applied }
 import ./proposals { accounts_for, receipts_are_honored, turn_is_accounted_for }
+import ./restores {
+  are_traced, given_by, is_only_given_restored, is_only_given_saved, turn_is_traced,
+}
 import ./rules { is_no_leader_contradicted, is_on_most_disks, is_one_sequence, is_one_vote_each }
 import ./rules { is_saved_before_sent, rules_follow }
 
@@ -26,12 +29,14 @@ pub type Cluster {
   pub readonly applied: List<Committed> = [],
   // Every snapshot that any copy has been told to restore.
   pub readonly restored: List<Snapshot> = [],
+  // Everything that any host has given to `compact`, unless that was refused.
+  pub readonly given: List<Compaction> = [],
   // Every command that any copy has taken.
   pub readonly receipts: List<Receipt> = [],
   history: ProofOnly<History>,
 }
   claim describes(@history, @machines, @sent, @applied), accounts_for(@history, @receipts)
-  claim are_deliverable(@history, @machines, @sent)
+  claim are_deliverable(@history, @machines, @sent), are_traced(@given, @machines, @sent, @restored)
 
 pub proof fn rules_always_hold(cluster: Cluster) {
   // No two copies ever apply different commands at the same log position.
@@ -43,8 +48,12 @@ pub proof fn rules_always_hold(cluster: Cluster) {
   // No vote or acknowledgment goes out until the host confirms that the state behind it is saved.
   claim is_saved_before_sent(cluster.machines, cluster.sent)
 
-  // Whatever has been applied is on a majority of the disks, and stays there.
+  // Whatever has been applied stays on a majority of the disks, as entries or within snapshots.
   claim is_on_most_disks(cluster.machines, cluster.applied)
+
+  // A copy only restores or saves bytes that some host gave for that same index.
+  claim is_only_given_restored(cluster.given, cluster.restored)
+  claim is_only_given_saved(cluster.given, cluster.machines)
 
   // A command that's applied was proposed, and that index and term were reported for it.
   claim is_only_proposed_applied(cluster.receipts, cluster.applied)
@@ -102,7 +111,14 @@ pub fn Cluster.confirm(edit self, id: Size, number: Size) {
   @handle(id, :confirm(number))
 }
 
-pub fn Cluster.compact(edit self, id: Size, given: Compaction) { @handle(id, :compact(given)) }
+pub fn Cluster.compact(edit self, id: Size, given: Compaction) {
+  require id < @machines.size
+
+  // Bytes are taken for just the indexes that the copy has committed.
+  claim succeeds == (given.index <= (old @machines)[id].node.core.commit)
+
+  @handle(id, :compact(given))
+}
 
 // Cuts a machine's power, and starts it again, perhaps with other timings and limits. The saves
 // after `last_kept` are lost.
@@ -123,6 +139,7 @@ pub fn Cluster.restart(edit self, config: Config, last_kept: Size, applied: Size
 
 fn Cluster.handle(edit self, id: Size, event: Event) {
   proved require if event is :receive(message) { @sent.has(message) }
+  claim @given == if succeeds { old @given + given_by(event) } else { old @given }
 
   reply = @machines[id].handle(event)
   proof turn_is_described(@history, id, old @machines, event, @machines[id], @sent, @applied)
@@ -137,6 +154,7 @@ fn Cluster.handle(edit self, id: Size, event: Event) {
     reply.receipts,
   )
   @receipts.extend(reply.receipts)
+  if event is :compact(given) { @given.push(given) }
 
   record(reply.instructions, edit @sent, edit @applied, edit @restored)
   proof instructions_are_described(
@@ -148,6 +166,18 @@ fn Cluster.handle(edit self, id: Size, event: Event) {
     old @applied,
     @sent,
     @applied,
+  )
+  proof turn_is_traced(
+    old @given,
+    id,
+    old @machines,
+    event,
+    @machines[id],
+    reply.instructions,
+    old @sent,
+    old @restored,
+    @sent,
+    @restored,
   )
   proof turn_is_deliverable(
     old @history,
@@ -171,6 +201,9 @@ fn record(
   edit restored: List<Snapshot>,
 ) {
   claim is_recorded(instructions, old sent, old applied, sent, applied)
+  claim every snapshot in restored {
+    (old restored).has(snapshot) or instructions.has(:restore(snapshot))
+  }
 
   // The rules are about these lists, so nothing may be left out of them.
   claim (old sent).is_prefix_of(sent),

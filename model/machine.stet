@@ -3,7 +3,7 @@
 
 import ../raft/config { Config }
 import ../raft/core { Core }
-import ../raft/log { Entry, Index, Term }
+import ../raft/log { Entry, Index, Snapshot, Term }
 import ../raft/message { Message }
 import ../raft/outbox { Instruction }
 import ../raft/positions { base_of, entry_at, size_of }
@@ -95,6 +95,14 @@ pub spec fn Machine.has_spoken(
   speaks_properly(before.node.outbox, message_in(event), @node.core, @node.outbox, instructions)
 }
 
+pub spec fn is_source_of(event: Event, snapshot: Snapshot) -> Bool {
+  match event {
+    :compact(given) => given.index == snapshot.last.index and given.state == snapshot.state
+    :receive(message) => message.body is :snapshot(sent) and sent == snapshot
+    :tick(_) | :propose(_) | :confirm(_) => false
+  }
+}
+
 // A turn adds at most one state, and can only confirm those that were there before it.
 pub spec fn Machine.follows(self, before: Machine) -> Bool {
   before.confirmed <= @confirmed < before.states.size
@@ -139,6 +147,9 @@ pub fn Machine.handle(edit self, event: Event) -> Reply {
   claim if fails { identical(self, old self) }
   claim if event is :receive(message) { succeeds == (old @node).accepts(message) }
   claim if event is :confirm(number) { succeeds == (number < old @states.size) }
+  claim if event is :compact(given) { succeeds == (given.index <= old @node.core.commit) }
+  claim @node.core.log.snapshot == old @node.core.log.snapshot
+    or is_source_of(event, @node.core.log.snapshot)
   claim if succeeds {
     @follows(old self) and @has_spoken(old self, event, result.instructions)
   }
