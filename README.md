@@ -7,7 +7,7 @@ The election and log replication decisions of Raft, as a library for Rust. Three
     stet release raftcore.stet --lib rust -o dist/rust
     cargo run --manifest-path hosts/rust/Cargo.toml
 
-The demo is a replicated key-value store whose leader loses power and comes back. hosts/rust/src/lib.rs is a host to start from. In your own crate, depend on `stet_raftcore = { path = "dist/rust" }`.
+The demo is a replicated key-value store whose leader loses power, and is brought back by a snapshot after the others have compacted. hosts/rust/src/lib.rs is a host to start from. In your own crate, depend on `stet_raftcore = { path = "dist/rust" }`.
 
 ## Use it
 
@@ -18,7 +18,8 @@ The demo is a replicated key-value store whose leader loses power and comes back
 | `receive(&message)` | A peer's message arrives |
 | `propose(&commands)` | Clients have commands. A copy that isn't the leader refuses, and names the leader if it can |
 | `confirm(number)` | That save, and all before it, would now survive a power cut |
-| `status()` | You want the role, the term, the leader or the commit index |
+| `compact(index, &state)` | You want the entries up to a committed index dropped, and have bytes for your state at that index |
+| `status()` | You want the role, the term, the leader, the commit index or the latest snapshot's index |
 
 ```rust
 use std::collections::VecDeque;
@@ -46,7 +47,12 @@ fn main() -> Result<(), Box<dyn std::error::Error>> {
                         Instruction::Save(save) => {
                             let disk = &mut disks[id];
                             (disk.number, disk.term, disk.vote) = (save.number, save.term, save.vote);
-                            disk.log.truncate(save.keep);
+                            let base = disk.snapshot.as_ref().map_or(0, |old| old.last.index);
+                            disk.log.truncate(save.keep - base);
+                            if let Some(snapshot) = save.snapshot {
+                                disk.log.drain(..disk.log.len().min(snapshot.last.index - base));
+                                disk.snapshot = Some(snapshot);
+                            }
                             disk.log.extend(save.entries);
                             // With a real disk, wait for the sync before you confirm.
                             work.push_back((id, nodes[id].confirm(save.number)?));
@@ -58,6 +64,9 @@ fn main() -> Result<(), Box<dyn std::error::Error>> {
                             if let Some(command) = committed.entry.command {
                                 println!("copy {id} applies {}", String::from_utf8(command)?);
                             }
+                        }
+                        Instruction::Restore(snapshot) => {
+                            println!("copy {id} replaces its state with {:?}", snapshot.state);
                         }
                     }
                 }
@@ -75,13 +84,30 @@ Each host has to do its part:
 - Sync what you read back before you give it to `Node::new`, which counts all of it as confirmed. After a process crashes, its file may show saves that a power cut would still lose.
 - Deliver only this cluster's messages, unaltered. They may be lost, late, reordered or repeated.
 - Tell a client that its command worked only when the entry at that index is applied, and has the proposal's term.
+- Give `compact` bytes for your state after applying just up to that index, in a form that any copy's host can restore.
+- Write a save's snapshot and its cut of the log together, whole or not at all. A save's `keep` is an index, and `Saved.log` has only the entries after the snapshot. A leader's snapshot may be past the end of your log.
+- On `Restore`, replace your whole state before you apply anything after it. If you keep that state on disk, change it and its index together.
+- Carry, save and restore snapshots even if you never compact, since another copy may. So upgrade every copy before any compacts. A state that was saved before snapshots existed starts with `snapshot: None`.
 
-The library takes any number of commands, so limiting the uncommitted ones is the host's job. On the leader, `status.last.index - status.commit` is how many entries are uncommitted, and you can put off `propose` while that's too high. It includes the empty entry that a new leader adds. Until that one commits, it may also include entries that were committed earlier, or the whole log after a restart.
+The library takes any number of commands, so limiting the uncommitted ones is the host's job. On the leader, `status.last.index - status.commit` is how many entries are uncommitted, and you can put off `propose` while that's too high. It includes the empty entry that a new leader adds. Until that one commits, it may also include entries that were committed earlier, or all those after the snapshot, after a restart.
+
+## Snapshots
+
+Any copy may compact at any time, up to the commit index in its status. A leader sends its snapshot, in one message, to a follower that needs entries which it has dropped. It sends that follower no other until it's acknowledged, or `snapshot_ticks` (50 by default) have passed and the follower has answered again. So make that longer than a snapshot takes to arrive and be saved. A host is told to restore only if the next position that it needs has been dropped.
+
+**If the state is too large for a message,** store it yourself, and give a name for it as the bytes, such as a hash. That also keeps the save quick, which matters since a copy's answers wait for it.
+- Sync the named state, and have it ready for the others to fetch, before you call `compact`.
+- When a snapshot message arrives, fetch and sync what it names before you pass it to `receive`. Do that even if your own state is further on, since your copy will save the name, and may restart from it or send it on. If you can't fetch it, drop the message, and the leader will send its latest after the wait.
+- Keep a named state until the save of a later snapshot is confirmed.
+
+**Compacting some way behind spares slow followers a snapshot.** If you compact at the commit index, a follower that's missing even one of those entries needs the whole state. So take the bytes now, and give them to `compact`, with the index that they were taken at, once the commit index is well past it. Followers within that margin then catch up by entries. Do it on every copy, since any may become the leader.
+
+**If a restore passes over the index of a client's command,** tell the client that the outcome is unknown, as after a timeout. That entry will never be applied here, so you can't check its term, and the snapshot may or may not include the command. To find out, or to make a retry safe, give each command an id, and keep the ids that have been applied in your state.
 
 ## When commands get applied
 
-A majority that can reach each other both ways, and their disks, gets new commands applied, whichever other links are down. A leader that hears from no majority for `2 * election_ticks` ticks steps down, so that the others can replace it. This needs:
-- **Disks and links that are quick enough.** A round trip plus two disk writes should take at most half of the shortest `election_ticks` in the cluster. Elections fail more often as that grows, until none succeeds. A copy that has time for a round trip, but not for the writes too, can keep starting elections that it never finishes. A follower doesn't answer while it waits for its disk, so writes that take `2 * election_ticks` ticks also unseat a leader.
+A majority that can reach each other both ways, and their disks, gets new commands applied, whichever other links are down, and whenever its copies compact. A leader that hears from no majority for `2 * election_ticks` ticks steps down, so that the others can replace it. This needs:
+- **Disks and links that are quick enough.** A round trip plus two disk writes should take at most half of the shortest `election_ticks` in the cluster. Elections fail more often as that grows, until none succeeds. A copy that has time for a round trip, but not for the writes too, can keep starting elections that it never finishes. A follower doesn't answer while it waits for its disk, so writes that take `2 * election_ticks` ticks also unseat a leader. That includes the writes of snapshots.
 - **Heartbeats that come in time.** Measured in real time, each copy's heartbeat interval should be shorter than the others' election timeouts. The timeouts needn't be alike, but replacing a leader takes as long as the slowest copy that's needed for a majority.
 - **Fresh random numbers,** which differ from copy to copy and from one start to the next. Elections are won by chance, so there's no fixed bound on how long they take.
 
@@ -91,43 +117,50 @@ A leader whose own links are flaky may serve slowly for as long as it keeps its 
 
 ## What's proved
 
-These hold for any run of three or five real nodes whose hosts do their part, with any messages lost, repeated or reordered, and power cuts that lose unconfirmed saves. model/cluster.stet defines those runs, and has the claims, most of them in `rules_always_hold`.
+These hold for any run of three or five real nodes whose hosts do their part, with any messages lost, repeated or reordered, power cuts that lose unconfirmed saves, and any copy compacting at any time. model/cluster.stet defines those runs, and has the claims, most of them in `rules_always_hold`.
 - No two copies ever apply different commands at the same log position.
 - A copy votes for at most one candidate per election term, even across restarts.
 - No vote or acknowledgment goes out until the host confirms that the state behind it is saved.
-- Whatever has been applied is on a majority of the disks, and stays there.
+- Whatever has been applied stays on a majority of the disks, as entries or within snapshots.
+- A copy only restores or saves bytes that some host gave for that same index, to a copy that had committed it. Whether those bytes are true to that host's state is up to the host.
 - Every command that's applied was given to `propose`, which reported that index and term for it.
 - If the entry that's applied at a proposal's index has the proposal's term, it has the proposal's command. No two proposed commands get the same index and term. So a host that follows the rule above never tells a client "done" wrongly.
 - Every message is for another copy of the cluster, which never refuses it, however late it comes. Nor does a copy refuse to restart from what it saved, or the confirmation of a save that it asked for.
 
 These hold for each call, whatever it's given:
-- A node applies positions in order, each once, from where the host said that it had got to.
+- A node applies positions in order, each once, from where the host said that it had got to. It skips only those that it has just told the host to restore, and does that only when the next one has been dropped. A restarted copy has done so by its first tick.
+- `compact` is refused just when the index is past the commit index, and does nothing at or before the latest snapshot. Otherwise it keeps the given bytes and every later entry.
+- A follower that takes a snapshot keeps the entries after it if its log has the snapshot's last position, and otherwise none. Its snapshot and its commit index never go back while it runs.
+- Any change to the snapshot or the entries is in one save.
+- A leader sends a follower a snapshot only in answer to a rejection from it.
 - `propose` puts exactly the given commands at the index and term that it reports. No other call adds a command to a leader's log.
 - A refused call changes nothing.
 - A node holds back at most one message of each kind for each copy and each unconfirmed save, however long it waits.
 - A copy starts a new term just when a yes gives it a majority, counting itself. It counts only yeses that name the round of its latest request. Otherwise its term rises only to that of a message, which isn't part of a pre-vote.
 - A copy says yes only to a request whose log isn't behind its own, and only if it isn't the leader, and knows of none or has waited `election_ticks` quiet ticks. Being asked changes nothing in it but what it has to send, and neither asking nor being asked saves anything.
 - A leader leaves office only on a message of a later term that isn't part of a pre-vote or a request for a vote, or when so many copies have been silent for `2 * election_ticks` ticks that the rest are no majority. In either case it leaves at once. Another copy's silence is the ticks since the leader took office, or accepted a message of its own term from that copy, other than one of a pre-vote. Its own is the ticks at which it had an unconfirmed save, since it took office or a save was newly confirmed.
-- No call panics, unless it runs out of memory or takes a counter, such as the number of saves, past 2^56.
+- No call panics, unless it runs out of memory or takes a counter, such as the number of saves or an index, past 2^56.
 
 The proofs stop at the library's calls. They don't cover a host that breaks its part, or a peer that lies. A client that proposes a command again, not knowing what became of it, may get it applied twice. One that waits needs a timeout, since a lost command's index may stay empty until more are proposed.
 
 ## What's only tested
 
-- **Progress.** The proofs don't say that anything gets applied. Simulations check that after random trouble any connected majority elects a leader and applies a new command. They also take links down in one direction, stall disks and mix timeouts, and expect a majority to apply a new command within 300 ticks, or 1,000 if each write and each message takes a tick. Some mix those failures with power cuts that lose saves, with a follower that's far behind, or with flaky links and far hastier copies. One checks that the elections come to an end.
+- **Progress.** The proofs don't say that anything gets applied. Simulations check that after random trouble any connected majority elects a leader and applies a new command. They also take links down in one direction, stall disks and mix timeouts, and expect a majority to apply a new command within 300 ticks, or 1,000 if each write and each message takes a tick. Some mix those failures with power cuts that lose saves, with a follower that's far behind, or with flaky links and far hastier copies. One checks that the elections come to an end. Others have the copies compact at random, up to every tick.
 - That followers with bad links or hasty timers unseat nobody. Simulations give a minority any losses, timeouts and restarts, and expect no term to change.
 - When a copy asks for an election, that each request has a new round, what restarts its wait, and for how long a follower ignores requests for votes.
 - Which of the messages that wait for a save are the ones that get sent.
+- That a restored state is what applying every command would have given. Simulations check that with hosts that sum their commands.
+- That a follower which needs a snapshot gets one, the wait between snapshots, and that a lost one is made good.
 - Heartbeats, the limit on entries in flight, and how quickly a follower is repaired.
 - What `status` reports, and which leader a refusal names.
 - Which damaged messages and saved states are refused. That's checked on every call, to catch a host's mistakes. It's no defense against a peer that lies.
-- The Rust bindings and the demo, with up to a million commands.
+- The Rust bindings and the demo, with up to a million commands. Memory was measured by hand: three copies that compact every 10,000 commands of 100 bytes took 13 MB with their hosts, both after 100,000 and after a million.
 
 ## Where things are
 
 | Path | What it has |
 |-|-|
 | raftcore.stet | The calls that Rust makes |
-| raft/ | Raft's rules (core and its parts), the outbox that holds messages for the disk, and what one call is proved to do (steps, promises, asking, office, own_disk) |
+| raft/ | Raft's rules (core and its parts), the outbox that holds messages for the disk, and what one call is proved to do (positions, steps, promises, asking, office, own_disk) |
 | model/ | A cluster of real nodes, which the simulations run and the proofs are about. It isn't in the crate |
 | hosts/rust/ | The demo and its tests, which test/hosts.sh runs |
