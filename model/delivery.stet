@@ -6,11 +6,11 @@ import ../raft/outbox { Committed, Instruction }
 import ../raft/steps { has_valid_term, is_proper }
 import ./growth { is_informed, is_justified, leader_has_settled }
 import ./history { History, leader_log_is_genuine, saved_log_is_genuine }
-import ./invariant { describes, explains, is_recorded }
+import ./invariant { describes, is_recorded }
 import ./machine { Event, Machine, message_in }
 import ./rules { is_no_leader_contradicted }
 import ./turn { is_reign_logged }
-import ./whole { agree, includes }
+import ./whole { includes }
 
 pub spec fn is_every_message_accepted(machines: [Machine], sent: [Message]) -> Bool {
   every message in sent {
@@ -76,12 +76,10 @@ pub proof fn turn_is_deliverable(
   }
 
   core = after.node.core
-  prove explains(next, id, after)
   prove every message: Message {
     if is_proper(core, message_in(event), message) { is_deliverable(next, machines.size, message) }
   } by {
     if event is :receive(heard) {
-      prove is_justified(history, heard)
       if next.log_of(core.term).size > 0 { leader_has_snapshot(next, core) }
     }
   }

@@ -145,12 +145,6 @@ pub proof fn stays_genuine(early: History, late: History, actor: Int, log: [Entr
 pub proof fn stays_whole(early: History, late: History, actor: Int, log: Log) {
   require grows(early, late, actor), early.is_rooted(log)
   claim late.is_rooted(log), late.whole(log) == early.whole(log)
-
-  prove agree(
-    early.log_of(log.snapshot.last.term),
-    late.log_of(log.snapshot.last.term),
-    base_of(log),
-  )
 }
 
 pub proof fn stays_chain(early: History, late: History, actor: Int, states: [Saved]) {
@@ -159,8 +153,6 @@ pub proof fn stays_chain(early: History, late: History, actor: Int, states: [Sav
 
   prove every state in states {
     late.is_rooted(log_in(state)) and late.whole_on(state) == early.whole_on(state)
-  } by {
-    stays_whole(early, late, actor, log_in(state))
   }
 
   prove every at in 1..states.size { late.may_follow(states[at - 1], states[at]) } by {
@@ -287,7 +279,6 @@ pub proof fn stays_informed(early: History, late: History, actor: Int, core: Cor
   require grows(early, late, actor), is_informed(early, core), core.config.id != actor
   claim is_informed(late, core)
 
-  stays_whole(early, late, actor, core.log)
   stays_settled(early, late, actor, early.whole(core.log), core.commit, core.term)
 }
 
@@ -295,7 +286,6 @@ pub proof fn stays_dropped(early: History, late: History, actor: Int, state: Sav
   require grows(early, late, actor), drops_only_settled(early, state)
   claim drops_only_settled(late, state)
 
-  stays_whole(early, late, actor, log_in(state))
   stays_settled(early, late, actor, early.whole_on(state), base_of(log_in(state)), state.term)
 }
 

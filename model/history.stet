@@ -175,8 +175,6 @@ pub proof fn logs_match(history: History, a: [Entry], b: [Entry], index: Int) {
 pub proof fn whole_is(history: History, log: Log, whole: [Entry]) {
   require history.is_genuine(whole), is_rest_of(log, whole)
   claim history.is_rooted(log), history.whole(log) == whole
-
-  prove agree(whole, history.log_of(log.snapshot.last.term), base_of(log))
 }
 
 pub proof fn vote_is_kept(history: History, states: [Saved], early: Int, late: Int) {
@@ -237,12 +235,6 @@ proof fn stored_log_agrees(history: History, states: [Saved], at: Int, term: Int
   claim agree(history.whole_on(states[at]), history.log_of(term), index)
 
   saved_log_is_genuine(history, states, at)
-  log = log_in(states[at])
-  whole = history.whole_on(states[at])
-  prove every stored in max(base_of(log), 1)..=size_of(log) {
-    term_in(log, stored) == whole[stored - 1].term
-      and agree(whole, history.log_of(whole[stored - 1].term), stored)
-  }
 }
 
 // A log that's as up to date as one which has a chosen entry has it too.

@@ -105,7 +105,6 @@ proof fn disk_may_grow(history: History, id: Int, before: Machine, after: Machin
     stays_dropped(history, next, -1, state)
   }
 
-  stays_chain(history, next, -1, before.states)
   stays_valid(history, next, -1)
   stays_informed(history, next, -1, before.node.core)
 }
@@ -128,8 +127,6 @@ pub proof fn restart_is_described(
   next = with_disk(history, id, after)
   disk_may_grow(history, id, before, after, next)
   prove drops_only_settled(next, after.states[after.confirmed])
-  prove is_informed(next, after.node.core)
-  prove next.is_chain(after.states)
   rest_is_described(history, next, id, machines, after, sent, applied)
 }
 
@@ -151,7 +148,6 @@ proof fn states_are_explained(history: History, before: Machine, after: Machine)
 
   whole = history.whole(core.log)
   shares_settled(history, whole, core.commit, core.term, whole, base_of(core.log), core.term)
-  prove drops_only_settled(history, after.states[after.states.size - 1])
 }
 
 // True if the history goes on describing the cluster once the machine `id` has become `after`.

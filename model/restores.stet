@@ -3,7 +3,6 @@
 import ../raft/log { Snapshot }
 import ../raft/message { Message }
 import ../raft/outbox { Instruction }
-import ../raft/storage { log_in }
 import ./machine { Compaction, Event, Machine, is_source_of }
 
 // True if some host gave these bytes for this index.
@@ -63,8 +62,6 @@ proof fn snapshot_is_given(
   require snapshot == before.node.core.log.snapshot or is_source_of(event, snapshot)
 
   claim snapshot.last.index == 0 or is_given(given + given_by(event), snapshot)
-
-  prove log_in(before.states[before.states.size - 1]) == before.node.core.log
 }
 
 pub proof fn turn_is_traced(
@@ -93,6 +90,4 @@ pub proof fn turn_is_traced(
   claim are_traced(all, machines.with_item_at(id, after), sent, restored)
 
   snapshot_is_given(given, machines[id], event, after, old_sent)
-  prove every earlier: Snapshot { not is_given(given, earlier) or is_given(all, earlier) }
-  prove saves_only_given(all, after)
 }

@@ -9,9 +9,7 @@ import ../raft/positions { base_of, entry_at, size_of }
 import ../raft/storage { log_in }
 import ./growth { count_grows, is_decided, is_informed, is_justified, leader_has_settled }
 import ./history { History, has_stored }
-import ./history {
-  chosen_entry_is_kept, chosen_logs_agree, one_vote_in_a_term, saved_log_is_genuine,
-}
+import ./history { chosen_entry_is_kept, chosen_logs_agree, one_vote_in_a_term }
 import ./invariant { describes, explains }
 import ./machine { Machine }
 import ./whole { agree }
@@ -121,7 +119,6 @@ proof fn chosen_is_on_most_disks(
     not has_stored(states, term, index) or is_on_disk(machines[id], committed)
   } by {
     chosen_entry_is_kept(history, states, term, index)
-    saved_log_is_genuine(history, states, states.size - 1)
   }
 
   count_grows(

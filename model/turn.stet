@@ -3,12 +3,11 @@
 import ../raft/core { Core }
 import ../raft/log { Entry, Log, Snapshot, Term }
 import ../raft/message { Append, Message }
-import ../raft/positions { base_of, entry_at, size_of }
-import ../raft/steps { are_votes_earned, end_of, is_compacted, is_installed, is_repaired, is_step }
+import ../raft/positions { base_of, size_of }
+import ../raft/steps { end_of, is_compacted, is_installed, is_repaired, is_step }
 import ../raft/storage { Saved }
 import ./growth {
-  are_votes_real, count_grows, grows, has_voted, is_informed, is_justified, is_progress_real,
-  is_settled,
+  count_grows, grows, has_voted, is_informed, is_justified, is_progress_real, is_settled,
 }
 import ./growth {
   leader_has_settled, shares_settled, stays_genuine, stays_settled, stays_valid, stays_whole,
@@ -68,6 +67,7 @@ proof fn compacting_changes_nothing(history: History, before: Log, after: Log) {
     is_compacted(before, after)
   claim history.is_rooted(after), history.whole(after) == history.whole(before)
 
+  // What's left is still the rest of the same log.
   whole_is(history, after, history.whole(before))
 }
 
@@ -87,17 +87,8 @@ proof fn repair_copies_the_leader(
   claim history.is_rooted(after), agree(history.whole(after), source, size_of(after))
   claim not agree(history.whole(before), history.whole(after), size_of(after))
 
-  was = history.whole(before)
-  now = history.whole(after)
-  start = max(append.previous.index, base_of(before))
-  logs_match(history, was, source, start)
-  prove agree(was, now, start)
-  prove every at in start..now.size { now[at] == source[at] } by {
-    prove now[at] == entry_at(after, at + 1)
-    if now[at] != append.entries[at - append.previous.index] {
-      logs_match(history, was, source, at + 1)
-    }
-  }
+  // The logs agree up to where the entries start, or up to the snapshot if that's later.
+  logs_match(history, history.whole(before), source, max(append.previous.index, base_of(before)))
 }
 
 proof fn snapshot_copies_the_leader(
@@ -115,10 +106,6 @@ proof fn snapshot_copies_the_leader(
   claim history.whole(after) == history.whole(before)
     or (size_of(after) == base_of(after)
       and not agree(history.whole(before), history.whole(after), size_of(after)))
-
-  prove agree(source, history.log_of(snapshot.last.term), snapshot.last.index)
-
-  if is_compacted(before, after) { compacting_changes_nothing(history, before, after) }
 }
 
 // What a step does to the log of a copy that doesn't lead, with its dropped entries put back.
@@ -178,20 +165,6 @@ proof fn log_grows(history: History, before: Core, heard: Message?, after: Core)
   claim history.is_rooted(after.log), agree(was, now, was.size)
   claim every at in was.size..now.size { now[at].term == after.term }
   claim base_of(before.log) <= base_of(after.log) <= was.size
-
-  if heard is none and is_compacted(before.log, after.log) {
-    compacting_changes_nothing(history, before.log, after.log)
-  } else {
-    prove every at in base_of(after.log)..now.size { now[at] == entry_at(after.log, at + 1) }
-  }
-}
-
-proof fn counted_votes_are_real(history: History, before: Core, heard: Message?, after: Core) {
-  require is_turn(history, before, heard, after),
-    before.role is :candidate,
-    after.term == before.term
-  require are_votes_earned(before, heard, after)
-  claim are_votes_real(history, after, history.whole(before.log))
 }
 
 proof fn candidate_turn(history: History, before: Core, heard: Message?, after: Core) {
@@ -199,9 +172,7 @@ proof fn candidate_turn(history: History, before: Core, heard: Message?, after: 
   claim is_informed(history, after)
 
   log_follows(history, before, heard, after)
-  if after.term == before.term {
-    counted_votes_are_real(history, before, heard, after)
-  } else {
+  if after.term != before.term {
     // Had it led this term before, the term would be on its disk.
     if history.reigns.get(after.term) is some(reign) { prove history.is_lawful(after.term, reign) }
   }
@@ -256,7 +227,6 @@ proof fn winner_is_elected(history: History, before: Core, heard: Message?, afte
 
   term = after.term
   id = after.config.id
-  counted_votes_are_real(history, before, heard, after)
   count_grows(
     after.votes,
     is_granted => is_granted,

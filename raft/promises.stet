@@ -4,7 +4,7 @@ import ./core { Core }
 import ./log { Log, Snapshot }
 import ./message { Message }
 import ./outbox { Committed, Held, Instruction, Outbox }
-import ./positions { base_of, entry_at, keeps, size_of }
+import ./positions { base_of, entry_at, keeps }
 import ./steps { is_proper, may_send }
 import ./storage { Save }
 
