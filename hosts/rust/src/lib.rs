@@ -197,7 +197,7 @@ impl Cluster {
         Ok(())
     }
 
-    /// Has each copy that's on replace the entries that it has applied with a snapshot of its store.
+    /// Has each copy that's on replace what it has applied with a snapshot of its store.
     pub fn compact(&mut self) -> Result<()> {
         for replica in self.replicas.iter_mut().flatten() {
             let instructions = replica.node.compact(replica.applied, &encode(&replica.store))?;

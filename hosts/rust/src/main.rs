@@ -1,4 +1,4 @@
-//! Three copies keep one store in step while their leader loses power, and a snapshot brings it back.
+//! Three copies keep one store in step while their leader loses power. A snapshot brings it back.
 use raftcore_demo::{Cluster, Result};
 
 fn show(cluster: &Cluster, title: &str) -> Result<()> {
