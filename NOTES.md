@@ -1,7 +1,7 @@
 # Notes
 
 ## Open questions
-None.
+- What should become of one command that's larger than `max_append_bytes`? No split keeps it within the limit, and holding it back would stop the log for good, against rule 7. Having `propose` refuse it wouldn't be enough, since a leader may inherit it from one with a higher limit, or restart with a lower one. So it's taken, and sent in an append of its own, which is over the limit.
 
 ## What must always hold
 1. No two copies ever apply different commands at the same log position.
@@ -17,6 +17,8 @@ None.
 11. What a copy holds back may grow with the saves that it's waiting for, but not with how long it waits.
 12. A copy starts a new term only after a majority has said yes, so followers with bad links or hasty timers don't unseat a leader that the rest can hear.
 13. Restoring gives a copy the state that applying every command would have. It only restores bytes that some host gave for that same committed index.
+14. A leader splits what it sends so that its appends keep within its `max_append_bytes`. Rule 7 comes first for a command that's larger by itself, which goes alone.
+15. Splitting never leaves out, reorders or alters a command, and costs no extra round trips.
 
 ## Other rules that a user would notice
 - Positions start at 1. A new leader adds an entry with no command, which is applied like any other.
@@ -48,6 +50,7 @@ None.
 - For each save that it's waiting for, a copy holds back one message of each kind for each other copy: the furthest acknowledgment, and the latest of any other kind.
 - A leader sends entries while it's still saving them, and counts itself only once that save is confirmed. So a copy may apply an entry that isn't on its own disk yet.
 - Followers learn of a commit with the next append or heartbeat.
-- `max_in_flight` counts entries, not bytes. Nothing limits a command's size. Limiting how many are uncommitted is the host's job.
+- `max_in_flight` counts entries, not bytes, over all the appends that a follower hasn't answered. Nothing limits a command's size. Limiting how many are uncommitted is the host's job.
+- The appends of a split come from one call, in order, and each takes as many of the remaining entries as fit. Not even an empty entry shares an append with a command that's over the limit.
 - The commit index isn't saved. A restarted copy knows only that its snapshot is committed. It applies nothing until a leader commits, and then may get the whole backlog from one call.
 - Confirming a save again, or an older one, does nothing. Confirming one that wasn't asked for is refused.
