@@ -14,15 +14,18 @@ pub data Config {
   election_ticks: u32 = 10,
   // How often a leader shows that it's alive.
   heartbeat_ticks: u32 = 1,
-  // The most entries that a leader sends a follower without hearing back, and so the most in one
-  // message.
+  // The most entries that a leader sends a follower without hearing back, in one append or several.
   max_in_flight: u32 = 1024,
   // How long a leader waits for a follower to acknowledge a snapshot before it may send another.
   // Make it longer than a snapshot takes to arrive and be saved.
   snapshot_ticks: u32 = 50,
+  // The most bytes of commands that a leader puts in one append, or none for no limit. A command
+  // that's larger by itself is still sent, alone.
+  max_append_bytes: Size? = none,
 }
   where id < cluster_size, "the id has to be below the cluster's size",
     1 <= heartbeat_ticks < election_ticks, "heartbeats have to come sooner than elections",
-    max_in_flight >= 1, "at least one entry has to be allowed in flight"
+    max_in_flight >= 1, "at least one entry has to be allowed in flight",
+    max_append_bytes != 0, "at least one byte has to be allowed in an append"
 
 pub fn Config.is_majority(self, count: Size) -> Bool { 2 * count > @cluster_size }

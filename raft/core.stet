@@ -4,7 +4,7 @@ part contact, election, replication, screening, snapshots
 
 import ./asking { starts_term_fairly }
 import ./config { Config, NodeId }
-import ./log { Entry, Index, Log, Position, Snapshot, Term, last_term }
+import ./log { Entry, Index, Log, Position, Snapshot, Term, count_fitting, last_term }
 import ./message { Append, Body, Message, PreVoteRequest, Rejection }
 import ./office { counts_contact, counts_tick, follows_term, sender_in_term }
 import ./own_disk { acknowledges_self }

@@ -53,8 +53,9 @@ pub fn leader(
   terms: [Term],
   max_in_flight: u32 = 1024,
   heartbeat_ticks: u32 = 1,
+  max_append_bytes: Size? = none,
 ) -> Core {
-  config = Config { id: 0, cluster_size: 3, max_in_flight, heartbeat_ticks }
+  config = Config { id: 0, cluster_size: 3, max_in_flight, heartbeat_ticks, max_append_bytes }
   var core = Core.new(config, term - 1, none, Log { entries: log_of(terms) })
   _ = stand(edit core)
   for voter in [0, 1] { _ = core.receive(from(voter, term, :vote(at(0, 0)))) }

@@ -123,6 +123,19 @@ pub fn are_terms_in_order(entries: [Entry], lowest: Term, highest: Term) -> Bool
   }
 }
 
+// Counts how many of `entries`, from the first, go in one append. A command that's over the limit
+// by itself goes alone, since nothing after it could be committed if it were held back.
+pub fn count_fitting(entries: [Entry], max_bytes: Size?) -> Size {
+  var room = max_bytes else return entries.size
+  for at, entry in entries {
+    bytes = entry.command?.size else 0
+    if bytes > room { return max(at, 1) }
+    room -= bytes
+  }
+
+  entries.size
+}
+
 // Returns the last position at which this log could agree with one that has `other`, or the
 // snapshot's if that's later. Terms never fall along a log, so this skips whole terms, and a repair
 // takes a round trip for each term that differs instead of one for each entry.

@@ -131,3 +131,38 @@ test "a follower commits only what it has compared with the leader, and never go
   _ = core.receive(from(1, 2, append(at(0, 0), [], commit: 0)))
   expect core.commit == 1
 }
+
+// For each append to copy 1, the index that it follows on from, and how many entries it has.
+fn spans(messages: [Message]) -> List<(Int, Int)> {
+  messages.filter_map(message => {
+    :append(sent) = message.body else return none
+    if message.to == 1 { some((Int(sent.previous.index), Int(sent.entries.size))) } else { none }
+  })
+}
+
+// How a leader with a limit of 10 bytes sends new commands of these sizes, which start at index 2.
+fn split(sizes: [Size]) -> List<(Int, Int)> {
+  var core = leader(1, [], max_append_bytes: 10)
+  _ = core.receive(from(1, 1, :accepted(at(1, 1))))
+  spans(core.propose(sizes.map(size => List.filled(size, u8(7)))).messages)
+}
+
+test "an append takes as many commands as fit, and empty ones fit even when it's full" {
+  expect split([4, 6]) == [(1, 2)]
+  expect split([4, 7, 3, 1]) == [(1, 1), (2, 2), (4, 1)]
+  expect split([0, 10, 0, 0, 1]) == [(1, 4), (5, 1)]
+}
+
+test "a command that's over the limit by itself goes alone" {
+  expect split([11]) == [(1, 1)]
+  expect split([0, 11, 0, 3, 99, 11, 1]) == [(1, 1), (2, 1), (3, 2), (5, 1), (6, 1), (7, 1)]
+}
+
+test "catching up and sending again are split too, and an entry with no command counts as 0" {
+  var core = leader(2, [1], max_append_bytes: 2)
+  _ = core.propose([[1], [2], [3], [4], [5]])
+  expect spans(core.receive(from(1, 2, :accepted(at(1, 1)))).messages) == [(1, 3), (4, 2), (6, 1)]
+  expect spans(core.tick(0).messages) == [(7, 0)]
+  expect spans(core.receive(from(1, 2, rejected(7, at(4, 2)))).messages) == [(4, 0)]
+  expect spans(core.receive(from(1, 2, :accepted(at(4, 2)))).messages) == [(4, 2), (6, 1)]
+}
