@@ -3,6 +3,7 @@
 import random
 import ../raft/config { ClusterSize }
 import ../raft/log { Entry }
+import ../raft/message { Append }
 import ../raft/storage { Saved }
 import ../raftcore { Status }
 
@@ -28,6 +29,8 @@ type Run {
   sums: List<Int> = [0],
   totals: List<Int>,
   restores: List<List<Size>>,
+  // A snapshot is padded with zeros to this many bytes.
+  state_width: Size = 0,
   // The percentage of its ticks after which a copy compacts.
   compaction_odds: Int = 0,
   // For a term and a follower, a snapshot that hasn't been acknowledged.
@@ -47,7 +50,13 @@ type Run {
 // `age` is the leader's ticks since it sent the snapshot.
 type Offer { index: Size, age: Int = 0 }
 
-type Action = tick | deliver(Size) | propose(List<u8>) | confirm(Size) | compact(Size)
+type Action =
+  | tick
+  | deliver(Size)
+  | propose(List<u8>)
+  | propose_batch(List<List<u8>>)
+  | confirm(Size)
+  | compact(Size)
 
 fn Run.new(seed: u64, cluster_size: ClusterSize) -> Run {
   var rng = random.new(seed)
@@ -77,6 +86,7 @@ fn Run.perform(edit self, id: Size, action: Action) {
     :tick => @cluster.tick(id, u32.wrap(@rng.next()))
     :deliver(at) => @cluster.deliver(id, at)
     :propose(command) => @cluster.propose(id, [command])
+    :propose_batch(commands) => @cluster.propose(id, commands)
     :confirm(number) => @cluster.confirm(id, number)
     :compact(index) => @cluster.compact(id, Compaction { index, state: @state_at(index) })
   }
@@ -97,7 +107,7 @@ fn Run.perform(edit self, id: Size, action: Action) {
   }
 }
 
-fn Run.state_at(self, index: Size) -> List<u8> { copy "{@sums[index]}".bytes }
+fn Run.state_at(self, index: Size) -> List<u8> { copy @sums[index].zero_pad(@state_width).bytes }
 
 fn Run.track_offers(edit self, term: Size, action: Action) {
   if action is :tick {
@@ -1197,4 +1207,155 @@ test "a copy with no entries wins over one that's behind its snapshot" (seed: u6
   expect not run.cluster.machines[behind].states.any(
     disk => disk.term > term and disk.vote == behind
   )
+}
+
+fn with_limit(max_append_bytes: Size?, max_in_flight: u32 = 1024) -> Run {
+  Run.of(Config { id: 0, cluster_size: 3, max_in_flight, max_append_bytes }, random.new(1))
+}
+
+// Restarts a copy from its disk with another limit on the bytes in an append.
+fn Run.set_limit(edit self, id: Size, max_append_bytes: Size?) {
+  config = Config { ..@cluster.machines[id].node.core.config, max_append_bytes }
+  @cluster.restart(config, @cluster.machines[id].confirmed, @applied[id])
+}
+
+// Proposes commands of these sizes in one call, and returns them. Each starts with its number, as
+// far as that fits.
+fn Run.propose_sizes(edit self, leader: Size, sizes: [Size]) -> List<List<u8>> {
+  var commands = List<List<u8>>()
+  for size in sizes {
+    var command = @new_command()
+    command.grow_to(size, 0)
+    command.truncate(size)
+    commands.push(command)
+  }
+
+  saves = @cluster.machines[leader].states.size
+  @perform(leader, :propose_batch(commands))
+  expect @cluster.machines[leader].states.size == saves + 1
+  commands
+}
+
+fn Run.propose_ten(edit self, leader: Size) -> List<List<u8>> {
+  @propose_sizes(leader, List.filled(10, Size(300)))
+}
+
+// For each append that's on its way to a copy, the index that it follows on from, and how many
+// entries it has.
+fn Run.spans_to(self, id: Size) -> List<(Int, Int)> {
+  @in_flight.filter(at => @cluster.sent[at].to == id).filter_map(at => {
+    :append(append) = @cluster.sent[at].body else return none
+    some((Int(append.previous.index), Int(append.entries.size)))
+  })
+}
+
+fn Run.appends(self) -> List<Append> {
+  @cluster.sent.filter_map(message => if message.body is :append(append) { append } else { none })
+}
+
+// Expects every copy to have applied just these commands, from index 2 on.
+fn Run.expect_applied(self, commands: [List<u8>]) {
+  expect @applied.all(index => index == 1 + commands.size)
+  expect @settled[1..].filter_map(entry => entry.command) == commands
+}
+
+test "ten commands go in four appends, whatever the followers' own limits" {
+  var run = with_limit(1000)
+  (leader, followers) = run.elect()
+  if each(false, true) {
+    for id in followers { run.set_limit(id, 500) }
+    run.take_calm_round()
+  }
+
+  commands = run.propose_ten(leader)
+  for id in followers { expect run.spans_to(id) == [(1, 3), (4, 3), (7, 3), (10, 1)] }
+  run.finish_work()
+  run.take_calm_round()
+  run.expect_applied(commands)
+}
+
+test "an append may have exactly the limit" {
+  var run = with_limit(1000)
+  (leader, followers) = run.elect()
+  _ = run.propose_sizes(leader, [400, 600, 0, 1, 999, 1000])
+  for id in followers { expect run.spans_to(id) == [(1, 3), (4, 2), (6, 1)] }
+}
+
+test "by default ten commands go in one append" {
+  var run = with_defaults(1, 3)
+  (leader, followers) = run.elect()
+  _ = run.propose_ten(leader)
+  for id in followers { expect run.spans_to(id) == [(1, 10)] }
+}
+
+test "the limit on entries in flight is for all the appends together" {
+  var run = with_limit(1000, max_in_flight: 5)
+  (leader, followers) = run.elect()
+  commands = run.propose_ten(leader)
+  for id in followers { expect run.spans_to(id) == [(1, 3), (4, 2)] }
+  run.finish_work()
+  run.take_calm_round()
+  run.expect_applied(commands)
+}
+
+test "a lost append of several is made good, and repeating them all changes nothing" {
+  var run = with_limit(1000)
+  (leader, followers) = run.elect()
+  id = followers[0]
+  commands = run.propose_ten(leader)
+  lost = run.in_flight.filter(at => run.cluster.sent[at].to == id)[each(0..4)]
+  run.in_flight.retain(at => at != lost)
+  run.take_calm_rounds(5)
+  run.expect_applied(commands)
+
+  for at in reverse 0..run.cluster.sent.size {
+    if run.cluster.sent[at].to == id { run.deliver(at) }
+  }
+
+  run.finish_work()
+  run.expect_applied(commands)
+  expect run.status(id).last.index == 11 and run.appends().all(append => append.entries.size <= 3)
+}
+
+test "a snapshot goes whole, and the entries after it are split" {
+  var run = with_limit(1000)
+  (leader, followers) = run.elect()
+  away = followers[0]
+  run.is_cut_off[away] = true
+  early = run.propose_ten(leader)
+  run.finish_work()
+  run.take_calm_round()
+  run.state_width = 5000
+  for id in [leader, followers[1]] { run.perform(id, :compact(11)) }
+  late = run.propose_ten(leader)
+  run.finish_work()
+
+  run.is_cut_off[away] = false
+  run.take_calm_rounds(100)
+  expect run.snapshots() is [Message { body: :snapshot(sent), .. }] and sent.state.size == 5000
+  expect run.restores[away] == [11] and run.appends().all(append => append.entries.size <= 3)
+  run.expect_applied(early + late)
+}
+
+test "a command that's over the limit is applied, and so are those after it" {
+  var run = with_limit(1000)
+  (leader, followers) = run.elect()
+  commands = run.propose_sizes(leader, [300, 1001, 300, 300])
+  for id in followers { expect run.spans_to(id) == [(1, 1), (2, 1), (3, 2)] }
+  run.finish_work()
+  run.take_calm_round()
+  run.expect_applied(commands)
+}
+
+test "a leader whose limit is below the commands that it inherits still brings a majority along" {
+  var run = with_limit(none)
+  (leader, followers) = run.elect()
+  run.is_cut_off[followers[0]] = true
+  _ = run.propose_ten(leader)
+  run.finish_work()
+  run.take_calm_round()
+
+  run.set_limit(followers[1], 1)
+  (run.is_cut_off[leader], run.is_cut_off[followers[0]]) = (true, false)
+  run.expect_progress(followers, 2)
 }
