@@ -189,7 +189,12 @@ fn Run.check_sent(edit self, id: Size, message: Message) {
             or entry_on(disk, end.index)?.term == end.term)
       })
     }
-    :append(_) => { expect @leaders.get_or_insert(message.term, id) == id }
+    :append(append) => {
+      expect @leaders.get_or_insert(message.term, id) == id
+      if machine.node.core.config.max_append_bytes is some(limit) and append.entries.size > 1 {
+        expect append.entries.sum(entry => entry.command?.size else 0) <= limit
+      }
+    }
     :snapshot(snapshot) => {
       expect @leaders.get(message.term) == id
       if @offers.put((message.term, message.to), Offer { index: snapshot.last.index })
@@ -1358,4 +1363,76 @@ test "a leader whose limit is below the commands that it inherits still brings a
   run.set_limit(followers[1], 1)
   (run.is_cut_off[leader], run.is_cut_off[followers[0]]) = (true, false)
   run.expect_progress(followers, 2)
+}
+
+// Offers the leader a few commands of 4 to 16 bytes, in one call.
+fn Run.offer_batch(edit self) {
+  id = @leader() else return
+  count = @rng.between(1, 6)
+  _ = @propose_sizes(id, List.filled_by(count, _ => Size(@rng.between(4, 16))))
+}
+
+test "the rules hold through every trouble while the copies' limits differ and change" (seed: u64) {
+  set_time_limit(120s)
+  cluster_size = each(3, 5)
+  var run = compacting(seed, cluster_size, election_ticks: 5)
+  for id in run.ids() { run.set_limit(id, run.rng.between(1, 30)) }
+  _ = run.elect()
+  for _ in 0..60 {
+    run.offer_batch()
+    run.take_every_trouble(30)
+    if run.rng.below(10) == 0 {
+      run.set_limit(run.rng.below(cluster_size), run.rng.between(1, 30))
+    }
+  }
+
+  run.down_links.clear()
+  run.stuck_disks.clear()
+  run.expect_recovery(cluster_size / 2 + 1)
+  run.expect_recovery(cluster_size)
+}
+
+// Runs a cluster in which each write and each message takes a tick, and a follower is away for a
+// while. Returns each copy's status after each tick.
+fn pace_with(seed: u64, max_append_bytes: Size?, max_in_flight: u32) -> List<List<Status>> {
+  config = Config { id: 0, cluster_size: 3, max_in_flight, max_append_bytes }
+  var run = Run.of(config, random.new(seed))
+  (_, followers) = run.elect()
+  List.filled_by(60, now => {
+    run.is_cut_off[followers[0]] = 10 <= now < 25
+    if now < 40 { run.offer_batch() }
+    run.take_slow_round()
+    run.ids().map(id => run.status(id))
+  })
+}
+
+test "with a limit, each entry arrives and is committed at the same tick as without" (seed: u64) {
+  set_time_limit(120s)
+  max_in_flight = u32(each(8, 1024))
+  whole = pace_with(seed, none, max_in_flight)
+  split = pace_with(seed, each(1, 25), max_in_flight)
+  if max_in_flight == 1024 { expect split == whole }
+  for now, statuses in whole {
+    for id, status in statuses {
+      expect split[now][id].last == status.last
+      if status.role is :leader { expect split[now][id] == status }
+
+      // Entries that were waiting go out on the first answer to a split, with the commit index as
+      // it is then. So a follower may hear of the rest only with the next heartbeat.
+      if split.get(now + 1) is some(next) { expect next[id].commit >= status.commit }
+    }
+  }
+}
+
+test "appends that keep overtaking each other are all applied in the end" (seed: u64) {
+  var run = Run.of(Config { id: 0, cluster_size: 3, max_append_bytes: 300 }, random.new(seed))
+  (leader, _) = run.elect()
+  commands = run.propose_ten(leader)
+  is_reversed = each(false, true)
+  for _ in 0..60 {
+    if is_reversed { run.in_flight.reverse() } else { run.rng.shuffle(edit run.in_flight) }
+    run.take_slow_round()
+  }
+
+  run.expect_applied(commands)
 }
