@@ -108,16 +108,25 @@ pub struct Cluster {
     pub replicas: Vec<Option<Replica>>,
     pub disks: Vec<Saved>,
     pub snapshots_sent: usize,
+    /// Says whether the network delivers a message.
+    pub carries: Box<dyn Fn(&Message) -> bool>,
+    max_append_bytes: Option<usize>,
     network: VecDeque<Message>,
     seed: u64,
 }
 
 impl Cluster {
     pub fn new(size: usize, seed: u64) -> Result<Cluster> {
+        Cluster::with_limit(size, seed, None)
+    }
+
+    pub fn with_limit(size: usize, seed: u64, max_append_bytes: Option<usize>) -> Result<Cluster> {
         let mut cluster = Cluster {
             replicas: (0..size).map(|_| None).collect(),
             disks: vec![Saved::with_defaults(); size],
             snapshots_sent: 0,
+            carries: Box::new(|_| true),
+            max_append_bytes,
             network: VecDeque::new(),
             seed,
         };
@@ -128,7 +137,8 @@ impl Cluster {
     }
 
     pub fn power_on(&mut self, id: usize) -> Result<()> {
-        let config = Config::with_defaults(id, self.replicas.len());
+        let defaults = Config::with_defaults(id, self.replicas.len());
+        let config = Config { max_append_bytes: self.max_append_bytes, ..defaults };
         self.replicas[id] = Some(Replica::start(&config, &self.disks[id])?);
         Ok(())
     }
@@ -167,6 +177,9 @@ impl Cluster {
         let was_busy = !self.network.is_empty();
         while let Some(message) = self.network.pop_front() {
             self.snapshots_sent += usize::from(matches!(message.body, Body::Snapshot(_)));
+            if !(self.carries)(&message) {
+                continue;
+            }
             if let Some(replica) = &mut self.replicas[message.to] {
                 let instructions = replica.node.receive(&message)?;
                 replica.obey(instructions, &mut self.network);

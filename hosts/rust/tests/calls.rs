@@ -43,8 +43,9 @@ fn a_bad_config_is_rejected() {
     let hasty = Config { election_ticks: 1, ..Config::with_defaults(0, 3) };
     let restless = Config { heartbeat_ticks: 0, ..Config::with_defaults(0, 3) };
     let stalled = Config { max_in_flight: 0, ..Config::with_defaults(0, 3) };
+    let cramped = Config { max_append_bytes: Some(0), ..Config::with_defaults(0, 3) };
     let (even, stranger) = (Config::with_defaults(0, 4), Config::with_defaults(3, 3));
-    for config in [even, stranger, hasty, restless, stalled] {
+    for config in [even, stranger, hasty, restless, stalled, cramped] {
         assert!(Node::new(&config, &Saved::with_defaults(), 0).is_err());
     }
 }
