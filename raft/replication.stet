@@ -25,7 +25,7 @@ fn Core.add_entries(edit self, take entries: List<Entry>) -> List<Message> {
 
   var messages: List<Message> = [@message_to(@config.id, :accepted(@log.last_position()))]
   for peer in 0..@config.cluster_size {
-    if @has_more_for(peer) { messages.append(@next_appends(peer)) }
+    if @has_more_for(peer) { @send_appends(peer, edit messages) }
   }
 
   messages
@@ -39,7 +39,7 @@ fn Core.heartbeats(edit self) -> List<Message> {
 
   var messages = List<Message>()
   for peer in 0..@config.cluster_size {
-    if peer != @config.id { messages.append(@next_appends(peer)) }
+    if peer != @config.id { @send_appends(peer, edit messages) }
   }
 
   messages
@@ -60,32 +60,30 @@ fn Core.has_more_for(self, peer: NodeId) -> Bool {
   peer != @config.id and @progress[peer].sent < @send_limit(peer)
 }
 
-// Returns all that `peer` may be sent now, in as many appends as that takes, and at least one.
-fn Core.next_appends(edit self, peer: NodeId) -> List<Message> {
+// Sends `peer` all that it may have now, in as many appends as that takes, and at least one.
+fn Core.send_appends(edit self, peer: NodeId, edit messages: List<Message>) {
   proved require @role is :leader, peer < @config.cluster_size
 
-  start = @progress[peer].sent
-  end = @send_limit(peer)
-  @progress[peer].sent = end
-  @appends_between(peer, start, end)
-}
-
-// Splits the entries after the index `after`, up to and including `last`, by the limit on bytes.
-fn Core.appends_between(self, peer: NodeId, after: Index, last: Index) -> List<Message> {
-  proved require @log.base() <= after <= last <= @log.end()
-
-  var messages = List<Message>(), start = after
+  var start = @progress[peer].sent
+  last = @send_limit(peer)
+  @progress[peer].sent = last
   loop {
     end = start + count_fitting(@log.between(start, last), @config.max_append_bytes)
-    messages.push(@message_to(peer, :append(Append {
-      previous: @log.position_at(start),
-      entries: copy @log.between(start, end),
-      commit: @commit,
-    })))
-
-    if end == last { return messages }
+    messages.push(@append_to(peer, start, end))
+    if end == last { return }
     start = end
   }
+}
+
+// Returns one append of the entries after the index `after`, up to and including `last`.
+fn Core.append_to(self, peer: NodeId, after: Index, last: Index) -> Message {
+  proved require @log.base() <= after <= last <= @log.end()
+
+  @message_to(peer, :append(Append {
+    previous: @log.position_at(after),
+    entries: copy @log.between(after, last),
+    commit: @commit,
+  }))
 }
 
 fn Core.hear_from_leader(edit self, leader: NodeId) {
@@ -134,7 +132,10 @@ fn Core.note_accepted(edit self, peer: NodeId, position: Position) -> List<Messa
   }
 
   @advance_commit()
-  if @has_more_for(peer) { @next_appends(peer) } else { [] }
+
+  var messages = List<Message>()
+  if @has_more_for(peer) { @send_appends(peer, edit messages) }
+  messages
 }
 
 fn Core.advance_commit(edit self) {
@@ -169,5 +170,6 @@ fn Core.note_rejected(edit self, peer: NodeId, rejection: Rejection) -> List<Mes
 
   progress.sent = max(progress.matched, @log.last_possible_match(rejection.hint).index)
   progress.is_probing = true
-  if @needs_snapshot(peer, rejection.hint) { @offer_snapshot(peer) } else { @next_appends(peer) }
+  if @needs_snapshot(peer, rejection.hint) { return @offer_snapshot(peer) }
+  [@append_to(peer, @progress[peer].sent, @progress[peer].sent)]
 }
