@@ -16,6 +16,7 @@ import ./raft/positions { base_of, may_hold, size_of }
 import ./raft/promises {
   applied_indexes, applies_in_order, is_released, saves_changes, speaks_properly, waits_for_disk,
 }
+import ./raft/splitting { keeps_limit }
 import ./raft/steps { adds_no_command, has_valid_term, is_compacted, is_step }
 import ./raft/storage { Saved, log_in }
 
@@ -136,6 +137,19 @@ pub spec fn is_instructed(
     and waits_for_disk(before.outbox, after.core, after.outbox, instructions)
     and speaks_properly(before.outbox, heard, after.core, after.outbox, instructions)
     and applies_in_order(before.outbox, after.core, after.outbox, instructions)
+}
+
+// No call has the host send an append that's over the limit, unless it's a single command.
+pub proof fn appends_keep_limit(
+  before: Node,
+  heard: Message?,
+  after: Node,
+  instructions: [Instruction],
+) {
+  require is_instructed(before, heard, after, instructions)
+  claim every instruction in instructions {
+    if instruction is :send(message) { keeps_limit(after.core.config, message) }
+  }
 }
 
 // Just when `receive` succeeds. model/delivery.stet shows that every honest message passes.

@@ -8,6 +8,7 @@ import ./log { Entry, Index, Log, Position, Snapshot, Term, count_fitting, last_
 import ./message { Append, Body, Message, PreVoteRequest, Rejection }
 import ./office { counts_contact, counts_tick, follows_term, sender_in_term }
 import ./own_disk { acknowledges_self }
+import ./splitting { end_in, is_full, is_split, keeps_limit, start_in }
 import ./steps {
   adds_no_command, are_proper, has_valid_term, is_compacted, is_kept, is_proper, is_step, may_send,
   may_send_all,

@@ -1,5 +1,7 @@
 // A copy's log, and the questions that Raft asks about it.
 
+import ./splitting { bytes_in, fits }
+
 // An election term. Terms start at 1, and 0 means "before any election".
 pub type Term = Size
 
@@ -126,8 +128,14 @@ pub fn are_terms_in_order(entries: [Entry], lowest: Term, highest: Term) -> Bool
 // Counts how many of `entries`, from the first, go in one append. A command that's over the limit
 // by itself goes alone, since nothing after it could be committed if it were held back.
 pub fn count_fitting(entries: [Entry], max_bytes: Size?) -> Size {
+  claim min(1, entries.size) <= result <= entries.size
+  claim result == 1 or fits(entries[..result], max_bytes)
+  claim result == entries.size or not fits(entries[..=result], max_bytes)
+
   var room = max_bytes else return entries.size
   for at, entry in entries {
+    invariant max_bytes is some(limit) and room == limit - bytes_in(entries[..at])
+
     bytes = entry.command?.size else 0
     if bytes > room { return max(at, 1) }
     room -= bytes

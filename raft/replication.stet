@@ -20,6 +20,15 @@ pub data Progress {
 // Adds entries of this term to a leader's log, and sends them on.
 fn Core.add_entries(edit self, take entries: List<Entry>) -> List<Message> {
   proved require @role is :leader
+  claim every message in result {
+    may_send(self, message)
+      and is_proper(self, none, message)
+      and if message.to == message.from {
+        message.body == :accepted(@log.last_position())
+      } else {
+        message.body is :append(_)
+      }
+  }
 
   @log.append(entries)
 
@@ -34,6 +43,9 @@ fn Core.add_entries(edit self, take entries: List<Entry>) -> List<Message> {
 // A heartbeat also finds out about lost messages, since a follower that missed one rejects it.
 fn Core.heartbeats(edit self) -> List<Message> {
   proved require @role is :leader
+  claim every message in result {
+    message.body is :append(_) and may_send(self, message) and is_proper(self, none, message)
+  }
 
   @elapsed = 0
 
@@ -63,11 +75,49 @@ fn Core.has_more_for(self, peer: NodeId) -> Bool {
 // Sends `peer` all that it may have now, in as many appends as that takes, and at least one.
 fn Core.send_appends(edit self, peer: NodeId, edit messages: List<Message>) {
   proved require @role is :leader, peer < @config.cluster_size
+  claim (old messages).is_prefix_of(messages)
+  claim every at in (old messages).size..messages.size {
+    message = messages[at]
+    message.to == peer
+      and message.body is :append(_)
+      and may_send(self, message)
+      and keeps_limit(@config, message)
+  }
+
+  // The limit on bytes has no say in how much is sent.
+  claim @progress[peer].sent == (old self).send_limit(peer)
+  claim is_split(
+    self,
+    (old @progress)[peer].sent,
+    @progress[peer].sent,
+    messages,
+    (old messages).size,
+  )
 
   var start = @progress[peer].sent
   last = @send_limit(peer)
   @progress[peer].sent = last
+  spec first = messages.size
   loop {
+    invariant @log.base() <= start <= last, (old messages).is_prefix_of(messages)
+    invariant (old @progress)[peer].sent
+      == if messages.size == first { start } else { start_in(messages[first]) }
+    invariant every at in first..messages.size {
+      message = messages[at]
+      message.to == peer
+        and message.body is :append(_)
+        and may_send(self, message)
+        and keeps_limit(@config, message)
+    }
+
+    invariant every at in first..messages.size {
+      is_full(self, messages[at])
+        and end_in(messages[at])
+          == if at + 1 < messages.size { start_in(messages[at + 1]) } else { start }
+    }
+
+    decreases last - start
+
     end = start + count_fitting(@log.between(start, last), @config.max_append_bytes)
     messages.push(@append_to(peer, start, end))
     if end == last { return }
@@ -140,6 +190,7 @@ fn Core.note_accepted(edit self, peer: NodeId, position: Position) -> List<Messa
 
 fn Core.advance_commit(edit self) {
   proved require @role is :leader
+  claim @commit == old @commit or (@commit > old @commit and @can_commit(@commit))
 
   for peer in 0..@config.cluster_size {
     index = @progress[peer].matched

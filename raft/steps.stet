@@ -9,6 +9,7 @@ import ./message { Append, Message }
 import ./positions {
   base_of, ends_at, entry_at, holds, is_as_recent, keeps, may_hold, size_of, term_in,
 }
+import ./splitting { keeps_limit }
 
 pub spec fn is_step(before: Core, heard: Message?, after: Core) -> Bool {
   after.config == before.config
@@ -227,7 +228,7 @@ pub spec fn has_valid_term(message: Message) -> Bool {
 
 // A message is for a copy of the cluster. An acknowledgment to another copy is for just the append
 // that was heard, or for the copy's snapshot, and a yes is for just the request. A snapshot only
-// answers a rejection.
+// answers a rejection, and an append keeps to the limit on bytes.
 pub spec fn is_proper(core: Core, heard: Message?, message: Message) -> Bool {
   has_valid_term(message)
     and message.to < core.config.cluster_size
@@ -246,7 +247,7 @@ pub spec fn is_proper(core: Core, heard: Message?, message: Message) -> Bool {
     } else if message.body is :pre_vote(round) {
       is_yes_deserved(core, heard, message.to, round)
     } else {
-      true
+      keeps_limit(core.config, message)
     }
 }
 
