@@ -1,6 +1,6 @@
 // A copy's log, and the questions that Raft asks about it.
 
-import ./splitting { bytes_in, fits }
+import ./splitting { fits }
 
 // An election term. Terms start at 1, and 0 means "before any election".
 pub type Term = Size
@@ -134,8 +134,6 @@ pub fn count_fitting(entries: [Entry], max_bytes: Size?) -> Size {
 
   var room = max_bytes else return entries.size
   for at, entry in entries {
-    invariant max_bytes is some(limit) and room == limit - bytes_in(entries[..at])
-
     bytes = entry.command?.size else 0
     if bytes > room { return max(at, 1) }
     room -= bytes

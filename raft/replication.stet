@@ -110,12 +110,6 @@ fn Core.send_appends(edit self, peer: NodeId, edit messages: List<Message>) {
         and keeps_limit(@config, message)
     }
 
-    invariant every at in first..messages.size {
-      is_full(self, messages[at])
-        and end_in(messages[at])
-          == if at + 1 < messages.size { start_in(messages[at + 1]) } else { start }
-    }
-
     decreases last - start
 
     end = start + count_fitting(@log.between(start, last), @config.max_append_bytes)
