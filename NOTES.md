@@ -2,6 +2,7 @@
 
 ## Open questions
 - What should become of one command that's larger than `max_append_bytes`? No split keeps it within the limit, and holding it back would stop the log for good, against rule 7. Having `propose` refuse it wouldn't be enough, since a leader may inherit it from one with a higher limit, or restart with a lower one. So it's taken, and sent in an append of its own, which is over the limit.
+- Is "no extra round trips" also meant for a transport that reorders? It's taken to mean that a leader never waits between the appends of a split. A follower still rejects one that overtakes another, and the repair costs round trips. Avoiding that would take followers that keep early appends, and the limit is only about what a copy sends.
 
 ## What must always hold
 1. No two copies ever apply different commands at the same log position.

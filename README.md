@@ -91,6 +91,21 @@ Each host has to do its part:
 
 The library takes any number of commands, so limiting the uncommitted ones is the host's job. On the leader, `status.last.index - status.commit` is how many entries are uncommitted, and you can put off `propose` while that's too high. It includes the empty entry that a new leader adds. Until that one commits, it may also include entries that were committed earlier, or all those after the snapshot, after a restart.
 
+## If your transport caps a message's size
+
+Set `max_append_bytes`, the most bytes of commands that a leader puts in one append. By default there's no limit, and 0 is refused.
+
+    Config { max_append_bytes: Some(4_000_000), ..Config::with_defaults(id, 3) }
+
+A leader then sends the same entries as several appends, in order and from one call. The limit is only about what a copy sends, so set it on every copy, since any may become the leader. Copies may have different limits, and may restart with another.
+
+**Leave room for your own encoding.** Only the commands' own bytes count, and an append may have as many as `max_in_flight` entries. So take the transport's cap, and subtract the most that you add to a message, and `max_in_flight` times the most that you add to an entry. With a cap of 4 MiB, 256 bytes for a message and 32 for each of 1,024 entries, that leaves 4,161,280. If your encoding makes the commands themselves longer, as base64 does, divide by that factor too.
+
+- **A command that's over the limit by itself is still sent,** alone in its append. If your transport can't carry it, nothing after it gets through either. So turn such a command away before you call `propose`.
+- **A snapshot goes whole,** whatever the limit. The next section says what to do if it's too large.
+- **Deliver a follower's messages in order if you can,** as one connection does. If an append is lost or overtaken, the leader sends everything after the gap again. That's safe, but where it keeps happening, the traffic grows with the square of the number of appends in flight. A lower `max_in_flight` keeps that number down.
+- **The limit doesn't slow the sending.** One call may still give a follower `max_in_flight` entries, so your queue needs room for them all. The follower makes a save for each append, and can sync several before it confirms the last.
+
 ## Snapshots
 
 Any copy may compact at any time, up to the commit index in its status. A leader sends its snapshot, in one message, to a follower that needs entries which it has dropped. It sends that follower no other until it's acknowledged, or `snapshot_ticks` (50 by default) have passed and the follower has answered again. So make that longer than a snapshot takes to arrive and be saved. A host is told to restore only if the next position that it needs has been dropped.
@@ -109,6 +124,7 @@ Any copy may compact at any time, up to the commit index in its status. A leader
 A majority that can reach each other both ways, and their disks, gets new commands applied, whichever other links are down, and whenever its copies compact. A leader that hears from no majority for `2 * election_ticks` ticks steps down, so that the others can replace it. This needs:
 - **Disks and links that are quick enough.** A round trip plus two disk writes should take at most half of the shortest `election_ticks` in the cluster. Elections fail more often as that grows, until none succeeds. A copy that has time for a round trip, but not for the writes too, can keep starting elections that it never finishes. A follower doesn't answer while it waits for its disk, so writes that take `2 * election_ticks` ticks also unseat a leader. That includes the writes of snapshots.
 - **Heartbeats that come in time.** Measured in real time, each copy's heartbeat interval should be shorter than the others' election timeouts. The timeouts needn't be alike, but replacing a leader takes as long as the slowest copy that's needed for a majority.
+- **A transport that can carry each message,** including the largest command and the largest snapshot.
 - **Fresh random numbers,** which differ from copy to copy and from one start to the next. Elections are won by chance, so there's no fixed bound on how long they take.
 
 A copy starts an election only after a majority has said that they would vote for it (a pre-vote), and one that has a working leader never says so. So followers with bad links or hasty timers don't unseat a leader that the rest can hear, and nor does one that returns from being cut off. The exception is a copy whose term is already later than the leader's, which costs an election to rejoin.
@@ -133,6 +149,8 @@ These hold for each call, whatever it's given:
 - A follower that takes a snapshot keeps the entries after it if its log has the snapshot's last position, and otherwise none. Its snapshot and its commit index never go back while it runs.
 - Any change to the snapshot or the entries is in one save.
 - A leader sends a follower a snapshot only in answer to a rejection from it.
+- An append has at most `max_append_bytes` bytes of commands, unless it has just one entry. Its entries are those of the leader's log at its positions, unaltered and in order.
+- When a leader splits entries for a follower, the appends cover just those entries, in order, with no gap or overlap. Each but the last has no room for the next entry. That the call then returns all of those appends, in that order, is only tested.
 - `propose` puts exactly the given commands at the index and term that it reports. No other call adds a command to a leader's log.
 - A refused call changes nothing.
 - A node holds back at most one message of each kind for each copy and each unconfirmed save, however long it waits.
@@ -151,6 +169,7 @@ The proofs stop at the library's calls. They don't cover a host that breaks its 
 - Which of the messages that wait for a save are the ones that get sent.
 - That a restored state is what applying every command would have given. Simulations check that with hosts that sum their commands.
 - That a follower which needs a snapshot gets one, the wait between snapshots, and that a lost one is made good.
+- That splitting costs no round trips, on links that keep messages in order. A simulation runs a cluster with a limit and without, and expects each entry to reach each copy, and be committed by the leader, at the same tick. Others give the copies limits that differ and change, or reorder their appends, and expect commands to be applied.
 - Heartbeats, the limit on entries in flight, and how quickly a follower is repaired.
 - What `status` reports, and which leader a refusal names.
 - Which damaged messages and saved states are refused. That's checked on every call, to catch a host's mistakes. It's no defense against a peer that lies.
@@ -161,6 +180,6 @@ The proofs stop at the library's calls. They don't cover a host that breaks its 
 | Path | What it has |
 |-|-|
 | raftcore.stet | The calls that Rust makes |
-| raft/ | Raft's rules (core and its parts), the outbox that holds messages for the disk, and what one call is proved to do (positions, steps, promises, asking, office, own_disk) |
+| raft/ | Raft's rules (core and its parts), the outbox that holds messages for the disk, and what one call is proved to do (positions, steps, promises, asking, office, own_disk, splitting) |
 | model/ | A cluster of real nodes, which the simulations run and the proofs are about. It isn't in the crate |
 | hosts/rust/ | The demo and its tests, which test/hosts.sh runs |
