@@ -138,25 +138,28 @@ These hold for any run of three or five real nodes whose hosts do their part, wi
 - A copy votes for at most one candidate per election term, even across restarts.
 - No vote or acknowledgment goes out until the host confirms that the state behind it is saved.
 - Whatever has been applied stays on a majority of the disks, as entries or within snapshots.
-- A copy only restores or saves bytes that some host gave for that same index, to a copy that had committed it. Whether those bytes are true to that host's state is up to the host.
+- Any snapshot that a copy restores or saves has the bytes that some host gave to `compact` for that same committed index. Whether those bytes are true to that host's state is up to the host.
 - Every command that's applied was given to `propose`, which reported that index and term for it.
 - If the entry that's applied at a proposal's index has the proposal's term, it has the proposal's command. No two proposed commands get the same index and term. So a host that follows the rule above never tells a client "done" wrongly.
 - Every message is for another copy of the cluster, which never refuses it, however late it comes. Nor does a copy refuse to restart from what it saved, or the confirmation of a save that it asked for.
 
 These hold for each call, whatever it's given:
-- A node applies positions in order, each once, from where the host said that it had got to. It skips only those that it has just told the host to restore, and does that only when the next one has been dropped. A restarted copy has done so by its first tick.
+- A copy applies positions in order, each once, from where the host said that it had got to. It skips only those that a restore covers. It tells the host to restore just when the next position has been dropped, and by its first tick after a restart.
 - `compact` is refused just when the index is past the commit index, and does nothing at or before the latest snapshot. Otherwise it keeps the given bytes and every later entry.
 - A follower that takes a snapshot keeps the entries after it if its log has the snapshot's last position, and otherwise none. Its snapshot and its commit index never go back while it runs.
-- Any change to the snapshot or the entries is in one save.
+- Whatever a call changes in the term, the vote, the snapshot or the entries is in one save.
 - A leader sends a follower a snapshot only in answer to a rejection from it.
 - An append has at most `max_append_bytes` bytes of commands, unless it has just one entry. Its entries are those of the leader's log at its positions, unaltered and in order.
-- When a leader splits entries for a follower, the appends cover just those entries, in order, with no gap or overlap. Each but the last has no room for the next entry. That the call then returns all of those appends, in that order, is only tested.
+- When a leader splits entries for a follower, the appends cover just those entries, in order, with no gap or overlap. Each but the last has no room for the next entry. It's only tested that the leader picks the right entries to send, and that the call returns all of the appends, in order.
 - `propose` puts exactly the given commands at the index and term that it reports. No other call adds a command to a leader's log.
 - A refused call changes nothing.
-- A node holds back at most one message of each kind for each copy and each unconfirmed save, however long it waits.
-- A copy starts a new term just when a yes gives it a majority, counting itself. It counts only yeses that name the round of its latest request. Otherwise its term rises only to that of a message, which isn't part of a pre-vote.
-- A copy says yes only to a request whose log isn't behind its own, and only if it isn't the leader, and knows of none or has waited `election_ticks` quiet ticks. Being asked changes nothing in it but what it has to send, and neither asking nor being asked saves anything.
-- A leader leaves office only on a message of a later term that isn't part of a pre-vote or a request for a vote, or when so many copies have been silent for `2 * election_ticks` ticks that the rest are no majority. In either case it leaves at once. Another copy's silence is the ticks since the leader took office, or accepted a message of its own term from that copy, other than one of a pre-vote. Its own is the ticks at which it had an unconfirmed save, since it took office or a save was newly confirmed.
+- For each unconfirmed save, a copy holds back at most one message of each kind to each copy, however long it waits.
+- A copy starts a new term only when a majority, counting itself, has said yes in one round of a pre-vote. Otherwise its term rises only to that of a message that isn't part of a pre-vote. It's only tested that it counts every yes to its latest request, and none to an earlier one.
+- In a pre-vote, a copy never says yes to one whose log is behind its own. Nor does it if it's the leader, or has a leader that has been quiet for fewer than `election_ticks` ticks. It's only tested that it keeps track of its leader, and counts those ticks correctly.
+- Being asked for a pre-vote changes nothing in a copy but what it has to send. Neither asking nor being asked saves anything.
+- A leader leaves office at once in these two cases, and in no other:
+  - It gets a message of a later term, other than part of a pre-vote or a request for a vote.
+  - So many copies have been silent for `2 * election_ticks` ticks of its time in office that the rest are no majority. Another copy is silent while the leader accepts no message of its own term from it, apart from those of a pre-vote. The leader itself is silent while it's waiting for its disk, and no new save is confirmed.
 - No call panics, unless it runs out of memory or takes a counter, such as the number of saves or an index, past 2^56.
 
 The proofs stop at the library's calls. They don't cover a host that breaks its part, or a peer that lies. A client that proposes a command again, not knowing what became of it, may get it applied twice. One that waits needs a timeout, since a lost command's index may stay empty until more are proposed.
