@@ -36,3 +36,46 @@ The claims bear out all that README.md says of whole clusters. Three of the rule
 - A split covers the entries that are due, but the claim takes those from `send_limit`, which the code uses too.
 - A copy counts only real yeses, but no claim says that it remembers each one, or that the round which it expects is the one that it sent.
 - A copy with a working leader never says yes, but that's by its own record of its leader and its quiet ticks, which no claim ties to what it has heard.
+
+## 2027-01-07, at c5a0d49
+
+**Two bugs found.** Neither loses data or makes copies disagree. I looked where the last review didn't: real timing, slow links and disks, ways of compacting, and the Rust boundary. I used the released crate, from Rust hosts of my own, which aren't committed. Each case has three copies and the default settings, unless it says otherwise.
+
+### Bugs
+
+1. **A follower never catches up if the leader compacts while each snapshot is on its way, however far behind it compacts.** The last review listed this as its gap 5, with README.md's margin as the remedy. The margin doesn't help.
+   - *Input.* Saves finish at once. A message takes one tick, and a snapshot takes 40, which is within `snapshot_ticks`. Propose ten commands at each tick. Every 30 ticks, compact each copy at its commit index less 3,000. Cut one follower off for 5,000 ticks, mend the link, and go on for 10,000 more.
+   - *Right answer.* The follower restores a snapshot, is sent the entries after it, and keeps up from then on. NOTES.md says that it "must catch up once the link is mended". README.md says so too, and that any copy may compact at any time. Its margin here is 300 ticks' worth of commands, against 40 for the snapshot.
+   - *What it did.* The follower restored 243 snapshots, applied no entry, and ended 3,990 entries behind. Nothing was lost or refused, and the term stayed at 1. In a like run, it caught up 51 ticks after the commands stopped.
+
+     | Ticks between compactions | Margin | Ticks for a snapshot | Restores | Entries applied | Behind at the end |
+     |-|-|-|-|-|-|
+     | 100 | 3,000 | 40 | 1 | 102,980 | 10 |
+     | 30 | 0 | 40 | 243 | 0 | 990 |
+     | 30 | 3,000 | 40 | 243 | 0 | 3,990 |
+     | 30 | 30,000 | 40 | 243 | 0 | 30,990 |
+     | 1 | 3,000 | 1 | 3,333 | 0 | 3,020 |
+
+   - *It can stop the whole cluster too.* I had the leader compact, every 10 ticks, at what it had applied 3,000 ticks before, with 10 ticks for a snapshot. I cut the other follower off as I mended the link. The leader and the mended follower were a connected majority, but applied no new command for 3,022 ticks and 251 restores, until the leader had nothing left to compact. Rule 7 says "whenever its copies compact".
+
+2. **Compacting at regular steps through a long log takes minutes.** The time grows with the square of the log's length.
+   - *Input.* Start a copy from a saved log of six million commands of 100 bytes, with no snapshot and nothing applied, as a service would that has just begun to compact. Have it elected, so that it commits and gets the whole backlog. The host compacts at every 1,000th index that it applies, with a state of 8 bytes, and confirms each save.
+   - *Right answer.* A few seconds. Starting, applying it all and compacting once at the end takes 4 s, and drops the same entries.
+   - *What it did.* It took 156 s. One million took 3 s, and two million 14 s. Six million at every 10,000th index took 19 s. A running cluster has it too: four million commands, proposed in one call, took 10 s to apply everywhere, or 114 s if each copy compacted what it had applied at each tick.
+
+### What held
+
+- 40,000 random runs of three and five copies, at the edge of README.md's condition on round trips and writes. The copies ticked out of step, and in half of the runs their clocks drifted. They had election timeouts from 2 to 90, heartbeats up to the slowest allowed, as few as one entry in flight, and `snapshot_ticks` down to 0. After power cuts, stuck disks and one-way links, a bare majority always applied a new command, and its elections ended. Every copy caught up once the links were mended and the commands stopped.
+- The Rust boundary: 100,000 nodes at once, 200,000 made and dropped, one node passed through 40,000 threads, and eight clusters in parallel. Also the `borrowed` calls with their buffers overwritten afterward, a snapshot of over 4 GiB, settings of `u32::MAX`, and a `propose` that `Limits::memory` stops, which left the log as it was.
+- Memory didn't creep up over 24 rounds of filling the log with 300 MB and compacting it, with commands from 10 to 200,000 bytes.
+
+### For the owner to decide
+
+README.md or NOTES.md names each of these gaps, or the condition that it breaks. The numbers go on from the last review's.
+
+7. **With no byte limit, a large batch on a slow link is never applied.** Over links of 200,000 bytes a tick, in order, I gave each new leader 1,000 commands of 10,000 bytes. Its heartbeats waited behind the append, and it was replaced each time: 141 terms in 5,000 ticks, with no command applied. A limit of 100,000 bytes cured it. README.md only advises a limit for a transport that caps its messages.
+8. **A restart with another cluster size isn't noticed, and the copies then disagree.** I restarted one follower as one of five, beside two new copies, and cut it off from the old two. Both groups had a leader and applied different entries at index 2, with no refusal. README.md forbids this, but it's how an operator might try to grow a cluster. Should `Saved` hold the id and the size?
+9. **An `applied` that's too high skips commands silently.** Copies with empty disks and `applied` at 100, as when a service keeps its state but starts a new cluster, committed 50 commands and never told a host to apply one.
+10. **A leader whose disk is slow, but not stuck, keeps its office.** It took 15 ticks for each save, one at a time, and couldn't reach one follower. It committed 199 of 3,000 commands in 3,000 ticks, though the two followers had quick disks and could reach each other. Syncing saves together cured it. Flaky links do the like: with 70% of a leader's messages lost each way, a command waited up to 163 ticks.
+11. **Slow writes hold up elections.** With writes of 3 ticks, a round trip of 1, and `election_ticks` of 3, 30 and 30, the first election took a median of 180 ticks, and up to 897. With the default settings and writes of 19 ticks, nothing was applied in 10,000. A snapshot that took 21 ticks to save, on every copy at once, cost an election.
+12. **A leader that's cut off still reports itself as leader after the others have applied new commands.** That happened in 198 of 200 runs, for up to 10 ticks, so a read that trusts `status` would be stale.
