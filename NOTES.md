@@ -1,9 +1,5 @@
 # Notes
 
-## Open questions
-- What should become of one command that's larger than `max_append_bytes`? No split keeps it within the limit, and holding it back would stop the log for good, against rule 7. Having `propose` refuse it wouldn't be enough, since a leader may inherit it from one with a higher limit, or restart with a lower one. So it's taken, and sent in an append of its own, which is over the limit.
-- Is "no extra round trips" also meant for a transport that reorders? It's taken to mean that a leader never waits between the appends of a split. A follower still rejects one that overtakes another, and the repair costs round trips. Avoiding that would take followers that keep early appends, and the limit is only about what a copy sends.
-
 ## What must always hold
 1. No two copies ever apply different commands at the same log position.
 2. A copy votes for at most one candidate per election term, even if it restarts.
@@ -18,8 +14,8 @@
 11. What a copy holds back may grow with the saves that it's waiting for, but not with how long it waits.
 12. A copy starts a new term only after a majority has said yes, so followers with bad links or hasty timers don't unseat a leader that the rest can hear.
 13. Restoring gives a copy the state that applying every command would have. It only restores bytes that some host gave for that same committed index.
-14. A leader splits what it sends so that its appends keep within its `max_append_bytes`. Rule 7 comes first for a command that's larger by itself, which goes alone.
-15. Splitting never leaves out, reorders or alters a command, and costs no extra round trips.
+14. A leader splits what it sends so that its appends keep within its `max_append_bytes`. A command that's larger by itself is still taken, and goes alone.
+15. Splitting never leaves out, reorders or alters a command. On links that keep messages in order, it costs no extra round trips.
 
 ## Other rules that a user would notice
 - Positions start at 1. A new leader adds an entry with no command, which is applied like any other.
