@@ -1,5 +1,5 @@
 import ./raft/helpers { append, at, from, log_of, snapshot, to, yes }
-import ./raft/message { Body, PreVoteRequest, Rejection }
+import ./raft/message { Append, Body, PreVoteRequest, Rejection }
 import ./raft/outbox { Committed }
 import ./raft/storage { Save }
 
@@ -466,4 +466,34 @@ test "a snapshot that no leader could have sent is refused" {
   expect_refusal(elected(), from(1, 1, :snapshot(snapshot(at(1, 1)))), :contradiction)
   expect_refusal(compacted([]), from(1, 3, :snapshot(snapshot(at(5, 3)))), :contradiction)
   expect_refusal(ahead(), from(1, 2, :snapshot(snapshot(at(3, 2)))), :contradiction)
+}
+
+// An append of one command, in the term `term`, just after `previous`.
+fn append_command(previous: Position, term: Term, command: Str, commit: Index) -> Body {
+  :append(Append { previous, entries: [Entry { term, command: copy command.bytes }], commit })
+}
+
+test "a follower refuses a second leader in its term, and follows that copy in a later one" {
+  var node = start()
+  _ = node.receive(from(1, 2, append_command(at(0, 0), 2, "a", commit: 0)))
+  _ = node.confirm(1)
+  expect_refusal(node, from(2, 2, append_command(at(1, 2), 2, "b", commit: 2)), :contradiction)
+  expect_refusal(node, from(2, 2, :snapshot(snapshot(at(5, 2)))), :contradiction)
+  expect node.status() is Status { leader: some(1), commit: 0, .. }
+    and node.status().last == at(1, 2)
+
+  expect node.receive(from(2, 3, append_command(at(1, 2), 3, "b", commit: 2)))
+      is [:save(_), :apply(first), :apply(second)]
+    and first.entry.command == copy "a".bytes
+    and second.entry.command == copy "b".bytes
+}
+
+test "a request from a log that ends in a later term than the request's own is refused" {
+  var node = start()
+  expect_refusal(node, from(1, 1, :request_vote(at(5, 9))), :malformed)
+  asked = PreVoteRequest { round: 1, last: at(5, 9) }
+  expect_refusal(node, from(1, each(0, 1), :request_pre_vote(asked)), :malformed)
+
+  expect node.receive(from(1, 1, :request_vote(at(5, 1)))) == [save_vote(1, 1, 1)]
+  expect node.confirm(1) == [:send(to(1, 1, grant))]
 }
