@@ -17,7 +17,7 @@ import ./raft/promises {
   applied_indexes, applies_in_order, is_released, saves_changes, speaks_properly, waits_for_disk,
 }
 import ./raft/splitting { keeps_limit }
-import ./raft/steps { adds_no_command, has_valid_term, is_compacted, is_step }
+import ./raft/steps { adds_no_command, has_valid_term, is_compacted, is_step, names_no_later_term }
 import ./raft/storage { Saved, log_in }
 
 // Why a call was refused. A refused call changes nothing.
@@ -202,6 +202,17 @@ export fn Node.receive(edit self, message: Message) -> List<Instruction> fails P
   claim succeeds == (old self).accepts(message)
   claim if succeeds { follows_term(old @core, message, @core) }
   claim if succeeds { starts_term_fairly(old @core, message, @core) }
+
+  claim if succeeds { names_no_later_term(message) }
+
+  // For the rest of its term, a copy that names a leader lets no other change its log or its commit
+  // index, or take that leader's place.
+  claim if old @core.leader is some(leader) and message.from != leader {
+    @core.term > old @core.term
+      or (@core.leader == leader
+        and (@core.role is :leader
+          or (@core.log == old @core.log and @core.commit == old @core.commit)))
+  }
 
   // Being asked changes nothing, and saves nothing.
   claim if message.body is :request_pre_vote(_) {

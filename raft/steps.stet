@@ -226,6 +226,19 @@ pub spec fn has_valid_term(message: Message) -> Bool {
   message.term >= 1 or message.body is :request_pre_vote(_) | :pre_vote(_)
 }
 
+// No copy can know of an entry from a term that it hasn't reached.
+pub spec fn names_no_later_term(message: Message) -> Bool {
+  match message.body {
+    :request_vote(position) | :vote(position) | :accepted(position) => position.term <= message.term
+    :request_pre_vote(request) => request.last.term <= message.term
+    :rejected(rejection) => rejection.hint.term <= message.term
+    :snapshot(snapshot) => snapshot.last.term <= message.term
+    :append(append) => append.previous.term <= message.term
+      and every entry in append.entries { entry.term <= message.term }
+    :outdated | :pre_vote(_) => true
+  }
+}
+
 // A message is for a copy of the cluster. An acknowledgment to another copy is for just the append
 // that was heard, or for the copy's snapshot, and a yes is for just the request. A snapshot only
 // answers a rejection, and an append keeps to the limit on bytes.
