@@ -43,7 +43,8 @@
 - A snapshot from a term that's over is answered as such an append is. An older snapshot, or an append that ends among dropped entries, is answered by acknowledging the follower's own snapshot.
 - A host is told to restore only when the next position that it needs has been dropped. That doesn't wait for the snapshot's save, as applying doesn't wait for an entry's. After a restart it comes with the first tick or message.
 - A refused vote or pre-vote gets no reply, unless the request's term is over.
-- Only a leader notices a second leader in its term. A follower takes appends from both.
+- A copy that names a leader refuses an append or a snapshot from any other copy in that term, as a contradiction. One that names none, as after a restart or while it asks for an election, follows whichever it hears first.
+- A message that names a log position of a later term than its own is refused as malformed, even if its term is over.
 - For each save that it's waiting for, a copy holds back one message of each kind for each other copy: the furthest acknowledgment, and the latest of any other kind.
 - A leader sends entries while it's still saving them, and counts itself only once that save is confirmed. So a copy may apply an entry that isn't on its own disk yet.
 - Followers learn of a commit with the next append or heartbeat.

@@ -153,6 +153,8 @@ These hold for each call, whatever it's given:
 - When a leader splits entries for a follower, the appends cover just those entries, in order, with no gap or overlap. Each but the last has no room for the next entry. It's only tested that the leader picks the right entries to send, and that the call returns all of the appends, in order.
 - `propose` puts exactly the given commands at the index and term that it reports. No other call adds a command to a leader's log.
 - A refused call changes nothing.
+- A message is refused if it names a log position of a later term than its own.
+- While a follower names a leader, no message of that term from any other copy changes its log, its commit index or its leader. It's only tested that such an append or snapshot is refused, and not just ignored.
 - For each unconfirmed save, a copy holds back at most one message of each kind to each copy, however long it waits.
 - A copy starts a new term only when a majority, counting itself, has said yes in one round of a pre-vote. Otherwise its term rises only to that of a message that isn't part of a pre-vote. It's only tested that it counts every yes to its latest request, and none to an earlier one.
 - In a pre-vote, a copy never says yes to one whose log is behind its own. Nor does it if it's the leader, or has a leader that has been quiet for fewer than `election_ticks` ticks. It's only tested that it keeps track of its leader, and counts those ticks correctly.
@@ -175,7 +177,7 @@ The proofs stop at the library's calls. They don't cover a host that breaks its 
 - That splitting costs no round trips, on links that keep messages in order. A simulation runs a cluster with a limit and without, and expects each entry to reach each copy, and be committed by the leader, at the same tick. Others give the copies limits that differ and change, or reorder their appends, and expect commands to be applied.
 - Heartbeats, the limit on entries in flight, and how quickly a follower is repaired.
 - What `status` reports, and which leader a refusal names.
-- Which damaged messages and saved states are refused. That's checked on every call, to catch a host's mistakes. It's no defense against a peer that lies.
+- Which other damaged messages and saved states are refused. That's checked on every call, to catch a host's mistakes. It's no defense against a peer that lies.
 - The Rust bindings and the demo, with up to a million commands. Memory was measured by hand: three copies that compact every 10,000 commands of 100 bytes took 13 MB with their hosts, both after 100,000 and after a million.
 
 ## Where things are

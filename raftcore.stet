@@ -33,8 +33,8 @@ pub type Problem =
   // The terms in the message or the saved state are out of order, a snapshot is at index 0, or the
   // saved vote is for a stranger.
   | malformed
-  // The message would replace a committed entry, or shows a leader a rival in its term or an
-  // acknowledgment of what it never wrote. A host has lost saved data, or two clusters are mixed.
+  // The message would replace a committed entry, is from a second leader in this copy's term, or
+  // acknowledges what a leader never wrote. A host has lost saved data, or two clusters are mixed.
   | contradiction
   // The term can't go any higher. Only damaged input gets it this far.
   | out_of_terms
@@ -48,7 +48,7 @@ Problem is Shown {
       :uncommitted(index) => "index {index} isn't known to be committed"
       :misaddressed => "the message isn't to this copy from one of its peers"
       :malformed => "no copy could have written this message or saved state"
-      :contradiction => "the message contradicts this copy's log or its leadership"
+      :contradiction => "the message contradicts this copy's log, or who it knows to be the leader"
       :out_of_terms => "the term can't go any higher"
     }
   }
@@ -116,6 +116,7 @@ pub spec fn is_started_from(node: Node, config: Config, saved: Saved, applied: I
   outbox = node.outbox
   core.config == config
     and core.role is :follower
+    and core.leader is none
     and core.pre_votes.size == 0
     and core.commit == base_of(core.log)
     and core.term == saved.term

@@ -497,3 +497,15 @@ test "a request from a log that ends in a later term than the request's own is r
   expect node.receive(from(1, 1, :request_vote(at(5, 1)))) == [save_vote(1, 1, 1)]
   expect node.confirm(1) == [:send(to(1, 1, grant))]
 }
+
+test "an answer may name a position of its own term, and of no later one" {
+  (term, is_taken) = each((2, true), (3, false))
+  named = at(5, term)
+  body = each(Body.vote(named), :accepted(named), :rejected(Rejection { index: 6, hint: named }))
+  var node = start(Saved { term: each(1, 2, 9) })
+  if is_taken {
+    expect node.receive(from(1, 2, body)) succeeds
+  } else {
+    expect_refusal(node, from(1, 2, body), :malformed)
+  }
+}

@@ -7,7 +7,7 @@ import ../raft/steps { has_valid_term, is_proper }
 import ./growth { is_informed, is_justified, leader_has_settled }
 import ./history { History, leader_log_is_genuine, saved_log_is_genuine }
 import ./invariant { describes, is_recorded }
-import ./machine { Event, Machine, message_in }
+import ./machine { Event, Machine, backs, message_in }
 import ./rules { is_no_leader_contradicted }
 import ./turn { is_reign_logged }
 import ./whole { includes }
@@ -85,12 +85,17 @@ pub proof fn turn_is_deliverable(
   }
 }
 
-// Terms start at 1, and never fall along a log that leaders wrote.
+// Terms start at 1, never fall along a log that leaders wrote, and never pass that of its holder.
 proof fn message_is_well_formed(history: History, message: Message) {
   require history.is_valid(), is_justified(history, message), has_valid_term(message)
   claim message.is_well_formed()
 
   leader_log_is_genuine(history, message.term)
+  states = history.disks[message.from]
+  if message.body is not :append(_) | :snapshot(_)
+      and states.find_where(state => backs(state, message)) is some(at) {
+    saved_log_is_genuine(history, states, at)
+  }
 }
 
 pub proof fn messages_are_accepted(

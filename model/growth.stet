@@ -68,14 +68,16 @@ pub spec fn has_voted(states: [Saved], term: Int, candidate: Int, log: [Entry]) 
   any state in states { is_vote(state, term, candidate, log) }
 }
 
-// True if all that the copy believes about commits, votes and its followers is so.
+// True if all that the copy believes about commits, votes, its leader and its followers is so.
 pub spec fn is_informed(history: History, core: Core) -> Bool {
   opaque
   core.config.cluster_size == history.disks.size
     and history.is_rooted(core.log)
     and is_settled(history, history.whole(core.log), core.commit, core.term)
     and match core.role {
-      :follower => true
+      :follower => if core.leader is some(leader) {
+        history.reigns.get(core.term) is some(reign) and reign.leader == leader
+      }
       :candidate => not (history.reigns.get(core.term) is some(reign)
           and reign.leader == core.config.id)
         and are_votes_real(history, core, history.whole(core.log))

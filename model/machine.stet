@@ -137,6 +137,7 @@ pub spec fn Machine.is_fresh(self, config: Config) -> Bool {
   core = @node.core
   core.config == config
     and core.role is :follower
+    and core.leader is none
     and core.commit == base_of(core.log)
     and @confirmed == @states.size - 1
     and @node.outbox.held.items().size == 0

@@ -43,6 +43,7 @@ pub type Core {
 }
   claim @log.base() <= @commit <= @log.end(), @votes.size == @config.cluster_size
   claim @role is :follower or (@term >= 1 and @vote == @config.id)
+  claim @role is :follower or @leader == if @role is :leader { some(@config.id) } else { none }
   claim if @vote is some(candidate) { candidate < @config.cluster_size }
   claim if @pre_votes.size > 0 {
     @pre_votes.size == @config.cluster_size

@@ -88,9 +88,15 @@ pub data Rejection {
 }
 
 pub fn Message.is_well_formed(self) -> Bool {
-  if @term == 0 { return @body.is_about_pre_vote() }
-  if @body is :snapshot(snapshot) { return snapshot.is_well_formed(@term) }
-  :append(append) = @body else return true
-  append.previous.term <= @term
-    and are_terms_in_order(append.entries, max(append.previous.term, 1), @term)
+  if @term == 0 and not @body.is_about_pre_vote() { return false }
+
+  match @body {
+    :request_vote(position) | :vote(position) | :accepted(position) => position.term <= @term
+    :request_pre_vote(request) => request.last.term <= @term
+    :rejected(rejection) => rejection.hint.term <= @term
+    :snapshot(snapshot) => snapshot.is_well_formed(@term)
+    :append(append) => append.previous.term <= @term
+      and are_terms_in_order(append.entries, max(append.previous.term, 1), @term)
+    :outdated | :pre_vote(_) => true
+  }
 }

@@ -10,10 +10,11 @@ pub fn Core.is_from_peer(self, message: Message) -> Bool {
 // True if the message can't be squared with what this copy knows for certain.
 pub fn Core.is_contradicted_by(self, message: Message) -> Bool {
   is_own_reign = @role is :leader and message.term == @term
+  is_from_rival = message.term == @term and @leader is some(leader) and leader != message.from
   match message.body {
-    :append(append) => is_own_reign or (message.term >= @term and @is_at_odds_with(append))
+    :append(append) => is_from_rival or (message.term >= @term and @is_at_odds_with(append))
     :snapshot(snapshot) =>
-      is_own_reign or (message.term >= @term and @has_committed_other(snapshot.last))
+      is_from_rival or (message.term >= @term and @has_committed_other(snapshot.last))
     :accepted(position) =>
       is_own_reign and position.index >= @log.base() and not @log.has_position(position)
     :request_vote(_) | :vote(_) | :rejected(_) | :outdated => false

@@ -16,6 +16,7 @@ pub spec fn is_step(before: Core, heard: Message?, after: Core) -> Bool {
     and is_vote_kept(before.term, before.vote, after.term, after.vote)
     and is_log_step(before, heard, after)
     and is_role_step(before, heard, after)
+    and is_leader_known(before, heard, after)
     and is_commit_step(before, heard, after)
 }
 
@@ -114,6 +115,17 @@ pub spec fn is_role_step(before: Core, heard: Message?, after: Core) -> Bool {
   }
 }
 
+// A follower only names a leader that has sent it an append or a snapshot in this term.
+pub spec fn is_leader_known(before: Core, heard: Message?, after: Core) -> Bool {
+  if after.role is :follower and after.leader is some(leader) {
+    (after.term == before.term and before.leader == leader)
+      or (heard is some(message)
+        and message.from == leader
+        and message.term == after.term
+        and message.body is :append(_) | :snapshot(_))
+  }
+}
+
 // A vote is only counted if it was cast in this term, by a copy whose log isn't ahead.
 pub spec fn are_votes_earned(before: Core, heard: Message?, after: Core) -> Bool {
   every voter, is_granted in after.votes {
@@ -185,11 +197,12 @@ pub spec fn last_term_of(append: Append) -> Int {
 // True if a copy with this term, vote and log is telling the truth when it sends the message.
 pub spec fn is_backed(message: Message, term: Term, vote: NodeId?, log: Log) -> Bool {
   message.term == term and match message.body {
-    :request_vote(_) => vote == message.from
+    :request_vote(last) => vote == message.from and ends_at(log, last)
     :vote(last) => vote == message.to and ends_at(log, last)
     :accepted(position) => holds(log, position)
     :request_pre_vote(request) => ends_at(log, request.last)
-    :append(_) | :snapshot(_) | :rejected(_) | :outdated | :pre_vote(_) => true
+    :rejected(rejection) => holds(log, rejection.hint)
+    :append(_) | :snapshot(_) | :outdated | :pre_vote(_) => true
   }
 }
 
