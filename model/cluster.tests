@@ -5,7 +5,7 @@ import ../raft/config { ClusterSize }
 import ../raft/log { Entry }
 import ../raft/message { Append }
 import ../raft/storage { Saved }
-import ../raftcore { Status }
+import ../raftcore { Node, Status }
 
 type Run {
   cluster: Cluster,
@@ -1435,4 +1435,14 @@ test "appends that keep overtaking each other are all applied in the end" (seed:
   }
 
   run.expect_applied(commands)
+}
+
+test "a copy doesn't restart with another id or cluster size" {
+  var run = with_defaults(1, 3)
+  _ = run.elect()
+  expect Node.new(Config { id: 1, cluster_size: 5 }, run.disk(1), 1) fails _
+  expect Node.new(Config { id: 2, cluster_size: 3 }, run.disk(1), 1) fails _
+
+  retuned = Config { id: 1, cluster_size: 3, election_ticks: 40, max_append_bytes: 9 }
+  expect Node.new(retuned, run.disk(1), 1) succeeds
 }
