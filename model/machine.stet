@@ -193,8 +193,13 @@ fn reply_to(commands: [List<u8>], take proposal: Proposal) -> Reply {
 // Cuts the power, and starts the node again. The saves after `last_kept` are lost.
 pub fn Machine.restart(edit self, config: Config, last_kept: Size, applied: Size) {
   require @confirmed <= last_kept < @states.size
-  require config.cluster_size == @node.core.config.cluster_size
-  claim succeeds == (old @states)[last_kept].is_well_formed(config)
+
+  // A copy that has saved anything only ever starts again as the same copy of the same cluster.
+  spec was = old @node.core.config
+  spec is_same_copy = config.id == was.id and config.cluster_size == was.cluster_size
+  claim succeeds
+    == ((is_same_copy or last_kept == 0) and (old @states)[last_kept].is_well_formed(config))
+
   claim if fails { identical(self, old self) }
   claim if succeeds { @states == (old @states)[..=last_kept] and @is_fresh(config) }
 
