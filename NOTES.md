@@ -16,6 +16,7 @@
 13. Restoring gives a copy the state that applying every command would have. It only restores bytes that some host gave for that same committed index.
 14. A leader splits what it sends so that its appends keep within its `max_append_bytes`. A command that's larger by itself is still taken, and goes alone.
 15. Splitting never leaves out, reorders or alters a command. On links that keep messages in order, it costs no extra round trips.
+16. A copy never starts from a state that records another id or cluster size.
 
 ## Other rules that a user would notice
 - Positions start at 1. A new leader adds an entry with no command, which is applied like any other.
@@ -35,6 +36,7 @@
 - A leader that hears from a majority within each election timeout keeps its office, busy or idle, until it hears of a later term other than by a pre-vote or a request for a vote. If its own disk is stuck, that has to be a majority of other copies.
 - A follower that's cut off from the leader in either direction may fall behind, and must catch up once the link is mended. One that hears the leader, but isn't heard by it, gets at most `max_in_flight` more entries, and none from a leader that has never heard it.
 - The set of copies is fixed, and a copy that loses its disk never rejoins.
+- Starting from a state that records no id or size doesn't ask for a save just to add them. A state that records others is refused as that, even if it's malformed too.
 - A copy keeps its latest snapshot and the entries after it in memory. It asks for votes, grants them and commits as if it still had the dropped entries.
 - Any copy may compact, whatever its role. An index past its commit index is refused, even if its host has applied that far. One at or before its latest snapshot does nothing.
 - A leader sends a snapshot only in answer to a rejection which shows that the follower needs dropped entries, so a silent follower gets none. Heartbeats go on meanwhile, and the entries follow once the follower has acknowledged it.

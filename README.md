@@ -47,6 +47,7 @@ fn main() -> Result<(), Box<dyn std::error::Error>> {
                         Instruction::Save(save) => {
                             let disk = &mut disks[id];
                             (disk.number, disk.term, disk.vote) = (save.number, save.term, save.vote);
+                            disk.owner = Some(save.owner);
                             let base = disk.snapshot.as_ref().map_or(0, |old| old.last.index);
                             disk.log.truncate(save.keep - base);
                             if let Some(snapshot) = save.snapshot {
@@ -80,7 +81,8 @@ fn main() -> Result<(), Box<dyn std::error::Error>> {
 Each host has to do its part:
 - Start a node's instructions in the order that they were returned. Nothing has to wait for a save.
 - Write saves in order, each whole or not at all, as a log of checksummed records does. Confirm one only after it's synced.
-- Restart from a disk that has every confirmed save, with the same id and cluster size. A copy that has lost its disk mustn't rejoin.
+- Restart from a disk that has every confirmed save. A copy that has lost its disk mustn't rejoin.
+- Write each save's `owner`, which is the copy's id and cluster size, and give it back in `Saved`. A start with another id or size is then refused, as `WrongOwner`, so a cluster can't be grown that way. A state that was saved before this was recorded starts with `owner: None`, and isn't checked until its next save.
 - Sync what you read back before you give it to `Node::new`, which counts all of it as confirmed. After a process crashes, its file may show saves that a power cut would still lose.
 - Deliver only this cluster's messages, unaltered. They may be lost, late, reordered or repeated.
 - Tell a client that its command worked only when the entry at that index is applied, and has the proposal's term.
@@ -147,7 +149,8 @@ These hold for each call, whatever it's given:
 - A copy applies positions in order, each once, from where the host said that it had got to. It skips only those that a restore covers. It tells the host to restore just when the next position has been dropped, and by its first tick after a restart.
 - `compact` is refused just when the index is past the commit index, and does nothing at or before the latest snapshot. Otherwise it keeps the given bytes and every later entry.
 - A follower that takes a snapshot keeps the entries after it if its log has the snapshot's last position, and otherwise none. Its snapshot and its commit index never go back while it runs.
-- Whatever a call changes in the term, the vote, the snapshot or the entries is in one save.
+- Whatever a call changes in the term, the vote, the snapshot or the entries is in one save, which records the copy's id and cluster size.
+- A copy never starts from a state that records another id or cluster size.
 - A leader sends a follower a snapshot only in answer to a rejection from it.
 - An append has at most `max_append_bytes` bytes of commands, unless it has just one entry. Its entries are those of the leader's log at its positions, unaltered and in order.
 - When a leader splits entries for a follower, the appends cover just those entries, in order, with no gap or overlap. Each but the last has no room for the next entry. It's only tested that the leader picks the right entries to send, and that the call returns all of the appends, in order.

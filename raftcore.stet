@@ -5,7 +5,7 @@
 must only panic explicitly
 
 import ./raft/asking { starts_term_fairly }
-import ./raft/config { Config, NodeId }
+import ./raft/config { Config, Identity, NodeId }
 import ./raft/core { Core, Decision, Role }
 import ./raft/log { Entry, Index, Position, Term, last_term }
 import ./raft/message { Message }
@@ -38,6 +38,8 @@ pub type Problem =
   | contradiction
   // The term can't go any higher. Only damaged input gets it this far.
   | out_of_terms
+  // The saved state is this copy's, whose id or cluster size isn't the one in the config.
+  | wrong_owner(Identity)
 
 Problem is Shown {
   fn text(self) -> Text {
@@ -50,6 +52,7 @@ Problem is Shown {
       :malformed => "no copy could have written this message or saved state"
       :contradiction => "the message contradicts this copy's log, or who it knows to be the leader"
       :out_of_terms => "the term can't go any higher"
+      :wrong_owner(owner) => "the state was saved by copy {owner.id} of {owner.cluster_size}, and can't be started with another id or cluster size"
     }
   }
 }
@@ -163,9 +166,14 @@ pub spec fn Node.accepts(self, message: Message) -> Bool {
 // `saved` counts as confirmed, so sync it first: after a crash, a file may show writes that aren't
 // on the disk yet.
 export fn Node.new(config: Config, take saved: Saved, applied: Index) -> Node fails Problem {
-  claim succeeds == saved.is_well_formed(config)
+  spec is_anothers = (old saved).owner is some(owner)
+    and (owner.id != config.id or owner.cluster_size != config.cluster_size)
+
+  claim succeeds == (not is_anothers and saved.is_well_formed(config))
+  claim if is_anothers { fails :wrong_owner(_) }
   claim if succeeds { is_started_from(result, config, saved, applied) }
 
+  if saved.owner is some(owner) and owner != config.identity() { fail :wrong_owner(owner) }
   if not saved.is_well_formed(config) { fail :malformed }
 
   outbox = Outbox.new(saved, applied)

@@ -7,8 +7,10 @@ fn start(take saved: Saved = Saved {}, applied: Index = 0) -> Node {
   Node.new(Config { id: 0, cluster_size: 3 }, saved, applied)
 }
 
+const owner = Identity { id: 0, cluster_size: 3 }
+
 fn save_vote(number: Size, term: Term, vote: NodeId?) -> Instruction {
-  :save(Save { number, term, vote, keep: 0, entries: [] })
+  :save(Save { number, owner, term, vote, keep: 0, entries: [] })
 }
 
 fn time_out(edit node: Node) -> List<Instruction> {
@@ -89,7 +91,7 @@ fn elected() -> Node {
 
 test "an acknowledgment waits for its save, even if the entries come twice" {
   var node = start(Saved { number: 3, term: 1, log: log_of([1, 1]) })
-  save = Save { number: 4, term: 2, vote: none, keep: 1, entries: log_of([2]) }
+  save = Save { number: 4, owner, term: 2, vote: none, keep: 1, entries: log_of([2]) }
   message = from(1, 2, append(at(0, 0), [1, 2]))
   expect node.receive(message) == [:save(save)]
   expect node.receive(message) == []
@@ -331,7 +333,16 @@ fn compacted(terms: [Term], applied: Index = 5) -> Node {
 test "compacting saves the snapshot, and doesn't write the later entries again" {
   var node = start()
   _ = node.receive(from(1, 2, append(at(0, 0), [1, 1, 2, 2], commit: 3)))
-  save = Save { number: 2, term: 2, vote: none, keep: 4, entries: [], snapshot: snapshot(at(2, 1)) }
+  save = Save {
+    number: 2,
+    owner,
+    term: 2,
+    vote: none,
+    keep: 4,
+    entries: [],
+    snapshot: snapshot(at(2, 1)),
+  }
+
   expect compact(edit node, 2) == [:save(save)]
   expect node.status() is Status { snapshot: 2, commit: 3, .. } and node.status().last == at(4, 2)
   expect node.core.log.entries == log_of([2, 2])
@@ -391,7 +402,7 @@ test "an append that starts among dropped entries gives the rest, if it agrees w
   var node = compacted([2])
   expect_refusal(node, from(1, 3, append(at(3, 1), [1, 3, 3])), :contradiction)
   expect node.receive(from(1, 3, append(at(3, 1), [1, 2, 2, 3])))
-    == [:save(Save { number: 2, term: 3, vote: none, keep: 6, entries: log_of([3]) })]
+    == [:save(Save { number: 2, owner, term: 3, vote: none, keep: 6, entries: log_of([3]) })]
   expect node.confirm(2) == [:send(to(1, 3, :accepted(at(7, 3))))]
 }
 
@@ -443,7 +454,7 @@ test "a candidate may win, or time out, while it's saving a snapshot" {
 test "a snapshot and the cutting of the log are one save, which its acknowledgment waits for" {
   var node = start(Saved { term: 1, log: log_of([1, 1, 1, 1]) })
   given = snapshot(at(3, 2))
-  save = Save { number: 1, term: 2, vote: none, keep: 3, entries: [], snapshot: given }
+  save = Save { number: 1, owner, term: 2, vote: none, keep: 3, entries: [], snapshot: given }
   expect node.receive(from(1, 2, :snapshot(given))) == [:save(save), :restore(given)]
   expect node.receive(from(1, 2, :snapshot(given))) == []
   expect node.receive(from(1, 2, append(at(3, 2), []))) == []
@@ -508,4 +519,16 @@ test "an answer may name a position of its own term, and of no later one" {
   } else {
     expect_refusal(node, from(1, 2, body), :malformed)
   }
+}
+
+test "a copy that has never run starts with any id and size" {
+  cluster_size = each(3, 5)
+  expect Node.new(Config { id: each(0..cluster_size), cluster_size }, Saved {}, 0) succeeds
+}
+
+test "another copy's state is refused as that, even if its vote is for no copy of this cluster" {
+  other = Identity { id: 0, cluster_size: 5 }
+  expect start(Saved { term: 1, vote: each(0, 4), owner: other }) fails :wrong_owner(other)
+  expect "{Problem.wrong_owner(other)}"
+    == "the state was saved by copy 0 of 5, and can't be started with another id or cluster size"
 }

@@ -1,7 +1,7 @@
 // Runs clusters through random trouble. The checks use only what the hosts can see.
 
 import random
-import ../raft/config { ClusterSize }
+import ../raft/config { ClusterSize, Identity }
 import ../raft/log { Entry }
 import ../raft/message { Append }
 import ../raft/storage { Saved }
@@ -1440,8 +1440,8 @@ test "appends that keep overtaking each other are all applied in the end" (seed:
 test "a copy doesn't restart with another id or cluster size" {
   var run = with_defaults(1, 3)
   _ = run.elect()
-  expect Node.new(Config { id: 1, cluster_size: 5 }, run.disk(1), 1) fails _
-  expect Node.new(Config { id: 2, cluster_size: 3 }, run.disk(1), 1) fails _
+  other = each(Config { id: 1, cluster_size: 5 }, Config { id: 2, cluster_size: 3 })
+  expect Node.new(other, run.disk(1), 1) fails :wrong_owner(Identity { id: 1, cluster_size: 3 })
 
   retuned = Config { id: 1, cluster_size: 3, election_ticks: 40, max_append_bytes: 9 }
   expect Node.new(retuned, run.disk(1), 1) succeeds

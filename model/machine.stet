@@ -37,6 +37,9 @@ pub type Machine {
 }
   claim @states.size == @node.outbox.issued + 1, @confirmed == @node.outbox.confirmed
   claim every number, state in @states { state.number == number }
+  claim every number, state in @states {
+    state.owner == if number == 0 { none } else { some(@node.core.config.identity()) }
+  }
   claim every state in @states {
     if state.vote is some(candidate) { candidate < @node.core.config.cluster_size }
   }
@@ -224,6 +227,7 @@ fn write_saves(edit states: List<Saved>, instructions: [Instruction]) {
 
 spec fn is_written(before: Saved, save: Save, after: Saved) -> Bool {
   after.number == save.number
+    and after.owner == save.owner
     and after.term == save.term
     and after.vote == save.vote
     and after.snapshot == (save.snapshot else before.snapshot)
@@ -242,5 +246,5 @@ fn written(disk: Saved, save: Save) -> Saved {
   var log = List<Entry>()
   if save.keep != base { log.extend(disk.log[base - old_base..save.keep - old_base]) }
   log.extend(save.entries)
-  Saved { number: save.number, term: save.term, vote: save.vote, log, snapshot }
+  Saved { number: save.number, term: save.term, vote: save.vote, log, snapshot, owner: save.owner }
 }

@@ -28,4 +28,9 @@ pub data Config {
     max_in_flight >= 1, "at least one entry has to be allowed in flight",
     max_append_bytes != 0, "at least one byte has to be allowed in an append"
 
+// The part of a `Config` that has to stay the same for as long as a copy's disk lasts.
+pub data Identity { id: NodeId, cluster_size: ClusterSize }
+
+pub fn Config.identity(self) -> Identity { Identity { id: @id, cluster_size: @cluster_size } }
+
 pub fn Config.is_majority(self, count: Size) -> Bool { 2 * count > @cluster_size }

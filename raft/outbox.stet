@@ -159,6 +159,7 @@ fn Outbox.save_changes(edit self, core: Core, keep: Index, edit instructions: Li
   entries = copy core.log.between(keep, core.log.end())
   instructions.push(:save(Save {
     number: @issued,
+    owner: core.config.identity(),
     term: @term,
     vote: @vote,
     keep,

@@ -22,7 +22,7 @@ pub spec fn applied_indexes(instructions: [Instruction]) -> [Int] {
 }
 
 // Any change to the term, the vote, the snapshot or the entries is in one save, which has the next
-// number.
+// number and says whose it is.
 pub spec fn saves_changes(
   old_log: Log,
   before: Outbox,
@@ -42,6 +42,8 @@ pub spec fn saves_changes(
     and every instruction in instructions {
       if instruction is :save(save) {
         save.number == after.issued
+          and save.owner.id == core.config.id
+          and save.owner.cluster_size == core.config.cluster_size
           and save.term == core.term
           and save.vote == core.vote
           and is_saved_as(old_log, save, core.log)

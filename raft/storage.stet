@@ -1,6 +1,6 @@
 // What a copy keeps on disk.
 
-import ./config { Config, NodeId }
+import ./config { Config, Identity, NodeId }
 import ./log { Entry, Index, Log, Snapshot, Term, are_terms_in_order, last_index, no_snapshot }
 
 // All that a copy needs in order to restart. The default is a copy that has never run.
@@ -12,6 +12,8 @@ pub data Saved {
   // The entries after the snapshot, or all of them if there's none.
   log: List<Entry> = [],
   snapshot: Snapshot? = none,
+  // The copy that saved this. It's none if that has never run, or saved before this was recorded.
+  owner: Identity? = none,
 } where (snapshot?.last.index else 0) + log.size <= last_index
 
 pub fn Saved.is_well_formed(self, config: Config) -> Bool {
@@ -30,10 +32,11 @@ pub fn Saved.into_log(take self) -> Log {
   Log { snapshot: take @snapshot else no_snapshot, entries: take @log }
 }
 
-// One change to a `Saved`, whose number, term and vote it replaces. Saves have to reach the disk in
-// order, and each either whole or not at all.
+// One change to a `Saved`, whose number, owner, term and vote it replaces. Saves have to reach the
+// disk in order, and each either whole or not at all.
 pub data Save {
   number: Size,
+  owner: Identity,
   term: Term,
   vote: NodeId?,
   // Drop any entries whose index is past this, and then add `entries`, which come just after it.

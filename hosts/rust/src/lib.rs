@@ -73,6 +73,7 @@ impl Replica {
 /// Makes one save. A real disk has to make all of it or none.
 pub fn write(disk: &mut Saved, save: Save) {
     (disk.number, disk.term, disk.vote) = (save.number, save.term, save.vote);
+    disk.owner = Some(save.owner);
     let base = disk.snapshot.as_ref().map_or(0, |snapshot| snapshot.last.index);
     disk.log.truncate(save.keep - base);
     if let Some(snapshot) = save.snapshot {

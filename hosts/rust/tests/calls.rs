@@ -1,5 +1,7 @@
 //! How the library's calls look from Rust.
-use stet_raftcore::{stet, Body, Config, Instruction, Message, Node, Position, Problem, Saved};
+use stet_raftcore::{
+    stet, Body, Config, Entry, Identity, Instruction, Message, Node, Position, Problem, Saved,
+};
 
 fn start() -> Node {
     Node::new(&Config::with_defaults(0, 3), &Saved::with_defaults(), 0).unwrap()
@@ -36,6 +38,22 @@ fn a_copy_saves_nothing_until_another_says_that_it_would_vote() {
 #[test]
 fn a_refusal_arrives_as_a_problem() {
     assert!(matches!(start().confirm(1), Err(stet::Error::Failed(Problem::UnknownSave(1)))));
+}
+
+#[test]
+fn a_state_that_names_no_owner_starts_and_gains_one_with_its_next_save() {
+    let log = vec![Entry { term: 1, command: None }];
+    let mut disk = Saved { term: 1, vote: Some(0), log, ..Saved::with_defaults() };
+    let mut node = Node::new(&Config::with_defaults(1, 3), &disk, 0).unwrap();
+    let instructions = node.receive(&Message { from: 0, to: 1, term: 2, body: Body::Outdated });
+    let [Instruction::Save(save)] = &instructions.unwrap()[..] else { panic!("no save") };
+    raftcore_demo::write(&mut disk, save.clone());
+
+    assert!(Node::new(&Config::with_defaults(1, 3), &disk, 0).is_ok());
+    assert!(matches!(
+        Node::new(&Config::with_defaults(1, 5), &disk, 0),
+        Err(stet::Error::Failed(Problem::WrongOwner(Identity { id: 1, cluster_size: 3 })))
+    ));
 }
 
 #[test]
