@@ -152,3 +152,25 @@ test "a host that asks for no limit has 10 MB of commands sent in one append" {
   load.propose(1000, size: 10_000)
   for id in load.followers() { expect load.appends_to(id) == [1000] }
 }
+
+test "by default no batches cost an election, on links that carry 200,000 bytes a tick or more" (
+  seed: u64,
+) {
+  set_time_limit(120s)
+  var rng = random.new(seed)
+  rate = rng.between(200_000, 400_000)
+  var load = on_slow_links(Config { id: 0, cluster_size: [3, 5][rng.below(2)] }, rate, seed)
+  term = load.status(load.leader).term
+
+  var count = 0, bytes = 0
+  for _ in 0..rng.between(1, 3) {
+    size = rng.between(1, [10_000, 1_000_000][rng.below(2)])
+    batch = rng.between(1, min(1500, 8_000_000 / size))
+    load.propose(batch, size)
+    (count, bytes) = (count + batch, bytes + batch * size)
+    for _ in 0..rng.below(10) { load.tick() }
+  }
+
+  for _ in 0..bytes / rate + 20 { load.tick() }
+  load.expect_all_applied(count, term)
+}
