@@ -93,15 +93,17 @@ Each host has to do its part:
 
 The library takes any number of commands, so limiting the uncommitted ones is the host's job. On the leader, `status.last.index - status.commit` is how many entries are uncommitted, and you can put off `propose` while that's too high. It includes the empty entry that a new leader adds. Until that one commits, it may also include entries that were committed earlier, or all those after the snapshot, after a restart.
 
-## If your transport caps a message's size
+## If your links are slow, or your transport caps a message's size
 
-Set `max_append_bytes`, the most bytes of commands that a leader puts in one append. By default there's no limit, and 0 is refused.
+Set `max_append_bytes`, the most bytes of commands that a leader puts in one append. The default is 1,000,000. `None` asks for no limit, and 0 is refused.
 
     Config { max_append_bytes: Some(4_000_000), ..Config::with_defaults(id, 3) }
 
-A leader then sends the same entries as several appends, in order and from one call. The limit is only about what a copy sends, so set it on every copy, since any may become the leader. Copies may have different limits, and may restart with another.
+A leader sends what doesn't fit as further appends, in order and from one call. The limit is only about what a copy sends, so set it on every copy, since any may become the leader. Copies may have different limits, and may restart with another.
 
-**Leave room for your own encoding.** Only the commands' own bytes count, and an append may have as many as `max_in_flight` entries. So take the transport's cap, and subtract the most that you add to a message, and `max_in_flight` times the most that you add to an entry. With a cap of 4 MiB, 256 bytes for a message and 32 for each of 1,024 entries, that leaves 4,161,280. If your encoding makes the commands themselves longer, as base64 does, divide by that factor too.
+**On a slow link, keep the limit to what the link carries in half of the shortest `election_ticks`.** Heartbeats wait behind an append, so a follower hears nothing until all of it has arrived. If that takes an election timeout, the leader is replaced, and the commands may never be applied. With the default `election_ticks` of 10, the default limit needs 200,000 bytes a tick to each follower, and a link that carries 20,000 needs a limit of 100,000. If the followers share a link, divide by their number. A single command has to cross in that time too, and so does a snapshot if it holds up the messages behind it.
+
+**Under a cap, leave room for your own encoding.** Only the commands' own bytes count, and an append may have as many as `max_in_flight` entries. So take the transport's cap, and subtract the most that you add to a message, and `max_in_flight` times the most that you add to an entry. With a cap of 4 MiB, 256 bytes for a message and 32 for each of 1,024 entries, that leaves 4,161,280. If your encoding makes the commands themselves longer, as base64 does, divide by that factor too.
 
 - **A command that's over the limit by itself is still sent,** alone in its append. If your transport can't carry it, nothing after it gets through either. So turn such a command away before you call `propose`.
 - **A snapshot goes whole,** whatever the limit. The next section says what to do if it's too large.
@@ -178,6 +180,7 @@ The proofs stop at the library's calls. They don't cover a host that breaks its 
 - That a restored state is what applying every command would have given. Simulations check that with hosts that sum their commands.
 - That a follower which needs a snapshot gets one, the wait between snapshots, and that a lost one is made good.
 - That splitting costs no round trips, on links that keep messages in order. A simulation runs a cluster with a limit and without, and expects each entry to reach each copy, and be committed by the leader, at the same tick. Others give the copies limits that differ and change, or reorder their appends, and expect commands to be applied.
+- That with the default limit, large batches cost no election on links that carry 200,000 bytes a tick.
 - Heartbeats, the limit on entries in flight, and how quickly a follower is repaired.
 - What `status` reports, and which leader a refusal names.
 - Which other damaged messages and saved states are refused. That's checked on every call, to catch a host's mistakes. It's no defense against a peer that lies.

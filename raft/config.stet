@@ -20,8 +20,9 @@ pub data Config {
   // Make it longer than a snapshot takes to arrive and be saved.
   snapshot_ticks: u32 = 50,
   // The most bytes of commands that a leader puts in one append, or none for no limit. A command
-  // that's larger by itself is still sent, alone.
-  max_append_bytes: Size? = none,
+  // that's larger by itself is still sent, alone. Keep it to what the slowest link carries in half
+  // of `election_ticks`, since a follower hears nothing while an append is on its way.
+  max_append_bytes: Size? = 1_000_000,
 }
   where id < cluster_size, "the id has to be below the cluster's size",
     1 <= heartbeat_ticks < election_ticks, "heartbeats have to come sooner than elections",

@@ -118,7 +118,7 @@ pub struct Cluster {
 
 impl Cluster {
     pub fn new(size: usize, seed: u64) -> Result<Cluster> {
-        Cluster::with_limit(size, seed, None)
+        Cluster::with_limit(size, seed, Config::with_defaults(0, size).max_append_bytes)
     }
 
     pub fn with_limit(size: usize, seed: u64, max_append_bytes: Option<usize>) -> Result<Cluster> {

@@ -57,6 +57,11 @@ fn a_state_that_names_no_owner_starts_and_gains_one_with_its_next_save() {
 }
 
 #[test]
+fn an_append_is_limited_to_a_million_bytes_by_default() {
+    assert_eq!(Config::with_defaults(0, 3).max_append_bytes, Some(1_000_000));
+}
+
+#[test]
 fn a_bad_config_is_rejected() {
     let hasty = Config { election_ticks: 1, ..Config::with_defaults(0, 3) };
     let restless = Config { heartbeat_ticks: 0, ..Config::with_defaults(0, 3) };
