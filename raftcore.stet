@@ -12,7 +12,7 @@ import ./raft/message { Message }
 import ./raft/office { counts_contact, counts_tick, follows_term, sender_in_term }
 import ./raft/outbox { Instruction, Outbox }
 import ./raft/own_disk { has_no_own_after, last_own_is_heard, tracks_disk }
-import ./raft/positions { base_of, may_hold, size_of }
+import ./raft/positions { base_of, entries_of, may_hold, size_of }
 import ./raft/promises {
   applied_indexes, applies_in_order, is_released, saves_changes, speaks_properly, waits_for_disk,
 }
@@ -255,8 +255,8 @@ export fn Node.propose(edit self, commands: [List<u8>]) -> Proposal fails Proble
     @core.role is :leader
       and result.term == @core.term
       and result.first == size_of(old @core.log) + 1
-      and @core.log.entries
-        == old @core.log.entries + commands.map(command => Entry { term: result.term, command })
+      and entries_of(@core.log)
+        == entries_of(old @core.log) + commands.map(command => Entry { term: result.term, command })
   }
 
   claim @outbox.confirmed == old @outbox.confirmed

@@ -1,4 +1,4 @@
-import ./raft/helpers { append, at, from, log_of, snapshot, to, yes }
+import ./raft/helpers { append, at, entries_in, from, log_of, snapshot, to, yes }
 import ./raft/message { Append, Body, PreVoteRequest, Rejection }
 import ./raft/outbox { Committed }
 import ./raft/storage { Save }
@@ -345,7 +345,7 @@ test "compacting saves the snapshot, and doesn't write the later entries again" 
 
   expect compact(edit node, 2) == [:save(save)]
   expect node.status() is Status { snapshot: 2, commit: 3, .. } and node.status().last == at(4, 2)
-  expect node.core.log.entries == log_of([2, 2])
+  expect entries_in(node.core.log) == log_of([2, 2])
   expect node.receive(from(1, 2, append(at(4, 2), [2])))
     is [:save(Save { keep: 4, snapshot: none, .. })]
 }

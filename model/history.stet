@@ -3,7 +3,7 @@
 
 import ../raft/config { NodeId }
 import ../raft/log { Entry, Log, Term }
-import ../raft/positions { base_of, last_term_in, size_of, term_in }
+import ../raft/positions { base_of, entries_of, last_term_in, size_of, term_in }
 import ../raft/steps { is_vote_kept }
 import ../raft/storage { Saved, log_in }
 import ./whole { agree, includes, is_rest_of, is_up_to_date, term_of }
@@ -35,7 +35,7 @@ pub spec fn History.whole(self, log: Log) -> [Entry] {
   claim if @is_rooted(log) { agree(result, @log_of(log.snapshot.last.term), base_of(log)) }
 
   source = @log_of(log.snapshot.last.term)
-  source[..min(base_of(log), source.size)] + log.entries
+  source[..min(base_of(log), source.size)] + entries_of(log)
 }
 
 pub spec fn History.whole_on(self, state: Saved) -> [Entry] { @whole(log_in(state)) }

@@ -6,7 +6,7 @@ import ../raft/core { Core }
 import ../raft/log { Entry, Index, Snapshot, Term }
 import ../raft/message { Message }
 import ../raft/outbox { Instruction }
-import ../raft/positions { base_of, entry_at, size_of }
+import ../raft/positions { base_of, entry_at, is_same, size_of }
 import ../raft/promises { count_saves, is_committed_in, is_saved_as, speaks_properly }
 import ../raft/steps { adds_no_command, is_backed, is_step, may_send }
 import ../raft/storage { Save, Saved, log_in }
@@ -53,7 +53,7 @@ pub type Machine {
   }
 
 pub spec fn is_state_of(state: Saved, core: Core) -> Bool {
-  state.term == core.term and state.vote == core.vote and log_in(state) == core.log
+  state.term == core.term and state.vote == core.vote and is_same(log_in(state), core.log)
 }
 
 pub spec fn backs(state: Saved, message: Message) -> Bool {

@@ -2,7 +2,7 @@
 
 import ../raft/log { Entry, Log, Position }
 import ../raft/message { Append }
-import ../raft/positions { base_of, size_of }
+import ../raft/positions { base_of, entry_at, size_of }
 import ../raft/steps { end_of }
 
 // True if both logs have at least `count` entries, and those are the same.
@@ -36,5 +36,5 @@ pub spec fn is_piece_of(append: Append, log: [Entry]) -> Bool {
 pub spec fn is_rest_of(log: Log, whole: [Entry]) -> Bool {
   whole.size == size_of(log)
     and includes(whole, log.snapshot.last)
-    and every at in base_of(log)..whole.size { whole[at] == log.entries[at - base_of(log)] }
+    and every at in base_of(log)..whole.size { whole[at] == entry_at(log, at + 1) }
 }

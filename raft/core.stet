@@ -8,6 +8,7 @@ import ./log { Entry, Index, Log, Position, Snapshot, Term, count_fitting, last_
 import ./message { Append, Body, Message, PreVoteRequest, Rejection }
 import ./office { counts_contact, counts_tick, follows_term, sender_in_term }
 import ./own_disk { acknowledges_self }
+import ./positions { entries_of }
 import ./splitting { end_in, is_full, is_split, keeps_limit, start_in }
 import ./steps {
   adds_no_command, are_proper, has_valid_term, is_compacted, is_kept, is_proper, is_step, may_send,
@@ -100,7 +101,8 @@ pub fn Core.propose(edit self, commands: [List<u8>]) -> Decision {
   claim are_proper(old self, none, self, result), acknowledges_self(old self, none, self, result)
   claim counts_contact(old self, none, self), starts_term_fairly(old self, none, self)
   claim @log.snapshot == old @log.snapshot
-  claim @log.entries == old @log.entries + commands.map(command => Entry { term: @term, command })
+  claim entries_of(@log)
+    == entries_of(old @log) + commands.map(command => Entry { term: @term, command })
 
   keep = @log.end()
   if commands.is_empty() { return Decision { keep, messages: [] } }

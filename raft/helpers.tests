@@ -12,13 +12,18 @@ pub fn at(index: Index, term: Term) -> Position { Position { index, term } }
 pub fn snapshot(last: Position) -> Snapshot { Snapshot { last, state: copy "{last.index}".bytes } }
 
 // Returns a log with a snapshot at `last`, and then entries of these terms.
-pub fn log_after(last: Position, terms: [Term]) -> Log {
-  Log { snapshot: snapshot(last), entries: log_of(terms) }
+pub fn log_after(last: Position, terms: [Term]) -> Log { Log.new(log_of(terms), snapshot(last)) }
+
+// The entries after the snapshot.
+pub fn entries_in(log: Log) -> [Entry] { log.between(log.base(), log.end()) }
+
+pub fn expect_same(log: Log, expected: Log) {
+  expect log.snapshot == expected.snapshot and entries_in(log) == entries_in(expected)
 }
 
 // Returns copy 0, as a follower whose log has entries of these terms.
 pub fn follower(term: Term, terms: [Term], cluster_size: ClusterSize = 3) -> Core {
-  Core.new(Config { id: 0, cluster_size }, term, none, Log { entries: log_of(terms) })
+  Core.new(Config { id: 0, cluster_size }, term, none, Log.new(log_of(terms)))
 }
 
 pub fn from(sender: NodeId, term: Term, take body: Body) -> Message {
@@ -56,7 +61,7 @@ pub fn leader(
   max_append_bytes: Size? = none,
 ) -> Core {
   config = Config { id: 0, cluster_size: 3, max_in_flight, heartbeat_ticks, max_append_bytes }
-  var core = Core.new(config, term - 1, none, Log { entries: log_of(terms) })
+  var core = Core.new(config, term - 1, none, Log.new(log_of(terms)))
   _ = stand(edit core)
   for voter in [0, 1] { _ = core.receive(from(voter, term, :vote(at(0, 0)))) }
   core

@@ -43,19 +43,36 @@ pub fn Snapshot.is_well_formed(self, term: Term) -> Bool {
 pub const no_snapshot = Snapshot { last: Position { index: 0, term: 0 }, state: [] }
 
 // A snapshot, and the entries after it. Dropping entries doesn't renumber the rest.
-pub data Log { snapshot: Snapshot = no_snapshot, entries: List<Entry> = [] }
-  where snapshot.last.index + entries.size <= last_index
+pub data Log {
+  snapshot: Snapshot,
+  // The first slot is for the index after `origin`. Those of dropped entries have no commands, and
+  // stay until they're half of the list, so that dropping a few doesn't move all the rest.
+  origin: Index,
+  slots: List<Entry>,
+} where origin <= snapshot.last.index <= origin + slots.size <= last_index
+
+pub fn Log.new(take entries: List<Entry>, take snapshot: Snapshot = no_snapshot) -> Log {
+  require snapshot.last.index + entries.size <= last_index
+
+  Log { origin: snapshot.last.index, snapshot, slots: entries }
+}
 
 // The entries up to here have been dropped.
 pub fn Log.base(self) -> Index { @snapshot.last.index }
 
 // The index of the last entry, even if it has been dropped.
-pub fn Log.end(self) -> Index { @snapshot.last.index + @entries.size }
+pub fn Log.end(self) -> Index { @origin + @slots.size }
 
 pub fn Log.term_at(self, index: Index) -> Term {
   require @base() <= index <= @end()
 
-  if index == @base() { @snapshot.last.term } else { @entries[index - @base() - 1].term }
+  if index == @base() { @snapshot.last.term } else { @entry(index).term }
+}
+
+pub fn Log.entry(self, index: Index) -> read Entry {
+  require @base() < index <= @end()
+
+  @slots[index - @origin - 1]
 }
 
 pub fn Log.position_at(self, index: Index) -> Position {
@@ -75,25 +92,25 @@ pub fn Log.has_position(self, position: Position) -> Bool {
 pub fn Log.between(self, after: Index, last: Index) -> [Entry] {
   require @base() <= after <= last <= @end()
 
-  @entries[after - @base()..last - @base()]
+  @slots[after - @origin..last - @origin]
 }
 
 // Drops whatever comes after the index `last`.
 pub fn Log.truncate(edit self, last: Index) {
   require @base() <= last
 
-  @entries.truncate(last - @base())
+  @slots.truncate(last - @origin)
 }
 
 pub fn Log.extend(edit self, entries: [Entry]) {
   require @end() + entries.size <= last_index
 
-  @entries.extend(entries)
+  @slots.extend(entries)
 }
 
 pub fn Log.append(edit self, take entries: List<Entry>) {
   if @end() + entries.size > last_index { out_of_positions() }
-  @entries.append(entries)
+  @slots.append(entries)
 }
 
 // The index of the entry that will be added next.
@@ -108,14 +125,19 @@ fn out_of_positions() -> never { panic("the log has run out of positions") }
 // Drops the entries that a later snapshot stands for. Those after it go too, unless they follow on
 // from it.
 pub fn Log.start_from(edit self, take snapshot: Snapshot) {
-  // A new list gives back the memory of a long log.
-  entries = if @has_position(snapshot.last) {
-    @entries.split_off(snapshot.last.index - @base())
-  } else {
-    []
+  if not @has_position(snapshot.last) {
+    self = Log.new([], snapshot)
+    return
   }
 
-  self = Log { snapshot, entries }
+  vacant = snapshot.last.index - @origin
+  if 2 * vacant >= @slots.size {
+    // A new list gives back the memory of a long log.
+    self = Log.new(@slots.split_off(vacant), snapshot)
+  } else {
+    for at in @base() - @origin..vacant { @slots[at].command = none }
+    @snapshot = snapshot
+  }
 }
 
 // True if the entries' terms never fall, and stay within these bounds.
@@ -154,9 +176,8 @@ pub fn Log.last_possible_match(self, other: Position) -> Position {
 pub fn Log.count_present(self, after: Index, entries: [Entry]) -> Size {
   require @base() <= after <= @end()
 
-  start = after - @base()
   for at, entry in entries {
-    if start + at == @entries.size or @entries[start + at].term != entry.term { return at }
+    if after + at == @end() or @entry(after + at + 1).term != entry.term { return at }
   }
 
   entries.size

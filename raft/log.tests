@@ -1,4 +1,4 @@
-import ./helpers { at, log_after, log_of }
+import ./helpers { at, entries_in, log_after, log_of, snapshot }
 
 test "a later term is more up to date than a longer log" {
   expect at(9, 1).is_behind(at(2, 2))
@@ -8,8 +8,8 @@ test "a later term is more up to date than a longer log" {
 }
 
 test "a log has a position if both the index and the term agree" {
-  log = Log { entries: log_of([1, 1, 3]) }
-  expect log.last_position() == at(3, 3) and Log {}.last_position() == at(0, 0)
+  log = Log.new(log_of([1, 1, 3]))
+  expect log.last_position() == at(3, 3) and Log.new([]).last_position() == at(0, 0)
   expect log.has_position(at(0, 0)) and log.has_position(at(2, 1))
   expect not log.has_position(at(3, 2)) and not log.has_position(at(4, 3))
 }
@@ -17,15 +17,15 @@ test "a log has a position if both the index and the term agree" {
 type SmallTerm = Term where 1 <= it <= 4
 
 test "the last possible match is what a walk back finds" (terms: List<SmallTerm>, index: u8) {
-  log = Log { entries: log_of(terms.sorted().map(term => Term(term))) }
+  log = Log.new(log_of(terms.sorted().map(term => Term(term))))
   other = at(index, each(0..6))
   var expected = min(other.index, log.end())
-  while expected > 0 and log.entries[expected - 1].term > other.term { expected -= 1 }
+  while expected > 0 and entries_in(log)[expected - 1].term > other.term { expected -= 1 }
   expect log.last_possible_match(other) == log.position_at(expected)
 }
 
 test "entries are present up to the first that differs or is past the end" {
-  log = Log { entries: log_of([1, 1, 2]) }
+  log = Log.new(log_of([1, 1, 2]))
   expect log.count_present(0, log_of([1, 1])) == 2
   expect log.count_present(1, log_of([1, 3, 3])) == 1
   expect log.count_present(2, log_of([2, 2])) == 1
@@ -47,4 +47,21 @@ test "the search for a match stops at the snapshot" {
   log = log_after(at(5, 2), [2, 3])
   expect log.last_possible_match(at(9, 2)) == at(6, 2)
   expect log.last_possible_match(each(at(9, 1), at(3, 2))) == at(5, 2)
+}
+
+test "dropping entries frees their commands at once, and leaves fewer slots vacant than in use" (
+  steps: List<(u8, u8)>,
+) {
+  var log = Log.new([]), whole = List<Entry>()
+  for (added, dropped) in steps {
+    entries = List.filled_by(added, at => Entry { term: 1, command: [added, u8(at)] })
+    log.extend(entries)
+    whole.extend(entries)
+
+    base = min(log.base() + dropped, whole.size)
+    log.start_from(snapshot(log.position_at(base)))
+    expect log.base() == base and entries_in(log) == whole[base..]
+    expect log.slots.count(slot => slot.command is not none) == whole.size - base
+    expect log.slots.size <= 2 * (whole.size - base)
+  }
 }

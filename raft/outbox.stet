@@ -240,7 +240,7 @@ fn Outbox.apply_committed(edit self, core: Core, edit instructions: List<Instruc
   }
 
   while @applied < core.commit {
-    entry = core.log.entries[@applied - core.log.base()]
+    entry = core.log.entry(@applied + 1)
     instructions.push(:apply(Committed { index: @applied + 1, entry }))
     @applied += 1
   }

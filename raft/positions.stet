@@ -5,12 +5,20 @@ import ./log { Entry, Log, Position }
 pub spec fn base_of(log: Log) -> Int { log.snapshot.last.index }
 
 // How many entries the log would have if none had been dropped.
-pub spec fn size_of(log: Log) -> Int { base_of(log) + log.entries.size }
+pub spec fn size_of(log: Log) -> Int { log.origin + log.slots.size }
+
+// The entries after the snapshot.
+pub spec fn entries_of(log: Log) -> [Entry] { log.slots[base_of(log) - log.origin..] }
+
+// True if a disk couldn't tell the logs apart.
+pub spec fn is_same(a: Log, b: Log) -> Bool {
+  a.snapshot == b.snapshot and size_of(a) == size_of(b) and keeps(a, b, size_of(b))
+}
 
 pub spec fn entry_at(log: Log, index: Int) -> Entry {
   require base_of(log) < index <= size_of(log)
 
-  log.entries[index - base_of(log) - 1]
+  log.slots[index - log.origin - 1]
 }
 
 // The term at `index`, which is the snapshot's if there's no entry there.

@@ -4,7 +4,7 @@ import ./core { Core }
 import ./log { Log, Snapshot }
 import ./message { Message }
 import ./outbox { Committed, Held, Instruction, Outbox }
-import ./positions { base_of, entry_at, keeps }
+import ./positions { base_of, entries_of, entry_at, keeps }
 import ./steps { is_proper, may_send }
 import ./storage { Save }
 
@@ -57,7 +57,7 @@ pub spec fn is_saved_as(before: Log, save: Save, after: Log) -> Bool {
     and (save.snapshot is none or base_of(before) < base_of(after))
     and base_of(after) <= save.keep
     and keeps(before, after, save.keep)
-    and after.entries[save.keep - base_of(after)..] == save.entries
+    and entries_of(after)[save.keep - base_of(after)..] == save.entries
 }
 
 // A message is sent if the save that it was held for is confirmed, or if it's true of the copy now

@@ -1,10 +1,10 @@
 import ./core { Core }
-import ./helpers { append, at, follower, from, leader, log_of, rejected, stand, to }
+import ./helpers { append, at, entries_in, follower, from, leader, log_of, rejected, stand, to }
 import ./message { Message }
 
 test "a new leader adds an entry of its own, and asks where its followers are" {
   var core = leader(3, [1, 2])
-  expect core.log.entries == log_of([1, 2, 3])
+  expect entries_in(core.log) == log_of([1, 2, 3])
   expect core.tick(0).messages == [to(1, 3, append(at(2, 2), [])), to(2, 3, append(at(2, 2), []))]
   expect core.receive(from(1, 3, :accepted(at(2, 2)))).messages == [to(1, 3, append(at(2, 2), [3]))]
 }
@@ -23,20 +23,20 @@ test "a new leader tells the others at once" {
 test "a follower replaces its log from the first entry that differs" {
   var core = follower(2, [1, 1, 2, 2, 2])
   decision = core.receive(from(1, 3, append(at(1, 1), [1, 3])))
-  expect core.log.entries == log_of([1, 1, 3]) and decision.keep == 2
+  expect entries_in(core.log) == log_of([1, 1, 3]) and decision.keep == 2
   expect decision.messages == [to(1, 3, :accepted(at(3, 3)))]
 }
 
 test "a late append cuts nothing off, and only its own entries are acknowledged" {
   var core = follower(1, [1, 1, 1])
   expect core.receive(from(1, 1, append(at(0, 0), [1]))).messages == [to(1, 1, :accepted(at(1, 1)))]
-  expect core.log.entries == log_of([1, 1, 1])
+  expect entries_in(core.log) == log_of([1, 1, 1])
 }
 
 test "an old leader's entries are turned away" {
   var core = follower(2, [])
   expect core.receive(from(1, 1, append(at(0, 0), [1]))).messages == [to(1, 2, :outdated)]
-  expect core.log.entries == [] and core.leader is none
+  expect entries_in(core.log) == [] and core.leader is none
 }
 
 test "a candidate gives way to the leader of its term, and keeps its vote" {
@@ -99,7 +99,7 @@ test "the first rejection after a lost append starts a repair, from what was ack
   expect core.receive(from(1, 2, rejected(5, hint))).messages == []
   expect core.receive(from(1, 2, :accepted(at(2, 2)))).messages
       is [Message { body: :append(resent), .. }]
-    and resent.entries == core.log.entries[2..]
+    and resent.entries == entries_in(core.log)[2..]
 }
 
 test "a late rejection of a position that has since been acknowledged resends nothing" {

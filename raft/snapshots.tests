@@ -1,5 +1,7 @@
 import ./core { Core }
-import ./helpers { append, at, follower, from, leader, log_after, rejected, snapshot, to }
+import ./helpers {
+  append, at, expect_same, follower, from, leader, log_after, rejected, snapshot, to,
+}
 import ./log { Index, Position }
 import ./message { Body, Message }
 
@@ -78,7 +80,8 @@ test "a follower keeps the entries after a snapshot only if it has the snapshot'
   (last, kept) = each((at(2, 1), 2), (at(4, 2), 0), (at(3, 3), 0), (at(9, 3), 0))
   var core = follower(2, [1, 1, 2, 2])
   expect core.receive(from(1, 3, offer(last))).messages == [to(1, 3, :accepted(last))]
-  expect core.log == log_after(last, List.filled(kept, Size(2))) and core.commit == last.index
+  expect_same(core.log, log_after(last, List.filled(kept, Size(2))))
+  expect core.commit == last.index
 }
 
 test "a snapshot undoes no commit, and no later snapshot" {
@@ -87,7 +90,8 @@ test "a snapshot undoes no commit, and no later snapshot" {
   _ = core.receive(from(1, 2, offer(at(3, 2))))
   late = from(1, 2, offer(each(at(2, 1), at(3, 2))))
   expect core.receive(late).messages == [to(1, 2, :accepted(at(3, 2)))]
-  expect core.log == log_after(at(3, 2), [2]) and core.commit == 4
+  expect_same(core.log, log_after(at(3, 2), [2]))
+  expect core.commit == 4
 }
 
 test "a snapshot counts as hearing from the leader, even if it's an old one" {

@@ -4,7 +4,7 @@ import ./config { Config }
 import ./core { Core }
 import ./log { Entry }
 import ./message { Message }
-import ./positions { base_of }
+import ./positions { base_of, entries_of }
 import ./steps { end_of }
 
 pub spec fn bytes_in(entries: [Entry]) -> Int { entries.sum(entry => entry.command?.size else 0) }
@@ -43,6 +43,6 @@ pub spec fn end_in(message: Message) -> Int {
 pub spec fn is_full(core: Core, message: Message) -> Bool {
   start = start_in(message) - base_of(core.log)
   end = end_in(message) - base_of(core.log)
-  0 <= start < end < core.log.entries.size
-    and not fits(core.log.entries[start..=end], core.config.max_append_bytes)
+  0 <= start < end < entries_of(core.log).size
+    and not fits(entries_of(core.log)[start..=end], core.config.max_append_bytes)
 }

@@ -67,7 +67,7 @@ pub spec fn is_installed(before: Log, snapshot: Snapshot, after: Log) -> Bool {
     and if holds(before, snapshot.last) {
       is_compacted(before, after)
     } else {
-      after.entries.size == 0
+      size_of(after) == base_of(after)
     }
 }
 

@@ -23,13 +23,14 @@ pub fn Saved.is_well_formed(self, config: Config) -> Bool {
 }
 
 pub spec fn log_in(saved: Saved) -> Log {
-  Log { snapshot: saved.snapshot else no_snapshot, entries: saved.log }
+  snapshot = saved.snapshot else no_snapshot
+  Log { snapshot, origin: snapshot.last.index, slots: saved.log }
 }
 
 pub fn Saved.into_log(take self) -> Log {
   claim result == log_in(self)
 
-  Log { snapshot: take @snapshot else no_snapshot, entries: take @log }
+  Log.new(take @log, take @snapshot else no_snapshot)
 }
 
 // One change to a `Saved`, whose number, owner, term and vote it replaces. Saves have to reach the
