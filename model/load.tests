@@ -10,10 +10,14 @@ import ../raft/storage { Saved }
 import ../raftcore { Node, Status }
 
 // Every command is the number 1, and a host's state is their sum.
-type Host { node: Node, applied: Index = 0, sum: Int = 0 }
+type Host { node: Node, applied: Index = 0, sum: Int = 0, restores: Int = 0 }
 
-// Carries one copy's messages to another, in order.
+// Carries one copy's messages to another, in order, except that a snapshot holds up no other.
 type Link {
+  is_down: Bool = false,
+  // The ticks that a message takes, and that a snapshot takes. It's none if snapshots are lost.
+  delay: Int = 0,
+  snapshot_delay: Int? = 0,
   // It's none if bytes take no time.
   bytes_per_tick: Int? = none,
   // When the link will have carried all that it was given, in bytes since the first tick.
@@ -28,6 +32,7 @@ type Load {
   // The messages that are on their way, by the tick at which they arrive.
   arrivals: Map<Int, List<Message>> = Map(),
   leader: Size = 0,
+  snapshots_sent: Int = 0,
 }
 
 // Returns a cluster in which every copy has applied a leader's first entry.
@@ -66,7 +71,13 @@ fn Load.obey(edit self, id: Size, take instructions: List<Instruction>) {
         @hosts[id].applied = committed.index
         @hosts[id].sum += committed.entry.command?.to_int() else 0
       }
-      :restore(_) => panic("no copy compacts")
+      :restore(snapshot) => {
+        edit host = @hosts[id]
+        expect snapshot.last.index > host.applied
+        host.applied = snapshot.last.index
+        host.sum = snapshot.state.to_int() else panic("a snapshot is a sum")
+        host.restores += 1
+      }
     }
   }
 
@@ -78,10 +89,15 @@ fn Load.obey(edit self, id: Size, take instructions: List<Instruction>) {
 
 fn Load.send(edit self, take message: Message) {
   edit link = @links.get_or_insert((message.from, message.to), Link {})
-  var due = @now
-  if link.bytes_per_tick is some(rate) {
+  if link.is_down { return }
+
+  var due = @now + link.delay
+  if message.body is :snapshot(_) {
+    @snapshots_sent += 1
+    due = @now + (link.snapshot_delay else return)
+  } else if link.bytes_per_tick is some(rate) {
     link.busy_until = max(link.busy_until, @now * rate) + bytes_in(message)
-    due = link.busy_until.ceil_div(rate)
+    due = link.busy_until.ceil_div(rate) + link.delay
   }
 
   @arrivals.get_or_insert(due, []).push(message)
@@ -173,4 +189,99 @@ test "by default no batches cost an election, on links that carry 200,000 bytes 
 
   for _ in 0..bytes / rate + 20 { load.tick() }
   load.expect_all_applied(count, term)
+}
+
+// Gives all of a copy's links these settings.
+fn Load.set_links(edit self, id: Size, link: Link) {
+  for other in 0..@hosts.size { @connect(id, other, link) }
+}
+
+const down = Link { is_down: true }
+
+// Only the leader's first entry has no command, so the sum at any index is one less than it.
+fn Load.compact(edit self, id: Size, index: Int) {
+  if index < 1 { return }
+  @obey(id, @hosts[id].node.compact(index, copy "{index - 1}".bytes))
+}
+
+// At each tick the leader gets `commands`. Every `period` ticks, each host compacts `margin`
+// entries behind what it has applied.
+type Habit { period: Int, margin: Int = 0, commands: Size = 10 }
+
+fn Load.take_busy_tick(edit self, habit: Habit) {
+  @propose(habit.commands)
+  @tick()
+  if @now % habit.period != 0 { return }
+  for id in 0..@hosts.size { @compact(id, @hosts[id].applied - habit.margin) }
+}
+
+fn Load.expect_within(self, id: Size, entries: Int) {
+  expect @status(@leader).last.index - @hosts[id].applied <= entries
+  expect @hosts[id].sum == @hosts[id].applied - 1
+}
+
+// How many entries the leader has room for in its memory.
+fn Load.held(self) -> Int { @hosts[@leader].node.core.log.slots.size }
+
+// Cuts off a follower of three for 500 busy ticks, and then gives it this link.
+fn with_one_behind(habit: Habit, link: Link) -> (Load, Size) {
+  var load = Load.new(Config { id: 0, cluster_size: 3 })
+  away = load.followers()[0]
+  load.set_links(away, down)
+  for _ in 0..500 { load.take_busy_tick(habit) }
+  load.set_links(away, link)
+  (load, away)
+}
+
+test "a follower restores once and keeps up, while a busy leader compacts" {
+  (period, margin, snapshot_delay) = each((30, 3000, 40), (30, 0, 40), (1, 0, 1))
+  habit = Habit { period, margin }
+  var (load, away) = with_one_behind(habit, Link { snapshot_delay })
+  term = load.status(load.leader).term
+  for now in 1..=2000 {
+    load.take_busy_tick(habit)
+    if now >= 100 { load.expect_within(away, 20) }
+  }
+
+  expect load.hosts[away].restores == 1
+  expect load.status(load.leader).commit - load.status(load.leader).snapshot <= 3600
+  expect (every id in 0..3 { load.status(id).term == term })
+}
+
+test "a follower that the majority needs is caught up while the leader compacts by age" {
+  var load = Load.new(Config { id: 0, cluster_size: 3 })
+  (away, other) = (load.followers()[0], load.followers()[1])
+  load.set_links(away, down)
+
+  var applied = List<Index>(), last_before = 0
+  for now in 0..1100 {
+    if now == 1000 {
+      load.set_links(away, Link { snapshot_delay: 10 })
+      load.set_links(other, down)
+      last_before = load.status(load.leader).last.index
+    }
+
+    load.propose(10)
+    load.tick()
+    applied.push(load.hosts[load.leader].applied)
+    if now % 10 == 0 and now >= 500 { load.compact(load.leader, applied[now - 500]) }
+  }
+
+  expect load.hosts[load.leader].applied > last_before and load.hosts[away].restores == 1
+}
+
+test "a follower that never gets its snapshot doesn't make the leader's log grow" {
+  habit = Habit { period: 30 }
+  var (load, away) = with_one_behind(habit, Link { snapshot_delay: none })
+  goes_silent = each(false, true)
+  for _ in 0..2000 {
+    if goes_silent and load.snapshots_sent > 0 { load.set_links(away, down) }
+    load.take_busy_tick(habit)
+    expect load.held() <= 5000
+    for id in 0..3 {
+      if id != away { load.expect_within(id, 20) }
+    }
+  }
+
+  expect load.snapshots_sent == if goes_silent { 1 } else { 40 }
 }
