@@ -285,3 +285,88 @@ test "a follower that never gets its snapshot doesn't make the leader's log grow
 
   expect load.snapshots_sent == if goes_silent { 1 } else { 40 }
 }
+
+// Returns a cluster and a habit of any kind, and how long messages take. A round trip carries at
+// least four times the commands that are proposed meanwhile.
+fn drawn(edit rng: random.Rng) -> (Load, Habit, Int) {
+  habit = Habit {
+    period: [1, rng.between(2, 60)][rng.below(2)],
+    margin: [0, rng.below(200)][rng.below(2)],
+    commands: rng.between(1, 3),
+  }
+
+  delay = rng.below(3)
+  config = Config {
+    id: 0,
+    cluster_size: [3, 5][rng.below(2)],
+    max_in_flight: u32(habit.commands * (2 * delay + 1) * rng.between(4, 20)),
+    snapshot_ticks: u32(rng.between(5, 50)),
+  }
+
+  var load = Load.new(config, rng.next())
+  for id in load.followers() {
+    load.connect(load.leader, id, Link { delay: rng.below(delay + 1) })
+  }
+
+  (load, habit, delay)
+}
+
+fn Load.snapshot_ticks(self) -> Int { @hosts[@leader].node.core.config.snapshot_ticks }
+
+test "followers restore at most once and keep up, whenever and wherever the leader compacts" (
+  seed: u64,
+) {
+  set_time_limit(120s)
+  var rng = random.new(seed)
+  var (load, habit, delay) = drawn(edit rng)
+  term = load.status(load.leader).term
+
+  // Each of a minority is cut off, then loses its snapshots for a while, and then is mended.
+  behind = load.followers()[..load.hosts.size / 2].map(id => {
+    heard_at = rng.below(200)
+    (id, heard_at, heard_at + [0, rng.below(100)][rng.below(2)])
+  })
+
+  for now in 0..600 {
+    for (id, heard_at, mended_at) in behind {
+      if now == 0 { load.set_links(id, down) }
+      if now == heard_at { load.set_links(id, Link { delay, snapshot_delay: none }) }
+      if now == mended_at {
+        snapshot_delay = rng.between(delay, load.snapshot_ticks() - delay)
+        load.set_links(id, Link { delay, snapshot_delay })
+      }
+    }
+
+    load.take_busy_tick(habit)
+    if now >= 500 {
+      for id in load.followers() { load.expect_within(id, habit.commands * (3 * delay + 2)) }
+    }
+  }
+
+  expect load.hosts.all(host => host.restores <= 1) and load.status(load.leader).term == term
+}
+
+test "no followers make the leader's log grow, whatever their links do" (seed: u64) {
+  set_time_limit(120s)
+  var rng = random.new(seed)
+  var (load, habit, _) = drawn(edit rng)
+  troubled = copy load.followers()[..load.hosts.size / 2]
+  odds = [20, 200, 2000][rng.below(3)]
+  for now in 0..1500 {
+    for id in troubled {
+      if now > 0 and rng.below(odds) > 0 { continue }
+
+      // The longest delays leave a follower too slow to keep pace.
+      load.set_links(id, Link {
+        is_down: rng.below(4) == 0,
+        delay: rng.below([3, 60][rng.below(2)]),
+        snapshot_delay: if rng.below(4) == 0 { none } else { rng.below(80) },
+      })
+    }
+
+    load.take_busy_tick(habit)
+
+    // That's 400 ticks' worth of commands beyond the host's own margin, and as many vacant slots.
+    expect load.held() <= 2 * (habit.margin + 400 * habit.commands)
+  }
+}
