@@ -43,6 +43,8 @@ type Run {
   // and itself, the ticks that it has waited for its disk to confirm anything.
   silences: Map<(Size, Size), Int> = Map(),
   commands_made: u32 = 0,
+  // In a slow round, a host puts off proposing while this many entries are uncommitted.
+  max_uncommitted: Int? = none,
   // The power cuts that lost a save on a leader's stuck disk.
   stuck_leaders_cut: Int = 0,
 }
@@ -596,8 +598,12 @@ fn Run.take_slow_round(edit self) {
 }
 
 fn Run.take_slow_busy_round(edit self) {
-  if @leader() is some(id) { @perform(id, :propose(@new_command())) }
+  if @leader() is some(id) and not @is_overloaded(id) { @perform(id, :propose(@new_command())) }
   @take_slow_round()
+}
+
+fn Run.is_overloaded(self, id: Size) -> Bool {
+  @max_uncommitted is some(limit) and @status(id).last.index - @status(id).commit >= limit
 }
 
 // Like `expect_progress`, but each write and each message takes a tick.
@@ -1023,6 +1029,9 @@ fn Run.snapshots(self) -> List<Message> {
 test "a majority that compacts applies commands, whichever other links and disks fail" (seed: u64) {
   set_time_limit(120s)
   var run = compacting(seed, each(3, 5), election_ticks: 10)
+
+  // A copy that restarts with one entry in flight can carry only a third of this load.
+  run.max_uncommitted = 200
   _ = run.elect()
   for _ in 0..4 {
     run.break_all_but_a_majority()
