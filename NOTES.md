@@ -17,6 +17,8 @@
 14. A leader splits what it sends so that its appends keep within its `max_append_bytes`. A command that's larger by itself is still taken, and goes alone.
 15. Splitting never leaves out, reorders or alters a command. On links that keep messages in order, it costs no extra round trips.
 16. A copy never starts from a state that records another id or cluster size.
+17. A follower that can reach its leader both ways catches up under steady load, whenever the leader compacts. README.md gives the conditions.
+18. No follower stops a leader from compacting, or makes its log grow without bound.
 
 ## Other rules that a user would notice
 - Positions start at 1. A new leader adds an entry with no command, which is applied like any other.
@@ -37,10 +39,11 @@
 - A follower that's cut off from the leader in either direction may fall behind, and must catch up once the link is mended. One that hears the leader, but isn't heard by it, gets at most `max_in_flight` more entries, and none from a leader that has never heard it.
 - The set of copies is fixed, and a copy that loses its disk never rejoins.
 - Starting from a state that records no id or size doesn't ask for a save just to add them. A state that records others is refused as that, even if it's malformed too.
-- A copy keeps its latest snapshot and the entries after it in memory. It asks for votes, grants them and commits as if it still had the dropped entries.
+- A copy keeps its latest snapshot and the entries after it in memory, and a leader also those that it's sparing. It asks for votes, grants them and commits as if it still had the dropped entries.
 - Any copy may compact, whatever its role. An index past its commit index is refused, even if its host has applied that far. One at or before its latest snapshot does nothing.
 - A leader sends a snapshot only in answer to a rejection which shows that the follower needs dropped entries, so a silent follower gets none. Heartbeats go on meanwhile, and the entries follow once the follower has acknowledged it.
 - After sending a snapshot, a leader sends that follower no other, not even a later one, until it's acknowledged or `snapshot_ticks` ticks have passed. The wait ends with the leader's term.
+- A leader spares entries only for a follower that it has sent a snapshot in this term, and goes on doing so after that follower has caught up. Any other follower may be sent them while they last. They're freed at the first tick or compaction at which nobody is owed them.
 - A follower that has already compacted as far as a leader's snapshot keeps what it has. Any other saves the snapshot as its own, and keeps the entries after it only if its log has the snapshot's last position. If its host is behind the snapshot, it's then told to restore, even if the log had those entries.
 - A snapshot from a term that's over is answered as such an append is. An older snapshot, or an append that ends among dropped entries, is answered by acknowledging the follower's own snapshot.
 - A host is told to restore only when the next position that it needs has been dropped. That doesn't wait for the snapshot's save, as applying doesn't wait for an entry's. After a restart it comes with the first tick or message.

@@ -112,14 +112,24 @@ A leader sends what doesn't fit as further appends, in order and from one call. 
 
 ## Snapshots
 
-Any copy may compact at any time, up to the commit index in its status. A leader sends its snapshot, in one message, to a follower that needs entries which it has dropped. It sends that follower no other until it's acknowledged, or `snapshot_ticks` (50 by default) have passed and the follower has answered again. So make that longer than a snapshot takes to arrive and be saved. A host is told to restore only if the next position that it needs has been dropped.
+Any copy may compact at any time, up to the commit index in its status. A leader sends its snapshot, in one message, to a follower that needs entries which it has dropped. It sends that follower no other until it's acknowledged, or `snapshot_ticks` (50 by default) have passed and the follower has answered again. So make that longer than a snapshot takes to arrive, be saved and be acknowledged. A host is told to restore only if the next position that it needs has been dropped.
+
+**A follower restores once and then keeps up,** however often and however close to its commit index the leader compacts. That's provided its snapshot arrives within `snapshot_ticks`, and entries can reach it well faster than they're proposed. At most `max_in_flight` reach it in a round trip. Once a leader has sent a follower a snapshot, it *spares* the entries that the follower still needs: it keeps them in memory, even after you compact them. Compacting isn't put off. You get the save at once, the disk's log is cut, and `status` shows the new snapshot.
+
+Sparing has limits, so that no follower makes the leader's memory grow without bound. They use a *grace* of `2 * (snapshot_ticks + election_ticks)` ticks, which is 120 by default.
+- A follower that has been silent for a grace is spared nothing.
+- A follower's *allowance* is how many entries the log had after its snapshot, one grace after that was sent. One that stays further than that behind the leader's latest snapshot, for a grace on end, can't keep pace. It's spared nothing, and gets a later snapshot when it needs one.
+- If its snapshots keep being lost, it's spared only the entries after the last two.
+- Only a leader spares entries, so a new leader may send another snapshot.
+
+Under a steady load, budget the leader's memory for twice the entries that you leave uncompacted, plus three graces' worth of commands.
 
 **If the state is too large for a message,** store it yourself, and give a name for it as the bytes, such as a hash. That also keeps the save quick, which matters since a copy's answers wait for it.
 - Sync the named state, and have it ready for the others to fetch, before you call `compact`.
 - When a snapshot message arrives, fetch and sync what it names before you pass it to `receive`. Do that even if your own state is further on, since your copy will save the name, and may restart from it or send it on. If you can't fetch it, drop the message, and the leader will send its latest after the wait.
 - Keep a named state until the save of a later snapshot is confirmed.
 
-**Compacting some way behind spares slow followers a snapshot.** If you compact at the commit index, a follower that's missing even one of those entries needs the whole state. So take the bytes now, and give them to `compact`, with the index that they were taken at, once the commit index is well past it. Followers within that margin then catch up by entries. Do it on every copy, since any may become the leader.
+**Compacting some way behind saves slow followers that first snapshot.** If you compact at the commit index, a follower that hasn't been sent even one of those entries needs the whole state. So take the bytes now, and give them to `compact`, with the index that they were taken at, once the commit index is well past it. Followers within that margin then catch up by entries. Do it on every copy, since any may become the leader.
 
 **If a restore passes over the index of a client's command,** tell the client that the outcome is unknown, as after a timeout. That entry will never be applied here, so you can't check its term, and the snapshot may or may not include the command. To find out, or to make a retry safe, give each command an id, and keep the ids that have been applied in your state.
 
@@ -149,12 +159,12 @@ These hold for any run of three or five real nodes whose hosts do their part, wi
 
 These hold for each call, whatever it's given:
 - A copy applies positions in order, each once, from where the host said that it had got to. It skips only those that a restore covers. It tells the host to restore just when the next position has been dropped, and by its first tick after a restart.
-- `compact` is refused just when the index is past the commit index, and does nothing at or before the latest snapshot. Otherwise it keeps the given bytes and every later entry.
+- `compact` is refused just when the index is past the commit index, and does nothing at or before the latest snapshot. Otherwise it takes effect in that call, whatever the followers need, and keeps the given bytes and every later entry.
 - A follower that takes a snapshot keeps the entries after it if its log has the snapshot's last position, and otherwise none. Its snapshot and its commit index never go back while it runs.
 - Whatever a call changes in the term, the vote, the snapshot or the entries is in one save, which records the copy's id and cluster size.
 - A copy never starts from a state that records another id or cluster size.
 - A leader sends a follower a snapshot only in answer to a rejection from it.
-- An append has at most `max_append_bytes` bytes of commands, unless it has just one entry. Its entries are those of the leader's log at its positions, unaltered and in order.
+- An append has at most `max_append_bytes` bytes of commands, unless it has just one entry. Its entries are those of the leader's log at its positions, unaltered and in order, even if they were spared.
 - When a leader splits entries for a follower, the appends cover just those entries, in order, with no gap or overlap. Each but the last has no room for the next entry. It's only tested that the leader picks the right entries to send, and that the call returns all of the appends, in order.
 - `propose` puts exactly the given commands at the index and term that it reports. No other call adds a command to a leader's log.
 - A refused call changes nothing.
@@ -179,6 +189,8 @@ The proofs stop at the library's calls. They don't cover a host that breaks its 
 - Which of the messages that wait for a save are the ones that get sent.
 - That a restored state is what applying every command would have given. Simulations check that with hosts that sum their commands.
 - That a follower which needs a snapshot gets one, the wait between snapshots, and that a lost one is made good.
+- That a follower restores once and keeps up with a leader that keeps compacting, and that sparing entries keeps within its limits. Simulations draw the load, the habit of compacting and the links' delays, with followers that go silent, lose their snapshots or can't keep pace.
+- That the time for compacting grows with the entries that are dropped, and not with those that are kept, and that their memory is freed.
 - That splitting costs no round trips, on links that keep messages in order. A simulation runs a cluster with a limit and without, and expects each entry to reach each copy, and be committed by the leader, at the same tick. Others give the copies limits that differ and change, or reorder their appends, and expect commands to be applied.
 - That with the default limit, large batches cost no election on links that carry 200,000 bytes a tick.
 - Heartbeats, the limit on entries in flight, and how quickly a follower is repaired.

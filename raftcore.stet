@@ -67,7 +67,7 @@ pub data Status {
   last: Position,
   // The copy knows that the log is settled up to here.
   commit: Index,
-  // The index of the latest snapshot, or 0. The entries up to it have been dropped.
+  // The index of the latest snapshot, or 0. It stands for the entries up to it.
   snapshot: Index,
 }
 
@@ -329,7 +329,8 @@ export fn Node.confirm(edit self, number: Size) -> List<Instruction> fails Probl
 }
 
 // Drops the entries up to `index`, from memory and by a save. `state` stands for the host's state
-// after applying just those. An index that's already been compacted does nothing.
+// after applying just those. An index that's already been compacted does nothing. A leader keeps
+// in memory, for a while, those that a follower needs after a snapshot.
 export fn Node.compact(edit self, index: Index, take state: List<u8>) -> List<Instruction>
     fails Problem {
   claim succeeds == (index <= old @core.commit)

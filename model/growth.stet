@@ -8,7 +8,7 @@ import ../raft/positions { base_of }
 import ../raft/storage { Saved, log_in }
 import ./history { History, Reign, has_elected, has_stored, is_vote, later_leaders_agree }
 import ./machine { backs }
-import ./whole { agree, includes, is_piece_of }
+import ./whole { agree, includes, is_piece_of, is_spared_from }
 
 // True if the first `count` entries of `log` were chosen in `term` or before it.
 pub spec fn is_settled(history: History, log: [Entry], count: Int, term: Int) -> Bool {
@@ -84,6 +84,7 @@ pub spec fn is_informed(history: History, core: Core) -> Bool {
       :leader => history.reigns.get(core.term) is some(reign)
         and reign.leader == core.config.id
         and reign.log == history.whole(core.log)
+        and is_spared_from(core.log, reign.log)
         and is_progress_real(history, core, reign.start)
     }
 }

@@ -370,3 +370,39 @@ test "no followers make the leader's log grow, whatever their links do" (seed: u
     expect load.held() <= 2 * (habit.margin + 400 * habit.commands)
   }
 }
+
+test "a follower that's gaining is spared a long backlog, however long that takes" {
+  var load = Load.new(Config { id: 0, cluster_size: 3, max_in_flight: 40 })
+  away = load.followers()[0]
+  load.set_links(away, down)
+  for _ in 0..500 { load.take_busy_tick(Habit { period: 1, margin: 4000 }) }
+
+  // It gains ten entries a tick, and the leader now compacts all that it can.
+  load.set_links(away, Link { delay: 1, snapshot_delay: 40 })
+  while load.snapshots_sent == 0 { load.tick() }
+  for _ in 0..500 { load.take_busy_tick(Habit { period: 1 }) }
+  load.expect_within(away, 40)
+  expect load.hosts[away].restores == 1
+}
+
+test "a follower that has restored isn't set back by bursts of commands" {
+  var (load, away) = with_one_behind(Habit { period: 1 }, Link { delay: 2, snapshot_delay: 10 })
+  for now in 1..=1000 {
+    load.take_busy_tick(Habit { period: 1, commands: if now % 200 == 150 { 5000 } else { 0 } })
+  }
+
+  load.expect_within(away, 0)
+  expect load.hosts[away].restores == 1
+}
+
+test "a follower that can't keep pace is sent later snapshots, and the leader's log doesn't grow" {
+  var load = Load.new(Config { id: 0, cluster_size: 3, max_in_flight: 20 })
+  slow = load.followers()[0]
+  load.set_links(slow, Link { delay: each(2, 4), snapshot_delay: 10 })
+  for _ in 0..3000 {
+    load.take_busy_tick(Habit { period: 30 })
+    expect load.held() <= 5000
+  }
+
+  expect load.hosts[slow].restores > 1
+}

@@ -3,7 +3,7 @@
 import ../raft/core { Core }
 import ../raft/log { Entry, Log, Snapshot, Term }
 import ../raft/message { Append, Message }
-import ../raft/positions { base_of, size_of }
+import ../raft/positions { base_of, is_same, size_of }
 import ../raft/steps { end_of, is_compacted, is_installed, is_repaired, is_step }
 import ../raft/storage { Saved }
 import ./growth {
@@ -129,7 +129,7 @@ proof fn log_follows(history: History, before: Core, heard: Message?, after: Cor
     compacting_changes_nothing(history, before.log, after.log)
   }
 
-  if heard is some(message) and after.log != before.log {
+  if heard is some(message) and not is_same(before.log, after.log) {
     if message.body is :append(append) {
       repair_copies_the_leader(history, before.log, append, after.log, source)
     }

@@ -38,3 +38,10 @@ pub spec fn is_rest_of(log: Log, whole: [Entry]) -> Bool {
     and includes(whole, log.snapshot.last)
     and every at in base_of(log)..whole.size { whole[at] == entry_at(log, at + 1) }
 }
+
+// True if the entries that `log` has from before its snapshot are those of `whole`.
+pub spec fn is_spared_from(log: Log, whole: [Entry]) -> Bool {
+  includes(whole, log.start)
+    and base_of(log) <= whole.size
+    and every at in log.start.index..base_of(log) { whole[at] == entry_at(log, at + 1) }
+}

@@ -17,7 +17,7 @@ pub data Config {
   // The most entries that a leader sends a follower without hearing back, in one append or several.
   max_in_flight: u32 = 1024,
   // How long a leader waits for a follower to acknowledge a snapshot before it may send another.
-  // Make it longer than a snapshot takes to arrive and be saved.
+  // Make it longer than a snapshot takes to arrive, be saved and be acknowledged.
   snapshot_ticks: u32 = 50,
   // The most bytes of commands that a leader puts in one append, or none for no limit. A command
   // that's larger by itself is still sent, alone. Keep it to what the slowest link carries in half

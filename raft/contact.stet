@@ -18,7 +18,10 @@ fn Core.tick_leader(edit self, is_saving: Bool) -> List<Message> {
     return []
   }
 
-  for edit progress in @progress { progress.snapshot_age += 1 }
+  grace_ticks = @grace_ticks()
+  for edit progress in @progress { progress.tick_catching_up(@log, grace_ticks) }
+  @drop_unspared()
+
   @elapsed += 1
   if @elapsed < @config.heartbeat_ticks { [] } else { @heartbeats() }
 }

@@ -1,6 +1,6 @@
 // Raft's rules for one copy, as if its disk were instant.
 
-part contact, election, replication, screening, snapshots
+part contact, election, replication, screening, snapshots, sparing
 
 import ./asking { starts_term_fairly }
 import ./config { Config, NodeId }
@@ -8,7 +8,7 @@ import ./log { Entry, Index, Log, Position, Snapshot, Term, count_fitting, last_
 import ./message { Append, Body, Message, PreVoteRequest, Rejection }
 import ./office { counts_contact, counts_tick, follows_term, sender_in_term }
 import ./own_disk { acknowledges_self }
-import ./positions { entries_of }
+import ./positions { entries_of, is_same }
 import ./splitting { end_in, is_full, is_split, keeps_limit, start_in }
 import ./steps {
   adds_no_command, are_proper, has_valid_term, is_compacted, is_kept, is_proper, is_step, may_send,
@@ -46,6 +46,7 @@ pub type Core {
   claim @role is :follower or (@term >= 1 and @vote == @config.id)
   claim @role is :follower or @leader == if @role is :leader { some(@config.id) } else { none }
   claim if @vote is some(candidate) { candidate < @config.cluster_size }
+  claim @role is :leader or @log.start.index == @log.base()
   claim if @pre_votes.size > 0 {
     @pre_votes.size == @config.cluster_size
       and @role is :follower
@@ -54,7 +55,7 @@ pub type Core {
   }
   claim if @role is :leader {
     @progress.size == @config.cluster_size and every progress in @progress {
-      max(progress.matched, @log.base()) <= progress.sent <= @log.end()
+      max(progress.matched, @log.start.index) <= progress.sent <= @log.end()
     }
   }
 
@@ -69,6 +70,7 @@ pub data Decision {
 
 pub fn Core.new(config: Config, term: Term, vote: NodeId?, take log: Log) -> Core {
   proved require if vote is some(candidate) { candidate < config.cluster_size }
+  proved require log.start.index == log.base()
 
   commit = log.base()
   Core { config, term, vote, log, commit, votes: List.filled(config.cluster_size, false) }
@@ -80,7 +82,7 @@ pub fn Core.tick(edit self, random: u32, is_saving: Bool = false) -> Decision {
   claim is_step(old self, none, self), adds_no_command(old self, self)
   claim is_kept(old @log, @log, result.keep), may_send_all(self, result.messages)
   claim are_proper(old self, none, self, result), acknowledges_self(old self, none, self, result)
-  claim @log == old @log
+  claim is_same(old @log, @log)
   claim counts_tick(old self, is_saving, self)
   claim starts_term_fairly(old self, none, self), @vote == old @vote, result.keep == @log.end()
 
@@ -166,7 +168,11 @@ fn Core.enter_term(edit self, term: Term) {
 // This leaves a follower's timer running. Otherwise a candidate that can't win could keep putting
 // off the election of one that can.
 fn Core.become_follower(edit self) {
-  if @role is :leader { @elapsed = 0 }
+  if @role is :leader {
+    @elapsed = 0
+    @log.drop_to(@log.base())
+  }
+
   @role = :follower
   @leader = none
   @pre_votes.clear()

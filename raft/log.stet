@@ -45,52 +45,59 @@ pub const no_snapshot = Snapshot { last: Position { index: 0, term: 0 }, state: 
 // A snapshot, and the entries after it. Dropping entries doesn't renumber the rest.
 pub data Log {
   snapshot: Snapshot,
+  // The entries up to here have been dropped. It's the snapshot's last position, unless a leader is
+  // sparing some before that.
+  start: Position,
   // The first slot is for the index after `origin`. Those of dropped entries have no commands, and
   // stay until they're half of the list, so that dropping a few doesn't move all the rest.
   origin: Index,
   slots: List<Entry>,
-} where origin <= snapshot.last.index <= origin + slots.size <= last_index
+}
+  where origin <= start.index <= snapshot.last.index <= origin + slots.size <= last_index,
+    snapshot.last == start
+      or (start.index < snapshot.last.index
+        and slots[snapshot.last.index - origin - 1].term == snapshot.last.term)
 
 pub fn Log.new(take entries: List<Entry>, take snapshot: Snapshot = no_snapshot) -> Log {
   require snapshot.last.index + entries.size <= last_index
 
-  Log { origin: snapshot.last.index, snapshot, slots: entries }
+  Log { start: snapshot.last, origin: snapshot.last.index, snapshot, slots: entries }
 }
 
-// The entries up to here have been dropped.
+// The snapshot stands for the entries up to here.
 pub fn Log.base(self) -> Index { @snapshot.last.index }
 
 // The index of the last entry, even if it has been dropped.
 pub fn Log.end(self) -> Index { @origin + @slots.size }
 
 pub fn Log.term_at(self, index: Index) -> Term {
-  require @base() <= index <= @end()
+  require @start.index <= index <= @end()
 
-  if index == @base() { @snapshot.last.term } else { @entry(index).term }
+  if index == @start.index { @start.term } else { @entry(index).term }
 }
 
 pub fn Log.entry(self, index: Index) -> read Entry {
-  require @base() < index <= @end()
+  require @start.index < index <= @end()
 
   @slots[index - @origin - 1]
 }
 
 pub fn Log.position_at(self, index: Index) -> Position {
-  require @base() <= index <= @end()
+  require @start.index <= index <= @end()
 
   Position { index, term: @term_at(index) }
 }
 
 pub fn Log.last_position(self) -> Position { @position_at(@end()) }
 
-// This is false before the snapshot's position, where the terms are no longer known.
+// This is false before the snapshot's position, where the terms may no longer be known.
 pub fn Log.has_position(self, position: Position) -> Bool {
   @base() <= position.index <= @end() and @term_at(position.index) == position.term
 }
 
 // The entries after the index `after`, up to and including `last`.
 pub fn Log.between(self, after: Index, last: Index) -> [Entry] {
-  require @base() <= after <= last <= @end()
+  require @start.index <= after <= last <= @end()
 
   @slots[after - @origin..last - @origin]
 }
@@ -130,14 +137,31 @@ pub fn Log.start_from(edit self, take snapshot: Snapshot) {
     return
   }
 
-  vacant = snapshot.last.index - @origin
-  if 2 * vacant >= @slots.size {
+  @set_snapshot(snapshot)
+  @drop_to(@base())
+}
+
+// Has a later snapshot stand for some entries, and keeps them in memory.
+pub fn Log.set_snapshot(edit self, take snapshot: Snapshot) {
+  require @has_position(snapshot.last)
+
+  @snapshot = snapshot
+}
+
+// Drops the entries up to the index `last`, which the snapshot stands for.
+pub fn Log.drop_to(edit self, last: Index) {
+  require @start.index <= last <= @base()
+
+  start = @position_at(last)
+  vacant = last - @origin
+  if 2 * vacant > @slots.size {
     // A new list gives back the memory of a long log.
-    self = Log.new(@slots.split_off(vacant), snapshot)
+    (@origin, @slots) = (last, @slots.split_off(vacant))
   } else {
-    for at in @base() - @origin..vacant { @slots[at].command = none }
-    @snapshot = snapshot
+    for at in @start.index - @origin..vacant { @slots[at].command = none }
   }
+
+  @start = start
 }
 
 // True if the entries' terms never fall, and stay within these bounds.
@@ -164,12 +188,12 @@ pub fn count_fitting(entries: [Entry], max_bytes: Size?) -> Size {
   entries.size
 }
 
-// Returns the last position at which this log could agree with one that has `other`, or the
-// snapshot's if that's later. Terms never fall along a log, so this skips whole terms, and a repair
+// Returns the last position at which this log could agree with one that has `other`, or its
+// start if that's later. Terms never fall along a log, so this skips whole terms, and a repair
 // takes a round trip for each term that differs instead of one for each entry.
 pub fn Log.last_possible_match(self, other: Position) -> Position {
-  candidates = @between(@base(), other.index.clamp(@base(), @end()))
-  @position_at(@base() + candidates.partition_point(entry => entry.term <= other.term))
+  candidates = @between(@start.index, other.index.clamp(@start.index, @end()))
+  @position_at(@start.index + candidates.partition_point(entry => entry.term <= other.term))
 }
 
 // Counts how many of `entries`, which belong just after the index `after`, the log already has.

@@ -16,7 +16,7 @@ pub spec fn is_same(a: Log, b: Log) -> Bool {
 }
 
 pub spec fn entry_at(log: Log, index: Int) -> Entry {
-  require base_of(log) < index <= size_of(log)
+  require log.start.index < index <= size_of(log)
 
   log.slots[index - log.origin - 1]
 }
@@ -34,6 +34,14 @@ pub spec fn last_term_in(log: Log) -> Int { term_in(log, size_of(log)) }
 
 pub spec fn holds(log: Log, position: Position) -> Bool {
   base_of(log) <= position.index <= size_of(log) and term_in(log, position.index) == position.term
+}
+
+// True if the log has the position, or has spared it though the snapshot stands for it.
+pub spec fn remembers(log: Log, position: Position) -> Bool {
+  holds(log, position)
+    or position == log.start
+    or (log.start.index < position.index < base_of(log)
+      and entry_at(log, position.index).term == position.term)
 }
 
 // True if the log has the position, or can no longer tell.

@@ -4,7 +4,7 @@ import ./core { Core }
 import ./log { Log, Snapshot }
 import ./message { Message }
 import ./outbox { Committed, Held, Instruction, Outbox }
-import ./positions { base_of, entries_of, entry_at, keeps }
+import ./positions { base_of, entries_of, entry_at, is_same, keeps }
 import ./steps { is_proper, may_send }
 import ./storage { Save }
 
@@ -38,7 +38,7 @@ pub spec fn saves_changes(
       or (after.issued == before.issued
         and core.term == before.term
         and core.vote == before.vote
-        and core.log == old_log))
+        and is_same(old_log, core.log)))
     and every instruction in instructions {
       if instruction is :save(save) {
         save.number == after.issued

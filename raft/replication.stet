@@ -15,6 +15,8 @@ pub data Progress {
   // The index of the last snapshot that the copy was sent, and the ticks since then.
   snapshot: Index = 0,
   snapshot_age: Int = 0,
+  // It's none until the copy has been sent a snapshot.
+  catch_up: CatchUp? = none,
 }
 
 // Adds entries of this term to a leader's log, and sends them on.
@@ -99,7 +101,7 @@ fn Core.send_appends(edit self, peer: NodeId, edit messages: List<Message>) {
   @progress[peer].sent = last
   spec first = messages.size
   loop {
-    invariant @log.base() <= start <= last, (old messages).is_prefix_of(messages)
+    invariant @log.start.index <= start <= last, (old messages).is_prefix_of(messages)
     invariant (old @progress)[peer].sent
       == if messages.size == first { start } else { start_in(messages[first]) }
     invariant every at in first..messages.size {
@@ -121,7 +123,7 @@ fn Core.send_appends(edit self, peer: NodeId, edit messages: List<Message>) {
 
 // Returns one append of the entries after the index `after`, up to and including `last`.
 fn Core.append_to(self, peer: NodeId, after: Index, last: Index) -> Message {
-  proved require @log.base() <= after <= last <= @log.end()
+  proved require @log.start.index <= after <= last <= @log.end()
 
   @message_to(peer, :append(Append {
     previous: @log.position_at(after),
@@ -131,6 +133,8 @@ fn Core.append_to(self, peer: NodeId, after: Index, last: Index) -> Message {
 }
 
 fn Core.hear_from_leader(edit self, leader: NodeId) {
+  proved require @role is not :leader
+
   @restart_wait()
   @awaited.clear()
   @role = :follower
@@ -138,6 +142,7 @@ fn Core.hear_from_leader(edit self, leader: NodeId) {
 }
 
 fn Core.follow(edit self, leader: NodeId, append: Append) -> Decision {
+  proved require @role is not :leader
   proved require append.previous.index >= @log.base(), not @would_undo_commit(append)
 
   @hear_from_leader(leader)
@@ -211,7 +216,7 @@ fn Core.note_rejected(edit self, peer: NodeId, rejection: Rejection) -> List<Mes
   if rejection.index <= progress.matched { return [] }
 
   // Compacting may have moved the search on since the follower was asked.
-  if progress.is_probing and max(rejection.index, @log.base()) != progress.sent { return [] }
+  if progress.is_probing and max(rejection.index, @log.start.index) != progress.sent { return [] }
 
   progress.sent = max(progress.matched, @log.last_possible_match(rejection.hint).index)
   progress.is_probing = true

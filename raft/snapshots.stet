@@ -11,14 +11,12 @@ pub fn Core.compact(edit self, index: Index, take state: List<u8>) -> Decision {
   claim acknowledges_self(old self, none, self, result)
   claim counts_contact(old self, none, self), starts_term_fairly(old self, none, self)
 
-  @log.start_from(Snapshot { last: @log.position_at(index), state })
-
-  // A leader asks those that it can no longer send entries whether they have the snapshot's last.
-  for edit progress in @progress {
-    if progress.sent < index {
-      progress.sent = index
-      progress.is_probing = true
-    }
+  snapshot = Snapshot { last: @log.position_at(index), state }
+  if @role is :leader {
+    @log.set_snapshot(snapshot)
+    @drop_unspared()
+  } else {
+    @log.start_from(snapshot)
   }
 
   Decision { keep: @log.end(), messages: [] }
@@ -28,7 +26,7 @@ pub fn Core.compact(edit self, index: Index, take state: List<u8>) -> Decision {
 fn Core.needs_snapshot(self, peer: NodeId, hint: Position) -> Bool {
   proved require @role is :leader, peer < @config.cluster_size
 
-  last = @log.snapshot.last
+  last = @log.start
   @progress[peer].matched < last.index and (hint.index < last.index or hint.term < last.term)
 }
 
@@ -37,18 +35,20 @@ fn Core.needs_snapshot(self, peer: NodeId, hint: Position) -> Bool {
 fn Core.offer_snapshot(edit self, peer: NodeId) -> List<Message> {
   proved require @role is :leader, peer < @config.cluster_size
 
+  grace_ticks = @grace_ticks()
   edit progress = @progress[peer]
   if progress.matched < progress.snapshot and progress.snapshot_age < @config.snapshot_ticks {
     return []
   }
 
+  progress.start_catching_up(@log.base(), grace_ticks)
   progress.snapshot = @log.base()
   progress.snapshot_age = 0
   [@message_to(peer, :snapshot(@log.snapshot))]
 }
 
 fn Core.install(edit self, leader: NodeId, snapshot: Snapshot) -> Decision {
-  proved require not @has_committed_other(snapshot.last)
+  proved require @role is not :leader, not @has_committed_other(snapshot.last)
 
   @hear_from_leader(leader)
   if snapshot.last.index > @log.base() {

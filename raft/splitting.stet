@@ -4,7 +4,7 @@ import ./config { Config }
 import ./core { Core }
 import ./log { Entry }
 import ./message { Message }
-import ./positions { base_of, entries_of }
+import ./positions { size_of }
 import ./steps { end_of }
 
 pub spec fn bytes_in(entries: [Entry]) -> Int { entries.sum(entry => entry.command?.size else 0) }
@@ -41,8 +41,9 @@ pub spec fn end_in(message: Message) -> Int {
 
 // True if the message has some entries, and would be over the limit with the log's next one.
 pub spec fn is_full(core: Core, message: Message) -> Bool {
-  start = start_in(message) - base_of(core.log)
-  end = end_in(message) - base_of(core.log)
-  0 <= start < end < entries_of(core.log).size
-    and not fits(entries_of(core.log)[start..=end], core.config.max_append_bytes)
+  log = core.log
+  start = start_in(message)
+  end = end_in(message)
+  log.start.index <= start < end < size_of(log)
+    and not fits(log.slots[start - log.origin..=end - log.origin], core.config.max_append_bytes)
 }

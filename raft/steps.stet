@@ -7,7 +7,8 @@ import ./core { Core, Decision }
 import ./log { Log, Snapshot, Term }
 import ./message { Append, Message }
 import ./positions {
-  base_of, ends_at, entry_at, holds, is_as_recent, keeps, may_hold, size_of, term_in,
+  base_of, ends_at, entry_at, holds, is_as_recent, is_same, keeps, may_hold, remembers, size_of,
+  term_in,
 }
 import ./splitting { keeps_limit }
 
@@ -15,6 +16,7 @@ pub spec fn is_step(before: Core, heard: Message?, after: Core) -> Bool {
   after.config == before.config
     and is_vote_kept(before.term, before.vote, after.term, after.vote)
     and is_log_step(before, heard, after)
+    and spares_its_own(before.log, after.log)
     and is_role_step(before, heard, after)
     and is_leader_known(before, heard, after)
     and is_commit_step(before, heard, after)
@@ -41,7 +43,7 @@ pub spec fn is_log_step(before: Core, heard: Message?, after: Core) -> Bool {
         entry_at(after.log, index).term == after.term
       }
   } else {
-    after.log == before.log
+    is_same(before.log, after.log)
       or (after.role is :follower
         and heard is some(message)
         and message.term == after.term
@@ -57,6 +59,16 @@ pub spec fn is_compacted(before: Log, after: Log) -> Bool {
     and holds(before, after.snapshot.last)
     and size_of(after) == size_of(before)
     and keeps(before, after, size_of(after))
+}
+
+// Any entries that a log has from before its snapshot are as they were.
+pub spec fn spares_its_own(before: Log, after: Log) -> Bool {
+  after.start.index == base_of(after)
+    or (remembers(before, after.start)
+      and base_of(after) <= size_of(before)
+      and every index in after.start.index + 1..=base_of(after) {
+        entry_at(after, index) == entry_at(before, index)
+      })
 }
 
 // The log now starts from a later snapshot. It keeps the entries after that if it had the
@@ -209,7 +221,7 @@ pub spec fn is_backed(message: Message, term: Term, vote: NodeId?, log: Log) -> 
 // True if the append is a piece of the log.
 pub spec fn is_taken_from(append: Append, log: Log) -> Bool {
   start = append.previous.index
-  holds(log, append.previous)
+  remembers(log, append.previous)
     and end_of(append) <= size_of(log)
     and every index in start + 1..=end_of(append) {
       entry_at(log, index) == append.entries[index - start - 1]
