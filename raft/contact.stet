@@ -19,7 +19,7 @@ fn Core.tick_leader(edit self, is_saving: Bool) -> List<Message> {
   }
 
   grace_ticks = @grace_ticks()
-  for edit progress in @progress { progress.tick_catching_up(@log, grace_ticks) }
+  for edit progress in @progress { progress.tick(@log, grace_ticks) }
   @drop_unspared()
 
   @elapsed += 1

@@ -41,9 +41,7 @@ fn Core.offer_snapshot(edit self, peer: NodeId) -> List<Message> {
     return []
   }
 
-  progress.start_catching_up(@log.base(), grace_ticks)
-  progress.snapshot = @log.base()
-  progress.snapshot_age = 0
+  progress.note_snapshot(@log.base(), grace_ticks)
   [@message_to(peer, :snapshot(@log.snapshot))]
 }
 

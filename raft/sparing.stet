@@ -17,20 +17,25 @@ pub data CatchUp {
 // Time for a snapshot to arrive, for its answer to come back, and for the entries to start.
 fn Core.grace_ticks(self) -> Int { 2 * (Int(@config.snapshot_ticks) + @config.election_ticks) }
 
-// Call this just before the follower is sent the leader's snapshot.
-fn Progress.start_catching_up(edit self, base: Index, grace_ticks: Int) {
+// The follower is being sent the snapshot at `base`.
+fn Progress.note_snapshot(edit self, base: Index, grace_ticks: Int) {
   // The one before may have arrived, and its acknowledgment be on the way.
   is_awaited = @matched < @snapshot and @snapshot_age < grace_ticks
   @catch_up = CatchUp { from: if is_awaited { @snapshot } else { base } }
+  @snapshot = base
+  @snapshot_age = 0
 }
 
-fn Progress.tick_catching_up(edit self, log: Log, grace_ticks: Int) {
+fn Progress.tick(edit self, log: Log, grace_ticks: Int) {
   @snapshot_age += 1
   edit catch_up = @catch_up else return
   if @snapshot_age == grace_ticks { catch_up.allowance = log.end() - catch_up.from }
 
-  is_late = log.base() - max(@matched, catch_up.from) > catch_up.allowance
-  catch_up.late_ticks = if is_late { catch_up.late_ticks + 1 } else { 0 }
+  if log.base() - max(@matched, catch_up.from) > catch_up.allowance {
+    catch_up.late_ticks += 1
+  } else {
+    catch_up.late_ticks = 0
+  }
 }
 
 // The index after which entries are spared for this follower, unless it has had its chance.
