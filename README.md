@@ -169,7 +169,7 @@ These hold for each call, whatever it's given:
 - `propose` puts exactly the given commands at the index and term that it reports. No other call adds a command to a leader's log.
 - A refused call changes nothing.
 - A message is refused if it names a log position of a later term than its own.
-- While a follower names a leader, no message of that term from any other copy changes its log, its commit index or its leader. It's only tested that such an append or snapshot is refused, and not just ignored.
+- While a follower names a leader, it refuses an append or a snapshot from any other copy in that term. No other message of that term from such a copy changes its log, its commit index or its leader.
 - For each unconfirmed save, a copy holds back at most one message of each kind to each copy, however long it waits.
 - A copy starts a new term only when a majority, counting itself, has said yes in one round of a pre-vote. Otherwise its term rises only to that of a message that isn't part of a pre-vote. It's only tested that it counts every yes to its latest request, and none to an earlier one.
 - In a pre-vote, a copy never says yes to one whose log is behind its own. Nor does it if it's the leader, or has a leader that has been quiet for fewer than `election_ticks` ticks. It's only tested that it keeps track of its leader, and counts those ticks correctly.

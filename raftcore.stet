@@ -223,6 +223,11 @@ export fn Node.receive(edit self, message: Message) -> List<Instruction> fails P
           or (@core.log == old @core.log and @core.commit == old @core.commit)))
   }
 
+  // Such a copy's append or snapshot is refused, and not just ignored.
+  claim if old @core.leader is some(leader) and message.from != leader {
+    fails or message.term != old @core.term or message.body is not :append(_) | :snapshot(_)
+  }
+
   // Being asked changes nothing, and saves nothing.
   claim if message.body is :request_pre_vote(_) {
     identical(@core, old @core) and @outbox.issued == old @outbox.issued
