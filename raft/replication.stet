@@ -101,7 +101,6 @@ fn Core.send_appends(edit self, peer: NodeId, edit messages: List<Message>) {
   @progress[peer].sent = last
   spec first = messages.size
   loop {
-    invariant @log.start.index <= start <= last, (old messages).is_prefix_of(messages)
     invariant (old @progress)[peer].sent
       == if messages.size == first { start } else { start_in(messages[first]) }
     invariant every at in first..messages.size {
