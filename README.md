@@ -119,7 +119,7 @@ Any copy may compact at any time, up to the commit index in its status. A leader
 Sparing has limits, so that no follower makes the leader's memory grow without bound. They use a *grace* of `2 * (snapshot_ticks + election_ticks)` ticks, which is 120 by default.
 - A follower that has been silent for a grace is spared nothing.
 - A follower's *allowance* is how many entries the log had after its snapshot, one grace after that was sent. One that stays further than that behind the leader's latest snapshot, for a grace on end, can't keep pace. It's spared nothing, and gets a later snapshot when it needs one.
-- If its snapshots keep being lost, it's spared only the entries after the last two.
+- If a snapshot isn't acknowledged within `snapshot_ticks`, the follower is sent a later one, and is spared only the entries after the last two. It restores the later one too, unless it has got that far by the time it arrives.
 - Only a leader spares entries, so a new leader may send another snapshot.
 
 Under a steady load, budget the leader's memory for twice the entries that you leave uncompacted, plus three graces' worth of commands.
@@ -138,7 +138,7 @@ Under a steady load, budget the leader's memory for twice the entries that you l
 A majority that can reach each other both ways, and their disks, gets new commands applied, whichever other links are down, and whenever its copies compact. A leader that hears from no majority for `2 * election_ticks` ticks steps down, so that the others can replace it. This needs:
 - **Disks and links that are quick enough.** A round trip plus two disk writes should take at most half of the shortest `election_ticks` in the cluster. Elections fail more often as that grows, until none succeeds. A copy that has time for a round trip, but not for the writes too, can keep starting elections that it never finishes. A follower doesn't answer while it waits for its disk, so writes that take `2 * election_ticks` ticks also unseat a leader. That includes the writes of snapshots.
 - **Heartbeats that come in time.** Measured in real time, each copy's heartbeat interval should be shorter than the others' election timeouts. The timeouts needn't be alike, but replacing a leader takes as long as the slowest copy that's needed for a majority.
-- **A transport that can carry each message,** including the largest command and the largest snapshot.
+- **A transport that can carry each message,** including the largest command and the largest snapshot. An append has to cross well within an election timeout, so lower `max_append_bytes` for a slow link.
 - **Fresh random numbers,** which differ from copy to copy and from one start to the next. Elections are won by chance, so there's no fixed bound on how long they take.
 
 A copy starts an election only after a majority has said that they would vote for it (a pre-vote), and one that has a working leader never says so. So followers with bad links or hasty timers don't unseat a leader that the rest can hear, and nor does one that returns from being cut off. The exception is a copy whose term is already later than the leader's, which costs an election to rejoin.
@@ -204,5 +204,5 @@ The proofs stop at the library's calls. They don't cover a host that breaks its 
 |-|-|
 | raftcore.stet | The calls that Rust makes |
 | raft/ | Raft's rules (core and its parts), the outbox that holds messages for the disk, and what one call is proved to do (positions, steps, promises, asking, office, own_disk, splitting) |
-| model/ | A cluster of real nodes, which the simulations run and the proofs are about. It isn't in the crate |
+| model/ | A cluster of real nodes, which the simulations run and the proofs are about, and lighter hosts for the tests under heavy load. It isn't in the crate |
 | hosts/rust/ | The demo and its tests, which test/hosts.sh runs |

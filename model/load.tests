@@ -406,3 +406,11 @@ test "a follower that can't keep pace is sent later snapshots, and the leader's 
 
   expect load.hosts[slow].restores > 1
 }
+
+test "a follower restores once, even if its snapshot arrives too late to be acknowledged in time" {
+  habit = Habit { period: each(1, 30) }
+  var (load, away) = with_one_behind(habit, Link { delay: 2, snapshot_delay: 50 })
+  for _ in 0..200 { load.take_busy_tick(habit) }
+  load.expect_within(away, 40)
+  expect load.snapshots_sent == 2 and load.hosts[away].restores == 1
+}
