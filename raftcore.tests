@@ -1,4 +1,4 @@
-import ./raft/helpers { append, at, entries_in, from, log_of, snapshot, to, yes }
+import ./raft/helpers { append, at, entries_in, from, log_of, snapshot, state_at, to, yes }
 import ./raft/message { Append, Body, PreVoteRequest, Rejection }
 import ./raft/outbox { Committed }
 import ./raft/storage { Save }
@@ -320,11 +320,6 @@ test "a leader's status tells how many entries are uncommitted" {
   expect node.status().last.index - node.status().commit == 2
 }
 
-// Compacts with the state that `snapshot` gives that index.
-fn compact(edit node: Node, index: Index) -> List<Instruction> {
-  node.compact(index, snapshot(at(index, 0)).state)
-}
-
 // Returns a copy that restarted with a snapshot at 5, in term 2, and entries of these terms.
 fn compacted(terms: [Term], applied: Index = 5) -> Node {
   start(Saved { number: 1, term: 2, log: log_of(terms), snapshot: snapshot(at(5, 2)) }, applied)
@@ -343,7 +338,7 @@ test "compacting saves the snapshot, and doesn't write the later entries again" 
     snapshot: snapshot(at(2, 1)),
   }
 
-  expect compact(edit node, 2) == [:save(save)]
+  expect node.compact(2, state_at(2)) == [:save(save)]
   expect node.status() is Status { snapshot: 2, commit: 3, .. } and node.status().last == at(4, 2)
   expect entries_in(node.core.log) == log_of([2, 2])
   expect node.receive(from(1, 2, append(at(4, 2), [2])))
@@ -353,8 +348,9 @@ test "compacting saves the snapshot, and doesn't write the later entries again" 
 test "compacting again does nothing, and compacting past the commit index is refused" {
   before = compacted([2, 2], applied: each(0, 7))
   var node = copy before
-  expect compact(edit node, each(0, 4, 5)) == []
-  expect compact(edit node, 6) fails :uncommitted(6)
+  index = each(0, 4, 5)
+  expect node.compact(index, state_at(index)) == []
+  expect node.compact(6, state_at(6)) fails :uncommitted(6)
   expect node == before
 }
 
@@ -417,7 +413,7 @@ fn ahead() -> Node {
 
 test "a leader that has compacted takes late acknowledgments, and goes on committing" {
   var node = ahead()
-  _ = compact(edit node, 3)
+  _ = node.compact(3, state_at(3))
   expect node.receive(from(2, 1, :accepted(at(1, 1)))) == []
   expect node.propose([[9]]).first == 4
   _ = node.receive(from(1, 1, :accepted(at(4, 1))))
@@ -428,8 +424,8 @@ test "a leader that has compacted takes late acknowledgments, and goes on commit
 test "a leader's disk is silent while it saves a snapshot, and is heard when it has" {
   (confirms, role) = each((false, Role.follower), (true, Role.leader))
   var node = ahead()
-  _ = compact(edit node, 2)
-  _ = compact(edit node, 3)
+  _ = node.compact(2, state_at(2))
+  _ = node.compact(3, state_at(3))
   for tick in 0..20 {
     if confirms and tick == 10 { _ = node.confirm(4) }
     _ = node.receive(from(1, 1, :accepted(at(3, 1))))
@@ -444,7 +440,7 @@ test "a candidate may win, or time out, while it's saving a snapshot" {
   _ = node.receive(from(1, 1, append(at(0, 0), [1], commit: 1)))
   _ = node.confirm(1)
   _ = stand(edit node)
-  _ = compact(edit node, 1)
+  _ = node.compact(1, state_at(1))
   _ = node.confirm(2)
   (wins, role) = each((true, Role.leader), (false, Role.follower))
   _ = if wins { node.receive(from(1, 2, :vote(at(1, 1)))) } else { time_out(edit node) }
@@ -463,7 +459,7 @@ test "a snapshot and the cutting of the log are one save, which its acknowledgme
 
 test "a leader sends its snapshot while it's saving it" {
   var node = ahead()
-  _ = compact(edit node, 3)
+  _ = node.compact(3, state_at(3))
   expect node.receive(from(2, 1, :rejected(Rejection { index: 3, hint: at(0, 0) })))
     == [:send(to(2, 1, :snapshot(snapshot(at(3, 1)))))]
 }

@@ -2,6 +2,7 @@
 
 import random
 import ../raft/config { ClusterSize, Identity }
+import ../raft/helpers { bytes_in, spans_to }
 import ../raft/log { Entry }
 import ../raft/message { Append }
 import ../raft/storage { Saved }
@@ -194,7 +195,7 @@ fn Run.check_sent(edit self, id: Size, message: Message) {
     :append(append) => {
       expect @leaders.get_or_insert(message.term, id) == id
       if machine.node.core.config.max_append_bytes is some(limit) and append.entries.size > 1 {
-        expect append.entries.sum(entry => entry.command?.size else 0) <= limit
+        expect bytes_in(message) <= limit
       }
     }
     :snapshot(snapshot) => {
@@ -1254,14 +1255,7 @@ fn Run.propose_ten(edit self, leader: Size) -> List<List<u8>> {
   @propose_sizes(leader, List.filled(10, Size(300)))
 }
 
-// For each append that's on its way to a copy, the index that it follows on from, and how many
-// entries it has.
-fn Run.spans_to(self, id: Size) -> List<(Int, Int)> {
-  @in_flight.filter(at => @cluster.sent[at].to == id).filter_map(at => {
-    :append(append) = @cluster.sent[at].body else return none
-    some((Int(append.previous.index), Int(append.entries.size)))
-  })
-}
+fn Run.messages_in_flight(self) -> List<Message> { @in_flight.map(at => @cluster.sent[at]) }
 
 fn Run.appends(self) -> List<Append> {
   @cluster.sent.filter_map(message => if message.body is :append(append) { append } else { none })
@@ -1282,7 +1276,10 @@ test "ten commands go in four appends, whatever the followers' own limits" {
   }
 
   commands = run.propose_ten(leader)
-  for id in followers { expect run.spans_to(id) == [(1, 3), (4, 3), (7, 3), (10, 1)] }
+  for id in followers {
+    expect spans_to(id, run.messages_in_flight()) == [(1, 3), (4, 3), (7, 3), (10, 1)]
+  }
+
   run.finish_work()
   run.take_calm_round()
   run.expect_applied(commands)
@@ -1292,21 +1289,26 @@ test "an append may have exactly the limit" {
   var run = with_limit(1000)
   (leader, followers) = run.elect()
   _ = run.propose_sizes(leader, [400, 600, 0, 1, 999, 1000])
-  for id in followers { expect run.spans_to(id) == [(1, 3), (4, 2), (6, 1)] }
+  for id in followers {
+    expect spans_to(id, run.messages_in_flight()) == [(1, 3), (4, 2), (6, 1)]
+  }
 }
 
 test "by default ten commands go in one append" {
   var run = with_defaults(1, 3)
   (leader, followers) = run.elect()
   _ = run.propose_ten(leader)
-  for id in followers { expect run.spans_to(id) == [(1, 10)] }
+  for id in followers { expect spans_to(id, run.messages_in_flight()) == [(1, 10)] }
 }
 
 test "the limit on entries in flight is for all the appends together" {
   var run = with_limit(1000, max_in_flight: 5)
   (leader, followers) = run.elect()
   commands = run.propose_ten(leader)
-  for id in followers { expect run.spans_to(id) == [(1, 3), (4, 2)] }
+  for id in followers {
+    expect spans_to(id, run.messages_in_flight()) == [(1, 3), (4, 2)]
+  }
+
   run.finish_work()
   run.take_calm_round()
   run.expect_applied(commands)
@@ -1355,7 +1357,10 @@ test "a command that's over the limit is applied, and so are those after it" {
   var run = with_limit(1000)
   (leader, followers) = run.elect()
   commands = run.propose_sizes(leader, [300, 1001, 300, 300])
-  for id in followers { expect run.spans_to(id) == [(1, 1), (2, 1), (3, 2)] }
+  for id in followers {
+    expect spans_to(id, run.messages_in_flight()) == [(1, 1), (2, 1), (3, 2)]
+  }
+
   run.finish_work()
   run.take_calm_round()
   run.expect_applied(commands)

@@ -3,6 +3,7 @@
 
 import random
 import ../raft/config { Config }
+import ../raft/helpers { bytes_in, spans_to }
 import ../raft/log { Index }
 import ../raft/message { Message }
 import ../raft/outbox { Instruction }
@@ -103,11 +104,6 @@ fn Load.send(edit self, take message: Message) {
   @arrivals.get_or_insert(due, []).push(message)
 }
 
-fn bytes_in(message: Message) -> Int {
-  :append(append) = message.body else return 0
-  append.entries.sum(entry => entry.command?.size else 0)
-}
-
 fn Load.deliver(edit self) {
   while @arrivals.swap_remove(@now) is some(messages) {
     for message in messages { @obey(message.to, @hosts[message.to].node.receive(message)) }
@@ -138,10 +134,7 @@ fn Load.expect_all_applied(self, count: Int, term: Size) {
 
 // How many entries are in each append that's on its way to a copy.
 fn Load.appends_to(self, id: Size) -> List<Int> {
-  @arrivals.values().flat_map(messages => messages).filter_map(message => {
-    :append(append) = message.body else return none
-    if message.to == id { some(Int(append.entries.size)) } else { none }
-  })
+  spans_to(id, @arrivals.values().flat_map(messages => messages)).map(((_, count)) => count)
 }
 
 fn on_slow_links(config: Config, bytes_per_tick: Int, seed: u64 = 1) -> Load {

@@ -9,7 +9,10 @@ pub fn log_of(terms: [Term]) -> List<Entry> { terms.map(term => Entry { term, co
 
 pub fn at(index: Index, term: Term) -> Position { Position { index, term } }
 
-pub fn snapshot(last: Position) -> Snapshot { Snapshot { last, state: copy "{last.index}".bytes } }
+// A host's state at this index.
+pub fn state_at(index: Index) -> List<u8> { copy "{index}".bytes }
+
+pub fn snapshot(last: Position) -> Snapshot { Snapshot { last, state: state_at(last.index) } }
 
 // Returns a log with a snapshot at `last`, and then entries of these terms.
 pub fn log_after(last: Position, terms: [Term]) -> Log { Log.new(log_of(terms), snapshot(last)) }
@@ -72,3 +75,18 @@ pub fn append(previous: Position, terms: [Term], commit: Index = 0) -> Body {
 }
 
 pub fn rejected(index: Index, hint: Position) -> Body { :rejected(Rejection { index, hint }) }
+
+// The bytes of commands in an append, or 0 for any other message.
+pub fn bytes_in(message: Message) -> Int {
+  :append(sent) = message.body else return 0
+  sent.entries.sum(entry => entry.command?.size else 0)
+}
+
+// For each append to `receiver`, the index that it follows on from, and how many entries it has.
+pub fn spans_to(receiver: NodeId, messages: [Message]) -> List<(Int, Int)> {
+  messages.filter_map(message => {
+    :append(sent) = message.body else return none
+    if message.to != receiver { return none }
+    some((Int(sent.previous.index), Int(sent.entries.size)))
+  })
+}

@@ -1,5 +1,7 @@
 import ./core { Core }
-import ./helpers { append, at, entries_in, follower, from, leader, log_of, rejected, stand, to }
+import ./helpers {
+  append, at, entries_in, follower, from, leader, log_of, rejected, spans_to, stand, to,
+}
 import ./message { Message }
 
 test "a new leader adds an entry of its own, and asks where its followers are" {
@@ -132,19 +134,11 @@ test "a follower commits only what it has compared with the leader, and never go
   expect core.commit == 1
 }
 
-// For each append to copy 1, the index that it follows on from, and how many entries it has.
-fn spans(messages: [Message]) -> List<(Int, Int)> {
-  messages.filter_map(message => {
-    :append(sent) = message.body else return none
-    if message.to == 1 { some((Int(sent.previous.index), Int(sent.entries.size))) } else { none }
-  })
-}
-
 // How a leader with a limit of 10 bytes sends new commands of these sizes, which start at index 2.
 fn split(sizes: [Size]) -> List<(Int, Int)> {
   var core = leader(1, [], max_append_bytes: 10)
   _ = core.receive(from(1, 1, :accepted(at(1, 1))))
-  spans(core.propose(sizes.map(size => List.filled(size, u8(7)))).messages)
+  spans_to(1, core.propose(sizes.map(size => List.filled(size, u8(7)))).messages)
 }
 
 test "an append takes as many commands as fit, and empty ones fit even when it's full" {
@@ -161,8 +155,9 @@ test "a command that's over the limit by itself goes alone" {
 test "catching up and sending again are split too, and an entry with no command counts as 0" {
   var core = leader(2, [1], max_append_bytes: 2)
   _ = core.propose([[1], [2], [3], [4], [5]])
-  expect spans(core.receive(from(1, 2, :accepted(at(1, 1)))).messages) == [(1, 3), (4, 2), (6, 1)]
-  expect spans(core.tick(0).messages) == [(7, 0)]
-  expect spans(core.receive(from(1, 2, rejected(7, at(4, 2)))).messages) == [(4, 0)]
-  expect spans(core.receive(from(1, 2, :accepted(at(4, 2)))).messages) == [(4, 2), (6, 1)]
+  expect spans_to(1, core.receive(from(1, 2, :accepted(at(1, 1)))).messages)
+    == [(1, 3), (4, 2), (6, 1)]
+  expect spans_to(1, core.tick(0).messages) == [(7, 0)]
+  expect spans_to(1, core.receive(from(1, 2, rejected(7, at(4, 2)))).messages) == [(4, 0)]
+  expect spans_to(1, core.receive(from(1, 2, :accepted(at(4, 2)))).messages) == [(4, 2), (6, 1)]
 }

@@ -1,19 +1,17 @@
 import ./core { Core }
 import ./helpers {
-  append, at, expect_same, follower, from, leader, log_after, rejected, snapshot, to,
+  append, at, expect_same, follower, from, leader, log_after, rejected, snapshot, state_at, to,
 }
 import ./log { Index, Position }
 import ./message { Body, Message }
 
 fn offer(last: Position) -> Body { :snapshot(snapshot(last)) }
 
-fn compact(edit core: Core, index: Index) { _ = core.compact(index, snapshot(at(index, 0)).state) }
-
 // Returns the leader of term 3, which has committed five entries with copy 1, and dropped three.
 fn compacted_leader() -> Core {
   var core = leader(3, [1, 2, 2, 2])
   for peer in 0..2 { _ = core.receive(from(peer, 3, :accepted(at(5, 3)))) }
-  compact(edit core, 3)
+  _ = core.compact(3, state_at(3))
   core
 }
 
@@ -47,7 +45,7 @@ test "a follower that has acknowledged the snapshot's position gets none for a l
 
 test "a rejection counts even if the leader has compacted since it asked" {
   var core = compacted_leader()
-  compact(edit core, 5)
+  _ = core.compact(5, state_at(5))
   expect answer(edit core, rejected(4, at(0, 0))) == [to(2, 3, offer(at(5, 3)))]
 }
 
@@ -69,7 +67,7 @@ test "a lost snapshot is sent again after the wait, once the follower is heard" 
 test "a later snapshot waits until the one that was sent is acknowledged" {
   var core = compacted_leader()
   _ = answer(edit core, rejected(4, at(0, 0)))
-  compact(edit core, 5)
+  _ = core.compact(5, state_at(5))
   _ = answer(edit core, :accepted(at(2, 2)))
   expect answer(edit core, rejected(3, at(2, 2))) == []
   expect answer(edit core, :accepted(at(3, 2))) == [to(2, 3, append(at(3, 2), [2, 3], commit: 5))]
@@ -79,7 +77,7 @@ test "a later snapshot waits until the one that was sent is acknowledged" {
 fn sparing_leader() -> Core {
   var core = compacted_leader()
   _ = answer(edit core, rejected(4, at(0, 0)))
-  compact(edit core, 5)
+  _ = core.compact(5, state_at(5))
   core
 }
 
@@ -95,7 +93,7 @@ test "a leader compacts as it's told, and spares entries until the follower has 
 
 test "a leader spares nothing for a follower that it hasn't sent a snapshot" {
   var core = compacted_leader()
-  compact(edit core, 5)
+  _ = core.compact(5, state_at(5))
   expect core.log.start == at(5, 3)
 }
 
