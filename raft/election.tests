@@ -1,5 +1,6 @@
+import ./config { Config }
 import ./core { Core }
-import ./helpers { append, at, follower, from, leader, stand, to }
+import ./helpers { append, at, defaults, follower, from, leader, stand, to }
 import ./message { Body }
 
 fn ticks_until_election(edit core: Core, random: u32) -> Int {
@@ -157,7 +158,7 @@ test "a leader steps down when it hears of a later term" {
 }
 
 test "a leader that leaves office starts a fresh wait, however long ago its last heartbeat was" {
-  var core = leader(1, [], heartbeat_ticks: 9)
+  var core = leader(1, [], Config { ..defaults, heartbeat_ticks: 9 })
   if each(false, true) {
     for _ in 0..8 { _ = core.tick(0) }
     _ = core.receive(from(2, 5, :outdated))

@@ -5,6 +5,9 @@ import ./core { Core }
 import ./log { Entry, Index, Log, Position, Snapshot, Term }
 import ./message { Append, Body, Message, Rejection }
 
+// Copy 0 of three, with the library's default settings.
+pub const defaults = Config { id: 0, cluster_size: 3 }
+
 pub fn log_of(terms: [Term]) -> List<Entry> { terms.map(term => Entry { term, command: none }) }
 
 pub fn at(index: Index, term: Term) -> Position { Position { index, term } }
@@ -56,14 +59,7 @@ pub fn stand(edit core: Core) -> List<Message> {
 }
 
 // Returns copy 0 of three, just elected in `term`. Its log has `terms`, and then its own entry.
-pub fn leader(
-  term: Term,
-  terms: [Term],
-  max_in_flight: u32 = 1024,
-  heartbeat_ticks: u32 = 1,
-  max_append_bytes: Size? = none,
-) -> Core {
-  config = Config { id: 0, cluster_size: 3, max_in_flight, heartbeat_ticks, max_append_bytes }
+pub fn leader(term: Term, terms: [Term], config: Config = defaults) -> Core {
   var core = Core.new(config, term - 1, none, Log.new(log_of(terms)))
   _ = stand(edit core)
   for voter in [0, 1] { _ = core.receive(from(voter, term, :vote(at(0, 0)))) }

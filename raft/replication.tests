@@ -1,6 +1,7 @@
+import ./config { Config }
 import ./core { Core }
 import ./helpers {
-  append, at, entries_in, follower, from, leader, log_of, rejected, spans_to, stand, to,
+  append, at, defaults, entries_in, follower, from, leader, log_of, rejected, spans_to, stand, to,
 }
 import ./message { Message }
 
@@ -69,7 +70,7 @@ test "a rejection skips the terms that can't match" {
 }
 
 test "a follower gets no more than max_in_flight entries ahead of its answers" {
-  var core = leader(2, [1, 1, 1, 1], max_in_flight: 2)
+  var core = leader(2, [1, 1, 1, 1], Config { ..defaults, max_in_flight: 2 })
   _ = core.receive(from(1, 2, rejected(4, at(0, 0))))
   expect core.receive(from(1, 2, :accepted(at(0, 0)))).messages
     == [to(1, 2, append(at(0, 0), [1, 1]))]
@@ -134,9 +135,9 @@ test "a follower commits only what it has compared with the leader, and never go
   expect core.commit == 1
 }
 
-// How a leader with a limit of 10 bytes sends new commands of these sizes, which start at index 2.
-fn split(sizes: [Size]) -> List<(Int, Int)> {
-  var core = leader(1, [], max_append_bytes: 10)
+// How a leader sends new commands of these sizes, which start at index 2.
+fn split(sizes: [Size], max_append_bytes: Size? = 10) -> List<(Int, Int)> {
+  var core = leader(1, [], Config { ..defaults, max_append_bytes })
   _ = core.receive(from(1, 1, :accepted(at(1, 1))))
   spans_to(1, core.propose(sizes.map(size => List.filled(size, u8(7)))).messages)
 }
@@ -147,13 +148,17 @@ test "an append takes as many commands as fit, and empty ones fit even when it's
   expect split([0, 10, 0, 0, 1]) == [(1, 4), (5, 1)]
 }
 
+test "with no limit, commands of any size go in one append" {
+  expect split([0, 1_000_001, 1], max_append_bytes: none) == [(1, 3)]
+}
+
 test "a command that's over the limit by itself goes alone" {
   expect split([11]) == [(1, 1)]
   expect split([0, 11, 0, 3, 99, 11, 1]) == [(1, 1), (2, 1), (3, 2), (5, 1), (6, 1), (7, 1)]
 }
 
 test "catching up and sending again are split too, and an entry with no command counts as 0" {
-  var core = leader(2, [1], max_append_bytes: 2)
+  var core = leader(2, [1], Config { ..defaults, max_append_bytes: 2 })
   _ = core.propose([[1], [2], [3], [4], [5]])
   expect spans_to(1, core.receive(from(1, 2, :accepted(at(1, 1)))).messages)
     == [(1, 3), (4, 2), (6, 1)]
