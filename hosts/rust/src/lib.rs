@@ -111,23 +111,17 @@ pub struct Cluster {
     pub snapshots_sent: usize,
     /// Says whether the network delivers a message.
     pub carries: Box<dyn Fn(&Message) -> bool>,
-    max_append_bytes: Option<usize>,
     network: VecDeque<Message>,
     seed: u64,
 }
 
 impl Cluster {
     pub fn new(size: usize, seed: u64) -> Result<Cluster> {
-        Cluster::with_limit(size, seed, Config::with_defaults(0, size).max_append_bytes)
-    }
-
-    pub fn with_limit(size: usize, seed: u64, max_append_bytes: Option<usize>) -> Result<Cluster> {
         let mut cluster = Cluster {
             replicas: (0..size).map(|_| None).collect(),
             disks: vec![Saved::with_defaults(); size],
             snapshots_sent: 0,
             carries: Box::new(|_| true),
-            max_append_bytes,
             network: VecDeque::new(),
             seed,
         };
@@ -138,8 +132,7 @@ impl Cluster {
     }
 
     pub fn power_on(&mut self, id: usize) -> Result<()> {
-        let defaults = Config::with_defaults(id, self.replicas.len());
-        let config = Config { max_append_bytes: self.max_append_bytes, ..defaults };
+        let config = Config::with_defaults(id, self.replicas.len());
         self.replicas[id] = Some(Replica::start(&config, &self.disks[id])?);
         Ok(())
     }

@@ -1,4 +1,4 @@
-//! Clusters that limit the bytes in an append, run through the built library.
+//! The default limit on the bytes in an append, run through the built library.
 use raftcore_demo::{Cluster, Result};
 use stet_raftcore::{Body, Message};
 
@@ -12,7 +12,7 @@ fn fits(message: &Message) -> bool {
 
 #[test]
 fn a_follower_catches_up_on_20_mb_over_a_transport_that_carries_4_mib() -> Result<()> {
-    let mut cluster = Cluster::with_limit(3, 1, Some(1_000_000))?;
+    let mut cluster = Cluster::new(3, 1)?;
     let leader = cluster.wait_for_leader()?;
     cluster.run(1)?;
     let term = cluster.disks[leader].term;
