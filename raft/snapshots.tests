@@ -2,7 +2,7 @@ import ./core { Core }
 import ./helpers {
   append, at, expect_same, follower, from, leader, log_after, rejected, snapshot, state_at, to,
 }
-import ./log { Index, Position }
+import ./log { Position }
 import ./message { Body, Message }
 
 fn offer(last: Position) -> Body { :snapshot(snapshot(last)) }
