@@ -2,13 +2,13 @@
 
 import ../raft/config { Config }
 import ../raft/core { Role }
-import ../raft/helpers { append, at, from, log_of }
+import ../raft/helpers { append, at, from, log_of, spans_to }
 import ../raft/log { Entry }
 import ../raft/message { Message, Rejection }
 import ../raft/outbox { Committed }
 import ../raft/storage { Saved }
 import ../raftcore { Node, Problem, Proposal, Status }
-import ./nodes { apply, elected, grant, stand, start }
+import ./nodes { apply, elected, grant, in_office, propose, stand, start }
 
 test "a leader sends commands while it saves them" {
   var node = elected()
@@ -19,6 +19,13 @@ test "a leader sends commands while it saves them" {
     and save.entries.map(entry => entry.command) == [some([7]), some([])]
     and sent.entries == save.entries
   expect node.propose([]).instructions == []
+}
+
+test "by default an append has up to 1,000,000 bytes of commands" {
+  second = each(400_000, 400_001)
+  var node = in_office()
+  sent = propose(edit node, [List.filled(600_000, u8(7)), List.filled(second, u8(8))])
+  expect spans_to(1, sent) == if second == 400_000 { [(1, 2)] } else { [(1, 1), (2, 1)] }
 }
 
 test "an empty proposal does nothing" {

@@ -1,6 +1,6 @@
 // What the tests of the calls share. Each is about copy 0 of three, unless it says otherwise.
 
-import ../raft/config { Identity, NodeId }
+import ../raft/config { Config, Identity, NodeId }
 import ../raft/helpers { at, defaults, from, log_of, snapshot, yes }
 import ../raft/log { Entry, Index, Position, Term }
 import ../raft/message { Body, Message }
@@ -64,4 +64,31 @@ pub fn expect_refusal(node: Node, message: Message, problem: Problem) {
   var after = copy node
   expect after.receive(message) fails problem
   expect after == node
+}
+
+// Has the leader propose these commands in one call, confirms its save, and returns what it sends.
+pub fn propose(edit node: Node, commands: [List<u8>]) -> List<Message> {
+  instructions = node.propose(commands).instructions
+  _ = node.confirm(node.outbox.issued)
+  instructions.filter_map(instruction => if instruction is :send(sent) { sent } else { none })
+}
+
+// Has a bare majority acknowledge the leader's whole log. That's copy 1, and copy 2 among five.
+pub fn acknowledge_all(edit node: Node) {
+  for id in 1..=node.core.config.cluster_size / 2 {
+    _ = node.receive(from(id, 1, :accepted(node.status().last)))
+  }
+}
+
+// Returns the leader of term 1, which has committed its first entry with a bare majority.
+pub fn in_office(config: Config = defaults) -> Node {
+  var node = Node.new(config, Saved {}, 0)
+  voters = config.cluster_size / 2
+  _ = time_out(edit node)
+  for id in 1..=voters { _ = node.receive(yes(id, node.core)) }
+  _ = node.confirm(1)
+  for id in 1..=voters { _ = node.receive(from(id, 1, grant)) }
+  _ = node.confirm(2)
+  acknowledge_all(edit node)
+  node
 }

@@ -5,7 +5,9 @@ import ../raft/log { Entry, Index, Position, Term, last_term }
 import ../raft/message { Append, Body, Message, PreVoteRequest, Rejection }
 import ../raft/storage { Saved }
 import ../raftcore { Status }
-import ./nodes { ahead, compacted, elected, expect_refusal, grant, request, save_vote, start }
+import ./nodes {
+  ahead, compacted, elected, expect_refusal, grant, owner, request, save_vote, start,
+}
 
 test "a message from a stranger, or for someone else, is refused" {
   expect_refusal(start(), from(each(0, 3), 1, request), :misaddressed)
@@ -83,6 +85,29 @@ test "a follower refuses a second leader in its term, and follows that copy in a
       is [:save(_), :apply(first), :apply(second)]
     and first.entry.command == copy "a".bytes
     and second.entry.command == copy "b".bytes
+}
+
+test "a message is refused as misaddressed first, then as malformed, and then as a contradiction" {
+  var node = start()
+  _ = node.receive(from(1, 2, append(at(0, 0), [])))
+  _ = node.confirm(1)
+  too_late = from(2, 2, append(at(0, 0), [3]))
+  expect_refusal(node, Message { ..too_late, to: 1 }, :misaddressed)
+  expect_refusal(node, too_late, :malformed)
+  expect_refusal(node, from(2, 2, append(at(0, 0), [2])), :contradiction)
+}
+
+test "a copy that has restarted follows the first leader that it hears, and refuses any other" {
+  heartbeat = append(at(0, 0), [])
+  var node = start()
+  expect node.receive(from(1, 2, heartbeat)) == [save_vote(1, 2, none)]
+  _ = node.confirm(1)
+
+  node = start(Saved { number: 1, term: 2, owner })
+  expect node.status() is Status { term: 2, leader: none, .. }
+  expect node.receive(from(2, 2, heartbeat)) == [:send(to(2, 2, :accepted(at(0, 0))))]
+  expect node.status().leader == 2
+  expect_refusal(node, from(1, 2, heartbeat), :contradiction)
 }
 
 test "a snapshot that no leader could have sent is refused" {

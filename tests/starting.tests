@@ -2,9 +2,12 @@
 
 import ../raft/config { Config, Identity }
 import ../raft/helpers { append, at, from, log_of, snapshot, to }
-import ../raft/storage { Saved }
+import ../raft/log { Entry }
+import ../raft/message { Message }
+import ../raft/outbox { Committed }
+import ../raft/storage { Save, Saved }
 import ../raftcore { Node, Problem, Status }
-import ./nodes { apply, compacted, request, save_vote, start }
+import ./nodes { apply, compacted, owner, request, save_vote, start, time_out }
 
 test "a copy that has never run starts with any id and size" {
   cluster_size = each(3, 5)
@@ -66,4 +69,19 @@ test "another copy's state is refused as that, even if its vote is for no copy o
   expect start(Saved { term: 1, vote: each(0, 4), owner: other }) fails :wrong_owner(other)
   expect "{Problem.wrong_owner(other)}"
     == "the state was saved by copy 0 of 5, and can't be started with another id or cluster size"
+}
+
+test "a state that records no owner gains one with its next save, and isn't saved just for that" {
+  entry = Entry { term: 1, command: copy "a".bytes }
+  var node = start(Saved { number: 4, term: 1, log: [entry] })
+  expect time_out(edit node) is [
+    :send(Message { to: 1, body: :request_pre_vote(_), .. }),
+    :send(Message { to: 2, body: :request_pre_vote(_), .. }),
+  ]
+  expect node.receive(from(1, 1, append(at(1, 1), [], commit: 1)))
+    == [:send(to(1, 1, :accepted(at(1, 1)))), :apply(Committed { index: 1, entry })]
+
+  given = snapshot(at(1, 1))
+  save = Save { number: 5, owner, term: 1, vote: none, keep: 1, entries: [], snapshot: given }
+  expect node.compact(1, given.state) == [:save(save)]
 }
