@@ -84,7 +84,7 @@ fn Run.perform(edit self, id: Size, action: Action) {
   applied_before = @cluster.applied.size
   restored_before = @cluster.restored.size
   status_before = @status(id)
-  confirmed_before = @cluster.machines[id].confirmed
+  confirmed_before = @last_confirmed(id)
   match action {
     :tick => @cluster.tick(id, u32.wrap(@rng.next()))
     :deliver(at) => @cluster.deliver(id, at)
@@ -127,9 +127,19 @@ fn base_on(disk: Saved) -> Size { disk.snapshot?.last.index else 0 }
 
 fn entry_on(disk: Saved, index: Size) -> Entry? { disk.log.get(index - base_on(disk) - 1) }
 
-fn Run.disk(self, id: Size) -> read Saved {
-  @cluster.machines[id].states[@cluster.machines[id].confirmed]
-}
+fn Run.config(self, id: Size) -> Config { @cluster.machines[id].node.core.config }
+
+// The numbers of the last save that a copy has asked for, and the last that its host has confirmed.
+fn Run.last_save(self, id: Size) -> Size { @cluster.machines[id].states.size - 1 }
+
+fn Run.last_confirmed(self, id: Size) -> Size { @cluster.machines[id].confirmed }
+
+fn Run.is_saving(self, id: Size) -> Bool { @last_confirmed(id) < @last_save(id) }
+
+// Confirms all the saves that a copy has asked for.
+fn Run.sync(edit self, id: Size) { @perform(id, :confirm(@last_save(id))) }
+
+fn Run.disk(self, id: Size) -> read Saved { @cluster.machines[id].states[@last_confirmed(id)] }
 
 // Expects a majority of the disks to have the entry at `index`, or the right snapshot past it.
 fn Run.expect_on_most_disks(self, index: Size) {
@@ -148,12 +158,11 @@ fn Run.check_office(edit self, id: Size, action: Action, before: Status, confirm
   if before.role is not :leader and after.role is not :leader { return }
 
   machine = @cluster.machines[id]
-  is_saving = machine.confirmed < machine.states.size - 1
   if before.role is not :leader {
     for peer in @ids() { @silences[(id, peer)] = 0 }
   } else if action is :tick {
     for peer in @ids() {
-      if peer != id or is_saving { @silences.increment((id, peer)) }
+      if peer != id or @is_saving(id) { @silences.increment((id, peer)) }
     }
   } else if action is :deliver(at)
       and @cluster.sent[at].term == before.term
@@ -262,7 +271,6 @@ fn Run.new_command(edit self) -> List<u8> {
 
 fn Run.take_random_step(edit self) {
   id = @rng.below(@cluster.machines.size)
-  unconfirmed = (@cluster.machines[id].confirmed, @cluster.machines[id].states.size - 1)
   match @rng.below(200) {
     0..=89 => if not @in_flight.is_empty() {
       at = @in_flight.swap_remove(@rng.below(@in_flight.size))
@@ -270,7 +278,7 @@ fn Run.take_random_step(edit self) {
     }
     90..=95 => if not @cluster.sent.is_empty() { @deliver(@rng.below(@cluster.sent.size)) }
     96..=139 => if not @stuck_disks.has(id) {
-      @perform(id, :confirm(@rng.between(unconfirmed.0, unconfirmed.1)))
+      @perform(id, :confirm(@rng.between(@last_confirmed(id), @last_save(id))))
     }
     140..=174 => @perform(id, :tick)
     175..=192 => if @is_leader(id) { @perform(id, :propose(@new_command())) }
@@ -279,19 +287,24 @@ fn Run.take_random_step(edit self) {
   }
 }
 
+// Restarts a copy from its disk. Its host keeps its state, unless it's given the one at `applied`.
+// The disk keeps the saves up to `last_kept`, or else just those that were confirmed.
+fn Run.restart(edit self, config: Config, applied: Size? = none, last_kept: Size? = none) {
+  id = config.id
+  if applied is some(index) { (@applied[id], @totals[id]) = (index, @sums[index]) }
+  @cluster.restart(config, last_kept else @last_confirmed(id), @applied[id])
+}
+
 // Restarts a copy, which loses any number of its unconfirmed saves, and perhaps its own state.
 fn Run.cut_power(edit self, id: Size) {
-  if @rng.below(2) == 0 { (@applied[id], @totals[id]) = (0, 0) }
+  applied = if @rng.below(2) == 0 { 0 } else { @applied[id] }
   max_in_flight = u32(1 + @rng.below(4))
-  config = Config { ..@cluster.machines[id].node.core.config, max_in_flight }
-
-  last_started = @cluster.machines[id].states.size - 1
-  last_kept = @rng.between(@cluster.machines[id].confirmed, last_started)
-  if last_kept < last_started and @is_leader(id) and @stuck_disks.has(id) {
+  last_kept = @rng.between(@last_confirmed(id), @last_save(id))
+  if last_kept < @last_save(id) and @is_leader(id) and @stuck_disks.has(id) {
     @stuck_leaders_cut += 1
   }
 
-  @cluster.restart(config, last_kept, @applied[id])
+  @restart(Config { ..@config(id), max_in_flight }, applied, last_kept)
 }
 
 // Ticks each copy once, and then lets the disks and the network finish their work.
@@ -303,9 +316,7 @@ fn Run.take_calm_round(edit self) {
 fn Run.finish_work(edit self) {
   loop {
     for id in 0..@cluster.machines.size {
-      if not @stuck_disks.has(id) {
-        @perform(id, :confirm(@cluster.machines[id].states.size - 1))
-      }
+      if not @stuck_disks.has(id) { @sync(id) }
     }
 
     if @in_flight.is_empty() { return }
@@ -516,7 +527,7 @@ test "a majority keeps applying commands, whichever other links and disks fail" 
   var run = with_defaults(seed, cluster_size)
 
   (shortest, longest) = each((10, 10), (5, 10), (2, 20))
-  for id in run.ids() { run.set_timeout(id, u32(run.rng.between(shortest, longest))) }
+  run.draw_timeouts(run.ids(), shortest, longest)
 
   _ = run.elect()
   for _ in 0..8 {
@@ -529,15 +540,17 @@ test "a majority keeps applying commands, whichever other links and disks fail" 
   }
 }
 
-// Restarts a copy from its disk with another election timeout.
-fn Run.set_timeout(edit self, id: Size, election_ticks: u32) {
-  config = Config { ..@cluster.machines[id].node.core.config, election_ticks }
-  @cluster.restart(config, @cluster.machines[id].confirmed, @applied[id])
+// Restarts each of the copies `ids` with an election timeout that's drawn from this range.
+fn Run.draw_timeouts(edit self, ids: [Size], shortest: Int, longest: Int) {
+  for id in ids {
+    election_ticks = u32(@rng.between(shortest, longest))
+    @restart(Config { ..@config(id), election_ticks })
+  }
 }
 
 test "two copies replace a deaf leader whose timeout is shorter than theirs" (seed: u64) {
   var run = with_defaults(seed, 3)
-  run.set_timeout(0, 5)
+  run.restart(Config { ..run.config(0), election_ticks: 5 })
   expect run.elect().0 == 0
   run.drop_messages_to(0, [1, 2])
   run.expect_progress([1, 2], 2)
@@ -548,7 +561,7 @@ type Failure = deaf | mute | cut_off
 test "one copy whose network fails never stops the others, whatever the timeouts" (seed: u64) {
   set_time_limit(120s)
   var run = with_defaults(seed, each(3, 5))
-  for id in run.ids() { run.set_timeout(id, u32(run.rng.between(2, 20))) }
+  run.draw_timeouts(run.ids(), 2, 20)
   _ = run.elect()
 
   failed = each(run.ids())
@@ -588,7 +601,7 @@ test "a leader whose disk is stuck keeps its office while a majority of others a
 
 // Ticks each copy once. Each save and each message is finished in the round after it began.
 fn Run.take_slow_round(edit self) {
-  saves = @cluster.machines.map(machine => machine.states.size - 1)
+  saves = @ids().map(id => @last_save(id))
   arrivals = replace(edit @in_flight, [])
   for id in @ids() {
     @perform(id, :tick)
@@ -716,14 +729,11 @@ fn Run.win_and_crash(edit self, winner: Size) {
   while not @is_leader(winner) {
     @perform(winner, :tick)
     for at in replace(edit @in_flight, []) { @deliver(at) }
-    for id in @ids() {
-      @perform(id, :confirm(@cluster.machines[id].states.size - 1))
-    }
+    for id in @ids() { @sync(id) }
   }
 
   @in_flight.clear()
-  machine = @cluster.machines[winner]
-  @cluster.restart(machine.node.core.config, machine.confirmed, @applied[winner])
+  @restart(@config(winner))
 }
 
 test "two copies mend logs that differ in many terms while the third hears nothing" (seed: u64) {
@@ -764,9 +774,7 @@ fn Run.expect_lasting_leader(edit self) {
 test "the elections come to an end, whichever links and disks fail outside a majority" (seed: u64) {
   set_time_limit(120s)
   var run = with_defaults(seed, each(3, 5))
-  if each(false, true) {
-    for id in run.ids() { run.set_timeout(id, u32(run.rng.between(8, 16))) }
-  }
+  if each(false, true) { run.draw_timeouts(run.ids(), 8, 16) }
 
   _ = run.elect()
   for _ in 0..4 {
@@ -794,7 +802,7 @@ test "a follower whose disk is stuck for 100,000 ticks has few answers to send a
   for _ in 0..100_000 { run.take_calm_round() }
   expect run.acknowledged(stuck) == 1
 
-  run.perform(stuck, :confirm(run.cluster.machines[stuck].states.size - 1))
+  run.sync(stuck)
   expect run.in_flight.size <= 10
   expect run.acknowledged(stuck) == 2
 }
@@ -810,7 +818,7 @@ test "each save releases few messages, whatever a copy heard while it waited" (s
   }
 
   for id in run.ids() {
-    for number in run.cluster.machines[id].confirmed..run.cluster.machines[id].states.size {
+    for number in run.last_confirmed(id)..=run.last_save(id) {
       run.in_flight.clear()
       run.perform(id, :confirm(number))
       expect run.in_flight.size <= 8 * run.ids().size
@@ -843,10 +851,10 @@ test "a follower that's cut off saves nothing, and returns without an election" 
   (leader, followers) = run.elect()
   away = followers[0]
   terms = run.terms()
-  saves = run.cluster.machines[away].states.size
+  saves = run.last_save(away)
   run.is_cut_off[away] = true
   for _ in 0..500 { run.take_busy_round() }
-  expect run.cluster.machines[away].states.size == saves and run.terms() == terms
+  expect run.last_save(away) == saves and run.terms() == terms
   expect run.status(away) is Status { role: :follower, leader: none, .. }
 
   run.is_cut_off[away] = false
@@ -864,10 +872,7 @@ fn Run.take_distant_round(edit self, delay: Int) {
   }
 
   for id in @ids() {
-    while not @stuck_disks.has(id)
-        and @cluster.machines[id].confirmed < @cluster.machines[id].states.size - 1 {
-      @perform(id, :confirm(@cluster.machines[id].states.size - 1))
-    }
+    while not @stuck_disks.has(id) and @is_saving(id) { @sync(id) }
   }
 
   @delayed.push_back(replace(edit @in_flight, []))
@@ -876,7 +881,7 @@ fn Run.take_distant_round(edit self, delay: Int) {
 test "a deaf copy with a far shorter timeout doesn't hold up the first election" (seed: u64) {
   set_time_limit(120s)
   var run = Run.of(Config { id: 0, cluster_size: 3, election_ticks: 100 }, random.new(seed))
-  run.set_timeout(0, 2)
+  run.restart(Config { ..run.config(0), election_ticks: 2 })
   run.drop_messages_to(0, [1, 2])
   run.drop_messages_to(2, [0])
   for _ in 0..2000 {
@@ -934,7 +939,7 @@ test "no minority of followers starts a term, whatever its links, timers and res
   troubled = followers[..followers.size / 2]
   for _ in 0..5 {
     run.fray_links(troubled)
-    for id in troubled { run.set_timeout(id, u32(run.rng.between(2, 12))) }
+    run.draw_timeouts(troubled, 2, 12)
     for _ in 0..40 {
       if run.rng.below(20) == 0 { run.take_busy_round() } else { run.take_calm_round() }
 
@@ -953,7 +958,7 @@ test "a majority elects a leader, however hasty and badly linked the other copie
   others = ids[..ids.size / 2]
   run.fray_links(others)
   for id in others {
-    run.set_timeout(id, u32(run.rng.between(2, 24)))
+    run.draw_timeouts([id], 2, 24)
     if run.rng.below(4) == 0 { run.stuck_disks.add(id) }
   }
 
@@ -1069,13 +1074,7 @@ fn Run.propose_numbers(edit self, leader: Size, first: u32, last: u32) {
 fn Run.compact(edit self, id: Size, index: Size, state: Str) {
   expect @state_at(index) == state.bytes
   @perform(id, :compact(index))
-  @perform(id, :confirm(@cluster.machines[id].states.size - 1))
-}
-
-// Restarts a copy from its disk, with a host whose state includes the entries up to `applied`.
-fn Run.restart_at(edit self, id: Size, applied: Size) {
-  (@applied[id], @totals[id]) = (applied, @sums[applied])
-  @cluster.restart(@cluster.machines[id].node.core.config, @cluster.machines[id].confirmed, applied)
+  @sync(id)
 }
 
 fn Run.take_calm_rounds(edit self, count: Int) {
@@ -1104,7 +1103,7 @@ test "a follower compacts half of its log, and restarts from there" {
   expect run.cluster.machines[id].node == node
 
   applied = each(0, 70)
-  run.restart_at(id, applied)
+  run.restart(run.config(id), applied: applied)
   expect run.status(id).commit == 51
   run.take_calm_round()
   expect run.restores[id] == if applied == 0 { [51] } else { [] }
@@ -1168,7 +1167,7 @@ test "snapshots that are slow or lost are sent 50 ticks apart" {
 test "a host that's ahead of its disk isn't told to restore, and its copy still saves the snapshot" {
   var run = with_defaults(1, 3)
   (_, away) = run.compact_without_a_follower()
-  run.restart_at(away, 1001)
+  run.restart(run.config(away), applied: 1001)
   expect run.totals[away] == 500_500
   expect run.perform(away, :compact(1001)) fails :uncommitted(1001)
 
@@ -1208,7 +1207,7 @@ test "a copy with no entries wins over one that's behind its snapshot" (seed: u6
   run.is_cut_off[behind] = true
   run.commit_numbers(leader, 100)
   run.compact(ahead, 101, "5050")
-  run.restart_at(ahead, 101)
+  run.restart(run.config(ahead), applied: 101)
   expect run.disk(ahead).log == []
 
   (run.is_cut_off[leader], run.is_cut_off[behind]) = (true, false)
@@ -1228,12 +1227,6 @@ fn with_limit(max_append_bytes: Size?, max_in_flight: u32 = 1024) -> Run {
   Run.of(Config { id: 0, cluster_size: 3, max_in_flight, max_append_bytes }, random.new(1))
 }
 
-// Restarts a copy from its disk with another limit on the bytes in an append.
-fn Run.set_limit(edit self, id: Size, max_append_bytes: Size?) {
-  config = Config { ..@cluster.machines[id].node.core.config, max_append_bytes }
-  @cluster.restart(config, @cluster.machines[id].confirmed, @applied[id])
-}
-
 // Proposes commands of these sizes in one call, and returns them. Each starts with its number, as
 // far as that fits.
 fn Run.propose_sizes(edit self, leader: Size, sizes: [Size]) -> List<List<u8>> {
@@ -1245,9 +1238,9 @@ fn Run.propose_sizes(edit self, leader: Size, sizes: [Size]) -> List<List<u8>> {
     commands.push(command)
   }
 
-  saves = @cluster.machines[leader].states.size
+  saves = @last_save(leader)
   @perform(leader, :propose_batch(commands))
-  expect @cluster.machines[leader].states.size == saves + 1
+  expect @last_save(leader) == saves + 1
   commands
 }
 
@@ -1271,7 +1264,10 @@ test "ten commands go in four appends, whatever the followers' own limits" {
   var run = with_limit(1000)
   (leader, followers) = run.elect()
   if each(false, true) {
-    for id in followers { run.set_limit(id, 500) }
+    for id in followers {
+      run.restart(Config { ..run.config(id), max_append_bytes: 500 })
+    }
+
     run.take_calm_round()
   }
 
@@ -1374,7 +1370,7 @@ test "a leader whose limit is below the commands that it inherits still brings a
   run.finish_work()
   run.take_calm_round()
 
-  run.set_limit(followers[1], 1)
+  run.restart(Config { ..run.config(followers[1]), max_append_bytes: 1 })
   (run.is_cut_off[leader], run.is_cut_off[followers[0]]) = (true, false)
   run.expect_progress(followers, 2)
 }
@@ -1386,18 +1382,22 @@ fn Run.offer_batch(edit self) {
   _ = @propose_sizes(id, List.filled_by(count, _ => Size(@rng.between(4, 16))))
 }
 
+// Restarts a copy with another limit on the bytes in an append.
+fn Run.draw_limit(edit self, id: Size) {
+  max_append_bytes = @rng.between(1, 30)
+  @restart(Config { ..@config(id), max_append_bytes })
+}
+
 test "the rules hold through every trouble while the copies' limits differ and change" (seed: u64) {
   set_time_limit(120s)
   cluster_size = each(3, 5)
   var run = compacting(seed, cluster_size, election_ticks: 5)
-  for id in run.ids() { run.set_limit(id, run.rng.between(1, 30)) }
+  for id in run.ids() { run.draw_limit(id) }
   _ = run.elect()
   for _ in 0..60 {
     run.offer_batch()
     run.take_every_trouble(30)
-    if run.rng.below(10) == 0 {
-      run.set_limit(run.rng.below(cluster_size), run.rng.between(1, 30))
-    }
+    if run.rng.below(10) == 0 { run.draw_limit(run.rng.below(cluster_size)) }
   }
 
   run.down_links.clear()
