@@ -44,7 +44,7 @@ type Run {
   // and itself, the ticks that it has waited for its disk to confirm anything.
   silences: Map<(Size, Size), Int> = Map(),
   commands_made: u32 = 0,
-  // In a slow round, a host puts off proposing while this many entries are uncommitted.
+  // A host puts off proposing while this many entries are uncommitted.
   max_uncommitted: Int? = none,
   // The power cuts that lost a save on a leader's stuck disk.
   stuck_leaders_cut: Int = 0,
@@ -307,10 +307,70 @@ fn Run.cut_power(edit self, id: Size) {
   @restart(Config { ..@config(id), max_in_flight }, applied, last_kept)
 }
 
-// Ticks each copy once, and then lets the disks and the network finish their work.
-fn Run.take_calm_round(edit self) {
-  for id in 0..@cluster.machines.size { @perform(id, :tick) }
-  @finish_work()
+// How long the disks and the network take.
+type Pace =
+  // They finish all their work in the round.
+  | calm
+  // Each save and each message is finished in the round after it began.
+  | slow
+  // Saves finish at once, and each message takes this many rounds.
+  | distant(Int)
+
+// Ticks each copy once, and lets the disks and the network work at this pace.
+fn Run.take_round(edit self, pace: Pace = :calm) {
+  match pace {
+    :calm => {
+      for id in @ids() { @perform(id, :tick) }
+      @finish_work()
+    }
+    :slow => {
+      saves = @ids().map(id => @last_save(id))
+      arrivals = replace(edit @in_flight, [])
+      for id in @ids() {
+        @perform(id, :tick)
+        if not @stuck_disks.has(id) { @perform(id, :confirm(saves[id])) }
+      }
+
+      @deliver_all(arrivals)
+    }
+    :distant(delay) => {
+      for id in @ids() { @perform(id, :tick) }
+      if @delayed.size >= delay and @delayed.pop_front() is some(arrivals) {
+        @deliver_all(arrivals)
+      }
+
+      for id in @ids() {
+        while not @stuck_disks.has(id) and @is_saving(id) { @sync(id) }
+      }
+
+      @delayed.push_back(replace(edit @in_flight, []))
+    }
+  }
+}
+
+fn Run.take_rounds(edit self, count: Int, pace: Pace = :calm) {
+  for _ in 0..count { @take_round(pace) }
+}
+
+fn Run.take_busy_round(edit self, pace: Pace = :calm) {
+  @offer_command()
+  @take_round(pace)
+}
+
+fn Run.take_busy_rounds(edit self, count: Int, pace: Pace = :calm) {
+  for _ in 0..count { @take_busy_round(pace) }
+}
+
+// Proposes a new command, unless there's no leader, or it has too many that are uncommitted.
+fn Run.offer_command(edit self) {
+  id = @leader() else return
+  uncommitted = @status(id).last.index - @status(id).commit
+  if @max_uncommitted is some(limit) and uncommitted >= limit { return }
+  @perform(id, :propose(@new_command()))
+}
+
+fn Run.deliver_all(edit self, arrivals: [Size]) {
+  for at in arrivals { @deliver(at) }
 }
 
 fn Run.finish_work(edit self) {
@@ -320,7 +380,7 @@ fn Run.finish_work(edit self) {
     }
 
     if @in_flight.is_empty() { return }
-    for at in replace(edit @in_flight, []) { @deliver(at) }
+    @deliver_all(replace(edit @in_flight, []))
   }
 }
 
@@ -329,13 +389,13 @@ fn Run.expect_recovery(edit self, count: Size) {
   var ids = @ids()
   @rng.shuffle(edit ids)
   for at, id in ids { @is_cut_off[id] = at >= count }
-  for _ in 0..100 { @take_calm_round() }
+  @take_rounds(100)
 
   leaders = ids[..count].filter(id => @is_leader(id))
   expect leaders.size == 1
   command = @new_command()
   @perform(leaders[0], :propose(command))
-  for _ in 0..2 { @take_calm_round() }
+  @take_rounds(2)
   expect @settled.last()?.command == command
   expect ids[..count].all(id => @applied[id] == @settled.size)
 }
@@ -366,7 +426,7 @@ test "a minority applies nothing" (seed: u64) {
   leader = [0, 1, 2, 3, 4].first_where(id => run.is_leader(id)) else panic("there's a leader")
   for step in 2..5 { run.is_cut_off[(leader + step) % 5] = true }
   run.perform(leader, :propose([1]))
-  for _ in 0..30 { run.take_calm_round() }
+  run.take_rounds(30)
   expect run.settled.size == settled
 }
 
@@ -374,7 +434,7 @@ test "a minority applies nothing" (seed: u64) {
 fn Run.elect(edit self) -> (Size, List<Size>) {
   for _ in 0..1000 {
     if not @applied.has(0) { break }
-    @take_calm_round()
+    @take_round()
   }
 
   expect not @applied.has(0)
@@ -387,21 +447,20 @@ fn Run.leader(self) -> Size? {
   @ids().filter(id => @is_leader(id)).max_by(id => @status(id).term)
 }
 
-fn Run.take_busy_round(edit self) {
-  if @leader() is some(id) { @perform(id, :propose(@new_command())) }
-  @take_calm_round()
-}
-
 // Offers a command at each tick, and expects at least `count` of the copies `ids` to apply one of
-// those within 300 ticks.
-fn Run.expect_progress(edit self, ids: [Size], count: Size) {
+// those in time.
+fn Run.expect_progress(edit self, ids: [Size], count: Size, pace: Pace = :calm, ticks: Int = 300) {
   first = @commands_made + 1
-  for _ in 0..300 {
-    @take_busy_round()
+  for _ in 0..ticks {
+    @take_busy_round(pace)
     if @count_served(ids, first) >= count { break }
   }
 
   expect @count_served(ids, first) >= count
+}
+
+fn Run.expect_majority_progress(edit self, pace: Pace = :calm, ticks: Int = 300) {
+  @expect_progress(@ids(), @ids().size / 2 + 1, pace, ticks)
 }
 
 // Counts the copies among `ids` that have applied the command numbered `first`, or a later one.
@@ -426,7 +485,7 @@ test "two copies replace a leader that hears nothing, and it catches up later" (
   run.expect_progress(followers, 2)
 
   run.down_links.clear()
-  for _ in 0..300 { run.take_calm_round() }
+  run.take_rounds(300)
   expect run.applied.all(index => index == run.settled.size)
   commands = run.settled.filter_map(entry => entry.command)
   expect Set.of(commands).size == commands.size
@@ -450,7 +509,7 @@ test "a busy leader that hears two of its four followers keeps its office" {
     expect run.leader() == leader and run.ids().all(id => run.status(id).term == term)
   }
 
-  run.take_calm_round()
+  run.take_round()
   expect run.applied.all(index => index == 1001)
   for number in 1..=1000 {
     expect run.settled[number].command == copy u32(number).be_bytes()[..]
@@ -476,9 +535,9 @@ test "a leader that's cut off gives up its office within 20 ticks" (seed: u64) {
   var run = with_defaults(seed, 3)
   (leader, _) = run.elect()
   run.is_cut_off[leader] = true
-  for _ in 0..9 { run.take_calm_round() }
+  run.take_rounds(9)
   expect run.is_leader(leader)
-  for _ in 9..20 { run.take_calm_round() }
+  run.take_rounds(11)
   expect not run.is_leader(leader)
   expect run.cluster.propose(leader, [[1]]) fails :not_leader(none)
 }
@@ -487,7 +546,7 @@ test "an idle leader with slow heartbeats keeps its office" {
   var run = Run.of(Config { id: 0, cluster_size: 3, heartbeat_ticks: 9 }, random.new(each(1..=3)))
   (leader, _) = run.elect()
   term = run.status(leader).term
-  for _ in 0..1000 { run.take_calm_round() }
+  run.take_rounds(1000)
   expect run.leader() == leader and run.status(leader).term == term
 }
 
@@ -496,7 +555,7 @@ test "nothing is applied while every disk is stuck, and the cluster recovers aft
   (leader, _) = run.elect()
   run.stuck_disks.extend(run.ids())
   run.perform(leader, :propose(run.new_command()))
-  for _ in 0..50 { run.take_calm_round() }
+  run.take_rounds(50)
   expect run.applied.all(index => index == 1)
 
   run.stuck_disks.clear()
@@ -534,9 +593,9 @@ test "a majority keeps applying commands, whichever other links and disks fail" 
     run.break_all_but_a_majority()
 
     // Failures begin both when the logs are alike and when they differ.
-    for _ in 0..run.rng.below(3) { run.take_busy_round() }
-    for _ in 0..run.rng.below(60) { run.take_calm_round() }
-    run.expect_progress(run.ids(), cluster_size / 2 + 1)
+    run.take_busy_rounds(run.rng.below(3))
+    run.take_rounds(run.rng.below(60))
+    run.expect_majority_progress()
   }
 }
 
@@ -572,7 +631,7 @@ test "one copy whose network fails never stops the others, whatever the timeouts
     :cut_off => run.is_cut_off[failed] = true
   }
 
-  for _ in 0..run.rng.below(60) { run.take_calm_round() }
+  run.take_rounds(run.rng.below(60))
   for _ in 0..3 { run.expect_progress(others, others.size) }
 }
 
@@ -599,46 +658,14 @@ test "a leader whose disk is stuck keeps its office while a majority of others a
   expect run.applied[leader] == 101
 }
 
-// Ticks each copy once. Each save and each message is finished in the round after it began.
-fn Run.take_slow_round(edit self) {
-  saves = @ids().map(id => @last_save(id))
-  arrivals = replace(edit @in_flight, [])
-  for id in @ids() {
-    @perform(id, :tick)
-    if not @stuck_disks.has(id) { @perform(id, :confirm(saves[id])) }
-  }
-
-  for at in arrivals { @deliver(at) }
-}
-
-fn Run.take_slow_busy_round(edit self) {
-  if @leader() is some(id) and not @is_overloaded(id) { @perform(id, :propose(@new_command())) }
-  @take_slow_round()
-}
-
-fn Run.is_overloaded(self, id: Size) -> Bool {
-  @max_uncommitted is some(limit) and @status(id).last.index - @status(id).commit >= limit
-}
-
-// Like `expect_progress`, but each write and each message takes a tick.
-fn Run.expect_slow_progress(edit self, ticks: Int) {
-  first = @commands_made + 1
-  for _ in 0..ticks {
-    @take_slow_busy_round()
-    if 2 * @count_served(@ids(), first) > @ids().size { break }
-  }
-
-  expect 2 * @count_served(@ids(), first) > @ids().size
-}
-
 test "a majority applies commands when each write and each message takes a tick" (seed: u64) {
   set_time_limit(120s)
   var run = with_defaults(seed, each(3, 5))
   _ = run.elect()
   for _ in 0..4 {
     run.break_all_but_a_majority()
-    for _ in 0..run.rng.below(60) { run.take_slow_round() }
-    run.expect_slow_progress(1000)
+    run.take_rounds(run.rng.below(60), :slow)
+    run.expect_majority_progress(:slow, ticks: 1000)
   }
 }
 
@@ -655,7 +682,7 @@ fn Run.take_every_trouble(edit self, steps: Int) {
       5..=6 => @down_links.clear()
       7..=12 => if @stuck_disks.has(leader) { @cut_power(leader) }
       // Single steps alone seldom get a command through five copies in this much trouble.
-      13..=42 => @take_slow_busy_round()
+      13..=42 => @take_busy_round(:slow)
       else => @take_random_step()
     }
   }
@@ -671,8 +698,8 @@ test "the rules hold when one-way links and stuck disks come with the power cuts
   // A bare majority is mended first, and then the rest.
   run.is_cut_off = List.filled(cluster_size, false)
   run.break_all_but_a_majority()
-  for _ in 0..30 { run.take_calm_round() }
-  run.expect_progress(run.ids(), cluster_size / 2 + 1)
+  run.take_rounds(30)
+  run.expect_majority_progress()
   run.down_links.clear()
   run.stuck_disks.clear()
   run.expect_recovery(cluster_size)
@@ -699,11 +726,11 @@ test "a majority applies commands after power cuts, while other links and disks 
 
     // In a slow round, even a working disk has a save to lose.
     for _ in 0..run.rng.below(40) {
-      run.take_slow_busy_round()
+      run.take_busy_round(:slow)
       if run.rng.below(8) == 0 { run.cut_power(run.rng.below(run.ids().size)) }
     }
 
-    run.expect_progress(run.ids(), run.ids().size / 2 + 1)
+    run.expect_majority_progress()
   }
 }
 
@@ -711,7 +738,7 @@ test "a majority applies commands after power cuts, while other links and disks 
 fn Run.leave_behind(edit self, leader: Size, ids: [Size], count: Int) {
   for id in ids { @is_cut_off[id] = true }
   for _ in 0..count { @perform(leader, :propose(@new_command())) }
-  @take_calm_round()
+  @take_round()
   for id in ids { @is_cut_off[id] = false }
 }
 
@@ -721,14 +748,14 @@ test "a busy leader brings one follower up to date while the other hears nothing
   (leader, followers) = run.elect()
   run.leave_behind(leader, [followers[0]], 100)
   run.drop_messages_to(followers[1], run.ids())
-  run.expect_slow_progress(300)
+  run.expect_majority_progress(:slow)
 }
 
 // Has a copy win an election and save its first entry, and then restarts it before it's heard.
 fn Run.win_and_crash(edit self, winner: Size) {
   while not @is_leader(winner) {
     @perform(winner, :tick)
-    for at in replace(edit @in_flight, []) { @deliver(at) }
+    @deliver_all(replace(edit @in_flight, []))
     for id in @ids() { @sync(id) }
   }
 
@@ -741,7 +768,7 @@ test "two copies mend logs that differ in many terms while the third hears nothi
   var run = with_defaults(seed, 3)
   for turn in 0..60 { run.win_and_crash(turn % 2) }
   run.drop_messages_to(2, run.ids())
-  run.expect_slow_progress(1000)
+  run.expect_majority_progress(:slow, ticks: 1000)
 }
 
 test "a majority catches up under load, whichever other links and disks fail" (seed: u64) {
@@ -753,14 +780,15 @@ test "a majority catches up under load, whichever other links and disks fail" (s
   run.rng.shuffle(edit followers)
   run.leave_behind(leader, followers[..run.rng.between(1, followers.size)], run.rng.below(100))
   run.break_all_but_a_majority()
-  run.expect_slow_progress(1000)
+  run.expect_majority_progress(:slow, ticks: 1000)
 }
 
 // Expects some leader to keep its office for 100 ticks on end, within 1,000.
 fn Run.expect_lasting_leader(edit self) {
   var last_term: Size? = none, ticks_in_office = 0
   for _ in 0..1000 {
-    if @rng.below(10) == 0 { @take_slow_busy_round() } else { @take_slow_round() }
+    if @rng.below(10) == 0 { @offer_command() }
+    @take_round(:slow)
     term = @leader().map(id => @status(id).term)
     ticks_in_office = if term is not none and term == last_term { ticks_in_office + 1 } else { 0 }
     last_term = term
@@ -799,7 +827,7 @@ test "a follower whose disk is stuck for 100,000 ticks has few answers to send a
   stuck = followers[0]
   run.stuck_disks.add(stuck)
   run.perform(leader, :propose(run.new_command()))
-  for _ in 0..100_000 { run.take_calm_round() }
+  run.take_rounds(100_000)
   expect run.acknowledged(stuck) == 1
 
   run.sync(stuck)
@@ -839,7 +867,7 @@ test "followers that lose 90% of what they're sent cost no election and no comma
 
   for _ in 0..2000 {
     run.perform(leader, :propose(run.new_command()))
-    run.take_calm_round()
+    run.take_round()
     expect run.terms() == terms
   }
 
@@ -853,29 +881,13 @@ test "a follower that's cut off saves nothing, and returns without an election" 
   terms = run.terms()
   saves = run.last_save(away)
   run.is_cut_off[away] = true
-  for _ in 0..500 { run.take_busy_round() }
+  run.take_busy_rounds(500)
   expect run.last_save(away) == saves and run.terms() == terms
   expect run.status(away) is Status { role: :follower, leader: none, .. }
 
   run.is_cut_off[away] = false
-  for _ in 0..30 { run.take_calm_round() }
+  run.take_rounds(30)
   expect run.applied[away] == 501 and run.leader() == leader and run.terms() == terms
-}
-
-// Offers a command, and ticks each copy once. Saves finish at once, and each message takes `delay`
-// rounds.
-fn Run.take_distant_round(edit self, delay: Int) {
-  if @leader() is some(id) { @perform(id, :propose(@new_command())) }
-  for id in @ids() { @perform(id, :tick) }
-  if @delayed.size >= delay and @delayed.pop_front() is some(arrivals) {
-    for at in arrivals { @deliver(at) }
-  }
-
-  for id in @ids() {
-    while not @stuck_disks.has(id) and @is_saving(id) { @sync(id) }
-  }
-
-  @delayed.push_back(replace(edit @in_flight, []))
 }
 
 test "a deaf copy with a far shorter timeout doesn't hold up the first election" (seed: u64) {
@@ -884,12 +896,8 @@ test "a deaf copy with a far shorter timeout doesn't hold up the first election"
   run.restart(Config { ..run.config(0), election_ticks: 2 })
   run.drop_messages_to(0, [1, 2])
   run.drop_messages_to(2, [0])
-  for _ in 0..2000 {
-    run.take_distant_round(5)
-    if run.count_served([1, 2], 1) == 2 { break }
-  }
-
-  expect run.count_served([1, 2], 1) == 2 and run.status(0).term == 0
+  run.expect_progress([1, 2], 2, :distant(5), ticks: 2000)
+  expect run.status(0).term == 0
 }
 
 test "a leader that's cut off is replaced in a median of 16 ticks at most" {
@@ -941,7 +949,8 @@ test "no minority of followers starts a term, whatever its links, timers and res
     run.fray_links(troubled)
     run.draw_timeouts(troubled, 2, 12)
     for _ in 0..40 {
-      if run.rng.below(20) == 0 { run.take_busy_round() } else { run.take_calm_round() }
+      if run.rng.below(20) == 0 { run.offer_command() }
+      run.take_round()
 
       // Some of what was said in the first election comes again.
       run.deliver(run.rng.below(min(run.cluster.sent.size, 40)))
@@ -963,12 +972,7 @@ test "a majority elects a leader, however hasty and badly linked the other copie
   }
 
   delay = run.rng.between(1, 6)
-  for _ in 0..1000 {
-    run.take_distant_round(delay)
-    if 2 * run.count_served(ids, 1) > ids.size { break }
-  }
-
-  expect 2 * run.count_served(ids, 1) > ids.size
+  run.expect_majority_progress(:distant(delay), ticks: 1000)
 }
 
 test "a follower that's cut off from the leader one way catches up without an election" (
@@ -979,11 +983,11 @@ test "a follower that's cut off from the leader one way catches up without an el
   (leader, followers) = run.elect()
   terms = run.terms()
   run.down_links.add(each((leader, followers[0]), (followers[0], leader)))
-  for _ in 0..50 { run.take_busy_round() }
+  run.take_busy_rounds(50)
   expect run.applied[leader] == 51 and run.applied[followers[0]] < 10
 
   run.down_links.clear()
-  for _ in 0..2 { run.take_calm_round() }
+  run.take_rounds(2)
   expect run.applied.all(index => index == 51) and run.terms() == terms
 }
 
@@ -1042,11 +1046,11 @@ test "a majority that compacts applies commands, whichever other links and disks
   for _ in 0..4 {
     run.break_all_but_a_majority()
     for _ in 0..run.rng.below(40) {
-      run.take_slow_busy_round()
+      run.take_busy_round(:slow)
       if run.rng.below(8) == 0 { run.cut_power(run.rng.below(run.ids().size)) }
     }
 
-    run.expect_slow_progress(1000)
+    run.expect_majority_progress(:slow, ticks: 1000)
   }
 }
 
@@ -1055,12 +1059,12 @@ test "a distant follower is brought back by a leader that compacts at every tick
   (leader, followers) = run.elect()
   run.compaction_odds = 100
   run.leave_behind(leader, [followers[0]], 20)
-  for _ in 0..30 { run.take_distant_round(2) }
+  run.take_busy_rounds(30, :distant(2))
   expect run.applied[followers[0]] > 21
 
   run.is_cut_off[followers[1]] = true
   first = run.commands_made + 1
-  for _ in 0..40 { run.take_distant_round(2) }
+  run.take_busy_rounds(40, :distant(2))
   expect run.count_served([leader, followers[0]], first) == 2
 }
 
@@ -1077,14 +1081,10 @@ fn Run.compact(edit self, id: Size, index: Size, state: Str) {
   @sync(id)
 }
 
-fn Run.take_calm_rounds(edit self, count: Int) {
-  for _ in 0..count { @take_calm_round() }
-}
-
 // Proposes the numbers 1 to `last`, and ticks once, so that the followers hear of the commit.
 fn Run.commit_numbers(edit self, leader: Size, last: u32) {
   @propose_numbers(leader, 1, last)
-  @take_calm_round()
+  @take_round()
 }
 
 test "a follower compacts half of its log, and restarts from there" {
@@ -1105,7 +1105,7 @@ test "a follower compacts half of its log, and restarts from there" {
   applied = each(0, 70)
   run.restart(run.config(id), applied: applied)
   expect run.status(id).commit == 51
-  run.take_calm_round()
+  run.take_round()
   expect run.restores[id] == if applied == 0 { [51] } else { [] }
   expect run.applied[id] == 101 and run.totals[id] == 5050
 }
@@ -1117,7 +1117,7 @@ fn Run.compact_without_a_follower(edit self) -> (Size, Size) {
   @is_cut_off[followers[0]] = true
   @commit_numbers(leader, 1000)
   for id in [leader, followers[1]] { @compact(id, 1001, "500500") }
-  @take_calm_rounds(500)
+  @take_rounds(500)
   expect @snapshots().size == 0
   @propose_numbers(leader, 1001, 1010)
   (leader, followers[0])
@@ -1128,7 +1128,7 @@ test "a follower that missed dropped entries restores once, whatever is then rep
   (leader, away) = run.compact_without_a_follower()
   terms = run.terms()
   run.is_cut_off[away] = false
-  run.take_calm_rounds(100)
+  run.take_rounds(100)
   expect run.totals[away] == 510_555 and run.leader() == leader and run.terms() == terms
 
   for at in reverse 0..run.cluster.sent.size {
@@ -1150,7 +1150,7 @@ test "snapshots that are slow or lost are sent 50 ticks apart" {
   var offers = List<(Int, Size)>()
   for now in 0..200 {
     sent_before = run.cluster.sent.size
-    run.take_calm_round()
+    run.take_round()
     for at in sent_before..run.cluster.sent.size {
       if run.cluster.sent[at].body is :snapshot(_) { offers.push((now, at)) }
     }
@@ -1173,11 +1173,11 @@ test "a host that's ahead of its disk isn't told to restore, and its copy still 
 
   run.is_cut_off[away] = false
   run.stuck_disks.add(away)
-  run.take_calm_rounds(200)
+  run.take_rounds(200)
   expect run.acknowledged(away) == 1
 
   run.stuck_disks.clear()
-  run.take_calm_rounds(100)
+  run.take_rounds(100)
   expect run.totals[away] == 510_555 and run.restores[away] == []
   expect run.disk(away).snapshot?.state == copy "500500".bytes
 }
@@ -1187,14 +1187,14 @@ test "a snapshot replaces an old leader's longer log" {
   (old_leader, followers) = run.elect()
   run.is_cut_off[old_leader] = true
   for _ in 0..300 { run.perform(old_leader, :propose([0, 0, 0, 7])) }
-  run.take_calm_rounds(100)
+  run.take_rounds(100)
   expect followers.all(id => run.applied[id] == 2)
 
   run.commit_numbers(run.leader() else panic("there's a leader"), 100)
   for id in followers { run.compact(id, 102, "5050") }
   expect run.applied[old_leader] == 1
   run.is_cut_off[old_leader] = false
-  run.take_calm_rounds(100)
+  run.take_rounds(100)
   expect run.restores[old_leader] == [102] and run.totals[old_leader] == 5050
   expect run.status(old_leader).last.index == 102 and run.disk(old_leader).log == []
 }
@@ -1212,11 +1212,11 @@ test "a copy with no entries wins over one that's behind its snapshot" (seed: u6
 
   (run.is_cut_off[leader], run.is_cut_off[behind]) = (true, false)
   for _ in 0..300 {
-    if not run.is_leader(ahead) { run.take_calm_round() }
+    if not run.is_leader(ahead) { run.take_round() }
   }
 
   run.perform(ahead, :propose([0, 0, 0, 9]))
-  run.take_calm_rounds(100)
+  run.take_rounds(100)
   expect followers.all(id => run.totals[id] == 5059) and run.restores[behind] == [101]
   expect not run.cluster.machines[behind].states.any(
     disk => disk.term > term and disk.vote == behind
@@ -1268,7 +1268,7 @@ test "ten commands go in four appends, whatever the followers' own limits" {
       run.restart(Config { ..run.config(id), max_append_bytes: 500 })
     }
 
-    run.take_calm_round()
+    run.take_round()
   }
 
   commands = run.propose_ten(leader)
@@ -1277,7 +1277,7 @@ test "ten commands go in four appends, whatever the followers' own limits" {
   }
 
   run.finish_work()
-  run.take_calm_round()
+  run.take_round()
   run.expect_applied(commands)
 }
 
@@ -1306,7 +1306,7 @@ test "the limit on entries in flight is for all the appends together" {
   }
 
   run.finish_work()
-  run.take_calm_round()
+  run.take_round()
   run.expect_applied(commands)
 }
 
@@ -1317,7 +1317,7 @@ test "a lost append of several is made good, and repeating them all changes noth
   commands = run.propose_ten(leader)
   lost = run.in_flight.filter(at => run.cluster.sent[at].to == id)[each(0..4)]
   run.in_flight.retain(at => at != lost)
-  run.take_calm_rounds(5)
+  run.take_rounds(5)
   run.expect_applied(commands)
 
   for at in reverse 0..run.cluster.sent.size {
@@ -1336,14 +1336,14 @@ test "a snapshot goes whole, and the entries after it are split" {
   run.is_cut_off[away] = true
   early = run.propose_ten(leader)
   run.finish_work()
-  run.take_calm_round()
+  run.take_round()
   run.state_width = 5000
   for id in [leader, followers[1]] { run.perform(id, :compact(11)) }
   late = run.propose_ten(leader)
   run.finish_work()
 
   run.is_cut_off[away] = false
-  run.take_calm_rounds(100)
+  run.take_rounds(100)
   expect run.snapshots() is [Message { body: :snapshot(sent), .. }] and sent.state.size == 5000
   expect run.restores[away] == [11] and run.appends().all(append => append.entries.size <= 3)
   run.expect_applied(early + late)
@@ -1358,7 +1358,7 @@ test "a command that's over the limit is applied, and so are those after it" {
   }
 
   run.finish_work()
-  run.take_calm_round()
+  run.take_round()
   run.expect_applied(commands)
 }
 
@@ -1368,7 +1368,7 @@ test "a leader whose limit is below the commands that it inherits still brings a
   run.is_cut_off[followers[0]] = true
   _ = run.propose_ten(leader)
   run.finish_work()
-  run.take_calm_round()
+  run.take_round()
 
   run.restart(Config { ..run.config(followers[1]), max_append_bytes: 1 })
   (run.is_cut_off[leader], run.is_cut_off[followers[0]]) = (true, false)
@@ -1415,7 +1415,7 @@ fn pace_with(seed: u64, max_append_bytes: Size?, max_in_flight: u32) -> List<Lis
   List.filled_by(60, now => {
     run.is_cut_off[followers[0]] = 10 <= now < 25
     if now < 40 { run.offer_batch() }
-    run.take_slow_round()
+    run.take_round(:slow)
     run.ids().map(id => run.status(id))
   })
 }
@@ -1445,7 +1445,7 @@ test "appends that keep overtaking each other are all applied in the end" (seed:
   is_reversed = each(false, true)
   for _ in 0..60 {
     if is_reversed { run.in_flight.reverse() } else { run.rng.shuffle(edit run.in_flight) }
-    run.take_slow_round()
+    run.take_round(:slow)
   }
 
   run.expect_applied(commands)
