@@ -2,14 +2,15 @@
 
 import random
 import ../raft/config { ClusterSize, Identity }
-import ../raft/helpers { bytes_in, spans_to }
-import ../raft/log { Entry }
+import ../raft/helpers { spans_to }
 import ../raft/message { Append }
 import ../raft/storage { Saved }
 import ../raftcore { Node, Status }
+import ./checker { Checker, entry_on, value_of }
 
-type Run {
+pub data Run {
   cluster: Cluster,
+  checker: Checker = Checker {},
   rng: random.Rng,
   // The positions in `cluster.sent` of the messages that are on their way.
   in_flight: List<Size> = [],
@@ -20,40 +21,24 @@ type Run {
   down_links: Set<(Size, Size)> = Set(),
   // The percentage of messages that a flaky link drops.
   losses: Map<(Size, Size), Int> = Map(),
+  drops_snapshots: Bool = false,
   // These copies confirm no saves.
   stuck_disks: Set<Size> = Set(),
-  // The last index that each host has applied, and the entry that was first applied at each index.
+  // The power cuts that lost a save on a leader's stuck disk.
+  stuck_leaders_cut: Int = 0,
+  // For each host, the last index that it has applied, its state, which is the sum of the commands,
+  // and the indexes at which it has restored.
   applied: List<Size>,
-  settled: List<Entry> = [],
-  // A host's state is the sum of the commands, and its snapshot is that sum as text. These are the
-  // right state at each index, each host's own, and the indexes at which each has restored.
-  sums: List<Int> = [0],
   totals: List<Int>,
   restores: List<List<Size>>,
-  // A snapshot is padded with zeros to this many bytes.
-  state_width: Size = 0,
-  // The percentage of its ticks after which a copy compacts.
-  compaction_odds: Int = 0,
-  // For a term and a follower, a snapshot that hasn't been acknowledged.
-  offers: Map<(Size, Size), Offer> = Map(),
-  drops_snapshots: Bool = false,
-  // Whom each copy voted for in each term, and who led each term.
-  votes: Map<(Size, Size), Size> = Map(),
-  leaders: Map<Size, Size> = Map(),
-  // For a leader and a copy, the ticks since it took office or heard from that copy. For a leader
-  // and itself, the ticks that it has waited for its disk to confirm anything.
-  silences: Map<(Size, Size), Int> = Map(),
   commands_made: u32 = 0,
   // A host puts off proposing while this many entries are uncommitted.
   max_uncommitted: Int? = none,
-  // The power cuts that lost a save on a leader's stuck disk.
-  stuck_leaders_cut: Int = 0,
+  // The percentage of its ticks after which a copy compacts.
+  compaction_odds: Int = 0,
 }
 
-// `age` is the leader's ticks since it sent the snapshot.
-type Offer { index: Size, age: Int = 0 }
-
-type Action =
+pub type Action =
   | tick
   | deliver(Size)
   | propose(List<u8>)
@@ -91,41 +76,24 @@ fn Run.perform(edit self, id: Size, action: Action) {
     :propose(command) => @cluster.propose(id, [command])
     :propose_batch(commands) => @cluster.propose(id, commands)
     :confirm(number) => @cluster.confirm(id, number)
-    :compact(index) => @cluster.compact(id, Compaction { index, state: @state_at(index) })
+    :compact(index) => @cluster.compact(id, Compaction { index, state: @checker.state_at(index) })
   }
 
-  if status_before.role is :leader { @track_offers(status_before.term, action) }
+  if status_before.role is :leader { @checker.track_offers(@cluster, status_before.term, action) }
   for at in sent_before..@cluster.sent.size {
-    @check_sent(id, @cluster.sent[at])
+    @checker.check_sent(@cluster, id, @cluster.sent[at])
     @in_flight.push(at)
   }
 
-  for at in restored_before..@cluster.restored.size { @check_restored(id, @cluster.restored[at]) }
-  for at in applied_before..@cluster.applied.size { @check_applied(id, @cluster.applied[at]) }
-  @check_office(id, action, status_before, confirmed_before)
+  for at in restored_before..@cluster.restored.size { @restore(id, @cluster.restored[at]) }
+  for at in applied_before..@cluster.applied.size { @apply(id, @cluster.applied[at]) }
+  @checker.check_office(@cluster, id, action, status_before, confirmed_before)
 
   if action is :tick and @compaction_odds > 0 and @rng.below(100) < @compaction_odds {
     commit = @status(id).commit
     @perform(id, :compact(if @rng.below(2) == 0 { commit } else { @rng.between(0, commit) }))
   }
 }
-
-fn Run.state_at(self, index: Size) -> List<u8> { copy @sums[index].zero_pad(@state_width).bytes }
-
-fn Run.track_offers(edit self, term: Size, action: Action) {
-  if action is :tick {
-    for peer in @ids() {
-      if edit @offers.get((term, peer)) is some(offer) { offer.age += 1 }
-    }
-  } else if action is :deliver(at) and @cluster.sent[at].body is :accepted(end) {
-    key = (@cluster.sent[at].term, @cluster.sent[at].from)
-    if @offers.get(key) is some(offer) and end.index >= offer.index { _ = @offers.swap_remove(key) }
-  }
-}
-
-fn base_on(disk: Saved) -> Size { disk.snapshot?.last.index else 0 }
-
-fn entry_on(disk: Saved, index: Size) -> Entry? { disk.log.get(index - base_on(disk) - 1) }
 
 fn Run.config(self, id: Size) -> Config { @cluster.machines[id].node.core.config }
 
@@ -141,111 +109,19 @@ fn Run.sync(edit self, id: Size) { @perform(id, :confirm(@last_save(id))) }
 
 fn Run.disk(self, id: Size) -> read Saved { @cluster.machines[id].states[@last_confirmed(id)] }
 
-// Expects a majority of the disks to have the entry at `index`, or the right snapshot past it.
-fn Run.expect_on_most_disks(self, index: Size) {
-  holders = @ids().count(id => {
-    disk = @disk(id)
-    entry_on(disk, index) == @settled[index - 1]
-      or (index <= base_on(disk) and disk.snapshot?.state == @state_at(base_on(disk)))
-  })
-
-  expect 2 * holders > @cluster.machines.size
-}
-
-// A leader stays for as long as it hears from a majority, and not much longer.
-fn Run.check_office(edit self, id: Size, action: Action, before: Status, confirmed_before: Size) {
-  after = @status(id)
-  if before.role is not :leader and after.role is not :leader { return }
-
-  machine = @cluster.machines[id]
-  if before.role is not :leader {
-    for peer in @ids() { @silences[(id, peer)] = 0 }
-  } else if action is :tick {
-    for peer in @ids() {
-      if peer != id or @is_saving(id) { @silences.increment((id, peer)) }
-    }
-  } else if action is :deliver(at)
-      and @cluster.sent[at].term == before.term
-      and @cluster.sent[at].body is not :request_pre_vote(_) {
-    @silences[(id, @cluster.sent[at].from)] = 0
-  } else if machine.confirmed > confirmed_before {
-    @silences[(id, id)] = 0
-  }
-
-  silences = @ids().filter_map(peer => @silences.get((id, peer))).sorted()
-  silence = silences[silences.size / 2]
-  timeout = Int(machine.node.core.config.election_ticks)
-  if after.role is :leader {
-    expect silence < 2 * timeout
-  } else if after.term == before.term {
-    expect silence > timeout and after.leader is none
-  }
-}
-
-fn Run.check_sent(edit self, id: Size, message: Message) {
-  expect message.from == id and message.to != id
-
-  machine = @cluster.machines[id]
-  on_disk = machine.states[..=machine.confirmed]
-  match message.body {
-    :vote(_) | :request_vote(_) => {
-      candidate = if message.body is :vote(_) { message.to } else { id }
-      expect @votes.get_or_insert((id, message.term), candidate) == candidate
-      expect on_disk.any(disk => disk.term == message.term and disk.vote == candidate)
-    }
-    :accepted(end) => {
-      expect on_disk.any(disk => {
-        disk.term == message.term
-          and (end.index == 0
-            or disk.snapshot?.last == end
-            or entry_on(disk, end.index)?.term == end.term)
-      })
-    }
-    :append(append) => {
-      expect @leaders.get_or_insert(message.term, id) == id
-      if machine.node.core.config.max_append_bytes is some(limit) and append.entries.size > 1 {
-        expect bytes_in(message) <= limit
-      }
-    }
-    :snapshot(snapshot) => {
-      expect @leaders.get(message.term) == id
-      if @offers.put((message.term, message.to), Offer { index: snapshot.last.index })
-          is some(earlier) {
-        expect earlier.age >= machine.node.core.config.snapshot_ticks
-      }
-    }
-    :rejected(_) | :outdated | :request_pre_vote(_) | :pre_vote(_) => {}
-  }
-}
-
-fn Run.check_applied(edit self, id: Size, committed: Committed) {
-  @applied[id] += 1
-  expect committed.index == @applied[id]
-  if committed.index > @settled.size {
-    receipts = @cluster.receipts.filter(receipt => {
-      receipt.index == committed.index and receipt.term == committed.entry.term
-    })
-
-    expect receipts.size <= 1 and receipts.first()?.command == committed.entry.command
-    @settled.push(committed.entry)
-    @sums.push(@sums[committed.index - 1] + value_of(committed.entry))
-  }
-
-  expect @settled[committed.index - 1] == committed.entry
-  @expect_on_most_disks(committed.index)
+fn Run.apply(edit self, id: Size, committed: Committed) {
+  @checker.check_applied(@cluster, committed, @applied[id])
+  @applied[id] = committed.index
   @totals[id] += value_of(committed.entry)
-  expect @totals[id] == @sums[committed.index]
+  @checker.check_total(@applied[id], @totals[id])
 }
 
-fn value_of(entry: Entry) -> Int { entry.command?.be32(0) else 0 }
-
-fn Run.check_restored(edit self, id: Size, snapshot: Snapshot) {
-  index = snapshot.last.index
-  expect index > @applied[id] and snapshot.last.term == @settled[index - 1].term
-  @applied[id] = index
-  @restores[id].push(index)
+fn Run.restore(edit self, id: Size, snapshot: Snapshot) {
+  @checker.check_restored(snapshot, @applied[id])
+  @applied[id] = snapshot.last.index
+  @restores[id].push(snapshot.last.index)
   @totals[id] = snapshot.state.to_int() else panic("a snapshot is a sum")
-  expect @totals[id] == @sums[index]
+  @checker.check_total(@applied[id], @totals[id])
 }
 
 fn Run.deliver(edit self, at: Size) {
@@ -291,7 +167,7 @@ fn Run.take_random_step(edit self) {
 // The disk keeps the saves up to `last_kept`, or else just those that were confirmed.
 fn Run.restart(edit self, config: Config, applied: Size? = none, last_kept: Size? = none) {
   id = config.id
-  if applied is some(index) { (@applied[id], @totals[id]) = (index, @sums[index]) }
+  if applied is some(index) { (@applied[id], @totals[id]) = (index, @checker.sums[index]) }
   @cluster.restart(config, last_kept else @last_confirmed(id), @applied[id])
 }
 
@@ -396,8 +272,8 @@ fn Run.expect_recovery(edit self, count: Size) {
   command = @new_command()
   @perform(leaders[0], :propose(command))
   @take_rounds(2)
-  expect @settled.last()?.command == command
-  expect ids[..count].all(id => @applied[id] == @settled.size)
+  expect @checker.settled.last()?.command == command
+  expect ids[..count].all(id => @applied[id] == @checker.settled.size)
 }
 
 test "the rules hold through lost messages and power cuts, and any majority recovers" (seed: u64) {
@@ -412,7 +288,7 @@ test "the rules hold through lost messages and power cuts, and any majority reco
 test "the random trouble is enough to change leaders and overwrite logs" {
   var run = Run.new(1, 3)
   for _ in 0..10_000 { run.take_random_step() }
-  expect run.leaders.size >= 10 and run.settled.size >= 30
+  expect run.checker.leaders.size >= 10 and run.checker.settled.size >= 30
   expect run.cluster.machines.any(machine => {
     states = machine.states
     any at in 1..states.size { not states[at].log.starts_with(states[at - 1].log) }
@@ -422,12 +298,12 @@ test "the random trouble is enough to change leaders and overwrite logs" {
 test "a minority applies nothing" (seed: u64) {
   var run = Run.new(seed, 5)
   run.expect_recovery(5)
-  settled = run.settled.size
+  settled = run.checker.settled.size
   leader = [0, 1, 2, 3, 4].first_where(id => run.is_leader(id)) else panic("there's a leader")
   for step in 2..5 { run.is_cut_off[(leader + step) % 5] = true }
   run.perform(leader, :propose([1]))
   run.take_rounds(30)
-  expect run.settled.size == settled
+  expect run.checker.settled.size == settled
 }
 
 // Runs until every copy has applied a leader's first entry. Returns that leader and its followers.
@@ -465,8 +341,9 @@ fn Run.expect_majority_progress(edit self, pace: Pace = :calm, ticks: Int = 300)
 
 // Counts the copies among `ids` that have applied the command numbered `first`, or a later one.
 fn Run.count_served(self, ids: [Size], first: u32) -> Size {
-  at = @settled.find_where(entry => entry.command?.be32(0) is some(number) and number >= first)
-    else return 0
+  at = @checker.settled.find_where(
+    entry => entry.command?.be32(0) is some(number) and number >= first
+  ) else return 0
   ids.count(id => @applied[id] > at)
 }
 
@@ -486,8 +363,8 @@ test "two copies replace a leader that hears nothing, and it catches up later" (
 
   run.down_links.clear()
   run.take_rounds(300)
-  expect run.applied.all(index => index == run.settled.size)
-  commands = run.settled.filter_map(entry => entry.command)
+  expect run.applied.all(index => index == run.checker.settled.size)
+  commands = run.checker.settled.filter_map(entry => entry.command)
   expect Set.of(commands).size == commands.size
 }
 
@@ -512,7 +389,7 @@ test "a busy leader that hears two of its four followers keeps its office" {
   run.take_round()
   expect run.applied.all(index => index == 1001)
   for number in 1..=1000 {
-    expect run.settled[number].command == copy u32(number).be_bytes()[..]
+    expect run.checker.settled[number].command == copy u32(number).be_bytes()[..]
   }
 }
 
@@ -710,8 +587,8 @@ test "every trouble at once still commits, and loses saves on a leader's stuck d
   cluster_size = each(3, 5)
   var runs = List.filled_by(5, seed => Run.new(u64(seed + 1), cluster_size))
   for edit run in runs { run.take_every_trouble(10_000) }
-  expect runs.sum(run => run.leaders.size) >= 10 * runs.size
-  expect runs.sum(run => run.settled.size) >= 30 * runs.size
+  expect runs.sum(run => run.checker.leaders.size) >= 10 * runs.size
+  expect runs.sum(run => run.checker.settled.size) >= 30 * runs.size
   expect runs.sum(run => run.stuck_leaders_cut) >= 2 * runs.size
 }
 
@@ -1009,7 +886,7 @@ test "the rules hold through every trouble while the copies compact" (seed: u64)
   var run = compacting(seed, cluster_size, election_ticks: 5)
   _ = run.elect()
   run.take_every_trouble(3000)
-  for index in 1..=run.settled.size { run.expect_on_most_disks(index) }
+  for index in 1..=run.checker.settled.size { run.checker.expect_on_most_disks(run.cluster, index) }
 
   run.down_links.clear()
   run.stuck_disks.clear()
@@ -1076,7 +953,7 @@ fn Run.propose_numbers(edit self, leader: Size, first: u32, last: u32) {
 
 // Compacts a copy at `index`, where its host's state was `state`, and confirms the save.
 fn Run.compact(edit self, id: Size, index: Size, state: Str) {
-  expect @state_at(index) == state.bytes
+  expect @checker.state_at(index) == state.bytes
   @perform(id, :compact(index))
   @sync(id)
 }
@@ -1257,7 +1134,7 @@ fn Run.appends(self) -> List<Append> {
 // Expects every copy to have applied just these commands, from index 2 on.
 fn Run.expect_applied(self, commands: [List<u8>]) {
   expect @applied.all(index => index == 1 + commands.size)
-  expect @settled[1..].filter_map(entry => entry.command) == commands
+  expect @checker.settled[1..].filter_map(entry => entry.command) == commands
 }
 
 test "ten commands go in four appends, whatever the followers' own limits" {
@@ -1337,7 +1214,7 @@ test "a snapshot goes whole, and the entries after it are split" {
   early = run.propose_ten(leader)
   run.finish_work()
   run.take_round()
-  run.state_width = 5000
+  run.checker.state_width = 5000
   for id in [leader, followers[1]] { run.perform(id, :compact(11)) }
   late = run.propose_ten(leader)
   run.finish_work()
