@@ -1,12 +1,13 @@
 // Checks each call of a simulation against the rules, using only what the hosts can see.
 
+import ../model/cluster { Cluster }
 import ../raft/helpers { bytes_in }
 import ../raft/log { Entry, Snapshot }
 import ../raft/message { Message }
 import ../raft/outbox { Committed }
 import ../raft/storage { Saved }
 import ../raftcore { Status }
-import ./cluster { Action, Cluster }
+import ./run { Action }
 
 pub data Checker {
   // The entry that was first applied at each index.

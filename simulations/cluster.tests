@@ -1,293 +1,30 @@
-// Runs clusters through random trouble. The checks use only what the hosts can see.
+// Runs clusters through random trouble.
 
 import random
-import ../raft/config { ClusterSize, Identity }
+import ../model/machine { Compaction }
+import ../raft/config { Config, Identity }
 import ../raft/helpers { spans_to }
-import ../raft/message { Append }
-import ../raft/storage { Saved }
+import ../raft/message { Append, Message }
 import ../raftcore { Node, Status }
-import ./checker { Checker, entry_on, value_of }
-
-pub data Run {
-  cluster: Cluster,
-  checker: Checker = Checker {},
-  rng: random.Rng,
-  // The positions in `cluster.sent` of the messages that are on their way.
-  in_flight: List<Size> = [],
-  // Those that were sent in each of the last few rounds, if messages take that long.
-  delayed: Deque<List<Size>> = Deque(),
-  is_cut_off: List<Bool>,
-  // Messages from the first copy of a pair to the second are dropped.
-  down_links: Set<(Size, Size)> = Set(),
-  // The percentage of messages that a flaky link drops.
-  losses: Map<(Size, Size), Int> = Map(),
-  drops_snapshots: Bool = false,
-  // These copies confirm no saves.
-  stuck_disks: Set<Size> = Set(),
-  // The power cuts that lost a save on a leader's stuck disk.
-  stuck_leaders_cut: Int = 0,
-  // For each host, the last index that it has applied, its state, which is the sum of the commands,
-  // and the indexes at which it has restored.
-  applied: List<Size>,
-  totals: List<Int>,
-  restores: List<List<Size>>,
-  commands_made: u32 = 0,
-  // A host puts off proposing while this many entries are uncommitted.
-  max_uncommitted: Int? = none,
-  // The percentage of its ticks after which a copy compacts.
-  compaction_odds: Int = 0,
-}
-
-pub type Action =
-  | tick
-  | deliver(Size)
-  | propose(List<u8>)
-  | propose_batch(List<List<u8>>)
-  | confirm(Size)
-  | compact(Size)
-
-fn Run.new(seed: u64, cluster_size: ClusterSize) -> Run {
-  var rng = random.new(seed)
-  max_in_flight = u32(1 + rng.below(4))
-  Run.of(Config { id: 0, cluster_size, election_ticks: 5, max_in_flight }, rng)
-}
-
-fn Run.of(config: Config, take rng: random.Rng) -> Run {
-  Run {
-    cluster: Cluster.new(config),
-    rng,
-    is_cut_off: List.filled(config.cluster_size, false),
-    applied: List.filled(config.cluster_size, Size(0)),
-    totals: List.filled(config.cluster_size, 0),
-    restores: List.filled(config.cluster_size, List<Size>()),
-  }
-}
-
-// No call is refused, since these hosts make no mistakes.
-fn Run.perform(edit self, id: Size, action: Action) {
-  sent_before = @cluster.sent.size
-  applied_before = @cluster.applied.size
-  restored_before = @cluster.restored.size
-  status_before = @status(id)
-  confirmed_before = @last_confirmed(id)
-  match action {
-    :tick => @cluster.tick(id, u32.wrap(@rng.next()))
-    :deliver(at) => @cluster.deliver(id, at)
-    :propose(command) => @cluster.propose(id, [command])
-    :propose_batch(commands) => @cluster.propose(id, commands)
-    :confirm(number) => @cluster.confirm(id, number)
-    :compact(index) => @cluster.compact(id, Compaction { index, state: @checker.state_at(index) })
-  }
-
-  if status_before.role is :leader { @checker.track_offers(@cluster, status_before.term, action) }
-  for at in sent_before..@cluster.sent.size {
-    @checker.check_sent(@cluster, id, @cluster.sent[at])
-    @in_flight.push(at)
-  }
-
-  for at in restored_before..@cluster.restored.size { @restore(id, @cluster.restored[at]) }
-  for at in applied_before..@cluster.applied.size { @apply(id, @cluster.applied[at]) }
-  @checker.check_office(@cluster, id, action, status_before, confirmed_before)
-
-  if action is :tick and @compaction_odds > 0 and @rng.below(100) < @compaction_odds {
-    commit = @status(id).commit
-    @perform(id, :compact(if @rng.below(2) == 0 { commit } else { @rng.between(0, commit) }))
-  }
-}
-
-fn Run.config(self, id: Size) -> Config { @cluster.machines[id].node.core.config }
-
-// The numbers of the last save that a copy has asked for, and the last that its host has confirmed.
-fn Run.last_save(self, id: Size) -> Size { @cluster.machines[id].states.size - 1 }
-
-fn Run.last_confirmed(self, id: Size) -> Size { @cluster.machines[id].confirmed }
-
-fn Run.is_saving(self, id: Size) -> Bool { @last_confirmed(id) < @last_save(id) }
-
-// Confirms all the saves that a copy has asked for.
-fn Run.sync(edit self, id: Size) { @perform(id, :confirm(@last_save(id))) }
-
-fn Run.disk(self, id: Size) -> read Saved { @cluster.machines[id].states[@last_confirmed(id)] }
-
-fn Run.apply(edit self, id: Size, committed: Committed) {
-  @checker.check_applied(@cluster, committed, @applied[id])
-  @applied[id] = committed.index
-  @totals[id] += value_of(committed.entry)
-  @checker.check_total(@applied[id], @totals[id])
-}
-
-fn Run.restore(edit self, id: Size, snapshot: Snapshot) {
-  @checker.check_restored(snapshot, @applied[id])
-  @applied[id] = snapshot.last.index
-  @restores[id].push(snapshot.last.index)
-  @totals[id] = snapshot.state.to_int() else panic("a snapshot is a sum")
-  @checker.check_total(@applied[id], @totals[id])
-}
-
-fn Run.deliver(edit self, at: Size) {
-  message = @cluster.sent[at]
-  if @down_links.has((message.from, message.to)) { return }
-  if @drops_snapshots and message.body is :snapshot(_) { return }
-  if @losses.get((message.from, message.to)) is some(loss) and @rng.below(100) < loss { return }
-  if not @is_cut_off[message.from] and not @is_cut_off[message.to] {
-    @perform(message.to, :deliver(at))
-  }
-}
-
-fn Run.ids(self) -> List<Size> { List.filled_by(@cluster.machines.size, id => id) }
-
-fn Run.status(self, id: Size) -> Status { @cluster.machines[id].node.status() }
-
-fn Run.is_leader(self, id: Size) -> Bool { @status(id).role is :leader }
-
-fn Run.new_command(edit self) -> List<u8> {
-  @commands_made += 1
-  copy @commands_made.be_bytes()[..]
-}
-
-fn Run.take_random_step(edit self) {
-  id = @rng.below(@cluster.machines.size)
-  match @rng.below(200) {
-    0..=89 => if not @in_flight.is_empty() {
-      at = @in_flight.swap_remove(@rng.below(@in_flight.size))
-      if @rng.below(10) > 0 { @deliver(at) }
-    }
-    90..=95 => if not @cluster.sent.is_empty() { @deliver(@rng.below(@cluster.sent.size)) }
-    96..=139 => if not @stuck_disks.has(id) {
-      @perform(id, :confirm(@rng.between(@last_confirmed(id), @last_save(id))))
-    }
-    140..=174 => @perform(id, :tick)
-    175..=192 => if @is_leader(id) { @perform(id, :propose(@new_command())) }
-    193..=196 => @is_cut_off[id] = @rng.below(3) == 0
-    else => @cut_power(id)
-  }
-}
-
-// Restarts a copy from its disk. Its host keeps its state, unless it's given the one at `applied`.
-// The disk keeps the saves up to `last_kept`, or else just those that were confirmed.
-fn Run.restart(edit self, config: Config, applied: Size? = none, last_kept: Size? = none) {
-  id = config.id
-  if applied is some(index) { (@applied[id], @totals[id]) = (index, @checker.sums[index]) }
-  @cluster.restart(config, last_kept else @last_confirmed(id), @applied[id])
-}
-
-// Restarts a copy, which loses any number of its unconfirmed saves, and perhaps its own state.
-fn Run.cut_power(edit self, id: Size) {
-  applied = if @rng.below(2) == 0 { 0 } else { @applied[id] }
-  max_in_flight = u32(1 + @rng.below(4))
-  last_kept = @rng.between(@last_confirmed(id), @last_save(id))
-  if last_kept < @last_save(id) and @is_leader(id) and @stuck_disks.has(id) {
-    @stuck_leaders_cut += 1
-  }
-
-  @restart(Config { ..@config(id), max_in_flight }, applied, last_kept)
-}
-
-// How long the disks and the network take.
-type Pace =
-  // They finish all their work in the round.
-  | calm
-  // Each save and each message is finished in the round after it began.
-  | slow
-  // Saves finish at once, and each message takes this many rounds.
-  | distant(Int)
-
-// Ticks each copy once, and lets the disks and the network work at this pace.
-fn Run.take_round(edit self, pace: Pace = :calm) {
-  match pace {
-    :calm => {
-      for id in @ids() { @perform(id, :tick) }
-      @finish_work()
-    }
-    :slow => {
-      saves = @ids().map(id => @last_save(id))
-      arrivals = replace(edit @in_flight, [])
-      for id in @ids() {
-        @perform(id, :tick)
-        if not @stuck_disks.has(id) { @perform(id, :confirm(saves[id])) }
-      }
-
-      @deliver_all(arrivals)
-    }
-    :distant(delay) => {
-      for id in @ids() { @perform(id, :tick) }
-      if @delayed.size >= delay and @delayed.pop_front() is some(arrivals) {
-        @deliver_all(arrivals)
-      }
-
-      for id in @ids() {
-        while not @stuck_disks.has(id) and @is_saving(id) { @sync(id) }
-      }
-
-      @delayed.push_back(replace(edit @in_flight, []))
-    }
-  }
-}
-
-fn Run.take_rounds(edit self, count: Int, pace: Pace = :calm) {
-  for _ in 0..count { @take_round(pace) }
-}
-
-fn Run.take_busy_round(edit self, pace: Pace = :calm) {
-  @offer_command()
-  @take_round(pace)
-}
-
-fn Run.take_busy_rounds(edit self, count: Int, pace: Pace = :calm) {
-  for _ in 0..count { @take_busy_round(pace) }
-}
-
-// Proposes a new command, unless there's no leader, or it has too many that are uncommitted.
-fn Run.offer_command(edit self) {
-  id = @leader() else return
-  uncommitted = @status(id).last.index - @status(id).commit
-  if @max_uncommitted is some(limit) and uncommitted >= limit { return }
-  @perform(id, :propose(@new_command()))
-}
-
-fn Run.deliver_all(edit self, arrivals: [Size]) {
-  for at in arrivals { @deliver(at) }
-}
-
-fn Run.finish_work(edit self) {
-  loop {
-    for id in 0..@cluster.machines.size {
-      if not @stuck_disks.has(id) { @sync(id) }
-    }
-
-    if @in_flight.is_empty() { return }
-    @deliver_all(replace(edit @in_flight, []))
-  }
-}
-
-// Lets only `count` copies reach each other, and expects them all to apply a new command.
-fn Run.expect_recovery(edit self, count: Size) {
-  var ids = @ids()
-  @rng.shuffle(edit ids)
-  for at, id in ids { @is_cut_off[id] = at >= count }
-  @take_rounds(100)
-
-  leaders = ids[..count].filter(id => @is_leader(id))
-  expect leaders.size == 1
-  command = @new_command()
-  @perform(leaders[0], :propose(command))
-  @take_rounds(2)
-  expect @checker.settled.last()?.command == command
-  expect ids[..count].all(id => @applied[id] == @checker.settled.size)
+import ./checker { entry_on }
+import ./run { Run, compacting, with_defaults }
+import ./trouble {
+  break_all_but_a_majority, cut_power, draw_timeouts, leave_behind, take_every_trouble,
+  take_random_step,
 }
 
 test "the rules hold through lost messages and power cuts, and any majority recovers" (seed: u64) {
   set_time_limit(120s)
   cluster_size = each(3, 5)
   var run = Run.new(seed, cluster_size)
-  for _ in 0..3000 { run.take_random_step() }
+  for _ in 0..3000 { take_random_step(edit run) }
   run.expect_recovery(cluster_size / 2 + 1)
   run.expect_recovery(cluster_size)
 }
 
 test "the random trouble is enough to change leaders and overwrite logs" {
   var run = Run.new(1, 3)
-  for _ in 0..10_000 { run.take_random_step() }
+  for _ in 0..10_000 { take_random_step(edit run) }
   expect run.checker.leaders.size >= 10 and run.checker.settled.size >= 30
   expect run.cluster.machines.any(machine => {
     states = machine.states
@@ -304,55 +41,6 @@ test "a minority applies nothing" (seed: u64) {
   run.perform(leader, :propose([1]))
   run.take_rounds(30)
   expect run.checker.settled.size == settled
-}
-
-// Runs until every copy has applied a leader's first entry. Returns that leader and its followers.
-fn Run.elect(edit self) -> (Size, List<Size>) {
-  for _ in 0..1000 {
-    if not @applied.has(0) { break }
-    @take_round()
-  }
-
-  expect not @applied.has(0)
-  leader = @leader() else panic("there's a leader")
-  (leader, @ids().filter(id => id != leader))
-}
-
-// The copy that reports itself as leader in the highest term.
-fn Run.leader(self) -> Size? {
-  @ids().filter(id => @is_leader(id)).max_by(id => @status(id).term)
-}
-
-// Offers a command at each tick, and expects at least `count` of the copies `ids` to apply one of
-// those in time.
-fn Run.expect_progress(edit self, ids: [Size], count: Size, pace: Pace = :calm, ticks: Int = 300) {
-  first = @commands_made + 1
-  for _ in 0..ticks {
-    @take_busy_round(pace)
-    if @count_served(ids, first) >= count { break }
-  }
-
-  expect @count_served(ids, first) >= count
-}
-
-fn Run.expect_majority_progress(edit self, pace: Pace = :calm, ticks: Int = 300) {
-  @expect_progress(@ids(), @ids().size / 2 + 1, pace, ticks)
-}
-
-// Counts the copies among `ids` that have applied the command numbered `first`, or a later one.
-fn Run.count_served(self, ids: [Size], first: u32) -> Size {
-  at = @checker.settled.find_where(
-    entry => entry.command?.be32(0) is some(number) and number >= first
-  ) else return 0
-  ids.count(id => @applied[id] > at)
-}
-
-fn Run.drop_messages_to(edit self, to: Size, senders: [Size]) {
-  for from in senders { @down_links.add((from, to)) }
-}
-
-fn with_defaults(seed: u64, cluster_size: ClusterSize) -> Run {
-  Run.of(Config { id: 0, cluster_size }, random.new(seed))
 }
 
 test "two copies replace a leader that hears nothing, and it catches up later" (seed: u64) {
@@ -439,48 +127,22 @@ test "nothing is applied while every disk is stuck, and the cluster recovers aft
   run.expect_progress(run.ids(), 3)
 }
 
-// Draws a bare majority whose links and disks all work, and breaks any of the others.
-fn Run.break_all_but_a_majority(edit self) {
-  var ids = @ids()
-  @rng.shuffle(edit ids)
-  majority = ids[..ids.size / 2 + 1]
-
-  @stuck_disks = Set.of(ids[majority.size..].filter(_ => @rng.below(4) == 0))
-
-  // Each copy has its own odds of not hearing, so that deaf copies are common.
-  @down_links.clear()
-  for to in ids {
-    odds = @rng.between(0, 3)
-    @drop_messages_to(to, ids.filter(from => {
-      not (majority.has(from) and majority.has(to)) and @rng.below(3) < odds
-    }))
-  }
-}
-
 test "a majority keeps applying commands, whichever other links and disks fail" (seed: u64) {
   set_time_limit(120s)
   cluster_size = each(3, 5)
   var run = with_defaults(seed, cluster_size)
 
   (shortest, longest) = each((10, 10), (5, 10), (2, 20))
-  run.draw_timeouts(run.ids(), shortest, longest)
+  draw_timeouts(edit run, run.ids(), shortest, longest)
 
   _ = run.elect()
   for _ in 0..8 {
-    run.break_all_but_a_majority()
+    break_all_but_a_majority(edit run)
 
     // Failures begin both when the logs are alike and when they differ.
     run.take_busy_rounds(run.rng.below(3))
     run.take_rounds(run.rng.below(60))
     run.expect_majority_progress()
-  }
-}
-
-// Restarts each of the copies `ids` with an election timeout that's drawn from this range.
-fn Run.draw_timeouts(edit self, ids: [Size], shortest: Int, longest: Int) {
-  for id in ids {
-    election_ticks = u32(@rng.between(shortest, longest))
-    @restart(Config { ..@config(id), election_ticks })
   }
 }
 
@@ -497,7 +159,7 @@ type Failure = deaf | mute | cut_off
 test "one copy whose network fails never stops the others, whatever the timeouts" (seed: u64) {
   set_time_limit(120s)
   var run = with_defaults(seed, each(3, 5))
-  run.draw_timeouts(run.ids(), 2, 20)
+  draw_timeouts(edit run, run.ids(), 2, 20)
   _ = run.elect()
 
   failed = each(run.ids())
@@ -540,28 +202,9 @@ test "a majority applies commands when each write and each message takes a tick"
   var run = with_defaults(seed, each(3, 5))
   _ = run.elect()
   for _ in 0..4 {
-    run.break_all_but_a_majority()
+    break_all_but_a_majority(edit run)
     run.take_rounds(run.rng.below(60), :slow)
     run.expect_majority_progress(:slow, ticks: 1000)
-  }
-}
-
-// Takes random steps while links go down in one direction and disks get stuck, even in a majority.
-fn Run.take_every_trouble(edit self, steps: Int) {
-  for _ in 0..steps {
-    id = @rng.below(@cluster.machines.size)
-    leader = @leader() else id
-    match @rng.below(300) {
-      0 => @break_all_but_a_majority()
-      1 => @drop_messages_to(id, [@rng.below(@cluster.machines.size)])
-      2 => { @stuck_disks.add(leader) }
-      3..=4 => @stuck_disks.clear()
-      5..=6 => @down_links.clear()
-      7..=12 => if @stuck_disks.has(leader) { @cut_power(leader) }
-      // Single steps alone seldom get a command through five copies in this much trouble.
-      13..=42 => @take_busy_round(:slow)
-      else => @take_random_step()
-    }
   }
 }
 
@@ -570,11 +213,11 @@ test "the rules hold when one-way links and stuck disks come with the power cuts
   cluster_size = each(3, 5)
   var run = Run.new(seed, cluster_size)
   _ = run.elect()
-  run.take_every_trouble(3000)
+  take_every_trouble(edit run, 3000)
 
   // A bare majority is mended first, and then the rest.
   run.is_cut_off = List.filled(cluster_size, false)
-  run.break_all_but_a_majority()
+  break_all_but_a_majority(edit run)
   run.take_rounds(30)
   run.expect_majority_progress()
   run.down_links.clear()
@@ -586,7 +229,7 @@ test "every trouble at once still commits, and loses saves on a leader's stuck d
   set_time_limit(120s)
   cluster_size = each(3, 5)
   var runs = List.filled_by(5, seed => Run.new(u64(seed + 1), cluster_size))
-  for edit run in runs { run.take_every_trouble(10_000) }
+  for edit run in runs { take_every_trouble(edit run, 10_000) }
   expect runs.sum(run => run.checker.leaders.size) >= 10 * runs.size
   expect runs.sum(run => run.checker.settled.size) >= 30 * runs.size
   expect runs.sum(run => run.stuck_leaders_cut) >= 2 * runs.size
@@ -599,31 +242,23 @@ test "a majority applies commands after power cuts, while other links and disks 
   var run = with_defaults(seed, each(3, 5))
   _ = run.elect()
   for _ in 0..4 {
-    run.break_all_but_a_majority()
+    break_all_but_a_majority(edit run)
 
     // In a slow round, even a working disk has a save to lose.
     for _ in 0..run.rng.below(40) {
       run.take_busy_round(:slow)
-      if run.rng.below(8) == 0 { run.cut_power(run.rng.below(run.ids().size)) }
+      if run.rng.below(8) == 0 { cut_power(edit run, run.rng.below(run.ids().size)) }
     }
 
     run.expect_majority_progress()
   }
 }
 
-// Gives the leader `count` commands, which the copies `ids` miss.
-fn Run.leave_behind(edit self, leader: Size, ids: [Size], count: Int) {
-  for id in ids { @is_cut_off[id] = true }
-  for _ in 0..count { @perform(leader, :propose(@new_command())) }
-  @take_round()
-  for id in ids { @is_cut_off[id] = false }
-}
-
 test "a busy leader brings one follower up to date while the other hears nothing" (seed: u64) {
   set_time_limit(120s)
   var run = Run.of(Config { id: 0, cluster_size: 3, max_in_flight: 3 }, random.new(seed))
   (leader, followers) = run.elect()
-  run.leave_behind(leader, [followers[0]], 100)
+  leave_behind(edit run, leader, [followers[0]], 100)
   run.drop_messages_to(followers[1], run.ids())
   run.expect_majority_progress(:slow)
 }
@@ -655,8 +290,13 @@ test "a majority catches up under load, whichever other links and disks fail" (s
   var run = Run.of(Config { id: 0, cluster_size: each(3, 5), max_in_flight }, rng)
   var (leader, followers) = run.elect()
   run.rng.shuffle(edit followers)
-  run.leave_behind(leader, followers[..run.rng.between(1, followers.size)], run.rng.below(100))
-  run.break_all_but_a_majority()
+  leave_behind(
+    edit run,
+    leader,
+    followers[..run.rng.between(1, followers.size)],
+    run.rng.below(100),
+  )
+  break_all_but_a_majority(edit run)
   run.expect_majority_progress(:slow, ticks: 1000)
 }
 
@@ -679,22 +319,13 @@ fn Run.expect_lasting_leader(edit self) {
 test "the elections come to an end, whichever links and disks fail outside a majority" (seed: u64) {
   set_time_limit(120s)
   var run = with_defaults(seed, each(3, 5))
-  if each(false, true) { run.draw_timeouts(run.ids(), 8, 16) }
+  if each(false, true) { draw_timeouts(edit run, run.ids(), 8, 16) }
 
   _ = run.elect()
   for _ in 0..4 {
-    run.break_all_but_a_majority()
+    break_all_but_a_majority(edit run)
     run.expect_lasting_leader()
   }
-}
-
-// The last index that a copy has acknowledged to any other.
-fn Run.acknowledged(self, id: Size) -> Size? {
-  @cluster.sent
-    .filter_map(message => {
-      if message.from == id and message.body is :accepted(end) { end.index } else { none }
-    })
-    .max()
 }
 
 test "a follower whose disk is stuck for 100,000 ticks has few answers to send after" {
@@ -715,7 +346,7 @@ test "a follower whose disk is stuck for 100,000 ticks has few answers to send a
 test "each save releases few messages, whatever a copy heard while it waited" (seed: u64) {
   var run = Run.new(seed, each(3, 5))
   _ = run.elect()
-  run.take_every_trouble(300)
+  take_every_trouble(edit run, 300)
   run.stuck_disks.extend(run.ids().filter(_ => run.rng.below(2) == 0))
   for _ in 0..200 {
     run.take_busy_round()
@@ -730,8 +361,6 @@ test "each save releases few messages, whatever a copy heard while it waited" (s
     }
   }
 }
-
-fn Run.terms(self) -> List<Size> { @ids().map(id => @status(id).term) }
 
 test "followers that lose 90% of what they're sent cost no election and no command" {
   set_time_limit(120s)
@@ -824,7 +453,7 @@ test "no minority of followers starts a term, whatever its links, timers and res
   troubled = followers[..followers.size / 2]
   for _ in 0..5 {
     run.fray_links(troubled)
-    run.draw_timeouts(troubled, 2, 12)
+    draw_timeouts(edit run, troubled, 2, 12)
     for _ in 0..40 {
       if run.rng.below(20) == 0 { run.offer_command() }
       run.take_round()
@@ -844,7 +473,7 @@ test "a majority elects a leader, however hasty and badly linked the other copie
   others = ids[..ids.size / 2]
   run.fray_links(others)
   for id in others {
-    run.draw_timeouts([id], 2, 24)
+    draw_timeouts(edit run, [id], 2, 24)
     if run.rng.below(4) == 0 { run.stuck_disks.add(id) }
   }
 
@@ -868,24 +497,12 @@ test "a follower that's cut off from the leader one way catches up without an el
   expect run.applied.all(index => index == 51) and run.terms() == terms
 }
 
-// Returns copies that compact as they tick, seldom or always, and wait a short or a long time for a
-// snapshot to be acknowledged.
-fn compacting(seed: u64, cluster_size: ClusterSize, election_ticks: u32) -> Run {
-  var rng = random.new(seed)
-  max_in_flight = u32(rng.between(3, 6))
-  snapshot_ticks = u32([0, 5, 50][rng.below(3)])
-  var run =
-    Run.of(Config { id: 0, cluster_size, election_ticks, max_in_flight, snapshot_ticks }, rng)
-  run.compaction_odds = [3, 30, 100][run.rng.below(3)]
-  run
-}
-
 test "the rules hold through every trouble while the copies compact" (seed: u64) {
   set_time_limit(120s)
   cluster_size = each(3, 5)
   var run = compacting(seed, cluster_size, election_ticks: 5)
   _ = run.elect()
-  run.take_every_trouble(3000)
+  take_every_trouble(edit run, 3000)
   for index in 1..=run.checker.settled.size { run.checker.expect_on_most_disks(run.cluster, index) }
 
   run.down_links.clear()
@@ -897,7 +514,7 @@ test "the rules hold through every trouble while the copies compact" (seed: u64)
 test "the trouble is enough to send snapshots, restore them and replace entries with them" {
   set_time_limit(120s)
   var runs = List.filled_by(5, seed => compacting(u64(seed + 1), 3, election_ticks: 5))
-  for edit run in runs { run.take_every_trouble(10_000) }
+  for edit run in runs { take_every_trouble(edit run, 10_000) }
   expect runs.sum(run => run.snapshots().size) >= 5 * runs.size
   expect runs.sum(run => run.cluster.restored.size) >= 5 * runs.size
   expect runs.any(run => run.cluster.machines.any(machine => {
@@ -909,10 +526,6 @@ test "the trouble is enough to send snapshots, restore them and replace entries 
   }))
 }
 
-fn Run.snapshots(self) -> List<Message> {
-  @cluster.sent.filter(message => message.body is :snapshot(_))
-}
-
 test "a majority that compacts applies commands, whichever other links and disks fail" (seed: u64) {
   set_time_limit(120s)
   var run = compacting(seed, each(3, 5), election_ticks: 10)
@@ -921,10 +534,10 @@ test "a majority that compacts applies commands, whichever other links and disks
   run.max_uncommitted = 200
   _ = run.elect()
   for _ in 0..4 {
-    run.break_all_but_a_majority()
+    break_all_but_a_majority(edit run)
     for _ in 0..run.rng.below(40) {
       run.take_busy_round(:slow)
-      if run.rng.below(8) == 0 { run.cut_power(run.rng.below(run.ids().size)) }
+      if run.rng.below(8) == 0 { cut_power(edit run, run.rng.below(run.ids().size)) }
     }
 
     run.expect_majority_progress(:slow, ticks: 1000)
@@ -935,7 +548,7 @@ test "a distant follower is brought back by a leader that compacts at every tick
   var run = with_defaults(seed, 3)
   (leader, followers) = run.elect()
   run.compaction_odds = 100
-  run.leave_behind(leader, [followers[0]], 20)
+  leave_behind(edit run, leader, [followers[0]], 20)
   run.take_busy_rounds(30, :distant(2))
   expect run.applied[followers[0]] > 21
 
@@ -1273,7 +886,7 @@ test "the rules hold through every trouble while the copies' limits differ and c
   _ = run.elect()
   for _ in 0..60 {
     run.offer_batch()
-    run.take_every_trouble(30)
+    take_every_trouble(edit run, 30)
     if run.rng.below(10) == 0 { run.draw_limit(run.rng.below(cluster_size)) }
   }
 
