@@ -21,6 +21,17 @@ pub fn break_all_but_a_majority(edit run: Run) {
   }
 }
 
+// Gives each link to or from the copies `ids` its own losses, from none to all.
+pub fn fray_links(edit run: Run, ids: [Size]) {
+  for id in ids {
+    for other in run.ids() {
+      for link in [(id, other), (other, id)] {
+        run.losses[link] = [0, 50, 90, 100][run.rng.below(4)]
+      }
+    }
+  }
+}
+
 // Restarts each of the copies `ids` with an election timeout that's drawn from this range.
 pub fn draw_timeouts(edit run: Run, ids: [Size], shortest: Int, longest: Int) {
   for id in ids {
