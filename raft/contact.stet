@@ -18,9 +18,7 @@ fn Core.tick_leader(edit self, is_saving: Bool) -> List<Message> {
     return []
   }
 
-  grace_ticks = @grace_ticks()
-  for edit progress in @progress { progress.tick(@log, grace_ticks) }
-  @drop_unspared()
+  @tick_catch_ups()
 
   @elapsed += 1
   if @elapsed < @config.heartbeat_ticks { [] } else { @heartbeats() }

@@ -1,6 +1,6 @@
 // Raft's rules for one copy, as if its disk were instant.
 
-part contact, election, replication, screening, snapshots, sparing
+part catch_up, contact, election, replication, screening, snapshots
 
 import ./asking { starts_term_fairly }
 import ./config { Config, NodeId }

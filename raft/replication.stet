@@ -12,10 +12,7 @@ pub data Progress {
   is_probing: Bool,
   // The ticks since the leader took office, or last heard from the copy in this term.
   silent_ticks: Int = 0,
-  // The index of the last snapshot that the copy was sent, and the ticks since then.
-  snapshot: Index = 0,
-  snapshot_age: Int = 0,
-  // It's none until the copy has been sent a snapshot.
+  // It's none until the copy has been sent a snapshot. Only catch_up.stet uses it.
   catch_up: CatchUp? = none,
 }
 

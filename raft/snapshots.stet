@@ -1,4 +1,4 @@
-// Cutting the log short, and catching up a follower that needs what was dropped.
+// Cutting the log short, by the host's snapshot or by the leader's.
 
 part of core
 
@@ -20,29 +20,6 @@ pub fn Core.compact(edit self, index: Index, take state: List<u8>) -> Decision {
   }
 
   Decision { keep: @log.end(), messages: [] }
-}
-
-// True if a follower that gave this hint can only agree with the leader among dropped entries.
-fn Core.needs_snapshot(self, peer: NodeId, hint: Position) -> Bool {
-  proved require @role is :leader, peer < @config.cluster_size
-
-  last = @log.start
-  @progress[peer].matched < last.index and (hint.index < last.index or hint.term < last.term)
-}
-
-// This only ever answers a rejection, so a silent follower gets none. One whose snapshot was lost
-// goes on rejecting heartbeats, and gets another after the wait.
-fn Core.offer_snapshot(edit self, peer: NodeId) -> List<Message> {
-  proved require @role is :leader, peer < @config.cluster_size
-
-  grace_ticks = @grace_ticks()
-  edit progress = @progress[peer]
-  if progress.matched < progress.snapshot and progress.snapshot_age < @config.snapshot_ticks {
-    return []
-  }
-
-  progress.note_snapshot(@log.base(), grace_ticks)
-  [@message_to(peer, :snapshot(@log.snapshot))]
 }
 
 fn Core.install(edit self, leader: NodeId, snapshot: Snapshot) -> Decision {
