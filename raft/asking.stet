@@ -51,7 +51,7 @@ pub spec fn starts_term_fairly(before: Core, heard: Message?, after: Core) -> Bo
 pub spec fn is_yes_deserved(core: Core, heard: Message?, asker: Int, round: u64) -> Bool {
   last_term = last_term_in(core.log)
   core.role is not :leader
-    and (core.leader is none or core.elapsed >= core.config.election_ticks)
+    and (core.leader is none or core.waited_ticks >= core.config.election_ticks)
     and heard is some(message)
     and message.from == asker
     and message.body is :request_pre_vote(request)

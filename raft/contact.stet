@@ -9,19 +9,12 @@ pub fn Core.has_heard_majority(self, ticks: Int) -> Bool {
   @config.is_majority(@progress.count(progress => progress.silent_ticks < ticks))
 }
 
-fn Core.tick_leader(edit self, is_saving: Bool) -> List<Message> {
+// Counts a tick of silence, and steps down if that leaves too few copies.
+fn Core.tick_contact(edit self, is_saving: Bool) {
   proved require @role is :leader
 
   @count_silence(is_saving)
-  if not @has_heard_majority(2 * Int(@config.election_ticks)) {
-    @become_follower()
-    return []
-  }
-
-  @tick_catch_ups()
-
-  @elapsed += 1
-  if @elapsed < @config.heartbeat_ticks { [] } else { @heartbeats() }
+  if not @has_heard_majority(2 * Int(@config.election_ticks)) { @become_follower() }
 }
 
 // A leader hears from itself when its saves are confirmed, or when it has none to wait for. One

@@ -32,14 +32,17 @@ pub type Core {
   pub readonly votes: List<Bool>,
   // How far each copy has got, including this one. Only a leader uses it.
   pub readonly progress: List<Progress> = [],
+  // The ticks since a leader last sent heartbeats.
+  ticks_since_heartbeat: Int = 0,
   // Which copies have said that they would vote for this one. It's empty unless this one is asking.
   pub readonly pre_votes: List<Bool> = [],
   // The round of its latest request, which a yes has to name.
   pub readonly round: u64 = 0,
-  // The ticks since the timer was reset, and the number at which the copy asks for an election.
-  pub readonly elapsed: Int = 0,
+  // The ticks since the copy's wait for a leader began, and the number at which it asks for an
+  // election. A leader doesn't use them.
+  pub readonly waited_ticks: Int = 0,
   timeout: Int = 0,
-  // The candidates that have reset the timer since this copy last stood or heard from a leader.
+  // The candidates that have restarted that wait since this copy last stood or heard from a leader.
   awaited: List<NodeId> = [],
 }
   claim @log.base() <= @commit <= @log.end(), @votes.size == @config.cluster_size
@@ -94,6 +97,16 @@ pub fn Core.tick(edit self, random: u32, is_saving: Bool = false) -> Decision {
     keep,
     messages: if @role is :leader { @tick_leader(is_saving) } else { @tick_election(random) },
   }
+}
+
+fn Core.tick_leader(edit self, is_saving: Bool) -> List<Message> {
+  proved require @role is :leader
+
+  @tick_contact(is_saving)
+  if @role is not :leader { return [] }
+
+  @tick_catch_ups()
+  @tick_heartbeat()
 }
 
 pub fn Core.propose(edit self, commands: [List<u8>]) -> Decision {
@@ -169,7 +182,7 @@ fn Core.enter_term(edit self, term: Term) {
 // off the election of one that can.
 fn Core.become_follower(edit self) {
   if @role is :leader {
-    @elapsed = 0
+    @waited_ticks = 0
     @log.drop_to(@log.base())
   }
 

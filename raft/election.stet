@@ -11,17 +11,17 @@ fn Core.tick_election(edit self, random: u32) -> List<Message> {
   }
 
   // One draw for each wait keeps the timeouts evenly spread.
-  if @elapsed == 0 {
+  if @waited_ticks == 0 {
     @timeout = Int(@config.election_ticks) + random % @config.election_ticks
   }
 
-  @elapsed += 1
-  if @elapsed < @timeout { [] } else { @ask(random) }
+  @waited_ticks += 1
+  if @waited_ticks < @timeout { [] } else { @ask(random) }
 }
 
 // A yes only counts during the wait in which it was asked for.
 fn Core.restart_wait(edit self) {
-  @elapsed = 0
+  @waited_ticks = 0
   @pre_votes.clear()
 }
 
@@ -84,7 +84,7 @@ fn Core.ignores(self, message: Message) -> Bool {
 
 // A leader needs no timeout here, since it steps down when too few copies answer.
 fn Core.has_working_leader(self) -> Bool {
-  @role is :leader or (@leader is not none and @elapsed < @config.election_ticks)
+  @role is :leader or (@leader is not none and @waited_ticks < @config.election_ticks)
 }
 
 // A refusal isn't sent, since the candidate would do nothing with it.

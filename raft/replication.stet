@@ -39,6 +39,13 @@ fn Core.add_entries(edit self, take entries: List<Entry>) -> List<Message> {
   messages
 }
 
+fn Core.tick_heartbeat(edit self) -> List<Message> {
+  proved require @role is :leader
+
+  @ticks_since_heartbeat += 1
+  if @ticks_since_heartbeat < @config.heartbeat_ticks { [] } else { @heartbeats() }
+}
+
 // A heartbeat also finds out about lost messages, since a follower that missed one rejects it.
 fn Core.heartbeats(edit self) -> List<Message> {
   proved require @role is :leader
@@ -46,7 +53,7 @@ fn Core.heartbeats(edit self) -> List<Message> {
     message.body is :append(_) and may_send(self, message) and is_proper(self, none, message)
   }
 
-  @elapsed = 0
+  @ticks_since_heartbeat = 0
 
   var messages = List<Message>()
   for peer in 0..@config.cluster_size {
