@@ -12,7 +12,7 @@ import ./raft/message { Message }
 import ./raft/office { counts_contact, counts_tick, follows_term, sender_in_term }
 import ./raft/outbox { Instruction, Outbox }
 import ./raft/own_disk { has_no_own_after, last_own_is_heard, tracks_disk }
-import ./raft/positions { base_of, entries_of, may_hold, size_of }
+import ./raft/positions { snapshot_index_of, entries_of, may_hold, size_of }
 import ./raft/promises {
   applied_indexes, applies_in_order, is_released, saves_changes, speaks_properly, waits_for_disk,
 }
@@ -82,11 +82,13 @@ pub data Proposal {
 
 // One copy's part in the cluster.
 pub type Node { pub readonly core: Core, pub readonly outbox: Outbox }
-  claim @outbox.term == @core.term, @outbox.vote == @core.vote, @outbox.base == base_of(@core.log)
+  claim @outbox.term == @core.term,
+    @outbox.vote == @core.vote,
+    @outbox.snapshot_index == snapshot_index_of(@core.log)
   // The host is only behind until a restarted copy has told it to restore.
   claim @outbox.applied >= @core.commit
     or (@core.role is :follower
-      and @core.commit == @outbox.base
+      and @core.commit == @outbox.snapshot_index
       and @outbox.confirmed == @outbox.issued)
   claim every held in @outbox.held.items() { is_own_word(@core, held.message) }
   claim tracks_disk(@core, @outbox)
@@ -121,7 +123,7 @@ pub spec fn is_started_from(node: Node, config: Config, saved: Saved, applied: I
     and core.role is :follower
     and core.leader is none
     and core.pre_votes.size == 0
-    and core.commit == base_of(core.log)
+    and core.commit == snapshot_index_of(core.log)
     and core.term == saved.term
     and core.vote == saved.vote
     and core.log == log_in(saved)
@@ -339,13 +341,13 @@ export fn Node.confirm(edit self, number: Size) -> List<Instruction> fails Probl
 export fn Node.compact(edit self, index: Index, take state: List<u8>) -> List<Instruction>
     fails Problem {
   claim succeeds == (index <= old @core.commit)
-  claim if index <= base_of(old @core.log) {
+  claim if index <= snapshot_index_of(old @core.log) {
     succeeds and result.size == 0 and identical(self, old self)
   }
 
-  claim if succeeds and index > base_of(old @core.log) {
+  claim if succeeds and index > snapshot_index_of(old @core.log) {
     is_compacted(old @core.log, @core.log)
-      and base_of(@core.log) == index
+      and snapshot_index_of(@core.log) == index
       and @core.log.snapshot.state == state
       and is_step(old @core, none, @core)
       and is_instructed(old self, none, self, result)
@@ -356,7 +358,7 @@ export fn Node.compact(edit self, index: Index, take state: List<u8>) -> List<In
   claim @outbox.confirmed == old @outbox.confirmed
 
   if index > @core.commit { fail :uncommitted(index) }
-  if index <= @core.log.base() { return [] }
+  if index <= @core.log.snapshot_index() { return [] }
 
   decision = @core.compact(index, state)
   @outbox.carry_out(@core, decision)
@@ -369,6 +371,6 @@ export fn Node.status(self) -> Status {
     leader: @core.leader,
     last: @core.log.last_position(),
     commit: @core.commit,
-    snapshot: @core.log.base(),
+    snapshot: @core.log.snapshot_index(),
   }
 }

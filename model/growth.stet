@@ -4,7 +4,7 @@ import ../raft/core { Core }
 import ../raft/log { Entry, Index, Log, Term }
 import ../raft/message { Message }
 import ../raft/outbox { Committed }
-import ../raft/positions { base_of }
+import ../raft/positions { snapshot_index_of }
 import ../raft/storage { Saved, log_in }
 import ./history { History, Reign, has_elected, has_stored, is_vote, later_leaders_agree }
 import ./machine { backs }
@@ -60,7 +60,7 @@ pub spec fn is_justified(history: History, message: Message) -> Bool {
 pub spec fn drops_only_settled(history: History, state: Saved) -> Bool {
   opaque
   history.is_rooted(log_in(state))
-    and is_settled(history, history.whole_on(state), base_of(log_in(state)), state.term)
+    and is_settled(history, history.whole_on(state), snapshot_index_of(log_in(state)), state.term)
 }
 
 pub spec fn has_voted(states: [Saved], term: Int, candidate: Int, log: [Entry]) -> Bool {
@@ -101,7 +101,7 @@ pub spec fn are_votes_real(history: History, core: Core, log: [Entry]) -> Bool {
 pub spec fn is_progress_real(history: History, core: Core, start: Int) -> Bool {
   every peer, progress in core.progress {
     progress.matched <= start
-      or progress.matched < base_of(core.log)
+      or progress.matched < snapshot_index_of(core.log)
       or (peer < history.disks.size
         and has_stored(history.disks[peer], core.term, progress.matched))
   }
@@ -289,7 +289,14 @@ pub proof fn stays_dropped(early: History, late: History, actor: Int, state: Sav
   require grows(early, late, actor), drops_only_settled(early, state)
   claim drops_only_settled(late, state)
 
-  stays_settled(early, late, actor, early.whole_on(state), base_of(log_in(state)), state.term)
+  stays_settled(
+    early,
+    late,
+    actor,
+    early.whole_on(state),
+    snapshot_index_of(log_in(state)),
+    state.term,
+  )
 }
 
 pub proof fn leader_has_settled(history: History, log: [Entry], count: Int, term: Int, later: Int) {

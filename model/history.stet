@@ -3,7 +3,7 @@
 
 import ../raft/config { NodeId }
 import ../raft/log { Entry, Log, Term }
-import ../raft/positions { base_of, entries_of, last_term_in, size_of, term_in }
+import ../raft/positions { snapshot_index_of, entries_of, last_term_in, size_of, term_in }
 import ../raft/steps { is_vote_kept }
 import ../raft/storage { Saved, log_in }
 import ./whole { agree, includes, is_rest_of, is_up_to_date, term_of }
@@ -32,10 +32,12 @@ pub spec fn History.whole(self, log: Log) -> [Entry] {
   opaque
 
   claim if @is_rooted(log) { is_rest_of(log, result) }
-  claim if @is_rooted(log) { agree(result, @log_of(log.snapshot.last.term), base_of(log)) }
+  claim if @is_rooted(log) {
+    agree(result, @log_of(log.snapshot.last.term), snapshot_index_of(log))
+  }
 
   source = @log_of(log.snapshot.last.term)
-  source[..min(base_of(log), source.size)] + entries_of(log)
+  source[..min(snapshot_index_of(log), source.size)] + entries_of(log)
 }
 
 pub spec fn History.whole_on(self, state: Saved) -> [Entry] { @whole(log_in(state)) }
@@ -117,8 +119,9 @@ pub spec fn History.is_valid(self) -> Bool {
 // True if, during `term`, this state had an entry of that term at `index` or later.
 pub spec fn stores(state: Saved, term: Int, index: Int) -> Bool {
   log = log_in(state)
-  state.term == term
-    and any at in max(base_of(log), 1)..=size_of(log) { at >= index and term_in(log, at) == term }
+  state.term == term and any at in max(snapshot_index_of(log), 1)..=size_of(log) {
+    at >= index and term_in(log, at) == term
+  }
 }
 
 pub spec fn has_stored(states: [Saved], term: Int, index: Int) -> Bool {

@@ -2,7 +2,7 @@
 
 import ../raft/message { Message }
 import ../raft/outbox { Committed, Instruction }
-import ../raft/positions { base_of }
+import ../raft/positions { snapshot_index_of }
 import ../raft/steps { is_step, is_vote_kept }
 import ../raft/storage { Saved }
 import ./growth { drops_only_settled, grows, is_decided, is_informed, is_justified, is_start_of }
@@ -147,7 +147,15 @@ proof fn states_are_explained(history: History, before: Machine, after: Machine)
     every state in after.states { drops_only_settled(history, state) }
 
   whole = history.whole(core.log)
-  shares_settled(history, whole, core.commit, core.term, whole, base_of(core.log), core.term)
+  shares_settled(
+    history,
+    whole,
+    core.commit,
+    core.term,
+    whole,
+    snapshot_index_of(core.log),
+    core.term,
+  )
 }
 
 // True if the history goes on describing the cluster once the machine `id` has become `after`.

@@ -6,7 +6,7 @@ import ../raft/core { Core }
 import ../raft/log { Entry, Index, Snapshot, Term }
 import ../raft/message { Message }
 import ../raft/outbox { Instruction }
-import ../raft/positions { base_of, entry_at, is_same, size_of }
+import ../raft/positions { snapshot_index_of, entry_at, is_same, size_of }
 import ../raft/promises { count_saves, is_committed_in, is_saved_as, speaks_properly }
 import ../raft/steps { adds_no_command, is_backed, is_step, may_send }
 import ../raft/storage { Save, Saved, log_in }
@@ -119,7 +119,7 @@ pub spec fn are_receipts_for(before: Core, after: Core, receipts: [Receipt]) -> 
 
   start = size_of(before.log)
   after.role is :leader
-    and base_of(after.log) <= start
+    and snapshot_index_of(after.log) <= start
     and size_of(after.log) == start + receipts.size
     and every index in start + 1..=size_of(after.log) {
       receipt = receipts[index - start - 1]
@@ -141,7 +141,7 @@ pub spec fn Machine.is_fresh(self, config: Config) -> Bool {
   core.config == config
     and core.role is :follower
     and core.leader is none
-    and core.commit == base_of(core.log)
+    and core.commit == snapshot_index_of(core.log)
     and @confirmed == @states.size - 1
     and @node.outbox.held.items().size == 0
 }

@@ -5,7 +5,7 @@ import ../raft/core { Core }
 import ../raft/log { Index, Term }
 import ../raft/message { Message }
 import ../raft/outbox { Committed }
-import ../raft/positions { base_of, entry_at, size_of }
+import ../raft/positions { snapshot_index_of, entry_at, size_of }
 import ../raft/storage { log_in }
 import ./growth { count_grows, is_decided, is_informed, is_justified, leader_has_settled }
 import ./history { History, has_stored }
@@ -53,8 +53,11 @@ pub spec fn is_saved_before_sent(machines: [Machine], sent: [Message]) -> Bool {
 // stands for it.
 pub spec fn is_on_disk(machine: Machine, committed: Committed) -> Bool {
   log = log_in(machine.states[machine.confirmed])
-  if committed.index < base_of(log) { return true }
-  if committed.index == base_of(log) { return log.snapshot.last.term == committed.entry.term }
+  if committed.index < snapshot_index_of(log) { return true }
+  if committed.index == snapshot_index_of(log) {
+    return log.snapshot.last.term == committed.entry.term
+  }
+
   committed.index <= size_of(log) and entry_at(log, committed.index) == committed.entry
 }
 

@@ -3,7 +3,7 @@
 import ../raft/core { Core }
 import ../raft/log { Entry, Log, Snapshot, Term }
 import ../raft/message { Append, Message }
-import ../raft/positions { base_of, is_same, size_of }
+import ../raft/positions { snapshot_index_of, is_same, size_of }
 import ../raft/steps { end_of, is_compacted, is_installed, is_repaired, is_step }
 import ../raft/storage { Saved }
 import ./growth {
@@ -38,7 +38,7 @@ pub spec fn is_reign_logged(history: History, next: History, before: Core, after
   log = next.log_of(after.term)
   size = size_of(before.log)
   is_rest_of(after.log, log)
-    and base_of(after.log) <= size <= log.size
+    and snapshot_index_of(after.log) <= size <= log.size
     and (every term: Term {
       term == after.term or next.log_of(term) == history.log_of(term)
     })
@@ -83,12 +83,17 @@ proof fn repair_copies_the_leader(
     history.is_genuine(history.whole(before)),
     history.is_genuine(source)
   require is_repaired(before, append, after), is_piece_of(append, source)
-  require agree(history.whole(before), source, base_of(before))
+  require agree(history.whole(before), source, snapshot_index_of(before))
   claim history.is_rooted(after), agree(history.whole(after), source, size_of(after))
   claim not agree(history.whole(before), history.whole(after), size_of(after))
 
   // The logs agree up to where the entries start, or up to the snapshot if that's later.
-  logs_match(history, history.whole(before), source, max(append.previous.index, base_of(before)))
+  logs_match(
+    history,
+    history.whole(before),
+    source,
+    max(append.previous.index, snapshot_index_of(before)),
+  )
 }
 
 proof fn snapshot_copies_the_leader(
@@ -102,9 +107,9 @@ proof fn snapshot_copies_the_leader(
     history.is_genuine(history.whole(before)),
     history.is_genuine(source)
   require is_installed(before, snapshot, after), includes(source, snapshot.last)
-  claim history.is_rooted(after), agree(history.whole(after), source, base_of(after))
+  claim history.is_rooted(after), agree(history.whole(after), source, snapshot_index_of(after))
   claim history.whole(after) == history.whole(before)
-    or (size_of(after) == base_of(after)
+    or (size_of(after) == snapshot_index_of(after)
       and not agree(history.whole(before), history.whole(after), size_of(after)))
 }
 
@@ -164,7 +169,7 @@ proof fn log_grows(history: History, before: Core, heard: Message?, after: Core)
   spec now = history.whole(after.log)
   claim history.is_rooted(after.log), agree(was, now, was.size)
   claim every at in was.size..now.size { now[at].term == after.term }
-  claim base_of(before.log) <= base_of(after.log) <= was.size
+  claim snapshot_index_of(before.log) <= snapshot_index_of(after.log) <= was.size
 }
 
 proof fn candidate_turn(history: History, before: Core, heard: Message?, after: Core) {

@@ -2,7 +2,7 @@
 
 import ../raft/log { Entry, Log, Position }
 import ../raft/message { Append }
-import ../raft/positions { base_of, entry_at, size_of }
+import ../raft/positions { snapshot_index_of, entry_at, size_of }
 import ../raft/steps { end_of }
 
 // True if both logs have at least `count` entries, and those are the same.
@@ -36,12 +36,14 @@ pub spec fn is_piece_of(append: Append, log: [Entry]) -> Bool {
 pub spec fn is_rest_of(log: Log, whole: [Entry]) -> Bool {
   whole.size == size_of(log)
     and includes(whole, log.snapshot.last)
-    and every at in base_of(log)..whole.size { whole[at] == entry_at(log, at + 1) }
+    and every at in snapshot_index_of(log)..whole.size { whole[at] == entry_at(log, at + 1) }
 }
 
 // True if the entries that `log` has from before its snapshot are those of `whole`.
 pub spec fn is_spared_from(log: Log, whole: [Entry]) -> Bool {
-  includes(whole, log.start)
-    and base_of(log) <= whole.size
-    and every at in log.start.index..base_of(log) { whole[at] == entry_at(log, at + 1) }
+  includes(whole, log.last_dropped)
+    and snapshot_index_of(log) <= whole.size
+    and every at in log.last_dropped.index..snapshot_index_of(log) {
+      whole[at] == entry_at(log, at + 1)
+    }
 }

@@ -33,7 +33,7 @@ fn Progress.awaited_snapshot(self, ticks: Int) -> Index? {
 fn Core.needs_snapshot(self, peer: NodeId, hint: Position) -> Bool {
   proved require @role is :leader, peer < @config.cluster_size
 
-  last = @log.start
+  last = @log.last_dropped
   @progress[peer].matched < last.index and (hint.index < last.index or hint.term < last.term)
 }
 
@@ -47,8 +47,8 @@ fn Core.offer_snapshot(edit self, peer: NodeId) -> List<Message> {
 
   // The earlier one may only be late, and a follower that restores it needs the entries after it.
   // Sparing those costs only memory, so the leader gives up on it later, after a whole grace.
-  from = @progress[peer].awaited_snapshot(@grace_ticks()) else @log.base()
-  @progress[peer].catch_up = CatchUp { snapshot_index: @log.base(), from }
+  from = @progress[peer].awaited_snapshot(@grace_ticks()) else @log.snapshot_index()
+  @progress[peer].catch_up = CatchUp { snapshot_index: @log.snapshot_index(), from }
   [@message_to(peer, :snapshot(@log.snapshot))]
 }
 
@@ -65,7 +65,7 @@ fn Progress.tick_catch_up(edit self, log: Log, grace_ticks: Int) {
   catch_up.age += 1
   if catch_up.age == grace_ticks { catch_up.allowance = log.end() - catch_up.from }
 
-  if log.base() - max(@matched, catch_up.from) > catch_up.allowance {
+  if log.snapshot_index() - max(@matched, catch_up.from) > catch_up.allowance {
     catch_up.late_ticks += 1
   } else {
     catch_up.late_ticks = 0
@@ -83,13 +83,13 @@ fn Progress.spared_after(self, grace_ticks: Int) -> Index? {
 fn Core.drop_unspared(edit self) {
   proved require @role is :leader
 
-  var last = @log.base()
+  var last = @log.snapshot_index()
   for progress in @progress {
     if progress.spared_after(@grace_ticks()) is some(index) { last = min(last, index) }
   }
 
-  if last <= @log.start.index { return }
-  @log.drop_to(last)
+  if last <= @log.last_dropped.index { return }
+  @log.move_last_dropped(last)
 
   // It asks those that it can no longer send entries whether they have the last that it dropped.
   for edit progress in @progress {

@@ -45,11 +45,11 @@ pub type Core {
   // The candidates that have restarted that wait since this copy last stood or heard from a leader.
   awaited: List<NodeId> = [],
 }
-  claim @log.base() <= @commit <= @log.end(), @votes.size == @config.cluster_size
+  claim @log.snapshot_index() <= @commit <= @log.end(), @votes.size == @config.cluster_size
   claim @role is :follower or (@term >= 1 and @vote == @config.id)
   claim @role is :follower or @leader == if @role is :leader { some(@config.id) } else { none }
   claim if @vote is some(candidate) { candidate < @config.cluster_size }
-  claim @role is :leader or @log.start.index == @log.base()
+  claim @role is :leader or @log.last_dropped.index == @log.snapshot_index()
   claim if @pre_votes.size > 0 {
     @pre_votes.size == @config.cluster_size
       and @role is :follower
@@ -58,7 +58,7 @@ pub type Core {
   }
   claim if @role is :leader {
     @progress.size == @config.cluster_size and every progress in @progress {
-      max(progress.matched, @log.start.index) <= progress.sent <= @log.end()
+      max(progress.matched, @log.last_dropped.index) <= progress.sent <= @log.end()
     }
   }
 
@@ -73,9 +73,9 @@ pub data Decision {
 
 pub fn Core.new(config: Config, term: Term, vote: NodeId?, take log: Log) -> Core {
   proved require if vote is some(candidate) { candidate < config.cluster_size }
-  proved require log.start.index == log.base()
+  proved require log.last_dropped.index == log.snapshot_index()
 
-  commit = log.base()
+  commit = log.snapshot_index()
   Core { config, term, vote, log, commit, votes: List.filled(config.cluster_size, false) }
 }
 
@@ -157,7 +157,7 @@ pub fn Core.receive(edit self, message: Message) -> Decision {
   match message.body {
     :request_vote(last) => Decision { keep, messages: @consider_vote(message.from, last) }
     :vote(last) => Decision { keep, messages: @count_vote(message.from, last) }
-    :append(append) if append.previous.index < @log.base() =>
+    :append(append) if append.previous.index < @log.snapshot_index() =>
       @follow(message.from, append.past(@log.snapshot.last))
     :append(append) => @follow(message.from, append)
     :snapshot(snapshot) => @install(message.from, snapshot)
@@ -183,7 +183,7 @@ fn Core.enter_term(edit self, term: Term) {
 fn Core.become_follower(edit self) {
   if @role is :leader {
     @waited_ticks = 0
-    @log.drop_to(@log.base())
+    @log.move_last_dropped(@log.snapshot_index())
   }
 
   @role = :follower

@@ -21,7 +21,7 @@ pub fn snapshot(last: Position) -> Snapshot { Snapshot { last, state: state_at(l
 pub fn log_after(last: Position, terms: [Term]) -> Log { Log.new(log_of(terms), snapshot(last)) }
 
 // The entries after the snapshot.
-pub fn entries_in(log: Log) -> [Entry] { log.between(log.base(), log.end()) }
+pub fn entries_in(log: Log) -> [Entry] { log.between(log.snapshot_index(), log.end()) }
 
 pub fn expect_same(log: Log, expected: Log) {
   expect log.snapshot == expected.snapshot and entries_in(log) == entries_in(expected)

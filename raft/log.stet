@@ -42,48 +42,53 @@ pub fn Snapshot.is_well_formed(self, term: Term) -> Bool {
 // Stands for no entries.
 pub const no_snapshot = Snapshot { last: Position { index: 0, term: 0 }, state: [] }
 
-// A snapshot, and the entries after it. Dropping entries doesn't renumber the rest.
+// A snapshot, and the entries that are in memory. Those are all the ones after the snapshot, and in
+// a leader's log, any before it that are being spared. Dropping entries doesn't renumber the rest.
 pub data Log {
+  // It stands for the entries up to its index, on disk and for a host.
   snapshot: Snapshot,
-  // The entries up to here have been dropped. It's the snapshot's last position, unless a leader is
-  // sparing some before that.
-  start: Position,
-  // The first slot is for the index after `origin`. Those of dropped entries have no commands, and
-  // stay until they're half of the list, so that dropping a few doesn't move all the rest.
-  origin: Index,
+  // The entries up to here are gone from memory. It's the snapshot's last position, unless a leader
+  // is sparing some.
+  last_dropped: Position,
+  // The entry at `index` is in the slot `index - slot_offset - 1`. The slots of dropped entries are
+  // vacant, and stay until they're half of the list, so that dropping a few doesn't move the rest.
+  slot_offset: Index,
   slots: List<Entry>,
 }
-  where origin <= start.index <= snapshot.last.index <= origin + slots.size <= last_index,
-    snapshot.last == start
-      or (start.index < snapshot.last.index
-        and slots[snapshot.last.index - origin - 1].term == snapshot.last.term)
+  where slot_offset
+      <= last_dropped.index
+      <= snapshot.last.index
+      <= slot_offset + slots.size
+      <= last_index,
+    snapshot.last == last_dropped
+      or (last_dropped.index < snapshot.last.index
+        and slots[snapshot.last.index - slot_offset - 1].term == snapshot.last.term)
 
 pub fn Log.new(take entries: List<Entry>, take snapshot: Snapshot = no_snapshot) -> Log {
   require snapshot.last.index + entries.size <= last_index
 
-  Log { start: snapshot.last, origin: snapshot.last.index, snapshot, slots: entries }
+  Log { last_dropped: snapshot.last, slot_offset: snapshot.last.index, snapshot, slots: entries }
 }
 
-// The snapshot stands for the entries up to here.
-pub fn Log.base(self) -> Index { @snapshot.last.index }
+pub fn Log.snapshot_index(self) -> Index { @snapshot.last.index }
 
 // The index of the last entry, even if it has been dropped.
-pub fn Log.end(self) -> Index { @origin + @slots.size }
+pub fn Log.end(self) -> Index { @slot_offset + @slots.size }
 
 pub fn Log.term_at(self, index: Index) -> Term {
-  require @start.index <= index <= @end()
+  require @last_dropped.index <= index <= @end()
 
-  if index == @start.index { @start.term } else { @entry(index).term }
+  if index == @last_dropped.index { @last_dropped.term } else { @entry(index).term }
 }
 
 pub fn Log.entry(self, index: Index) -> read Entry {
-  require @start.index < index <= @end()
+  require @last_dropped.index < index <= @end()
 
-  @slots[index - @origin - 1]
+  @slots[index - @slot_offset - 1]
 }
 
 pub fn Log.position_at(self, index: Index) -> Position {
-  require @start.index <= index <= @end()
+  require @last_dropped.index <= index <= @end()
 
   Position { index, term: @term_at(index) }
 }
@@ -92,21 +97,21 @@ pub fn Log.last_position(self) -> Position { @position_at(@end()) }
 
 // This is false before the snapshot's position, where the terms may no longer be known.
 pub fn Log.has_position(self, position: Position) -> Bool {
-  @base() <= position.index <= @end() and @term_at(position.index) == position.term
+  @snapshot_index() <= position.index <= @end() and @term_at(position.index) == position.term
 }
 
 // The entries after the index `after`, up to and including `last`.
 pub fn Log.between(self, after: Index, last: Index) -> [Entry] {
-  require @start.index <= after <= last <= @end()
+  require @last_dropped.index <= after <= last <= @end()
 
-  @slots[after - @origin..last - @origin]
+  @slots[after - @slot_offset..last - @slot_offset]
 }
 
 // Drops whatever comes after the index `last`.
 pub fn Log.truncate(edit self, last: Index) {
-  require @base() <= last
+  require @snapshot_index() <= last
 
-  @slots.truncate(last - @origin)
+  @slots.truncate(last - @slot_offset)
 }
 
 pub fn Log.extend(edit self, entries: [Entry]) {
@@ -129,39 +134,39 @@ pub fn Log.next_index(self) -> Index {
 // Only a damaged snapshot gets a log this far.
 fn out_of_positions() -> never { panic("the log has run out of positions") }
 
-// Drops the entries that a later snapshot stands for. Those after it go too, unless they follow on
-// from it.
-pub fn Log.start_from(edit self, take snapshot: Snapshot) {
-  if not @has_position(snapshot.last) {
-    self = Log.new([], snapshot)
-    return
-  }
-
-  @set_snapshot(snapshot)
-  @drop_to(@base())
-}
-
-// Has a later snapshot stand for some entries, and keeps them in memory.
-pub fn Log.set_snapshot(edit self, take snapshot: Snapshot) {
+// Has a later snapshot stand for some entries, which are spared until `move_last_dropped`.
+pub fn Log.move_snapshot(edit self, take snapshot: Snapshot) {
   require @has_position(snapshot.last)
 
   @snapshot = snapshot
 }
 
 // Drops the entries up to the index `last`, which the snapshot stands for.
-pub fn Log.drop_to(edit self, last: Index) {
-  require @start.index <= last <= @base()
+pub fn Log.move_last_dropped(edit self, last: Index) {
+  require @last_dropped.index <= last <= @snapshot_index()
 
   start = @position_at(last)
-  vacant = last - @origin
+  vacant = last - @slot_offset
   if 2 * vacant > @slots.size {
     // A new list gives back the memory of a long log.
-    (@origin, @slots) = (last, @slots.split_off(vacant))
+    (@slot_offset, @slots) = (last, @slots.split_off(vacant))
   } else {
-    for at in @start.index - @origin..vacant { @slots[at].command = none }
+    for at in @last_dropped.index - @slot_offset..vacant { @slots[at].command = none }
   }
 
-  @start = start
+  @last_dropped = start
+}
+
+// Takes a later snapshot, and spares none of the entries that it stands for. Those after it are
+// dropped too, unless they follow on from it.
+pub fn Log.move_snapshot_and_drop(edit self, take snapshot: Snapshot) {
+  if not @has_position(snapshot.last) {
+    self = Log.new([], snapshot)
+    return
+  }
+
+  @move_snapshot(snapshot)
+  @move_last_dropped(@snapshot_index())
 }
 
 // True if the entries' terms never fall, and stay within these bounds.
@@ -189,16 +194,16 @@ pub fn count_fitting(entries: [Entry], max_bytes: Size?) -> Size {
 }
 
 // Returns the last position at which this log could agree with one that has `other`, or its
-// start if that's later. Terms never fall along a log, so this skips whole terms, and a repair
-// takes a round trip for each term that differs instead of one for each entry.
+// last dropped one if that's later. Terms never fall along a log, so this skips whole terms, and a
+// repair takes a round trip for each term that differs instead of one for each entry.
 pub fn Log.last_possible_match(self, other: Position) -> Position {
-  candidates = @between(@start.index, other.index.clamp(@start.index, @end()))
-  @position_at(@start.index + candidates.partition_point(entry => entry.term <= other.term))
+  candidates = @between(@last_dropped.index, other.index.clamp(@last_dropped.index, @end()))
+  @position_at(@last_dropped.index + candidates.partition_point(entry => entry.term <= other.term))
 }
 
 // Counts how many of `entries`, which belong just after the index `after`, the log already has.
 pub fn Log.count_present(self, after: Index, entries: [Entry]) -> Size {
-  require @base() <= after <= @end()
+  require @snapshot_index() <= after <= @end()
 
   for at, entry in entries {
     if after + at == @end() or @entry(after + at + 1).term != entry.term { return at }

@@ -58,10 +58,10 @@ test "dropping entries frees their commands at once, and leaves fewer slots vaca
     log.extend(entries)
     whole.extend(entries)
 
-    base = min(log.base() + dropped, whole.size)
-    log.start_from(snapshot(log.position_at(base)))
-    expect log.base() == base and entries_in(log) == whole[base..]
-    expect log.slots.count(slot => slot.command is not none) == whole.size - base
-    expect log.slots.size <= 2 * (whole.size - base)
+    last = min(log.snapshot_index() + dropped, whole.size)
+    log.move_snapshot_and_drop(snapshot(log.position_at(last)))
+    expect log.snapshot_index() == last and entries_in(log) == whole[last..]
+    expect log.slots.count(slot => slot.command is not none) == whole.size - last
+    expect log.slots.size <= 2 * (whole.size - last)
   }
 }

@@ -52,7 +52,7 @@ pub type Outbox {
   // The term, the vote and the snapshot's index, as of the last save that was asked for.
   pub readonly term: Term,
   pub readonly vote: NodeId?,
-  pub readonly base: Index,
+  pub readonly snapshot_index: Index,
   // The last index that the host has applied, or been told to. After a restart it may be ahead of
   // the log, since a majority can commit an entry before this copy has saved it.
   pub readonly applied: Index,
@@ -89,18 +89,19 @@ pub fn Outbox.new(saved: Saved, applied: Index) -> Outbox {
     confirmed: saved.number,
     term: saved.term,
     vote: saved.vote,
-    base: saved.snapshot?.last.index else 0,
+    snapshot_index: saved.snapshot?.last.index else 0,
     applied,
   }
 }
 
 // Returns the instructions that carry out a decision which `core` has just made.
 pub fn Outbox.carry_out(edit self, core: Core, take decision: Decision) -> List<Instruction> {
-  proved require core.log.base() <= decision.keep <= core.log.end(),
+  proved require core.log.snapshot_index() <= decision.keep <= core.log.end(),
     may_send_all(core, decision.messages)
   claim @confirmed == old @confirmed
   claim every old_log: Log {
-    if old_log.base() == old @base and is_kept(old_log, core.log, decision.keep) {
+    if old_log.snapshot_index() == old @snapshot_index
+        and is_kept(old_log, core.log, decision.keep) {
       saves_changes(old_log, old self, core, self, result)
     }
   }
@@ -112,7 +113,7 @@ pub fn Outbox.carry_out(edit self, core: Core, take decision: Decision) -> List<
   claim (@issued == old @issued)
     == (core.term == old @term
       and core.vote == old @vote
-      and core.log.base() == old @base
+      and core.log.snapshot_index() == old @snapshot_index
       and decision.keep == core.log.end())
 
   // Nothing that has to wait is dropped, except for another message that will do for it.
@@ -144,9 +145,9 @@ pub fn Outbox.carry_out(edit self, core: Core, take decision: Decision) -> List<
 }
 
 fn Outbox.save_changes(edit self, core: Core, keep: Index, edit instructions: List<Instruction>) {
-  proved require core.log.base() <= keep <= core.log.end()
+  proved require core.log.snapshot_index() <= keep <= core.log.end()
 
-  has_compacted = core.log.base() != @base
+  has_compacted = core.log.snapshot_index() != @snapshot_index
   if core.term == @term and core.vote == @vote and keep == core.log.end() and not has_compacted {
     return
   }
@@ -154,7 +155,7 @@ fn Outbox.save_changes(edit self, core: Core, keep: Index, edit instructions: Li
   @issued += 1
   @term = core.term
   @vote = core.vote
-  @base = core.log.base()
+  @snapshot_index = core.log.snapshot_index()
   snapshot: Snapshot? = if has_compacted { core.log.snapshot } else { none }
   entries = copy core.log.between(keep, core.log.end())
   instructions.push(:save(Save {
@@ -227,16 +228,16 @@ fn Outbox.apply_committed(edit self, core: Core, edit instructions: List<Instruc
   claim count_saves(instructions) == count_saves(old instructions)
   claim applied_indexes(instructions)
     == applied_indexes(old instructions)
-      + range_list(max(old @applied + 1, core.log.base()), @applied + 1)
+      + range_list(max(old @applied + 1, core.log.snapshot_index()), @applied + 1)
   claim every instruction in instructions {
     (old instructions).has(instruction)
       or (instruction is :apply(committed) and is_committed_in(core, committed))
       or (instruction is :restore(snapshot) and is_needed(old self, core, snapshot))
   }
 
-  if @applied < core.log.base() {
+  if @applied < core.log.snapshot_index() {
     instructions.push(:restore(core.log.snapshot))
-    @applied = core.log.base()
+    @applied = core.log.snapshot_index()
   }
 
   while @applied < core.commit {

@@ -2,13 +2,15 @@
 
 import ./log { Entry, Log, Position }
 
-pub spec fn base_of(log: Log) -> Int { log.snapshot.last.index }
+pub spec fn snapshot_index_of(log: Log) -> Int { log.snapshot.last.index }
 
 // How many entries the log would have if none had been dropped.
-pub spec fn size_of(log: Log) -> Int { log.origin + log.slots.size }
+pub spec fn size_of(log: Log) -> Int { log.slot_offset + log.slots.size }
 
 // The entries after the snapshot.
-pub spec fn entries_of(log: Log) -> [Entry] { log.slots[base_of(log) - log.origin..] }
+pub spec fn entries_of(log: Log) -> [Entry] {
+  log.slots[snapshot_index_of(log) - log.slot_offset..]
+}
 
 // True if a disk couldn't tell the logs apart.
 pub spec fn is_same(a: Log, b: Log) -> Bool {
@@ -16,14 +18,14 @@ pub spec fn is_same(a: Log, b: Log) -> Bool {
 }
 
 pub spec fn entry_at(log: Log, index: Int) -> Entry {
-  require log.start.index < index <= size_of(log)
+  require log.last_dropped.index < index <= size_of(log)
 
-  log.slots[index - log.origin - 1]
+  log.slots[index - log.slot_offset - 1]
 }
 
 // The term at `index`, which is the snapshot's if there's no entry there.
 pub spec fn term_in(log: Log, index: Int) -> Int {
-  if base_of(log) < index <= size_of(log) {
+  if snapshot_index_of(log) < index <= size_of(log) {
     entry_at(log, index).term
   } else {
     log.snapshot.last.term
@@ -33,20 +35,21 @@ pub spec fn term_in(log: Log, index: Int) -> Int {
 pub spec fn last_term_in(log: Log) -> Int { term_in(log, size_of(log)) }
 
 pub spec fn holds(log: Log, position: Position) -> Bool {
-  base_of(log) <= position.index <= size_of(log) and term_in(log, position.index) == position.term
+  snapshot_index_of(log) <= position.index <= size_of(log)
+    and term_in(log, position.index) == position.term
 }
 
 // True if the log has the position, or has spared it though the snapshot stands for it.
 pub spec fn remembers(log: Log, position: Position) -> Bool {
   holds(log, position)
-    or position == log.start
-    or (log.start.index < position.index < base_of(log)
+    or position == log.last_dropped
+    or (log.last_dropped.index < position.index < snapshot_index_of(log)
       and entry_at(log, position.index).term == position.term)
 }
 
 // True if the log has the position, or can no longer tell.
 pub spec fn may_hold(log: Log, position: Position) -> Bool {
-  position.index < base_of(log) or holds(log, position)
+  position.index < snapshot_index_of(log) or holds(log, position)
 }
 
 pub spec fn ends_at(log: Log, last: Position) -> Bool {
@@ -60,10 +63,10 @@ pub spec fn is_as_recent(log: Log, last: Position) -> Bool {
 
 // True if each entry that `after` has up to the index `last` is as it was in `before`.
 pub spec fn keeps(before: Log, after: Log, last: Int) -> Bool {
-  base_of(before) <= base_of(after)
+  snapshot_index_of(before) <= snapshot_index_of(after)
     and last <= size_of(after)
-    and (last <= base_of(after) or last <= size_of(before))
-    and every index in base_of(after) + 1..=last {
+    and (last <= snapshot_index_of(after) or last <= size_of(before))
+    and every index in snapshot_index_of(after) + 1..=last {
       entry_at(after, index) == entry_at(before, index)
     }
 }

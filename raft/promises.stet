@@ -4,7 +4,7 @@ import ./core { Core }
 import ./log { Log, Snapshot }
 import ./message { Message }
 import ./outbox { Committed, Held, Instruction, Outbox }
-import ./positions { base_of, entries_of, entry_at, is_same, keeps }
+import ./positions { snapshot_index_of, entries_of, entry_at, is_same, keeps }
 import ./steps { is_proper, may_send }
 import ./storage { Save }
 
@@ -33,7 +33,7 @@ pub spec fn saves_changes(
   count_saves(instructions) == after.issued - before.issued
     and after.term == core.term
     and after.vote == core.vote
-    and after.base == base_of(core.log)
+    and after.snapshot_index == snapshot_index_of(core.log)
     and (after.issued == before.issued + 1
       or (after.issued == before.issued
         and core.term == before.term
@@ -54,10 +54,10 @@ pub spec fn saves_changes(
 // True if a disk that had the log `before` has `after` once the save is written.
 pub spec fn is_saved_as(before: Log, save: Save, after: Log) -> Bool {
   after.snapshot == (save.snapshot else before.snapshot)
-    and (save.snapshot is none or base_of(before) < base_of(after))
-    and base_of(after) <= save.keep
+    and (save.snapshot is none or snapshot_index_of(before) < snapshot_index_of(after))
+    and snapshot_index_of(after) <= save.keep
     and keeps(before, after, save.keep)
-    and entries_of(after)[save.keep - base_of(after)..] == save.entries
+    and entries_of(after)[save.keep - snapshot_index_of(after)..] == save.entries
 }
 
 // A message is sent if the save that it was held for is confirmed, or if it's true of the copy now
@@ -120,7 +120,7 @@ pub spec fn applies_in_order(
 ) -> Bool {
   after.applied == max(before.applied, core.commit)
     and applied_indexes(instructions)
-      == range_list(max(before.applied + 1, base_of(core.log)), after.applied + 1)
+      == range_list(max(before.applied + 1, snapshot_index_of(core.log)), after.applied + 1)
     and every instruction in instructions {
       match instruction {
         :apply(committed) => is_committed_in(core, committed)
@@ -131,7 +131,7 @@ pub spec fn applies_in_order(
 }
 
 pub spec fn is_committed_in(core: Core, committed: Committed) -> Bool {
-  base_of(core.log) < committed.index <= core.commit
+  snapshot_index_of(core.log) < committed.index <= core.commit
     and entry_at(core.log, committed.index) == committed.entry
 }
 

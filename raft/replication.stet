@@ -126,7 +126,7 @@ fn Core.send_appends(edit self, peer: NodeId, edit messages: List<Message>) {
 
 // Returns one append of the entries after the index `after`, up to and including `last`.
 fn Core.append_to(self, peer: NodeId, after: Index, last: Index) -> Message {
-  proved require @log.start.index <= after <= last <= @log.end()
+  proved require @log.last_dropped.index <= after <= last <= @log.end()
 
   @message_to(peer, :append(Append {
     previous: @log.position_at(after),
@@ -146,7 +146,7 @@ fn Core.hear_from_leader(edit self, leader: NodeId) {
 
 fn Core.follow(edit self, leader: NodeId, append: Append) -> Decision {
   proved require @role is not :leader
-  proved require append.previous.index >= @log.base(), not @would_undo_commit(append)
+  proved require append.previous.index >= @log.snapshot_index(), not @would_undo_commit(append)
 
   @hear_from_leader(leader)
 
@@ -203,7 +203,7 @@ fn Core.advance_commit(edit self) {
 // An entry of an earlier term could still be replaced, however many copies have it (figure 8 of the
 // Raft paper).
 fn Core.can_commit(self, index: Index) -> Bool {
-  proved require @log.base() <= index <= @log.end()
+  proved require @log.snapshot_index() <= index <= @log.end()
 
   @log.term_at(index) == @term
     and @config.is_majority(@progress.count(progress => progress.matched >= index))
@@ -219,7 +219,9 @@ fn Core.note_rejected(edit self, peer: NodeId, rejection: Rejection) -> List<Mes
   if rejection.index <= progress.matched { return [] }
 
   // Compacting may have moved the search on since the follower was asked.
-  if progress.is_probing and max(rejection.index, @log.start.index) != progress.sent { return [] }
+  if progress.is_probing and max(rejection.index, @log.last_dropped.index) != progress.sent {
+    return []
+  }
 
   progress.sent = max(progress.matched, @log.last_possible_match(rejection.hint).index)
   progress.is_probing = true

@@ -16,19 +16,19 @@ pub fn Core.is_contradicted_by(self, message: Message) -> Bool {
     :snapshot(snapshot) =>
       is_from_rival or (message.term >= @term and @has_committed_other(snapshot.last))
     :accepted(position) =>
-      is_own_reign and position.index >= @log.base() and not @log.has_position(position)
+      is_own_reign and position.index >= @log.snapshot_index() and not @log.has_position(position)
     :request_vote(_) | :vote(_) | :rejected(_) | :outdated => false
     :request_pre_vote(_) | :pre_vote(_) => false
   }
 }
 
 fn Core.has_committed_other(self, position: Position) -> Bool {
-  @log.base() <= position.index <= @commit and not @log.has_position(position)
+  @log.snapshot_index() <= position.index <= @commit and not @log.has_position(position)
 }
 
 // Entries that have been dropped can't be compared.
 fn Core.is_at_odds_with(self, append: Append) -> Bool {
-  if append.previous.index >= @log.base() { return @would_undo_commit(append) }
+  if append.previous.index >= @log.snapshot_index() { return @would_undo_commit(append) }
   @would_undo_commit(append.past(@log.snapshot.last))
 }
 

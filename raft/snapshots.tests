@@ -83,34 +83,34 @@ fn sparing_leader() -> Core {
 
 test "a leader compacts as it's told, and spares entries until the follower has them" {
   var core = sparing_leader()
-  expect core.log.snapshot == snapshot(at(5, 3)) and core.log.start == at(3, 2)
+  expect core.log.snapshot == snapshot(at(5, 3)) and core.log.last_dropped == at(3, 2)
   for position in [at(3, 2), at(4, 2), at(5, 3)] {
     _ = answer(edit core, :accepted(position))
     _ = tick(edit core)
-    expect core.log.start == position
+    expect core.log.last_dropped == position
   }
 }
 
 test "a leader spares nothing for a follower that it hasn't sent a snapshot" {
   var core = compacted_leader()
   _ = core.compact(5, state_at(5))
-  expect core.log.start == at(5, 3)
+  expect core.log.last_dropped == at(5, 3)
 }
 
 test "a leader spares nothing for a follower that has been silent for 120 ticks" {
   var core = sparing_leader()
   _ = answer(edit core, :accepted(at(3, 2)))
   for _ in 0..119 { _ = tick(edit core) }
-  expect core.log.start == at(3, 2)
+  expect core.log.last_dropped == at(3, 2)
   expect tick(edit core) == [to(2, 3, append(at(5, 3), [], commit: 5))]
-  expect core.log.start == at(5, 3)
+  expect core.log.last_dropped == at(5, 3)
   expect answer(edit core, rejected(5, at(3, 2))) == [to(2, 3, offer(at(5, 3)))]
 }
 
 test "a leader that leaves office spares nothing" {
   var core = sparing_leader()
   _ = core.receive(from(1, 4, :outdated))
-  expect core.log.start == at(5, 3)
+  expect core.log.last_dropped == at(5, 3)
 }
 
 test "an acknowledgment that comes just after the next snapshot has gone still gets the entries" {

@@ -44,6 +44,9 @@ pub spec fn is_full(core: Core, message: Message) -> Bool {
   log = core.log
   start = start_in(message)
   end = end_in(message)
-  log.start.index <= start < end < size_of(log)
-    and not fits(log.slots[start - log.origin..=end - log.origin], core.config.max_append_bytes)
+  log.last_dropped.index <= start < end < size_of(log)
+    and not fits(
+      log.slots[start - log.slot_offset..=end - log.slot_offset],
+      core.config.max_append_bytes,
+    )
 }

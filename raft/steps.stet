@@ -7,8 +7,8 @@ import ./core { Core, Decision }
 import ./log { Log, Snapshot, Term }
 import ./message { Append, Message }
 import ./positions {
-  base_of, ends_at, entry_at, holds, is_as_recent, is_same, keeps, may_hold, remembers, size_of,
-  term_in,
+  snapshot_index_of, ends_at, entry_at, holds, is_as_recent, is_same, keeps, may_hold, remembers,
+  size_of, term_in,
 }
 import ./splitting { keeps_limit }
 
@@ -31,7 +31,7 @@ pub spec fn is_vote_kept(term: Term, vote: NodeId?, new_term: Term, new_vote: No
 // changes only as its leader says.
 pub spec fn is_log_step(before: Core, heard: Message?, after: Core) -> Bool {
   if is_compacted(before.log, after.log) and heard is none {
-    return base_of(after.log) <= before.commit
+    return snapshot_index_of(after.log) <= before.commit
       and after.commit == before.commit
       and after.role == before.role
   }
@@ -55,7 +55,7 @@ pub spec fn is_log_step(before: Core, heard: Message?, after: Core) -> Bool {
 
 // True if a later snapshot now stands for the log's first entries, and the rest are as they were.
 pub spec fn is_compacted(before: Log, after: Log) -> Bool {
-  base_of(before) < base_of(after)
+  snapshot_index_of(before) < snapshot_index_of(after)
     and holds(before, after.snapshot.last)
     and size_of(after) == size_of(before)
     and keeps(before, after, size_of(after))
@@ -63,10 +63,10 @@ pub spec fn is_compacted(before: Log, after: Log) -> Bool {
 
 // Any entries that a log has from before its snapshot are as they were.
 pub spec fn spares_its_own(before: Log, after: Log) -> Bool {
-  after.start.index == base_of(after)
-    or (remembers(before, after.start)
-      and base_of(after) <= size_of(before)
-      and every index in after.start.index + 1..=base_of(after) {
+  after.last_dropped.index == snapshot_index_of(after)
+    or (remembers(before, after.last_dropped)
+      and snapshot_index_of(after) <= size_of(before)
+      and every index in after.last_dropped.index + 1..=snapshot_index_of(after) {
         entry_at(after, index) == entry_at(before, index)
       })
 }
@@ -75,25 +75,26 @@ pub spec fn spares_its_own(before: Log, after: Log) -> Bool {
 // snapshot's last position, and otherwise none.
 pub spec fn is_installed(before: Log, snapshot: Snapshot, after: Log) -> Bool {
   after.snapshot == snapshot
-    and base_of(before) < base_of(after)
+    and snapshot_index_of(before) < snapshot_index_of(after)
     and if holds(before, snapshot.last) {
       is_compacted(before, after)
     } else {
-      size_of(after) == base_of(after)
+      size_of(after) == snapshot_index_of(after)
     }
 }
 
 // Only a proposal gives a leader's log a command.
 pub spec fn adds_no_command(before: Core, after: Core) -> Bool {
   after.role is not :leader
-    or every index in max(size_of(before.log), base_of(after.log)) + 1..=size_of(after.log) {
-      entry_at(after.log, index).command is none
-    }
+    or every index in max(size_of(before.log), snapshot_index_of(after.log)) + 1
+        ..=size_of(after.log) {
+          entry_at(after.log, index).command is none
+        }
 }
 
 // The log now ends with the append's entries, and wasn't merely cut short.
 pub spec fn is_repaired(before: Log, append: Append, after: Log) -> Bool {
-  start = max(append.previous.index, base_of(before))
+  start = max(append.previous.index, snapshot_index_of(before))
   may_hold(before, append.previous)
     and after.snapshot == before.snapshot
     and keeps(before, after, start)
@@ -186,7 +187,9 @@ pub spec fn is_commit_step(before: Core, heard: Message?, after: Core) -> Bool {
         > after.config.cluster_size
   }
 
-  if base_of(before.log) < base_of(after.log) { return after.commit == base_of(after.log) }
+  if snapshot_index_of(before.log) < snapshot_index_of(after.log) {
+    return after.commit == snapshot_index_of(after.log)
+  }
 
   heard is some(message)
     and message.term == after.term
@@ -302,8 +305,8 @@ pub spec fn are_proper(before: Core, heard: Message?, after: Core, decision: Dec
 // True if no entry has changed up to the index `keep`, and the log isn't merely shorter, unless it
 // has a later snapshot.
 pub spec fn is_kept(before: Log, after: Log, keep: Int) -> Bool {
-  base_of(after) <= keep
+  snapshot_index_of(after) <= keep
     and keeps(before, after, keep)
-    and (base_of(before) < base_of(after)
+    and (snapshot_index_of(before) < snapshot_index_of(after)
       or (after.snapshot == before.snapshot and (keep < size_of(after) or keep == size_of(before))))
 }

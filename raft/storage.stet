@@ -24,7 +24,7 @@ pub fn Saved.is_well_formed(self, config: Config) -> Bool {
 
 pub spec fn log_in(saved: Saved) -> Log {
   snapshot = saved.snapshot else no_snapshot
-  Log { snapshot, start: snapshot.last, origin: snapshot.last.index, slots: saved.log }
+  Log { snapshot, last_dropped: snapshot.last, slot_offset: snapshot.last.index, slots: saved.log }
 }
 
 pub fn Saved.into_log(take self) -> Log {

@@ -31,9 +31,11 @@ pub data Offer { index: Size, age: Int = 0 }
 
 pub fn value_of(entry: Entry) -> Int { entry.command?.be32(0) else 0 }
 
-fn base_on(disk: Saved) -> Size { disk.snapshot?.last.index else 0 }
+fn snapshot_index_on(disk: Saved) -> Size { disk.snapshot?.last.index else 0 }
 
-pub fn entry_on(disk: Saved, index: Size) -> Entry? { disk.log.get(index - base_on(disk) - 1) }
+pub fn entry_on(disk: Saved, index: Size) -> Entry? {
+  disk.log.get(index - snapshot_index_on(disk) - 1)
+}
 
 pub fn Checker.state_at(self, index: Size) -> List<u8> {
   copy @sums[index].zero_pad(@state_width).bytes
@@ -69,7 +71,8 @@ pub fn Checker.expect_on_most_disks(self, cluster: Cluster, index: Size) {
   holders = cluster.machines.count(machine => {
     disk = machine.states[machine.confirmed]
     entry_on(disk, index) == @settled[index - 1]
-      or (index <= base_on(disk) and disk.snapshot?.state == @state_at(base_on(disk)))
+      or (index <= snapshot_index_on(disk)
+        and disk.snapshot?.state == @state_at(snapshot_index_on(disk)))
   })
 
   expect 2 * holders > cluster.machines.size
