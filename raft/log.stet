@@ -107,19 +107,16 @@ pub fn Log.between(self, after: Index, last: Index) -> [Entry] {
   @slots[after - @slot_offset..last - @slot_offset]
 }
 
-// Drops whatever comes after the index `last`.
-pub fn Log.truncate(edit self, last: Index) {
-  require @snapshot_index() <= last
+// Repairs a follower's log: cuts off whatever comes after the index `last`, and puts `entries`
+// there. They're copied, since they belong to the host's message.
+pub fn Log.replace_after(edit self, last: Index, entries: [Entry]) {
+  require @snapshot_index() <= last <= @end(), last + entries.size <= last_index
 
   @slots.truncate(last - @slot_offset)
-}
-
-pub fn Log.extend(edit self, entries: [Entry]) {
-  require @end() + entries.size <= last_index
-
   @slots.extend(entries)
 }
 
+// Adds a leader's new entries.
 pub fn Log.append(edit self, take entries: List<Entry>) {
   if @end() + entries.size > last_index { out_of_positions() }
   @slots.append(entries)

@@ -38,8 +38,7 @@ test "positions keep their numbers after a snapshot" {
   expect log.has_position(at(5, 2)) and log.has_position(at(6, 2))
   expect not log.has_position(each(at(4, 2), at(5, 1), at(8, 3)))
   expect log.between(6, 7) == log_of([3]) and log.count_present(5, log_of([2, 4])) == 1
-  log.truncate(6)
-  log.extend(log_of([4, 4]))
+  log.replace_after(6, log_of([4, 4]))
   expect log == log_after(at(5, 2), [2, 4, 4])
 }
 
@@ -55,7 +54,7 @@ test "dropping entries frees their commands at once, and leaves fewer slots vaca
   var log = Log.new([]), whole = List<Entry>()
   for (added, dropped) in steps {
     entries = List.filled_by(added, at => Entry { term: 1, command: [added, u8(at)] })
-    log.extend(entries)
+    log.append(entries)
     whole.extend(entries)
 
     last = min(log.snapshot_index() + dropped, whole.size)

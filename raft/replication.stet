@@ -161,8 +161,7 @@ fn Core.follow(edit self, leader: NodeId, append: Append) -> Decision {
   present = @log.count_present(append.previous.index, append.entries)
   if present < append.entries.size {
     keep = append.previous.index + present
-    @log.truncate(keep)
-    @log.extend(append.entries[present..])
+    @log.replace_after(keep, append.entries[present..])
   }
 
   // Any entries past the message's end may still differ from the leader's.
