@@ -5,7 +5,7 @@ part catch_up, contact, election, replication, screening, snapshots
 import ./asking { starts_term_fairly }
 import ./config { Config, NodeId }
 import ./log { Entry, Index, Log, Position, Snapshot, Term, count_fitting, last_term }
-import ./message { Append, Body, Message, PreVoteRequest, Rejection }
+import ./message { Append, AppendTail, Body, Message, PreVoteRequest, Rejection }
 import ./office { counts_contact, counts_tick, follows_term, sender_in_term }
 import ./own_disk { acknowledges_self }
 import ./positions { entries_of, is_same }
@@ -157,9 +157,7 @@ pub fn Core.receive(edit self, message: Message) -> Decision {
   match message.body {
     :request_vote(last) => Decision { keep, messages: @consider_vote(message.from, last) }
     :vote(last) => Decision { keep, messages: @count_vote(message.from, last) }
-    :append(append) if append.previous.index < @log.snapshot_index() =>
-      @follow(message.from, append.past(@log.snapshot.last))
-    :append(append) => @follow(message.from, append)
+    :append(append) => @follow(message.from, append.past(@log.snapshot.last))
     :snapshot(snapshot) => @install(message.from, snapshot)
     :accepted(position) => Decision { keep, messages: @note_accepted(message.from, position) }
     :rejected(rejection) => Decision { keep, messages: @note_rejected(message.from, rejection) }

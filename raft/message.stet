@@ -67,17 +67,24 @@ pub data Append {
   commit: Index,
 } where previous.index + entries.size <= last_index
 
-// Leaves out the entries up to `base`, which is where a follower's snapshot ends.
-pub fn Append.past(self, base: Position) -> Append {
-  require @previous.index < base.index
+// The part of an append that a follower can compare with its log. It borrows the entries.
+pub data AppendTail { previous: Position, entries: [Entry], commit: Index }
+  where previous.index + entries.size <= last_index
 
-  dropped = base.index - @previous.index
-  if dropped > @entries.size {
-    return Append { previous: base, entries: [], commit: @commit }
+// Leaves out any entries up to `last`, which is where a follower's snapshot ends. The follower has
+// dropped those, so it can't compare them.
+pub fn Append.past(self, last: Position) -> AppendTail {
+  dropped = last.index - @previous.index
+  if dropped <= 0 {
+    return AppendTail { previous: @previous, entries: @entries, commit: @commit }
   }
 
-  previous = Position { index: base.index, term: @entries[dropped - 1].term }
-  Append { previous, entries: copy @entries[dropped..], commit: @commit }
+  if dropped > @entries.size {
+    return AppendTail { previous: last, entries: @entries[..0], commit: @commit }
+  }
+
+  previous = Position { index: last.index, term: @entries[dropped - 1].term }
+  AppendTail { previous, entries: @entries[dropped..], commit: @commit }
 }
 
 pub data Rejection {

@@ -144,7 +144,7 @@ fn Core.hear_from_leader(edit self, leader: NodeId) {
   @leader = leader
 }
 
-fn Core.follow(edit self, leader: NodeId, append: Append) -> Decision {
+fn Core.follow(edit self, leader: NodeId, append: AppendTail) -> Decision {
   proved require @role is not :leader
   proved require append.previous.index >= @log.snapshot_index(), not @would_undo_commit(append)
 

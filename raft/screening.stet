@@ -12,7 +12,8 @@ pub fn Core.is_contradicted_by(self, message: Message) -> Bool {
   is_own_reign = @role is :leader and message.term == @term
   is_from_rival = message.term == @term and @leader is some(leader) and leader != message.from
   match message.body {
-    :append(append) => is_from_rival or (message.term >= @term and @is_at_odds_with(append))
+    :append(append) => is_from_rival
+      or (message.term >= @term and @would_undo_commit(append.past(@log.snapshot.last)))
     :snapshot(snapshot) =>
       is_from_rival or (message.term >= @term and @has_committed_other(snapshot.last))
     :accepted(position) =>
@@ -26,13 +27,7 @@ fn Core.has_committed_other(self, position: Position) -> Bool {
   @log.snapshot_index() <= position.index <= @commit and not @log.has_position(position)
 }
 
-// Entries that have been dropped can't be compared.
-fn Core.is_at_odds_with(self, append: Append) -> Bool {
-  if append.previous.index >= @log.snapshot_index() { return @would_undo_commit(append) }
-  @would_undo_commit(append.past(@log.snapshot.last))
-}
-
-fn Core.would_undo_commit(self, append: Append) -> Bool {
+fn Core.would_undo_commit(self, append: AppendTail) -> Bool {
   if not @log.has_position(append.previous) { return append.previous.index <= @commit }
 
   present = @log.count_present(append.previous.index, append.entries)
