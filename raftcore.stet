@@ -4,21 +4,23 @@
 // A panic would cost the host its handle.
 must only panic explicitly
 
-import ./raft/asking { starts_term_fairly }
+import ./claims/instructions {
+  applied_indexes, applies_in_order, saves_changes, speaks_properly, waits_for_disk,
+}
+import ./claims/own_disk { has_no_own_after, last_own_is_heard, tracks_disk }
+import ./claims/positions { entries_of, may_hold, size_of, snapshot_index_of }
+import ./claims/pre_vote { starts_term_fairly }
+import ./claims/splitting { keeps_limit }
+import ./claims/stepping_down { counts_contact, counts_tick, follows_term, sender_in_term }
+import ./claims/steps {
+  adds_no_command, has_valid_term, is_compacted, is_step, names_no_later_term,
+}
 import ./raft/config { Config, Identity, NodeId }
-import ./raft/core { Core, Decision, Role }
+import ./raft/core { Core, Role }
 import ./raft/log { Entry, Index, Position, Term, last_term }
 import ./raft/message { Message }
-import ./raft/office { counts_contact, counts_tick, follows_term, sender_in_term }
 import ./raft/outbox { Instruction, Outbox }
-import ./raft/own_disk { has_no_own_after, last_own_is_heard, tracks_disk }
-import ./raft/positions { snapshot_index_of, entries_of, may_hold, size_of }
-import ./raft/promises {
-  applied_indexes, applies_in_order, is_released, saves_changes, speaks_properly, waits_for_disk,
-}
-import ./raft/splitting { keeps_limit }
-import ./raft/steps { adds_no_command, has_valid_term, is_compacted, is_step, names_no_later_term }
-import ./raft/storage { Saved, log_in }
+import ./raft/storage { Saved }
 
 // Why a call was refused. A refused call changes nothing.
 pub type Problem =
@@ -126,7 +128,7 @@ pub spec fn is_started_from(node: Node, config: Config, saved: Saved, applied: I
     and core.commit == snapshot_index_of(core.log)
     and core.term == saved.term
     and core.vote == saved.vote
-    and core.log == log_in(saved)
+    and core.log == positions.log_in(saved)
     and outbox.issued == saved.number
     and outbox.confirmed == saved.number
     and outbox.applied == applied

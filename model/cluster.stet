@@ -8,11 +8,11 @@ import ../raft/outbox { Committed, Instruction }
 import ./delivery { are_deliverable, is_every_message_accepted }
 import ./delivery { messages_are_accepted, saved_state_is_well_formed, turn_is_deliverable }
 import ./history { History }
-import ./machine { Compaction, Event, Machine, Receipt }
 import ./invariant { after_turn, describes, first_history, is_recorded, with_disk }
 import ./invariant {
   instructions_are_described, restart_is_described, start_is_described, turn_is_described,
 }
+import ./machine { Compaction, Event, Machine, Receipt }
 import ./proposals { is_applied_as_proposed, is_one_receipt_each, is_only_proposed_applied }
 import ./proposals { accounts_for, receipts_are_honored, turn_is_accounted_for }
 import ./restores {

@@ -1,9 +1,9 @@
 // Why a copy never refuses a message that another has sent it, or the state on its own disk.
 
+import ../claims/steps { has_valid_term, is_proper }
 import ../raft/core { Core }
 import ../raft/message { Message }
 import ../raft/outbox { Committed, Instruction }
-import ../raft/steps { has_valid_term, is_proper }
 import ./growth { is_informed, is_justified, leader_has_settled }
 import ./history { History, leader_log_is_genuine, saved_log_is_genuine }
 import ./invariant { describes, is_recorded }

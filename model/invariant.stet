@@ -1,9 +1,9 @@
 // The invariant of a whole cluster, and why each event keeps it.
 
+import ../claims/positions { snapshot_index_of }
+import ../claims/steps { is_step, is_vote_kept }
 import ../raft/message { Message }
 import ../raft/outbox { Committed, Instruction }
-import ../raft/positions { snapshot_index_of }
-import ../raft/steps { is_step, is_vote_kept }
 import ../raft/storage { Saved }
 import ./growth { drops_only_settled, grows, is_decided, is_informed, is_justified, is_start_of }
 import ./growth {

@@ -1,15 +1,15 @@
 // A real node, with a host that does what the library asks of it, and a disk that may lose whatever
 // hasn't been confirmed.
 
+import ../claims/instructions { count_saves, is_committed_in, is_saved_as, speaks_properly }
+import ../claims/positions { entry_at, is_same, size_of, snapshot_index_of }
+import ../claims/steps { adds_no_command, is_backed, is_step, may_send }
 import ../raft/config { Config }
 import ../raft/core { Core }
 import ../raft/log { Entry, Index, Snapshot, Term }
 import ../raft/message { Message }
 import ../raft/outbox { Instruction }
-import ../raft/positions { snapshot_index_of, entry_at, is_same, size_of }
-import ../raft/promises { count_saves, is_committed_in, is_saved_as, speaks_properly }
-import ../raft/steps { adds_no_command, is_backed, is_step, may_send }
-import ../raft/storage { Save, Saved, log_in }
+import ../raft/storage { Save, Saved }
 import ../raftcore { Node, Proposal }
 
 pub type Event =
@@ -53,11 +53,11 @@ pub type Machine {
   }
 
 pub spec fn is_state_of(state: Saved, core: Core) -> Bool {
-  state.term == core.term and state.vote == core.vote and is_same(log_in(state), core.log)
+  state.term == core.term and state.vote == core.vote and is_same(positions.log_in(state), core.log)
 }
 
 pub spec fn backs(state: Saved, message: Message) -> Bool {
-  is_backed(message, state.term, state.vote, log_in(state))
+  is_backed(message, state.term, state.vote, positions.log_in(state))
 }
 
 // True if the message is this machine's, and the host has confirmed a save that makes it true.
@@ -231,7 +231,7 @@ spec fn is_written(before: Saved, save: Save, after: Saved) -> Bool {
     and after.term == save.term
     and after.vote == save.vote
     and after.snapshot == (save.snapshot else before.snapshot)
-    and is_saved_as(log_in(before), save, log_in(after))
+    and is_saved_as(positions.log_in(before), save, positions.log_in(after))
 }
 
 fn written(disk: Saved, save: Save) -> Saved {

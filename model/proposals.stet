@@ -6,7 +6,7 @@ import ../raft/log { Term }
 import ../raft/message { Message }
 import ../raft/outbox { Committed }
 import ./growth { is_decided }
-import ./history { History, leader_log_is_genuine }
+import ./history { History }
 import ./invariant { describes }
 import ./machine { Machine, Receipt, are_receipts_for }
 import ./turn { is_reign_logged }

@@ -1,12 +1,12 @@
 // The rules that users rely on, and how they follow from a cluster's invariant.
 
+import ../claims/positions { entry_at, size_of, snapshot_index_of }
 import ../raft/config { NodeId }
 import ../raft/core { Core }
 import ../raft/log { Index, Term }
 import ../raft/message { Message }
 import ../raft/outbox { Committed }
-import ../raft/positions { snapshot_index_of, entry_at, size_of }
-import ../raft/storage { log_in }
+import ../raft/storage
 import ./growth { count_grows, is_decided, is_informed, is_justified, leader_has_settled }
 import ./history { History, has_stored }
 import ./history { chosen_entry_is_kept, chosen_logs_agree, one_vote_in_a_term }
@@ -52,7 +52,7 @@ pub spec fn is_saved_before_sent(machines: [Machine], sent: [Message]) -> Bool {
 // True if the last state that the machine's host has confirmed has the entry, or a snapshot that
 // stands for it.
 pub spec fn is_on_disk(machine: Machine, committed: Committed) -> Bool {
-  log = log_in(machine.states[machine.confirmed])
+  log = positions.log_in(machine.states[machine.confirmed])
   if committed.index < snapshot_index_of(log) { return true }
   if committed.index == snapshot_index_of(log) {
     return log.snapshot.last.term == committed.entry.term

@@ -1,10 +1,10 @@
 // A step of one copy keeps the history lawful, and leaves that copy rightly informed.
 
+import ../claims/positions { is_same, size_of, snapshot_index_of }
+import ../claims/steps { end_of, is_compacted, is_installed, is_repaired, is_step }
 import ../raft/core { Core }
 import ../raft/log { Entry, Log, Snapshot, Term }
 import ../raft/message { Append, Message }
-import ../raft/positions { snapshot_index_of, is_same, size_of }
-import ../raft/steps { end_of, is_compacted, is_installed, is_repaired, is_step }
 import ../raft/storage { Saved }
 import ./growth {
   count_grows, grows, has_voted, is_informed, is_justified, is_progress_real, is_settled,

@@ -1,9 +1,9 @@
 // Logs as they would be if no entry had been dropped, which is how the history records them.
 
+import ../claims/positions { entry_at, size_of, snapshot_index_of }
+import ../claims/steps { end_of }
 import ../raft/log { Entry, Log, Position }
 import ../raft/message { Append }
-import ../raft/positions { snapshot_index_of, entry_at, size_of }
-import ../raft/steps { end_of }
 
 // True if both logs have at least `count` entries, and those are the same.
 pub spec fn agree(a: [Entry], b: [Entry], count: Int) -> Bool {

@@ -1,19 +1,19 @@
 // Raft's rules for one copy, as if its disk were instant.
 
-part catch_up, contact, election, replication, screening, snapshots
+part catch_up, election, replication, screening, snapshots, stepping_down
 
-import ./asking { starts_term_fairly }
-import ./config { Config, NodeId }
-import ./log { Entry, Index, Log, Position, Snapshot, Term, count_fitting, last_term }
-import ./message { Append, AppendTail, Body, Message, PreVoteRequest, Rejection }
-import ./office { counts_contact, counts_tick, follows_term, sender_in_term }
-import ./own_disk { acknowledges_self }
-import ./positions { entries_of, is_same }
-import ./splitting { end_in, is_full, is_split, keeps_limit, start_in }
-import ./steps {
+import ../claims/own_disk { acknowledges_self }
+import ../claims/positions { entries_of, is_same }
+import ../claims/pre_vote { starts_term_fairly }
+import ../claims/splitting { is_split, keeps_limit, start_in }
+import ../claims/stepping_down { counts_contact, counts_tick, follows_term, sender_in_term }
+import ../claims/steps {
   adds_no_command, are_proper, has_valid_term, is_compacted, is_kept, is_proper, is_step, may_send,
   may_send_all,
 }
+import ./config { Config, NodeId }
+import ./log { Entry, Index, Log, Position, Snapshot, Term, count_fitting, last_term }
+import ./message { Append, AppendTail, Body, Message, PreVoteRequest, Rejection }
 
 pub type Role = follower | candidate | leader
 

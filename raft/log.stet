@@ -1,6 +1,6 @@
 // A copy's log, and the questions that Raft asks about it.
 
-import ./splitting { fits }
+import ../claims/splitting { fits }
 
 // An election term. Terms start at 1, and 0 means "before any election".
 pub type Term = Size

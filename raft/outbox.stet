@@ -1,15 +1,15 @@
 // Turns decisions into the host's instructions, and holds messages back until the state behind them
 // is on disk.
 
+import ../claims/instructions {
+  applied_indexes, applies_in_order, count_saves, is_committed_in, is_needed, is_released,
+  saves_changes, waits_for_disk,
+}
+import ../claims/steps { is_kept, may_send_all }
 import ./config { NodeId }
 import ./core { Core, Decision }
 import ./log { Entry, Index, Log, Snapshot, Term }
 import ./message { Message }
-import ./promises {
-  applied_indexes, applies_in_order, count_saves, is_committed_in, is_needed, is_released,
-  saves_changes, waits_for_disk,
-}
-import ./steps { is_kept, may_send_all }
 import ./storage { Save, Saved }
 
 // Something for the host to do. Start a list of them in order.

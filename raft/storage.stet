@@ -1,5 +1,6 @@
 // What a copy keeps on disk.
 
+import ../claims/positions { log_in }
 import ./config { Config, Identity, NodeId }
 import ./log { Entry, Index, Log, Snapshot, Term, are_terms_in_order, last_index, no_snapshot }
 
@@ -20,11 +21,6 @@ pub fn Saved.is_well_formed(self, config: Config) -> Bool {
   if @vote is some(candidate) and candidate >= config.cluster_size { return false }
   snapshot = @snapshot else return are_terms_in_order(@log, 1, @term)
   snapshot.is_well_formed(@term) and are_terms_in_order(@log, snapshot.last.term, @term)
-}
-
-pub spec fn log_in(saved: Saved) -> Log {
-  snapshot = saved.snapshot else no_snapshot
-  Log { snapshot, last_dropped: snapshot.last, slot_offset: snapshot.last.index, slots: saved.log }
 }
 
 pub fn Saved.into_log(take self) -> Log {

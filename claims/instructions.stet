@@ -1,12 +1,12 @@
 // What the instructions of one call are proved to be, given the copy before and after it.
 
-import ./core { Core }
-import ./log { Log, Snapshot }
-import ./message { Message }
-import ./outbox { Committed, Held, Instruction, Outbox }
-import ./positions { snapshot_index_of, entries_of, entry_at, is_same, keeps }
+import ../raft/core { Core }
+import ../raft/log { Log, Snapshot }
+import ../raft/message { Message }
+import ../raft/outbox { Committed, Instruction, Outbox }
+import ../raft/storage { Save }
+import ./positions { entries_of, entry_at, is_same, keeps, snapshot_index_of }
 import ./steps { is_proper, may_send }
-import ./storage { Save }
 
 pub spec fn count_saves(instructions: [Instruction]) -> Int {
   instructions.count(instruction => instruction is :save(_))

@@ -1,9 +1,9 @@
 // How a leader splits what it sends, without any of the code that counts the bytes.
 
-import ./config { Config }
-import ./core { Core }
-import ./log { Entry }
-import ./message { Message }
+import ../raft/config { Config }
+import ../raft/core { Core }
+import ../raft/log { Entry }
+import ../raft/message { Message }
 import ./positions { size_of }
 import ./steps { end_of }
 

@@ -1,15 +1,15 @@
 // What one event may do to a copy. The code is proved to stay within these limits, and they're all
 // that the proof about whole clusters knows of it. Timers and flow control can change freely.
 
-import ./asking { is_yes_deserved }
-import ./config { NodeId }
-import ./core { Core, Decision }
-import ./log { Log, Snapshot, Term }
-import ./message { Append, Message }
+import ../raft/config { NodeId }
+import ../raft/core { Core, Decision }
+import ../raft/log { Log, Snapshot, Term }
+import ../raft/message { Append, Message }
 import ./positions {
-  snapshot_index_of, ends_at, entry_at, holds, is_as_recent, is_same, keeps, may_hold, remembers,
-  size_of, term_in,
+  ends_at, entry_at, holds, is_as_recent, is_same, keeps, may_hold, remembers, size_of,
+  snapshot_index_of, term_in,
 }
+import ./pre_vote { is_yes_deserved }
 import ./splitting { keeps_limit }
 
 pub spec fn is_step(before: Core, heard: Message?, after: Core) -> Bool {

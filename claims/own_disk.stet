@@ -1,11 +1,11 @@
 // How a copy learns of its own disk: by messages to itself, which are held until the host confirms
 // their saves. These facts show that a leader counts its whole log just when that's confirmed.
 
-import ./core { Core, Decision }
-import ./message { Message }
-import ./outbox { Outbox }
+import ../raft/core { Core, Decision }
+import ../raft/message { Message }
+import ../raft/outbox { Outbox }
+import ./instructions { is_released }
 import ./positions { size_of }
-import ./promises { is_released }
 
 pub spec fn is_own(message: Message) -> Bool { message.to == message.from }
 

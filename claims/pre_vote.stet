@@ -1,8 +1,8 @@
 // When a copy may start a term. These define the pre-vote by the messages that a copy hears,
 // without any of the code that counts them.
 
-import ./core { Core }
-import ./message { Message }
+import ../raft/core { Core }
+import ../raft/message { Message }
 import ./positions { last_term_in, size_of }
 
 // True if what the copy has heard is a yes from `peer` to its latest request.

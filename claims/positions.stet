@@ -1,6 +1,7 @@
 // What claims say about a log's positions, without any of the code that finds them.
 
-import ./log { Entry, Log, Position }
+import ../raft/log { Entry, Log, Position, no_snapshot }
+import ../raft/storage { Saved }
 
 pub spec fn snapshot_index_of(log: Log) -> Int { log.snapshot.last.index }
 
@@ -69,4 +70,10 @@ pub spec fn keeps(before: Log, after: Log, last: Int) -> Bool {
     and every index in snapshot_index_of(after) + 1..=last {
       entry_at(after, index) == entry_at(before, index)
     }
+}
+
+// The log of a copy that has just started from `saved`.
+pub spec fn log_in(saved: Saved) -> Log {
+  snapshot = saved.snapshot else no_snapshot
+  Log { snapshot, last_dropped: snapshot.last, slot_offset: snapshot.last.index, slots: saved.log }
 }

@@ -1,9 +1,9 @@
 // When a leader keeps its office. These define its count of each copy's silent ticks by what the
 // host gives it, without any of the code that keeps the count.
 
-import ./config { NodeId }
-import ./core { Core }
-import ./message { Message }
+import ../raft/config { NodeId }
+import ../raft/core { Core }
+import ../raft/message { Message }
 
 pub spec fn silence_of(core: Core, peer: Int) -> Int {
   core.progress.get(peer)?.silent_ticks else 0
