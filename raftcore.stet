@@ -5,16 +5,15 @@
 must only panic explicitly
 
 import ./claims/instructions {
-  applied_indexes, applies_in_order, saves_changes, speaks_properly, waits_for_disk,
+  applied_indexes, applies_in_order, outbox_keeps_sending_rules, saves_changes, waits_for_disk,
 }
+import ./claims/messages { has_valid_term, names_no_later_term }
 import ./claims/own_disk { has_no_own_after, last_own_is_heard, tracks_disk }
-import ./claims/positions { entries_of, may_hold, size_of, snapshot_index_of }
+import ./claims/positions { entries_of, log_in, may_hold, size_of, snapshot_index_of }
 import ./claims/pre_vote { starts_term_fairly }
 import ./claims/splitting { keeps_limit }
 import ./claims/stepping_down { counts_contact, counts_tick, follows_term, sender_in_term }
-import ./claims/steps {
-  adds_no_command, has_valid_term, is_compacted, is_step, names_no_later_term,
-}
+import ./claims/steps { adds_no_command, is_compacted, is_step }
 import ./raft/config { Config, Identity, NodeId }
 import ./raft/core { Core, Role }
 import ./raft/log { Entry, Index, Position, Term, last_term }
@@ -128,7 +127,7 @@ pub spec fn is_started_from(node: Node, config: Config, saved: Saved, applied: I
     and core.commit == snapshot_index_of(core.log)
     and core.term == saved.term
     and core.vote == saved.vote
-    and core.log == positions.log_in(saved)
+    and core.log == log_in(saved)
     and outbox.issued == saved.number
     and outbox.confirmed == saved.number
     and outbox.applied == applied
@@ -143,7 +142,7 @@ pub spec fn is_instructed(
 ) -> Bool {
   saves_changes(before.core.log, before.outbox, after.core, after.outbox, instructions)
     and waits_for_disk(before.outbox, after.core, after.outbox, instructions)
-    and speaks_properly(before.outbox, heard, after.core, after.outbox, instructions)
+    and outbox_keeps_sending_rules(before.outbox, heard, after.core, after.outbox, instructions)
     and applies_in_order(before.outbox, after.core, after.outbox, instructions)
 }
 

@@ -5,8 +5,8 @@ import ../raft/log { Log, Snapshot }
 import ../raft/message { Message }
 import ../raft/outbox { Committed, Instruction, Outbox }
 import ../raft/storage { Save }
+import ./messages { is_truthful, keeps_sending_rules }
 import ./positions { entries_of, entry_at, is_same, keeps, snapshot_index_of }
-import ./steps { is_proper, may_send }
 
 pub spec fn count_saves(instructions: [Instruction]) -> Int {
   instructions.count(instruction => instruction is :save(_))
@@ -71,7 +71,7 @@ pub spec fn waits_for_disk(
   are_held_for_latest(before, core, after) and every instruction in instructions {
     if instruction is :send(message) {
       is_released(before, after.confirmed, message)
-        or (may_send(core, message)
+        or (is_truthful(core, message)
           and (message.body is :append(_) | :snapshot(_) or after.confirmed == after.issued))
     }
   }
@@ -85,14 +85,14 @@ pub spec fn are_held_for_latest(before: Outbox, core: Core, after: Outbox) -> Bo
   every held in after.held.items() {
     before.held.items().has(held)
       or (held.save == after.issued
-        and may_send(core, held.message)
+        and is_truthful(core, held.message)
         and held.message.body is not :append(_) | :snapshot(_))
   }
 }
 
-// Whatever is newly held or sent is proper, and the host is never given a message to the copy
-// itself.
-pub spec fn speaks_properly(
+// Whatever is newly held or sent keeps the sending rules, and the host is never given a message to
+// the copy itself.
+pub spec fn outbox_keeps_sending_rules(
   before: Outbox,
   heard: Message?,
   core: Core,
@@ -100,12 +100,13 @@ pub spec fn speaks_properly(
   instructions: [Instruction],
 ) -> Bool {
   (every held in after.held.items() {
-    before.held.items().has(held) or is_proper(core, heard, held.message)
+    before.held.items().has(held) or keeps_sending_rules(core, heard, held.message)
   })
     and every instruction in instructions {
       if instruction is :send(message) {
         message.to != message.from
-          and (is_released(before, after.confirmed, message) or is_proper(core, heard, message))
+          and (is_released(before, after.confirmed, message)
+            or keeps_sending_rules(core, heard, message))
       }
     }
 }

@@ -119,3 +119,10 @@ pub spec fn own_index(heard: Message?, core: Core) -> Int {
     0
   }
 }
+
+// A copy only tells itself of something that it has to save, so the host never sees that message.
+pub spec fn saves_what_it_tells_itself(before: Core, after: Core, decision: Decision) -> Bool {
+  every message in decision.messages {
+    not is_own(message) or after.term != before.term or decision.keep < size_of(after.log)
+  }
+}

@@ -1,5 +1,5 @@
 // When a copy may start a term. These define the pre-vote by the messages that a copy hears,
-// without any of the code that counts them.
+// without any of the code in raft/pre_vote.stet that counts them.
 
 import ../raft/core { Core }
 import ../raft/message { Message }

@@ -4,8 +4,8 @@ import ../raft/config { Config }
 import ../raft/core { Core }
 import ../raft/log { Entry }
 import ../raft/message { Message }
+import ./messages { end_of }
 import ./positions { size_of }
-import ./steps { end_of }
 
 pub spec fn bytes_in(entries: [Entry]) -> Int { entries.sum(entry => entry.command?.size else 0) }
 

@@ -1,5 +1,5 @@
 // When a leader keeps its office. These define its count of each copy's silent ticks by what the
-// host gives it, without any of the code that keeps the count.
+// host gives it, without any of the code in raft/stepping_down.stet that keeps the count.
 
 import ../raft/config { NodeId }
 import ../raft/core { Core }

@@ -1,16 +1,16 @@
 // What one event may do to a copy. The code is proved to stay within these limits, and they're all
-// that the proof about whole clusters knows of it. Timers and flow control can change freely.
+// that the proof about whole clusters knows of how it changes. Timers and flow control can change
+// freely.
 
 import ../raft/config { NodeId }
-import ../raft/core { Core, Decision }
+import ../raft/core { Core }
 import ../raft/log { Log, Snapshot, Term }
 import ../raft/message { Append, Message }
+import ./messages { end_of, last_term_of }
 import ./positions {
-  ends_at, entry_at, holds, is_as_recent, is_same, keeps, may_hold, remembers, size_of,
-  snapshot_index_of, term_in,
+  entry_at, holds, is_as_recent, is_same, keeps, may_hold, remembers, size_of, snapshot_index_of,
+  term_in,
 }
-import ./pre_vote { is_yes_deserved }
-import ./splitting { keeps_limit }
 
 pub spec fn is_step(before: Core, heard: Message?, after: Core) -> Bool {
   after.config == before.config
@@ -197,109 +197,6 @@ pub spec fn is_commit_step(before: Core, heard: Message?, after: Core) -> Bool {
     and after.commit <= append.commit
     and after.commit <= end_of(append) <= size_of(after.log)
     and term_in(after.log, end_of(append)) == last_term_of(append)
-}
-
-pub spec fn end_of(append: Append) -> Int { append.previous.index + append.entries.size }
-
-pub spec fn last_term_of(append: Append) -> Int {
-  if append.entries.size == 0 {
-    append.previous.term
-  } else {
-    append.entries[append.entries.size - 1].term
-  }
-}
-
-// True if a copy with this term, vote and log is telling the truth when it sends the message.
-pub spec fn is_backed(message: Message, term: Term, vote: NodeId?, log: Log) -> Bool {
-  message.term == term and match message.body {
-    :request_vote(last) => vote == message.from and ends_at(log, last)
-    :vote(last) => vote == message.to and ends_at(log, last)
-    :accepted(position) => holds(log, position)
-    :request_pre_vote(request) => ends_at(log, request.last)
-    :rejected(rejection) => holds(log, rejection.hint)
-    :append(_) | :snapshot(_) | :outdated | :pre_vote(_) => true
-  }
-}
-
-// True if the append is a piece of the log.
-pub spec fn is_taken_from(append: Append, log: Log) -> Bool {
-  start = append.previous.index
-  remembers(log, append.previous)
-    and end_of(append) <= size_of(log)
-    and every index in start + 1..=end_of(append) {
-      entry_at(log, index) == append.entries[index - start - 1]
-    }
-}
-
-pub spec fn may_send(core: Core, message: Message) -> Bool {
-  message.from == core.config.id
-    and is_backed(message, core.term, core.vote, core.log)
-    and match message.body {
-      :append(append) =>
-        core.role is :leader and is_taken_from(append, core.log) and append.commit == core.commit
-      :snapshot(snapshot) =>
-        core.role is :leader and snapshot == core.log.snapshot and snapshot.last.index >= 1
-      :accepted(_) => message.to != message.from or core.role is :leader
-      :request_vote(_) | :vote(_) | :rejected(_) | :outdated => true
-      :request_pre_vote(_) | :pre_vote(_) => true
-    }
-}
-
-pub spec fn may_send_all(core: Core, messages: [Message]) -> Bool {
-  every message in messages { may_send(core, message) }
-}
-
-// Only a pre-vote comes before the first term.
-pub spec fn has_valid_term(message: Message) -> Bool {
-  message.term >= 1 or message.body is :request_pre_vote(_) | :pre_vote(_)
-}
-
-// No copy can know of an entry from a term that it hasn't reached.
-pub spec fn names_no_later_term(message: Message) -> Bool {
-  match message.body {
-    :request_vote(position) | :vote(position) | :accepted(position) => position.term <= message.term
-    :request_pre_vote(request) => request.last.term <= message.term
-    :rejected(rejection) => rejection.hint.term <= message.term
-    :snapshot(snapshot) => snapshot.last.term <= message.term
-    :append(append) => append.previous.term <= message.term
-      and every entry in append.entries { entry.term <= message.term }
-    :outdated | :pre_vote(_) => true
-  }
-}
-
-// A message is for a copy of the cluster. An acknowledgment to another copy is for just the append
-// that was heard, or for the copy's snapshot, and a yes is for just the request. A snapshot only
-// answers a rejection, and an append keeps to the limit on bytes.
-pub spec fn is_proper(core: Core, heard: Message?, message: Message) -> Bool {
-  has_valid_term(message)
-    and message.to < core.config.cluster_size
-    and if message.to == message.from {
-      message.body is :vote(_) | :accepted(_)
-    } else if message.body is :accepted(position) {
-      heard is some(request)
-        and request.term == message.term
-        and message.term == core.term
-        and ((request.body is :append(_) | :snapshot(_) and position == core.log.snapshot.last)
-          or (request.body is :append(append)
-            and position.index == end_of(append)
-            and position.term == last_term_of(append)))
-    } else if message.body is :snapshot(_) {
-      heard is some(answer) and answer.from == message.to and answer.body is :rejected(_)
-    } else if message.body is :pre_vote(round) {
-      is_yes_deserved(core, heard, message.to, round)
-    } else {
-      keeps_limit(core.config, message)
-    }
-}
-
-// A copy only tells itself of something that it has to save, so the host never sees that message.
-pub spec fn are_proper(before: Core, heard: Message?, after: Core, decision: Decision) -> Bool {
-  every message in decision.messages {
-    is_proper(after, heard, message)
-      and (message.to != message.from
-        or after.term != before.term
-        or decision.keep < size_of(after.log))
-  }
 }
 
 // True if no entry has changed up to the index `keep`, and the log isn't merely shorter, unless it

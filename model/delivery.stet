@@ -1,6 +1,6 @@
 // Why a copy never refuses a message that another has sent it, or the state on its own disk.
 
-import ../claims/steps { has_valid_term, is_proper }
+import ../claims/messages { has_valid_term, keeps_sending_rules }
 import ../raft/core { Core }
 import ../raft/message { Message }
 import ../raft/outbox { Committed, Instruction }
@@ -77,7 +77,9 @@ pub proof fn turn_is_deliverable(
 
   core = after.node.core
   prove every message: Message {
-    if is_proper(core, message_in(event), message) { is_deliverable(next, machines.size, message) }
+    if keeps_sending_rules(core, message_in(event), message) {
+      is_deliverable(next, machines.size, message)
+    }
   } by {
     if event is :receive(heard) {
       if next.log_of(core.term).size > 0 { leader_has_snapshot(next, core) }

@@ -1,6 +1,6 @@
 // What a copy or a message may rely on in a history, and why that stays true as the history grows.
 
-import ../claims/positions { snapshot_index_of }
+import ../claims/positions { log_in, snapshot_index_of }
 import ../raft/core { Core }
 import ../raft/log { Entry, Index, Log, Term }
 import ../raft/message { Message }
@@ -59,13 +59,8 @@ pub spec fn is_justified(history: History, message: Message) -> Bool {
 // True if the state's snapshot stands only for settled entries.
 pub spec fn drops_only_settled(history: History, state: Saved) -> Bool {
   opaque
-  history.is_rooted(positions.log_in(state))
-    and is_settled(
-      history,
-      history.whole_on(state),
-      snapshot_index_of(positions.log_in(state)),
-      state.term,
-    )
+  history.is_rooted(log_in(state))
+    and is_settled(history, history.whole_on(state), snapshot_index_of(log_in(state)), state.term)
 }
 
 pub spec fn has_voted(states: [Saved], term: Int, candidate: Int, log: [Entry]) -> Bool {
@@ -160,7 +155,7 @@ pub proof fn stays_chain(early: History, late: History, actor: Int, states: [Sav
   claim late.is_chain(states)
 
   prove every state in states {
-    late.is_rooted(positions.log_in(state)) and late.whole_on(state) == early.whole_on(state)
+    late.is_rooted(log_in(state)) and late.whole_on(state) == early.whole_on(state)
   }
 
   prove every at in 1..states.size { late.may_follow(states[at - 1], states[at]) } by {
@@ -299,7 +294,7 @@ pub proof fn stays_dropped(early: History, late: History, actor: Int, state: Sav
     late,
     actor,
     early.whole_on(state),
-    snapshot_index_of(positions.log_in(state)),
+    snapshot_index_of(log_in(state)),
     state.term,
   )
 }

@@ -1,10 +1,10 @@
 // Why Raft is safe, as facts about a cluster's history: every state that each disk has held, and
 // the log of each term's leader. Nothing here mentions time, messages or crashes.
 
+import ../claims/positions { entries_of, last_term_in, log_in, size_of, snapshot_index_of, term_in }
+import ../claims/steps { is_vote_kept }
 import ../raft/config { NodeId }
 import ../raft/log { Entry, Log, Term }
-import ../claims/positions { snapshot_index_of, entries_of, last_term_in, size_of, term_in }
-import ../claims/steps { is_vote_kept }
 import ../raft/storage { Saved }
 import ./whole { agree, includes, is_rest_of, is_up_to_date, term_of }
 
@@ -40,7 +40,7 @@ pub spec fn History.whole(self, log: Log) -> [Entry] {
   source[..min(snapshot_index_of(log), source.size)] + entries_of(log)
 }
 
-pub spec fn History.whole_on(self, state: Saved) -> [Entry] { @whole(positions.log_in(state)) }
+pub spec fn History.whole_on(self, state: Saved) -> [Entry] { @whole(log_in(state)) }
 
 // True if each entry, and all those before it, are as the leader of its term had them.
 pub spec fn History.is_genuine(self, log: [Entry]) -> Bool {
@@ -62,8 +62,8 @@ pub spec fn History.may_follow(self, before: Saved, after: Saved) -> Bool {
 pub spec fn History.is_chain(self, states: [Saved]) -> Bool {
   opaque
   states.size > 0
-    and size_of(positions.log_in(states[0])) == 0
-    and (every state in states { @is_rooted(positions.log_in(state)) })
+    and size_of(log_in(states[0])) == 0
+    and (every state in states { @is_rooted(log_in(state)) })
     and every at in 1..states.size { @may_follow(states[at - 1], states[at]) }
 }
 
@@ -72,14 +72,13 @@ pub spec fn is_vote(state: Saved, term: Int, candidate: Int, log: [Entry]) -> Bo
   state.term == term
     and state.vote is some(chosen)
     and chosen == candidate
-    and is_up_to_date(log, size_of(positions.log_in(state)), last_term_in(positions.log_in(state)))
+    and is_up_to_date(log, size_of(log_in(state)), last_term_in(log_in(state)))
 }
 
 // True if no leader of `term` had written to the disk by `states[last]`.
 pub spec fn is_untouched(states: [Saved], last: Int, term: Int) -> Bool {
   last < states.size and every at in 1..=last {
-    states[at].term != term
-      or end_alike(positions.log_in(states[at - 1]), positions.log_in(states[at]))
+    states[at].term != term or end_alike(log_in(states[at - 1]), log_in(states[at]))
   }
 }
 
@@ -119,7 +118,7 @@ pub spec fn History.is_valid(self) -> Bool {
 
 // True if, during `term`, this state had an entry of that term at `index` or later.
 pub spec fn stores(state: Saved, term: Int, index: Int) -> Bool {
-  log = positions.log_in(state)
+  log = log_in(state)
   state.term == term and any at in max(snapshot_index_of(log), 1)..=size_of(log) {
     at >= index and term_in(log, at) == term
   }
@@ -160,7 +159,7 @@ pub proof fn saved_log_is_genuine(history: History, states: [Saved], at: Int) {
   decreases at
   claim history.is_genuine(history.whole_on(states[at]))
   claim every entry in history.whole_on(states[at]) { entry.term <= states[at].term }
-  claim is_rest_of(positions.log_in(states[at]), history.whole_on(states[at]))
+  claim is_rest_of(log_in(states[at]), history.whole_on(states[at]))
 
   if at > 0 {
     saved_log_is_genuine(history, states, at - 1)

@@ -1,9 +1,12 @@
 // A real node, with a host that does what the library asks of it, and a disk that may lose whatever
 // hasn't been confirmed.
 
-import ../claims/instructions { count_saves, is_committed_in, is_saved_as, speaks_properly }
-import ../claims/positions { entry_at, is_same, size_of, snapshot_index_of }
-import ../claims/steps { adds_no_command, is_backed, is_step, may_send }
+import ../claims/instructions {
+  count_saves, is_committed_in, is_saved_as, outbox_keeps_sending_rules,
+}
+import ../claims/messages { is_backed, is_truthful }
+import ../claims/positions { entry_at, is_same, log_in, size_of, snapshot_index_of }
+import ../claims/steps { adds_no_command, is_step }
 import ../raft/config { Config }
 import ../raft/core { Core }
 import ../raft/log { Entry, Index, Snapshot, Term }
@@ -53,11 +56,11 @@ pub type Machine {
   }
 
 pub spec fn is_state_of(state: Saved, core: Core) -> Bool {
-  state.term == core.term and state.vote == core.vote and is_same(positions.log_in(state), core.log)
+  state.term == core.term and state.vote == core.vote and is_same(log_in(state), core.log)
 }
 
 pub spec fn backs(state: Saved, message: Message) -> Bool {
-  is_backed(message, state.term, state.vote, positions.log_in(state))
+  is_backed(message, state.term, state.vote, log_in(state))
 }
 
 // True if the message is this machine's, and the host has confirmed a save that makes it true.
@@ -79,8 +82,8 @@ pub spec fn Machine.may_give(self, instruction: Instruction) -> Bool {
   match instruction {
     :save(_) => true
     :restore(snapshot) => snapshot == core.log.snapshot and snapshot.last.index >= 1
-    :send(message) =>
-      @has_saved(message) or (message.body is :append(_) | :snapshot(_) and may_send(core, message))
+    :send(message) => @has_saved(message)
+      or (message.body is :append(_) | :snapshot(_) and is_truthful(core, message))
     :apply(committed) => is_committed_in(core, committed)
   }
 }
@@ -95,7 +98,13 @@ pub spec fn Machine.has_spoken(
   event: Event,
   instructions: [Instruction],
 ) -> Bool {
-  speaks_properly(before.node.outbox, message_in(event), @node.core, @node.outbox, instructions)
+  outbox_keeps_sending_rules(
+    before.node.outbox,
+    message_in(event),
+    @node.core,
+    @node.outbox,
+    instructions,
+  )
 }
 
 pub spec fn is_source_of(event: Event, snapshot: Snapshot) -> Bool {
@@ -231,7 +240,7 @@ spec fn is_written(before: Saved, save: Save, after: Saved) -> Bool {
     and after.term == save.term
     and after.vote == save.vote
     and after.snapshot == (save.snapshot else before.snapshot)
-    and is_saved_as(positions.log_in(before), save, positions.log_in(after))
+    and is_saved_as(log_in(before), save, log_in(after))
 }
 
 fn written(disk: Saved, save: Save) -> Saved {

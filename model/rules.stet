@@ -1,6 +1,6 @@
 // The rules that users rely on, and how they follow from a cluster's invariant.
 
-import ../claims/positions { entry_at, size_of, snapshot_index_of }
+import ../claims/positions { entry_at, log_in, size_of, snapshot_index_of }
 import ../raft/config { NodeId }
 import ../raft/core { Core }
 import ../raft/log { Index, Term }
@@ -52,7 +52,7 @@ pub spec fn is_saved_before_sent(machines: [Machine], sent: [Message]) -> Bool {
 // True if the last state that the machine's host has confirmed has the entry, or a snapshot that
 // stands for it.
 pub spec fn is_on_disk(machine: Machine, committed: Committed) -> Bool {
-  log = positions.log_in(machine.states[machine.confirmed])
+  log = log_in(machine.states[machine.confirmed])
   if committed.index < snapshot_index_of(log) { return true }
   if committed.index == snapshot_index_of(log) {
     return log.snapshot.last.term == committed.entry.term

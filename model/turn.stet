@@ -1,7 +1,8 @@
 // A step of one copy keeps the history lawful, and leaves that copy rightly informed.
 
+import ../claims/messages { end_of }
 import ../claims/positions { is_same, size_of, snapshot_index_of }
-import ../claims/steps { end_of, is_compacted, is_installed, is_repaired, is_step }
+import ../claims/steps { is_compacted, is_installed, is_repaired, is_step }
 import ../raft/core { Core }
 import ../raft/log { Entry, Log, Snapshot, Term }
 import ../raft/message { Append, Message }

@@ -1,7 +1,7 @@
 // Logs as they would be if no entry had been dropped, which is how the history records them.
 
+import ../claims/messages { end_of }
 import ../claims/positions { entry_at, size_of, snapshot_index_of }
-import ../claims/steps { end_of }
 import ../raft/log { Entry, Log, Position }
 import ../raft/message { Append }
 

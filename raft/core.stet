@@ -1,16 +1,16 @@
 // Raft's rules for one copy, as if its disk were instant.
 
-part catch_up, election, replication, screening, snapshots, stepping_down
+part catch_up, election, pre_vote, replication, screening, snapshots, stepping_down
 
-import ../claims/own_disk { acknowledges_self }
+import ../claims/messages {
+  all_keep_sending_rules, are_truthful, has_valid_term, is_truthful, keeps_sending_rules,
+}
+import ../claims/own_disk { acknowledges_self, saves_what_it_tells_itself }
 import ../claims/positions { entries_of, is_same }
 import ../claims/pre_vote { starts_term_fairly }
 import ../claims/splitting { is_split, keeps_limit, start_in }
 import ../claims/stepping_down { counts_contact, counts_tick, follows_term, sender_in_term }
-import ../claims/steps {
-  adds_no_command, are_proper, has_valid_term, is_compacted, is_kept, is_proper, is_step, may_send,
-  may_send_all,
-}
+import ../claims/steps { adds_no_command, is_compacted, is_kept, is_step }
 import ./config { Config, NodeId }
 import ./log { Entry, Index, Log, Position, Snapshot, Term, count_fitting, last_term }
 import ./message { Append, AppendTail, Body, Message, PreVoteRequest, Rejection }
@@ -83,8 +83,10 @@ pub fn Core.new(config: Config, term: Term, vote: NodeId?, take log: Log) -> Cor
 pub fn Core.tick(edit self, random: u32, is_saving: Bool = false) -> Decision {
   require @term < last_term
   claim is_step(old self, none, self), adds_no_command(old self, self)
-  claim is_kept(old @log, @log, result.keep), may_send_all(self, result.messages)
-  claim are_proper(old self, none, self, result), acknowledges_self(old self, none, self, result)
+  claim is_kept(old @log, @log, result.keep)
+  claim are_truthful(self, result.messages), all_keep_sending_rules(self, none, result.messages)
+  claim saves_what_it_tells_itself(old self, self, result)
+  claim acknowledges_self(old self, none, self, result)
   claim is_same(old @log, @log)
   claim counts_tick(old self, is_saving, self)
   claim starts_term_fairly(old self, none, self), @vote == old @vote, result.keep == @log.end()
@@ -112,8 +114,10 @@ fn Core.tick_leader(edit self, is_saving: Bool) -> List<Message> {
 pub fn Core.propose(edit self, commands: [List<u8>]) -> Decision {
   require @role is :leader
   claim is_step(old self, none, self)
-  claim is_kept(old @log, @log, result.keep), may_send_all(self, result.messages)
-  claim are_proper(old self, none, self, result), acknowledges_self(old self, none, self, result)
+  claim is_kept(old @log, @log, result.keep)
+  claim are_truthful(self, result.messages), all_keep_sending_rules(self, none, result.messages)
+  claim saves_what_it_tells_itself(old self, self, result)
+  claim acknowledges_self(old self, none, self, result)
   claim counts_contact(old self, none, self), starts_term_fairly(old self, none, self)
   claim @log.snapshot == old @log.snapshot
   claim entries_of(@log)
@@ -131,8 +135,9 @@ pub fn Core.receive(edit self, message: Message) -> Decision {
   proved require message.from != @config.id or message.body is :vote(_) | :accepted(_)
   proved require has_valid_term(message), not @is_contradicted_by(message)
   claim is_step(old self, message, self), adds_no_command(old self, self)
-  claim is_kept(old @log, @log, result.keep), may_send_all(self, result.messages)
-  claim are_proper(old self, message, self, result)
+  claim is_kept(old @log, @log, result.keep)
+  claim are_truthful(self, result.messages), all_keep_sending_rules(self, message, result.messages)
+  claim saves_what_it_tells_itself(old self, self, result)
   claim acknowledges_self(old self, message, self, result)
   claim counts_contact(old self, sender_in_term(message, old @term), self)
   claim follows_term(old self, message, self), starts_term_fairly(old self, message, self)

@@ -5,7 +5,8 @@ import ../claims/instructions {
   applied_indexes, applies_in_order, count_saves, is_committed_in, is_needed, is_released,
   saves_changes, waits_for_disk,
 }
-import ../claims/steps { is_kept, may_send_all }
+import ../claims/messages { are_truthful }
+import ../claims/steps { is_kept }
 import ./config { NodeId }
 import ./core { Core, Decision }
 import ./log { Entry, Index, Log, Snapshot, Term }
@@ -97,7 +98,7 @@ pub fn Outbox.new(saved: Saved, applied: Index) -> Outbox {
 // Returns the instructions that carry out a decision which `core` has just made.
 pub fn Outbox.carry_out(edit self, core: Core, take decision: Decision) -> List<Instruction> {
   proved require core.log.snapshot_index() <= decision.keep <= core.log.end(),
-    may_send_all(core, decision.messages)
+    are_truthful(core, decision.messages)
   claim @confirmed == old @confirmed
   claim every old_log: Log {
     if old_log.snapshot_index() == old @snapshot_index

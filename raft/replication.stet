@@ -20,8 +20,8 @@ pub data Progress {
 fn Core.add_entries(edit self, take entries: List<Entry>) -> List<Message> {
   proved require @role is :leader
   claim every message in result {
-    may_send(self, message)
-      and is_proper(self, none, message)
+    is_truthful(self, message)
+      and keeps_sending_rules(self, none, message)
       and if message.to == message.from {
         message.body == :accepted(@log.last_position())
       } else {
@@ -50,7 +50,9 @@ fn Core.tick_heartbeat(edit self) -> List<Message> {
 fn Core.heartbeats(edit self) -> List<Message> {
   proved require @role is :leader
   claim every message in result {
-    message.body is :append(_) and may_send(self, message) and is_proper(self, none, message)
+    message.body is :append(_)
+      and is_truthful(self, message)
+      and keeps_sending_rules(self, none, message)
   }
 
   @ticks_since_heartbeat = 0
@@ -86,7 +88,7 @@ fn Core.send_appends(edit self, peer: NodeId, edit messages: List<Message>) {
     message = messages[at]
     message.to == peer
       and message.body is :append(_)
-      and may_send(self, message)
+      and is_truthful(self, message)
       and keeps_limit(@config, message)
   }
 
@@ -111,7 +113,7 @@ fn Core.send_appends(edit self, peer: NodeId, edit messages: List<Message>) {
       message = messages[at]
       message.to == peer
         and message.body is :append(_)
-        and may_send(self, message)
+        and is_truthful(self, message)
         and keeps_limit(@config, message)
     }
 
