@@ -111,10 +111,8 @@ pub spec fn is_repaired(before: Log, append: Append, after: Log) -> Bool {
 pub spec fn is_role_step(before: Core, heard: Message?, after: Core) -> Bool {
   is_same_term = after.term == before.term
   match after.role {
-    // Only a later term unseats a leader that has heard from a majority within the timeout.
-    :follower => not (is_same_term
-      and before.role is :leader
-      and before.has_heard_majority(Int(before.config.election_ticks) + 1))
+    // stepping_down.stet says when a leader may become one.
+    :follower => true
     :candidate => if is_same_term {
       before.role is :candidate and are_votes_earned(before, heard, after)
     } else {

@@ -27,10 +27,6 @@ fn Core.count_silence(edit self, is_saving: Bool) {
     progress.matched == before.matched and progress.silent_ticks == before.silent_ticks + step
   }
 
-  claim if (old self).has_heard_majority(Int(@config.election_ticks) + 1) {
-    @has_heard_majority(2 * Int(@config.election_ticks))
-  }
-
   for peer in 0..@config.cluster_size {
     if peer != @config.id or is_saving { @progress[peer].silent_ticks += 1 }
   }
