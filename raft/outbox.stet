@@ -1,6 +1,7 @@
 // Turns decisions into the host's instructions, and holds messages back until the state behind them
 // is on disk.
 
+import ../claims/holding { has_cover }
 import ../claims/instructions {
   applied_indexes, applies_in_order, count_saves, is_committed_in, is_needed, is_released,
   saves_changes, waits_for_disk,
@@ -39,7 +40,7 @@ fn Held.shares_slot(self, other: Held) -> Bool {
 }
 
 // True if sending this will do for `other`, since it acknowledges no less.
-fn Held.covers(self, other: Held) -> Bool {
+pub fn Held.covers(self, other: Held) -> Bool {
   @shares_slot(other)
     and not (@message.body is :accepted(end)
       and other.message.body is :accepted(other_end)
@@ -67,22 +68,6 @@ pub type Outbox {
       @held.items()[early].save <= held.save and not @held.items()[early].shares_slot(held)
     }
   }
-
-spec fn Outbox.has_cover(self, held: Held) -> Bool {
-  any kept in @held.items() { kept.covers(held) }
-}
-
-// What a copy holds back grows only with the saves that it's waiting for, however long it waits.
-pub proof fn holding_is_bounded(outbox: Outbox) {
-  claim outbox.held.size <= 40 * (outbox.issued - outbox.confirmed)
-
-  proof pigeonhole_in_range(
-    outbox.held.items(),
-    held => 40 * held.save + 8 * held.message.to + held.message.body.kind(),
-    40 * (outbox.confirmed + 1),
-    40 * (outbox.issued + 1),
-  )
-}
 
 pub fn Outbox.new(saved: Saved, applied: Index) -> Outbox {
   Outbox {
@@ -118,11 +103,11 @@ pub fn Outbox.carry_out(edit self, core: Core, take decision: Decision) -> List<
       and decision.keep == core.log.end())
 
   // Nothing that has to wait is dropped, except for another message that will do for it.
-  claim every held in (old @held).items() { @has_cover(held) }
+  claim every held in (old @held).items() { has_cover(self, held) }
   claim every message in decision.messages {
     message.body.is_from_leader()
       or @confirmed == @issued
-      or @has_cover(Held { save: @issued, message })
+      or has_cover(self, Held { save: @issued, message })
   }
 
   // Only the decision's messages are sent or held, and those that need this save are held.
@@ -191,11 +176,11 @@ fn Outbox.send_or_hold(
         and not held.message.body.is_from_leader())
   }
 
-  claim every held in (old @held).items() { @has_cover(held) }
+  claim every held in (old @held).items() { has_cover(self, held) }
   claim every message in messages {
     message.body.is_from_leader()
       or @confirmed == @issued
-      or @has_cover(Held { save: @issued, message })
+      or has_cover(self, Held { save: @issued, message })
   }
 
   for message in take messages {
@@ -210,7 +195,7 @@ fn Outbox.send_or_hold(
 
 fn Outbox.hold(edit self, take latest: Held) {
   proved require @confirmed < latest.save and latest.save == @issued
-  claim @has_cover(latest), every held in (old @held).items() { @has_cover(held) }
+  claim has_cover(self, latest), every held in (old @held).items() { has_cover(self, held) }
   claim every held in @held.items() { (old @held).items().has(held) or held == latest }
 
   for at in reverse 0..@held.size {
