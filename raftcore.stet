@@ -4,14 +4,12 @@
 // A panic would cost the host its handle.
 must only panic explicitly
 
-import ./claims/instructions {
-  applied_indexes, applies_in_order, outbox_keeps_sending_rules, saves_changes, waits_for_disk,
-}
-import ./claims/messages { has_valid_term, names_no_later_term }
+import ./claims/instructions { applied_indexes, applies_in_order }
+import ./claims/messages { names_no_later_term }
+import ./claims/node { accepts, is_instructed, is_own_word, is_started_from }
 import ./claims/own_disk { has_no_own_after, last_own_is_heard, tracks_disk }
-import ./claims/positions { entries_of, log_in, may_hold, size_of, snapshot_index_of }
+import ./claims/positions { entries_of, size_of, snapshot_index_of }
 import ./claims/pre_vote { starts_term_fairly }
-import ./claims/splitting { keeps_limit }
 import ./claims/stepping_down { counts_contact, counts_tick, follows_term, sender_in_term }
 import ./claims/steps { adds_no_command, is_compacted, is_step }
 import ./raft/config { Config, Identity, NodeId }
@@ -20,66 +18,6 @@ import ./raft/log { Entry, Index, Position, Term, last_term }
 import ./raft/message { Message }
 import ./raft/outbox { Instruction, Outbox }
 import ./raft/storage { Saved }
-
-// Why a call was refused. A refused call changes nothing.
-pub type Problem =
-  // Only the leader takes commands. This names it, if the copy knows who it is.
-  | not_leader(NodeId?)
-  // The copy hasn't asked for a save with this number.
-  | unknown_save(Size)
-  // Only what's committed can be compacted, and the copy doesn't know that this index is.
-  | uncommitted(Index)
-  // The message isn't for this copy, or isn't from another copy in its cluster.
-  | misaddressed
-  // The terms in the message or the saved state are out of order, a snapshot is at index 0, or the
-  // saved vote is for a stranger.
-  | malformed
-  // The message would replace a committed entry, is from a second leader in this copy's term, or
-  // acknowledges what a leader never wrote. A host has lost saved data, or two clusters are mixed.
-  | contradiction
-  // The term can't go any higher. Only damaged input gets it this far.
-  | out_of_terms
-  // The saved state is this copy's, whose id or cluster size isn't the one in the config.
-  | wrong_owner(Identity)
-
-Problem is Shown {
-  fn text(self) -> Text {
-    match self {
-      :not_leader(some(leader)) => "the leader is copy {leader}"
-      :not_leader(none) => "no leader is known yet"
-      :unknown_save(number) => "save {number} hasn't been asked for"
-      :uncommitted(index) => "index {index} isn't known to be committed"
-      :misaddressed => "the message isn't to this copy from one of its peers"
-      :malformed => "no copy could have written this message or saved state"
-      :contradiction => "the message contradicts this copy's log, or who it knows to be the leader"
-      :out_of_terms => "the term can't go any higher"
-      :wrong_owner(owner) => "the state was saved by copy {owner.id} of {owner.cluster_size}, and can't be started with another id or cluster size"
-    }
-  }
-}
-
-pub data Status {
-  role: Role,
-  term: Term,
-  // The leader of this term, if the copy has heard from it. One that has stepped down, or is asking
-  // for an election, names none.
-  leader: NodeId?,
-  // Where the log ends, including entries that aren't saved or committed yet.
-  last: Position,
-  // The copy knows that the log is settled up to here.
-  commit: Index,
-  // The index of the latest snapshot, or 0. It stands for the entries up to it.
-  snapshot: Index,
-}
-
-// Where some commands were put. A new leader may still replace them, so a command has only taken
-// effect if the entry that's applied at its index has this term.
-pub data Proposal {
-  // The index of the first command. The others follow it.
-  first: Index,
-  term: Term,
-  instructions: List<Instruction>,
-}
 
 // One copy's part in the cluster.
 pub type Node { pub readonly core: Core, pub readonly outbox: Outbox }
@@ -99,70 +37,6 @@ pub type Node { pub readonly core: Core, pub readonly outbox: Outbox }
   }
   // A snapshot only comes from the host or from a message.
   claim every method except [compact, receive] { @core.log.snapshot == old @core.log.snapshot }
-
-// What the rules need of a held message, in case it's addressed to this copy.
-spec fn is_own_word(core: Core, message: Message) -> Bool {
-  message.from == core.config.id
-    and has_valid_term(message)
-    and message.term <= core.term
-    and match message.body {
-      :append(_) | :snapshot(_) => false
-      :vote(_) => true
-      :accepted(position) => message.to != message.from
-        or message.term < core.term
-        or core.role is :follower
-        or (core.role is :leader and may_hold(core.log, position))
-      :request_vote(_) | :rejected(_) | :outdated | :request_pre_vote(_) | :pre_vote(_) =>
-        message.to != message.from
-    }
-}
-
-pub spec fn is_started_from(node: Node, config: Config, saved: Saved, applied: Index) -> Bool {
-  core = node.core
-  outbox = node.outbox
-  core.config == config
-    and core.role is :follower
-    and core.leader is none
-    and core.pre_votes.size == 0
-    and core.commit == snapshot_index_of(core.log)
-    and core.term == saved.term
-    and core.vote == saved.vote
-    and core.log == log_in(saved)
-    and outbox.issued == saved.number
-    and outbox.confirmed == saved.number
-    and outbox.applied == applied
-    and outbox.held.items().size == 0
-}
-
-pub spec fn is_instructed(
-  before: Node,
-  heard: Message?,
-  after: Node,
-  instructions: [Instruction],
-) -> Bool {
-  saves_changes(before.core.log, before.outbox, after.core, after.outbox, instructions)
-    and waits_for_disk(before.outbox, after.core, after.outbox, instructions)
-    and outbox_keeps_sending_rules(before.outbox, heard, after.core, after.outbox, instructions)
-    and applies_in_order(before.outbox, after.core, after.outbox, instructions)
-}
-
-// No call has the host send an append that's over the limit, unless it's a single command.
-pub proof fn appends_keep_limit(
-  before: Node,
-  heard: Message?,
-  after: Node,
-  instructions: [Instruction],
-) {
-  require is_instructed(before, heard, after, instructions)
-  claim every instruction in instructions {
-    if instruction is :send(message) { keeps_limit(after.core.config, message) }
-  }
-}
-
-// Just when `receive` succeeds. model/delivery.stet shows that every honest message passes.
-pub spec fn Node.accepts(self, message: Message) -> Bool {
-  @core.is_from_peer(message) and message.is_well_formed() and not @core.is_contradicted_by(message)
-}
 
 // Starts a copy as a follower, from what's on its disk. `applied` is the last index that the host's
 // own state already includes, or 0 to have it built again from the snapshot and the entries. All of
@@ -211,7 +85,7 @@ export fn Node.tick(edit self, random: u32) -> List<Instruction> fails Problem {
 
 // Handles a message from another copy.
 export fn Node.receive(edit self, message: Message) -> List<Instruction> fails Problem {
-  claim succeeds == (old self).accepts(message)
+  claim succeeds == accepts(old self, message)
   claim if succeeds { follows_term(old @core, message, @core) }
   claim if succeeds { starts_term_fairly(old @core, message, @core) }
 
@@ -373,5 +247,65 @@ export fn Node.status(self) -> Status {
     last: @core.log.last_position(),
     commit: @core.commit,
     snapshot: @core.log.snapshot_index(),
+  }
+}
+
+pub data Status {
+  role: Role,
+  term: Term,
+  // The leader of this term, if the copy has heard from it. One that has stepped down, or is asking
+  // for an election, names none.
+  leader: NodeId?,
+  // Where the log ends, including entries that aren't saved or committed yet.
+  last: Position,
+  // The copy knows that the log is settled up to here.
+  commit: Index,
+  // The index of the latest snapshot, or 0. It stands for the entries up to it.
+  snapshot: Index,
+}
+
+// Where some commands were put. A new leader may still replace them, so a command has only taken
+// effect if the entry that's applied at its index has this term.
+pub data Proposal {
+  // The index of the first command. The others follow it.
+  first: Index,
+  term: Term,
+  instructions: List<Instruction>,
+}
+
+// Why a call was refused. A refused call changes nothing.
+pub type Problem =
+  // Only the leader takes commands. This names it, if the copy knows who it is.
+  | not_leader(NodeId?)
+  // The copy hasn't asked for a save with this number.
+  | unknown_save(Size)
+  // Only what's committed can be compacted, and the copy doesn't know that this index is.
+  | uncommitted(Index)
+  // The message isn't for this copy, or isn't from another copy in its cluster.
+  | misaddressed
+  // The terms in the message or the saved state are out of order, a snapshot is at index 0, or the
+  // saved vote is for a stranger.
+  | malformed
+  // The message would replace a committed entry, is from a second leader in this copy's term, or
+  // acknowledges what a leader never wrote. A host has lost saved data, or two clusters are mixed.
+  | contradiction
+  // The term can't go any higher. Only damaged input gets it this far.
+  | out_of_terms
+  // The saved state is this copy's, whose id or cluster size isn't the one in the config.
+  | wrong_owner(Identity)
+
+Problem is Shown {
+  fn text(self) -> Text {
+    match self {
+      :not_leader(some(leader)) => "the leader is copy {leader}"
+      :not_leader(none) => "no leader is known yet"
+      :unknown_save(number) => "save {number} hasn't been asked for"
+      :uncommitted(index) => "index {index} isn't known to be committed"
+      :misaddressed => "the message isn't to this copy from one of its peers"
+      :malformed => "no copy could have written this message or saved state"
+      :contradiction => "the message contradicts this copy's log, or who it knows to be the leader"
+      :out_of_terms => "the term can't go any higher"
+      :wrong_owner(owner) => "the state was saved by copy {owner.id} of {owner.cluster_size}, and can't be started with another id or cluster size"
+    }
   }
 }

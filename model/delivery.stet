@@ -1,6 +1,7 @@
 // Why a copy never refuses a message that another has sent it, or the state on its own disk.
 
 import ../claims/messages { has_valid_term, keeps_sending_rules }
+import ../claims/node { accepts }
 import ../raft/core { Core }
 import ../raft/message { Message }
 import ../raft/outbox { Committed, Instruction }
@@ -14,7 +15,7 @@ import ./whole { includes }
 
 pub spec fn is_every_message_accepted(machines: [Machine], sent: [Message]) -> Bool {
   every message in sent {
-    message.to < machines.size and machines[message.to].node.accepts(message)
+    message.to < machines.size and accepts(machines[message.to].node, message)
   }
 }
 

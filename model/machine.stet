@@ -5,6 +5,7 @@ import ../claims/instructions {
   count_saves, is_committed_in, is_saved_as, outbox_keeps_sending_rules,
 }
 import ../claims/messages { is_backed, is_truthful }
+import ../claims/node { accepts }
 import ../claims/positions { entry_at, is_same, log_in, size_of, snapshot_index_of }
 import ../claims/steps { adds_no_command, is_step }
 import ../raft/config { Config }
@@ -158,7 +159,7 @@ pub spec fn Machine.is_fresh(self, config: Config) -> Bool {
 // Passes an event to the node, starts its saves, and returns all of its instructions.
 pub fn Machine.handle(edit self, event: Event) -> Reply {
   claim if fails { identical(self, old self) }
-  claim if event is :receive(message) { succeeds == (old @node).accepts(message) }
+  claim if event is :receive(message) { succeeds == accepts(old @node, message) }
   claim if event is :confirm(number) { succeeds == (number < old @states.size) }
   claim if event is :compact(given) { succeeds == (given.index <= old @node.core.commit) }
   claim @node.core.log.snapshot == old @node.core.log.snapshot
