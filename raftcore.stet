@@ -1,12 +1,18 @@
 // The election and log replication decisions of Raft, for a host that owns storage, transport and
 // randomness.
+//
+// The claims of a call come in one order: when it's refused, what it's for, what it does to the
+// term and to a leader's office, and last what model/ relies on. Their words are defined in
+// claims/.
 
 // A panic would cost the host its handle.
 must only panic explicitly
 
-import ./claims/instructions { applied_indexes, applies_in_order }
 import ./claims/messages { names_no_later_term }
-import ./claims/node { accepts, is_instructed, is_own_word, is_started_from }
+import ./claims/node {
+  accepts, is_from_second_leader, is_instructed, is_own_word, is_started_from,
+  obeys_only_its_leader,
+}
 import ./claims/own_disk { has_no_own_after, last_own_is_heard, tracks_disk }
 import ./claims/positions { entries_of, size_of, snapshot_index_of }
 import ./claims/pre_vote { starts_term_fairly }
@@ -68,8 +74,7 @@ export fn Node.tick(edit self, random: u32) -> List<Instruction> fails Problem {
     counts_tick(old @core, old @outbox.confirmed < old @outbox.issued, @core)
   }
 
-  claim adds_no_command(old @core, @core)
-  claim @outbox.confirmed == old @outbox.confirmed
+  claim adds_no_command(old @core, @core), @outbox.confirmed == old @outbox.confirmed
   claim if succeeds {
     is_step(old @core, none, @core) and is_instructed(old self, none, self, result)
   }
@@ -85,37 +90,27 @@ export fn Node.tick(edit self, random: u32) -> List<Instruction> fails Problem {
 
 // Handles a message from another copy.
 export fn Node.receive(edit self, message: Message) -> List<Instruction> fails Problem {
+  // What's refused. A second leader's append or snapshot is, and isn't just ignored.
   claim succeeds == accepts(old self, message)
-  claim if succeeds { follows_term(old @core, message, @core) }
-  claim if succeeds { starts_term_fairly(old @core, message, @core) }
-
-  claim if succeeds { names_no_later_term(message) }
-
-  // For the rest of its term, a copy that names a leader lets no other change its log or its commit
-  // index, or take that leader's place.
-  claim if old @core.leader is some(leader) and message.from != leader {
-    @core.term > old @core.term
-      or (@core.leader == leader
-        and (@core.role is :leader
-          or (@core.log == old @core.log and @core.commit == old @core.commit)))
+  claim if succeeds {
+    names_no_later_term(message) and not is_from_second_leader(old @core, message)
   }
 
-  // Such a copy's append or snapshot is refused, and not just ignored.
-  claim if old @core.leader is some(leader) and message.from != leader {
-    fails or message.term != old @core.term or message.body is not :append(_) | :snapshot(_)
-  }
-
-  // Being asked changes nothing, and saves nothing.
+  // Neither a copy that isn't its leader, nor one that asks for a pre-vote, can disturb it.
+  claim obeys_only_its_leader(old @core, message, @core)
   claim if message.body is :request_pre_vote(_) {
     identical(@core, old @core) and @outbox.issued == old @outbox.issued
   }
 
+  // When its term rises, and whom a leader has heard from.
   claim if succeeds {
-    counts_contact(old @core, sender_in_term(message, old @core.term), @core)
+    follows_term(old @core, message, @core)
+      and starts_term_fairly(old @core, message, @core)
+      and counts_contact(old @core, sender_in_term(message, old @core.term), @core)
   }
 
-  claim adds_no_command(old @core, @core)
-  claim @outbox.confirmed == old @outbox.confirmed
+  // What model/ relies on.
+  claim adds_no_command(old @core, @core), @outbox.confirmed == old @outbox.confirmed
   claim if succeeds {
     is_step(old @core, message, @core) and is_instructed(old self, message, self, result)
   }
@@ -131,8 +126,8 @@ export fn Node.receive(edit self, message: Message) -> List<Instruction> fails P
 // Adds commands to the leader's log. Those that are passed together share one save.
 export fn Node.propose(edit self, commands: [List<u8>]) -> Proposal fails Problem {
   claim succeeds == (old @core.role is :leader)
-  claim @core.term == old @core.term, counts_contact(old @core, none, @core)
-  claim starts_term_fairly(old @core, none, @core)
+
+  // The log gains just these commands, at the index and the term that are reported.
   claim if succeeds {
     @core.role is :leader
       and result.term == @core.term
@@ -140,6 +135,9 @@ export fn Node.propose(edit self, commands: [List<u8>]) -> Proposal fails Proble
       and entries_of(@core.log)
         == entries_of(old @core.log) + commands.map(command => Entry { term: result.term, command })
   }
+
+  claim @core.term == old @core.term, starts_term_fairly(old @core, none, @core)
+  claim counts_contact(old @core, none, @core)
 
   claim @outbox.confirmed == old @outbox.confirmed
   claim if succeeds {
@@ -156,25 +154,21 @@ export fn Node.propose(edit self, commands: [List<u8>]) -> Proposal fails Proble
 // Says that the save with this number, and every one before it, would now survive a power cut.
 export fn Node.confirm(edit self, number: Size) -> List<Instruction> fails Problem {
   claim succeeds == (number <= old @outbox.issued)
+
+  // A save that's been confirmed already does nothing.
+  spec is_new = number > old @outbox.confirmed
+  claim if succeeds { @outbox.confirmed == max(old @outbox.confirmed, number) }
+  claim if not is_new { succeeds and result.size == 0 and identical(self, old self) }
+
+  // A leader hears from itself by any other.
   claim @core.term == old @core.term, starts_term_fairly(old @core, none, @core)
   claim if succeeds {
-    counts_contact(
-      old @core,
-      if number > old @outbox.confirmed { @core.config.id } else { none },
-      @core,
-    )
+    counts_contact(old @core, if is_new { @core.config.id } else { none }, @core)
   }
 
+  // The copy may hear a message that it sent itself, and that was waiting for one of these saves.
   claim adds_no_command(old @core, @core)
-  claim if succeeds { @outbox.confirmed == max(old @outbox.confirmed, number) }
-  claim if succeeds and number > old @outbox.confirmed {
-    is_instructed(old self, none, self, result)
-  }
-
-  claim if number <= old @outbox.confirmed {
-    succeeds and result.size == 0 and identical(self, old self)
-  }
-
+  claim if succeeds and is_new { is_instructed(old self, none, self, result) }
   claim is_step(old @core, none, @core) or any held in old @outbox.held.items() {
     held.save <= @outbox.confirmed
       and held.message.to == @core.config.id
@@ -182,7 +176,6 @@ export fn Node.confirm(edit self, number: Size) -> List<Instruction> fails Probl
   }
 
   if number > @outbox.issued { fail :unknown_save(number) }
-
   if number <= @outbox.confirmed { return [] }
 
   prove @outbox.applied >= @core.commit
@@ -192,13 +185,9 @@ export fn Node.confirm(edit self, number: Size) -> List<Instruction> fails Probl
   if @outbox.release(number, edit instructions) is some(own) {
     proof last_own_is_heard(old @core, old @outbox, @outbox, own)
     spec released = @outbox
-    spec sends = instructions
     decision = @core.receive(own)
     prove is_step(old @core, own, @core)
     instructions.append(@outbox.carry_out(@core, decision))
-    prove applies_in_order(old @outbox, @core, @outbox, instructions) by {
-      prove applied_indexes(sends).size == 0
-    }
 
     prove if old @core.role is :leader {
       every save: Size {
@@ -216,21 +205,23 @@ export fn Node.confirm(edit self, number: Size) -> List<Instruction> fails Probl
 export fn Node.compact(edit self, index: Index, take state: List<u8>) -> List<Instruction>
     fails Problem {
   claim succeeds == (index <= old @core.commit)
-  claim if index <= snapshot_index_of(old @core.log) {
-    succeeds and result.size == 0 and identical(self, old self)
-  }
 
-  claim if succeeds and index > snapshot_index_of(old @core.log) {
+  // An index that's been compacted does nothing, and any other takes effect in this call.
+  spec is_new = index > snapshot_index_of(old @core.log)
+  claim if not is_new { succeeds and result.size == 0 and identical(self, old self) }
+  claim if succeeds and is_new {
     is_compacted(old @core.log, @core.log)
       and snapshot_index_of(@core.log) == index
       and @core.log.snapshot.state == state
-      and is_step(old @core, none, @core)
-      and is_instructed(old self, none, self, result)
   }
 
-  claim @core.term == old @core.term, counts_contact(old @core, none, @core)
-  claim starts_term_fairly(old @core, none, @core), adds_no_command(old @core, @core)
-  claim @outbox.confirmed == old @outbox.confirmed
+  claim @core.term == old @core.term, starts_term_fairly(old @core, none, @core)
+  claim counts_contact(old @core, none, @core)
+
+  claim adds_no_command(old @core, @core), @outbox.confirmed == old @outbox.confirmed
+  claim if succeeds and is_new {
+    is_step(old @core, none, @core) and is_instructed(old self, none, self, result)
+  }
 
   if index > @core.commit { fail :uncommitted(index) }
   if index <= @core.log.snapshot_index() { return [] }

@@ -56,6 +56,24 @@ pub spec fn accepts(node: Node, message: Message) -> Bool {
     and not node.core.is_contradicted_by(message)
 }
 
+// True if the message is an append or a snapshot of this term, from a copy other than its leader.
+pub spec fn is_from_second_leader(core: Core, message: Message) -> Bool {
+  core.leader is some(leader)
+    and message.from != leader
+    and message.term == core.term
+    and message.body is :append(_) | :snapshot(_)
+}
+
+// For the rest of its term, a copy that names a leader lets no other change its log or its commit
+// index, or take that leader's place.
+pub spec fn obeys_only_its_leader(before: Core, message: Message, after: Core) -> Bool {
+  if before.leader is some(leader) and message.from != leader {
+    after.term > before.term
+      or (after.leader == leader
+        and (after.role is :leader or (after.log == before.log and after.commit == before.commit)))
+  }
+}
+
 // True if the instructions are right for what a call did to the node.
 pub spec fn is_instructed(
   before: Node,

@@ -238,6 +238,7 @@ fn Outbox.apply_committed(edit self, core: Core, edit instructions: List<Instruc
 pub fn Outbox.release(edit self, number: Size, edit instructions: List<Instruction>) -> Message? {
   proved require number <= @issued
   claim @confirmed == max(old @confirmed, number)
+  claim applied_indexes(instructions) == applied_indexes(old instructions)
   claim every held in @held.items() { (old @held).items().has(held) }
   claim every held in (old @held).items() { held.save <= @confirmed or @held.items().has(held) }
   claim every instruction in instructions {
