@@ -90,13 +90,13 @@ export fn Node.tick(edit self, random: u32) -> List<Instruction> fails Problem {
 
 // Handles a message from another copy.
 export fn Node.receive(edit self, message: Message) -> List<Instruction> fails Problem {
-  // What's refused. A second leader's append or snapshot is, and isn't just ignored.
+  // What's refused, and not just ignored.
   claim succeeds == accepts(old self, message)
   claim if succeeds {
     names_no_later_term(message) and not is_from_second_leader(old @core, message)
   }
 
-  // Neither a copy that isn't its leader, nor one that asks for a pre-vote, can disturb it.
+  // No copy but its leader has a say in its log. Being asked changes nothing, and saves nothing.
   claim obeys_only_its_leader(old @core, message, @core)
   claim if message.body is :request_pre_vote(_) {
     identical(@core, old @core) and @outbox.issued == old @outbox.issued
@@ -160,7 +160,7 @@ export fn Node.confirm(edit self, number: Size) -> List<Instruction> fails Probl
   claim if succeeds { @outbox.confirmed == max(old @outbox.confirmed, number) }
   claim if not is_new { succeeds and result.size == 0 and identical(self, old self) }
 
-  // A leader hears from itself by any other.
+  // A new confirmation is how a leader hears from itself.
   claim @core.term == old @core.term, starts_term_fairly(old @core, none, @core)
   claim if succeeds {
     counts_contact(old @core, if is_new { @core.config.id } else { none }, @core)
@@ -178,17 +178,25 @@ export fn Node.confirm(edit self, number: Size) -> List<Instruction> fails Probl
   if number > @outbox.issued { fail :unknown_save(number) }
   if number <= @outbox.confirmed { return [] }
 
+  // A save was waiting, so the host isn't owed a restore, and this call may give it nothing to
+  // apply.
   prove @outbox.applied >= @core.commit
   @core.hear_from_disk()
 
+  // The copy's own vote or acknowledgment counts now that it's saved.
   var instructions = List<Instruction>()
   if @outbox.release(number, edit instructions) is some(own) {
+    // For `tracks_disk`: `own` is for a leader's whole log just if no later one is still held.
     proof last_own_is_heard(old @core, old @outbox, @outbox, own)
     spec released = @outbox
+
     decision = @core.receive(own)
+
+    // This shows the prover which held message the last claim is about.
     prove is_step(old @core, own, @core)
     instructions.append(@outbox.carry_out(@core, decision))
 
+    // A leader has told itself nothing new, so what the lemma showed of the outbox still holds.
     prove if old @core.role is :leader {
       every save: Size {
         has_no_own_after(@outbox, save) == has_no_own_after(released, save)
