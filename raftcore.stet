@@ -1,9 +1,8 @@
 // The election and log replication decisions of Raft, for a host that owns storage, transport and
 // randomness.
 //
-// The claims of a call come in one order: when it's refused, what it's for, what it does to the
-// term and to a leader's office, and last what model/ relies on. Their words are defined in
-// claims/.
+// The claims of a call come in one order: when it's refused, what it's for, what it does to terms
+// and leaders, and last what model/ relies on. Their words are defined in claims/.
 
 // A panic would cost the host its handle.
 must only panic explicitly
@@ -178,8 +177,7 @@ export fn Node.confirm(edit self, number: Size) -> List<Instruction> fails Probl
   if number > @outbox.issued { fail :unknown_save(number) }
   if number <= @outbox.confirmed { return [] }
 
-  // A save was waiting, so the host isn't owed a restore, and this call may give it nothing to
-  // apply.
+  // A save was waiting, so the host isn't owed a restore, and it's right to apply nothing.
   prove @outbox.applied >= @core.commit
   @core.hear_from_disk()
 

@@ -70,6 +70,8 @@ pub fn append(previous: Position, terms: [Term], commit: Index = 0) -> Body {
   :append(Append { previous, entries: log_of(terms), commit })
 }
 
+pub fn offer(last: Position) -> Body { :snapshot(snapshot(last)) }
+
 pub fn rejected(index: Index, hint: Position) -> Body { :rejected(Rejection { index, hint }) }
 
 // The bytes of commands in an append, or 0 for any other message.
