@@ -55,11 +55,8 @@ pub data Log {
   slot_offset: Index,
   slots: List<Entry>,
 }
-  where slot_offset
-      <= last_dropped.index
-      <= snapshot.last.index
-      <= slot_offset + slots.size
-      <= last_index,
+  where slot_offset <= last_dropped.index <= snapshot.last.index,
+    snapshot.last.index <= slot_offset + slots.size <= last_index,
     snapshot.last == last_dropped
       or (last_dropped.index < snapshot.last.index
         and slots[snapshot.last.index - slot_offset - 1].term == snapshot.last.term)
@@ -142,7 +139,7 @@ pub fn Log.move_snapshot(edit self, take snapshot: Snapshot) {
 pub fn Log.move_last_dropped(edit self, last: Index) {
   require @last_dropped.index <= last <= @snapshot_index()
 
-  start = @position_at(last)
+  position = @position_at(last)
   vacant = last - @slot_offset
   if 2 * vacant > @slots.size {
     // A new list gives back the memory of a long log.
@@ -151,7 +148,7 @@ pub fn Log.move_last_dropped(edit self, last: Index) {
     for at in @last_dropped.index - @slot_offset..vacant { @slots[at].command = none }
   }
 
-  @last_dropped = start
+  @last_dropped = position
 }
 
 // Takes a later snapshot, and spares none of the entries that it stands for. Those after it are
